@@ -1,0 +1,18 @@
+# Notes
+
+## Open questions
+- Does "only one writable copy" allow copies that can't be written? We take it that it does. Both
+  sides may hold a page while they only read it, so evicting an input matrix costs no traffic.
+- What makes a neighborhood's page "wanted"? We count the pages that the batch faults on and those
+  that the side already holds, so that a scan of one page at a time also gets growing transfers.
+- Which pages does a batch "need"? We take the widest reading: every page that it touches, whether
+  or not that page faulted, until the whole batch is done.
+
+## Rules that always hold
+1. I read what was last written at an address, whichever side wrote it and whichever side I ask.
+2. Only one writable copy of a page ever exists, and no page is left with no copy.
+3. A speculative fetch never evicts a page that my current batch needs.
+4. Every access in my batch is served, even if the batch is larger than the accelerator's memory.
+5. However often my batch names a page, that page is fetched at most once.
+6. Every byte that crosses the link is reported, under the array that it belongs to.
+7. A batch that's refused changes nothing.
