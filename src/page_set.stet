@@ -1,0 +1,49 @@
+// Pages are managed in aligned blocks of 64, so that any set of a block's pages is one word.
+
+pub const block_shift = 6
+pub const pages_per_block = 1 << block_shift
+
+// Bit n stands for the block's page n.
+pub type PageSet = u64
+
+pub const every_page: PageSet = u64.max_value()
+
+// Returns the pages from `first` to `last`, including both.
+pub inline fn span(first: Int, last: Int) -> PageSet {
+  require 0 <= first <= last < pages_per_block
+
+  (every_page <<% first) & (every_page >> (pages_per_block - 1 - last))
+}
+
+pub inline fn only(page: Int) -> PageSet {
+  require 0 <= page < pages_per_block
+
+  u64(1) << page
+}
+
+// Returns the `count` lowest pages, or all of them if there are fewer.
+pub fn lowest(pages: PageSet, count: Int) -> PageSet {
+  require count >= 0
+
+  if pages.count_ones() <= count { return pages }
+  var rest = pages
+  for _ in 0..count { rest &= rest - 1 }
+  pages & ~rest
+}
+
+// Counts the stretches of consecutive pages.
+pub inline fn run_count(pages: PageSet) -> Int { (pages & ~(pages <<% 1)).count_ones() }
+
+pub type Members { rest: PageSet }
+
+// Iterates over the pages in ascending order.
+pub inline fn members(pages: PageSet) -> Members { Members { rest: pages } }
+
+pub Members is Iterator {
+  fn next(edit self) -> Int? {
+    if @rest == 0 { return none }
+    page = @rest.trailing_zeros()
+    @rest &= @rest - 1
+    page
+  }
+}
