@@ -1,0 +1,46 @@
+// Hands out the addresses that both sides use, and finds the array that an address belongs to.
+
+import ./page_set { block_shift }
+
+pub type PageSize = Size where it.is_power_of_two()
+
+// A named range of addresses. Its size is in bytes.
+pub type Array { pub readonly name: Text, pub readonly address: Int, pub readonly size: Size }
+
+Array is Equal
+
+pub type AddressSpace {
+  pub readonly page_shift: Int,
+  pub readonly arrays: List<Array> = [],
+
+  // For each block, the position of its array in `arrays`. No two arrays share a block.
+  pub readonly owners: List<u32> = [],
+}
+
+pub fn AddressSpace.new(page_size: PageSize) -> AddressSpace {
+  AddressSpace { page_shift: page_size.trailing_zeros() }
+}
+
+pub fn AddressSpace.add(edit self, name: Str, size: Size) -> Array {
+  array = Array { name, address: @owners.size << (@page_shift + block_shift), size }
+
+  // The blocks also cover the address just past the end, so that it's never in the next array.
+  @owners.grow_by(@block_of(size) + 1, u32(@arrays.size))
+  @arrays.push(array)
+  array
+}
+
+// Returns the position of the array that has all of these bytes, if there is one.
+pub fn AddressSpace.find(self, address: Int, size: Size) -> Int? {
+  claim if result is some(position) {
+    @arrays.get(position) is some(array)
+      and array.address <= address
+      and address + size <= array.address + array.size
+  }
+
+  owner = try @owners.get(@block_of(address))
+  candidate = @arrays[owner]
+  if 0 <= address - candidate.address <= candidate.size - size { Int(owner) } else { none }
+}
+
+fn AddressSpace.block_of(self, address: Int) -> Int { address >> (@page_shift + block_shift) }
