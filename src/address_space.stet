@@ -14,7 +14,7 @@ pub type AddressSpace {
   pub readonly arrays: List<Array> = [],
 
   // For each block, the position of its array in `arrays`. No two arrays share a block.
-  pub readonly owners: List<u32> = [],
+  owners: List<u32> = [],
 }
 
 pub fn AddressSpace.new(page_size: PageSize) -> AddressSpace {
@@ -29,6 +29,8 @@ pub fn AddressSpace.add(edit self, name: Str, size: Size) -> Array {
   @arrays.push(array)
   array
 }
+
+pub fn AddressSpace.block_count(self) -> Size { @owners.size }
 
 // Returns the position of the array that has all of these bytes, if there is one.
 pub fn AddressSpace.find(self, address: Int, size: Size) -> Int? {

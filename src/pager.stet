@@ -1,0 +1,130 @@
+// Serves a batch's faults: decides which pages to fetch and to evict, and runs each access once
+// its page is in place.
+
+import ./batch { Batch, Kind }
+import ./page_set { PageSet, every_page, lowest }
+import ./pages { Pages }
+import ./residency { Side }
+
+// The pages that are to be sent to one side for a block, and those of them that it may write.
+type Fetch { block: Int, pages: PageSet, writable: PageSet }
+
+pub type Pager { pub pages: Pages, fetches: List<Fetch> = [] }
+
+pub fn Pager.new(take pages: Pages) -> Pager { Pager { pages } }
+
+// Runs every access of the batch, by calling `exchange` as `Pages.replay` describes.
+pub fn Pager.serve(edit self, side: Side, batch: Batch, exchange: fn(Kind, Int, edit [u8])) {
+  match side {
+    :host => @serve_host(batch, exchange)
+    :accelerator => @serve_accelerator(batch, exchange)
+  }
+}
+
+// The host has room for every page, so nothing is evicted.
+fn Pager.serve_host(edit self, batch: Batch, exchange: fn(Kind, Int, edit [u8])) {
+  for block in batch.blocks {
+    @count_faults(:host, batch, block)
+    fetch = @plan(:host, batch, block)
+    @pages.send(:host, block, fetch.pages)
+    @pages.make_writable(:host, block, fetch.writable | batch.demands[block].written)
+    @pages.replay(:host, block, every_page, batch.pieces_in(block), exchange)
+  }
+}
+
+// Pages that are already on the accelerator are used first, and each other one as it arrives. So
+// the batch has finished with any page that it has to evict, and never fetches one twice.
+fn Pager.serve_accelerator(edit self, batch: Batch, exchange: fn(Kind, Int, edit [u8])) {
+  for block in batch.blocks {
+    @count_faults(:accelerator, batch, block)
+    @serve_in_place(batch, block, exchange)
+  }
+
+  var incoming = 0
+  @fetches.clear()
+  for block in batch.blocks {
+    fetch = @plan(:accelerator, batch, block)
+    if fetch.pages != 0 { @fetches.push(fetch) }
+    incoming += fetch.pages.count_ones()
+  }
+
+  @evict_unneeded(batch, incoming)
+  for at in 0..@fetches.size { @fetch_and_serve(batch, @fetches[at], exchange) }
+}
+
+fn Pager.count_faults(edit self, side: Side, batch: Batch, block: Int) {
+  demand = batch.demands[block]
+  unreadable = ~@pages.residency(block).held(side)
+  unwritable = ~@pages.residency(block).writable(side)
+  faults = ((demand.needed & unreadable) | (demand.written & unwritable)).count_ones()
+  if faults == 0 { return }
+
+  raised = batch.pieces_in(block).sum(piece => {
+    (piece.pages & if piece.kind is :write { unwritable } else { unreadable }).count_ones()
+  })
+
+  edit traffic = @pages.traffic(block)
+  traffic.faults += faults
+  traffic.duplicate_faults += raised - faults
+}
+
+fn Pager.plan(self, side: Side, batch: Batch, block: Int) -> Fetch {
+  demand = batch.demands[block]
+  missing = demand.needed & ~@pages.residency(block).held(side)
+  Fetch { block, pages: missing, writable: missing & demand.written }
+}
+
+// Runs the accelerator's accesses that need no page to move.
+fn Pager.serve_in_place(edit self, batch: Batch, block: Int, exchange: fn(Kind, Int, edit [u8])) {
+  demand = batch.demands[block]
+  resident = demand.needed & @pages.residency(block).held(:accelerator)
+  @pages.touch(block)
+  if resident != 0 {
+    @pages.make_writable(:accelerator, block, resident & demand.written)
+    @pages.replay(:accelerator, block, resident, batch.pieces_in(block), exchange)
+  }
+}
+
+// Evicts pages that the batch doesn't need, from the least recently used blocks, until there's
+// room for `incoming` pages or no such page is left.
+fn Pager.evict_unneeded(edit self, batch: Batch, incoming: Int) {
+  var next = @pages.recency.oldest()
+  while @pages.frames.vacant_count() < incoming {
+    block = next else return
+    next = @pages.recency.after(block)
+    @evict_from(block, ~batch.demands[block].needed, incoming)
+  }
+}
+
+// Takes more than one round only if the fetch alone is larger than the accelerator's memory.
+fn Pager.fetch_and_serve(
+  edit self,
+  batch: Batch,
+  fetch: Fetch,
+  exchange: fn(Kind, Int, edit [u8]),
+) {
+  var waiting = fetch.pages
+  while waiting != 0 {
+    round = lowest(waiting, @pages.frames.count)
+    @evict_served(round.count_ones())
+    @pages.send(:accelerator, fetch.block, round)
+    @pages.make_writable(:accelerator, fetch.block, round & fetch.writable)
+    @pages.replay(:accelerator, fetch.block, round, batch.pieces_in(fetch.block), exchange)
+    waiting &= ~round
+  }
+}
+
+// Makes room in a batch that's larger than the accelerator's memory. The newest pages go first, so
+// that if the batch is run again, as a sweep over a matrix is, the others are still there.
+fn Pager.evict_served(edit self, incoming: Int) {
+  while @pages.frames.vacant_count() < incoming {
+    block = @pages.recency.newest() else panic("a frame that's in use has a block in the queue")
+    @evict_from(block, every_page, incoming)
+  }
+}
+
+// Evicts as many of a block's candidates as it takes to make room for `incoming` pages.
+fn Pager.evict_from(edit self, block: Int, candidates: PageSet, incoming: Int) {
+  resident = @pages.residency(block).held(:accelerator)
+  @pages.evict(block, lowest(resident & candidates, incoming - @pages.frames.vacant_count()))
+}

@@ -1,0 +1,81 @@
+import uvm { Access, BadAddress, Memory, Options, Traffic }
+import ./helpers { layout, page_size, touch }
+
+const options = Options { page_size }
+
+test "a read shares a page, and a write leaves one copy" {
+  var memory = Memory(4, options)
+  soil = memory.allocate("soil", 20)
+  memory.write(:host, soil.address + 6, "loam")
+  expect memory.read(:accelerator, soil.address + 6, 4) == "loam"
+  expect layout(memory, soil) == "ssh"
+
+  memory.write(:accelerator, soil.address + 6, "fo")
+  expect layout(memory, soil) == "ash"
+  memory.write(:host, soil.address + 9, "l")
+  expect layout(memory, soil) == "ahh" and memory.resident_pages() == 1
+  expect memory.read(:host, soil.address + 6, 4) == "foal"
+  expect memory.traffic(soil)
+    == Traffic { faults: 5, transfers: 2, bytes_to_accelerator: 16, bytes_to_host: 8 }
+}
+
+test "scattered and repeated faults become one transfer, under their own array" {
+  var memory = Memory(4, options)
+  soil = memory.allocate("soil", 40)
+  rain = memory.allocate("rain", 40)
+  touch(edit memory, :accelerator, :read, rain, [3, 1, 2, 1, 3, 3])
+  expect memory.traffic(soil) == Traffic {}
+  expect memory.traffic(rain)
+    == Traffic { faults: 3, duplicate_faults: 3, transfers: 1, bytes_to_accelerator: 24 }
+}
+
+test "the least recently used block is evicted, and only a written page is sent back" {
+  var memory = Memory(2, options)
+  [soil, rain, roots] = ["soil", "rain", "roots"].map(name => memory.allocate(name, 8)) else return
+  touch(edit memory, :accelerator, :write, soil, [0])
+  for array in [rain, soil, roots] { touch(edit memory, :accelerator, :read, array, [0]) }
+  expect layout(memory, soil) == "a"
+  expect memory.traffic(rain) is Traffic { evicted_pages: 1, bytes_to_host: 0, .. }
+
+  touch(edit memory, :accelerator, :read, rain, [0])
+  expect memory.traffic(soil) is Traffic { evicted_pages: 1, bytes_to_host: 8, .. }
+}
+
+test "a batch larger than the accelerator is served, and fetches no page twice" {
+  frames = each(1, 3, 64, 100)
+  var memory = Memory(frames, options)
+  soil = memory.allocate("soil", 200 * page_size)
+  contents = List.filled_by(soil.size, at => u8(at % 251))
+  memory.write(:accelerator, soil.address, contents)
+  expect memory.traffic(soil).bytes_to_accelerator == soil.size
+
+  expect memory.read(:accelerator, soil.address, soil.size) == contents
+  expect memory.traffic(soil).bytes_to_accelerator == 2 * soil.size - frames * page_size
+  expect memory.read(:host, soil.address, soil.size) == contents
+}
+
+test "a batch's reads see its earlier writes, and not its later ones" {
+  var memory = Memory(1, options)
+  soil = memory.allocate("soil", 16)
+  get = Access { kind: :read, address: soil.address + 7, size: 2 }
+  put = Access { ..get, kind: :write }
+  var buffer = copy "ab??cd??".bytes
+  memory.run(each(:host, :accelerator), [put, get, put, get], edit buffer)
+  expect buffer == "ababcdcd"
+}
+
+test "a batch with a bad address changes nothing" {
+  var memory = Memory(4, options)
+  soil = memory.allocate("soil", 10)
+  good = Access { kind: :write, address: soil.address, size: 2 }
+  var buffer = copy "abcd".bytes
+  expect memory.run(
+    :accelerator,
+    [good, Access { ..good, address: 9 }],
+    edit buffer,
+  ) fails BadAddress { address: 9, size: 2 }
+  expect memory.write(:accelerator, 9, "ab") fails BadAddress { .. }
+  expect memory.read(:host, 0, 1 << 56) fails BadAddress { .. }
+  expect memory.traffic(soil) == Traffic {}
+  expect memory.read(:host, soil.address, 10).all(byte => byte == 0)
+}
