@@ -22,7 +22,12 @@ pub type PageSize = address_space.PageSize
 pub type Side = residency.Side
 pub type Traffic = traffic.Traffic
 
-pub data Options { page_size: PageSize = 4096 }
+pub data Options {
+  page_size: PageSize = 4096,
+
+  // Whether to fetch a whole neighborhood once most of it is wanted.
+  prefetch: Bool = true,
+}
 
 // Where a page is. One that's `shared` has a copy on each side, and neither copy can be written.
 pub type Placement = host | accelerator | shared
@@ -41,7 +46,7 @@ pub unique type Memory { space: AddressSpace, batch: Batch, pager: Pager }
 
 pub fn Memory.new(accelerator_pages: FrameCount, options: Options = Options {}) -> Memory {
   space = AddressSpace.new(options.page_size)
-  pager = Pager.new(Pages.new(accelerator_pages, space.page_shift))
+  pager = Pager.new(Pages.new(accelerator_pages, space.page_shift), options.prefetch)
   Memory { batch: Batch.new(space.page_shift), pager, space }
 }
 

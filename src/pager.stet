@@ -2,16 +2,17 @@
 // its page is in place.
 
 import ./batch { Batch, Kind }
-import ./page_set { PageSet, every_page, lowest }
+import ./neighborhoods
+import ./page_set { PageSet, every_page, lowest, pages_per_block }
 import ./pages { Pages }
 import ./residency { Side }
 
 // The pages that are to be sent to one side for a block, and those of them that it may write.
 type Fetch { block: Int, pages: PageSet, writable: PageSet }
 
-pub type Pager { pub pages: Pages, fetches: List<Fetch> = [] }
+pub type Pager { pub pages: Pages, prefetch: Bool, fetches: List<Fetch> = [] }
 
-pub fn Pager.new(take pages: Pages) -> Pager { Pager { pages } }
+pub fn Pager.new(take pages: Pages, prefetch: Bool) -> Pager { Pager { pages, prefetch } }
 
 // Runs every access of the batch, by calling `exchange` as `Pages.replay` describes.
 pub fn Pager.serve(edit self, side: Side, batch: Batch, exchange: fn(Kind, Int, edit [u8])) {
@@ -25,7 +26,7 @@ pub fn Pager.serve(edit self, side: Side, batch: Batch, exchange: fn(Kind, Int, 
 fn Pager.serve_host(edit self, batch: Batch, exchange: fn(Kind, Int, edit [u8])) {
   for block in batch.blocks {
     @count_faults(:host, batch, block)
-    fetch = @plan(:host, batch, block)
+    fetch = @plan(:host, batch, block, pages_per_block)
     @pages.send(:host, block, fetch.pages)
     @pages.make_writable(:host, block, fetch.writable | batch.demands[block].written)
     @pages.replay(:host, block, every_page, batch.pieces_in(block), exchange)
@@ -35,20 +36,30 @@ fn Pager.serve_host(edit self, batch: Batch, exchange: fn(Kind, Int, edit [u8]))
 // Pages that are already on the accelerator are used first, and each other one as it arrives. So
 // the batch has finished with any page that it has to evict, and never fetches one twice.
 fn Pager.serve_accelerator(edit self, batch: Batch, exchange: fn(Kind, Int, edit [u8])) {
+  var frames_needed = 0
   for block in batch.blocks {
     @count_faults(:accelerator, batch, block)
     @serve_in_place(batch, block, exchange)
+    frames_needed += batch.demands[block].needed.count_ones()
   }
 
-  var incoming = 0
+  // Speculation gets only the frames that are left over when every needed page has one.
+  spare = max(@pages.frames.count - frames_needed, 0)
+  var incoming = 0, speculative = 0
   @fetches.clear()
   for block in batch.blocks {
-    fetch = @plan(:accelerator, batch, block)
-    if fetch.pages != 0 { @fetches.push(fetch) }
+    fetch = @plan(:accelerator, batch, block, spare - speculative)
+    if fetch.pages == 0 { continue }
+    @fetches.push(fetch)
     incoming += fetch.pages.count_ones()
+    speculative += (fetch.pages & ~batch.demands[block].needed).count_ones()
   }
 
   @evict_unneeded(batch, incoming)
+  if speculative > 0 and @pages.frames.vacant_count() < incoming {
+    panic("a batch that speculates has room without evicting a page that it needs")
+  }
+
   for at in 0..@fetches.size { @fetch_and_serve(batch, @fetches[at], exchange) }
 }
 
@@ -68,10 +79,21 @@ fn Pager.count_faults(edit self, side: Side, batch: Batch, block: Int) {
   traffic.duplicate_faults += raised - faults
 }
 
-fn Pager.plan(self, side: Side, batch: Batch, block: Int) -> Fetch {
+// Chooses the block's missing pages, and at most `spare` of their neighbors, which it counts as
+// prefetched. The neighbors of a write arrive writable, or each would fault again when written.
+fn Pager.plan(edit self, side: Side, batch: Batch, block: Int, spare: Int) -> Fetch {
   demand = batch.demands[block]
-  missing = demand.needed & ~@pages.residency(block).held(side)
-  Fetch { block, pages: missing, writable: missing & demand.written }
+  held = @pages.residency(block).held(side)
+  missing = demand.needed & ~held
+  written = missing & demand.written
+  exact = Fetch { block, pages: missing, writable: written }
+  if missing == 0 or spare == 0 or not @prefetch { return exact }
+
+  movable = @pages.extent(block)
+  neighbors = lowest(neighborhoods.grow(missing, held, movable), spare)
+  near_writes = neighbors & neighborhoods.grow(written, held | missing, movable)
+  @pages.traffic(block).prefetched_pages += neighbors.count_ones()
+  Fetch { block, pages: missing | neighbors, writable: written | near_writes }
 }
 
 // Runs the accelerator's accesses that need no page to move.

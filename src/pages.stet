@@ -12,7 +12,8 @@ import ./traffic { Traffic }
 // An array's place in the host's memory, in whole pages.
 type Backing { address: Int, bytes: List<u8>, traffic: Traffic = Traffic {} }
 
-type Block { array: u32, residency: Residency = Residency.new() }
+// `extent` has the pages that the array reaches, which in its last block is only some.
+type Block { array: u32, extent: PageSet, residency: Residency = Residency.new() }
 
 pub type Pages {
   page_shift: Int,
@@ -31,13 +32,21 @@ pub fn Pages.new(frame_count: FrameCount, page_shift: Int) -> Pages {
 // Adds zeroed pages for the next array, after which there are `block_count` blocks in all.
 pub fn Pages.add(edit self, array: Array, block_count: Size) {
   bytes = List.filled(array.size.round_up(@page_size()), u8(0))
-  @blocks.grow_to(block_count, Block { array: u32(@backings.size) })
+  var pages_left = bytes.size >> @page_shift
+  while @blocks.size < block_count {
+    extent = page_set.lowest(page_set.every_page, pages_left)
+    @blocks.push(Block { array: u32(@backings.size), extent })
+    pages_left -= extent.count_ones()
+  }
+
   @backings.push(Backing { address: array.address, bytes })
   @frames.cover(block_count * pages_per_block)
   @recency.cover(block_count)
 }
 
 pub fn Pages.residency(self, block: Int) -> Residency { @blocks[block].residency }
+
+pub fn Pages.extent(self, block: Int) -> PageSet { @blocks[block].extent }
 
 pub fn Pages.array_traffic(self, array: Int) -> Traffic { @backings[array].traffic }
 

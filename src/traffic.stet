@@ -6,6 +6,9 @@ pub data Traffic {
 
   // Further faults on those pages in the same batches, which cost nothing.
   duplicate_faults: Int = 0,
+
+  // Pages that were fetched, to either side, only because of their neighbors.
+  prefetched_pages: Int = 0,
   evicted_pages: Int = 0,
 
   // A transfer carries consecutive pages of one block, in either direction.

@@ -1,7 +1,7 @@
 import uvm { Access, BadAddress, Memory, Options, Traffic }
 import ./helpers { layout, page_size, touch }
 
-const options = Options { page_size }
+const options = Options { page_size, prefetch: false }
 
 test "a read shares a page, and a write leaves one copy" {
   var memory = Memory(4, options)
