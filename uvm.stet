@@ -7,6 +7,7 @@ pub module
 
 import ./src/address_space { AddressSpace }
 import ./src/batch { Batch }
+import ./src/bounces
 import ./src/frames
 import ./src/page_set { block_shift, pages_per_block }
 import ./src/pager { Pager }
@@ -14,11 +15,14 @@ import ./src/pages { Pages }
 import ./src/residency
 import ./src/traffic
 
+pub type Positive = bounces.Positive
+
 pub type Access = batch.Access
 pub type Array = address_space.Array
 pub type FrameCount = frames.FrameCount
 pub type Kind = batch.Kind
 pub type PageSize = address_space.PageSize
+pub type Pinning = bounces.Pinning
 pub type Side = residency.Side
 pub type Traffic = traffic.Traffic
 
@@ -27,10 +31,14 @@ pub data Options {
 
   // Whether to fetch a whole neighborhood once most of it is wanted.
   prefetch: Bool = true,
+
+  // When to leave a bouncing page on the host. With none, pages always migrate.
+  pinning: Pinning? = Pinning {},
 }
 
 // Where a page is. One that's `shared` has a copy on each side, and neither copy can be written.
-pub type Placement = host | accelerator | shared
+// One that's `pinned` is on the host, where the accelerator reaches it remotely.
+pub type Placement = host | accelerator | shared | pinned
 
 // No single array has all of these bytes.
 pub data BadAddress { address: Int, size: Size }
@@ -46,7 +54,8 @@ pub unique type Memory { space: AddressSpace, batch: Batch, pager: Pager }
 
 pub fn Memory.new(accelerator_pages: FrameCount, options: Options = Options {}) -> Memory {
   space = AddressSpace.new(options.page_size)
-  pager = Pager.new(Pages.new(accelerator_pages, space.page_shift), options.prefetch)
+  pages = Pages.new(accelerator_pages, space.page_shift)
+  pager = Pager.new(pages, options.prefetch, options.pinning)
   Memory { batch: Batch.new(space.page_shift), pager, space }
 }
 
@@ -54,6 +63,7 @@ pub fn Memory.new(accelerator_pages: FrameCount, options: Options = Options {}) 
 pub fn Memory.allocate(edit self, name: Str, size: Size) -> Array {
   array = @space.add(name, size)
   @pager.pages.add(array, @space.block_count())
+  @pager.bounces.cover(@space.block_count())
   array
 }
 
@@ -94,6 +104,7 @@ pub fn Memory.placement(self, address: Int) -> Placement fails BadAddress {
   page = address >> @space.page_shift
   holders = @pager.pages.residency(page >> block_shift)
   member = page_set.only(page % pages_per_block)
+  if (@pager.bounces.pinned(page >> block_shift) & member) != 0 { return :pinned }
   if (holders.writable(:accelerator) & member) != 0 { return :accelerator }
   if (holders.writable(:host) & member) != 0 { :host } else { :shared }
 }

@@ -1,7 +1,8 @@
-// Serves a batch's faults: decides which pages to fetch and to evict, and runs each access once
+// Serves a batch's faults: decides which pages to fetch, evict and pin, and runs each access once
 // its page is in place.
 
 import ./batch { Batch, Kind }
+import ./bounces { Bounces, Pinning }
 import ./neighborhoods
 import ./page_set { PageSet, every_page, lowest, pages_per_block }
 import ./pages { Pages }
@@ -10,9 +11,11 @@ import ./residency { Side }
 // The pages that are to be sent to one side for a block, and those of them that it may write.
 type Fetch { block: Int, pages: PageSet, writable: PageSet }
 
-pub type Pager { pub pages: Pages, prefetch: Bool, fetches: List<Fetch> = [] }
+pub type Pager { pub pages: Pages, pub bounces: Bounces, prefetch: Bool, fetches: List<Fetch> = [] }
 
-pub fn Pager.new(take pages: Pages, prefetch: Bool) -> Pager { Pager { pages, prefetch } }
+pub fn Pager.new(take pages: Pages, prefetch: Bool, pinning: Pinning?) -> Pager {
+  Pager { pages, bounces: Bounces.new(pinning), prefetch }
+}
 
 // Runs every access of the batch, by calling `exchange` as `Pages.replay` describes.
 pub fn Pager.serve(edit self, side: Side, batch: Batch, exchange: fn(Kind, Int, edit [u8])) {
@@ -25,9 +28,9 @@ pub fn Pager.serve(edit self, side: Side, batch: Batch, exchange: fn(Kind, Int, 
 // The host has room for every page, so nothing is evicted.
 fn Pager.serve_host(edit self, batch: Batch, exchange: fn(Kind, Int, edit [u8])) {
   for block in batch.blocks {
-    @count_faults(:host, batch, block)
+    _ = @take_faults(:host, batch, block)
     fetch = @plan(:host, batch, block, pages_per_block)
-    @pages.send(:host, block, fetch.pages)
+    @send(:host, batch, block, fetch.pages)
     @pages.make_writable(:host, block, fetch.writable | batch.demands[block].written)
     @pages.replay(:host, block, every_page, batch.pieces_in(block), exchange)
   }
@@ -36,11 +39,13 @@ fn Pager.serve_host(edit self, batch: Batch, exchange: fn(Kind, Int, edit [u8]))
 // Pages that are already on the accelerator are used first, and each other one as it arrives. So
 // the batch has finished with any page that it has to evict, and never fetches one twice.
 fn Pager.serve_accelerator(edit self, batch: Batch, exchange: fn(Kind, Int, edit [u8])) {
+  @bounces.start_batch()
   var frames_needed = 0
   for block in batch.blocks {
-    @count_faults(:accelerator, batch, block)
+    @bounces.expire_pins(block)
+    @pin_bouncing(block, @take_faults(:accelerator, batch, block))
     @serve_in_place(batch, block, exchange)
-    frames_needed += batch.demands[block].needed.count_ones()
+    frames_needed += (batch.demands[block].needed & ~@bounces.pinned(block)).count_ones()
   }
 
   // Speculation gets only the frames that are left over when every needed page has one.
@@ -63,20 +68,33 @@ fn Pager.serve_accelerator(edit self, batch: Batch, exchange: fn(Kind, Int, edit
   for at in 0..@fetches.size { @fetch_and_serve(batch, @fetches[at], exchange) }
 }
 
-fn Pager.count_faults(edit self, side: Side, batch: Batch, block: Int) {
+// Returns the pages that the side can't use as they are, and counts them. A pinned page never
+// faults, since both sides use the host's copy.
+fn Pager.take_faults(edit self, side: Side, batch: Batch, block: Int) -> PageSet {
   demand = batch.demands[block]
-  unreadable = ~@pages.residency(block).held(side)
-  unwritable = ~@pages.residency(block).writable(side)
-  faults = ((demand.needed & unreadable) | (demand.written & unwritable)).count_ones()
-  if faults == 0 { return }
+  unreadable = ~(@pages.residency(block).held(side) | @bounces.pinned(block))
+  unwritable = ~(@pages.residency(block).writable(side) | @bounces.pinned(block))
+  faults = (demand.needed & unreadable) | (demand.written & unwritable)
+  if faults == 0 { return 0 }
 
   raised = batch.pieces_in(block).sum(piece => {
     (piece.pages & if piece.kind is :write { unwritable } else { unreadable }).count_ones()
   })
 
   edit traffic = @pages.traffic(block)
-  traffic.faults += faults
-  traffic.duplicate_faults += raised - faults
+  traffic.faults += faults.count_ones()
+  traffic.duplicate_faults += raised - faults.count_ones()
+  faults
+}
+
+// Leaves the faults that keep bouncing on the host.
+fn Pager.pin_bouncing(edit self, block: Int, faults: PageSet) {
+  bouncing = @bounces.pin_bouncing(block, faults)
+  if bouncing == 0 { return }
+
+  // A write may have faulted on a shared page, whose second copy has to go.
+  @pages.make_writable(:host, block, bouncing)
+  @pages.traffic(block).pinned_pages += bouncing.count_ones()
 }
 
 // Chooses the block's missing pages, and at most `spare` of their neighbors, which it counts as
@@ -84,12 +102,12 @@ fn Pager.count_faults(edit self, side: Side, batch: Batch, block: Int) {
 fn Pager.plan(edit self, side: Side, batch: Batch, block: Int, spare: Int) -> Fetch {
   demand = batch.demands[block]
   held = @pages.residency(block).held(side)
-  missing = demand.needed & ~held
+  movable = @pages.extent(block) & ~@bounces.pinned(block)
+  missing = demand.needed & movable & ~held
   written = missing & demand.written
   exact = Fetch { block, pages: missing, writable: written }
   if missing == 0 or spare == 0 or not @prefetch { return exact }
 
-  movable = @pages.extent(block)
   neighbors = lowest(neighborhoods.grow(missing, held, movable), spare)
   near_writes = neighbors & neighborhoods.grow(written, held | missing, movable)
   @pages.traffic(block).prefetched_pages += neighbors.count_ones()
@@ -104,6 +122,11 @@ fn Pager.serve_in_place(edit self, batch: Batch, block: Int, exchange: fn(Kind, 
   if resident != 0 {
     @pages.make_writable(:accelerator, block, resident & demand.written)
     @pages.replay(:accelerator, block, resident, batch.pieces_in(block), exchange)
+  }
+
+  remote = demand.needed & @bounces.pinned(block)
+  if remote != 0 {
+    @pages.replay_remotely(block, remote, batch.pieces_in(block), exchange)
   }
 }
 
@@ -129,11 +152,18 @@ fn Pager.fetch_and_serve(
   while waiting != 0 {
     round = lowest(waiting, @pages.frames.count)
     @evict_served(round.count_ones())
-    @pages.send(:accelerator, fetch.block, round)
+    @send(:accelerator, batch, fetch.block, round)
     @pages.make_writable(:accelerator, fetch.block, round & fetch.writable)
     @pages.replay(:accelerator, fetch.block, round, batch.pieces_in(fetch.block), exchange)
     waiting &= ~round
   }
+}
+
+// A speculative crossing isn't held against a page, or a wrong guess could pin one that only the
+// accelerator uses.
+fn Pager.send(edit self, to: Side, batch: Batch, block: Int, pages: PageSet) {
+  @pages.send(to, block, pages)
+  @bounces.record_crossing(block, pages & batch.demands[block].needed)
 }
 
 // Makes room in a batch that's larger than the accelerator's memory. The newest pages go first, so
@@ -147,6 +177,9 @@ fn Pager.evict_served(edit self, incoming: Int) {
 
 // Evicts as many of a block's candidates as it takes to make room for `incoming` pages.
 fn Pager.evict_from(edit self, block: Int, candidates: PageSet, incoming: Int) {
-  resident = @pages.residency(block).held(:accelerator)
-  @pages.evict(block, lowest(resident & candidates, incoming - @pages.frames.vacant_count()))
+  residency = @pages.residency(block)
+  shortfall = incoming - @pages.frames.vacant_count()
+  victims = lowest(residency.held(:accelerator) & candidates, shortfall)
+  @pages.evict(block, victims)
+  @bounces.record_crossing(block, victims & ~residency.held(:host))
 }

@@ -126,6 +126,23 @@ pub fn Pages.replay(
   }
 }
 
+// Carries out the accelerator's pieces on the host's copies. Only the bytes that they name cross.
+pub fn Pages.replay_remotely(
+  edit self,
+  block: Int,
+  pages: PageSet,
+  pieces: [Piece],
+  exchange: fn(Kind, Int, edit [u8]),
+) {
+  var total = 0
+  @replay(:host, block, pages, pieces, (kind, offset, edit bytes) => {
+    total += bytes.size
+    exchange(kind, offset, edit bytes)
+  })
+
+  @traffic(block).remote_bytes += total
+}
+
 fn Pages.page_size(self) -> Int { 1 << @page_shift }
 
 fn Backing.at(self, address: Int, size: Int) -> edit [u8] {

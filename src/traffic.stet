@@ -11,8 +11,14 @@ pub data Traffic {
   prefetched_pages: Int = 0,
   evicted_pages: Int = 0,
 
+  // How many times a page was left on the host because it kept bouncing.
+  pinned_pages: Int = 0,
+
   // A transfer carries consecutive pages of one block, in either direction.
   transfers: Int = 0,
   bytes_to_accelerator: Int = 0,
   bytes_to_host: Int = 0,
+
+  // What the accelerator read or wrote in pinned pages. It isn't part of any transfer.
+  remote_bytes: Int = 0,
 }

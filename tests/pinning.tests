@@ -1,0 +1,80 @@
+import uvm { Array, Memory, Options, Pinning, Traffic }
+import ./helpers { layout, page_size, touch }
+
+// Has the two sides take turns to write the first page.
+fn bounce(edit memory: Memory, array: Array, round_trips: Int) {
+  for _ in 0..round_trips {
+    touch(edit memory, :accelerator, :write, array, [0])
+    touch(edit memory, :host, :write, array, [0])
+  }
+}
+
+test "after two round trips a page stays on the host, and both sides can still use it" {
+  var memory = Memory(4, Options { page_size })
+  tally = memory.allocate("tally", page_size)
+  bounce(edit memory, tally, 10)
+  memory.write(:accelerator, tally.address, "dry")
+  memory.write(:host, tally.address, "t")
+  expect memory.read(:accelerator, tally.address, 3) == "try"
+  expect layout(memory, tally) == "p" and memory.resident_pages() == 0
+  expect memory.traffic(tally)
+    is Traffic { faults: 5, pinned_pages: 1, transfers: 4, remote_bytes: 14, .. }
+}
+
+test "with pinning off, a page goes on bouncing" {
+  var memory = Memory(4, Options { page_size, pinning: none })
+  tally = memory.allocate("tally", page_size)
+  bounce(edit memory, tally, 10)
+  expect memory.traffic(tally) is Traffic { transfers: 20, remote_bytes: 0, .. }
+}
+
+test "a page that the host keeps reading is pinned, and loses its second copy" {
+  var memory = Memory(4, Options { page_size })
+  tally = memory.allocate("tally", page_size)
+  for step in 0..5 {
+    memory.write(:accelerator, tally.address, [u8(step)])
+    expect memory.read(:host, tally.address, 1) == [u8(step)]
+  }
+
+  expect layout(memory, tally) == "p" and memory.resident_pages() == 0
+}
+
+test "of two pages that keep evicting each other, one is pinned and the other stays" {
+  var memory = Memory(1, Options { page_size })
+  soil = memory.allocate("soil", 2 * page_size)
+  for step in 0..40 { touch(edit memory, :accelerator, :read, soil, [step % 2]) }
+  expect layout(memory, soil) == "ps" and memory.traffic(soil).transfers == 8
+}
+
+test "crossings that are far apart aren't bouncing" {
+  (pause, pins) = each((2, 1), (3, 0))
+  var memory = Memory(4, Options { page_size, pinning: Pinning { window: 3 } })
+  tally = memory.allocate("tally", page_size)
+  soil = memory.allocate("soil", page_size)
+  for _ in 0..10 {
+    bounce(edit memory, tally, 1)
+    for _ in 0..pause { touch(edit memory, :accelerator, :read, soil, [0]) }
+  }
+
+  expect memory.traffic(tally).pinned_pages == pins
+}
+
+test "a pin wears off" {
+  var memory = Memory(4, Options { page_size, pinning: Pinning { duration: 3 } })
+  tally = memory.allocate("tally", page_size)
+  bounce(edit memory, tally, 2)
+  for expected in ["p", "p", "p", "a"] {
+    touch(edit memory, :accelerator, :write, tally, [0])
+    expect layout(memory, tally) == expected
+  }
+}
+
+test "a pinned page isn't fetched with its neighborhood" {
+  forever = Int.max_value()
+  var memory =
+    Memory(4, Options { page_size, pinning: Pinning { window: forever, duration: forever } })
+  soil = memory.allocate("soil", 4 * page_size)
+  bounce(edit memory, soil, 3)
+  touch(edit memory, :accelerator, :read, soil, [1, 2])
+  expect layout(memory, soil) == "psss"
+}
