@@ -1,0 +1,80 @@
+// Checks the rules of NOTES.md from outside, knowing nothing of how pages are chosen.
+
+import random
+import uvm { Access, Placement, Traffic }
+import ./worlds { World, pages_of, random_batch, random_side, random_world }
+
+const batch_count = 40
+
+test "both sides see one plain array of bytes" (seed: u64) {
+  var rng = random.new(seed), world = random_world(edit rng)
+  var flat = List.filled(world.arrays[2].address + world.arrays[2].size, u8(0))
+  for _ in 0..batch_count {
+    accesses = random_batch(edit rng, world.arrays)
+    var buffer = rng.bytes(accesses.sum(access => access.size))
+    expected = run_in_order(edit flat, accesses, buffer)
+    world.memory.run(random_side(edit rng), accesses, edit buffer)
+    expect buffer == expected
+  }
+
+  for array in world.arrays {
+    expected = flat[array.address..array.address + array.size]
+    for side in uvm.Side.all {
+      expect world.memory.read(side, array.address, array.size) == expected
+    }
+  }
+}
+
+test "a batch keeps the pages that it needs, or else doesn't speculate" (seed: u64) {
+  var rng = random.new(seed), world = random_world(edit rng)
+  page_size = world.options.page_size
+  for _ in 0..batch_count {
+    side = random_side(edit rng)
+    accesses = random_batch(edit rng, world.arrays)
+    before = resident(world)
+    sent_before = total(world, traffic => traffic.bytes_to_accelerator)
+    prefetched_before = total(world, traffic => traffic.prefetched_pages)
+    var buffer = rng.bytes(accesses.sum(access => access.size))
+    world.memory.run(side, accesses, edit buffer)
+
+    after = resident(world)
+    expect after.size == world.memory.resident_pages() and after.size <= world.frames
+    if side is :host { continue }
+
+    var needed = Set.of(accesses.flat_map(access => pages_of(access, page_size)))
+    needed.retain(page => world.memory.placement(page * page_size) is not :pinned)
+    sent = (total(world, traffic => traffic.bytes_to_accelerator) - sent_before) / page_size
+    prefetched = total(world, traffic => traffic.prefetched_pages) - prefetched_before
+    expect sent == needed.difference(before).size + prefetched
+    expect if needed.size <= world.frames { after.has_all(needed) } else { prefetched == 0 }
+  }
+}
+
+// Runs a batch on ordinary memory, and returns what it leaves in the buffer.
+fn run_in_order(edit flat: [u8], accesses: [Access], buffer: [u8]) -> List<u8> {
+  var after = List<u8>()
+  for access in accesses {
+    for address in access.address..access.address + access.size {
+      if access.kind is :write { flat[address] = buffer[after.size] }
+      after.push(flat[address])
+    }
+  }
+
+  after
+}
+
+fn resident(world: World) -> Set<Int> {
+  var pages = Set<Int>()
+  page_size = world.options.page_size
+  for array in world.arrays {
+    for page in array.address / page_size..(array.address + array.size).ceil_div(page_size) {
+      if world.memory.placement(page * page_size) is :accelerator | :shared { pages.add(page) }
+    }
+  }
+
+  pages
+}
+
+fn total(world: World, count: fn(Traffic) -> Int) -> Int {
+  world.arrays.sum(array => count(world.memory.traffic(array)))
+}

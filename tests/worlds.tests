@@ -1,0 +1,49 @@
+// Small random workloads, crowded enough that pages are often evicted, prefetched and pinned.
+
+import random { Rng }
+import uvm { Access, Array, Memory, Options, Pinning, Side }
+
+pub data World { frames: Int, options: Options, memory: Memory, arrays: List<Array> }
+
+pub fn random_world(edit rng: Rng) -> World {
+  frames = 1 + skewed_below(edit rng, 200)
+  pinning = Pinning {
+    crossings: rng.between(1, 4),
+    window: rng.between(1, 8),
+    duration: rng.between(1, 8),
+  }
+
+  options = Options {
+    page_size: 1 << rng.below(3),
+    prefetch: rng.chance(0.9),
+    pinning: if rng.chance(0.8) { pinning } else { none },
+  }
+
+  var memory = Memory(frames, options)
+  sizes = [skewed_below(edit rng, 20), 64 * options.page_size, rng.below(150 * options.page_size)]
+  arrays = sizes.map(size => memory.allocate("soil", size))
+  World { frames, options, memory, arrays }
+}
+
+pub fn random_side(edit rng: Rng) -> Side {
+  if rng.chance(0.3) { :host } else { :accelerator }
+}
+
+pub fn random_batch(edit rng: Rng, arrays: [Array]) -> List<Access> {
+  List.filled_by(rng.below(7), _ => {
+    array = arrays[rng.below(arrays.size)]
+    size = skewed_below(edit rng, array.size + 1)
+    address = array.address + rng.between(0, array.size - size)
+    Access { kind: if rng.chance(0.4) { :write } else { :read }, address, size }
+  })
+}
+
+// Lists the pages that an access touches.
+pub fn pages_of(access: Access, page_size: Int) -> List<Int> {
+  var pages = List.filled_by(access.size, at => (access.address + at) / page_size)
+  pages.dedup()
+  pages
+}
+
+// Favors small numbers.
+fn skewed_below(edit rng: Rng, limit: Int) -> Int { rng.below(limit) >> rng.below(5) }
