@@ -1,0 +1,201 @@
+// A plain version of the paging policy, which handles one page at a time and searches for
+// everything. The package has to place every page as it does, and report the same traffic.
+
+import random
+import uvm { Access, Array, Options, Placement, Side, Traffic }
+import ./worlds { pages_of, random_batch, random_side, random_world }
+
+test "placement and traffic agree with the plain version" (seed: u64) {
+  var rng = random.new(seed), world = random_world(edit rng)
+  var model = Model.new(world.frames, world.options, world.arrays)
+  for _ in 0..40 {
+    side = random_side(edit rng)
+    accesses = random_batch(edit rng, world.arrays)
+    var buffer = rng.bytes(accesses.sum(access => access.size))
+    world.memory.run(side, accesses, edit buffer)
+    model.run(side, accesses)
+
+    expect world.arrays.map(array => world.memory.traffic(array)) == model.traffic
+    for number, page in model.pages {
+      expect world.memory.placement(number * world.options.page_size) == page.place
+    }
+  }
+}
+
+// `crossings` has the times of the page's crossings since it was last pinned.
+data Page { array: Int, place: Placement = :host, crossings: List<Int> = [], pinned_at: Int = 0 }
+
+type Model {
+  frames: Int,
+  options: Options,
+  pages: Map<Int, Page>,
+  traffic: List<Traffic>,
+  now: Int = 0,
+
+  // From the least to the most recently used by the accelerator.
+  blocks: List<Int> = [],
+}
+
+fn Model.new(frames: Int, options: Options, arrays: [Array]) -> Model {
+  var pages = Map<Int, Page>()
+  for position, array in arrays {
+    whole = Access { kind: :read, address: array.address, size: array.size }
+    for number in pages_of(whole, options.page_size) { pages[number] = Page { array: position } }
+  }
+
+  Model { frames, options, pages, traffic: arrays.map(_ => Traffic {}) }
+}
+
+fn Model.run(edit self, side: Side, accesses: [Access]) {
+  needed = sorted_set(accesses.flat_map(access => pages_of(access, @options.page_size)))
+  writes = accesses.filter(access => access.kind is :write)
+  written = writes.flat_map(access => pages_of(access, @options.page_size))
+  if side is :accelerator { @start_batch(blocks_of(needed)) }
+  for number in @raise_faults(side, accesses) {
+    if side is :accelerator and @is_bouncing(number) {
+      @page(number) = Page { array: @page(number).array, place: :pinned, pinned_at: @now }
+      @counts(number).pinned_pages += 1
+    } else if @holds(side, number) {
+      @page(number).place = alone_on(side)
+    }
+  }
+
+  if side is :accelerator { @count_remote_bytes(accesses) }
+  unpinned = needed.filter(number => @page(number).place is not :pinned)
+  missing = unpinned.filter(number => not @holds(side, number))
+  var neighbors = @neighbors(side, missing, missing)
+  if side is :accelerator { neighbors.truncate(max(@frames - unpinned.size, 0)) }
+  for number in neighbors { @counts(number).prefetched_pages += 1 }
+  moved = written + @neighbors(side, missing.filter(number => written.has(number)), missing)
+  incoming = sorted_set(missing + neighbors)
+  if side is :accelerator { @make_room(incoming.size, @blocks, needed) }
+
+  for block in blocks_of(incoming) {
+    in_block = incoming.filter(number => number / 64 == block)
+    for round in in_block.chunks(if side is :host { 64 } else { @frames }) {
+      if side is :accelerator {
+        @make_room(round.size, @blocks.reversed(), [])
+        @use(block)
+      }
+
+      @transfer(side, round)
+      for number in round {
+        @page(number).place = if moved.has(number) { alone_on(side) } else { :shared }
+        if missing.has(number) { @record_crossing(number) }
+      }
+    }
+  }
+}
+
+fn Model.start_batch(edit self, blocks: [Int]) {
+  @now += 1
+  for block in blocks { @use(block) }
+  rule = @options.pinning else return
+  for number in @pages.keys().filter(number => blocks.has(number / 64)) {
+    if @page(number).place is :pinned and @now - @page(number).pinned_at >= rule.duration {
+      @page(number).place = :host
+    }
+  }
+}
+
+fn Model.raise_faults(edit self, side: Side, accesses: [Access]) -> List<Int> {
+  var faults = Set<Int>()
+  for access in accesses {
+    for number in pages_of(access, @options.page_size) {
+      place = @page(number).place
+      if place is :pinned or place == alone_on(side) { continue }
+      if place is :shared and access.kind is :read { continue }
+      edit counts = @counts(number)
+      if faults.add(number) { counts.faults += 1 } else { counts.duplicate_faults += 1 }
+    }
+  }
+
+  faults.keys()
+}
+
+fn Model.count_remote_bytes(edit self, accesses: [Access]) {
+  for access in accesses {
+    for address in access.address..access.address + access.size {
+      number = address / @options.page_size
+      if @page(number).place is :pinned { @counts(number).remote_bytes += 1 }
+    }
+  }
+}
+
+fn Model.is_bouncing(self, number: Int) -> Bool {
+  rule = @options.pinning else return false
+  var times = copy @page(number).crossings.last_items(rule.crossings)
+  if times.size < rule.crossings { return false }
+  times.push(@now)
+  List.filled_by(rule.crossings, at => times[at + 1] - times[at]).all(gap => gap <= rule.window)
+}
+
+// Climbs the tree from each of `leaves`, and collects the rest of each node that's mostly wanted.
+fn Model.neighbors(self, side: Side, leaves: [Int], missing: [Int]) -> List<Int> {
+  if not @options.prefetch { return [] }
+  faults = Set.of(missing)
+  var found = List<Int>()
+  for width in [2, 4, 8, 16, 32, 64] {
+    for first in sorted_set(leaves.map(leaf => leaf / width * width)) {
+      var node = List.filled_by(width, at => first + at)
+      node.retain(number => @pages.get(number) is some(page) and page.place is not :pinned)
+      rest = node.filter(number => not faults.has(number) and not @holds(side, number))
+      if 2 * rest.size < node.size { found.extend(rest) }
+    }
+  }
+
+  sorted_set(found)
+}
+
+fn Model.make_room(edit self, incoming: Int, take order: List<Int>, kept: [Int]) {
+  for block in order {
+    resident = @pages.keys().filter(number => @holds(:accelerator, number))
+    excess = resident.size + incoming - @frames
+    if excess <= 0 { return }
+    var victims = resident.filter(number => number / 64 == block and not kept.has(number))
+    victims.truncate(excess)
+    dirty = victims.filter(number => not @holds(:host, number))
+    @transfer(:host, dirty)
+    for number in dirty { @record_crossing(number) }
+    for number in victims {
+      @page(number).place = :host
+      @counts(number).evicted_pages += 1
+    }
+  }
+}
+
+fn Model.transfer(edit self, to: Side, numbers: [Int]) {
+  size = @options.page_size
+  for number in numbers {
+    edit counts = @counts(number)
+    if not numbers.has(number - 1) { counts.transfers += 1 }
+    if to is :host { counts.bytes_to_host += size } else { counts.bytes_to_accelerator += size }
+  }
+}
+
+fn Model.record_crossing(edit self, number: Int) {
+  now = @now
+  @page(number).crossings.push(now)
+}
+
+fn Model.use(edit self, block: Int) {
+  @blocks.retain(other => other != block)
+  @blocks.push(block)
+}
+
+fn Model.holds(self, side: Side, number: Int) -> Bool {
+  place = @page(number).place
+  place is :shared or place == alone_on(side)
+}
+
+fn Model.page(self, number: Int) -> edit Page { @pages.get(number) else panic("it's in an array") }
+
+fn Model.counts(self, number: Int) -> edit Traffic { @traffic[@page(number).array] }
+
+fn alone_on(side: Side) -> Placement {
+  if side is :host { :host } else { :accelerator }
+}
+
+fn blocks_of(numbers: [Int]) -> List<Int> { sorted_set(numbers.map(number => number / 64)) }
+
+fn sorted_set(numbers: [Int]) -> List<Int> { Set.of(numbers).keys().sorted() }
