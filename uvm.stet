@@ -49,6 +49,13 @@ BadAddress is Shown {
   }
 }
 
+// The array came from another Memory, or was freed twice.
+pub data NotAllocated { name: Text }
+
+NotAllocated is Shown {
+  fn text(self) -> Text { "the array {@name} isn't allocated in this memory" }
+}
+
 // It's unique, since a copy that was made by accident would be a second copy of every page.
 pub unique type Memory { space: AddressSpace, batch: Batch, pager: Pager }
 
@@ -65,6 +72,13 @@ pub fn Memory.allocate(edit self, name: Str, size: Size) -> Array {
   @pager.pages.add(array, @space.block_count())
   @pager.bounces.cover(@space.block_count())
   array
+}
+
+// Releases an array's memory on both sides. Its addresses are refused from then on.
+pub fn Memory.free(edit self, array: Array) fails NotAllocated {
+  position = @position_of(array)
+  (first_block, end_block) = @space.remove(position) else fail NotAllocated { name: array.name }
+  @pager.pages.remove(position, first_block, end_block)
 }
 
 // Runs accesses as one batch, with the results that they'd have if they ran in order. `buffer` has
@@ -114,9 +128,13 @@ pub fn Memory.resident_pages(self) -> Int {
   @pager.pages.frames.count - @pager.pages.frames.vacant_count()
 }
 
-// Returns an array's traffic since it was allocated.
-pub fn Memory.traffic(self, array: Array) -> Traffic fails BadAddress {
-  @pager.pages.array_traffic(@locate(array.address, array.size))
+// Returns an array's traffic since it was allocated, even if it has been freed.
+pub fn Memory.traffic(self, array: Array) -> Traffic fails NotAllocated {
+  @pager.pages.array_traffic(@position_of(array))
+}
+
+fn Memory.position_of(self, array: Array) -> Int {
+  @space.position_of(array) else fail NotAllocated { name: array.name }
 }
 
 fn Memory.locate(self, address: Int, size: Size) -> Int {

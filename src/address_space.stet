@@ -13,8 +13,9 @@ pub type AddressSpace {
   pub readonly page_shift: Int,
   pub readonly arrays: List<Array> = [],
 
-  // For each block, the position of its array in `arrays`. No two arrays share a block.
-  owners: List<u32> = [],
+  // For each block, the position of its array in `arrays`, or none once that's been freed. No two
+  // arrays ever share a block, so a stale address can't reach a newer array.
+  owners: List<u32?> = [],
 }
 
 pub fn AddressSpace.new(page_size: PageSize) -> AddressSpace {
@@ -30,6 +31,21 @@ pub fn AddressSpace.add(edit self, name: Str, size: Size) -> Array {
   array
 }
 
+// Returns the array's first block and the one after its last, or none if it was already removed.
+pub fn AddressSpace.remove(edit self, position: Int) -> (Int, Int)? {
+  array = @arrays[position]
+  (first, end) = (@block_of(array.address), @block_of(array.address + array.size) + 1)
+  if @owners[first] is none { return none }
+  @owners[first..end].fill(none)
+  (first, end)
+}
+
+// Finds an array even if it has been removed.
+pub fn AddressSpace.position_of(self, array: Array) -> Int? {
+  position = @arrays.partition_point(other => other.address < array.address)
+  if @arrays.get(position) == array { position } else { none }
+}
+
 pub fn AddressSpace.block_count(self) -> Size { @owners.size }
 
 // Returns the position of the array that has all of these bytes, if there is one.
@@ -40,7 +56,8 @@ pub fn AddressSpace.find(self, address: Int, size: Size) -> Int? {
       and address + size <= array.address + array.size
   }
 
-  owner = try @owners.get(@block_of(address))
+  entry = try @owners.get(@block_of(address))
+  owner = try entry
   candidate = @arrays[owner]
   if 0 <= address - candidate.address <= candidate.size - size { Int(owner) } else { none }
 }

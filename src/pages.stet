@@ -44,6 +44,16 @@ pub fn Pages.add(edit self, array: Array, block_count: Size) {
   @recency.cover(block_count)
 }
 
+// Discards an array's pages on both sides, without sending any. Its traffic is kept.
+pub fn Pages.remove(edit self, array: Int, first_block: Int, end_block: Int) {
+  for block in first_block..end_block {
+    @release_frames(block, page_set.every_page)
+    @blocks[block].residency = Residency.new()
+  }
+
+  @backings[array].bytes = []
+}
+
 pub fn Pages.residency(self, block: Int) -> Residency { @blocks[block].residency }
 
 pub fn Pages.extent(self, block: Int) -> PageSet { @blocks[block].extent }
@@ -84,12 +94,7 @@ pub fn Pages.send(edit self, to: Side, block: Int, pages: PageSet) {
 
 // Discards the other side's copies of pages that this side holds.
 pub fn Pages.make_writable(edit self, side: Side, block: Int, pages: PageSet) {
-  if side is :host {
-    resident = @residency(block).held(:accelerator)
-    for member in members(pages & resident) { @frames.unmap(block * pages_per_block + member) }
-    if (resident & ~pages) == 0 { @recency.remove(block) }
-  }
-
+  if side is :host { @release_frames(block, pages) }
   @blocks[block].residency.make_writable(side, pages)
 }
 
@@ -141,6 +146,12 @@ pub fn Pages.replay_remotely(
   })
 
   @traffic(block).remote_bytes += total
+}
+
+fn Pages.release_frames(edit self, block: Int, pages: PageSet) {
+  resident = @residency(block).held(:accelerator)
+  for member in members(pages & resident) { @frames.unmap(block * pages_per_block + member) }
+  if (resident & ~pages) == 0 { @recency.remove(block) }
 }
 
 fn Pages.page_size(self) -> Int { 1 << @page_shift }

@@ -1,0 +1,33 @@
+import uvm { BadAddress, Memory, NotAllocated, Traffic }
+
+test "freeing an array gives back its frames without traffic, and its addresses stay dead" {
+  var memory = Memory(1)
+  soil = memory.allocate("soil", 4)
+  memory.write(:accelerator, soil.address, "loam")
+  memory.free(soil)
+  expect memory.resident_pages() == 0
+
+  rain = memory.allocate("rain", 4)
+  expect memory.read(:accelerator, rain.address, 4) == [0, 0, 0, 0]
+  expect memory.traffic(soil) == Traffic { faults: 1, transfers: 1, bytes_to_accelerator: 4096 }
+  expect memory.read(:host, soil.address, 1) fails BadAddress { .. }
+  expect memory.free(soil) fails NotAllocated { name: "soil" }
+}
+
+test "another memory's array is refused" {
+  var memory = Memory(1), other = Memory(1)
+  _ = memory.allocate("soil", 100)
+  rain = other.allocate("rain", 10)
+  expect memory.traffic(rain) fails NotAllocated { .. }
+  expect memory.free(rain) fails NotAllocated { .. }
+}
+
+test "an empty array can be read and freed" {
+  var memory = Memory(1)
+  empty = memory.allocate("empty", 0)
+  expect memory.read(:accelerator, empty.address, 0).is_empty()
+  expect memory.free(empty) succeeds
+}
+
+expect "{BadAddress { address: 9, size: 2 }}" == "no array has 2 bytes at address 9"
+expect "{NotAllocated { name: "soil" }}" == "the array soil isn't allocated in this memory"
