@@ -133,6 +133,13 @@ pub fn Memory.traffic(self, array: Array) -> Traffic fails NotAllocated {
   @pager.pages.array_traffic(@position_of(array))
 }
 
+// Returns every array's traffic as a table, in the order in which they were allocated.
+pub fn Memory.report(self) -> Text {
+  traffic.format_table(List.filled_by(@space.arrays.size, position => {
+    (@space.arrays[position].name, @pager.pages.array_traffic(position))
+  }))
+}
+
 fn Memory.position_of(self, array: Array) -> Int {
   @space.position_of(array) else fail NotAllocated { name: array.name }
 }

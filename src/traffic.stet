@@ -1,5 +1,7 @@
 // What has crossed the link for one array, and why.
 
+import unicode { Align }
+
 pub data Traffic {
   // A page counts once in each batch that couldn't use it as it was, on either side.
   faults: Int = 0,
@@ -21,4 +23,37 @@ pub data Traffic {
 
   // What the accelerator read or wrote in pinned pages. It isn't part of any transfer.
   remote_bytes: Int = 0,
+}
+
+const headings: List<Text> = [
+  "array", "faults", "duplicates", "prefetched", "evicted", "pinned", "transfers", "bytes in",
+  "bytes out", "bytes remote",
+]
+
+// Lays out a table with a row for each named array. "In" is toward the accelerator.
+pub fn format_table(arrays: [(Text, Traffic)]) -> Text {
+  var rows: List<List<Text>> = [headings]
+  for (name, traffic) in arrays {
+    var row: List<Text> = [name]
+    for count in traffic.columns() { row.push(count.with_commas()) }
+    rows.push(row)
+  }
+
+  var alignments = List.filled(headings.size, Align.right)
+  alignments[0] = :left
+  unicode.format_table(rows, alignments)
+}
+
+fn Traffic.columns(self) -> List<Int> {
+  [
+    @faults,
+    @duplicate_faults,
+    @prefetched_pages,
+    @evicted_pages,
+    @pinned_pages,
+    @transfers,
+    @bytes_to_accelerator,
+    @bytes_to_host,
+    @remote_bytes,
+  ]
 }
