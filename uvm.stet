@@ -26,6 +26,9 @@ pub type Pinning = bounces.Pinning
 pub type Side = residency.Side
 pub type Traffic = traffic.Traffic
 
+// Floats are stored as little-endian F64s.
+pub const float_size = 8
+
 pub data Options {
   page_size: PageSize = 4096,
 
@@ -110,6 +113,20 @@ pub fn Memory.write(edit self, side: Side, address: Int, contents: [u8]) fails B
   @serve(side, [Access { kind: :write, address, size: contents.size }], (_, offset, edit bytes) => {
     bytes.copy_from(contents[offset..offset + bytes.size])
   })
+}
+
+// Reads `count` floats of `float_size` bytes each, as a batch of one access.
+pub fn Memory.read_floats(edit self, side: Side, address: Int, count: Size) -> List<F64>
+    fails BadAddress {
+  bytes = @read(side, address, count * float_size)
+  List.filled_by(count, at => F64.from_bits(bytes.load_le64(at * float_size)))
+}
+
+// Writes floats of `float_size` bytes each, as a batch of one access.
+pub fn Memory.write_floats(edit self, side: Side, address: Int, values: [F64]) fails BadAddress {
+  var bytes = List<u8>()
+  bytes.put_le64s(values, value => value.bits())
+  @write(side, address, bytes)
 }
 
 // Says where the page with this address is, without moving it.

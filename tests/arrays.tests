@@ -44,3 +44,11 @@ test "the report has a row for each array" {
     "rainfall       0           0           0        0       0          0         0          0             0",
   ]
 }
+
+test "floats cross the link bit for bit, even when they straddle pages" (values: List<F64>) {
+  var memory = Memory(2, uvm.Options { page_size: 16 })
+  soil = memory.allocate("soil", 3 + values.size * uvm.float_size)
+  memory.write_floats(:accelerator, soil.address + 3, values)
+  found = memory.read_floats(:host, soil.address + 3, values.size)
+  expect found.map(value => value.bits()) == values.map(value => value.bits())
+}
