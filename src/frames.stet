@@ -36,6 +36,9 @@ pub fn Frames.unmap(edit self, page: Int) {
   @vacant.push(replace(edit @frame_of_page[page], no_frame))
 }
 
+// Starts loading the page's entry into the processor's cache.
+pub fn Frames.warm(self, page: Int) { @frame_of_page.prefetch(page) }
+
 // Returns the accelerator's copy of some bytes, which have to be inside one mapped page.
 pub fn Frames.at(self, address: Int, size: Int) -> edit [u8] {
   page = address >> @page_shift

@@ -4,9 +4,13 @@
 import ./batch { Batch, Kind }
 import ./bounces { Bounces, Pinning }
 import ./neighborhoods
-import ./page_set { PageSet, every_page, lowest, pages_per_block }
+import ./page_set { PageSet, every_page, lowest, members, pages_per_block }
 import ./pages { Pages }
 import ./residency { Side }
+
+// A scattered batch spends most of its time on cache misses. They overlap if we start each load
+// this many blocks before it's used.
+const lookahead = 8
 
 // The pages that are to be sent to one side for a block, and those of them that it may write.
 type Fetch { block: Int, pages: PageSet, writable: PageSet }
@@ -41,7 +45,9 @@ fn Pager.serve_host(edit self, batch: Batch, exchange: fn(Kind, Int, edit [u8]))
 fn Pager.serve_accelerator(edit self, batch: Batch, exchange: fn(Kind, Int, edit [u8])) {
   @bounces.start_batch()
   var frames_needed = 0
-  for block in batch.blocks {
+  for at, block in batch.blocks {
+    if batch.blocks.get(at + 2 * lookahead) is some(later) { @warm_tables(batch, later) }
+    if batch.blocks.get(at + lookahead) is some(later) { @warm_bytes(batch, later) }
     @bounces.expire_pins(block)
     @pin_bouncing(block, @take_faults(:accelerator, batch, block))
     @serve_in_place(batch, block, exchange)
@@ -66,6 +72,26 @@ fn Pager.serve_accelerator(edit self, batch: Batch, exchange: fn(Kind, Int, edit
   }
 
   for at in 0..@fetches.size { @fetch_and_serve(batch, @fetches[at], exchange) }
+}
+
+// Starts loading what's recorded about the block's needed pages into the processor's cache.
+fn Pager.warm_tables(self, batch: Batch, block: Int) {
+  resident = @pages.residency(block).held(:accelerator)
+  for member in members(batch.demands[block].needed) {
+    @pages.frames.warm(block * pages_per_block + member)
+  }
+
+  for member in members(batch.demands[block].needed & ~resident) {
+    @bounces.warm(block * pages_per_block + member)
+  }
+}
+
+// Does the same for the bytes of the block's first few pieces, which the page table leads to.
+fn Pager.warm_bytes(self, batch: Batch, block: Int) {
+  resident = @pages.residency(block).held(:accelerator)
+  for piece in batch.pieces_in(block).first_items(lookahead) {
+    if (piece.pages & ~resident) == 0 { @pages.frames.at(piece.address, 1).prefetch(0) }
+  }
 }
 
 // Returns the pages that the side can't use as they are, and counts them. A pinned page never
