@@ -31,7 +31,9 @@ test "scattered and repeated faults become one transfer, under their own array" 
 
 test "the least recently used block is evicted, and only a written page is sent back" {
   var memory = Memory(2, options)
-  [soil, rain, roots] = ["soil", "rain", "roots"].map(name => memory.allocate(name, 8)) else return
+  soil = memory.allocate("soil", page_size)
+  rain = memory.allocate("rain", page_size)
+  roots = memory.allocate("roots", page_size)
   touch(edit memory, :accelerator, :write, soil, [0])
   for array in [rain, soil, roots] { touch(edit memory, :accelerator, :read, array, [0]) }
   expect layout(memory, soil) == "a"
