@@ -1,0 +1,41 @@
+// Serves single batches of a million scattered accesses, over 64 times the accelerator's memory.
+
+import random
+import uvm { Access, Memory }
+
+const page_size = 4096
+const array_pages = 1 << 16
+const accelerator_pages = 1 << 10
+const stride = 256
+
+data Failed { check: Text }
+
+fn main() {
+  var memory = Memory(accelerator_pages)
+  matrix = memory.allocate("matrix", array_pages * page_size)
+  var addresses = List.filled_by(matrix.size / stride, at => matrix.address + at * stride)
+  var rng = random.new(1)
+  rng.shuffle(edit addresses)
+
+  // Each word is given its own address as its value.
+  var words = List<u8>()
+  words.put_le64s(addresses, address => u64(address))
+  writes = addresses.map(address => Access { kind: :write, address, size: 8 })
+  memory.run(:accelerator, writes, edit words)
+
+  traffic = memory.traffic(matrix)
+  check(traffic.faults == array_pages, "each page faults once")
+  check(traffic.duplicate_faults == addresses.size - array_pages, "the other faults are merged")
+  check(traffic.bytes_to_accelerator == matrix.size, "each page is fetched once")
+
+  reads = writes.map(write => Access { ..write, kind: :read })
+  for side in [uvm.Side.accelerator, :host] {
+    var found = List.filled(words.size, u8(0))
+    memory.run(side, reads, edit found)
+    check(found == words, "the {side} reads what was written")
+  }
+}
+
+fn check(holds: Bool, description: Str) {
+  if not holds { fail Failed { check: description } }
+}
