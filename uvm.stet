@@ -15,14 +15,13 @@ import ./src/pages { Pages }
 import ./src/residency
 import ./src/traffic
 
-pub type Positive = bounces.Positive
-
 pub type Access = batch.Access
 pub type Array = address_space.Array
 pub type FrameCount = frames.FrameCount
 pub type Kind = batch.Kind
 pub type PageSize = address_space.PageSize
 pub type Pinning = bounces.Pinning
+pub type Positive = bounces.Positive
 pub type Side = residency.Side
 pub type Traffic = traffic.Traffic
 

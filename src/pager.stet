@@ -32,7 +32,7 @@ pub fn Pager.serve(edit self, side: Side, batch: Batch, exchange: fn(Kind, Int, 
 // The host has room for every page, so nothing is evicted.
 fn Pager.serve_host(edit self, batch: Batch, exchange: fn(Kind, Int, edit [u8])) {
   for block in batch.blocks {
-    _ = @take_faults(:host, batch, block)
+    _ = @count_faults(:host, batch, block)
     fetch = @plan(:host, batch, block, pages_per_block)
     @send(:host, batch, block, fetch.pages)
     @pages.make_writable(:host, block, fetch.writable | batch.demands[block].written)
@@ -49,13 +49,19 @@ fn Pager.serve_accelerator(edit self, batch: Batch, exchange: fn(Kind, Int, edit
     if batch.blocks.get(at + 2 * lookahead) is some(later) { @warm_tables(batch, later) }
     if batch.blocks.get(at + lookahead) is some(later) { @warm_bytes(batch, later) }
     @bounces.expire_pins(block)
-    @pin_bouncing(block, @take_faults(:accelerator, batch, block))
+    @pin_bouncing(block, @count_faults(:accelerator, batch, block))
     @serve_in_place(batch, block, exchange)
     frames_needed += (batch.demands[block].needed & ~@bounces.pinned(block)).count_ones()
   }
 
   // Speculation gets only the frames that are left over when every needed page has one.
-  spare = max(@pages.frames.count - frames_needed, 0)
+  @prepare_fetches(batch, max(@pages.frames.count - frames_needed, 0))
+  for at in 0..@fetches.size { @fetch_and_serve(batch, @fetches[at], exchange) }
+}
+
+// Lists the accelerator's fetches, with at most `spare` speculative pages in all, and makes as much
+// room for them as it can without evicting a page that the batch needs.
+fn Pager.prepare_fetches(edit self, batch: Batch, spare: Int) {
   var incoming = 0, speculative = 0
   @fetches.clear()
   for block in batch.blocks {
@@ -70,8 +76,6 @@ fn Pager.serve_accelerator(edit self, batch: Batch, exchange: fn(Kind, Int, edit
   if speculative > 0 and @pages.frames.vacant_count() < incoming {
     panic("a batch that speculates has room without evicting a page that it needs")
   }
-
-  for at in 0..@fetches.size { @fetch_and_serve(batch, @fetches[at], exchange) }
 }
 
 // Starts loading what's recorded about the block's needed pages into the processor's cache.
@@ -96,7 +100,7 @@ fn Pager.warm_bytes(self, batch: Batch, block: Int) {
 
 // Returns the pages that the side can't use as they are, and counts them. A pinned page never
 // faults, since both sides use the host's copy.
-fn Pager.take_faults(edit self, side: Side, batch: Batch, block: Int) -> PageSet {
+fn Pager.count_faults(edit self, side: Side, batch: Batch, block: Int) -> PageSet {
   demand = batch.demands[block]
   unreadable = ~(@pages.residency(block).held(side) | @bounces.pinned(block))
   unwritable = ~(@pages.residency(block).writable(side) | @bounces.pinned(block))
