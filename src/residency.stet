@@ -5,6 +5,8 @@ import ./page_set { PageSet, every_page }
 pub type Side = host | accelerator
 
 pub fn Side.other(self) -> Side {
+  claim result != self
+
   if self is :host { :accelerator } else { :host }
 }
 
@@ -27,6 +29,9 @@ pub fn Residency.held(self, side: Side) -> PageSet {
 pub fn Residency.writable(self, side: Side) -> PageSet {
   // A writable copy is the only copy, so a write can't leave a stale one behind.
   claim (result & ~@held(side)) == 0 and (result & @held(side.other())) == 0
+
+  // And every page that the other side lacks can be written here.
+  claim (result | @held(side.other())) == every_page
 
   @held(side) & ~@held(side.other())
 }
