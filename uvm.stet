@@ -28,6 +28,9 @@ pub type Traffic = traffic.Traffic
 // Floats are stored as little-endian F64s.
 pub const float_size = 8
 
+// As many floats as have a size in bytes that fits in a Size.
+pub type FloatCount = Int where 0 <= it <= (1 << 56) / float_size
+
 pub data Options {
   page_size: PageSize = 4096,
 
@@ -115,7 +118,7 @@ pub fn Memory.write(edit self, side: Side, address: Int, contents: [u8]) fails B
 }
 
 // Reads `count` floats of `float_size` bytes each, as a batch of one access.
-pub fn Memory.read_floats(edit self, side: Side, address: Int, count: Size) -> List<F64>
+pub fn Memory.read_floats(edit self, side: Side, address: Int, count: FloatCount) -> List<F64>
     fails BadAddress {
   bytes = @read(side, address, count * float_size)
   List.filled_by(count, at => F64.from_bits(bytes.load_le64(at * float_size)))

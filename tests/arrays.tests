@@ -52,3 +52,9 @@ test "floats cross the link bit for bit, even when they straddle pages" (values:
   found = memory.read_floats(:host, soil.address + 3, values.size)
   expect found.map(value => value.bits()) == values.map(value => value.bits())
 }
+
+test "the largest count of floats is refused before anything is allocated for it" {
+  var memory = Memory(1)
+  soil = memory.allocate("soil", 8)
+  expect memory.read_floats(:host, soil.address, 1 << 53) fails BadAddress { .. }
+}
