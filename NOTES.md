@@ -16,3 +16,18 @@
 5. However often my batch names a page, that page is fetched at most once.
 6. Every byte that crosses the link is reported, under the array that it belongs to.
 7. A batch that's refused changes nothing.
+
+## Other rules
+- The host's faults are sorted, merged and grown just as the accelerator's are.
+- Neighbors of a write fault are moved and arrive writable. Other neighbors arrive as read-only
+  copies.
+- Writing a shared page is a fault, but transfers nothing and grows no neighborhood.
+- Pinned pages, and pages past an array's end, aren't counted as part of a neighborhood.
+- If the spare frames can't hold all of a batch's neighbors, those at the lowest addresses come.
+- Within a block, the lowest pages are evicted first.
+- Pinning counts only the accelerator's batches as time. A prefetch doesn't count as a crossing,
+  but sending back an evicted page does.
+- A pin that has run out is lifted when the accelerator next touches its block.
+- Addresses are never reused. A freed array stays in the report, and its page table entries, about
+  1.4 KB for each block of 64 pages, last as long as the Memory does.
+- Every array has to fit in the real machine's memory, beside the accelerator's.
