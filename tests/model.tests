@@ -1,20 +1,27 @@
-// A plain version of the paging policy, which handles one page at a time and searches for
-// everything. The package has to place every page as it does, and report the same traffic.
+// A plain version of the package, which handles one page at a time, searches for everything, and
+// copies each page that it sends between two separate memories. The package has to return the same
+// bytes, place every page as it does, and report the same traffic.
 
 import random
-import uvm { Access, Array, Options, Placement, Side, Traffic }
+import uvm { Access, Array, Memory, Options, Placement, Side, Traffic, float_size }
 import ./worlds { pages_of, random_batch, random_side, random_world }
 
-test "placement and traffic agree with the plain version" (seed: u64) {
+test "bytes, placement and traffic agree with the plain version" (seed: u64) {
   var rng = random.new(seed), world = random_world(edit rng)
   var model = Model.new(world.frames, world.options, world.arrays)
   for _ in 0..40 {
     side = random_side(edit rng)
     accesses = random_batch(edit rng, world.arrays)
     var buffer = rng.bytes(accesses.sum(access => access.size))
-    world.memory.run(side, accesses, edit buffer)
-    model.run(side, accesses)
+    var expected = copy buffer
+    model.run(side, accesses, edit expected)
+    if accesses is [access] and rng.chance(0.7) {
+      run_alone(edit world.memory, side, access, are_floats(expected), edit buffer)
+    } else {
+      world.memory.run(side, accesses, edit buffer)
+    }
 
+    expect buffer == expected
     expect world.arrays.map(array => world.memory.traffic(array)) == model.traffic
     for number, page in model.pages {
       expect world.memory.placement(number * world.options.page_size) == page.place
@@ -22,8 +29,36 @@ test "placement and traffic agree with the plain version" (seed: u64) {
   }
 }
 
-// `crossings` has the times of the page's crossings since it was last pinned.
-data Page { array: Int, place: Placement = :host, crossings: List<Int> = [], pinned_at: Int = 0 }
+// Runs an access by one of the calls that take only one.
+fn run_alone(edit memory: Memory, side: Side, access: Access, as_floats: Bool, edit buffer: [u8]) {
+  match (access.kind, as_floats) {
+    (:write, false) => memory.write(side, access.address, buffer)
+    (:write, true) => memory.write_floats(side, access.address, buffer.load_le64s(F64.from_bits))
+    (:read, false) => buffer.copy_from(memory.read(side, access.address, access.size))
+    (:read, true) => {
+      values = memory.read_floats(side, access.address, access.size / float_size)
+      buffer.copy_from(values.flat_map(value => value.bits().le_bytes().list()))
+    }
+  }
+}
+
+// A NaN doesn't keep its bits as a float.
+fn are_floats(bytes: [u8]) -> Bool {
+  bytes.size % float_size == 0 and bytes.load_le64s(F64.from_bits).all(value => not value.is_nan())
+}
+
+data Page {
+  array: Int,
+  place: Placement = :host,
+
+  // The times of the page's crossings since it was last pinned.
+  crossings: List<Int> = [],
+  pinned_at: Int = 0,
+
+  // A copy goes stale when its side stops holding the page.
+  host_copy: List<u8>,
+  accelerator_copy: List<u8> = [],
+}
 
 type Model {
   frames: Int,
@@ -40,20 +75,22 @@ fn Model.new(frames: Int, options: Options, arrays: [Array]) -> Model {
   var pages = Map<Int, Page>()
   for position, array in arrays {
     whole = Access { kind: :read, address: array.address, size: array.size }
-    for number in pages_of(whole, options.page_size) { pages[number] = Page { array: position } }
+    for number in pages_of(whole, options.page_size) {
+      pages[number] = Page { array: position, host_copy: List.filled(options.page_size, u8(0)) }
+    }
   }
 
   Model { frames, options, pages, traffic: arrays.map(_ => Traffic {}) }
 }
 
-fn Model.run(edit self, side: Side, accesses: [Access]) {
+fn Model.run(edit self, side: Side, accesses: [Access], edit buffer: [u8]) {
   needed = sorted_set(accesses.flat_map(access => pages_of(access, @options.page_size)))
   writes = accesses.filter(access => access.kind is :write)
   written = writes.flat_map(access => pages_of(access, @options.page_size))
   if side is :accelerator { @start_batch(blocks_of(needed)) }
   for number in @raise_faults(side, accesses) {
     if side is :accelerator and @is_bouncing(number) {
-      @page(number) = Page { array: @page(number).array, place: :pinned, pinned_at: @now }
+      @page(number) = Page { ..@page(number), place: :pinned, crossings: [], pinned_at: @now }
       @counts(number).pinned_pages += 1
     } else if @holds(side, number) {
       @page(number).place = alone_on(side)
@@ -63,6 +100,7 @@ fn Model.run(edit self, side: Side, accesses: [Access]) {
   if side is :accelerator { @count_remote_bytes(accesses) }
   unpinned = needed.filter(number => @page(number).place is not :pinned)
   missing = unpinned.filter(number => not @holds(side, number))
+  @replay(side, needed.filter(number => not missing.has(number)), accesses, edit buffer)
   var neighbors = @neighbors(side, missing, missing)
   if side is :accelerator { neighbors.truncate(max(@frames - unpinned.size, 0)) }
   for number in neighbors { @counts(number).prefetched_pages += 1 }
@@ -83,6 +121,28 @@ fn Model.run(edit self, side: Side, accesses: [Access]) {
         @page(number).place = if moved.has(number) { alone_on(side) } else { :shared }
         if missing.has(number) { @record_crossing(number) }
       }
+
+      @replay(side, round, accesses, edit buffer)
+    }
+  }
+}
+
+// Runs the parts of the accesses that fall in these pages, a byte at a time.
+fn Model.replay(edit self, side: Side, numbers: [Int], accesses: [Access], edit buffer: [u8]) {
+  size = @options.page_size
+  ready = Set.of(numbers)
+  var at = 0
+  for access in accesses {
+    for address in access.address..access.address + access.size {
+      if ready.has(address / size) {
+        edit page = @page(address / size)
+        is_on_host = side is :host or page.place is :pinned
+        edit bytes = if is_on_host { page.host_copy } else { page.accelerator_copy }
+        edit byte = bytes[address % size]
+        if access.kind is :write { byte = buffer[at] } else { buffer[at] = byte }
+      }
+
+      at += 1
     }
   }
 }
@@ -167,6 +227,12 @@ fn Model.make_room(edit self, incoming: Int, take order: List<Int>, kept: [Int])
 fn Model.transfer(edit self, to: Side, numbers: [Int]) {
   size = @options.page_size
   for number in numbers {
+    edit page = @page(number)
+    match to {
+      :host => page.host_copy = page.accelerator_copy
+      :accelerator => page.accelerator_copy = page.host_copy
+    }
+
     edit counts = @counts(number)
     if not numbers.has(number - 1) { counts.transfers += 1 }
     if to is :host { counts.bytes_to_host += size } else { counts.bytes_to_accelerator += size }
