@@ -8,7 +8,7 @@ pub module
 import ./src/address_space { AddressSpace }
 import ./src/batch { Batch }
 import ./src/bounces
-import ./src/frames
+import ./src/contents { Contents }
 import ./src/page_set { block_shift, pages_per_block }
 import ./src/pager { Pager }
 import ./src/pages { Pages }
@@ -17,7 +17,7 @@ import ./src/traffic
 
 pub type Access = batch.Access
 pub type Array = address_space.Array
-pub type FrameCount = frames.FrameCount
+pub type FrameCount = pages.FrameCount
 pub type Kind = batch.Kind
 pub type PageSize = address_space.PageSize
 pub type Pinning = bounces.Pinning
@@ -62,19 +62,20 @@ NotAllocated is Shown {
 }
 
 // It's unique, since a copy that was made by accident would be a second copy of every page.
-pub unique type Memory { space: AddressSpace, batch: Batch, pager: Pager }
+pub unique type Memory { space: AddressSpace, contents: Contents, batch: Batch, pager: Pager }
 
 pub fn Memory.new(accelerator_pages: FrameCount, options: Options = Options {}) -> Memory {
   space = AddressSpace.new(options.page_size)
-  pages = Pages.new(accelerator_pages, space.page_shift)
-  pager = Pager.new(pages, options.prefetch, options.pinning)
-  Memory { batch: Batch.new(space.page_shift), pager, space }
+  pager =
+    Pager.new(Pages.new(accelerator_pages, space.page_shift), options.prefetch, options.pinning)
+  Memory { contents: Contents.new(), batch: Batch.new(space.page_shift), pager, space }
 }
 
 // Makes an array of `size` zero bytes, which starts on the host, at the start of a page.
 pub fn Memory.allocate(edit self, name: Str, size: Size) -> Array {
   array = @space.add(name, size)
-  @pager.pages.add(array, @space.block_count())
+  @contents.add(array)
+  @pager.pages.add(size, @space.block_count())
   @pager.bounces.cover(@space.block_count())
   array
 }
@@ -83,7 +84,8 @@ pub fn Memory.allocate(edit self, name: Str, size: Size) -> Array {
 pub fn Memory.free(edit self, array: Array) fails NotAllocated {
   position = @position_of(array)
   (first_block, end_block) = @space.remove(position) else fail NotAllocated { name: array.name }
-  @pager.pages.remove(position, first_block, end_block)
+  @contents.remove(position)
+  @pager.pages.remove(first_block, end_block)
 }
 
 // Runs accesses as one batch, with the results that they'd have if they ran in order. `buffer` has
@@ -92,29 +94,20 @@ pub fn Memory.run(edit self, side: Side, accesses: [Access], edit buffer: [u8]) 
   require buffer.size == accesses.sum(access => Int(access.size))
 
   for access in accesses { _ = @locate(access.address, access.size) }
-  @serve(side, accesses, (kind, offset, edit bytes) => {
-    edit part = buffer[offset..offset + bytes.size]
-    if kind is :write { bytes.copy_from(part) } else { part.copy_from(bytes) }
-  })
+  @serve(side, accesses)
+  @contents.exchange(@space, accesses, edit buffer)
 }
 
 // Reads bytes, as a batch of one access.
 pub fn Memory.read(edit self, side: Side, address: Int, size: Size) -> List<u8> fails BadAddress {
-  _ = @locate(address, size)
-  var contents = List.filled(size, u8(0))
-  @serve(side, [Access { kind: :read, address, size }], (_, offset, edit bytes) => {
-    contents[offset..offset + bytes.size].copy_from(bytes)
-  })
-
-  contents
+  array = @serve_one(side, Access { kind: :read, address, size })
+  copy @contents.at(array, address, size)
 }
 
 // Writes bytes, as a batch of one access.
 pub fn Memory.write(edit self, side: Side, address: Int, contents: [u8]) fails BadAddress {
-  _ = @locate(address, contents.size)
-  @serve(side, [Access { kind: :write, address, size: contents.size }], (_, offset, edit bytes) => {
-    bytes.copy_from(contents[offset..offset + bytes.size])
-  })
+  array = @serve_one(side, Access { kind: :write, address, size: contents.size })
+  @contents.at(array, address, contents.size).copy_from(contents)
 }
 
 // Reads `count` floats of `float_size` bytes each, as a batch of one access.
@@ -143,9 +136,7 @@ pub fn Memory.placement(self, address: Int) -> Placement fails BadAddress {
 }
 
 // Counts the pages that are in the accelerator's memory.
-pub fn Memory.resident_pages(self) -> Int {
-  @pager.pages.frames.count - @pager.pages.frames.vacant_count()
-}
+pub fn Memory.resident_pages(self) -> Int { @pager.pages.frame_count - @pager.pages.vacant_frames }
 
 // Returns an array's traffic since it was allocated, even if it has been freed.
 pub fn Memory.traffic(self, array: Array) -> Traffic fails NotAllocated {
@@ -167,8 +158,15 @@ fn Memory.locate(self, address: Int, size: Size) -> Int {
   @space.find(address, size) else fail BadAddress { address, size }
 }
 
+// Puts the access's pages in place, and returns the position of its array.
+fn Memory.serve_one(edit self, side: Side, access: Access) -> Int {
+  array = @locate(access.address, access.size)
+  @serve(side, [access])
+  array
+}
+
 // The caller has to have located every access.
-fn Memory.serve(edit self, side: Side, accesses: [Access], exchange: fn(Kind, Int, edit [u8])) {
+fn Memory.serve(edit self, side: Side, accesses: [Access]) {
   @batch.load(accesses, @space.block_count())
-  @pager.serve(side, @batch, exchange)
+  @pager.serve(side, @batch)
 }

@@ -54,6 +54,20 @@ pub fn Batch.pieces_in(self, block: Int) -> [Piece] {
   @pieces[demand.first_piece..demand.first_piece + demand.piece_count]
 }
 
+// Counts the bytes that the batch reads or writes in some of a block's pages.
+pub fn Batch.bytes_in(self, block: Int, pages: PageSet) -> Int {
+  var total = 0
+  for piece in @pieces_in(block) {
+    for member in page_set.members(piece.pages & pages) {
+      start = (block * pages_per_block + member) << @page_shift
+      total += min(piece.address + piece.size, start + (1 << @page_shift))
+        - max(piece.address, start)
+    }
+  }
+
+  total
+}
+
 fn Batch.merge(edit self, accesses: [Access]) {
   each_piece(accesses, @page_shift, (block, piece) => {
     edit demand = @demands[block]

@@ -36,9 +36,6 @@ pub fn Bounces.start_batch(edit self) { @now += 1 }
 
 pub fn Bounces.pinned(self, block: Int) -> PageSet { @pins[block].pages }
 
-// Starts loading the page's history into the processor's cache.
-pub fn Bounces.warm(self, page: Int) { @histories.prefetch(page) }
-
 pub fn Bounces.record_crossing(edit self, block: Int, pages: PageSet) {
   rule = @rule else return
   for member in members(pages) {

@@ -1,16 +1,11 @@
-// Serves a batch's faults: decides which pages to fetch, evict and pin, and runs each access once
-// its page is in place.
+// Serves a batch's faults: decides which pages to fetch, evict and pin.
 
-import ./batch { Batch, Kind }
+import ./batch { Batch }
 import ./bounces { Bounces, Pinning }
 import ./neighborhoods
-import ./page_set { PageSet, every_page, lowest, members, pages_per_block }
+import ./page_set { PageSet, every_page, lowest, pages_per_block }
 import ./pages { Pages }
 import ./residency { Side }
-
-// A scattered batch spends most of its time on cache misses. They overlap if we start each load
-// this many blocks before it's used.
-const lookahead = 8
 
 // The pages that are to be sent to one side for a block, and those of them that it may write.
 type Fetch { block: Int, pages: PageSet, writable: PageSet }
@@ -21,42 +16,39 @@ pub fn Pager.new(take pages: Pages, prefetch: Bool, pinning: Pinning?) -> Pager 
   Pager { pages, bounces: Bounces.new(pinning), prefetch }
 }
 
-// Runs every access of the batch, by calling `exchange` as `Pages.replay` describes.
-pub fn Pager.serve(edit self, side: Side, batch: Batch, exchange: fn(Kind, Int, edit [u8])) {
+pub fn Pager.serve(edit self, side: Side, batch: Batch) {
   match side {
-    :host => @serve_host(batch, exchange)
-    :accelerator => @serve_accelerator(batch, exchange)
+    :host => @serve_host(batch)
+    :accelerator => @serve_accelerator(batch)
   }
 }
 
 // The host has room for every page, so nothing is evicted.
-fn Pager.serve_host(edit self, batch: Batch, exchange: fn(Kind, Int, edit [u8])) {
+fn Pager.serve_host(edit self, batch: Batch) {
   for block in batch.blocks {
     _ = @count_faults(:host, batch, block)
     fetch = @plan(:host, batch, block, pages_per_block)
     @send(:host, batch, block, fetch.pages)
     @pages.make_writable(:host, block, fetch.writable | batch.demands[block].written)
-    @pages.replay(:host, block, every_page, batch.pieces_in(block), exchange)
+    @check_served(:host, batch, block, every_page)
   }
 }
 
 // Pages that are already on the accelerator are used first, and each other one as it arrives. So
 // the batch has finished with any page that it has to evict, and never fetches one twice.
-fn Pager.serve_accelerator(edit self, batch: Batch, exchange: fn(Kind, Int, edit [u8])) {
+fn Pager.serve_accelerator(edit self, batch: Batch) {
   @bounces.start_batch()
   var frames_needed = 0
-  for at, block in batch.blocks {
-    if batch.blocks.get(at + 2 * lookahead) is some(later) { @warm_tables(batch, later) }
-    if batch.blocks.get(at + lookahead) is some(later) { @warm_bytes(batch, later) }
+  for block in batch.blocks {
     @bounces.expire_pins(block)
     @pin_bouncing(block, @count_faults(:accelerator, batch, block))
-    @serve_in_place(batch, block, exchange)
+    @serve_in_place(batch, block)
     frames_needed += (batch.demands[block].needed & ~@bounces.pinned(block)).count_ones()
   }
 
   // Speculation gets only the frames that are left over when every needed page has one.
-  @prepare_fetches(batch, max(@pages.frames.count - frames_needed, 0))
-  for at in 0..@fetches.size { @fetch_and_serve(batch, @fetches[at], exchange) }
+  @prepare_fetches(batch, max(@pages.frame_count - frames_needed, 0))
+  for at in 0..@fetches.size { @fetch_and_serve(batch, @fetches[at]) }
 }
 
 // Lists the accelerator's fetches, with at most `spare` speculative pages in all, and makes as much
@@ -73,28 +65,8 @@ fn Pager.prepare_fetches(edit self, batch: Batch, spare: Int) {
   }
 
   @evict_unneeded(batch, incoming)
-  if speculative > 0 and @pages.frames.vacant_count() < incoming {
+  if speculative > 0 and @pages.vacant_frames < incoming {
     panic("a batch that speculates has room without evicting a page that it needs")
-  }
-}
-
-// Starts loading what's recorded about the block's needed pages into the processor's cache.
-fn Pager.warm_tables(self, batch: Batch, block: Int) {
-  resident = @pages.residency(block).held(:accelerator)
-  for member in members(batch.demands[block].needed) {
-    @pages.frames.warm(block * pages_per_block + member)
-  }
-
-  for member in members(batch.demands[block].needed & ~resident) {
-    @bounces.warm(block * pages_per_block + member)
-  }
-}
-
-// Does the same for the bytes of the block's first few pieces, which the page table leads to.
-fn Pager.warm_bytes(self, batch: Batch, block: Int) {
-  resident = @pages.residency(block).held(:accelerator)
-  for piece in batch.pieces_in(block).first_items(lookahead) {
-    if (piece.pages & ~resident) == 0 { @pages.frames.at(piece.address, 1).prefetch(0) }
   }
 }
 
@@ -145,18 +117,19 @@ fn Pager.plan(edit self, side: Side, batch: Batch, block: Int, spare: Int) -> Fe
 }
 
 // Runs the accelerator's accesses that need no page to move.
-fn Pager.serve_in_place(edit self, batch: Batch, block: Int, exchange: fn(Kind, Int, edit [u8])) {
+fn Pager.serve_in_place(edit self, batch: Batch, block: Int) {
   demand = batch.demands[block]
   resident = demand.needed & @pages.residency(block).held(:accelerator)
   @pages.touch(block)
   if resident != 0 {
     @pages.make_writable(:accelerator, block, resident & demand.written)
-    @pages.replay(:accelerator, block, resident, batch.pieces_in(block), exchange)
+    @check_served(:accelerator, batch, block, resident)
   }
 
   remote = demand.needed & @bounces.pinned(block)
   if remote != 0 {
-    @pages.replay_remotely(block, remote, batch.pieces_in(block), exchange)
+    @check_served(:host, batch, block, remote)
+    @pages.traffic(block).remote_bytes += batch.bytes_in(block, remote)
   }
 }
 
@@ -164,7 +137,7 @@ fn Pager.serve_in_place(edit self, batch: Batch, block: Int, exchange: fn(Kind, 
 // room for `incoming` pages or no such page is left.
 fn Pager.evict_unneeded(edit self, batch: Batch, incoming: Int) {
   var next = @pages.recency.oldest()
-  while @pages.frames.vacant_count() < incoming {
+  while @pages.vacant_frames < incoming {
     block = next else return
     next = @pages.recency.after(block)
     @evict_from(block, ~batch.demands[block].needed, incoming)
@@ -172,19 +145,14 @@ fn Pager.evict_unneeded(edit self, batch: Batch, incoming: Int) {
 }
 
 // Takes more than one round only if the fetch alone is larger than the accelerator's memory.
-fn Pager.fetch_and_serve(
-  edit self,
-  batch: Batch,
-  fetch: Fetch,
-  exchange: fn(Kind, Int, edit [u8]),
-) {
+fn Pager.fetch_and_serve(edit self, batch: Batch, fetch: Fetch) {
   var waiting = fetch.pages
   while waiting != 0 {
-    round = lowest(waiting, @pages.frames.count)
+    round = lowest(waiting, @pages.frame_count)
     @evict_served(round.count_ones())
     @send(:accelerator, batch, fetch.block, round)
     @pages.make_writable(:accelerator, fetch.block, round & fetch.writable)
-    @pages.replay(:accelerator, fetch.block, round, batch.pieces_in(fetch.block), exchange)
+    @check_served(:accelerator, batch, fetch.block, round)
     waiting &= ~round
   }
 }
@@ -199,7 +167,7 @@ fn Pager.send(edit self, to: Side, batch: Batch, block: Int, pages: PageSet) {
 // Makes room in a batch that's larger than the accelerator's memory. The newest pages go first, so
 // that if the batch is run again, as a sweep over a matrix is, the others are still there.
 fn Pager.evict_served(edit self, incoming: Int) {
-  while @pages.frames.vacant_count() < incoming {
+  while @pages.vacant_frames < incoming {
     block = @pages.recency.newest() else panic("a frame that's in use has a block in the queue")
     @evict_from(block, every_page, incoming)
   }
@@ -208,8 +176,13 @@ fn Pager.evict_served(edit self, incoming: Int) {
 // Evicts as many of a block's candidates as it takes to make room for `incoming` pages.
 fn Pager.evict_from(edit self, block: Int, candidates: PageSet, incoming: Int) {
   residency = @pages.residency(block)
-  shortfall = incoming - @pages.frames.vacant_count()
+  shortfall = incoming - @pages.vacant_frames
   victims = lowest(residency.held(:accelerator) & candidates, shortfall)
   @pages.evict(block, victims)
   @bounces.record_crossing(block, victims & ~residency.held(:host))
+}
+
+fn Pager.check_served(self, side: Side, batch: Batch, block: Int, pages: PageSet) {
+  demand = batch.demands[block]
+  @pages.check_usable(side, block, demand.needed & pages, demand.written & pages)
 }
