@@ -9,6 +9,7 @@ import ./src/address_space { AddressSpace }
 import ./src/batch { Batch }
 import ./src/bounces
 import ./src/contents { Contents }
+import ./src/floats
 import ./src/page_set { block_shift, pages_per_block }
 import ./src/pager { Pager }
 import ./src/pages { Pages }
@@ -26,7 +27,7 @@ pub type Side = residency.Side
 pub type Traffic = traffic.Traffic
 
 // Floats are stored as little-endian F64s.
-pub const float_size = 8
+pub const float_size = floats.float_size
 
 // As many floats as have a size in bytes that fits in a Size.
 pub type FloatCount = Int where 0 <= it <= (1 << 56) / float_size
@@ -113,15 +114,16 @@ pub fn Memory.write(edit self, side: Side, address: Int, contents: [u8]) fails B
 // Reads `count` floats of `float_size` bytes each, as a batch of one access.
 pub fn Memory.read_floats(edit self, side: Side, address: Int, count: FloatCount) -> List<F64>
     fails BadAddress {
-  bytes = @read(side, address, count * float_size)
-  List.filled_by(count, at => F64.from_bits(bytes.load_le64(at * float_size)))
+  size = count * float_size
+  array = @serve_one(side, Access { kind: :read, address, size })
+  floats.decode(@contents.at(array, address, size))
 }
 
 // Writes floats of `float_size` bytes each, as a batch of one access.
 pub fn Memory.write_floats(edit self, side: Side, address: Int, values: [F64]) fails BadAddress {
-  var bytes = List<u8>()
-  bytes.put_le64s(values, value => value.bits())
-  @write(side, address, bytes)
+  size = values.size * float_size
+  array = @serve_one(side, Access { kind: :write, address, size })
+  floats.encode(values, edit @contents.at(array, address, size))
 }
 
 // Says where the page with this address is, without moving it.
