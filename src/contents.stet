@@ -6,7 +6,15 @@
 import ./address_space { AddressSpace, Array }
 import ./batch { Access }
 
+// A scattered batch spends most of its time on cache misses. They overlap if we start each load
+// this many accesses before it's used.
+const lookahead = 32
+const word_size = 8
+
 type Backing { address: Int, bytes: List<u8> }
+
+// How much of a batch, and of its buffer, has been carried out.
+type Progress { accesses: Size, bytes: Size }
 
 // Indexed by an array's position in the address space.
 pub type Contents { backings: List<Backing> = [] }
@@ -27,12 +35,43 @@ pub fn Contents.at(self, array: Int, address: Int, size: Int) -> edit [u8] {
 
 // Carries out accesses in order. `buffer` has their bytes end to end.
 pub fn Contents.exchange(edit self, space: AddressSpace, accesses: [Access], edit buffer: [u8]) {
-  var offset = 0
-  for access in accesses {
-    array = space.find(access.address, access.size) else panic("a batch is checked before it runs")
-    edit bytes = @at(array, access.address, access.size)
-    edit part = buffer[offset..offset + access.size]
-    if access.kind is :write { bytes.copy_from(part) } else { part.copy_from(bytes) }
-    offset += access.size
+  var done = Progress { accesses: 0, bytes: 0 }
+  while accesses.get(done.accesses) is some(next) {
+    array = space.find(next.address, next.size) else panic("a batch is checked before it runs")
+    edit backing = @backings[array]
+    done = exchange_within(backing.address, edit backing.bytes, accesses, edit buffer, done)
   }
+}
+
+// Goes on from `done` for as long as the accesses are in the array that starts at `base`.
+fn exchange_within(
+  base: Int,
+  edit bytes: [u8],
+  accesses: [Access],
+  edit buffer: [u8],
+  done: Progress,
+) -> Progress {
+  var offset = done.bytes
+  for at in done.accesses..accesses.size {
+    Access { kind, address, size } = accesses[at]
+    start = address - base
+    if start < 0 or start > bytes.size - size { return Progress { accesses: at, bytes: offset } }
+    if accesses.get(at + lookahead) is some(later) { bytes.prefetch(later.address - base) }
+
+    if size == word_size {
+      if kind is :write {
+        bytes.store_le64(start, buffer.load_le64(offset))
+      } else {
+        buffer.store_le64(offset, bytes.load_le64(start))
+      }
+    } else if kind is :write {
+      bytes[start..start + size].copy_from(buffer[offset..offset + size])
+    } else {
+      buffer[offset..offset + size].copy_from(bytes[start..start + size])
+    }
+
+    offset += size
+  }
+
+  Progress { accesses: accesses.size, bytes: offset }
 }
