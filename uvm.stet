@@ -77,6 +77,7 @@ pub fn Memory.allocate(edit self, name: Str, size: Size) -> Array {
   array = @space.add(name, size)
   @contents.add(array)
   @pager.pages.add(size, @space.block_count())
+  @batch.cover(@space.block_count())
   @pager.bounces.cover(@space.block_count())
   array
 }
@@ -169,6 +170,6 @@ fn Memory.serve_one(edit self, side: Side, access: Access) -> Int {
 
 // The caller has to have located every access.
 fn Memory.serve(edit self, side: Side, accesses: [Access]) {
-  @batch.load(accesses, @space.block_count())
-  @pager.serve(side, @batch)
+  @batch.load(accesses)
+  @pager.serve(side, @batch, accesses)
 }

@@ -4,13 +4,16 @@ import ./page_set { block_shift }
 
 pub type PageSize = Size where it.is_power_of_two()
 
+// The logarithm of a PageSize.
+pub type PageShift = Int where 0 <= it <= 56
+
 // A named range of addresses. Its size is in bytes.
 pub type Array { pub readonly name: Text, pub readonly address: Int, pub readonly size: Size }
 
 Array is Equal
 
 pub type AddressSpace {
-  pub readonly page_shift: Int,
+  pub readonly page_shift: PageShift,
   pub readonly arrays: List<Array> = [],
 
   // For each block, the position of its array in `arrays`, or none once that's been freed. No two

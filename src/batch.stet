@@ -4,111 +4,106 @@
 // removes its duplicates and puts it in order.
 
 import sorted/numbers { sort_u32s }
-import ./page_set { PageSet, block_shift, pages_per_block }
+import ./address_space { PageShift }
+import ./page_set { PageSet, block_shift, member_of, pages_per_block }
 
 pub type Kind = read | write
 
 // A read or a write of `size` bytes, which may span any number of one array's pages.
 pub data Access { kind: Kind, address: Int, size: Size }
 
-// The part of an access that's inside one block. `offset` is where its bytes start, when those of
-// all the batch's accesses are laid end to end.
-pub data Piece { kind: Kind, address: Int, size: Int, offset: Int, pages: PageSet }
+// What's asked of one block. A page that's written is also needed.
+pub data Demand { needed: PageSet = 0, written: PageSet = 0 }
 
-// What a batch asks of one block.
-pub type Demand {
-  pub readonly needed: PageSet = 0,
-  pub readonly written: PageSet = 0,
-  first_piece: Int = 0,
-  piece_count: Int = 0,
-}
+// The part of an access's demand on a block that earlier accesses had already made.
+pub data Repeat { block: Int, demand: Demand }
 
 // One Batch is loaded again and again, so that its lists are seldom allocated.
 pub type Batch {
-  page_shift: Int,
+  page_shift: PageShift,
 
-  // The blocks that the batch touches, in ascending order.
-  pub readonly blocks: List<u32> = [],
+  // The first `block_count` are the blocks that the batch touches. There's always room for one
+  // more.
+  touched: List<u32> = [0],
+  block_count: Size = 0,
 
   // Indexed by block, and empty for those that the batch doesn't touch.
   pub readonly demands: List<Demand> = [],
-  pieces: List<Piece> = [],
+  pub readonly repeats: List<Repeat> = [],
 }
 
-pub fn Batch.new(page_shift: Int) -> Batch { Batch { page_shift } }
+pub fn Batch.new(page_shift: PageShift) -> Batch { Batch { page_shift } }
 
-// Replaces the batch. The accesses have to be inside the first `block_count` blocks.
-pub fn Batch.load(edit self, accesses: [Access], block_count: Size) {
-  for block in @blocks { @demands[block] = Demand {} }
-  @blocks.clear()
+// Allows for this many blocks.
+pub fn Batch.cover(edit self, block_count: Size) {
   @demands.grow_to(block_count, Demand {})
-
-  @merge(accesses)
-  sort_u32s(edit @blocks)
-  @group_pieces(accesses)
+  @touched.grow_to(block_count + 1, 0)
 }
 
-// Returns a block's pieces in the order of their accesses.
-pub fn Batch.pieces_in(self, block: Int) -> [Piece] {
-  demand = @demands[block]
-  @pieces[demand.first_piece..demand.first_piece + demand.piece_count]
+// Returns the blocks that the batch touches, in ascending order.
+pub fn Batch.blocks(self) -> [u32] { @touched[..@block_count] }
+
+// Replaces the batch. The accesses have to be inside the blocks that it covers.
+pub fn Batch.load(edit self, accesses: [Access]) {
+  for block in @touched[..@block_count] { @demands[block] = Demand {} }
+  @repeats.clear()
+  @block_count = merge(accesses, @page_shift, edit @demands, edit @touched, edit @repeats)
+  if not @blocks().is_sorted() { sort_u32s(edit @touched[..@block_count]) }
 }
 
-// Counts the bytes that the batch reads or writes in some of a block's pages.
-pub fn Batch.bytes_in(self, block: Int, pages: PageSet) -> Int {
+// Returns how many blocks it has listed in `touched`. Whether a block is new and whether an access
+// is a write can't be predicted, so neither takes a branch.
+simd fn merge(
+  accesses: [Access],
+  page_shift: PageShift,
+  edit demands: [Demand],
+  edit touched: [u32],
+  edit repeats: List<Repeat>,
+) -> Size {
+  var count = 0
+  for access in accesses {
+    writes = page_set.every_page * u64(Int(access.kind is :write))
+    each_block(access, page_shift, (block, pages) => {
+      Demand { needed, written } = demands[block]
+      demands[block] = Demand { needed: needed | pages, written: written | (pages & writes) }
+      touched[count] = u32(block)
+      count += Int(needed == 0)
+      if (needed & pages) != 0 {
+        demand = Demand { needed: needed & pages, written: written & pages & writes }
+        repeats.push(Repeat { block, demand })
+      }
+    })
+  }
+
+  count
+}
+
+// Visits each block that the access touches, with the pages that it touches there.
+pub inline fn each_block(access: Access, page_shift: PageShift, visit: fn(Int, PageSet)) {
+  if access.size == 0 { return }
+  first = access.address >> page_shift
+  last = (access.address + access.size - 1) >> page_shift
+  if first == last {
+    visit(first >> block_shift, page_set.only(member_of(first)))
+    return
+  }
+
+  var pages = page_set.span(member_of(first), pages_per_block - 1)
+  for block in first >> block_shift..last >> block_shift {
+    visit(block, replace(edit pages, page_set.every_page))
+  }
+
+  visit(last >> block_shift, pages & page_set.span(0, member_of(last)))
+}
+
+// Counts the access's bytes that are in some of a block's pages.
+pub fn bytes_in(access: Access, page_shift: PageShift, block: Int, pages: PageSet) -> Int {
   var total = 0
-  for piece in @pieces_in(block) {
-    for member in page_set.members(piece.pages & pages) {
-      start = (block * pages_per_block + member) << @page_shift
-      total += min(piece.address + piece.size, start + (1 << @page_shift))
-        - max(piece.address, start)
-    }
+  for member in page_set.members(pages) {
+    start = (block * pages_per_block + member) << page_shift
+    total += min(access.address + access.size, start + (1 << page_shift))
+      - max(access.address, start)
   }
 
   total
-}
-
-fn Batch.merge(edit self, accesses: [Access]) {
-  each_piece(accesses, @page_shift, (block, piece) => {
-    edit demand = @demands[block]
-    if demand.needed == 0 { @blocks.push(u32(block)) }
-    demand.needed |= piece.pages
-    demand.written |= if piece.kind is :write { piece.pages } else { 0 }
-    demand.piece_count += 1
-  })
-}
-
-// This is a counting sort. It has to be stable, so that accesses to a byte keep their order.
-fn Batch.group_pieces(edit self, accesses: [Access]) {
-  var total = 0
-  for block in @blocks {
-    edit demand = @demands[block]
-    demand.first_piece = total
-    total += replace(edit demand.piece_count, 0)
-  }
-
-  @pieces.grow_to(total, Piece { kind: :read, address: 0, size: 0, offset: 0, pages: 0 })
-  each_piece(accesses, @page_shift, (block, piece) => {
-    edit demand = @demands[block]
-    @pieces[demand.first_piece + demand.piece_count] = piece
-    demand.piece_count += 1
-  })
-}
-
-// Cuts the accesses where blocks end, and visits each piece with its block.
-inline fn each_piece(accesses: [Access], page_shift: Int, visit: fn(Int, Piece)) {
-  var offset = 0
-  for access in accesses {
-    var address = access.address
-    end = address + access.size
-    while address < end {
-      block = address >> (page_shift + block_shift)
-      stop = min(end, (block + 1) << (page_shift + block_shift))
-      base = block * pages_per_block
-      pages = page_set.span((address >> page_shift) - base, ((stop - 1) >> page_shift) - base)
-      visit(block, Piece { kind: access.kind, address, size: stop - address, offset, pages })
-      offset += stop - address
-      address = stop
-    }
-  }
 }

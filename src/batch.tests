@@ -1,33 +1,45 @@
 // With pages of 8 bytes, a block has 512.
 const page_shift = 3
 
-test "blocks are sorted, a page is named once, and a write outranks a read" {
+fn loaded(accesses: [Access], block_count: Size) -> Batch {
   var batch = Batch.new(page_shift)
+  batch.cover(block_count)
+  batch.load(accesses)
+  batch
+}
+
+test "blocks are sorted, a page is named once, and a write outranks a read" {
   accesses = [
     Access { kind: :read, address: 1040, size: 4 },
     Access { kind: :read, address: 8, size: 8 },
     Access { kind: :write, address: 1044, size: 2 },
     Access { kind: :read, address: 1024, size: 1 },
     Access { kind: :read, address: 8, size: 8 },
+    Access { kind: :write, address: 1040, size: 9 },
   ]
 
-  batch.load(accesses, 3)
-  expect batch.blocks == [0, 2]
-  expect batch.demands.map(demand => demand.needed) == [0b10, 0, 0b101]
-  expect batch.demands.map(demand => demand.written) == [0, 0, 0b100]
-  expect batch.pieces_in(2).map(piece => piece.offset) == [0, 12, 14]
+  batch = loaded(accesses, 3)
+  expect batch.blocks() == [0, 2]
+  expect batch.demands.map(demand => demand.needed) == [0b10, 0, 0b1101]
+  expect batch.demands.map(demand => demand.written) == [0, 0, 0b1100]
+  expect batch.repeats == [
+    Repeat { block: 2, demand: Demand { needed: 0b100 } },
+    Repeat { block: 0, demand: Demand { needed: 0b10 } },
+    Repeat { block: 2, demand: Demand { needed: 0b100, written: 0b100 } },
+  ]
 }
 
 test "an access is cut where a block ends" {
-  var batch = Batch.new(page_shift)
-  batch.load([Access { kind: :read, address: 510, size: 11 }], 2)
-  expect batch.pieces_in(0) is [Piece { address: 510, size: 2, offset: 0, .. }]
-  expect batch.pieces_in(1) is [Piece { address: 512, size: 9, offset: 2, pages: 0b11, .. }]
+  access = Access { kind: :read, address: 510, size: 11 }
+  expect loaded([access], 2).demands == [Demand { needed: 1 << 63 }, Demand { needed: 0b11 }]
+  expect bytes_in(access, page_shift, 0, 1 << 63) == 2
+    and bytes_in(access, page_shift, 1, 0b11) == 9
 }
 
 test "a load forgets the last batch, and an empty access needs no page" {
-  var batch = Batch.new(page_shift)
-  batch.load([Access { kind: :write, address: 0, size: 1000 }], 2)
-  batch.load([Access { kind: :write, address: 9, size: 0 }], 2)
-  expect batch.blocks.is_empty() and batch.demands.all(demand => demand == Demand {})
+  write = Access { kind: :write, address: 0, size: 1000 }
+  var batch = loaded([write, write], 2)
+  batch.load([Access { kind: :write, address: 9, size: 0 }])
+  expect batch.blocks().is_empty() and batch.repeats.is_empty()
+  expect batch.demands.all(demand => demand == Demand {})
 }

@@ -8,6 +8,9 @@ pub type PageSet = u64
 
 pub const every_page: PageSet = u64.max_value()
 
+// Returns a page's number within its block.
+pub inline fn member_of(page: Int) -> Int { page & (pages_per_block - 1) }
+
 // Returns the pages from `first` to `last`, including both.
 pub inline fn span(first: Int, last: Int) -> PageSet {
   require 0 <= first <= last < pages_per_block

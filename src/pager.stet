@@ -1,6 +1,6 @@
 // Serves a batch's faults: decides which pages to fetch, evict and pin.
 
-import ./batch { Batch }
+import ./batch { Access, Batch, Demand, bytes_in, each_block }
 import ./bounces { Bounces, Pinning }
 import ./neighborhoods
 import ./page_set { PageSet, every_page, lowest, pages_per_block }
@@ -16,16 +16,30 @@ pub fn Pager.new(take pages: Pages, prefetch: Bool, pinning: Pinning?) -> Pager 
   Pager { pages, bounces: Bounces.new(pinning), prefetch }
 }
 
-pub fn Pager.serve(edit self, side: Side, batch: Batch) {
+// `batch` has to have been loaded with `accesses`.
+pub fn Pager.serve(edit self, side: Side, batch: Batch, accesses: [Access]) {
+  if side is :accelerator { @bounces.start_batch() }
+  @count_duplicates(side, batch)
   match side {
     :host => @serve_host(batch)
-    :accelerator => @serve_accelerator(batch)
+    :accelerator => @serve_accelerator(batch, accesses)
+  }
+}
+
+// This has to come before any page moves.
+fn Pager.count_duplicates(edit self, side: Side, batch: Batch) {
+  for repeat in batch.repeats {
+    if side is :accelerator { @bounces.expire_pins(repeat.block) }
+    faults = @faults(side, repeat.block, repeat.demand)
+    if faults != 0 {
+      @pages.traffic(repeat.block).duplicate_faults += faults.count_ones()
+    }
   }
 }
 
 // The host has room for every page, so nothing is evicted.
 fn Pager.serve_host(edit self, batch: Batch) {
-  for block in batch.blocks {
+  for block in batch.blocks() {
     _ = @count_faults(:host, batch, block)
     fetch = @plan(:host, batch, block, pages_per_block)
     @send(:host, batch, block, fetch.pages)
@@ -36,15 +50,17 @@ fn Pager.serve_host(edit self, batch: Batch) {
 
 // Pages that are already on the accelerator are used first, and each other one as it arrives. So
 // the batch has finished with any page that it has to evict, and never fetches one twice.
-fn Pager.serve_accelerator(edit self, batch: Batch) {
-  @bounces.start_batch()
-  var frames_needed = 0
-  for block in batch.blocks {
+fn Pager.serve_accelerator(edit self, batch: Batch, accesses: [Access]) {
+  var frames_needed = 0, remote: PageSet = 0
+  for block in batch.blocks() {
     @bounces.expire_pins(block)
     @pin_bouncing(block, @count_faults(:accelerator, batch, block))
     @serve_in_place(batch, block)
     frames_needed += (batch.demands[block].needed & ~@bounces.pinned(block)).count_ones()
+    remote |= batch.demands[block].needed & @bounces.pinned(block)
   }
+
+  if remote != 0 { @count_remote_bytes(accesses) }
 
   // Speculation gets only the frames that are left over when every needed page has one.
   @prepare_fetches(batch, max(@pages.frame_count - frames_needed, 0))
@@ -56,7 +72,7 @@ fn Pager.serve_accelerator(edit self, batch: Batch) {
 fn Pager.prepare_fetches(edit self, batch: Batch, spare: Int) {
   var incoming = 0, speculative = 0
   @fetches.clear()
-  for block in batch.blocks {
+  for block in batch.blocks() {
     fetch = @plan(:accelerator, batch, block, spare - speculative)
     if fetch.pages == 0 { continue }
     @fetches.push(fetch)
@@ -70,23 +86,31 @@ fn Pager.prepare_fetches(edit self, batch: Batch, spare: Int) {
   }
 }
 
-// Returns the pages that the side can't use as they are, and counts them. A pinned page never
-// faults, since both sides use the host's copy.
+// Returns the pages of a demand that the side can't use as they are. A pinned page never faults,
+// since both sides use the host's copy.
+inline fn Pager.faults(self, side: Side, block: Int, demand: Demand) -> PageSet {
+  residency = @pages.residency(block)
+  unusable = (demand.needed & ~residency.held(side)) | (demand.written & ~residency.writable(side))
+  unusable & ~@bounces.pinned(block)
+}
+
+// Returns the block's faults, and counts them.
 fn Pager.count_faults(edit self, side: Side, batch: Batch, block: Int) -> PageSet {
-  demand = batch.demands[block]
-  unreadable = ~(@pages.residency(block).held(side) | @bounces.pinned(block))
-  unwritable = ~(@pages.residency(block).writable(side) | @bounces.pinned(block))
-  faults = (demand.needed & unreadable) | (demand.written & unwritable)
-  if faults == 0 { return 0 }
-
-  raised = batch.pieces_in(block).sum(piece => {
-    (piece.pages & if piece.kind is :write { unwritable } else { unreadable }).count_ones()
-  })
-
-  edit traffic = @pages.traffic(block)
-  traffic.faults += faults.count_ones()
-  traffic.duplicate_faults += raised - faults.count_ones()
+  faults = @faults(side, block, batch.demands[block])
+  if faults != 0 { @pages.traffic(block).faults += faults.count_ones() }
   faults
+}
+
+// Only the bytes that the accelerator names in a pinned page cross the link.
+fn Pager.count_remote_bytes(edit self, accesses: [Access]) {
+  for access in accesses {
+    each_block(access, @pages.page_shift, (block, pages) => {
+      remote = pages & @bounces.pinned(block)
+      if remote != 0 {
+        @pages.traffic(block).remote_bytes += bytes_in(access, @pages.page_shift, block, remote)
+      }
+    })
+  }
 }
 
 // Leaves the faults that keep bouncing on the host.
@@ -127,10 +151,7 @@ fn Pager.serve_in_place(edit self, batch: Batch, block: Int) {
   }
 
   remote = demand.needed & @bounces.pinned(block)
-  if remote != 0 {
-    @check_served(:host, batch, block, remote)
-    @pages.traffic(block).remote_bytes += batch.bytes_in(block, remote)
-  }
+  if remote != 0 { @check_served(:host, batch, block, remote) }
 }
 
 // Evicts pages that the batch doesn't need, from the least recently used blocks, until there's

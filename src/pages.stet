@@ -1,6 +1,7 @@
 // The two memories and the link between them. This module moves pages and counts the traffic, and
 // the pager decides which ones to move.
 
+import ./address_space { PageShift }
 import ./page_set { PageSet }
 import ./recency { Recency }
 import ./residency { Residency, Side }
@@ -13,7 +14,7 @@ pub type FrameCount = Int where 1 <= it <= 0xffff_ffff
 type Block { array: u32, extent: PageSet, residency: Residency = Residency.new() }
 
 pub type Pages {
-  page_shift: Int,
+  pub readonly page_shift: PageShift,
   pub readonly frame_count: FrameCount,
   pub readonly vacant_frames: Size,
   traffic_by_array: List<Traffic> = [],
@@ -23,7 +24,7 @@ pub type Pages {
   pub readonly recency: Recency = Recency.new(),
 }
 
-pub fn Pages.new(frame_count: FrameCount, page_shift: Int) -> Pages {
+pub fn Pages.new(frame_count: FrameCount, page_shift: PageShift) -> Pages {
   Pages { page_shift, frame_count, vacant_frames: frame_count }
 }
 
