@@ -1,7 +1,7 @@
 // Checks the rules of NOTES.md from outside, knowing nothing of how pages are chosen.
 
 import random
-import uvm { Access, Placement, Traffic }
+import uvm { Access, Memory, Options, Placement, Traffic }
 import ./worlds { World, pages_of, random_batch, random_side, random_world }
 
 const batch_count = 40
@@ -22,6 +22,25 @@ test "both sides see one plain array of bytes" (seed: u64) {
     for side in uvm.Side.all {
       expect world.memory.read(side, array.address, array.size) == expected
     }
+  }
+}
+
+test "words, short ranges and long ones keep their order in a batch" (seed: u64) {
+  var rng = random.new(seed), memory = Memory(4, Options { page_size: 64 })
+  arrays = [memory.allocate("soil", 4096), memory.allocate("rain", 2500)]
+  var flat = List.filled(arrays[1].address + arrays[1].size, u8(0))
+  for _ in 0..4 {
+    accesses = List.filled_by(rng.below(10), _ => {
+      array = arrays[Int(rng.chance(0.2))]
+      size = [0, 8, 8, 100, 2047, 2048, 2048, 2500][rng.below(8)]
+      address = array.address + rng.between(0, array.size - size)
+      Access { kind: if rng.chance(0.5) { :write } else { :read }, address, size }
+    })
+
+    var buffer = rng.bytes(accesses.sum(access => access.size))
+    expected = run_in_order(edit flat, accesses, buffer)
+    memory.run(random_side(edit rng), accesses, edit buffer)
+    expect buffer == expected
   }
 }
 
