@@ -2,7 +2,7 @@
 //
 // Time is counted in the accelerator's batches, so that a run repeats exactly.
 
-import ./page_set { PageSet, members, only, pages_per_block }
+import ./page_set { PageSet }
 
 pub type Positive = Int where it >= 1
 
@@ -10,70 +10,99 @@ pub type Positive = Int where it >= 1
 // of the last. If the accelerator faults on it within `window` more, it's pinned for `duration`.
 pub data Pinning { crossings: Positive = 4, window: Positive = 64, duration: Positive = 256 }
 
-// `latest` is when the page last crossed, or when it was pinned.
-type History { streak: Int = 0, latest: Int = 0 }
+// Pages that last crossed in batch `latest`, which made `length` crossings in a row. Pages mostly
+// cross together and a streak soon ends, so a block has far fewer of these than it has pages.
+type Streak { pages: PageSet, length: Size, latest: Size }
 
-// A block's pinned pages, and when the earliest of them was pinned.
-type Pins { pages: PageSet = 0, earliest: Int = 0 }
+type Pin { pages: PageSet, since: Size }
+
+// No page is in two of a block's streaks, or in two of its pins. The pins are in order of age.
+type History { streaks: List<Streak> = [], pins: List<Pin> = [] }
 
 // With no rule, nothing is ever pinned.
 pub type Bounces {
   rule: Pinning?,
-  now: Int = 0,
+  now: Size = 0,
   histories: List<History> = [],
-  pins: List<Pins> = [],
+
+  // The pages of each block's pins, which every batch asks for.
+  pinned_pages: List<PageSet> = [],
 }
 
 pub fn Bounces.new(rule: Pinning?) -> Bounces { Bounces { rule } }
 
 // Allows for this many blocks.
 pub fn Bounces.cover(edit self, block_count: Size) {
-  @histories.grow_to(block_count * pages_per_block, History {})
-  @pins.grow_to(block_count, Pins {})
+  @histories.grow_to(block_count, History {})
+  @pinned_pages.grow_to(block_count, 0)
 }
 
 pub fn Bounces.start_batch(edit self) { @now += 1 }
 
-pub fn Bounces.pinned(self, block: Int) -> PageSet { @pins[block].pages }
+pub fn Bounces.pinned(self, block: Int) -> PageSet { @pinned_pages[block] }
 
-pub fn Bounces.record_crossing(edit self, block: Int, pages: PageSet) {
+// Starts loading the block's history into the processor's cache.
+pub fn Bounces.warm(self, block: Int) { @histories.prefetch(block) }
+
+// Does the same for the streaks that it leads to.
+pub fn Bounces.warm_streaks(self, block: Int) {
+  streaks = @histories[block].streaks[..]
+  for at in 0..4 { streaks.prefetch(at * 2) }
+}
+
+pub inline fn Bounces.record_crossing(edit self, block: Int, pages: PageSet) {
   rule = @rule else return
-  for member in members(pages) {
-    edit history = @histories[block * pages_per_block + member]
-    history.streak = if @now - history.latest <= rule.window { history.streak + 1 } else { 1 }
-    history.latest = @now
+  if pages == 0 { return }
+
+  // Going backward, a streak that's added or moved by a removal isn't visited again.
+  edit streaks = @histories[block].streaks
+  var first_crossings = pages
+  for at in reverse 0..streaks.size {
+    streak = streaks[at]
+    crossed = streak.pages & pages
+    if @now - streak.latest > rule.window or streak.pages == 0 {
+      streaks.swap_remove(at)
+    } else if crossed != 0 {
+      first_crossings &= ~crossed
+      streaks[at] = Streak { pages: crossed, length: streak.length + 1, latest: @now }
+      if crossed != streak.pages {
+        streaks.push(Streak { ..streak, pages: streak.pages & ~pages })
+      }
+    }
+  }
+
+  if first_crossings != 0 {
+    streaks.push(Streak { pages: first_crossings, length: 1, latest: @now })
   }
 }
 
 // Pins those of the accelerator's faults that are bouncing, and returns them.
 pub fn Bounces.pin_bouncing(edit self, block: Int, faults: PageSet) -> PageSet {
   rule = @rule else return 0
+  if faults == 0 { return 0 }
+
+  edit history = @histories[block]
   var bouncing: PageSet = 0
-  for member in members(faults) {
-    edit history = @histories[block * pages_per_block + member]
-    if history.streak >= rule.crossings and @now - history.latest <= rule.window {
-      history = History { latest: @now }
-      @pins[block].add(member, @now)
-      bouncing |= only(member)
-    }
+  for streak in history.streaks {
+    is_bouncing = (streak.length >= rule.crossings) & (@now - streak.latest <= rule.window)
+    bouncing |= if is_bouncing { streak.pages & faults } else { 0 }
   }
 
+  if bouncing == 0 { return 0 }
+  for edit streak in history.streaks { streak.pages &= ~bouncing }
+  history.pins.push(Pin { pages: bouncing, since: @now })
+  @pinned_pages[block] |= bouncing
   bouncing
 }
 
 // Lets the block's pages migrate again if they've been pinned for long enough.
 pub fn Bounces.expire_pins(edit self, block: Int) {
   rule = @rule else return
-  edit pins = @pins[block]
-  if pins.pages == 0 or @now - pins.earliest < rule.duration { return }
+  if @pinned_pages[block] == 0 { return }
 
-  for member in members(replace(edit pins.pages, 0)) {
-    since = @histories[block * pages_per_block + member].latest
-    if @now - since < rule.duration { pins.add(member, since) }
+  edit pins = @histories[block].pins
+  while pins.first() is some(oldest) and @now - oldest.since >= rule.duration {
+    @pinned_pages[block] &= ~oldest.pages
+    pins.remove(0)
   }
-}
-
-fn Pins.add(edit self, member: Int, since: Int) {
-  @earliest = if @pages == 0 { since } else { min(@earliest, since) }
-  @pages |= only(member)
 }

@@ -22,7 +22,7 @@ const larger_levels = [
 
 // Returns the pages to fetch besides the faults: the rest of each neighborhood that has a fault,
 // and more than half of whose pages are faults or already held. Only `movable` pages count.
-pub fn grow(faults: PageSet, held: PageSet, movable: PageSet) -> PageSet {
+pub inline fn grow(faults: PageSet, held: PageSet, movable: PageSet) -> PageSet {
   claim (result & (faults | held | ~movable)) == 0
 
   candidates = movable & ~(faults | held)

@@ -10,7 +10,18 @@ import ./residency { Side }
 // The pages that are to be sent to one side for a block, and those of them that it may write.
 type Fetch { block: Int, pages: PageSet, writable: PageSet }
 
-pub type Pager { pub pages: Pages, pub bounces: Bounces, prefetch: Bool, fetches: List<Fetch> = [] }
+// How many blocks ahead to start loading a history.
+const lookahead = 8
+
+pub type Pager {
+  pub pages: Pages,
+  pub bounces: Bounces,
+  prefetch: Bool,
+
+  // These are kept between batches only to save allocating them.
+  unsettled: List<u32> = [],
+  fetches: List<Fetch> = [],
+}
 
 pub fn Pager.new(take pages: Pages, prefetch: Bool, pinning: Pinning?) -> Pager {
   Pager { pages, bounces: Bounces.new(pinning), prefetch }
@@ -50,29 +61,53 @@ fn Pager.serve_host(edit self, batch: Batch) {
 
 // Pages that are already on the accelerator are used first, and each other one as it arrives. So
 // the batch has finished with any page that it has to evict, and never fetches one twice.
-fn Pager.serve_accelerator(edit self, batch: Batch, accesses: [Access]) {
-  var frames_needed = 0, remote: PageSet = 0
-  for block in batch.blocks() {
+simd fn Pager.serve_accelerator(edit self, batch: Batch, accesses: [Access]) {
+  var frames_needed = @use_blocks(batch)
+  if @unsettled.is_empty() { return }
+
+  var remote_pages = 0
+  for at in 0..@unsettled.size {
+    block = @unsettled[at]
+    if @unsettled.get(at + lookahead) is some(later) { @bounces.warm_streaks(later) }
     @bounces.expire_pins(block)
     @pin_bouncing(block, @count_faults(:accelerator, batch, block))
     @serve_in_place(batch, block)
-    frames_needed += (batch.demands[block].needed & ~@bounces.pinned(block)).count_ones()
-    remote |= batch.demands[block].needed & @bounces.pinned(block)
+    remote_pages += (batch.demands[block].needed & @bounces.pinned(block)).count_ones()
   }
 
-  if remote != 0 { @count_remote_bytes(accesses) }
+  if remote_pages > 0 { @count_remote_bytes(accesses) }
+  frames_needed -= remote_pages
 
   // Speculation gets only the frames that are left over when every needed page has one.
   @prepare_fetches(batch, max(@pages.frame_count - frames_needed, 0))
   for at in 0..@fetches.size { @fetch_and_serve(batch, @fetches[at]) }
 }
 
+// Marks the batch's blocks as used, and returns how many pages it needs. Most blocks take nothing
+// more, and those that have a fault or a pin are listed in `unsettled`.
+simd fn Pager.use_blocks(edit self, batch: Batch) -> Int {
+  var needed_pages = 0
+  @unsettled.clear()
+  for block in batch.blocks() {
+    demand = batch.demands[block]
+    needed_pages += demand.needed.count_ones()
+    @pages.touch(block)
+    if (@faults(:accelerator, block, demand) | @bounces.pinned(block)) != 0 {
+      @unsettled.push(block)
+      @bounces.warm(block)
+    }
+  }
+
+  needed_pages
+}
+
 // Lists the accelerator's fetches, with at most `spare` speculative pages in all, and makes as much
 // room for them as it can without evicting a page that the batch needs.
-fn Pager.prepare_fetches(edit self, batch: Batch, spare: Int) {
+inline fn Pager.prepare_fetches(edit self, batch: Batch, spare: Int) {
   var incoming = 0, speculative = 0
   @fetches.clear()
-  for block in batch.blocks() {
+  for at in 0..@unsettled.size {
+    block = @unsettled[at]
     fetch = @plan(:accelerator, batch, block, spare - speculative)
     if fetch.pages == 0 { continue }
     @fetches.push(fetch)
@@ -125,7 +160,7 @@ fn Pager.pin_bouncing(edit self, block: Int, faults: PageSet) {
 
 // Chooses the block's missing pages, and at most `spare` of their neighbors, which it counts as
 // prefetched. The neighbors of a write arrive writable, or each would fault again when written.
-fn Pager.plan(edit self, side: Side, batch: Batch, block: Int, spare: Int) -> Fetch {
+inline fn Pager.plan(edit self, side: Side, batch: Batch, block: Int, spare: Int) -> Fetch {
   demand = batch.demands[block]
   held = @pages.residency(block).held(side)
   movable = @pages.extent(block) & ~@bounces.pinned(block)
@@ -144,7 +179,6 @@ fn Pager.plan(edit self, side: Side, batch: Batch, block: Int, spare: Int) -> Fe
 fn Pager.serve_in_place(edit self, batch: Batch, block: Int) {
   demand = batch.demands[block]
   resident = demand.needed & @pages.residency(block).held(:accelerator)
-  @pages.touch(block)
   if resident != 0 {
     @pages.make_writable(:accelerator, block, resident & demand.written)
     @check_served(:accelerator, batch, block, resident)
@@ -156,7 +190,7 @@ fn Pager.serve_in_place(edit self, batch: Batch, block: Int) {
 
 // Evicts pages that the batch doesn't need, from the least recently used blocks, until there's
 // room for `incoming` pages or no such page is left.
-fn Pager.evict_unneeded(edit self, batch: Batch, incoming: Int) {
+inline fn Pager.evict_unneeded(edit self, batch: Batch, incoming: Int) {
   var next = @pages.recency.oldest()
   while @pages.vacant_frames < incoming {
     block = next else return
@@ -166,7 +200,7 @@ fn Pager.evict_unneeded(edit self, batch: Batch, incoming: Int) {
 }
 
 // Takes more than one round only if the fetch alone is larger than the accelerator's memory.
-fn Pager.fetch_and_serve(edit self, batch: Batch, fetch: Fetch) {
+inline fn Pager.fetch_and_serve(edit self, batch: Batch, fetch: Fetch) {
   var waiting = fetch.pages
   while waiting != 0 {
     round = lowest(waiting, @pages.frame_count)
@@ -180,14 +214,14 @@ fn Pager.fetch_and_serve(edit self, batch: Batch, fetch: Fetch) {
 
 // A speculative crossing isn't held against a page, or a wrong guess could pin one that only the
 // accelerator uses.
-fn Pager.send(edit self, to: Side, batch: Batch, block: Int, pages: PageSet) {
+inline fn Pager.send(edit self, to: Side, batch: Batch, block: Int, pages: PageSet) {
   @pages.send(to, block, pages)
   @bounces.record_crossing(block, pages & batch.demands[block].needed)
 }
 
 // Makes room in a batch that's larger than the accelerator's memory. The newest pages go first, so
 // that if the batch is run again, as a sweep over a matrix is, the others are still there.
-fn Pager.evict_served(edit self, incoming: Int) {
+inline fn Pager.evict_served(edit self, incoming: Int) {
   while @pages.vacant_frames < incoming {
     block = @pages.recency.newest() else panic("a frame that's in use has a block in the queue")
     @evict_from(block, every_page, incoming)
@@ -195,7 +229,7 @@ fn Pager.evict_served(edit self, incoming: Int) {
 }
 
 // Evicts as many of a block's candidates as it takes to make room for `incoming` pages.
-fn Pager.evict_from(edit self, block: Int, candidates: PageSet, incoming: Int) {
+inline fn Pager.evict_from(edit self, block: Int, candidates: PageSet, incoming: Int) {
   residency = @pages.residency(block)
   shortfall = incoming - @pages.vacant_frames
   victims = lowest(residency.held(:accelerator) & candidates, shortfall)
