@@ -10,7 +10,7 @@ import ./copying { Move, copy_all }
 
 // A scattered batch spends most of its time on cache misses. They overlap if we start each load
 // this many accesses before it's used.
-const lookahead = 32
+const lookahead = 16
 const word_size = 8
 
 // Accesses of at least this many bytes are collected, so that threads can share them.

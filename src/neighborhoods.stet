@@ -11,9 +11,11 @@ type Level { width: Int, lowest_bits: u64 }
 
 const pairs = Level { width: 2, lowest_bits: 0x5555_5555_5555_5555 }
 
+const quads = Level { width: 4, lowest_bits: 0x1111_1111_1111_1111 }
+
 // A pair that's mostly wanted has nothing left to fetch, so pairs are counted but not judged.
 const larger_levels = [
-  Level { width: 4, lowest_bits: 0x1111_1111_1111_1111 },
+  quads,
   Level { width: 8, lowest_bits: 0x0101_0101_0101_0101 },
   Level { width: 16, lowest_bits: 0x0001_0001_0001_0001 },
   Level { width: 32, lowest_bits: 0x0000_0001_0000_0001 },
@@ -28,15 +30,19 @@ pub inline fn grow(faults: PageSet, held: PageSet, movable: PageSet) -> PageSet 
   candidates = movable & ~(faults | held)
   if faults == 0 or candidates == 0 { return 0 }
 
-  var fault_counts = pairs.add_children(faults)
   var wanted_counts = pairs.add_children(movable & ~candidates)
   var unwanted_counts = pairs.add_children(candidates)
+
+  // A node can't be mostly wanted unless one of its quads is, which in a sparse block is rare.
+  if quads.exceeds(quads.add_children(wanted_counts), quads.add_children(unwanted_counts)) == 0 {
+    return 0
+  }
+
   var chosen: PageSet = 0
   for level in larger_levels {
-    fault_counts = level.add_children(fault_counts)
     wanted_counts = level.add_children(wanted_counts)
     unwanted_counts = level.add_children(unwanted_counts)
-    nodes = level.exceeds(wanted_counts, unwanted_counts) & level.exceeds(fault_counts, 0)
+    nodes = level.exceeds(wanted_counts, unwanted_counts) & level.nodes_with(faults)
     chosen |= level.pages_of(nodes)
   }
 
@@ -55,6 +61,12 @@ inline fn Level.add_children(self, counts: u64) -> u64 {
 inline fn Level.exceeds(self, a: u64, b: u64) -> u64 {
   top_bits = @lowest_bits << (@width - 1)
   ~((b | top_bits) - a) & top_bits
+}
+
+// Returns the top bit of each node that has one of these pages. Any below that bit carries into it.
+inline fn Level.nodes_with(self, pages: PageSet) -> u64 {
+  top_bits = @lowest_bits << (@width - 1)
+  (((pages & ~top_bits) + ~top_bits) | pages) & top_bits
 }
 
 // Returns all the pages of the nodes whose top bit is set.

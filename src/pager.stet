@@ -170,6 +170,8 @@ inline fn Pager.plan(edit self, side: Side, batch: Batch, block: Int, spare: Int
   if missing == 0 or spare == 0 or not @prefetch { return exact }
 
   neighbors = lowest(neighborhoods.grow(missing, held, movable), spare)
+  if neighbors == 0 { return exact }
+
   near_writes = neighbors & neighborhoods.grow(written, held | missing, movable)
   @pages.traffic(block).prefetched_pages += neighbors.count_ones()
   Fetch { block, pages: missing | neighbors, writable: written | near_writes }
