@@ -95,7 +95,10 @@ pub fn Memory.free(edit self, array: Array) fails NotAllocated {
 pub fn Memory.run(edit self, side: Side, accesses: [Access], edit buffer: [u8]) fails BadAddress {
   require buffer.size == accesses.sum(access => Int(access.size))
 
-  for access in accesses { _ = @locate(access.address, access.size) }
+  if @space.find_stray(accesses) is some(at) {
+    fail BadAddress { address: accesses[at].address, size: accesses[at].size }
+  }
+
   @serve(side, accesses)
   @contents.exchange(@space, accesses, edit buffer)
 }

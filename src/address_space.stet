@@ -1,5 +1,6 @@
 // Hands out the addresses that both sides use, and finds the array that an address belongs to.
 
+import ./batch { Access }
 import ./page_set { block_shift }
 
 pub type PageSize = Size where it.is_power_of_two()
@@ -63,6 +64,28 @@ pub fn AddressSpace.find(self, address: Int, size: Size) -> Int? {
   owner = try entry
   candidate = @arrays[owner]
   if 0 <= address - candidate.address <= candidate.size - size { Int(owner) } else { none }
+}
+
+// Returns the position of the first access that no single array has. An array is looked up only
+// when an access isn't in the same one as the last.
+pub fn AddressSpace.find_stray(self, accesses: [Access]) -> Int? {
+  tested claim if result is none {
+    every at in 0..accesses.size { @is_in_an_array(accesses[at].address, accesses[at].size) }
+  }
+
+  var start = 0, end = -1
+  for at, access in accesses {
+    if start <= access.address <= end - access.size { continue }
+    position = @find(access.address, access.size) else return at
+    start = @arrays[position].address
+    end = start + @arrays[position].size
+  }
+
+  none
+}
+
+spec fn AddressSpace.is_in_an_array(self, address: Int, size: Size) -> Bool {
+  @arrays.any(array => array.address <= address and address + size <= array.address + array.size)
 }
 
 fn AddressSpace.block_of(self, address: Int) -> Int { address >> (@page_shift + block_shift) }
