@@ -5,6 +5,7 @@
 
 pub module
 
+import parallel
 import ./src/address_space { AddressSpace }
 import ./src/batch { Batch }
 import ./src/bounces
@@ -31,6 +32,9 @@ pub const float_size = floats.float_size
 
 // As many floats as have a size in bytes that fits in a Size.
 pub type FloatCount = Int where 0 <= it <= (1 << 56) / float_size
+
+// A batch of fewer accesses than this gains nothing from a second thread.
+const least_shared_batch = 4096
 
 pub data Options {
   page_size: PageSize = 4096,
@@ -99,8 +103,19 @@ pub fn Memory.run(edit self, side: Side, accesses: [Access], edit buffer: [u8]) 
     fail BadAddress { address: accesses[at].address, size: accesses[at].size }
   }
 
-  @serve(side, accesses)
-  @contents.exchange(@space, accesses, edit buffer)
+  if accesses.size < least_shared_batch {
+    @serve(side, accesses)
+    @contents.exchange(@space, accesses, edit buffer)
+  } else {
+    // Where a page is makes no difference to its bytes, so neither job has to wait for the other.
+    _ = parallel.both_complete(
+      () => {
+        @batch.load(accesses)
+        @pager.serve(side, @batch, accesses)
+      },
+      () => @contents.exchange(@space, accesses, edit buffer),
+    )
+  }
 }
 
 // Reads bytes, as a batch of one access.
