@@ -16,8 +16,16 @@ type Streak { pages: PageSet, length: Size, latest: Size }
 
 type Pin { pages: PageSet, since: Size }
 
-// No page is in two of a block's streaks, or in two of its pins. The pins are in order of age.
-type History { streaks: List<Streak> = [], pins: List<Pin> = [] }
+// No page is in two of a block's streaks or in two of its pins, and none of those is empty.
+type History {
+  streaks: List<Streak> = [],
+
+  // The pages whose last streak was long enough to pin them, though it may have ended since.
+  suspects: PageSet = 0,
+
+  // In order of age.
+  pins: List<Pin> = [],
+}
 
 // With no rule, nothing is ever pinned.
 pub type Bounces {
@@ -54,42 +62,52 @@ pub inline fn Bounces.record_crossing(edit self, block: Int, pages: PageSet) {
   rule = @rule else return
   if pages == 0 { return }
 
+  edit history = @histories[block]
+  edit streaks = history.streaks
+  var unmatched = pages, suspects = if rule.crossings == 1 { pages } else { 0 }
+
   // Going backward, a streak that's added or moved by a removal isn't visited again.
-  edit streaks = @histories[block].streaks
-  var first_crossings = pages
   for at in reverse 0..streaks.size {
     streak = streaks[at]
     crossed = streak.pages & pages
-    if @now - streak.latest > rule.window or streak.pages == 0 {
+    if @now - streak.latest > rule.window {
       streaks.swap_remove(at)
     } else if crossed != 0 {
-      first_crossings &= ~crossed
       streaks[at] = Streak { pages: crossed, length: streak.length + 1, latest: @now }
       if crossed != streak.pages {
         streaks.push(Streak { ..streak, pages: streak.pages & ~pages })
       }
+
+      if streak.length + 1 >= rule.crossings { suspects |= crossed }
+      unmatched &= ~crossed
+      if unmatched == 0 { break }
     }
   }
 
-  if first_crossings != 0 {
-    streaks.push(Streak { pages: first_crossings, length: 1, latest: @now })
+  if unmatched != 0 {
+    streaks.push(Streak { pages: unmatched, length: 1, latest: @now })
   }
+
+  history.suspects = (history.suspects & ~pages) | suspects
 }
 
 // Pins those of the accelerator's faults that are bouncing, and returns them.
 pub fn Bounces.pin_bouncing(edit self, block: Int, faults: PageSet) -> PageSet {
   rule = @rule else return 0
-  if faults == 0 { return 0 }
-
   edit history = @histories[block]
+  suspects = faults & history.suspects
+  if suspects == 0 { return 0 }
+
   var bouncing: PageSet = 0
-  for streak in history.streaks {
-    is_bouncing = (streak.length >= rule.crossings) & (@now - streak.latest <= rule.window)
-    bouncing |= if is_bouncing { streak.pages & faults } else { 0 }
+  for edit streak in history.streaks {
+    if @now - streak.latest <= rule.window { bouncing |= streak.pages & suspects }
+    streak.pages &= ~suspects
   }
 
+  history.suspects &= ~suspects
+  history.streaks.retain(streak => streak.pages != 0)
   if bouncing == 0 { return 0 }
-  for edit streak in history.streaks { streak.pages &= ~bouncing }
+
   history.pins.push(Pin { pages: bouncing, since: @now })
   @pinned_pages[block] |= bouncing
   bouncing
