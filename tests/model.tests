@@ -2,9 +2,9 @@
 // copies each page that it sends between two separate memories. The package has to return the same
 // bytes, place every page as it does, and report the same traffic.
 
-import random
+import random { Rng }
 import uvm { Access, Array, Memory, Options, Placement, Side, Traffic, float_size }
-import ./worlds { pages_of, random_batch, random_side, random_world }
+import ./worlds { World, pages_of, random_batch, random_side, random_world }
 
 test "bytes, placement and traffic agree with the plain version" (seed: u64) {
   var rng = random.new(seed), world = random_world(edit rng)
@@ -12,20 +12,81 @@ test "bytes, placement and traffic agree with the plain version" (seed: u64) {
   for _ in 0..40 {
     side = random_side(edit rng)
     accesses = random_batch(edit rng, world.arrays)
-    var buffer = rng.bytes(accesses.sum(access => access.size))
-    var expected = copy buffer
-    model.run(side, accesses, edit expected)
-    if accesses is [access] and rng.chance(0.7) {
-      run_alone(edit world.memory, side, access, are_floats(expected), edit buffer)
-    } else {
-      world.memory.run(side, accesses, edit buffer)
+    run_both(edit world, edit model, side, accesses, edit rng)
+    expect_same_placement(world, model)
+  }
+}
+
+test "a small drought study agrees with the plain version" {
+  (plants, row_size, frames) = (64, 128, 128)
+  options = Options { page_size: 16 }
+  var memory = Memory(frames, options), rng = random.new(1)
+  arrays = [plants * row_size, row_size, float_size].map(size => memory.allocate("study", size))
+  var world = World { frames, options, memory, arrays }, model = Model.new(frames, options, arrays)
+  rows = List.filled_by(plants, plant => {
+    Access { kind: :read, address: arrays[0].address + plant * row_size, size: row_size }
+  })
+
+  effects = Access { kind: :read, address: arrays[1].address, size: row_size }
+  progress = Access { kind: :read, address: arrays[2].address, size: float_size }
+  var batches: List<(Side, List<Access>)> = rows.map(row => (:host, [as_write(row)]))
+  for _ in 0..2 {
+    for plant, row in rows {
+      for access in [row, effects, as_write(effects), progress, as_write(progress)] {
+        batches.push((:accelerator, [access]))
+      }
+
+      if plant % 4 == 0 { batches.push((:host, [progress])) }
     }
 
-    expect buffer == expected
-    expect world.arrays.map(array => world.memory.traffic(array)) == model.traffic
-    for number, page in model.pages {
-      expect world.memory.placement(number * world.options.page_size) == page.place
+    for _ in 0..10 {
+      scattered = List.filled_by(32, _ => {
+        row = rows[rng.below(if rng.chance(0.9) { 4 } else { plants })]
+        word = word_in(row, rng.below(row_size / float_size))
+        if rng.chance(0.25) { as_write(word) } else { word }
+      })
+
+      batches.push((:accelerator, scattered))
     }
+
+    for _ in 0..24 {
+      column = rng.below(row_size / float_size)
+      batches.push((:accelerator, rows.map(row => word_in(row, column))))
+    }
+
+    batches.push((:accelerator, rows[..plants / 2].map(as_write)))
+    for access in [effects, rows[0], rows[30]] { batches.push((:host, [access])) }
+  }
+
+  for (side, accesses) in batches { run_both(edit world, edit model, side, accesses, edit rng) }
+  expect_same_placement(world, model)
+  expect model.traffic[0].pinned_pages > 0 and model.traffic[2].pinned_pages > 0
+}
+
+fn as_write(access: Access) -> Access { Access { ..access, kind: :write } }
+
+fn word_in(row: Access, column: Int) -> Access {
+  Access { ..row, address: row.address + column * float_size, size: float_size }
+}
+
+// Runs a batch of random bytes in the package and the model, and compares what they answer.
+fn run_both(edit world: World, edit model: Model, side: Side, accesses: [Access], edit rng: Rng) {
+  var buffer = rng.bytes(accesses.sum(access => access.size))
+  var expected = copy buffer
+  model.run(side, accesses, edit expected)
+  if accesses is [access] and rng.chance(0.7) {
+    run_alone(edit world.memory, side, access, are_floats(expected), edit buffer)
+  } else {
+    world.memory.run(side, accesses, edit buffer)
+  }
+
+  expect buffer == expected
+  expect world.arrays.map(array => world.memory.traffic(array)) == model.traffic
+}
+
+fn expect_same_placement(world: World, model: Model) {
+  for number, page in model.pages {
+    expect world.memory.placement(number * world.options.page_size) == page.place
   }
 }
 
