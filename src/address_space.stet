@@ -69,7 +69,7 @@ pub fn AddressSpace.find(self, address: Int, size: Size) -> Int? {
 // Returns the position of the first access that no single array has. An array is looked up only
 // when an access isn't in the same one as the last.
 pub fn AddressSpace.find_stray(self, accesses: [Access]) -> Int? {
-  tested claim if result is none {
+  claim if result is none {
     every at in 0..accesses.size { @is_in_an_array(accesses[at].address, accesses[at].size) }
   }
 
