@@ -3,7 +3,6 @@
 // They're stored once. Copies of a page exist together only while nobody may write it, so they
 // never differ, and a page crosses the simulated link without its bytes moving in real memory.
 
-import hint
 import ./address_space { AddressSpace, Array }
 import ./batch { Access }
 import ./copying { Move, copy_all }
@@ -61,7 +60,6 @@ fn exchange_short(
   edit buffer: [u8],
   done: Progress,
 ) -> Progress {
-  hint.no_inline()
   var offset = done.bytes
   for at in done.accesses..accesses.size {
     Access { kind, address, size } = accesses[at]
