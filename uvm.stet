@@ -92,6 +92,7 @@ pub fn Memory.free(edit self, array: Array) fails NotAllocated {
   (first_block, end_block) = @space.remove(position) else fail NotAllocated { name: array.name }
   @contents.remove(position)
   @pager.pages.remove(first_block, end_block)
+  @pager.bounces.forget(first_block, end_block)
 }
 
 // Runs accesses as one batch, with the results that they'd have if they ran in order. `buffer` has

@@ -45,6 +45,12 @@ pub fn Bounces.cover(edit self, block_count: Size) {
   @pinned_pages.grow_to(block_count, 0)
 }
 
+// Releases what's recorded about a freed array's blocks.
+pub fn Bounces.forget(edit self, first_block: Int, end_block: Int) {
+  @histories[first_block..end_block].fill(History {})
+  @pinned_pages[first_block..end_block].fill(0)
+}
+
 pub fn Bounces.start_batch(edit self) { @now += 1 }
 
 pub fn Bounces.pinned(self, block: Int) -> PageSet { @pinned_pages[block] }

@@ -28,3 +28,16 @@ test "a block never has more streaks than pages" (crossings: List<PageSet>) {
     expect bounces.histories[0].streaks.size <= page_set.pages_per_block
   }
 }
+
+test "forgetting a block leaves the others alone" {
+  var bounces = Bounces.new(Pinning { crossings: 1 })
+  bounces.cover(3)
+  for block in 0..3 {
+    bounces.record_crossing(block, 0b11)
+    _ = bounces.pin_bouncing(block, 0b01)
+  }
+
+  bounces.forget(1, 2)
+  expect bounces.pinned_pages == [1, 0, 1]
+  expect bounces.histories.map(history => history.streaks.size) == [1, 0, 1]
+}
