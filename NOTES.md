@@ -1,6 +1,9 @@
 # Notes
 
 ## Open questions
+- Does moving a page "across a simulated link" have to copy its bytes in real memory? We take it
+  that it doesn't, since no caller can tell. A page faults, takes a frame, is evicted and counts as
+  traffic, but its bytes are stored once. A link to a real device would need the copying back.
 - Does "only one writable copy" allow copies that can't be written? We take it that it does. Both
   sides may hold a page while they only read it, so evicting an input matrix costs no traffic.
 - What makes a neighborhood's page "wanted"? We count the pages that the batch faults on and those
@@ -29,5 +32,7 @@
   but sending back an evicted page does.
 - A pin that has run out is lifted when the accelerator next touches its block.
 - Addresses are never reused. A freed array stays in the report, and its page table entries, about
-  1.4 KB for each block of 64 pages, last as long as the Memory does.
-- Every array has to fit in the real machine's memory, beside the accelerator's.
+  130 bytes for each block of 64 pages, last as long as the Memory does.
+- Every array has to fit in the real machine's memory. The accelerator's size takes none of it.
+- A large array takes real memory as it's written, on Linux usually 2 MB at a time. So one that's
+  written in only a few scattered places takes far more than those bytes.

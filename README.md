@@ -62,30 +62,51 @@ in a matrix four times the size of the accelerator. Prefetching cuts that matrix
    blocks. If the batch itself doesn't fit, nothing is prefetched, and pages that it has finished
    with give way to the rest.
 
+The link is simulated by recording where each page is and counting what crosses. A page's copies
+never differ, so its bytes are stored once, and a transfer copies nothing in real memory.
+
 ## Speed
 
+[bench/study.stet](bench/study.stet) is a drought study on a 1 GiB matrix of floats, with a 256 MiB
+accelerator. It takes about 4.3 s on four cores of a 2.1 GHz Xeon, or 4.7 s on one. Its peak of
+1,544 MiB is the matrix, its own 512 MiB of new rows, and 8 MiB for everything else. These times
+include the study's own work, and vary by a fifth between runs.
+
+| Part | Time |
+|-|-:|
+| The host fills the matrix, once | 200 ms |
+| In each of 8 rounds, the accelerator reads each row and updates the effects | 250 ms |
+| It runs 4,000 batches of 1,024 scattered accesses | 160 ms |
+| It reads 32 columns | 37 ms |
+| It rewrites 512 MiB in one batch | 33 ms |
+
+A batch uses more than one thread if it has 4,096 accesses, or if it reads or writes 1 MiB by
+consecutive accesses of at least 2 KiB. That changes no result. `STET_CORES=1` keeps it to one.
+
 [bench/main.stet](bench/main.stet) uses a 4 GiB array and a 1 GiB accelerator, and needs about
-5.5 GB. These are rough times for each 8-byte access, on one core of a 2.7 GHz Xeon. The last column
-has as many pages but makes them tiny, which leaves just the bookkeeping.
+4.3 GB. These are rough times for each 8-byte access. The last column has as many pages but makes
+them tiny, which leaves just the bookkeeping.
 
 | Batches of 256 | 4 KiB pages | 8-byte pages |
 |-|-:|-:|
-| Random reads of a few resident pages | 25 ns | 25 ns |
-| Random reads of all resident pages | 250 ns | 60 ns |
-| A sweep that fetches each page | 550 ns | 35 ns |
-| Random writes, most of which fetch a page and send one back | 2,600 ns | 320 ns |
-| A million random writes as one batch | 620 ns | 115 ns |
+| Random reads of a few resident pages | 20 ns | 20 ns |
+| Random reads of all resident pages | 35 ns | 25 ns |
+| A sweep that fetches each page | 25 ns | 12 ns |
+| Random writes, most of which fetch a page and send one back | 120 ns | 110 ns |
+| A million random writes as one batch | 25 ns | 20 ns |
 
 ## What's proved, and what isn't
 
 **Proved**
 - In the record of who holds each page, a page that one side may write has no copy on the other
-  side, and every page has a copy somewhere. That the bytes follow this record is only tested.
-- The address check accepts a range only if it's inside one array.
+  side, and every page has a copy somewhere. That the pager keeps the right record is only tested.
+- The address check accepts a range only if it's inside one array, and a batch only if each of its
+  accesses is. That it accepts all of those, and refuses a freed array's, is only tested.
 - A neighborhood never adds a page that's already held, or that it was told can't move.
 
 **Checked at run time,** with a panic if a bug breaks it
-- Each access uses a copy that the record allows it to read or write.
+- Once a fault has been served, the record lets that side read or write the page as it asked, or
+  the page is pinned and the host may.
 - A batch that prefetches has room for all its fetches once unneeded pages have been evicted.
 - Indexes and arithmetic stay in range.
 
@@ -93,5 +114,6 @@ has as many pages but makes them tiny, which leaves just the bookkeeping.
 - Both sides read what was last written, and every access is served. Random batches are compared
   with ordinary memory, and one batch is 64 times the size of the accelerator.
 - Speculation never evicts a page that the batch needs, and no page is fetched twice in a batch.
-- Placement, neighborhoods, pins and all the traffic counts match a plain, page-by-page version.
+- The bytes, placement, neighborhoods, pins and all the traffic counts match a plain, page-by-page
+  version, which does copy each page between two separate memories.
 - A refused batch changes nothing, and a freed array's addresses are refused.

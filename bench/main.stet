@@ -22,7 +22,7 @@ fn time_workloads(page_size: uvm.PageSize) {
   matrix = memory.allocate("matrix", array_pages * page_size)
   in_order = List.filled_by(array_pages, page => matrix.address + page * page_size)
 
-  // Touching both memories first keeps the real machine's page faults out of the times.
+  // This keeps the real machine's page faults out of the times, and fills the accelerator.
   ones = List.filled(page_size, u8(1))
   for address in in_order { memory.write(:host, address, ones) }
   for address in in_order[..accelerator_pages] { _ = memory.read(:accelerator, address, 1) }
@@ -46,6 +46,6 @@ fn time_workloads(page_size: uvm.PageSize) {
 fn main() {
   time_workloads(4096)
 
-  // With pages of one word there's next to nothing to copy, which leaves the bookkeeping.
+  // With pages of one word the array fits in the processor's cache, which leaves the bookkeeping.
   time_workloads(word_size)
 }

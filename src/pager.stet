@@ -177,7 +177,7 @@ inline fn Pager.plan(edit self, side: Side, batch: Batch, block: Int, spare: Int
   Fetch { block, pages: missing | neighbors, writable: written | near_writes }
 }
 
-// Runs the accelerator's accesses that need no page to move.
+// Serves the accelerator's demands that need no page to move.
 fn Pager.serve_in_place(edit self, batch: Batch, block: Int) {
   demand = batch.demands[block]
   resident = demand.needed & @pages.residency(block).held(:accelerator)
