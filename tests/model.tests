@@ -3,8 +3,10 @@
 // bytes, place every page as it does, and report the same traffic.
 
 import random { Rng }
-import uvm { Access, Array, Memory, Options, Placement, Side, Traffic, float_size }
-import ./worlds { World, pages_of, random_batch, random_side, random_world }
+import uvm { Access, Array, Kind, Memory, Options, Pinning, Placement, Side, Traffic, float_size }
+import ./worlds {
+  World, pages_of, random_batch, random_side, random_world, scattered_batch, world_with_pages,
+}
 
 test "bytes, placement and traffic agree with the plain version" (seed: u64) {
   var rng = random.new(seed), world = random_world(edit rng)
@@ -13,6 +15,43 @@ test "bytes, placement and traffic agree with the plain version" (seed: u64) {
     side = random_side(edit rng)
     accesses = random_batch(edit rng, world.arrays)
     run_both(edit world, edit model, side, accesses, edit rng)
+    expect_same_placement(world, model)
+  }
+}
+
+test "pages of any size, and batches of many accesses, agree with the plain version" (seed: u64) {
+  set_time_limit(120s)
+  var rng = random.new(seed)
+  page_size = 1 << rng.below(14)
+  var world = world_with_pages(edit rng, page_size)
+  var model = Model.new(world.frames, world.options, world.arrays)
+  for _ in 0..12 {
+    side = random_side(edit rng)
+    count = rng.below(100)
+    accesses = if count < 25 {
+      random_batch(edit rng, world.arrays)
+    } else {
+      scattered_batch(edit rng, world, count - 20)
+    }
+
+    run_both(edit world, edit model, side, accesses, edit rng)
+    expect_same_placement(world, model)
+  }
+}
+
+test "batches that are large enough for threads agree with the plain version" (seed: u64) {
+  set_time_limit(120s)
+  var rng = random.new(seed)
+  frames = 1 + (rng.below(12_000) >> rng.below(6))
+  options = Options { page_size: 8, pinning: Pinning { crossings: rng.between(1, 3), duration: 2 } }
+  var memory = Memory(frames, options)
+
+  // One array has hundreds of blocks, and the other's few pages are named again and again.
+  arrays = [memory.allocate("matrix", 260 * 64 * 8 + 3), memory.allocate("effects", 100 * 8)]
+  var world = World { frames, options, memory, arrays }, model = Model.new(frames, options, arrays)
+  for side in [Side.accelerator, random_side(edit rng), :accelerator] {
+    count = [4095, 4096, 5000][rng.below(3)]
+    run_both(edit world, edit model, side, scattered_batch(edit rng, world, count), edit rng)
     expect_same_placement(world, model)
   }
 }
@@ -88,6 +127,8 @@ fn expect_same_placement(world: World, model: Model) {
   for number, page in model.pages {
     expect world.memory.placement(number * world.options.page_size) == page.place
   }
+
+  expect world.memory.resident_pages() == model.frames_in_use
 }
 
 // Runs an access by one of the calls that take only one.
@@ -127,6 +168,7 @@ type Model {
   pages: Map<Int, Page>,
   traffic: List<Traffic>,
   now: Int = 0,
+  frames_in_use: Int = 0,
 
   // From the least to the most recently used by the accelerator.
   blocks: List<Int> = [],
@@ -147,63 +189,81 @@ fn Model.new(frames: Int, options: Options, arrays: [Array]) -> Model {
 fn Model.run(edit self, side: Side, accesses: [Access], edit buffer: [u8]) {
   needed = sorted_set(accesses.flat_map(access => pages_of(access, @options.page_size)))
   writes = accesses.filter(access => access.kind is :write)
-  written = writes.flat_map(access => pages_of(access, @options.page_size))
+  written = Set.of(writes.flat_map(access => pages_of(access, @options.page_size)))
+  pieces = cut_into_pages(accesses, @options.page_size).group_by(piece => piece.number)
   if side is :accelerator { @start_batch(blocks_of(needed)) }
   for number in @raise_faults(side, accesses) {
     if side is :accelerator and @is_bouncing(number) {
-      @page(number) = Page { ..@page(number), place: :pinned, crossings: [], pinned_at: @now }
+      @put(number, :pinned)
+      @page(number) = Page { ..@page(number), crossings: [], pinned_at: @now }
       @counts(number).pinned_pages += 1
     } else if @holds(side, number) {
-      @page(number).place = alone_on(side)
+      @put(number, alone_on(side))
     }
   }
 
-  if side is :accelerator { @count_remote_bytes(accesses) }
+  if side is :accelerator { @count_remote_bytes(pieces) }
   unpinned = needed.filter(number => @page(number).place is not :pinned)
   missing = unpinned.filter(number => not @holds(side, number))
-  @replay(side, needed.filter(number => not missing.has(number)), accesses, edit buffer)
+  in_place = needed.filter(number => @page(number).place is :pinned or @holds(side, number))
+  @replay(side, in_place, pieces, edit buffer)
   var neighbors = @neighbors(side, missing, missing)
   if side is :accelerator { neighbors.truncate(max(@frames - unpinned.size, 0)) }
   for number in neighbors { @counts(number).prefetched_pages += 1 }
-  moved = written + @neighbors(side, missing.filter(number => written.has(number)), missing)
+  near_writes = @neighbors(side, missing.filter(number => written.has(number)), missing)
+  moved = written.union(Set.of(near_writes))
   incoming = sorted_set(missing + neighbors)
-  if side is :accelerator { @make_room(incoming.size, @blocks, needed) }
+  if side is :accelerator { @make_room(incoming.size, @blocks, Set.of(needed)) }
 
-  for block in blocks_of(incoming) {
-    in_block = incoming.filter(number => number / 64 == block)
+  for block, in_block in incoming.group_by(number => number / 64) {
     for round in in_block.chunks(if side is :host { 64 } else { @frames }) {
       if side is :accelerator {
-        @make_room(round.size, @blocks.reversed(), [])
+        @make_room(round.size, @blocks.reversed(), Set())
         @use(block)
       }
 
       @transfer(side, round)
       for number in round {
-        @page(number).place = if moved.has(number) { alone_on(side) } else { :shared }
-        if missing.has(number) { @record_crossing(number) }
+        @put(number, if moved.has(number) { alone_on(side) } else { :shared })
+        if pieces.has(number) { @record_crossing(number) }
       }
 
-      @replay(side, round, accesses, edit buffer)
+      @replay(side, round, pieces, edit buffer)
     }
   }
 }
 
-// Runs the parts of the accesses that fall in these pages, a byte at a time.
-fn Model.replay(edit self, side: Side, numbers: [Int], accesses: [Access], edit buffer: [u8]) {
-  size = @options.page_size
-  ready = Set.of(numbers)
-  var at = 0
-  for access in accesses {
-    for address in access.address..access.address + access.size {
-      if ready.has(address / size) {
-        edit page = @page(address / size)
-        is_on_host = side is :host or page.place is :pinned
-        edit bytes = if is_on_host { page.host_copy } else { page.accelerator_copy }
-        edit byte = bytes[address % size]
-        if access.kind is :write { byte = buffer[at] } else { buffer[at] = byte }
-      }
+// The part of an access that's in one page. It starts at `start` there, and `at` in the buffer.
+data Piece { number: Int, kind: Kind, start: Int, at: Int, size: Int }
 
-      at += 1
+// Each page's pieces, in the batch's order.
+type Pieces = Map<Int, List<Piece>>
+
+fn cut_into_pages(accesses: [Access], page_size: Int) -> List<Piece> {
+  var pieces = List<Piece>(), at = 0
+  for access in accesses {
+    for number in pages_of(access, page_size) {
+      start = max(access.address - number * page_size, 0)
+      size = min(access.address + access.size - number * page_size, page_size) - start
+      pieces.push(Piece { number, kind: access.kind, start, at, size })
+      at += size
+    }
+  }
+
+  pieces
+}
+
+// Runs the parts of the accesses that fall in these pages, on the copies that the side reaches.
+fn Model.replay(edit self, side: Side, numbers: [Int], pieces: Pieces, edit buffer: [u8]) {
+  for number in numbers {
+    in_page = pieces.get(number) else continue
+    edit page = @page(number)
+    is_on_host = side is :host or page.place is :pinned
+    edit bytes = if is_on_host { page.host_copy } else { page.accelerator_copy }
+    for piece in in_page {
+      edit stored = bytes[piece.start..piece.start + piece.size]
+      edit given = buffer[piece.at..piece.at + piece.size]
+      if piece.kind is :write { stored.copy_from(given) } else { given.copy_from(stored) }
     }
   }
 }
@@ -212,9 +272,9 @@ fn Model.start_batch(edit self, blocks: [Int]) {
   @now += 1
   for block in blocks { @use(block) }
   rule = @options.pinning else return
-  for number in @pages.keys().filter(number => blocks.has(number / 64)) {
+  for number in blocks.flat_map(block => @pages_in(block)) {
     if @page(number).place is :pinned and @now - @page(number).pinned_at >= rule.duration {
-      @page(number).place = :host
+      @put(number, :host)
     }
   }
 }
@@ -234,11 +294,10 @@ fn Model.raise_faults(edit self, side: Side, accesses: [Access]) -> List<Int> {
   faults.keys()
 }
 
-fn Model.count_remote_bytes(edit self, accesses: [Access]) {
-  for access in accesses {
-    for address in access.address..access.address + access.size {
-      number = address / @options.page_size
-      if @page(number).place is :pinned { @counts(number).remote_bytes += 1 }
+fn Model.count_remote_bytes(edit self, pieces: Pieces) {
+  for number, in_page in pieces {
+    if @page(number).place is :pinned {
+      @counts(number).remote_bytes += in_page.sum(piece => piece.size)
     }
   }
 }
@@ -268,18 +327,18 @@ fn Model.neighbors(self, side: Side, leaves: [Int], missing: [Int]) -> List<Int>
   sorted_set(found)
 }
 
-fn Model.make_room(edit self, incoming: Int, take order: List<Int>, kept: [Int]) {
+fn Model.make_room(edit self, incoming: Int, take order: List<Int>, kept: Set<Int>) {
   for block in order {
-    resident = @pages.keys().filter(number => @holds(:accelerator, number))
-    excess = resident.size + incoming - @frames
+    excess = @frames_in_use + incoming - @frames
     if excess <= 0 { return }
-    var victims = resident.filter(number => number / 64 == block and not kept.has(number))
+    var victims = @pages_in(block)
+    victims.retain(number => @holds(:accelerator, number) and not kept.has(number))
     victims.truncate(excess)
     dirty = victims.filter(number => not @holds(:host, number))
     @transfer(:host, dirty)
     for number in dirty { @record_crossing(number) }
     for number in victims {
-      @page(number).place = :host
+      @put(number, :host)
       @counts(number).evicted_pages += 1
     }
   }
@@ -308,6 +367,16 @@ fn Model.record_crossing(edit self, number: Int) {
 fn Model.use(edit self, block: Int) {
   @blocks.retain(other => other != block)
   @blocks.push(block)
+}
+
+fn Model.put(edit self, number: Int, place: Placement) {
+  @frames_in_use -= Int(@holds(:accelerator, number))
+  @page(number).place = place
+  @frames_in_use += Int(@holds(:accelerator, number))
+}
+
+fn Model.pages_in(self, block: Int) -> List<Int> {
+  List.filled_by(64, at => block * 64 + at).filter(number => @pages.has(number))
 }
 
 fn Model.holds(self, side: Side, number: Int) -> Bool {

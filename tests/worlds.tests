@@ -1,11 +1,16 @@
 // Small random workloads, crowded enough that pages are often evicted, prefetched and pinned.
 
 import random { Rng }
-import uvm { Access, Array, Memory, Options, Pinning, Side }
+import uvm { Access, Array, Memory, Options, PageSize, Pinning, Side }
 
 pub data World { frames: Int, options: Options, memory: Memory, arrays: List<Array> }
 
 pub fn random_world(edit rng: Rng) -> World {
+  page_size = 1 << rng.below(3)
+  world_with_pages(edit rng, page_size)
+}
+
+pub fn world_with_pages(edit rng: Rng, page_size: PageSize) -> World {
   frames = 1 + skewed_below(edit rng, 200)
   pinning = Pinning {
     crossings: rng.between(1, 4),
@@ -14,7 +19,7 @@ pub fn random_world(edit rng: Rng) -> World {
   }
 
   options = Options {
-    page_size: 1 << rng.below(3),
+    page_size,
     prefetch: rng.chance(0.9),
     pinning: if rng.chance(0.8) { pinning } else { none },
   }
@@ -38,11 +43,23 @@ pub fn random_batch(edit rng: Rng, arrays: [Array]) -> List<Access> {
   })
 }
 
+// Returns words and other accesses of up to two pages, anywhere in the arrays.
+pub fn scattered_batch(edit rng: Rng, world: World, count: Size) -> List<Access> {
+  write_chance = rng.float()
+  List.filled_by(count, _ => {
+    array = world.arrays[rng.below(world.arrays.size)]
+    wanted_size = if rng.chance(0.7) { 8 } else { rng.between(0, 2 * world.options.page_size) }
+    size = min(wanted_size, array.size)
+    address = array.address + rng.between(0, array.size - size)
+    Access { kind: if rng.chance(write_chance) { :write } else { :read }, address, size }
+  })
+}
+
 // Lists the pages that an access touches.
 pub fn pages_of(access: Access, page_size: Int) -> List<Int> {
-  var pages = List.filled_by(access.size, at => (access.address + at) / page_size)
-  pages.dedup()
-  pages
+  if access.size == 0 { return [] }
+  (first, last) = (access.address / page_size, (access.address + access.size - 1) / page_size)
+  List.filled_by(last + 1 - first, at => first + at)
 }
 
 // Favors small numbers.
