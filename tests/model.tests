@@ -3,7 +3,10 @@
 // bytes, place every page as it does, and report the same traffic.
 
 import random { Rng }
-import uvm { Access, Array, Kind, Memory, Options, Pinning, Placement, Side, Traffic, float_size }
+import uvm {
+  Access, Array, BadAddress, Kind, Memory, NotAllocated, Options, Pinning, Placement, Side, Traffic,
+  float_size,
+}
 import ./worlds {
   World, pages_of, random_batch, random_side, random_world, scattered_batch, world_with_pages,
 }
@@ -52,6 +55,64 @@ test "batches that are large enough for threads agree with the plain version" (s
   for side in [Side.accelerator, random_side(edit rng), :accelerator] {
     count = [4095, 4096, 5000][rng.below(3)]
     run_both(edit world, edit model, side, scattered_batch(edit rng, world, count), edit rng)
+    expect_same_placement(world, model)
+  }
+}
+
+test "arrays that come and go between batches agree with the plain version" (seed: u64) {
+  var rng = random.new(seed), world = random_world(edit rng)
+  var model = Model.new(world.frames, world.options, world.arrays)
+  var live = copy world.arrays, freed = List<Array>()
+  for _ in 0..40 {
+    if live.size > 1 and rng.chance(0.15) {
+      array = live.remove(rng.below(live.size))
+      world.memory.free(array)
+      model.free(array)
+      freed.push(array)
+    }
+
+    if rng.chance(0.15) {
+      array = world.memory.allocate("rain", rng.below(130 * world.options.page_size))
+      expect world.arrays.all(older => older.address + older.size < array.address)
+      model.allocate(array)
+      world.arrays.push(array)
+      live.push(array)
+    }
+
+    side = random_side(edit rng)
+    accesses = random_batch(edit rng, live)
+
+    // The plain version isn't told of a refused batch, so it would differ if that changed anything.
+    if rng.choice(freed) is some(array) {
+      stray = Access { kind: :write, address: array.address, size: rng.between(0, array.size) }
+      expect_refused(edit world.memory, side, accesses + [stray], edit rng)
+      expect world.memory.free(array) fails NotAllocated { .. }
+    }
+
+    run_both(edit world, edit model, side, accesses, edit rng)
+    expect_same_placement(world, model)
+  }
+}
+
+test "each of the calls that take one access agrees with the plain version" (seed: u64) {
+  set_time_limit(120s)
+  var rng = random.new(seed)
+  page_size = 4 << rng.below(6)
+  var world = world_with_pages(edit rng, page_size)
+  var model = Model.new(world.frames, world.options, world.arrays)
+  for step in 0..24 {
+    (side, array) = (random_side(edit rng), world.arrays[rng.between(1, 2)])
+    count = rng.between(0, array.size / float_size) >> rng.below(6)
+    address = array.address + rng.between(0, array.size - count * float_size)
+    access = Access { kind: Kind.all[rng.below(2)], address, size: count * float_size }
+
+    // No byte has its top bits set, so none of these is a NaN even when it's read out of step.
+    var buffer = rng.bytes(access.size).map(byte => byte & 0x3f)
+    var expected = copy buffer
+    model.run(side, [access], edit expected)
+    run_alone(edit world.memory, side, access, step % 2 == 0, edit buffer)
+    expect buffer == expected
+    expect_same_traffic(world, model)
     expect_same_placement(world, model)
   }
 }
@@ -120,6 +181,28 @@ fn run_both(edit world: World, edit model: Model, side: Side, accesses: [Access]
   }
 
   expect buffer == expected
+  expect_same_traffic(world, model)
+}
+
+// The last access has to be the only one that's in no array.
+fn expect_refused(edit memory: Memory, side: Side, accesses: [Access], edit rng: Rng) {
+  Access { address, size, .. } = accesses[accesses.size - 1]
+  given = rng.bytes(accesses.sum(access => access.size))
+  var buffer = copy given
+  expect memory.run(side, accesses, edit buffer) fails BadAddress {
+    address: (address),
+    size: (size),
+  }
+
+  expect buffer == given
+  expect memory.read(side, address, size) fails BadAddress { .. }
+  expect memory.write(side, address, given[..size]) fails BadAddress { .. }
+  expect memory.read_floats(side, address, size / float_size) fails BadAddress { .. }
+  expect memory.write_floats(side, address, []) fails BadAddress { .. }
+  expect memory.placement(address) fails BadAddress { .. }
+}
+
+fn expect_same_traffic(world: World, model: Model) {
   expect world.arrays.map(array => world.memory.traffic(array)) == model.traffic
 }
 
@@ -175,15 +258,29 @@ type Model {
 }
 
 fn Model.new(frames: Int, options: Options, arrays: [Array]) -> Model {
-  var pages = Map<Int, Page>()
-  for position, array in arrays {
-    whole = Access { kind: :read, address: array.address, size: array.size }
-    for number in pages_of(whole, options.page_size) {
-      pages[number] = Page { array: position, host_copy: List.filled(options.page_size, u8(0)) }
-    }
+  var model = Model { frames, options, pages: Map(), traffic: [] }
+  for array in arrays { model.allocate(array) }
+  model
+}
+
+fn Model.allocate(edit self, array: Array) {
+  zeros = List.filled(@options.page_size, u8(0))
+  for number in @pages_of_array(array) {
+    @pages[number] = Page { array: @traffic.size, host_copy: zeros }
   }
 
-  Model { frames, options, pages, traffic: arrays.map(_ => Traffic {}) }
+  @traffic.push(Traffic {})
+}
+
+fn Model.free(edit self, array: Array) {
+  for number in @pages_of_array(array) {
+    @put(number, :host)
+    _ = @pages.swap_remove(number)
+  }
+}
+
+fn Model.pages_of_array(self, array: Array) -> List<Int> {
+  pages_of(Access { kind: :read, address: array.address, size: array.size }, @options.page_size)
 }
 
 fn Model.run(edit self, side: Side, accesses: [Access], edit buffer: [u8]) {
