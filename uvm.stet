@@ -78,6 +78,11 @@ pub fn Memory.new(accelerator_pages: FrameCount, options: Options = Options {}) 
 
 // Makes an array of `size` zero bytes, which starts on the host, at the start of a page.
 pub fn Memory.allocate(edit self, name: Str, size: Size) -> Array {
+  claim result.size == size and @is_live(result)
+  claim every array in old @space.arrays {
+    array.address + array.size < result.address and @is_live(array) == (old self).is_live(array)
+  }
+
   array = @space.add(name, size)
   @contents.add(array)
   @pager.pages.add(size, @space.block_count())
@@ -88,6 +93,12 @@ pub fn Memory.allocate(edit self, name: Str, size: Size) -> Array {
 
 // Releases an array's memory on both sides. Its addresses are refused from then on.
 pub fn Memory.free(edit self, array: Array) fails NotAllocated {
+  claim succeeds == (old self).is_live(array)
+  claim if fails { identical(self, old self) }
+  claim every other in @space.arrays {
+    @is_live(other) == (other != array and (old self).is_live(other))
+  }
+
   position = @position_of(array)
   (first_block, end_block) = @space.remove(position) else fail NotAllocated { name: array.name }
   @contents.remove(position)
@@ -99,6 +110,8 @@ pub fn Memory.free(edit self, array: Array) fails NotAllocated {
 // their bytes end to end: a write takes its part of the buffer, and a read fills its part.
 pub fn Memory.run(edit self, side: Side, accesses: [Access], edit buffer: [u8]) fails BadAddress {
   require buffer.size == accesses.sum(access => Int(access.size))
+  claim succeeds == every access in accesses { (old self).has(access.address, access.size) }
+  claim if fails { identical(self, old self) and buffer == old buffer }
 
   if @space.find_stray(accesses) is some(at) {
     fail BadAddress { address: accesses[at].address, size: accesses[at].size }
@@ -121,12 +134,18 @@ pub fn Memory.run(edit self, side: Side, accesses: [Access], edit buffer: [u8]) 
 
 // Reads bytes, as a batch of one access.
 pub fn Memory.read(edit self, side: Side, address: Int, size: Size) -> List<u8> fails BadAddress {
+  claim succeeds == (old self).has(address, size)
+  claim if fails { identical(self, old self) }
+
   array = @serve_one(side, Access { kind: :read, address, size })
   copy @contents.at(array, address, size)
 }
 
 // Writes bytes, as a batch of one access.
 pub fn Memory.write(edit self, side: Side, address: Int, contents: [u8]) fails BadAddress {
+  claim succeeds == (old self).has(address, contents.size)
+  claim if fails { identical(self, old self) }
+
   array = @serve_one(side, Access { kind: :write, address, size: contents.size })
   @contents.at(array, address, contents.size).copy_from(contents)
 }
@@ -134,6 +153,9 @@ pub fn Memory.write(edit self, side: Side, address: Int, contents: [u8]) fails B
 // Reads `count` floats of `float_size` bytes each, as a batch of one access.
 pub fn Memory.read_floats(edit self, side: Side, address: Int, count: FloatCount) -> List<F64>
     fails BadAddress {
+  claim succeeds == (old self).has(address, count * float_size)
+  claim if fails { identical(self, old self) }
+
   size = count * float_size
   array = @serve_one(side, Access { kind: :read, address, size })
   floats.decode(@contents.at(array, address, size))
@@ -141,6 +163,9 @@ pub fn Memory.read_floats(edit self, side: Side, address: Int, count: FloatCount
 
 // Writes floats of `float_size` bytes each, as a batch of one access.
 pub fn Memory.write_floats(edit self, side: Side, address: Int, values: [F64]) fails BadAddress {
+  claim succeeds == (old self).has(address, values.size * float_size)
+  claim if fails { identical(self, old self) }
+
   size = values.size * float_size
   array = @serve_one(side, Access { kind: :write, address, size })
   floats.encode(values, edit @contents.at(array, address, size))
@@ -171,6 +196,14 @@ pub fn Memory.report(self) -> Text {
     (@space.arrays[position].name, @pager.pages.array_traffic(position))
   }))
 }
+
+// Whether the array was allocated here, and hasn't been freed.
+spec fn Memory.is_live(self, array: Array) -> Bool {
+  any position, other in @space.arrays { other == array and @space.is_live(position) }
+}
+
+// Whether one live array has all of these bytes.
+spec fn Memory.has(self, address: Int, size: Int) -> Bool { @space.is_in_an_array(address, size) }
 
 fn Memory.position_of(self, array: Array) -> Int {
   @space.position_of(array) else fail NotAllocated { name: array.name }
