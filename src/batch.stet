@@ -3,6 +3,8 @@
 // Only the distinct blocks go through a real sort. Within a block, setting a page's bit both
 // removes its duplicates and puts it in order.
 
+part proofs/batch
+
 import sorted/numbers { sort_u32s }
 import ./address_space { PageShift }
 import ./page_set { PageSet, block_shift, member_of, pages_per_block }
@@ -20,7 +22,7 @@ pub data Repeat { block: Int, demand: Demand }
 
 // One Batch is loaded again and again, so that its lists are seldom allocated.
 pub type Batch {
-  page_shift: PageShift,
+  pub readonly page_shift: PageShift,
 
   // The first `block_count` are the blocks that the batch touches. There's always room for one
   // more.
@@ -31,11 +33,18 @@ pub type Batch {
   pub readonly demands: List<Demand> = [],
   pub readonly repeats: List<Repeat> = [],
 }
+  claim @touched.size == @demands.size + 1 and @block_count <= @demands.size
+  claim lists_blocks(@touched[..@block_count], @demands)
+  claim is_ascending(@touched[..@block_count])
+  claim every demand in @demands { (demand.written & ~demand.needed) == 0 }
+  claim every repeat in @repeats { 0 <= repeat.block < @demands.size }
 
 pub fn Batch.new(page_shift: PageShift) -> Batch { Batch { page_shift } }
 
 // Allows for this many blocks.
 pub fn Batch.cover(edit self, block_count: Size) {
+  claim @demands.size == max(block_count, old @demands.size)
+
   @demands.grow_to(block_count, Demand {})
   @touched.grow_to(block_count + 1, 0)
 }
@@ -45,10 +54,99 @@ pub fn Batch.blocks(self) -> [u32] { @touched[..@block_count] }
 
 // Replaces the batch. The accesses have to be inside the blocks that it covers.
 pub fn Batch.load(edit self, accesses: [Access]) {
-  for block in @touched[..@block_count] { @demands[block] = Demand {} }
+  claim @demands.size == old @demands.size
+  claim @has_merged(accesses)
+
+  for done, block in @touched[..@block_count] {
+    invariant every other, demand in @demands {
+      demand == Demand {} or any at in done..@block_count { @touched[at] == other }
+    }
+
+    @demands[block] = Demand {}
+  }
+
   @repeats.clear()
   @block_count = merge(accesses, @page_shift, edit @demands, edit @touched, edit @repeats)
-  if not @blocks().is_sorted() { sort_u32s(edit @touched[..@block_count]) }
+  edit blocks = @touched[..@block_count]
+  spec unsorted = blocks
+  if not blocks.is_sorted() { sort_u32s(edit blocks) }
+  proof sorting_keeps_blocks(unsorted, blocks, @demands)
+}
+
+// Whether each block's demand is just what the accesses ask of it.
+pub spec fn Batch.has_merged(self, accesses: [Access]) -> Bool {
+  every block, demand in @demands {
+    demand == demand_of(accesses, accesses.size, @page_shift, block)
+  }
+}
+
+// What the first `count` accesses ask of a block.
+pub spec fn demand_of(accesses: [Access], count: Int, page_shift: PageShift, block: Int) -> Demand {
+  decreases count
+  claim (result.written & ~result.needed) == 0
+
+  if not (0 < count <= accesses.size) { return Demand {} }
+  access = accesses[count - 1]
+  joined(
+    demand_of(accesses, count - 1, page_shift, block),
+    access.kind,
+    pages_in(access, page_shift, block),
+  )
+}
+
+// A page is needed just if an access has a byte in it, and written just if a write does.
+pub proof fn demand_is_exact(accesses: [Access], count: Int, page_shift: PageShift, page: Int) {
+  require 0 <= count <= accesses.size
+  decreases count
+
+  spec demand = demand_of(accesses, count, page_shift, page >> block_shift)
+  claim has_bit(demand.needed, page.floor_mod(pages_per_block))
+    == any at in 0..count { touches(accesses[at], page_shift, page) }
+  claim has_bit(demand.written, page.floor_mod(pages_per_block)) == any at in 0..count {
+    accesses[at].kind is :write and touches(accesses[at], page_shift, page)
+  }
+
+  if count > 0 {
+    demand_is_exact(accesses, count - 1, page_shift, page)
+    pages_in_is_exact(accesses[count - 1], page_shift, page)
+  }
+}
+
+pub spec fn touches(access: Access, page_shift: PageShift, page: Int) -> Bool {
+  access.size > 0
+    and access.address >> page_shift <= page <= (access.address + access.size - 1) >> page_shift
+}
+
+spec fn joined(demand: Demand, kind: Kind, pages: PageSet) -> Demand {
+  Demand {
+    needed: demand.needed | pages,
+    written: if kind is :write { demand.written | pages } else { demand.written },
+  }
+}
+
+// The pages of a block in which the access has a byte.
+pub spec fn pages_in(access: Access, page_shift: PageShift, block: Int) -> PageSet {
+  first = (access.address >> page_shift) - block * pages_per_block
+  last = ((access.address + access.size - 1) >> page_shift) - block * pages_per_block
+  if access.size == 0 or last < 0 or first >= pages_per_block or last < first { return 0 }
+  page_set.span(max(first, 0), min(last, pages_per_block - 1))
+}
+
+// Whether the list has each block with a demand once, and no other.
+pub spec fn lists_blocks(blocks: [u32], demands: [Demand]) -> Bool {
+  (every block in blocks { block < demands.size and demands[block].needed != 0 })
+    and (every block, demand in demands {
+      demand.needed == 0 or any at in 0..blocks.size { blocks[at] == block }
+    })
+    and every later in 0..blocks.size {
+      every earlier in 0..later { blocks[earlier] != blocks[later] }
+    }
+}
+
+pub spec fn is_ascending(blocks: [u32]) -> Bool {
+  every later in 0..blocks.size {
+    every earlier in 0..later { blocks[earlier] < blocks[later] }
+  }
 }
 
 // Returns how many blocks it has listed in `touched`. Whether a block is new and whether an access
@@ -60,22 +158,77 @@ simd fn merge(
   edit touched: [u32],
   edit repeats: List<Repeat>,
 ) -> Size {
+  proved require touched.size == demands.size + 1 and repeats.is_empty()
+  proved require every demand in demands { demand == Demand {} }
+  claim result <= demands.size and lists_blocks(touched[..result], demands)
+  claim every block, demand in demands {
+    demand == demand_of(accesses, accesses.size, page_shift, block)
+  }
+
+  claim every repeat in repeats { 0 <= repeat.block < demands.size }
+
   var count = 0
-  for access in accesses {
+  for done, access in accesses {
+    invariant 0 <= count <= demands.size and lists_blocks(touched[..count], demands)
+    invariant every block, demand in demands {
+      demand == demand_of(accesses, done, page_shift, block)
+    }
+
+    invariant every repeat in repeats { 0 <= repeat.block < demands.size }
+
     writes = page_set.every_page * u64(Int(access.kind is :write))
+    proof access_spans_blocks(access, page_shift)
     each_block(access, page_shift, (block, pages) => {
-      Demand { needed, written } = demands[block]
-      demands[block] = Demand { needed: needed | pages, written: written | (pages & writes) }
-      touched[count] = u32(block)
-      count += Int(needed == 0)
-      if (needed & pages) != 0 {
-        demand = Demand { needed: needed & pages, written: written & pages & writes }
-        repeats.push(Repeat { block, demand })
+      invariant 0 <= count <= demands.size and lists_blocks(touched[..count], demands)
+      invariant every other, demand in demands {
+        demand == demand_of(accesses, done + Int(other < block), page_shift, other)
       }
+
+      invariant every repeat in repeats { 0 <= repeat.block < demands.size }
+
+      prove pages == pages_in(access, page_shift, block) and pages != 0
+      asked = Demand { needed: pages, written: pages & writes }
+      count = add_demand(block, asked, edit demands, edit touched, count, edit repeats)
     })
   }
 
   count
+}
+
+// Adds to a block's demand, and returns how many blocks are then listed in `touched`.
+inline fn add_demand(
+  block: Int,
+  asked: Demand,
+  edit demands: [Demand],
+  edit touched: [u32],
+  count: Int,
+  edit repeats: List<Repeat>,
+) -> Int {
+  proved require touched.size == demands.size + 1 and asked.needed != 0
+  proved require 0 <= count <= demands.size and lists_blocks(touched[..count], demands)
+  claim 0 <= result <= demands.size and lists_blocks(touched[..result], demands)
+  claim 0 <= block < demands.size
+  claim demands == (old demands).with_item_at(block, Demand {
+    needed: (old demands)[block].needed | asked.needed,
+    written: (old demands)[block].written | asked.written,
+  })
+
+  claim every at, repeat in repeats {
+    repeat.block == block or (at < old repeats.size and repeat == (old repeats)[at])
+  }
+
+  Demand { needed, written } = demands[block]
+  demands[block] = Demand { needed: needed | asked.needed, written: written | asked.written }
+  touched[count] = u32(block)
+  if (needed & asked.needed) != 0 {
+    demand = Demand { needed: needed & asked.needed, written: written & asked.written }
+    repeats.push(Repeat { block, demand })
+  }
+
+  listed = count + Int(needed == 0)
+  prove lists_blocks(touched[..listed], demands)
+  proof pigeonhole_in_range(touched[..listed], other => Int(other), 0, demands.size)
+  listed
 }
 
 // Visits each block that the access touches, with the pages that it touches there.
@@ -90,6 +243,13 @@ pub inline fn each_block(access: Access, page_shift: PageShift, visit: fn(Int, P
 
   var pages = page_set.span(member_of(first), pages_per_block - 1)
   for block in first >> block_shift..last >> block_shift {
+    invariant pages
+      == if block == first >> block_shift {
+        page_set.span(member_of(first), pages_per_block - 1)
+      } else {
+        page_set.every_page
+      }
+
     visit(block, replace(edit pages, page_set.every_page))
   }
 

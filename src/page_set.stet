@@ -14,6 +14,7 @@ pub inline fn member_of(page: Int) -> Int { page & (pages_per_block - 1) }
 // Returns the pages from `first` to `last`, including both.
 pub inline fn span(first: Int, last: Int) -> PageSet {
   require 0 <= first <= last < pages_per_block
+  claim every page in 0..64 { has_bit(result, page) == (first <= page <= last) }
 
   (every_page <<% first) & (every_page >> (pages_per_block - 1 - last))
 }
