@@ -68,6 +68,7 @@ NotAllocated is Shown {
 
 // It's unique, since a copy that was made by accident would be a second copy of every page.
 pub unique type Memory { space: AddressSpace, contents: Contents, batch: Batch, pager: Pager }
+  claim @contents.backs(@space)
 
 pub fn Memory.new(accelerator_pages: FrameCount, options: Options = Options {}) -> Memory {
   space = AddressSpace.new(options.page_size)
@@ -79,6 +80,8 @@ pub fn Memory.new(accelerator_pages: FrameCount, options: Options = Options {}) 
 // Makes an array of `size` zero bytes, which starts on the host, at the start of a page.
 pub fn Memory.allocate(edit self, name: Str, size: Size) -> Array {
   claim result.size == size and @is_live(result)
+  claim every address in result.address..result.address + size { @byte_at(address) == 0 }
+  claim @keeps_bytes(old self, result.address, size)
   claim every array in old @space.arrays {
     array.address + array.size < result.address and @is_live(array) == (old self).is_live(array)
   }
@@ -95,6 +98,7 @@ pub fn Memory.allocate(edit self, name: Str, size: Size) -> Array {
 pub fn Memory.free(edit self, array: Array) fails NotAllocated {
   claim succeeds == (old self).is_live(array)
   claim if fails { identical(self, old self) }
+  claim @keeps_bytes(old self, 0, 0)
   claim every other in @space.arrays {
     @is_live(other) == (other != array and (old self).is_live(other))
   }
@@ -112,6 +116,12 @@ pub fn Memory.run(edit self, side: Side, accesses: [Access], edit buffer: [u8]) 
   require buffer.size == accesses.sum(access => Int(access.size))
   claim succeeds == every access in accesses { (old self).has(access.address, access.size) }
   claim if fails { identical(self, old self) and buffer == old buffer }
+
+  // Memory and the buffer end up as they would if the accesses ran one by one.
+  claim if succeeds {
+    @contents.has_stored(old @contents, @space, accesses, accesses.size, old buffer)
+      and (old @contents).has_filled(@space, accesses, accesses.size, old buffer, buffer)
+  }
 
   if @space.find_stray(accesses) is some(at) {
     fail BadAddress { address: accesses[at].address, size: accesses[at].size }
@@ -136,6 +146,8 @@ pub fn Memory.run(edit self, side: Side, accesses: [Access], edit buffer: [u8]) 
 pub fn Memory.read(edit self, side: Side, address: Int, size: Size) -> List<u8> fails BadAddress {
   claim succeeds == (old self).has(address, size)
   claim if fails { identical(self, old self) }
+  claim if succeeds { result == @bytes_at(address, size) }
+  claim identical(@contents, old @contents)
 
   array = @serve_one(side, Access { kind: :read, address, size })
   copy @contents.at(array, address, size)
@@ -145,6 +157,9 @@ pub fn Memory.read(edit self, side: Side, address: Int, size: Size) -> List<u8> 
 pub fn Memory.write(edit self, side: Side, address: Int, contents: [u8]) fails BadAddress {
   claim succeeds == (old self).has(address, contents.size)
   claim if fails { identical(self, old self) }
+  claim if succeeds {
+    @bytes_at(address, contents.size) == contents and @keeps_bytes(old self, address, contents.size)
+  }
 
   array = @serve_one(side, Access { kind: :write, address, size: contents.size })
   @contents.at(array, address, contents.size).copy_from(contents)
@@ -155,6 +170,11 @@ pub fn Memory.read_floats(edit self, side: Side, address: Int, count: FloatCount
     fails BadAddress {
   claim succeeds == (old self).has(address, count * float_size)
   claim if fails { identical(self, old self) }
+  claim if succeeds {
+    floats.are_floats_of(result, @bytes_at(address, count * float_size))
+  }
+
+  claim identical(@contents, old @contents)
 
   size = count * float_size
   array = @serve_one(side, Access { kind: :read, address, size })
@@ -165,6 +185,10 @@ pub fn Memory.read_floats(edit self, side: Side, address: Int, count: FloatCount
 pub fn Memory.write_floats(edit self, side: Side, address: Int, values: [F64]) fails BadAddress {
   claim succeeds == (old self).has(address, values.size * float_size)
   claim if fails { identical(self, old self) }
+  claim if succeeds {
+    floats.are_bytes_of(@bytes_at(address, values.size * float_size), values)
+      and @keeps_bytes(old self, address, values.size * float_size)
+  }
 
   size = values.size * float_size
   array = @serve_one(side, Access { kind: :write, address, size })
@@ -205,6 +229,22 @@ spec fn Memory.is_live(self, array: Array) -> Bool {
 // Whether one live array has all of these bytes.
 spec fn Memory.has(self, address: Int, size: Int) -> Bool { @space.is_in_an_array(address, size) }
 
+// What either side would read at an address.
+spec fn Memory.byte_at(self, address: Int) -> u8 { @contents.byte_at(@space, address) }
+
+spec fn Memory.bytes_at(self, address: Int, size: Int) -> [u8] {
+  range_list(0, size).map(at => @contents.byte_at(@space, address + at))
+}
+
+// Whether every byte is as it was, apart from the `size` that begin at `start`.
+spec fn Memory.keeps_bytes(self, before: Memory, start: Int, size: Int) -> Bool {
+  every address: Int {
+    if @has(address, 1) and not (start <= address < start + size) {
+      @byte_at(address) == before.byte_at(address)
+    }
+  }
+}
+
 fn Memory.position_of(self, array: Array) -> Int {
   @space.position_of(array) else fail NotAllocated { name: array.name }
 }
@@ -215,6 +255,13 @@ fn Memory.locate(self, address: Int, size: Size) -> Int {
 
 // Puts the access's pages in place, and returns the position of its array.
 fn Memory.serve_one(edit self, side: Side, access: Access) -> Int {
+  claim succeeds == (old self).has(access.address, access.size)
+  claim if succeeds {
+    @space.has(result, access.address, access.size)
+  } else {
+    identical(self, old self)
+  }
+
   array = @locate(access.address, access.size)
   @serve(side, [access])
   array

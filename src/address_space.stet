@@ -33,6 +33,7 @@ pub type AddressSpace {
   claim every entry in @owners {
     entry is none or entry is some(owner) and owner < @arrays.size
   }
+  claim every array in @arrays { array.address + array.size <= Int.max_value() }
   // An address is never reused.
   claim every later in 0..@arrays.size {
     every earlier in 0..later {
@@ -57,7 +58,7 @@ pub fn AddressSpace.add(edit self, name: Str, size: Size) -> Array {
   array = Array { name, address: @owners.size << (@page_shift + block_shift), size }
 
   // The blocks also cover the address just past the end, so that it's never in the next array.
-  @owners.grow_by(@block_of(size) + 1, u32(@arrays.size))
+  @owners.grow_to(@block_of(array.address + size) + 1, u32(@arrays.size))
   @arrays.push(array)
   array
 }
@@ -145,6 +146,19 @@ pub spec fn AddressSpace.has(self, position: Int, address: Int, size: Int) -> Bo
 
 pub spec fn AddressSpace.is_in_an_array(self, address: Int, size: Int) -> Bool {
   any position in 0..@arrays.size { @has(position, address, size) }
+}
+
+// The position of the live array that has this byte, if any does.
+pub spec fn AddressSpace.owner_of(self, address: Int) -> Int {
+  claim every position in 0..@arrays.size {
+    if @has(position, address, 1) { result == position }
+  }
+
+  if @owners.get(address >> (@page_shift + block_shift)) is some(entry) and entry is some(owner) {
+    Int(owner)
+  } else {
+    -1
+  }
 }
 
 fn AddressSpace.block_of(self, address: Int) -> Int { address >> (@page_shift + block_shift) }

@@ -18,8 +18,17 @@ pub spec fn byte_after(moves: [Move], count: Int, source: [u8], at: Int, before:
   byte_after(moves, count - 1, source, at, before)
 }
 
+pub spec fn fit(moves: [Move], source: [u8], target: [u8]) -> Bool {
+  every move in moves {
+    move.from + move.size <= source.size and move.to + move.size <= target.size
+  }
+}
+
 // Gives the result of making the moves in order. Each thread has its own part of the target.
 pub fn copy_all(moves: [Move], source: [u8], edit target: [u8]) {
+  proved require fit(moves, source, target) and moves.sum(move => Int(move.size)) <= 1 << 56
+  claim never panics
+  claim terminates
   claim every at in 0..target.size {
     target[at] == byte_after(moves, moves.size, source, at, (old target)[at])
   }
@@ -32,12 +41,15 @@ pub fn copy_all(moves: [Move], source: [u8], edit target: [u8]) {
 }
 
 fn copy_in_parts(moves: [Move], source: [u8], edit target: [u8]) {
+  proved require fit(moves, source, target)
+  claim never panics
   claim every at in 0..target.size {
     target[at] == byte_after(moves, moves.size, source, at, (old target)[at])
   }
 
   var low = target.size, high = 0
   for done, move in moves {
+    invariant 0 <= low and high <= target.size
     invariant every at in 0..target.size {
       low <= at < high or byte_after(moves, done, source, at, target[at]) == target[at]
     }
@@ -63,6 +75,9 @@ fn copy_in_parts(moves: [Move], source: [u8], edit target: [u8]) {
 
 // Copies what falls in `part`, which is the target from `start` on.
 fn copy_part(moves: [Move], source: [u8], start: Int, edit part: [u8]) {
+  proved require 0 <= start <= 1 << 56
+    and every move in moves { move.from + move.size <= source.size }
+  claim never panics
   claim every at in 0..part.size {
     part[at] == byte_after(moves, moves.size, source, start + at, (old part)[at])
   }
