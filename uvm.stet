@@ -69,6 +69,7 @@ NotAllocated is Shown {
 // It's unique, since a copy that was made by accident would be a second copy of every page.
 pub unique type Memory { space: AddressSpace, contents: Contents, batch: Batch, pager: Pager }
   claim @contents.backs(@space)
+  claim @pager.pages.block_count() == @space.block_count()
 
 pub fn Memory.new(accelerator_pages: FrameCount, options: Options = Options {}) -> Memory {
   space = AddressSpace.new(options.page_size)
@@ -207,7 +208,11 @@ pub fn Memory.placement(self, address: Int) -> Placement fails BadAddress {
 }
 
 // Counts the pages that are in the accelerator's memory.
-pub fn Memory.resident_pages(self) -> Int { @pager.pages.frame_count - @pager.pages.vacant_frames }
+pub fn Memory.resident_pages(self) -> Int {
+  claim result == @pager.pages.frames_in_use() and 0 <= result <= @pager.pages.frame_count
+
+  @pager.pages.frame_count - @pager.pages.vacant_frames
+}
 
 // Returns an array's traffic since it was allocated, even if it has been freed.
 pub fn Memory.traffic(self, array: Array) -> Traffic fails NotAllocated {

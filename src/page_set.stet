@@ -28,11 +28,29 @@ pub inline fn only(page: Int) -> PageSet {
 // Returns the `count` lowest pages, or all of them if there are fewer.
 pub fn lowest(pages: PageSet, count: Int) -> PageSet {
   require count >= 0
+  claim (result & ~pages) == 0 and result.count_ones() == min(pages.count_ones(), count)
+  claim if pages.count_ones() <= count { result == pages }
+  claim if pages == every_page {
+    every page in 0..64 { has_bit(result, page) == (page < count) }
+  }
+
+  claim never panics
 
   if pages.count_ones() <= count { return pages }
   var rest = pages
-  for _ in 0..count { rest &= rest - 1 }
+  for done in 0..count {
+    invariant (rest & ~pages) == 0 and rest.count_ones() == pages.count_ones() - done
+    invariant if pages == every_page { rest == every_page <<% done }
+
+    rest &= rest - 1
+  }
+
   pages & ~rest
+}
+
+pub proof fn count_of_union(a: PageSet, b: PageSet) {
+  require (a & b) == 0
+  claim (a | b).count_ones() == a.count_ones() + b.count_ones()
 }
 
 // Counts the stretches of consecutive pages.
