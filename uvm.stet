@@ -5,9 +5,11 @@
 
 pub module
 
+part src/proofs/uvm
+
 import parallel
 import ./src/address_space { AddressSpace }
-import ./src/batch { Batch }
+import ./src/batch { Batch, bytes_in }
 import ./src/bounces
 import ./src/contents { Contents }
 import ./src/floats
@@ -69,12 +71,18 @@ NotAllocated is Shown {
 // It's unique, since a copy that was made by accident would be a second copy of every page.
 pub unique type Memory { space: AddressSpace, contents: Contents, batch: Batch, pager: Pager }
   claim @contents.backs(@space)
-  claim @pager.pages.block_count() == @space.block_count()
+  claim @pager.block_count() == @space.block_count() and @batch.demands.size == @space.block_count()
+  claim @pager.pages.page_shift == @space.page_shift and @batch.page_shift == @space.page_shift
+  claim every array in @space.arrays { has_pages_of(@pager.pages, array) }
+  claim every pub method { @pager.pages.frame_count == old @pager.pages.frame_count }
 
 pub fn Memory.new(accelerator_pages: FrameCount, options: Options = Options {}) -> Memory {
+  claim result.pager.pages.frame_count == accelerator_pages
+  claim 1 << result.space.page_shift == options.page_size
+  claim result.space.arrays.is_empty()
+
   space = AddressSpace.new(options.page_size)
-  pager =
-    Pager.new(Pages.new(accelerator_pages, space.page_shift), options.prefetch, options.pinning)
+  pager = Pager.new(accelerator_pages, space.page_shift, options.prefetch, options.pinning)
   Memory { contents: Contents.new(), batch: Batch.new(space.page_shift), pager, space }
 }
 
@@ -89,9 +97,9 @@ pub fn Memory.allocate(edit self, name: Str, size: Size) -> Array {
 
   array = @space.add(name, size)
   @contents.add(array)
-  @pager.pages.add(size, @space.block_count())
+  @pager.add(size, @space.block_count())
   @batch.cover(@space.block_count())
-  @pager.bounces.cover(@space.block_count())
+  proof new_array_has_pages(old @pager.pages, @pager.pages, array)
   array
 }
 
@@ -107,8 +115,7 @@ pub fn Memory.free(edit self, array: Array) fails NotAllocated {
   position = @position_of(array)
   (first_block, end_block) = @space.remove(position) else fail NotAllocated { name: array.name }
   @contents.remove(position)
-  @pager.pages.remove(first_block, end_block)
-  @pager.bounces.forget(first_block, end_block)
+  @pager.remove(first_block, end_block)
 }
 
 // Runs accesses as one batch, with the results that they'd have if they ran in order. `buffer` has
@@ -124,20 +131,21 @@ pub fn Memory.run(edit self, side: Side, accesses: [Access], edit buffer: [u8]) 
       and (old @contents).has_filled(@space, accesses, accesses.size, old buffer, buffer)
   }
 
+  // Every fault is served, however large the batch is.
+  claim if succeeds { @has_served(side, accesses) }
+
   if @space.find_stray(accesses) is some(at) {
     fail BadAddress { address: accesses[at].address, size: accesses[at].size }
   }
 
+  proof arrays_have_pages(self, accesses)
   if accesses.size < least_shared_batch {
-    @serve(side, accesses)
+    serve(edit @pager, edit @batch, side, accesses)
     @contents.exchange(@space, accesses, edit buffer)
   } else {
     // Where a page is makes no difference to its bytes, so neither job has to wait for the other.
     _ = parallel.both_complete(
-      () => {
-        @batch.load(accesses)
-        @pager.serve(side, @batch, accesses)
-      },
+      () => serve(edit @pager, edit @batch, side, accesses),
       () => @contents.exchange(@space, accesses, edit buffer),
     )
   }
@@ -148,6 +156,7 @@ pub fn Memory.read(edit self, side: Side, address: Int, size: Size) -> List<u8> 
   claim succeeds == (old self).has(address, size)
   claim if fails { identical(self, old self) }
   claim if succeeds { result == @bytes_at(address, size) }
+  claim if succeeds { @has_served(side, [Access { kind: :read, address, size }]) }
   claim identical(@contents, old @contents)
 
   array = @serve_one(side, Access { kind: :read, address, size })
@@ -162,6 +171,10 @@ pub fn Memory.write(edit self, side: Side, address: Int, contents: [u8]) fails B
     @bytes_at(address, contents.size) == contents and @keeps_bytes(old self, address, contents.size)
   }
 
+  claim if succeeds {
+    @has_served(side, [Access { kind: :write, address, size: contents.size }])
+  }
+
   array = @serve_one(side, Access { kind: :write, address, size: contents.size })
   @contents.at(array, address, contents.size).copy_from(contents)
 }
@@ -173,6 +186,10 @@ pub fn Memory.read_floats(edit self, side: Side, address: Int, count: FloatCount
   claim if fails { identical(self, old self) }
   claim if succeeds {
     floats.are_floats_of(result, @bytes_at(address, count * float_size))
+  }
+
+  claim if succeeds {
+    @has_served(side, [Access { kind: :read, address, size: count * float_size }])
   }
 
   claim identical(@contents, old @contents)
@@ -189,6 +206,10 @@ pub fn Memory.write_floats(edit self, side: Side, address: Int, values: [F64]) f
   claim if succeeds {
     floats.are_bytes_of(@bytes_at(address, values.size * float_size), values)
       and @keeps_bytes(old self, address, values.size * float_size)
+  }
+
+  claim if succeeds {
+    @has_served(side, [Access { kind: :write, address, size: values.size * float_size }])
   }
 
   size = values.size * float_size
@@ -234,6 +255,11 @@ spec fn Memory.is_live(self, array: Array) -> Bool {
 // Whether one live array has all of these bytes.
 spec fn Memory.has(self, address: Int, size: Int) -> Bool { @space.is_in_an_array(address, size) }
 
+// Whether these accesses were the last batch, and the pager kept its rules in serving them.
+spec fn Memory.has_served(self, side: Side, accesses: [Access]) -> Bool {
+  @batch.has_merged(accesses) and @pager.has_served(side, @batch)
+}
+
 // What either side would read at an address.
 spec fn Memory.byte_at(self, address: Int) -> u8 { @contents.byte_at(@space, address) }
 
@@ -267,13 +293,26 @@ fn Memory.serve_one(edit self, side: Side, access: Access) -> Int {
     identical(self, old self)
   }
 
+  claim if succeeds { @has_served(side, [access]) }
+
   array = @locate(access.address, access.size)
-  @serve(side, [access])
+  proof arrays_have_pages(self, [access])
+  serve(edit @pager, edit @batch, side, [access])
   array
 }
 
 // The caller has to have located every access.
-fn Memory.serve(edit self, side: Side, accesses: [Access]) {
-  @batch.load(accesses)
-  @pager.serve(side, @batch, accesses)
+fn serve(edit pager: Pager, edit batch: Batch, side: Side, accesses: [Access]) {
+  proved require has_pages_for(pager, accesses)
+  proved require batch.demands.size == pager.block_count()
+    and batch.page_shift == pager.pages.page_shift
+  claim batch.has_merged(accesses) and pager.has_served(side, batch)
+  claim pager.pages.has_layout_of((old pager).pages)
+    and batch.demands.size == old batch.demands.size
+  claim never panics except [traffic.increase, bounces.one_more, bytes_in]
+  claim terminates
+
+  batch.load(accesses)
+  proof batch_is_covered(pager, batch, accesses)
+  pager.serve(side, batch, accesses)
 }

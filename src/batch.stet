@@ -54,8 +54,10 @@ pub fn Batch.blocks(self) -> [u32] { @touched[..@block_count] }
 
 // Replaces the batch. The accesses have to be inside the blocks that it covers.
 pub fn Batch.load(edit self, accesses: [Access]) {
+  proved require @demands.size < 1 << 32 and are_inside(accesses, @page_shift, @demands.size)
   claim @demands.size == old @demands.size
   claim @has_merged(accesses)
+  claim never panics
 
   for done, block in @touched[..@block_count] {
     invariant every other, demand in @demands {
@@ -72,6 +74,9 @@ pub fn Batch.load(edit self, accesses: [Access]) {
   if not blocks.is_sorted() { sort_u32s(edit blocks) }
   proof sorting_keeps_blocks(unsorted, blocks, @demands)
 }
+
+// Like `demands[block]`, for any number.
+pub spec fn Batch.demand(self, block: Int) -> Demand { @demands.get(block) else Demand {} }
 
 // Whether each block's demand is just what the accesses ask of it.
 pub spec fn Batch.has_merged(self, accesses: [Access]) -> Bool {
@@ -132,6 +137,16 @@ pub spec fn pages_in(access: Access, page_shift: PageShift, block: Int) -> PageS
   page_set.span(max(first, 0), min(last, pages_per_block - 1))
 }
 
+// Whether each access, and the address after it, is in the first `block_count` blocks.
+pub spec fn are_inside(accesses: [Access], page_shift: PageShift, block_count: Int) -> Bool {
+  every access in accesses {
+    end = access.address + access.size
+    0 <= access.address
+      and end <= Int.max_value()
+      and (end >> page_shift) >> block_shift < block_count
+  }
+}
+
 // Whether the list has each block with a demand once, and no other.
 pub spec fn lists_blocks(blocks: [u32], demands: [Demand]) -> Bool {
   (every block in blocks { block < demands.size and demands[block].needed != 0 })
@@ -160,6 +175,8 @@ simd fn merge(
 ) -> Size {
   proved require touched.size == demands.size + 1 and repeats.is_empty()
   proved require every demand in demands { demand == Demand {} }
+  proved require demands.size < 1 << 32 and are_inside(accesses, page_shift, demands.size)
+  claim never panics
   claim result <= demands.size and lists_blocks(touched[..result], demands)
   claim every block, demand in demands {
     demand == demand_of(accesses, accesses.size, page_shift, block)
@@ -205,9 +222,10 @@ inline fn add_demand(
   edit repeats: List<Repeat>,
 ) -> Int {
   proved require touched.size == demands.size + 1 and asked.needed != 0
+  proved require 0 <= block < demands.size < 1 << 32
+  claim never panics
   proved require 0 <= count <= demands.size and lists_blocks(touched[..count], demands)
   claim 0 <= result <= demands.size and lists_blocks(touched[..result], demands)
-  claim 0 <= block < demands.size
   claim demands == (old demands).with_item_at(block, Demand {
     needed: (old demands)[block].needed | asked.needed,
     written: (old demands)[block].written | asked.written,

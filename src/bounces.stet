@@ -36,8 +36,19 @@ pub type Bounces {
   // The pages of each block's pins, which every batch asks for.
   pinned_pages: List<PageSet> = [],
 }
+  claim @histories.size == @pinned_pages.size
 
 pub fn Bounces.new(rule: Pinning?) -> Bounces { Bounces { rule } }
+
+pub spec fn Bounces.block_count(self) -> Int { @pinned_pages.size }
+
+// Like `pinned`, for any number.
+pub spec fn Bounces.pins(self, block: Int) -> PageSet { @pinned_pages.get(block) else 0 }
+
+pub spec fn Bounces.differs_only_at(self, block: Int, before: Bounces) -> Bool {
+  @block_count() == before.block_count()
+    and every other in 0..@block_count() { other == block or @pins(other) == before.pins(other) }
+}
 
 // Allows for this many blocks.
 pub fn Bounces.cover(edit self, block_count: Size) {
@@ -51,7 +62,7 @@ pub fn Bounces.forget(edit self, first_block: Int, end_block: Int) {
   @pinned_pages[first_block..end_block].fill(0)
 }
 
-pub fn Bounces.start_batch(edit self) { @now += 1 }
+pub fn Bounces.start_batch(edit self) { @now = one_more(@now) }
 
 pub fn Bounces.pinned(self, block: Int) -> PageSet { @pinned_pages[block] }
 
@@ -65,6 +76,9 @@ pub fn Bounces.warm_streaks(self, block: Int) {
 }
 
 pub inline fn Bounces.record_crossing(edit self, block: Int, pages: PageSet) {
+  proved require 0 <= block < @block_count()
+  claim never panics except [one_more]
+
   rule = @rule else return
   if pages == 0 { return }
 
@@ -79,12 +93,13 @@ pub inline fn Bounces.record_crossing(edit self, block: Int, pages: PageSet) {
     if @now - streak.latest > rule.window {
       streaks.swap_remove(at)
     } else if crossed != 0 {
-      streaks[at] = Streak { pages: crossed, length: streak.length + 1, latest: @now }
+      length = one_more(streak.length)
+      streaks[at] = Streak { pages: crossed, length, latest: @now }
       if crossed != streak.pages {
         streaks.push(Streak { ..streak, pages: streak.pages & ~pages })
       }
 
-      if streak.length + 1 >= rule.crossings { suspects |= crossed }
+      if length >= rule.crossings { suspects |= crossed }
       unmatched &= ~crossed
       if unmatched == 0 { break }
     }
@@ -99,6 +114,11 @@ pub inline fn Bounces.record_crossing(edit self, block: Int, pages: PageSet) {
 
 // Pins those of the accelerator's faults that are bouncing, and returns them.
 pub fn Bounces.pin_bouncing(edit self, block: Int, faults: PageSet) -> PageSet {
+  proved require 0 <= block < @block_count()
+  claim (result & ~faults) == 0
+  claim @differs_only_at(block, old self) and @pins(block) == ((old self).pins(block) | result)
+  claim never panics
+
   rule = @rule else return 0
   edit history = @histories[block]
   suspects = faults & history.suspects
@@ -106,6 +126,8 @@ pub fn Bounces.pin_bouncing(edit self, block: Int, faults: PageSet) -> PageSet {
 
   var bouncing: PageSet = 0
   for edit streak in history.streaks {
+    invariant (bouncing & ~faults) == 0
+
     if @now - streak.latest <= rule.window { bouncing |= streak.pages & suspects }
     streak.pages &= ~suspects
   }
@@ -121,12 +143,28 @@ pub fn Bounces.pin_bouncing(edit self, block: Int, faults: PageSet) -> PageSet {
 
 // Lets the block's pages migrate again if they've been pinned for long enough.
 pub fn Bounces.expire_pins(edit self, block: Int) {
+  proved require 0 <= block < @block_count()
+  claim @differs_only_at(block, old self) and (@pins(block) & ~(old self).pins(block)) == 0
+  claim never panics
+  claim terminates
+
   rule = @rule else return
   if @pinned_pages[block] == 0 { return }
 
   edit pins = @histories[block].pins
   while pins.first() is some(oldest) and @now - oldest.since >= rule.duration {
+    invariant @pinned_pages.size == old @pinned_pages.size
+      and (@pinned_pages[block] & ~(old @pinned_pages)[block]) == 0
+    invariant every other in 0..@pinned_pages.size {
+      other == block or @pinned_pages[other] == (old @pinned_pages)[other]
+    }
+
+    decreases pins.size
+
     @pinned_pages[block] &= ~oldest.pages
     pins.remove(0)
   }
 }
+
+// The pager's proofs allow a panic here, since nothing keeps a count from passing 2^56.
+pub inline fn one_more(count: Size) -> Size { count + 1 }

@@ -25,6 +25,7 @@ const larger_levels = [quads, eights, sixteens, halves, whole]
 // and more than half of whose pages are faults or already held. Only `movable` pages count.
 pub inline fn grow(faults: PageSet, held: PageSet, movable: PageSet) -> PageSet {
   claim (result & (faults | held | ~movable)) == 0
+  claim if faults == 0 { result == 0 }
 
   // It fetches all of those pages, and no others.
   claim every page in 0..64 {

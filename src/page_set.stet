@@ -53,6 +53,11 @@ pub proof fn count_of_union(a: PageSet, b: PageSet) {
   claim (a | b).count_ones() == a.count_ones() + b.count_ones()
 }
 
+pub proof fn subset_is_disjoint(part: PageSet, whole: PageSet, other: PageSet) {
+  require (part & ~whole) == 0, (whole & other) == 0
+  claim (part & other) == 0
+}
+
 // Counts the stretches of consecutive pages.
 pub inline fn run_count(pages: PageSet) -> Int { (pages & ~(pages <<% 1)).count_ones() }
 

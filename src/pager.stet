@@ -1,11 +1,16 @@
 // Serves a batch's faults: decides which pages to fetch, evict and pin.
 
-import ./batch { Access, Batch, Demand, bytes_in, each_block }
-import ./bounces { Bounces, Pinning }
+part proofs/pager, proofs/block
+
+import ./address_space { PageShift }
+import ./batch { Access, Batch, Demand, are_inside, bytes_in, each_block, is_ascending }
+import ./bounces { Bounces, Pinning, one_more }
 import ./neighborhoods
 import ./page_set { PageSet, every_page, lowest, pages_per_block }
-import ./pages { Pages }
+import ./pages { FrameCount, Log, Pages }
+import ./recency
 import ./residency { Side }
+import ./traffic { increase }
 
 // The pages that are to be sent to one side for a block, and those of them that it may write.
 type Fetch { block: Int, pages: PageSet, writable: PageSet }
@@ -14,21 +19,141 @@ type Fetch { block: Int, pages: PageSet, writable: PageSet }
 const lookahead = 8
 
 pub type Pager {
-  pub pages: Pages,
-  pub bounces: Bounces,
+  pub readonly pages: Pages,
+  pub readonly bounces: Bounces,
   prefetch: Bool,
 
   // These are kept between batches only to save allocating them.
   unsettled: List<u32> = [],
   fetches: List<Fetch> = [],
+
+  // Whether the accelerator has a frame for every page that the current batch needs there.
+  has_room: ProofOnly<Bool> = proof_only(true),
+}
+  claim @bounces.block_count() == @pages.block_count()
+  // A pinned page's only copy is the host's.
+  claim every block in 0..@pages.block_count() {
+    (@bounces.pins(block) & @pages.resident(block)) == 0
+  }
+
+pub fn Pager.new(
+  frame_count: FrameCount,
+  page_shift: PageShift,
+  prefetch: Bool,
+  pinning: Pinning?,
+) -> Pager {
+  Pager { pages: Pages.new(frame_count, page_shift), bounces: Bounces.new(pinning), prefetch }
 }
 
-pub fn Pager.new(take pages: Pages, prefetch: Bool, pinning: Pinning?) -> Pager {
-  Pager { pages, bounces: Bounces.new(pinning), prefetch }
+// Adds the pages of the next array, after which there are `block_count` blocks in all.
+pub fn Pager.add(edit self, array_size: Size, block_count: Size) {
+  proved require block_count >= @pages.block_count()
+  claim @block_count() == block_count and @pages.extends(old @pages, array_size)
+
+  @pages.add(array_size, block_count)
+  @bounces.cover(block_count)
+}
+
+// Forgets a freed array's pages.
+pub fn Pager.remove(edit self, first_block: Int, end_block: Int) {
+  proved require 0 <= first_block and end_block <= @pages.block_count()
+
+  @pages.remove(first_block, end_block)
+  @bounces.forget(first_block, end_block)
+}
+
+// All that the pager knows of one block.
+pub data View {
+  on_host: PageSet,
+  on_accelerator: PageSet,
+  pinned: PageSet,
+  extent: PageSet,
+  log: Log,
+}
+
+pub spec fn Pager.view(self, block: Int) -> View {
+  claim result.is_sound()
+
+  if not (0 <= block < @block_count()) {
+    return View { on_host: every_page, on_accelerator: 0, pinned: 0, extent: 0, log: Log {} }
+  }
+
+  View {
+    on_host: @pages.residency(block).held(:host),
+    on_accelerator: @pages.resident(block),
+    pinned: @bounces.pins(block),
+    extent: @pages.extent(block),
+    log: @pages.log(block),
+  }
+}
+
+pub spec fn View.is_sound(self) -> Bool {
+  (@on_host | @on_accelerator) == every_page and (@pinned & @on_accelerator) == 0
+}
+
+pub spec fn View.held(self, side: Side) -> PageSet {
+  if side is :host { @on_host } else { @on_accelerator }
+}
+
+pub spec fn Pager.block_count(self) -> Int { @pages.block_count() }
+
+// Whether the batch is for these blocks, and names only pages that an array reaches.
+pub spec fn Pager.covers(self, batch: Batch) -> Bool {
+  batch.demands.size == @block_count() and every block in 0..@block_count() {
+    (batch.demands[block].needed & ~@pages.extent(block)) == 0
+  }
+}
+
+pub spec fn Pager.covers_accesses(self, accesses: [Access]) -> Bool {
+  are_inside(accesses, @pages.page_shift, @block_count())
+}
+
+// Whether the accelerator has a frame for each page that the batch needs and that isn't pinned.
+pub spec fn Pager.fits(self, batch: Batch) -> Bool { @frames_needed(batch) <= @pages.frame_count }
+
+pub spec fn Pager.frames_needed(self, batch: Batch) -> Int {
+  range_list(0, @block_count())
+    .sum(block => (batch.demand(block).needed & ~@bounces.pins(block)).count_ones())
+}
+
+// Whether this is the batch that the pager has just finished.
+pub spec fn Pager.has_served(self, side: Side, batch: Batch) -> Bool {
+  fits = side is :host or @fits(batch)
+  every block in 0..@block_count() { @view(block).is_served(side, batch.demand(block), fits) }
+}
+
+pub spec fn View.is_served(self, side: Side, demand: Demand, fits: Bool) -> Bool {
+  opaque
+
+  migrated = if side is :host { 0 } else { demand.needed & ~@pinned }
+  at_host = demand.needed & ~migrated
+
+  // Every page was served, with the side's own copy or, if it's pinned, with the host's.
+  is_complete = @log.served_on_accelerator == migrated and @log.served_on_host == at_host
+
+  // Those copies are all still there, and the written ones are the only copies.
+  is_in_place = (migrated & ~@on_accelerator) == 0
+    and (at_host & ~@on_host) == 0
+    and (demand.written & @on_host & @on_accelerator) == 0
+
+  // A batch that fits evicts nothing that it needs, and one that doesn't fetches nothing else.
+  is_complete
+    and if fits {
+      is_in_place and (@log.evicted & demand.needed) == 0
+    } else {
+      (@log.fetched & ~demand.needed) == 0
+    }
 }
 
 // `batch` has to have been loaded with `accesses`.
 pub fn Pager.serve(edit self, side: Side, batch: Batch, accesses: [Access]) {
+  proved require @covers(batch) and @covers_accesses(accesses)
+  claim @has_served(side, batch)
+  claim @pages.has_layout_of(old @pages)
+  claim never panics except [increase, one_more, bytes_in]
+  claim terminates
+
+  @pages.start_batch()
   if side is :accelerator { @bounces.start_batch() }
   @count_duplicates(side, batch)
   match side {
@@ -39,91 +164,308 @@ pub fn Pager.serve(edit self, side: Side, batch: Batch, accesses: [Access]) {
 
 // This has to come before any page moves.
 fn Pager.count_duplicates(edit self, side: Side, batch: Batch) {
+  proved require @covers(batch) and @is_fresh()
+  claim @covers(batch) and @is_fresh() and @pages.has_layout_of(old @pages)
+  claim never panics except [increase]
+
   for repeat in batch.repeats {
-    if side is :accelerator { @bounces.expire_pins(repeat.block) }
+    invariant @covers(batch) and @is_fresh() and @pages.has_layout_of(old @pages)
+
+    if side is :accelerator { @expire_pins(repeat.block) }
     faults = @faults(side, repeat.block, repeat.demand)
     if faults != 0 {
-      @pages.traffic(repeat.block).duplicate_faults += faults.count_ones()
+      increase(edit @pages.traffic(repeat.block).duplicate_faults, faults.count_ones())
     }
   }
 }
 
+inline fn Pager.expire_pins(edit self, block: Int) {
+  proved require 0 <= block < @block_count()
+  claim @differs_only_at(block, old self) and identical(@pages, old @pages)
+  claim never panics
+
+  spec before = @view(block)
+  @bounces.expire_pins(block)
+  proof page_set.subset_is_disjoint(@bounces.pins(block), before.pinned, before.on_accelerator)
+}
+
 // The host has room for every page, so nothing is evicted.
 fn Pager.serve_host(edit self, batch: Batch) {
-  for block in batch.blocks() {
-    _ = @count_faults(:host, batch, block)
-    fetch = @plan(:host, batch, block, pages_per_block)
-    @send(:host, batch, block, fetch.pages)
-    @pages.make_writable(:host, block, fetch.writable | batch.demands[block].written)
-    @check_served(:host, batch, block, every_page)
+  proved require @covers(batch) and @is_fresh()
+  claim @has_served(:host, batch) and @pages.has_layout_of(old @pages)
+  claim never panics except [increase, one_more]
+
+  proof idle_blocks_are_done(self, batch)
+  for at, block in batch.blocks() {
+    invariant @covers(batch) and @pages.has_layout_of(old @pages)
+    invariant every later in at..batch.blocks().size { @view(batch.blocks()[later]).log == Log {} }
+    invariant every other in 0..@block_count() {
+      @view(other).is_served(:host, batch.demands[other], true)
+        or is_listed(batch.blocks(), at, other)
+    }
+
+    @serve_host_block(batch, block)
   }
+}
+
+inline fn Pager.serve_host_block(edit self, batch: Batch, block: Int) {
+  proved require @covers(batch) and 0 <= block < @block_count() and @view(block).log == Log {}
+  claim @differs_only_at(block, old self)
+    and @view(block).is_served(:host, batch.demands[block], true)
+  claim never panics except [increase, one_more]
+
+  spec before = @view(block)
+  demand = batch.demands[block]
+  _ = @count_faults(:host, batch, block)
+  fetch = @plan(:host, batch, block, pages_per_block)
+  proof host_is_served(before, demand, fetch)
+  @send(:host, batch, block, fetch.pages)
+  @make_writable(:host, block, fetch.writable | demand.written)
+  @serve_pages(:host, batch, block, every_page)
 }
 
 // Pages that are already on the accelerator are used first, and each other one as it arrives. So
 // the batch has finished with any page that it has to evict, and never fetches one twice.
 simd fn Pager.serve_accelerator(edit self, batch: Batch, accesses: [Access]) {
-  var frames_needed = @use_blocks(batch)
-  if @unsettled.is_empty() { return }
+  proved require @covers(batch) and @covers_accesses(accesses) and @is_fresh()
+  claim @has_served(:accelerator, batch) and @pages.has_layout_of(old @pages)
+  claim never panics except [increase, one_more, bytes_in]
 
-  var remote_pages = 0
-  for at in 0..@unsettled.size {
-    block = @unsettled[at]
-    if @unsettled.get(at + lookahead) is some(later) { @bounces.warm_streaks(later) }
-    @bounces.expire_pins(block)
-    @pin_bouncing(block, @count_faults(:accelerator, batch, block))
-    @serve_in_place(batch, block)
-    remote_pages += (batch.demands[block].needed & @bounces.pinned(block)).count_ones()
+  var frames_needed = @use_blocks(batch)
+  if @unsettled.is_empty() {
+    proof settled_batch_is_served(self, batch)
+    return
   }
 
+  remote_pages = @settle_blocks(batch)
+  spec settled = self
+  proof pinned_pages_take_no_frames(self, batch)
   if remote_pages > 0 { @count_remote_bytes(accesses) }
   frames_needed -= remote_pages
 
   // Speculation gets only the frames that are left over when every needed page has one.
+  @has_room = proof_only(frames_needed <= @pages.frame_count)
+  proof pins_decide_frames(settled, self, batch)
   @prepare_fetches(batch, max(@pages.frame_count - frames_needed, 0))
-  for at in 0..@fetches.size { @fetch_and_serve(batch, @fetches[at]) }
+  @fetch_all(batch)
+  proof pins_decide_frames(settled, self, batch)
+  proof fetched_batch_is_served(self, batch)
 }
 
-// Marks the batch's blocks as used, and returns how many pages it needs. Most blocks take nothing
-// more, and those that have a fault or a pin are listed in `unsettled`.
+// Marks the batch's blocks as used, and returns how many pages it needs. Most blocks can be served
+// at once, and those that have a fault or a pin are listed in `unsettled`.
 simd fn Pager.use_blocks(edit self, batch: Batch) -> Int {
+  proved require @covers(batch) and @is_fresh()
+  claim @pages.has_layout_of(old @pages) and @lists_unsettled(batch)
+  claim every at in 0..@unsettled.size { @view(@unsettled[at]).log == Log {} }
+  claim result
+    == range_list(0, @block_count()).sum(block => batch.demands[block].needed.count_ones())
+  claim 0 <= result <= 1 << 40
+  claim never panics
+
+  proof idle_blocks_are_done(self, batch)
   var needed_pages = 0
   @unsettled.clear()
-  for block in batch.blocks() {
-    demand = batch.demands[block]
-    needed_pages += demand.needed.count_ones()
-    @pages.touch(block)
-    if (@faults(:accelerator, block, demand) | @bounces.pinned(block)) != 0 {
-      @unsettled.push(block)
-      @bounces.warm(block)
+  for at, block in batch.blocks() {
+    invariant @covers(batch) and @pages.has_layout_of(old @pages)
+    invariant needed_pages
+        == batch.blocks()[..at].sum(other => batch.demands[other].needed.count_ones())
+      and 0 <= needed_pages <= 64 * at
+    invariant is_ascending(@unsettled) and every listed in @unsettled {
+      listed < @block_count()
+        and @view(listed).log == Log {}
+        and (at == batch.blocks().size or listed < batch.blocks()[at])
     }
+
+    invariant every later in at..batch.blocks().size { @view(batch.blocks()[later]).log == Log {} }
+    invariant every other in 0..@block_count() {
+      @view(other).is_settled(batch.demands[other])
+        or is_listed(batch.blocks(), at, other)
+        or is_listed(@unsettled, 0, other)
+    }
+
+    needed_pages += batch.demands[block].needed.count_ones()
+    if not @use_block(batch, block) { @unsettled.push(block) }
   }
 
+  proof sum_of_listed(
+    batch.blocks(),
+    @block_count(),
+    block => batch.demand(block).needed.count_ones(),
+  )
   needed_pages
+}
+
+// Serves the block and returns true, unless it has a fault or a pin.
+inline fn Pager.use_block(edit self, batch: Batch, block: Int) -> Bool {
+  proved require @covers(batch) and 0 <= block < @block_count() and @view(block).log == Log {}
+  claim @differs_only_at(block, old self)
+  claim if result {
+    @view(block).is_settled(batch.demands[block])
+  } else {
+    @view(block).log == Log {}
+  }
+
+  claim never panics
+
+  demand = batch.demands[block]
+  proof block_is_settled(@view(block), demand)
+  is_settled = (@faults(:accelerator, block, demand) | @bounces.pinned(block)) == 0
+  if is_settled {
+    @serve_pages(:accelerator, batch, block, every_page)
+  } else {
+    @bounces.warm(block)
+  }
+
+  @touch(block)
+  is_settled
+}
+
+inline fn Pager.touch(edit self, block: Int) {
+  proved require 0 <= block < @block_count()
+  claim @differs_only_at(-1, old self)
+  claim never panics
+
+  @pages.touch(block)
+}
+
+// Serves all that needs no fetch in the unsettled blocks, and returns how many of those pages are
+// pinned.
+inline fn Pager.settle_blocks(edit self, batch: Batch) -> Int {
+  proved require @covers(batch) and @lists_unsettled(batch)
+  proved require every at in 0..@unsettled.size { @view(@unsettled[at]).log == Log {} }
+  claim @pages.has_layout_of(old @pages) and @lists_unsettled(batch)
+  claim every block in 0..@block_count() { @view(block).is_prepared(batch.demands[block]) }
+  claim result
+    == range_list(0, @block_count()).sum(block => @view(block).log.served_on_host.count_ones())
+  claim 0 <= result <= 1 << 40
+  claim never panics except [increase]
+
+  proof settled_blocks_are_prepared(self, batch)
+  var remote_pages = 0
+  for at in 0..@unsettled.size {
+    invariant @covers(batch) and @pages.has_layout_of(old @pages) and @lists_unsettled(batch)
+    invariant every block in 0..@block_count() {
+      @view(block).is_prepared(batch.demands[block]) or is_listed(@unsettled, at, block)
+    }
+
+    invariant every later in at..@unsettled.size { @view(@unsettled[later]).log == Log {} }
+    invariant remote_pages
+      == range_list(0, @block_count()).sum(block => @view(block).log.served_on_host.count_ones())
+    invariant 0 <= remote_pages <= 64 * at
+
+    spec before = self
+    block = @unsettled[at]
+    prove at + lookahead >= @unsettled.size or @unsettled[at + lookahead] < @block_count()
+    if @unsettled.get(at + lookahead) is some(later) { @bounces.warm_streaks(later) }
+    remote_pages += @serve_in_place(batch, block).count_ones()
+    proof sum_differs_at(
+      range_list(0, @block_count()),
+      block,
+      other => @view(other).log.served_on_host.count_ones(),
+      other => before.view(other).log.served_on_host.count_ones(),
+    )
+  }
+
+  remote_pages
 }
 
 // Lists the accelerator's fetches, with at most `spare` speculative pages in all, and makes as much
 // room for them as it can without evicting a page that the batch needs.
 inline fn Pager.prepare_fetches(edit self, batch: Batch, spare: Int) {
+  proved require @covers(batch) and @lists_unsettled(batch)
+  proved require every block in 0..@block_count() { @view(block).is_prepared(batch.demands[block]) }
+  proved require @has_room == @fits(batch)
+    and spare == max(@pages.frame_count - @frames_needed(batch), 0)
+  claim @keeps_pins(old self) and @awaits_fetches(batch, 0)
+  claim never panics except [increase, one_more]
+
+  incoming = @list_fetches(batch, spare)
+  spec listed = self
+  @evict_unneeded(batch, incoming)
+  proof room_is_made(listed, self, batch)
+  proof pins_decide_frames(old self, listed, batch)
+  prove every fetch in @fetches { @is_planned(batch, fetch) } by {
+    prove listed.is_planned(batch, fetch)
+  }
+}
+
+// Returns how many pages the fetches have.
+inline fn Pager.list_fetches(edit self, batch: Batch, spare: Int) -> Int {
+  proved require @covers(batch)
+    and @lists_unsettled(batch)
+    and spare >= 0
+    and (@has_room or spare == 0)
+  proved require every block in 0..@block_count() { @view(block).is_prepared(batch.demands[block]) }
+  claim @differs_only_at(-1, old self) and @keeps_pins(old self) and @are_planned(batch, @fetches)
+  claim every block in 0..@block_count() {
+    @view(block).awaits(batch.demands[block], 0, @has_room) or is_fetched(@fetches, 0, block)
+  }
+
+  claim result == @fetches.sum(fetch => fetch.pages.count_ones())
+  claim result <= spare + range_list(0, @block_count()).sum(block => @missing_count(batch, block))
+  claim never panics except [increase]
+
+  proof settled_blocks_await_nothing(self, batch)
   var incoming = 0, speculative = 0
   @fetches.clear()
   for at in 0..@unsettled.size {
+    invariant @differs_only_at(-1, old self) and @keeps_pins(old self) and @covers(batch)
+    invariant 0 <= speculative <= spare and 0 <= incoming <= 64 * at and speculative <= incoming
+    invariant incoming == @fetches.sum(fetch => fetch.pages.count_ones())
+    invariant incoming - speculative
+      == @unsettled[..at].sum(block => (old self).missing_count(batch, block))
+    invariant every fetch in @fetches {
+      (old self).is_planned(batch, fetch)
+        and (at == @unsettled.size or fetch.block < @unsettled[at])
+    }
+
+    invariant are_in_order(@fetches)
+    invariant every block in 0..@block_count() {
+      (old self).view(block).awaits(batch.demands[block], 0, @has_room)
+        or is_listed(@unsettled, at, block)
+        or is_fetched(@fetches, 0, block)
+    }
+
     block = @unsettled[at]
     fetch = @plan(:accelerator, batch, block, spare - speculative)
+    proof fetch_is_awaited((old self).view(block), batch.demands[block], fetch, @has_room)
     if fetch.pages == 0 { continue }
     @fetches.push(fetch)
+    prove @fetches[@fetches.size - 1].block == block
     incoming += fetch.pages.count_ones()
     speculative += (fetch.pages & ~batch.demands[block].needed).count_ones()
   }
 
-  @evict_unneeded(batch, incoming)
-  if speculative > 0 and @pages.vacant_frames < incoming {
-    panic("a batch that speculates has room without evicting a page that it needs")
+  proof sum_of_listed(@unsettled, @block_count(), block => (old self).missing_count(batch, block))
+  proof sum_same(
+    range_list(0, @block_count()),
+    block => (old self).missing_count(batch, block),
+    block => @missing_count(batch, block),
+  )
+  incoming
+}
+
+inline fn Pager.fetch_all(edit self, batch: Batch) {
+  proved require @covers(batch) and @awaits_fetches(batch, 0)
+  claim @keeps_pins(old self)
+  claim every block in 0..@block_count() { @view(block).awaits(batch.demands[block], 0, @has_room) }
+  claim never panics except [increase, one_more]
+
+  for at in 0..@fetches.size {
+    invariant @keeps_pins(old self) and @covers(batch) and @awaits_fetches(batch, at)
+
+    @fetch_and_serve(batch, @fetches[at])
   }
 }
 
 // Returns the pages of a demand that the side can't use as they are. A pinned page never faults,
 // since both sides use the host's copy.
 inline fn Pager.faults(self, side: Side, block: Int, demand: Demand) -> PageSet {
+  proved require 0 <= block < @block_count()
+  claim result == @view(block).faults(side, demand)
+  claim never panics
+
   residency = @pages.residency(block)
   unusable = (demand.needed & ~residency.held(side)) | (demand.written & ~residency.writable(side))
   unusable & ~@bounces.pinned(block)
@@ -131,18 +473,30 @@ inline fn Pager.faults(self, side: Side, block: Int, demand: Demand) -> PageSet 
 
 // Returns the block's faults, and counts them.
 fn Pager.count_faults(edit self, side: Side, batch: Batch, block: Int) -> PageSet {
+  proved require @covers(batch) and 0 <= block < @block_count()
+  claim @differs_only_at(-1, old self) and result == @view(block).faults(side, batch.demands[block])
+  claim never panics except [increase]
+
   faults = @faults(side, block, batch.demands[block])
-  if faults != 0 { @pages.traffic(block).faults += faults.count_ones() }
+  if faults != 0 {
+    increase(edit @pages.traffic(block).faults, faults.count_ones())
+  }
+
   faults
 }
 
 // Only the bytes that the accelerator names in a pinned page cross the link.
 fn Pager.count_remote_bytes(edit self, accesses: [Access]) {
+  proved require @covers_accesses(accesses)
+  claim @differs_only_at(-1, old self) and @keeps_pins(old self)
+  claim never panics except [increase, bytes_in]
+
   for access in accesses {
     each_block(access, @pages.page_shift, (block, pages) => {
       remote = pages & @bounces.pinned(block)
       if remote != 0 {
-        @pages.traffic(block).remote_bytes += bytes_in(access, @pages.page_shift, block, remote)
+        bytes = bytes_in(access, @pages.page_shift, block, remote)
+        increase(edit @pages.traffic(block).remote_bytes, bytes)
       }
     })
   }
@@ -150,96 +504,310 @@ fn Pager.count_remote_bytes(edit self, accesses: [Access]) {
 
 // Leaves the faults that keep bouncing on the host.
 fn Pager.pin_bouncing(edit self, block: Int, faults: PageSet) {
+  proved require 0 <= block < @block_count() and (faults & ~@view(block).on_host) == 0
+  claim @differs_only_at(block, old self) and @view(block).log == (old self).view(block).log
+  claim never panics except [increase]
+
+  spec before = @view(block)
   bouncing = @bounces.pin_bouncing(block, faults)
+  proof pinning_is_sound(before, faults, bouncing)
   if bouncing == 0 { return }
 
   // A write may have faulted on a shared page, whose second copy has to go.
   @pages.make_writable(:host, block, bouncing)
-  @pages.traffic(block).pinned_pages += bouncing.count_ones()
+  increase(edit @pages.traffic(block).pinned_pages, bouncing.count_ones())
 }
 
 // Chooses the block's missing pages, and at most `spare` of their neighbors, which it counts as
-// prefetched. The neighbors of a write arrive writable, or each would fault again when written.
+// prefetched.
 inline fn Pager.plan(edit self, side: Side, batch: Batch, block: Int, spare: Int) -> Fetch {
+  proved require @covers(batch) and 0 <= block < @block_count() and spare >= 0
+  spec view = (old self).view(block)
+  claim @differs_only_at(-1, old self) and @keeps_pins(old self) and result.block == block
+  claim result.is_for(batch.demands[block], view.held(side), view.extent & ~view.pinned)
+  claim (result.pages & ~batch.demands[block].needed).count_ones() <= spare
+  claim result == choose_fetch(
+    block,
+    batch.demands[block],
+    view.held(side),
+    view.extent & ~view.pinned,
+    if @prefetch { spare } else { 0 },
+  )
+  claim never panics except [increase]
+
   demand = batch.demands[block]
   held = @pages.residency(block).held(side)
   movable = @pages.extent(block) & ~@bounces.pinned(block)
+  fetch = choose_fetch(block, demand, held, movable, if @prefetch { spare } else { 0 })
+  neighbors = fetch.pages & ~demand.needed
+  if neighbors != 0 {
+    increase(edit @pages.traffic(block).prefetched_pages, neighbors.count_ones())
+  }
+
+  fetch
+}
+
+// The neighbors of a write arrive writable, or each would fault again when written.
+inline fn choose_fetch(
+  block: Int,
+  demand: Demand,
+  held: PageSet,
+  movable: PageSet,
+  spare: Int,
+) -> Fetch {
+  proved require spare >= 0
+  claim result.block == block and result.is_for(demand, held, movable)
+
+  // It takes as much of the missing pages' neighborhoods as there's room for.
+  spec grown = neighborhoods.grow(demand.needed & movable & ~held, held, movable)
+  claim (result.pages & ~demand.needed & ~grown) == 0
+  claim (result.pages & ~demand.needed).count_ones() == min(grown.count_ones(), spare)
+  claim never panics
+
   missing = demand.needed & movable & ~held
   written = missing & demand.written
   exact = Fetch { block, pages: missing, writable: written }
-  if missing == 0 or spare == 0 or not @prefetch { return exact }
+  proof neighbors_are_extra(demand, held, movable, grown, 0, 0, exact)
+  if missing == 0 or spare == 0 { return exact }
 
   neighbors = lowest(neighborhoods.grow(missing, held, movable), spare)
   if neighbors == 0 { return exact }
 
-  near_writes = neighbors & neighborhoods.grow(written, held | missing, movable)
-  @pages.traffic(block).prefetched_pages += neighbors.count_ones()
-  Fetch { block, pages: missing | neighbors, writable: written | near_writes }
+  around_writes = neighborhoods.grow(written, held | missing, movable)
+  fetch = Fetch {
+    block,
+    pages: missing | neighbors,
+    writable: written | (neighbors & around_writes),
+  }
+
+  proof neighbors_are_extra(demand, held, movable, grown, neighbors, around_writes, fetch)
+  fetch
 }
 
-// Serves the accelerator's demands that need no page to move.
-fn Pager.serve_in_place(edit self, batch: Batch, block: Int) {
+// Pins the block's bouncing faults, and serves the accelerator's demands that need no page to move.
+// Returns the pages that it reached remotely.
+fn Pager.serve_in_place(edit self, batch: Batch, block: Int) -> PageSet {
+  proved require @covers(batch) and 0 <= block < @block_count() and @view(block).log == Log {}
+  claim @differs_only_at(block, old self) and @view(block).is_prepared(batch.demands[block])
+  claim result == @view(block).log.served_on_host
+  claim never panics except [increase]
+
   demand = batch.demands[block]
+  @expire_pins(block)
+  proof faults_are_on_host(@view(block), demand)
+  faults = @count_faults(:accelerator, batch, block)
+  @pin_bouncing(block, faults)
+  proof block_is_prepared(@view(block), demand)
   resident = demand.needed & @pages.residency(block).held(:accelerator)
   if resident != 0 {
-    @pages.make_writable(:accelerator, block, resident & demand.written)
-    @check_served(:accelerator, batch, block, resident)
+    @make_writable(:accelerator, block, resident & demand.written)
+    @serve_pages(:accelerator, batch, block, resident)
   }
 
   remote = demand.needed & @bounces.pinned(block)
-  if remote != 0 { @check_served(:host, batch, block, remote) }
+  if remote != 0 { @serve_pages(:host, batch, block, remote) }
+  remote
 }
 
 // Evicts pages that the batch doesn't need, from the least recently used blocks, until there's
 // room for `incoming` pages or no such page is left.
 inline fn Pager.evict_unneeded(edit self, batch: Batch, incoming: Int) {
+  proved require @covers(batch)
+  claim @keeps_pins(old self) and @keeps_waiting(old self, batch, -1)
+  claim every block in 0..@block_count() {
+    @missing_count(batch, block) == (old self).missing_count(batch, block)
+  }
+
+  claim @pages.vacant_frames >= incoming or every block in 0..@block_count() {
+    (@pages.resident(block) & ~batch.demands[block].needed) == 0
+  }
+
+  claim never panics except [increase, one_more]
+  claim terminates
+
   var next = @pages.recency.oldest()
   while @pages.vacant_frames < incoming {
+    invariant @keeps_pins(old self) and @keeps_waiting(old self, batch, -1) and @covers(batch)
+    invariant every block in 0..@block_count() {
+      @missing_count(batch, block) == (old self).missing_count(batch, block)
+    }
+
+    invariant next is none or next is some(block) and @pages.recency.has(block)
+    invariant @pages.vacant_frames >= incoming or every other in 0..@block_count() {
+      (@pages.resident(other) & ~batch.demands[other].needed) == 0
+        or next is some(block) and @pages.recency.last_use(other) >= @pages.recency.last_use(block)
+    }
+
+    decreases if next is some(block) {
+      @pages.recency.latest_use() + 1 - @pages.recency.last_use(block)
+    } else {
+      0
+    }
+
     block = next else return
+    proof recency.uses_differ(@pages.recency, block)
     next = @pages.recency.after(block)
-    @evict_from(block, ~batch.demands[block].needed, incoming)
+    @evict_from(batch, block, ~batch.demands[block].needed, incoming)
   }
 }
 
 // Takes more than one round only if the fetch alone is larger than the accelerator's memory.
 inline fn Pager.fetch_and_serve(edit self, batch: Batch, fetch: Fetch) {
+  proved require @covers(batch) and @is_planned(batch, fetch)
+  proved require not @has_room or fetch.pages.count_ones() <= @pages.vacant_frames
+  claim @keeps_pins(old self) and @keeps_waiting(old self, batch, fetch.block)
+  claim @view(fetch.block).awaits(batch.demands[fetch.block], 0, @has_room)
+  claim if @has_room {
+    @pages.vacant_frames == old @pages.vacant_frames - fetch.pages.count_ones()
+  }
+
+  claim never panics except [increase, one_more]
+  claim terminates
+
   var waiting = fetch.pages
   while waiting != 0 {
+    invariant @keeps_pins(old self)
+      and @keeps_waiting(old self, batch, fetch.block)
+      and @covers(batch)
+    invariant (waiting & ~fetch.pages) == 0
+      and @view(fetch.block).awaits(batch.demands[fetch.block], waiting, @has_room)
+    invariant if @has_room {
+      @pages.vacant_frames - waiting.count_ones()
+        == old @pages.vacant_frames - fetch.pages.count_ones()
+    }
+
+    decreases waiting.count_ones()
+
     round = lowest(waiting, @pages.frame_count)
-    @evict_served(round.count_ones())
-    @send(:accelerator, batch, fetch.block, round)
-    @pages.make_writable(:accelerator, fetch.block, round & fetch.writable)
-    @check_served(:accelerator, batch, fetch.block, round)
+    proof round_is_part(fetch, batch.demands[fetch.block], waiting, round)
+    @evict_served(batch, round.count_ones())
+    @serve_round(batch, fetch, round, proof_only(waiting))
     waiting &= ~round
   }
+}
+
+// Fetches and serves those of the waiting pages for which there's now room.
+inline fn Pager.serve_round(
+  edit self,
+  batch: Batch,
+  fetch: Fetch,
+  round: PageSet,
+  waiting: ProofOnly<PageSet>,
+) {
+  proved require @covers(batch) and 0 <= fetch.block < @block_count()
+  proved require @view(fetch.block).awaits(batch.demands[fetch.block], waiting, @has_room)
+  proved require (round & ~waiting) == 0 and round.count_ones() <= @pages.vacant_frames
+  proved require (round & batch.demands[fetch.block].written & ~fetch.writable) == 0
+  claim @keeps_pins(old self) and @differs_only_at(fetch.block, old self)
+  claim @view(fetch.block).awaits(batch.demands[fetch.block], waiting & ~round, @has_room)
+  claim @pages.vacant_frames == old @pages.vacant_frames - round.count_ones()
+  claim never panics except [increase, one_more]
+
+  proof round_is_served(
+    @view(fetch.block),
+    batch.demands[fetch.block],
+    waiting,
+    round,
+    fetch.writable,
+    @has_room,
+  )
+  @send(:accelerator, batch, fetch.block, round)
+  @make_writable(:accelerator, fetch.block, round & fetch.writable)
+  @serve_pages(:accelerator, batch, fetch.block, round)
 }
 
 // A speculative crossing isn't held against a page, or a wrong guess could pin one that only the
 // accelerator uses.
 inline fn Pager.send(edit self, to: Side, batch: Batch, block: Int, pages: PageSet) {
-  @pages.send(to, block, pages)
+  proved require batch.demands.size == @block_count()
+    and 0 <= block < @block_count()
+    and @view(block).can_fetch(to, pages)
+  proved require to is :host or pages.count_ones() <= @pages.vacant_frames
+  claim @differs_only_at(block, old self) and @keeps_pins(old self)
+  claim @view(block) == (old self).view(block).after_fetch(to, pages)
+  claim to is :host or @pages.vacant_frames == old @pages.vacant_frames - pages.count_ones()
+  claim never panics except [increase, one_more]
+
+  proof fetching_is_sound(@view(block), to, pages)
+  @pages.fetch(to, block, pages)
   @bounces.record_crossing(block, pages & batch.demands[block].needed)
+}
+
+inline fn Pager.make_writable(edit self, side: Side, block: Int, pages: PageSet) {
+  proved require 0 <= block < @block_count() and (pages & ~@view(block).held(side)) == 0
+  claim @differs_only_at(block, old self) and @keeps_pins(old self)
+  claim @view(block) == (old self).view(block).after_discard(side.other(), pages)
+  claim side is :host or @pages.vacant_frames == old @pages.vacant_frames
+  claim never panics
+
+  proof discarding_is_sound(@view(block), pages)
+  @pages.make_writable(side, block, pages)
+}
+
+inline fn Pager.serve_pages(edit self, side: Side, batch: Batch, block: Int, pages: PageSet) {
+  proved require batch.demands.size == @block_count() and 0 <= block < @block_count()
+  proved require @view(block).can_serve(side, batch.demands[block], pages)
+  claim @differs_only_at(block, old self) and @keeps_pins(old self)
+  claim @view(block) == (old self).view(block).after_serving(side, batch.demands[block], pages)
+  claim never panics
+
+  @pages.serve(side, block, batch.demands[block], pages)
 }
 
 // Makes room in a batch that's larger than the accelerator's memory. The newest pages go first, so
 // that if the batch is run again, as a sweep over a matrix is, the others are still there.
-inline fn Pager.evict_served(edit self, incoming: Int) {
+inline fn Pager.evict_served(edit self, batch: Batch, incoming: Int) {
+  proved require @covers(batch) and incoming <= @pages.frame_count
+  proved require not @has_room or incoming <= @pages.vacant_frames
+  claim @keeps_pins(old self) and @keeps_waiting(old self, batch, -1)
+  claim incoming <= @pages.vacant_frames
+  claim if @has_room { @pages.vacant_frames == old @pages.vacant_frames }
+  claim never panics except [increase, one_more]
+  claim terminates
+
   while @pages.vacant_frames < incoming {
+    invariant @keeps_pins(old self) and @keeps_waiting(old self, batch, -1) and @covers(batch)
+    invariant if @has_room { @pages.vacant_frames == old @pages.vacant_frames }
+    decreases incoming - @pages.vacant_frames
+
+    prove @pages.frames_in_use() > 0
+    prove any block in 0..@block_count() { @pages.resident(block) != 0 }
     block = @pages.recency.newest() else panic("a frame that's in use has a block in the queue")
-    @evict_from(block, every_page, incoming)
+    @evict_from(batch, block, every_page, incoming)
   }
 }
 
 // Evicts as many of a block's candidates as it takes to make room for `incoming` pages.
-inline fn Pager.evict_from(edit self, block: Int, candidates: PageSet, incoming: Int) {
+inline fn Pager.evict_from(
+  edit self,
+  batch: Batch,
+  block: Int,
+  candidates: PageSet,
+  incoming: Int,
+) {
+  proved require @covers(batch) and 0 <= block < @block_count() and @pages.vacant_frames < incoming
+
+  // A page that the batch needs is evicted only if the batch doesn't fit.
+  proved require not @has_room or (candidates & batch.demands[block].needed) == 0
+  spec evictable = (old self).view(block).on_accelerator & candidates
+  claim @keeps_pins(old self) and @keeps_waiting(old self, batch, -1)
+  claim @pages.differs_only_at(block, old @pages)
+    and @pages.recency.latest_use() == (old @pages).recency.latest_use()
+  claim @pages.vacant_frames >= incoming or (@pages.resident(block) & candidates) == 0
+  claim if (candidates & batch.demands[block].needed) == 0 {
+    @missing_count(batch, block) == (old self).missing_count(batch, block)
+  }
+
+  claim evictable == 0 or @pages.vacant_frames > old @pages.vacant_frames
+  claim never panics except [increase, one_more]
+
+  spec before = @view(block)
   residency = @pages.residency(block)
   shortfall = incoming - @pages.vacant_frames
   victims = lowest(residency.held(:accelerator) & candidates, shortfall)
+  proof evicting_is_sound(before, batch.demands[block], candidates, victims, @has_room)
   @pages.evict(block, victims)
   @bounces.record_crossing(block, victims & ~residency.held(:host))
-}
-
-fn Pager.check_served(self, side: Side, batch: Batch, block: Int, pages: PageSet) {
-  demand = batch.demands[block]
-  @pages.check_usable(side, block, demand.needed & pages, demand.written & pages)
+  prove @differs_only_at(block, old self)
+  prove @view(block) == before.after_eviction(victims)
 }

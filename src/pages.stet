@@ -2,16 +2,26 @@
 // the pager decides which ones to move.
 
 import ./address_space { PageShift }
+import ./batch { Demand }
 import ./page_set { PageSet }
 import ./recency { Recency }
 import ./residency { Residency, Side }
-import ./traffic { Traffic }
+import ./traffic { Traffic, increase }
 
 // The accelerator's memory is divided into frames of one page each.
 pub type FrameCount = Int where 1 <= it <= 0xffff_ffff
 
 // `extent` has the pages that the array reaches, which in its last block is only some.
 type Block { array: u32, extent: PageSet, residency: Residency = Residency.new() }
+
+// What has happened to a block's pages in the current batch. Only proofs keep this.
+pub data Log {
+  // The pages whose accesses have been served, by the side whose copy they used.
+  served_on_host: PageSet = 0,
+  served_on_accelerator: PageSet = 0,
+  fetched: PageSet = 0,
+  evicted: PageSet = 0,
+}
 
 pub type Pages {
   pub readonly page_shift: PageShift,
@@ -22,11 +32,12 @@ pub type Pages {
 
   // Has just the blocks with a page on the accelerator.
   pub readonly recency: Recency = Recency.new(),
+  logs: ProofOnly<List<Log>> = proof_only([]),
 }
   // The frames in use are just those of the pages that the accelerator holds, and they all exist.
   claim @frame_count - @vacant_frames
     == @blocks.sum(block => block.residency.held(:accelerator).count_ones())
-  claim @recency.block_count() == @blocks.size
+  claim @recency.block_count() == @blocks.size and @logs.size == @blocks.size
   claim every at, block in @blocks {
     @recency.has(at) == (block.residency.held(:accelerator) != 0)
   }
@@ -44,17 +55,8 @@ pub fn Pages.new(frame_count: FrameCount, page_shift: PageShift) -> Pages {
 pub fn Pages.add(edit self, array_size: Size, block_count: Size) {
   proved require block_count >= @block_count()
   claim @block_count() == block_count
-  claim every block in 0..(old self).block_count() {
-    @residency(block) == (old self).residency(block) and @extent(block) == (old self).extent(block)
-  }
-
-  claim every block in (old self).block_count()..block_count {
-    @resident(block) == 0 and every member in 0..64 {
-      has_bit(@extent(block), member)
-        == ((block - (old self).block_count()) * 64 + member
-          < array_size.ceil_div(1 << @page_shift))
-    }
-  }
+  claim @extends(old self, array_size)
+  claim every block in 0..block_count { @resident(block) == (old self).resident(block) }
 
   array = u32(@traffic_by_array.size)
   @traffic_by_array.push(Traffic {})
@@ -80,10 +82,22 @@ pub fn Pages.add(edit self, array_size: Size, block_count: Size) {
   }
 
   @recency.cover(block_count)
+  @logs = proof_only(empty_logs(block_count))
 }
+
+pub fn Pages.start_batch(edit self) {
+  claim every block in 0..@block_count() { @log(block) == Log {} }
+
+  @logs = proof_only(empty_logs(@blocks.size))
+}
+
+spec fn empty_logs(count: Int) -> List<Log> { range_list(0, count).map(_ => Log {}) }
+
+pub spec fn Pages.log(self, block: Int) -> Log { @logs.get(block) else Log {} }
 
 // Discards an array's pages on both sides, without sending any. Its traffic is kept.
 pub fn Pages.remove(edit self, first_block: Int, end_block: Int) {
+  proved require 0 <= first_block and end_block <= @block_count()
   claim @has_layout_of(old self)
   claim every block in 0..@block_count() {
     @resident(block)
@@ -102,6 +116,25 @@ pub fn Pages.remove(edit self, first_block: Int, end_block: Int) {
 }
 
 pub spec fn Pages.block_count(self) -> Int { @blocks.size }
+
+// Whether these are the pages of `before`, and then those of an array of this size.
+pub spec fn Pages.extends(self, before: Pages, array_size: Int) -> Bool {
+  first = before.blocks.size * page_set.pages_per_block
+  @page_shift == before.page_shift and every page in 0..@blocks.size * page_set.pages_per_block {
+    @has_page(page)
+      == if page < first {
+        before.has_page(page)
+      } else {
+        page - first < array_size.ceil_div(1 << @page_shift)
+      }
+  }
+}
+
+// Whether an array reaches the page with this number.
+pub spec fn Pages.has_page(self, page: Int) -> Bool {
+  @blocks.get(page >> page_set.block_shift) is some(block)
+    and has_bit(block.extent, page.floor_mod(page_set.pages_per_block))
+}
 
 // The block's pages that take a frame.
 pub spec fn Pages.resident(self, block: Int) -> PageSet {
@@ -124,7 +157,8 @@ pub spec fn Pages.has_layout_of(self, before: Pages) -> Bool {
 pub spec fn Pages.differs_only_at(self, block: Int, before: Pages) -> Bool {
   @has_layout_of(before) and every other in 0..@blocks.size {
     other == block
-      or (@blocks[other].residency == before.blocks[other].residency
+      or (@log(other) == before.log(other)
+        and @blocks[other].residency == before.blocks[other].residency
         and @recency.last_use(other) == before.recency.last_use(other))
   }
 }
@@ -140,26 +174,52 @@ pub fn Pages.traffic(self, block: Int) -> edit Traffic { @traffic_by_array[@bloc
 
 // Notes that the accelerator has used the block.
 pub fn Pages.touch(edit self, block: Int) {
+  proved require 0 <= block < @block_count()
+  claim never panics
+
   if @residency(block).held(:accelerator) != 0 { @recency.touch(block) }
 }
 
-// Sends pages over the link to a side that lacks them.
-pub fn Pages.send(edit self, to: Side, block: Int, pages: PageSet) {
+// Brings pages to a side that lacks them.
+pub inline fn Pages.fetch(edit self, to: Side, block: Int, pages: PageSet) {
+  proved require 0 <= block < @block_count() and (pages & @residency(block).held(to)) == 0
+  proved require to is :host or pages.count_ones() <= @vacant_frames
+
+  // No batch fetches a page twice.
+  proved require (pages & @log(block).fetched) == 0
+  claim @differs_only_at(block, old self)
+  claim @residency(block).held(to) == ((old self).residency(block).held(to) | pages)
+  claim @residency(block).held(to.other()) == (old self).residency(block).held(to.other())
+  claim @vacant_frames == old @vacant_frames - if to is :host { 0 } else { pages.count_ones() }
+  claim @log(block)
+    == Log { ..(old self).log(block), fetched: (old self).log(block).fetched | pages }
+  claim never panics except [increase]
+
+  @send(to, block, pages)
+  spec log = @log(block)
+  @logs = proof_only(@logs.with_item_at(block, Log { ..log, fetched: log.fetched | pages }))
+}
+
+fn Pages.send(edit self, to: Side, block: Int, pages: PageSet) {
   require (pages & @residency(block).held(to)) == 0
+  proved require 0 <= block < @block_count()
   proved require to is :host or pages.count_ones() <= @vacant_frames
   claim @differs_only_at(block, old self)
   claim @residency(block).held(to) == ((old self).residency(block).held(to) | pages)
   claim @residency(block).held(to.other()) == (old self).residency(block).held(to.other())
+  claim @vacant_frames == old @vacant_frames - if to is :host { 0 } else { pages.count_ones() }
+  claim to is :accelerator or @recency.latest_use() == (old @recency).latest_use()
+  claim never panics except [increase]
 
   proof page_set.count_of_union(@residency(block).held(to), pages)
   edit traffic = @traffic(block)
-  traffic.transfers += page_set.run_count(pages)
+  increase(edit traffic.transfers, page_set.run_count(pages))
   if to is :accelerator {
-    traffic.bytes_to_accelerator += pages.count_ones() << @page_shift
+    increase(edit traffic.bytes_to_accelerator, pages.count_ones() << @page_shift)
     @vacant_frames -= pages.count_ones()
     if pages != 0 { @recency.touch(block) }
   } else {
-    traffic.bytes_to_host += pages.count_ones() << @page_shift
+    increase(edit traffic.bytes_to_host, pages.count_ones() << @page_shift)
   }
 
   @blocks[block].residency.share(to, pages)
@@ -167,13 +227,20 @@ pub fn Pages.send(edit self, to: Side, block: Int, pages: PageSet) {
 
 // Discards the other side's copies of pages that this side holds.
 pub fn Pages.make_writable(edit self, side: Side, block: Int, pages: PageSet) {
+  proved require 0 <= block < @block_count() and (pages & ~@residency(block).held(side)) == 0
   claim @differs_only_at(block, old self)
   claim @residency(block).held(side) == (old self).residency(block).held(side)
   claim @residency(block).held(side.other())
     == ((old self).residency(block).held(side.other()) & ~pages)
+  claim @vacant_frames
+    == old @vacant_frames
+      + if side is :host { (pages & (old self).resident(block)).count_ones() } else { 0 }
+  claim @recency.latest_use() == (old @recency).latest_use()
+  claim never panics
 
   if side is :host {
     resident = @residency(block).held(:accelerator)
+    prove @frames_in_use() >= resident.count_ones()
     @vacant_frames += (pages & resident).count_ones()
     if (resident & ~pages) == 0 { @recency.remove(block) }
   }
@@ -183,19 +250,43 @@ pub fn Pages.make_writable(edit self, side: Side, block: Int, pages: PageSet) {
 
 // Frees the frames of pages that the accelerator holds. Only those that the host lacks are sent.
 pub fn Pages.evict(edit self, block: Int, pages: PageSet) {
+  proved require 0 <= block < @block_count() and (pages & ~@resident(block)) == 0
   claim @differs_only_at(block, old self)
   claim @resident(block) == ((old self).resident(block) & ~pages)
   claim @residency(block).held(:host) == ((old self).residency(block).held(:host) | pages)
+  claim @vacant_frames == old @vacant_frames + pages.count_ones()
+  claim @recency.latest_use() == (old @recency).latest_use()
+  claim @log(block)
+    == Log { ..(old self).log(block), evicted: (old self).log(block).evicted | pages }
+  claim never panics except [increase]
 
   @send(:host, block, pages & ~@residency(block).held(:host))
   @make_writable(:host, block, pages)
-  @traffic(block).evicted_pages += pages.count_ones()
+  increase(edit @traffic(block).evicted_pages, pages.count_ones())
+  spec log = @log(block)
+  @logs = proof_only(@logs.with_item_at(block, Log { ..log, evicted: log.evicted | pages }))
 }
 
-// Panics unless the side may read all of `needed` and write all of `written`.
-pub fn Pages.check_usable(self, side: Side, block: Int, needed: PageSet, written: PageSet) {
+// Serves a demand's accesses to some of its pages, with this side's copies. The side has to hold
+// those pages, and have the only copy of each one that's written.
+pub inline fn Pages.serve(edit self, side: Side, block: Int, demand: Demand, pages: PageSet) {
+  proved require 0 <= block < @block_count()
+  proved require (demand.needed & pages & ~@residency(block).held(side)) == 0
+  proved require (demand.written & pages & ~@residency(block).writable(side)) == 0
+  claim @differs_only_at(block, old self)
+  claim @log(block) == (old self).log(block).with_served(side, demand.needed & pages)
+  claim never panics
+
   residency = @residency(block)
-  if ((needed & ~residency.held(side)) | (written & ~residency.writable(side))) != 0 {
-    panic("a page is in place when its fault has been served")
+  unusable = (demand.needed & ~residency.held(side)) | (demand.written & ~residency.writable(side))
+  if (unusable & pages) != 0 { panic("a page is in place when its fault has been served") }
+  @logs =
+    proof_only(@logs.with_item_at(block, @log(block).with_served(side, demand.needed & pages)))
+}
+
+pub spec fn Log.with_served(self, side: Side, pages: PageSet) -> Log {
+  match side {
+    :host => Log { ..self, served_on_host: @served_on_host | pages }
+    :accelerator => Log { ..self, served_on_accelerator: @served_on_accelerator | pages }
   }
 }

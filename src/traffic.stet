@@ -25,6 +25,9 @@ pub data Traffic {
   remote_bytes: Int = 0,
 }
 
+// The pager's proofs allow a panic here, since nothing keeps a count from passing 2^63.
+pub inline fn increase(edit count: Int, amount: Int) { count += amount }
+
 const headings: List<Text> = [
   "array", "faults", "duplicates", "prefetched", "evicted", "pinned", "transfers", "bytes in",
   "bytes out", "bytes remote",
