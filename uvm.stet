@@ -5,7 +5,7 @@
 
 pub module
 
-part src/proofs/uvm
+part src/laws, src/proofs/uvm
 
 import parallel
 import ./src/address_space { AddressSpace }
@@ -14,7 +14,7 @@ import ./src/bounces
 import ./src/contents { Contents }
 import ./src/floats
 import ./src/page_set { block_shift, pages_per_block }
-import ./src/pager { Pager }
+import ./src/pager { Pager, View }
 import ./src/pages { Pages }
 import ./src/residency
 import ./src/traffic
@@ -219,6 +219,9 @@ pub fn Memory.write_floats(edit self, side: Side, address: Int, values: [F64]) f
 
 // Says where the page with this address is, without moving it.
 pub fn Memory.placement(self, address: Int) -> Placement fails BadAddress {
+  claim succeeds == @has(address, 1)
+  claim if succeeds { result == @place_of(address >> @space.page_shift) }
+
   _ = @locate(address, 1)
   page = address >> @space.page_shift
   holders = @pager.pages.residency(page >> block_shift)

@@ -101,3 +101,53 @@ proof fn is_subset(part: u64, whole: u64) {
 
   claim (part & ~whole) == 0 by bits
 }
+
+// Turns what's known of a block into what's known of one of its pages.
+proof fn page_is_served(memory: Memory, side: Side, accesses: [Access], page: Int) {
+  require memory.has_run(side, accesses)
+
+  spec demand = memory.batch.demand(page >> block_shift)
+  spec fits = side is :host or memory.pager.fits(memory.batch)
+  claim is_member(page, demand.needed) == any access in accesses { memory.touches(access, page) }
+  claim every access in accesses {
+    if access.kind is :write and memory.touches(access, page) { is_member(page, demand.written) }
+  }
+
+  claim is_served_at(memory.block_of(page), side, demand, fits, page.floor_mod(pages_per_block))
+
+  arrays_have_pages(memory, accesses)
+  if 0 <= page >> block_shift < memory.pager.block_count() {
+    batch.demand_is_exact(accesses, accesses.size, memory.space.page_shift, page)
+    member_is_served(memory.block_of(page), side, demand, fits, page.floor_mod(pages_per_block))
+  }
+}
+
+spec fn is_served_at(
+  view: View,
+  side: Side,
+  demand: batch.Demand,
+  fits: Bool,
+  member: Int,
+) -> Bool {
+  if not has_bit(demand.needed, member) { return fits or not has_bit(view.log.fetched, member) }
+  is_at_host = side is :host or has_bit(view.pinned, member)
+  is_shared = has_bit(view.on_host, member) and has_bit(view.on_accelerator, member)
+  (if is_at_host {
+    has_bit(view.log.served_on_host, member)
+  } else {
+    has_bit(view.log.served_on_accelerator, member)
+  })
+    and (not fits
+      or (not has_bit(view.log.evicted, member)
+        and (if is_at_host {
+          has_bit(view.on_host, member)
+        } else {
+          has_bit(view.on_accelerator, member)
+        })
+        and not (is_shared and has_bit(demand.written, member))))
+}
+
+proof fn member_is_served(view: View, side: Side, demand: batch.Demand, fits: Bool, member: Int) {
+  require view.is_served(side, demand, fits), 0 <= member < pages_per_block
+  claim is_served_at(view, side, demand, fits, member)
+}
