@@ -126,8 +126,6 @@ pub fn Bounces.pin_bouncing(edit self, block: Int, faults: PageSet) -> PageSet {
 
   var bouncing: PageSet = 0
   for edit streak in history.streaks {
-    invariant (bouncing & ~faults) == 0
-
     if @now - streak.latest <= rule.window { bouncing |= streak.pages & suspects }
     streak.pages &= ~suspects
   }
@@ -153,12 +151,6 @@ pub fn Bounces.expire_pins(edit self, block: Int) {
 
   edit pins = @histories[block].pins
   while pins.first() is some(oldest) and @now - oldest.since >= rule.duration {
-    invariant @pinned_pages.size == old @pinned_pages.size
-      and (@pinned_pages[block] & ~(old @pinned_pages)[block]) == 0
-    invariant every other in 0..@pinned_pages.size {
-      other == block or @pinned_pages[other] == (old @pinned_pages)[other]
-    }
-
     decreases pins.size
 
     @pinned_pages[block] &= ~oldest.pages

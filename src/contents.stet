@@ -95,11 +95,9 @@ pub fn Contents.exchange(edit self, space: AddressSpace, accesses: [Access], edi
 
   var done = Progress { accesses: 0, bytes: 0 }
   while accesses.get(done.accesses) is some(next) {
-    invariant @backs(space)
-      and done.accesses <= accesses.size
-      and done.bytes == offset_of(accesses, done.accesses)
+    // Memory and the buffer are as the accesses that are done would leave them.
     invariant @has_stored(old self, space, accesses, done.accesses, old buffer)
-    invariant (old self).has_filled(space, accesses, done.accesses, old buffer, buffer)
+      and (old self).has_filled(space, accesses, done.accesses, old buffer, buffer)
     decreases accesses.size - done.accesses
 
     spec (earlier, given, first) = (self, buffer, done.accesses)
@@ -194,10 +192,11 @@ fn exchange_short(
     result.accesses > done.accesses
   }
 
-  proof offsets_ascend(accesses, accesses.size)
   var offset = done.bytes
   for at in done.accesses..accesses.size {
     invariant offset == offset_of(accesses, at)
+
+    // The array and the buffer are as the accesses before this one would leave them.
     invariant is_stretch(accesses, done.accesses, at, base, old bytes, bytes, old buffer, buffer)
 
     spec (stored, given) = (bytes, buffer)
@@ -271,7 +270,6 @@ fn exchange_long(
   var moves = List<Move>(), offset = done.bytes
   for at, access in accesses[done.accesses..] {
     invariant moves.size == at and offset == offset_of(accesses, done.accesses + at)
-    invariant are_moves_of(moves, accesses, done.accesses, kind, base, bytes)
     invariant moves.sum(move => Int(move.size)) <= offset <= buffer.size
 
     (start, size) = (access.address - base, access.size)

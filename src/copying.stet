@@ -49,7 +49,6 @@ fn copy_in_parts(moves: [Move], source: [u8], edit target: [u8]) {
 
   var low = target.size, high = 0
   for done, move in moves {
-    invariant 0 <= low and high <= target.size
     invariant every at in 0..target.size {
       low <= at < high or byte_after(moves, done, source, at, target[at]) == target[at]
     }
@@ -82,11 +81,7 @@ fn copy_part(moves: [Move], source: [u8], start: Int, edit part: [u8]) {
     part[at] == byte_after(moves, moves.size, source, start + at, (old part)[at])
   }
 
-  for done, move in moves {
-    invariant every at in 0..part.size {
-      part[at] == byte_after(moves, done, source, start + at, (old part)[at])
-    }
-
+  for move in moves {
     (low, high) = (max(move.to, start), min(move.to + move.size, start + part.size))
     if low < high {
       from = move.from + (low - move.to)

@@ -55,8 +55,6 @@ pub simd fn encode(values: [F64], edit bytes: [u8]) {
 
   group_count = values.size / group_floats
   for at in group_count * group_floats..values.size {
-    invariant are_stored(values, bytes, group_count * group_floats, at)
-
     bytes.store_le64(at * float_size, values[at].bits())
   }
 

@@ -169,8 +169,6 @@ fn Pager.count_duplicates(edit self, side: Side, batch: Batch) {
   claim never panics except [increase]
 
   for repeat in batch.repeats {
-    invariant @covers(batch) and @is_fresh() and @pages.has_layout_of(old @pages)
-
     if side is :accelerator { @expire_pins(repeat.block) }
     faults = @faults(side, repeat.block, repeat.demand)
     if faults != 0 {
@@ -195,7 +193,6 @@ fn Pager.serve_host(edit self, batch: Batch) {
   claim @has_served(:host, batch) and @pages.has_layout_of(old @pages)
   claim never panics except [increase, one_more]
 
-  proof idle_blocks_are_done(self, batch)
   for at, block in batch.blocks() {
     invariant @covers(batch) and @pages.has_layout_of(old @pages)
     invariant every later in at..batch.blocks().size { @view(batch.blocks()[later]).log == Log {} }
@@ -238,17 +235,14 @@ simd fn Pager.serve_accelerator(edit self, batch: Batch, accesses: [Access]) {
   }
 
   remote_pages = @settle_blocks(batch)
-  spec settled = self
   proof pinned_pages_take_no_frames(self, batch)
   if remote_pages > 0 { @count_remote_bytes(accesses) }
   frames_needed -= remote_pages
 
   // Speculation gets only the frames that are left over when every needed page has one.
   @has_room = proof_only(frames_needed <= @pages.frame_count)
-  proof pins_decide_frames(settled, self, batch)
   @prepare_fetches(batch, max(@pages.frame_count - frames_needed, 0))
   @fetch_all(batch)
-  proof pins_decide_frames(settled, self, batch)
   proof fetched_batch_is_served(self, batch)
 }
 
@@ -352,11 +346,9 @@ inline fn Pager.settle_blocks(edit self, batch: Batch) -> Int {
     invariant every later in at..@unsettled.size { @view(@unsettled[later]).log == Log {} }
     invariant remote_pages
       == range_list(0, @block_count()).sum(block => @view(block).log.served_on_host.count_ones())
-    invariant 0 <= remote_pages <= 64 * at
 
     spec before = self
     block = @unsettled[at]
-    prove at + lookahead >= @unsettled.size or @unsettled[at + lookahead] < @block_count()
     if @unsettled.get(at + lookahead) is some(later) { @bounces.warm_streaks(later) }
     remote_pages += @serve_in_place(batch, block).count_ones()
     proof sum_differs_at(
@@ -385,9 +377,7 @@ inline fn Pager.prepare_fetches(edit self, batch: Batch, spare: Int) {
   @evict_unneeded(batch, incoming)
   proof room_is_made(listed, self, batch)
   proof pins_decide_frames(old self, listed, batch)
-  prove every fetch in @fetches { @is_planned(batch, fetch) } by {
-    prove listed.is_planned(batch, fetch)
-  }
+  prove every fetch in @fetches { @is_planned(batch, fetch) }
 }
 
 // Returns how many pages the fetches have.
@@ -410,9 +400,7 @@ inline fn Pager.list_fetches(edit self, batch: Batch, spare: Int) -> Int {
   var incoming = 0, speculative = 0
   @fetches.clear()
   for at in 0..@unsettled.size {
-    invariant @differs_only_at(-1, old self) and @keeps_pins(old self) and @covers(batch)
     invariant 0 <= speculative <= spare and 0 <= incoming <= 64 * at and speculative <= incoming
-    invariant incoming == @fetches.sum(fetch => fetch.pages.count_ones())
     invariant incoming - speculative
       == @unsettled[..at].sum(block => (old self).missing_count(batch, block))
     invariant every fetch in @fetches {
@@ -420,7 +408,6 @@ inline fn Pager.list_fetches(edit self, batch: Batch, spare: Int) -> Int {
         and (at == @unsettled.size or fetch.block < @unsettled[at])
     }
 
-    invariant are_in_order(@fetches)
     invariant every block in 0..@block_count() {
       (old self).view(block).awaits(batch.demands[block], 0, @has_room)
         or is_listed(@unsettled, at, block)
@@ -432,17 +419,11 @@ inline fn Pager.list_fetches(edit self, batch: Batch, spare: Int) -> Int {
     proof fetch_is_awaited((old self).view(block), batch.demands[block], fetch, @has_room)
     if fetch.pages == 0 { continue }
     @fetches.push(fetch)
-    prove @fetches[@fetches.size - 1].block == block
     incoming += fetch.pages.count_ones()
     speculative += (fetch.pages & ~batch.demands[block].needed).count_ones()
   }
 
   proof sum_of_listed(@unsettled, @block_count(), block => (old self).missing_count(batch, block))
-  proof sum_same(
-    range_list(0, @block_count()),
-    block => (old self).missing_count(batch, block),
-    block => @missing_count(batch, block),
-  )
   incoming
 }
 
@@ -627,7 +608,6 @@ inline fn Pager.evict_unneeded(edit self, batch: Batch, incoming: Int) {
 
   var next = @pages.recency.oldest()
   while @pages.vacant_frames < incoming {
-    invariant @keeps_pins(old self) and @keeps_waiting(old self, batch, -1) and @covers(batch)
     invariant every block in 0..@block_count() {
       @missing_count(batch, block) == (old self).missing_count(batch, block)
     }

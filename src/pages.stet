@@ -64,10 +64,7 @@ pub fn Pages.add(edit self, array_size: Size, block_count: Size) {
   spec page_count = array_size.ceil_div(1 << @page_shift)
   var pages_left = array_size.ceil_div(1 << @page_shift)
   while @blocks.size < block_count {
-    invariant first <= @blocks.size <= block_count and @blocks[..first] == old @blocks
     invariant pages_left == max(page_count - (@blocks.size - first) * 64, 0)
-    invariant @frame_count - @vacant_frames
-      == @blocks.sum(block => block.residency.held(:accelerator).count_ones())
     invariant every block in first..@blocks.size {
       @blocks[block].array == array
         and @blocks[block].residency.held(:accelerator) == 0
@@ -105,11 +102,6 @@ pub fn Pages.remove(edit self, first_block: Int, end_block: Int) {
   }
 
   for block in first_block..end_block {
-    invariant @has_layout_of(old self)
-    invariant every other in 0..@block_count() {
-      @resident(other) == if first_block <= other < block { 0 } else { (old self).resident(other) }
-    }
-
     @blocks[block].residency.share(:host, page_set.every_page)
     @make_writable(:host, block, page_set.every_page)
   }
@@ -240,7 +232,6 @@ pub fn Pages.make_writable(edit self, side: Side, block: Int, pages: PageSet) {
 
   if side is :host {
     resident = @residency(block).held(:accelerator)
-    prove @frames_in_use() >= resident.count_ones()
     @vacant_frames += (pages & resident).count_ones()
     if (resident & ~pages) == 0 { @recency.remove(block) }
   }

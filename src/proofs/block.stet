@@ -161,8 +161,6 @@ proof fn fetch_is_awaited(view: View, demand: Demand, fetch: Fetch, has_room: Bo
     == view.missing(demand).count_ones() + (fetch.pages & ~demand.needed).count_ones()
 
   prove view.missing(demand) == (fetch.pages & demand.needed)
-
-  count_of_parts(fetch.pages, demand.needed)
 }
 
 proof fn count_of_parts(pages: PageSet, part: PageSet) {

@@ -85,8 +85,6 @@ proof fn access_continues_stretch(
   }
 
   claim is_stretch(accesses, first, at + 1, base, original, bytes, original_buffer, buffer)
-
-  offsets_ascend(accesses, at)
 }
 
 spec fn are_moves_of(
@@ -152,7 +150,6 @@ proof fn moves_read(
 
   if count > 0 {
     moves_read(moves, count - 1, accesses, first, base, bytes, index, before)
-    offsets_ascend(accesses, first + count - 1)
   }
 }
 
@@ -207,13 +204,6 @@ proof fn moves_make_stretch(
   }
 
   claim is_stretch(accesses, first, end, base, stored, bytes, given, buffer)
-
-  offsets_ascend(accesses, end)
-  prove every at in first..end {
-    accesses[at].kind == kind and is_within(accesses[at], base, stored)
-  } by {
-    prove moves[at - first].size == accesses[at].size
-  }
 
   prove every at in 0..bytes.size {
     bytes[at] == last_written(accesses, first, end, given, base + at, stored[at])
@@ -271,7 +261,6 @@ proof fn writes_compose(
 
   if first < end {
     writes_compose(accesses, first, end - 1, original, given, address, before)
-    offsets_ascend(accesses, end - 1)
   }
 }
 
@@ -302,8 +291,6 @@ proof fn stretch_continues_batch(
   claim later.has_stored(original, space, accesses, end, original_buffer)
   claim original.has_filled(space, accesses, end, original_buffer, buffer)
 
-  offsets_ascend(accesses, first)
-  offsets_ascend(accesses, end)
   prove every address: Int {
     if space.is_in_an_array(address, 1) {
       later.byte_at(space, address) == last_written(
@@ -342,17 +329,6 @@ proof fn stretch_continues_batch(
       )
     }
   } by {
-    prove space.has(array, address, 1)
-    prove space.is_in_an_array(address, 1)
-    prove stored[address - base] == earlier.byte_at(space, address)
-    prove stored[address - base] == last_written(
-      accesses,
-      0,
-      first,
-      original_buffer,
-      address,
-      original.byte_at(space, address),
-    )
     writes_compose(
       accesses,
       first,

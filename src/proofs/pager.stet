@@ -148,13 +148,6 @@ proof fn room_is_made(before: Pager, after: Pager, batch: Batch) {
     } by {
       needed_page_is_held_or_missing(after.view(block), batch.demand(block))
     }
-
-    sums_add(
-      after.block_count(),
-      block => after.pages.resident(block).count_ones(),
-      block => before.missing_count(batch, block),
-      block => (batch.demand(block).needed & ~before.bounces.pins(block)).count_ones(),
-    )
   }
 }
 

@@ -51,7 +51,6 @@ proof fn array_has_pages(memory: Memory, position: Int, access: Access) {
 
   array = memory.space.arrays[position]
   shift = memory.space.page_shift
-  prove has_pages_of(memory.pager.pages, array)
   pages_are_inside(
     array.address >> (shift + block_shift),
     array.size,
@@ -89,17 +88,7 @@ proof fn batch_is_covered(pager: Pager, merged: Batch, accesses: [Access]) {
     } by {
       batch.demand_is_exact(accesses, accesses.size, merged.page_shift, block * 64 + member)
     }
-
-    is_subset(merged.demands[block].needed, pager.pages.extent(block))
   }
-}
-
-proof fn is_subset(part: u64, whole: u64) {
-  require every member in 0..64 {
-    if has_bit(part, member) { has_bit(whole, member) }
-  }
-
-  claim (part & ~whole) == 0 by bits
 }
 
 // Turns what's known of a block into what's known of one of its pages.
