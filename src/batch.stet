@@ -117,6 +117,7 @@ pub proof fn demand_is_exact(accesses: [Access], count: Int, page_shift: PageShi
   }
 }
 
+// Whether the access has a byte in this page. Pages are numbered from address 0.
 pub spec fn touches(access: Access, page_shift: PageShift, page: Int) -> Bool {
   access.size > 0
     and access.address >> page_shift <= page <= (access.address + access.size - 1) >> page_shift
@@ -223,8 +224,8 @@ inline fn add_demand(
 ) -> Int {
   proved require touched.size == demands.size + 1 and asked.needed != 0
   proved require 0 <= block < demands.size < 1 << 32
-  claim never panics
   proved require 0 <= count <= demands.size and lists_blocks(touched[..count], demands)
+  claim never panics
   claim 0 <= result <= demands.size and lists_blocks(touched[..result], demands)
   claim demands == (old demands).with_item_at(block, Demand {
     needed: (old demands)[block].needed | asked.needed,

@@ -1,6 +1,8 @@
 // Serves a batch's faults: decides which pages to fetch, evict and pin.
+//
+// To read it without its claims and proofs, run `stet doc src/pager.stet --code`.
 
-part proofs/pager, proofs/block
+part served, proofs/pager, proofs/block
 
 import ./address_space { PageShift }
 import ./batch { Access, Batch, Demand, are_inside, bytes_in, each_block, is_ascending }
@@ -60,89 +62,6 @@ pub fn Pager.remove(edit self, first_block: Int, end_block: Int) {
 
   @pages.remove(first_block, end_block)
   @bounces.forget(first_block, end_block)
-}
-
-// All that the pager knows of one block.
-pub data View {
-  on_host: PageSet,
-  on_accelerator: PageSet,
-  pinned: PageSet,
-  extent: PageSet,
-  log: Log,
-}
-
-pub spec fn Pager.view(self, block: Int) -> View {
-  claim result.is_sound()
-
-  if not (0 <= block < @block_count()) {
-    return View { on_host: every_page, on_accelerator: 0, pinned: 0, extent: 0, log: Log {} }
-  }
-
-  View {
-    on_host: @pages.residency(block).held(:host),
-    on_accelerator: @pages.resident(block),
-    pinned: @bounces.pins(block),
-    extent: @pages.extent(block),
-    log: @pages.log(block),
-  }
-}
-
-pub spec fn View.is_sound(self) -> Bool {
-  (@on_host | @on_accelerator) == every_page and (@pinned & @on_accelerator) == 0
-}
-
-pub spec fn View.held(self, side: Side) -> PageSet {
-  if side is :host { @on_host } else { @on_accelerator }
-}
-
-pub spec fn Pager.block_count(self) -> Int { @pages.block_count() }
-
-// Whether the batch is for these blocks, and names only pages that an array reaches.
-pub spec fn Pager.covers(self, batch: Batch) -> Bool {
-  batch.demands.size == @block_count() and every block in 0..@block_count() {
-    (batch.demands[block].needed & ~@pages.extent(block)) == 0
-  }
-}
-
-pub spec fn Pager.covers_accesses(self, accesses: [Access]) -> Bool {
-  are_inside(accesses, @pages.page_shift, @block_count())
-}
-
-// Whether the accelerator has a frame for each page that the batch needs and that isn't pinned.
-pub spec fn Pager.fits(self, batch: Batch) -> Bool { @frames_needed(batch) <= @pages.frame_count }
-
-pub spec fn Pager.frames_needed(self, batch: Batch) -> Int {
-  range_list(0, @block_count())
-    .sum(block => (batch.demand(block).needed & ~@bounces.pins(block)).count_ones())
-}
-
-// Whether this is the batch that the pager has just finished.
-pub spec fn Pager.has_served(self, side: Side, batch: Batch) -> Bool {
-  fits = side is :host or @fits(batch)
-  every block in 0..@block_count() { @view(block).is_served(side, batch.demand(block), fits) }
-}
-
-pub spec fn View.is_served(self, side: Side, demand: Demand, fits: Bool) -> Bool {
-  opaque
-
-  migrated = if side is :host { 0 } else { demand.needed & ~@pinned }
-  at_host = demand.needed & ~migrated
-
-  // Every page was served, with the side's own copy or, if it's pinned, with the host's.
-  is_complete = @log.served_on_accelerator == migrated and @log.served_on_host == at_host
-
-  // Those copies are all still there, and the written ones are the only copies.
-  is_in_place = (migrated & ~@on_accelerator) == 0
-    and (at_host & ~@on_host) == 0
-    and (demand.written & @on_host & @on_accelerator) == 0
-
-  // A batch that fits evicts nothing that it needs, and one that doesn't fetches nothing else.
-  is_complete
-    and if fits {
-      is_in_place and (@log.evicted & demand.needed) == 0
-    } else {
-      (@log.fetched & ~demand.needed) == 0
-    }
 }
 
 // `batch` has to have been loaded with `accesses`.
@@ -317,7 +236,7 @@ inline fn Pager.use_block(edit self, batch: Batch, block: Int) -> Bool {
 
 inline fn Pager.touch(edit self, block: Int) {
   proved require 0 <= block < @block_count()
-  claim @differs_only_at(-1, old self)
+  claim @differs_only_at(no_block, old self)
   claim never panics
 
   @pages.touch(block)
@@ -380,14 +299,16 @@ inline fn Pager.prepare_fetches(edit self, batch: Batch, spare: Int) {
   prove every fetch in @fetches { @is_planned(batch, fetch) }
 }
 
-// Returns how many pages the fetches have.
+// Plans a fetch for each unsettled block that lacks a page, and returns how many pages they have.
 inline fn Pager.list_fetches(edit self, batch: Batch, spare: Int) -> Int {
   proved require @covers(batch)
     and @lists_unsettled(batch)
     and spare >= 0
     and (@has_room or spare == 0)
   proved require every block in 0..@block_count() { @view(block).is_prepared(batch.demands[block]) }
-  claim @differs_only_at(-1, old self) and @keeps_pins(old self) and @are_planned(batch, @fetches)
+  claim @differs_only_at(no_block, old self)
+    and @keeps_pins(old self)
+    and @are_planned(batch, @fetches)
   claim every block in 0..@block_count() {
     @view(block).awaits(batch.demands[block], 0, @has_room) or is_fetched(@fetches, 0, block)
   }
@@ -427,6 +348,7 @@ inline fn Pager.list_fetches(edit self, batch: Batch, spare: Int) -> Int {
   incoming
 }
 
+// Carries out the fetches in the order of their blocks.
 inline fn Pager.fetch_all(edit self, batch: Batch) {
   proved require @covers(batch) and @awaits_fetches(batch, 0)
   claim @keeps_pins(old self)
@@ -455,7 +377,8 @@ inline fn Pager.faults(self, side: Side, block: Int, demand: Demand) -> PageSet 
 // Returns the block's faults, and counts them.
 fn Pager.count_faults(edit self, side: Side, batch: Batch, block: Int) -> PageSet {
   proved require @covers(batch) and 0 <= block < @block_count()
-  claim @differs_only_at(-1, old self) and result == @view(block).faults(side, batch.demands[block])
+  claim @differs_only_at(no_block, old self)
+    and result == @view(block).faults(side, batch.demands[block])
   claim never panics except [increase]
 
   faults = @faults(side, block, batch.demands[block])
@@ -469,7 +392,7 @@ fn Pager.count_faults(edit self, side: Side, batch: Batch, block: Int) -> PageSe
 // Only the bytes that the accelerator names in a pinned page cross the link.
 fn Pager.count_remote_bytes(edit self, accesses: [Access]) {
   proved require @covers_accesses(accesses)
-  claim @differs_only_at(-1, old self) and @keeps_pins(old self)
+  claim @differs_only_at(no_block, old self) and @keeps_pins(old self)
   claim never panics except [increase, bytes_in]
 
   for access in accesses {
@@ -504,7 +427,7 @@ fn Pager.pin_bouncing(edit self, block: Int, faults: PageSet) {
 inline fn Pager.plan(edit self, side: Side, batch: Batch, block: Int, spare: Int) -> Fetch {
   proved require @covers(batch) and 0 <= block < @block_count() and spare >= 0
   spec view = (old self).view(block)
-  claim @differs_only_at(-1, old self) and @keeps_pins(old self) and result.block == block
+  claim @differs_only_at(no_block, old self) and @keeps_pins(old self) and result.block == block
   claim result.is_for(batch.demands[block], view.held(side), view.extent & ~view.pinned)
   claim (result.pages & ~batch.demands[block].needed).count_ones() <= spare
   claim result == choose_fetch(
@@ -594,7 +517,7 @@ fn Pager.serve_in_place(edit self, batch: Batch, block: Int) -> PageSet {
 // room for `incoming` pages or no such page is left.
 inline fn Pager.evict_unneeded(edit self, batch: Batch, incoming: Int) {
   proved require @covers(batch)
-  claim @keeps_pins(old self) and @keeps_waiting(old self, batch, -1)
+  claim @keeps_pins(old self) and @keeps_waiting(old self, batch, no_block)
   claim every block in 0..@block_count() {
     @missing_count(batch, block) == (old self).missing_count(batch, block)
   }
@@ -739,14 +662,14 @@ inline fn Pager.serve_pages(edit self, side: Side, batch: Batch, block: Int, pag
 inline fn Pager.evict_served(edit self, batch: Batch, incoming: Int) {
   proved require @covers(batch) and incoming <= @pages.frame_count
   proved require not @has_room or incoming <= @pages.vacant_frames
-  claim @keeps_pins(old self) and @keeps_waiting(old self, batch, -1)
+  claim @keeps_pins(old self) and @keeps_waiting(old self, batch, no_block)
   claim incoming <= @pages.vacant_frames
   claim if @has_room { @pages.vacant_frames == old @pages.vacant_frames }
   claim never panics except [increase, one_more]
   claim terminates
 
   while @pages.vacant_frames < incoming {
-    invariant @keeps_pins(old self) and @keeps_waiting(old self, batch, -1) and @covers(batch)
+    invariant @keeps_pins(old self) and @keeps_waiting(old self, batch, no_block) and @covers(batch)
     invariant if @has_room { @pages.vacant_frames == old @pages.vacant_frames }
     decreases incoming - @pages.vacant_frames
 
@@ -770,7 +693,7 @@ inline fn Pager.evict_from(
   // A page that the batch needs is evicted only if the batch doesn't fit.
   proved require not @has_room or (candidates & batch.demands[block].needed) == 0
   spec evictable = (old self).view(block).on_accelerator & candidates
-  claim @keeps_pins(old self) and @keeps_waiting(old self, batch, -1)
+  claim @keeps_pins(old self) and @keeps_waiting(old self, batch, no_block)
   claim @pages.differs_only_at(block, old @pages)
     and @pages.recency.latest_use() == (old @pages).recency.latest_use()
   claim @pages.vacant_frames >= incoming or (@pages.resident(block) & candidates) == 0

@@ -82,6 +82,7 @@ pub fn Pages.add(edit self, array_size: Size, block_count: Size) {
   @logs = proof_only(empty_logs(block_count))
 }
 
+// Empties the log, which costs nothing at run time.
 pub fn Pages.start_batch(edit self) {
   claim every block in 0..@block_count() { @log(block) == Log {} }
 

@@ -2,6 +2,10 @@
 
 part of pager
 
+// Stands in for a block in a claim that every other block is unchanged.
+const no_block = -1
+
+// Nothing has happened yet in this batch.
 spec fn Pager.is_fresh(self) -> Bool {
   every block in 0..@block_count() { @view(block).log == Log {} }
 }
@@ -41,6 +45,7 @@ spec fn View.is_settled(self, demand: Demand) -> Bool {
   @is_prepared(demand) and (demand.needed & ~@on_accelerator) == 0 and @log.served_on_host == 0
 }
 
+// Every block is settled, or else listed as unsettled.
 spec fn Pager.lists_unsettled(self, batch: Batch) -> Bool {
   is_ascending(@unsettled)
     and (every block in @unsettled { block < @block_count() })
@@ -77,6 +82,7 @@ spec fn Pager.keeps_waiting(self, before: Pager, batch: Batch, block: Int) -> Bo
   }
 }
 
+// The fetch is all that its block awaits, and makes the written pages writable.
 spec fn Pager.is_planned(self, batch: Batch, fetch: Fetch) -> Bool {
   0 <= fetch.block < @block_count()
     and @view(fetch.block).awaits(batch.demand(fetch.block), fetch.pages, @has_room)

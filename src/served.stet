@@ -1,0 +1,86 @@
+// What it means for a batch to have been served. The pager's claims rest on these definitions.
+
+part of pager
+
+// All that the pager knows of one block.
+pub data View {
+  on_host: PageSet,
+  on_accelerator: PageSet,
+  pinned: PageSet,
+  extent: PageSet,
+  log: Log,
+}
+
+pub spec fn Pager.view(self, block: Int) -> View {
+  claim result.is_sound()
+
+  if not (0 <= block < @block_count()) {
+    return View { on_host: every_page, on_accelerator: 0, pinned: 0, extent: 0, log: Log {} }
+  }
+
+  View {
+    on_host: @pages.residency(block).held(:host),
+    on_accelerator: @pages.resident(block),
+    pinned: @bounces.pins(block),
+    extent: @pages.extent(block),
+    log: @pages.log(block),
+  }
+}
+
+pub spec fn View.is_sound(self) -> Bool {
+  (@on_host | @on_accelerator) == every_page and (@pinned & @on_accelerator) == 0
+}
+
+pub spec fn View.held(self, side: Side) -> PageSet {
+  if side is :host { @on_host } else { @on_accelerator }
+}
+
+pub spec fn Pager.block_count(self) -> Int { @pages.block_count() }
+
+// Whether the batch is for these blocks, and names only pages that an array reaches.
+pub spec fn Pager.covers(self, batch: Batch) -> Bool {
+  batch.demands.size == @block_count() and every block in 0..@block_count() {
+    (batch.demands[block].needed & ~@pages.extent(block)) == 0
+  }
+}
+
+pub spec fn Pager.covers_accesses(self, accesses: [Access]) -> Bool {
+  are_inside(accesses, @pages.page_shift, @block_count())
+}
+
+// Whether the accelerator has a frame for each page that the batch needs and that isn't pinned.
+pub spec fn Pager.fits(self, batch: Batch) -> Bool { @frames_needed(batch) <= @pages.frame_count }
+
+pub spec fn Pager.frames_needed(self, batch: Batch) -> Int {
+  range_list(0, @block_count())
+    .sum(block => (batch.demand(block).needed & ~@bounces.pins(block)).count_ones())
+}
+
+// Whether this is the batch that the pager has just finished.
+pub spec fn Pager.has_served(self, side: Side, batch: Batch) -> Bool {
+  fits = side is :host or @fits(batch)
+  every block in 0..@block_count() { @view(block).is_served(side, batch.demand(block), fits) }
+}
+
+pub spec fn View.is_served(self, side: Side, demand: Demand, fits: Bool) -> Bool {
+  opaque
+
+  migrated = if side is :host { 0 } else { demand.needed & ~@pinned }
+  at_host = demand.needed & ~migrated
+
+  // Every page was served, with the side's own copy or, if it's pinned, with the host's.
+  is_complete = @log.served_on_accelerator == migrated and @log.served_on_host == at_host
+
+  // Those copies are all still there, and the written ones are the only copies.
+  is_in_place = (migrated & ~@on_accelerator) == 0
+    and (at_host & ~@on_host) == 0
+    and (demand.written & @on_host & @on_accelerator) == 0
+
+  // A batch that fits evicts nothing that it needs, and one that doesn't fetches nothing else.
+  is_complete
+    and if fits {
+      is_in_place and (@log.evicted & demand.needed) == 0
+    } else {
+      (@log.fetched & ~demand.needed) == 0
+    }
+}
