@@ -10,14 +10,14 @@ part src/laws, src/proofs/uvm
 import parallel
 import ./src/address_space { AddressSpace }
 import ./src/batch { Batch, bytes_in }
-import ./src/bounces
+import ./src/bounces { one_more }
 import ./src/contents { Contents }
 import ./src/floats
 import ./src/page_set { block_shift, pages_per_block }
 import ./src/pager { Pager, View }
 import ./src/pages { Pages }
 import ./src/residency
-import ./src/traffic
+import ./src/traffic { increase }
 
 pub type Access = batch.Access
 pub type Array = address_space.Array
@@ -158,6 +158,8 @@ pub fn Memory.read(edit self, side: Side, address: Int, size: Size) -> List<u8> 
   claim if succeeds { result == @bytes_at(address, size) }
   claim if succeeds { @has_served(side, [Access { kind: :read, address, size }]) }
   claim identical(@contents, old @contents)
+  claim never panics except [increase, one_more, bytes_in]
+  claim terminates
 
   array = @serve_one(side, Access { kind: :read, address, size })
   copy @contents.at(array, address, size)
@@ -174,6 +176,9 @@ pub fn Memory.write(edit self, side: Side, address: Int, contents: [u8]) fails B
   claim if succeeds {
     @has_served(side, [Access { kind: :write, address, size: contents.size }])
   }
+
+  claim never panics except [increase, one_more, bytes_in]
+  claim terminates
 
   array = @serve_one(side, Access { kind: :write, address, size: contents.size })
   @contents.at(array, address, contents.size).copy_from(contents)
@@ -193,6 +198,8 @@ pub fn Memory.read_floats(edit self, side: Side, address: Int, count: FloatCount
   }
 
   claim identical(@contents, old @contents)
+  claim never panics except [increase, one_more, bytes_in]
+  claim terminates
 
   size = count * float_size
   array = @serve_one(side, Access { kind: :read, address, size })
@@ -211,6 +218,9 @@ pub fn Memory.write_floats(edit self, side: Side, address: Int, values: [F64]) f
   claim if succeeds {
     @has_served(side, [Access { kind: :write, address, size: values.size * float_size }])
   }
+
+  claim never panics except [increase, one_more, bytes_in]
+  claim terminates
 
   size = values.size * float_size
   array = @serve_one(side, Access { kind: :write, address, size })
@@ -297,6 +307,8 @@ fn Memory.serve_one(edit self, side: Side, access: Access) -> Int {
   }
 
   claim if succeeds { @has_served(side, [access]) }
+  claim never panics except [increase, one_more, bytes_in]
+  claim terminates
 
   array = @locate(access.address, access.size)
   proof arrays_have_pages(self, [access])
@@ -312,7 +324,7 @@ fn serve(edit pager: Pager, edit batch: Batch, side: Side, accesses: [Access]) {
   claim batch.has_merged(accesses) and pager.has_served(side, batch)
   claim pager.pages.has_layout_of((old pager).pages)
     and batch.demands.size == old batch.demands.size
-  claim never panics except [traffic.increase, bounces.one_more, bytes_in]
+  claim never panics except [increase, one_more, bytes_in]
   claim terminates
 
   batch.load(accesses)
