@@ -56,6 +56,15 @@ test "a batch larger than the accelerator is served, and fetches no page twice" 
   expect memory.read(:host, soil.address, soil.size) == contents
 }
 
+test "a batch that faults in hundreds of blocks has a page fetched for each" {
+  frames = each(256, 10)
+  var memory = Memory(frames, options)
+  soil = memory.allocate("soil", 256 * 64 * page_size)
+  touch(edit memory, :accelerator, :write, soil, List.filled_by(256, block => block * 64))
+  expect memory.traffic(soil).bytes_to_accelerator == 256 * page_size
+  expect layout(memory, soil).count("a") == frames
+}
+
 test "a batch's reads see its earlier writes, and not its later ones" {
   var memory = Memory(1, options)
   soil = memory.allocate("soil", 16)

@@ -59,6 +59,27 @@ test "batches that are large enough for threads agree with the plain version" (s
   }
 }
 
+test "long accesses that threads share agree with the plain version" {
+  (frames, options) = (each(100, 1000), Options {})
+  var memory = Memory(frames, options), rng = random.new(1)
+  arrays = [memory.allocate("matrix", 2 << 20)].list()
+  var world = World { frames, options, memory, arrays }, model = Model.new(frames, options, arrays)
+  for (side, kind) in [
+    (Side.accelerator, Kind.write),
+    (:host, :read),
+    (:host, :write),
+    (:accelerator, :read),
+  ] {
+    // They overlap, and come to more than 1 MiB.
+    accesses = List.filled_by(30, _ => {
+      Access { kind, address: arrays[0].address + rng.below(arrays[0].size - 50_000), size: 50_000 }
+    })
+
+    run_both(edit world, edit model, side, accesses, edit rng)
+    expect_same_placement(world, model)
+  }
+}
+
 test "arrays that come and go between batches agree with the plain version" (seed: u64) {
   var rng = random.new(seed), world = random_world(edit rng)
   var model = Model.new(world.frames, world.options, world.arrays)
