@@ -75,6 +75,7 @@ pub unique type Memory { space: AddressSpace, contents: Contents, batch: Batch, 
   claim @pager.pages.page_shift == @space.page_shift and @batch.page_shift == @space.page_shift
   claim every array in @space.arrays { has_pages_of(@pager.pages, array) }
   claim every pub method { @pager.pages.frame_count == old @pager.pages.frame_count }
+  claim every pub method except [allocate, free] { identical(@space, old @space) }
 
 pub fn Memory.new(accelerator_pages: FrameCount, options: Options = Options {}) -> Memory {
   claim result.pager.pages.frame_count == accelerator_pages
