@@ -97,23 +97,49 @@ them tiny, which leaves just the bookkeeping.
 
 ## What's proved, and what isn't
 
-**Proved**
-- In the record of who holds each page, a page that one side may write has no copy on the other
-  side, and every page has a copy somewhere. That the pager keeps the right record is only tested.
-- The address check accepts a range only if it's inside one array, and a batch only if each of its
-  accesses is. That it accepts all of those, and refuses a freed array's, is only tested.
-- A neighborhood never adds a page that's already held, or that it was told can't move.
+**Proved,** for every sequence of calls. The claims are in [uvm.stet](uvm.stet), and
+[src/laws.stet](src/laws.stet) states the brief's rules a page at a time.
+- **You read what was last written,** on either side. A batch leaves memory and its buffer as its
+  accesses would one by one, a new array is all zeros, and no call changes any other byte. Floats
+  are stored as their bits, with one pattern for every NaN.
+- **Only one writable copy of a page exists,** and every page has a copy somewhere. The pager serves
+  a read only from a copy that's in place, and a write only from the page's one copy.
+- **Every fault is served,** however large the batch is, with that side's own copy or a pinned one
+  on the host. Serving always ends, and fetches no page twice. If the batch fits, all of its pages
+  are still in place at the end. The host's always fits, and the accelerator's does if there's a
+  frame for each of its pages that isn't pinned.
+- **Speculation never evicts a needed page.** A batch that fits evicts no page that it touches, and
+  one that doesn't fit fetches no other page.
+- `resident_pages` is the number of pages that the accelerator holds, and never exceeds its size.
+  `placement` agrees with the record of who holds each page.
+- A call is accepted exactly when each of its accesses is inside one array that hasn't been freed.
+  One that's refused changes nothing, and addresses are never reused.
+- A batch is merged into exactly the pages that it reads and writes, with its blocks in order.
+- Given a block's faults and what's held, a neighborhood is exactly what step 3 describes, and a
+  fetch takes as much of it as the spare frames that it's given allow.
 
-**Checked at run time,** with a panic if a bug breaks it
-- Once a fault has been served, the record lets that side read or write the page as it asked, or
-  the page is pinned and the host may.
-- A batch that prefetches has room for all its fetches once unneeded pages have been evicted.
-- Indexes and arithmetic stay in range.
+**Where the proofs stop**
+- The bytes are stored once, so they're proved apart from the paging. "Served" is an entry in a log
+  that only proofs keep, which can't be made unless the record has that page in place. That this
+  paging would carry the right bytes over a real link is only tested, by the plain version below.
+- They're about calls that return. Paging and copying are proved to end and not to panic, unless
+  counting traffic, batches or crossings overflows. That's proved of the whole of the four calls for
+  one access, and of those two parts of `run`. Running out of real memory isn't covered.
+- They allow any choice of which pages to pin, and of which unneeded pages to evict.
+
+**Checked at run time,** with a panic
+- `run`'s buffer is exactly as long as its accesses.
+- Counts don't overflow, and nor do addresses in `allocate`. Indexes stay in range in the calls that
+  aren't proved free of panics.
+- A page is in place when it's served. That's also proved, and the check guards unproved builds.
 
 **Only tested**
-- Both sides read what was last written, and every access is served. Random batches are compared
-  with ordinary memory, and one batch is 64 times the size of the accelerator.
-- Speculation never evicts a page that the batch needs, and no page is fetched twice in a batch.
-- The bytes, placement, neighborhoods, pins and all the traffic counts match a plain, page-by-page
-  version, which does copy each page between two separate memories.
-- A refused batch changes nothing, and a freed array's addresses are refused.
+- Every traffic count, and the array that it's reported under.
+- Which pages are pinned and for how long, which are evicted first, how spare frames are shared
+  among blocks, and which neighbors arrive writable.
+- Freeing an array gives back all of its frames.
+
+Those are compared, along with the bytes and every page's placement, with a plain version that does
+copy each page between two memories. Its random workloads have pages of 1 byte to 8 KiB, batches
+large enough for threads, all four calls for one access, and arrays that come and go. Two scripts
+run larger batches through optimized code, one of them 64 times the size of the accelerator.
