@@ -127,6 +127,9 @@ them tiny, which leaves just the bookkeeping.
   one access, and of those two parts of `run`. Running out of real memory isn't covered.
 - They allow any choice of which pages to pin, and of which unneeded pages to evict.
 
+A program that imports the package proves some of this again in its own `stet prove` or release,
+which takes about half a minute the first time.
+
 **Checked at run time,** with a panic
 - `run`'s buffer is exactly as long as its accesses.
 - Counts don't overflow, and nor do addresses in `allocate`. Indexes stay in range in the calls that
