@@ -28,6 +28,11 @@ pub proof fn speculation_evicts_no_needed_page(
   require any access in accesses { memory.touches(access, page) }
   claim not is_member(page, memory.block_of(page).log.evicted)
 
+  // Nor does the accelerator give up such a page in any other way, unless it's to pin it.
+  claim if side is :accelerator and is_member(page, memory.block_of(page).log.lost) {
+    memory.place_of(page) is :pinned
+  }
+
   page_is_served(memory, side, accesses, guess)
   page_is_served(memory, side, accesses, page)
 }

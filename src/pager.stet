@@ -409,7 +409,8 @@ fn Pager.count_remote_bytes(edit self, accesses: [Access]) {
 // Leaves the faults that keep bouncing on the host.
 fn Pager.pin_bouncing(edit self, block: Int, faults: PageSet) {
   proved require 0 <= block < @block_count() and (faults & ~@view(block).on_host) == 0
-  claim @differs_only_at(block, old self) and @view(block).log == (old self).view(block).log
+  proved require @view(block).log == Log {}
+  claim @differs_only_at(block, old self) and @view(block).has_only_pinned()
   claim never panics except [increase]
 
   spec before = @view(block)

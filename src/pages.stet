@@ -21,6 +21,9 @@ pub data Log {
   served_on_accelerator: PageSet = 0,
   fetched: PageSet = 0,
   evicted: PageSet = 0,
+
+  // The pages of which the accelerator has had to give up any copy, whether by eviction or not.
+  lost: PageSet = 0,
 }
 
 pub type Pages {
@@ -229,8 +232,10 @@ pub fn Pages.make_writable(edit self, side: Side, block: Int, pages: PageSet) {
     == old @vacant_frames
       + if side is :host { (pages & (old self).resident(block)).count_ones() } else { 0 }
   claim @recency.latest_use() == (old @recency).latest_use()
+  claim @log(block) == (old self).log(block).with_discarded(side.other(), pages)
   claim never panics
 
+  @logs = proof_only(@logs.with_item_at(block, @log(block).with_discarded(side.other(), pages)))
   if side is :host {
     resident = @residency(block).held(:accelerator)
     @vacant_frames += (pages & resident).count_ones()
@@ -248,8 +253,8 @@ pub fn Pages.evict(edit self, block: Int, pages: PageSet) {
   claim @residency(block).held(:host) == ((old self).residency(block).held(:host) | pages)
   claim @vacant_frames == old @vacant_frames + pages.count_ones()
   claim @recency.latest_use() == (old @recency).latest_use()
-  claim @log(block)
-    == Log { ..(old self).log(block), evicted: (old self).log(block).evicted | pages }
+  spec before = (old self).log(block)
+  claim @log(block) == Log { ..before, evicted: before.evicted | pages, lost: before.lost | pages }
   claim never panics except [increase]
 
   @send(:host, block, pages & ~@residency(block).held(:host))
@@ -281,4 +286,8 @@ pub spec fn Log.with_served(self, side: Side, pages: PageSet) -> Log {
     :host => Log { ..self, served_on_host: @served_on_host | pages }
     :accelerator => Log { ..self, served_on_accelerator: @served_on_accelerator | pages }
   }
+}
+
+pub spec fn Log.with_discarded(self, side: Side, pages: PageSet) -> Log {
+  if side is :host { self } else { Log { ..self, lost: @lost | pages } }
 }

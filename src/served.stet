@@ -76,10 +76,10 @@ pub spec fn View.is_served(self, side: Side, demand: Demand, fits: Bool) -> Bool
     and (at_host & ~@on_host) == 0
     and (demand.written & @on_host & @on_accelerator) == 0
 
-  // A batch that fits evicts nothing that it needs, and one that doesn't fetches nothing else.
+  // A batch that fits gives up nothing that it needs, and one that doesn't fetches nothing else.
   is_complete
     and if fits {
-      is_in_place and (@log.evicted & demand.needed) == 0
+      is_in_place and (@log.evicted & demand.needed) == 0 and (@log.lost & migrated) == 0
     } else {
       (@log.fetched & ~demand.needed) == 0
     }

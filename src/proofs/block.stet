@@ -37,7 +37,7 @@ spec fn View.after_discard(self, side: Side, pages: PageSet) -> View {
   if side is :host {
     View { ..self, on_host: @on_host & ~pages }
   } else {
-    View { ..self, on_accelerator: @on_accelerator & ~pages }
+    View { ..self, on_accelerator: @on_accelerator & ~pages, log: @log.with_discarded(side, pages) }
   }
 }
 
@@ -50,7 +50,7 @@ spec fn View.after_eviction(self, pages: PageSet) -> View {
     ..self,
     on_host: @on_host | pages,
     on_accelerator: @on_accelerator & ~pages,
-    log: Log { ..@log, evicted: @log.evicted | pages },
+    log: Log { ..@log, evicted: @log.evicted | pages, lost: @log.lost | pages },
   }
 }
 
@@ -125,7 +125,7 @@ proof fn block_is_settled(view: View, demand: Demand) {
 }
 
 proof fn block_is_prepared(view: View, demand: Demand) {
-  require view.covers(demand), view.log == Log {}
+  require view.covers(demand), view.has_only_pinned()
 
   spec resident = demand.needed & view.on_accelerator
   spec remote = demand.needed & view.pinned

@@ -28,6 +28,9 @@ spec fn is_fetched(fetches: [Fetch], first: Int, block: Int) -> Bool {
   any at in max(first, 0)..fetches.size { fetches[at].block == block }
 }
 
+// Nothing has happened in this batch, except that pages may have been pinned.
+spec fn View.has_only_pinned(self) -> Bool { @log == Log { lost: @log.lost & @pinned } }
+
 // All that needs no fetch has been served, and nothing has moved.
 spec fn View.is_prepared(self, demand: Demand) -> Bool {
   opaque
@@ -35,6 +38,7 @@ spec fn View.is_prepared(self, demand: Demand) -> Bool {
   @log == Log {
     served_on_host: demand.needed & @pinned,
     served_on_accelerator: demand.needed & @on_accelerator,
+    lost: @log.lost & @pinned,
   } and (demand.written & @on_host & @on_accelerator) == 0
 }
 
@@ -64,6 +68,7 @@ spec fn View.awaits(self, demand: Demand, waiting: PageSet, has_room: Bool) -> B
     and (waiting & (@on_accelerator | @pinned | @log.fetched)) == 0
     and if has_room {
       (@log.evicted & demand.needed) == 0
+        and (@log.lost & demand.needed & ~@pinned) == 0
         and (served & ~@on_accelerator) == 0
         and (demand.written & served & @on_host) == 0
     } else {

@@ -131,7 +131,7 @@ spec fn is_served_at(
         and (if is_at_host {
           has_bit(view.on_host, member)
         } else {
-          has_bit(view.on_accelerator, member)
+          has_bit(view.on_accelerator, member) and not has_bit(view.log.lost, member)
         })
         and not (is_shared and has_bit(demand.written, member))))
 }
