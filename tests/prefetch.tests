@@ -31,6 +31,18 @@ test "the neighbors of a write are moved, and those of a read are shared" {
   expect layout(memory, soil) == "sssshhhhaaaahhhh"
 }
 
+test "the host's writes beside the accelerator's pages don't get those pinned" {
+  var memory = Memory(64, options)
+  soil = memory.allocate("soil", 8 * page_size)
+  for _ in 0..10 {
+    touch(edit memory, :accelerator, :write, soil, [0, 1, 2])
+    touch(edit memory, :host, :write, soil, [3])
+  }
+
+  expect layout(memory, soil) == "aaahhhhh"
+  expect memory.traffic(soil) is Traffic { transfers: 2, remote_bytes: 0, .. }
+}
+
 test "speculation may evict an idle page, but not one that the batch uses without a fault" {
   (pages, expected) =
     each(([0, 1, 2].list(), "sssshhhhhhhhh"), ([0, 1, 2, 12].list(), "ssshhhhhhhhhs"))
