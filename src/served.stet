@@ -76,8 +76,12 @@ pub spec fn View.is_served(self, side: Side, demand: Demand, fits: Bool) -> Bool
     and (at_host & ~@on_host) == 0
     and (demand.written & @on_host & @on_accelerator) == 0
 
+  // The host takes only the pages that it writes away from the accelerator.
+  takes_no_extra = side is :accelerator or (@log.lost & ~demand.written) == 0
+
   // A batch that fits gives up nothing that it needs, and one that doesn't fetches nothing else.
   is_complete
+    and takes_no_extra
     and if fits {
       is_in_place and (@log.evicted & demand.needed) == 0 and (@log.lost & migrated) == 0
     } else {

@@ -1,7 +1,7 @@
 // Checks the rules of NOTES.md from outside, knowing nothing of how pages are chosen.
 
 import random
-import uvm { Access, Memory, Options, Placement, Traffic }
+import uvm { Access, Memory, Options, Pinning, Placement, Side, Traffic }
 import ./worlds { World, pages_of, random_batch, random_side, random_world }
 
 const batch_count = 40
@@ -19,7 +19,7 @@ test "both sides see one plain array of bytes" (seed: u64) {
 
   for array in world.arrays {
     expected = flat[array.address..array.address + array.size]
-    for side in uvm.Side.all {
+    for side in Side.all {
       expect world.memory.read(side, array.address, array.size) == expected
     }
   }
@@ -66,6 +66,47 @@ test "a batch keeps the pages that it needs, or else doesn't speculate" (seed: u
     prefetched = total(world, traffic => traffic.prefetched_pages) - prefetched_before
     expect sent == needed.difference(before).size + prefetched
     expect if needed.size <= world.frames { after.has_all(needed) } else { prefetched == 0 }
+  }
+}
+
+test "if the sides share no page and there's room, traffic stops and nothing is pinned" (
+  seed: u64,
+) {
+  var rng = random.new(seed)
+  page_count = rng.between(1, 150)
+
+  // A page has to cross once to be used at all, so at 1 every page would count as bouncing.
+  pinning = Pinning { crossings: rng.between(2, 4), duration: rng.between(1, 8) }
+  options = Options { page_size: 1, pinning: if rng.chance(0.7) { pinning } else { none } }
+  var memory = Memory(page_count, options)
+  soil = memory.allocate("soil", page_count)
+
+  // The array is cut into rows. Most are given to one side, and the rest are left alone.
+  var rows = List<(Side, Access)>(), start = 0
+  while start < page_count {
+    size = min(1 + (rng.below(40) >> rng.below(5)), page_count - start)
+    access = Access {
+      kind: if rng.chance(0.7) { :write } else { :read },
+      address: soil.address + start,
+      size,
+    }
+
+    if rng.chance(0.8) { rows.push((random_side(edit rng), access)) }
+    start += size
+  }
+
+  // A page that's wrongly prefetched in the first round may go back in the second.
+  for round in 0..8 {
+    before = memory.traffic(soil)
+    rng.shuffle(edit rows)
+    for (side, access) in rows {
+      var buffer = rng.bytes(access.size)
+      memory.run(side, [access], edit buffer)
+    }
+
+    after = memory.traffic(soil)
+    expect after.pinned_pages == 0
+    expect round < 2 or after.transfers == before.transfers
   }
 }
 
