@@ -19,11 +19,12 @@
 5. However often my batch names a page, that page is fetched at most once.
 6. Every byte that crosses the link is reported, under the array that it belongs to.
 7. A batch that's refused changes nothing.
+8. The host takes a page away from the accelerator only by writing it.
 
 ## Other rules
 - The host's faults are sorted, merged and grown just as the accelerator's are.
-- Neighbors of a write fault are moved and arrive writable. Other neighbors arrive as read-only
-  copies.
+- Neighbors of the accelerator's write fault are moved and arrive writable. Other neighbors, and all
+  of the host's, arrive as read-only copies.
 - Writing a shared page is a fault, but transfers nothing and grows no neighborhood.
 - Pinned pages, and pages past an array's end, aren't counted as part of a neighborhood.
 - If the spare frames can't hold all of a batch's neighbors, those at the lowest addresses come.

@@ -110,6 +110,7 @@ them tiny, which leaves just the bookkeeping.
   frame for each of its pages that isn't pinned.
 - **Speculation never evicts a needed page.** A batch that fits evicts no page that it touches, and
   one that doesn't fit fetches no other page.
+- A batch of the host's takes from the accelerator only the pages that it writes.
 - `resident_pages` is the number of pages that the accelerator holds, and never exceeds its size.
   `placement` agrees with the record of who holds each page.
 - A call is accepted exactly when each of its accesses is inside one array that hasn't been freed.

@@ -14,7 +14,7 @@ import ./recency
 import ./residency { Side }
 import ./traffic { increase }
 
-// The pages that are to be sent to one side for a block, and those of them that it may write.
+// The pages that are to be sent to one side for a block, and those that it's likely to write.
 type Fetch { block: Int, pages: PageSet, writable: PageSet }
 
 // How many blocks ahead to start loading a history.
@@ -136,7 +136,10 @@ inline fn Pager.serve_host_block(edit self, batch: Batch, block: Int) {
   fetch = @plan(:host, batch, block, pages_per_block)
   proof host_is_served(before, demand, fetch)
   @send(:host, batch, block, fetch.pages)
-  @make_writable(:host, block, fetch.writable | demand.written)
+
+  // The neighbors stay shared. If both sides' guesses took pages away, each side's fault could undo
+  // the other's forever.
+  @make_writable(:host, block, demand.written)
   @serve_pages(:host, batch, block, every_page)
 }
 
@@ -452,7 +455,7 @@ inline fn Pager.plan(edit self, side: Side, batch: Batch, block: Int, spare: Int
   fetch
 }
 
-// The neighbors of a write arrive writable, or each would fault again when written.
+// The neighbors of a write reach the accelerator writable, or each would fault again when written.
 inline fn choose_fetch(
   block: Int,
   demand: Demand,

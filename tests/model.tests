@@ -329,7 +329,7 @@ fn Model.run(edit self, side: Side, accesses: [Access], edit buffer: [u8]) {
   if side is :accelerator { neighbors.truncate(max(@frames - unpinned.size, 0)) }
   for number in neighbors { @counts(number).prefetched_pages += 1 }
   near_writes = @neighbors(side, missing.filter(number => written.has(number)), missing)
-  moved = written.union(Set.of(near_writes))
+  moved = if side is :host { written } else { written.union(Set.of(near_writes)) }
   incoming = sorted_set(missing + neighbors)
   if side is :accelerator { @make_room(incoming.size, @blocks, Set.of(needed)) }
 

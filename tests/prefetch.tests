@@ -31,6 +31,18 @@ test "the neighbors of a write are moved, and those of a read are shared" {
   expect layout(memory, soil) == "sssshhhhaaaahhhh"
 }
 
+test "the neighbors of the host's write are shared, and writing one needs no transfer" {
+  var memory = Memory(64, options)
+  soil = memory.allocate("soil", 64 * page_size)
+  memory.write(:accelerator, soil.address, List.filled(soil.size, u8(7)))
+  for page in 0..64 {
+    touch(edit memory, :host, :write, soil, [page])
+    if page == 4 { expect layout(memory, soil).starts_with("hhhhhsssa") }
+  }
+
+  expect memory.traffic(soil) is Traffic { faults: 128, transfers: 8, bytes_to_host: 512, .. }
+}
+
 test "the host's writes beside the accelerator's pages don't get those pinned" {
   var memory = Memory(64, options)
   soil = memory.allocate("soil", 8 * page_size)

@@ -109,9 +109,8 @@ proof fn host_is_served(view: View, demand: Demand, fetch: Fetch) {
     fetch.is_for(demand, view.on_host, view.extent & ~view.pinned)
 
   spec arrived = view.after_fetch(:host, fetch.pages)
-  spec ready = arrived.after_discard(:accelerator, fetch.writable | demand.written)
-  claim view.can_fetch(:host, fetch.pages)
-    and ((fetch.writable | demand.written) & ~arrived.on_host) == 0
+  spec ready = arrived.after_discard(:accelerator, demand.written)
+  claim view.can_fetch(:host, fetch.pages) and (demand.written & ~arrived.on_host) == 0
   claim ready.can_serve(:host, demand, every_page)
   claim ready.after_serving(:host, demand, every_page).is_served(:host, demand, true)
 }
