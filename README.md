@@ -113,6 +113,7 @@ them tiny, which leaves just the bookkeeping.
 - A batch of the host's takes from the accelerator only the pages that it writes.
 - `resident_pages` is the number of pages that the accelerator holds, and never exceeds its size.
   `placement` agrees with the record of who holds each page.
+- Freeing an array drops its bytes, and gives back all of its frames and no others.
 - A call is accepted exactly when each of its accesses is inside one array that hasn't been freed.
   One that's refused changes nothing, and addresses are never reused.
 - A batch is merged into exactly the pages that it reads and writes, with its blocks in order.
@@ -141,7 +142,6 @@ which takes about half a minute the first time.
 - Every traffic count, and the array that it's reported under.
 - Which pages are pinned and for how long, which are evicted first, how spare frames are shared
   among blocks, and which neighbors arrive writable.
-- Freeing an array gives back all of its frames.
 
 Those are compared, along with the bytes and every page's placement, with a plain version that does
 copy each page between two memories. Its random workloads have pages of 1 byte to 8 KiB, batches

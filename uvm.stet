@@ -113,6 +113,14 @@ pub fn Memory.free(edit self, array: Array) fails NotAllocated {
     @is_live(other) == (other != array and (old self).is_live(other))
   }
 
+  // It gives back all of the array's frames, and no other array's.
+  claim if succeeds {
+    every block in 0..@space.block_count() {
+      @pager.pages.resident(block)
+        == if @is_block_of(array, block) { 0 } else { (old self).pager.pages.resident(block) }
+    }
+  }
+
   position = @position_of(array)
   (first_block, end_block) = @space.remove(position) else fail NotAllocated { name: array.name }
   @contents.remove(position)
@@ -264,6 +272,12 @@ pub fn Memory.report(self) -> Text {
 // Whether the array was allocated here, and hasn't been freed.
 spec fn Memory.is_live(self, array: Array) -> Bool {
   any position, other in @space.arrays { other == array and @space.is_live(position) }
+}
+
+// An array's blocks run from its address to the one just past its end.
+spec fn Memory.is_block_of(self, array: Array, block: Int) -> Bool {
+  shift = @space.page_shift + block_shift
+  array.address >> shift <= block <= (array.address + array.size) >> shift
 }
 
 // Whether one live array has all of these bytes.

@@ -39,11 +39,12 @@ pub fn Contents.at(self, array: Int, address: Int, size: Int) -> edit [u8] {
   @backings[array].bytes[start..start + size]
 }
 
-// Whether each live array has its bytes here.
+// Whether each live array has its bytes here, and each freed one has none.
 pub spec fn Contents.backs(self, space: AddressSpace) -> Bool {
   @backings.size == space.arrays.size and every position, backing in @backings {
     backing.address == space.arrays[position].address
-      and (not space.is_live(position) or backing.bytes.size == space.arrays[position].size)
+      and backing.bytes.size
+        == if space.is_live(position) { space.arrays[position].size } else { 0 }
   }
 }
 
