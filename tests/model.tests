@@ -113,6 +113,8 @@ test "arrays that come and go between batches agree with the plain version" (see
     run_both(edit world, edit model, side, accesses, edit rng)
     expect_same_placement(world, model)
   }
+
+  expect_same_report(world, model)
 }
 
 test "each of the calls that take one access agrees with the plain version" (seed: u64) {
@@ -225,6 +227,26 @@ fn expect_refused(edit memory: Memory, side: Side, accesses: [Access], edit rng:
 
 fn expect_same_traffic(world: World, model: Model) {
   expect world.arrays.map(array => world.memory.traffic(array)) == model.traffic
+}
+
+fn expect_same_report(world: World, model: Model) {
+  rows = world.memory.report().lines()[1..].map(row => row.words().list().join(" "))
+  expect rows.size == model.traffic.size
+  for at, traffic in model.traffic {
+    counts = [
+      traffic.faults,
+      traffic.duplicate_faults,
+      traffic.prefetched_pages,
+      traffic.evicted_pages,
+      traffic.pinned_pages,
+      traffic.transfers,
+      traffic.bytes_to_accelerator,
+      traffic.bytes_to_host,
+      traffic.remote_bytes,
+    ]
+    expect rows[at]
+      == "{world.arrays[at].name} {counts.map(count => count.with_commas()).join(" ")}"
+  }
 }
 
 fn expect_same_placement(world: World, model: Model) {
