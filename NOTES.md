@@ -10,6 +10,9 @@
   that the side already holds, so that a scan of one page at a time also gets growing transfers.
 - Which pages does a batch "need"? We take the widest reading: every page that it touches, whether
   or not that page faulted, until the whole batch is done.
+- Must a Memory refuse every array from another one? We take it that it needn't. One with the same
+  name, address and size as its own passes for it, in `free` and `traffic`. Telling them apart takes
+  a random id, for which every importer would have to grant `may use Random`.
 
 ## Rules that always hold
 1. I read what was last written at an address, whichever side wrote it and whichever side I ask.

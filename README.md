@@ -43,6 +43,9 @@ fn main() {
 
 An access that isn't inside one array fails its whole batch with `BadAddress`.
 
+Use an array or an address only with the Memory that it came from. Every Memory hands out the same
+addresses, so a mix-up can read, write or free the wrong array with no error.
+
 [demo/main.stet](demo/main.stet) is a program to start from. It looks for drought tolerance markers
 in a matrix four times the size of the accelerator. Prefetching cuts that matrix's faults from
 12,288 to 1,344, and pinning cuts a watched counter's traffic from 50 MB to under 4.

@@ -61,7 +61,7 @@ BadAddress is Shown {
   }
 }
 
-// The array came from another Memory, or was freed twice.
+// The array was freed twice, or this Memory never had one with its name, address and size.
 pub data NotAllocated { name: Text }
 
 NotAllocated is Shown {
@@ -104,7 +104,8 @@ pub fn Memory.allocate(edit self, name: Str, size: Size) -> Array {
   array
 }
 
-// Releases an array's memory on both sides. Its addresses are refused from then on.
+// Releases an array's memory on both sides. Its addresses are refused from then on. Pass only this
+// Memory's own arrays, since another's with the same name, address and size is taken for one.
 pub fn Memory.free(edit self, array: Array) fails NotAllocated {
   claim succeeds == (old self).is_live(array)
   claim if fails { identical(self, old self) }
@@ -259,6 +260,8 @@ pub fn Memory.resident_pages(self) -> Int {
 
 // Returns an array's traffic since it was allocated, even if it has been freed.
 pub fn Memory.traffic(self, array: Array) -> Traffic fails NotAllocated {
+  claim succeeds == @space.arrays.has(array)
+
   @pager.pages.array_traffic(@position_of(array))
 }
 

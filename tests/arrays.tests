@@ -14,7 +14,7 @@ test "freeing an array gives back its frames without traffic, and its addresses 
   expect memory.free(soil) fails NotAllocated { name: "soil" }
 }
 
-test "another memory's array is refused" {
+test "another memory's array is refused if this one has none like it" {
   var memory = Memory(1), other = Memory(1)
   _ = memory.allocate("soil", 100)
   rain = other.allocate("rain", 10)
