@@ -13,6 +13,16 @@
 - Must a Memory refuse every array from another one? We take it that it needn't. One with the same
   name, address and size as its own passes for it, in `free` and `traffic`. Telling them apart takes
   a random id, for which every importer would have to grant `may use Random`.
+- Should prefetching back off when its guesses go unused? It doesn't, and they may evict what the
+  next batch needs. Reading 5 of each row's 8 pages, for 600 rows and 100 passes with 4,096 frames,
+  moves 1,966 MB, against 12 MB with `prefetch: false`. Evicting unused guesses first might cure
+  that, but needs a record of which pages were used.
+- How slowly may a page go back and forth, and still be "bouncing"? By default, once in 64 batches.
+  The counter in bench/study.stet crosses once in 80, so it's never pinned, and moves 67 MB. A wider
+  window would catch it, but would also pin more of a matrix that's only being swept.
+- May addresses be reused? We take it that they mayn't, so that a stale one is always refused. But
+  then a freed array's page table is never released: it's about 130 bytes for each block of 64
+  pages, so allocating and freeing 1 GiB 4,000 times leaves 2 GB in use.
 
 ## Rules that always hold
 1. I read what was last written at an address, whichever side wrote it and whichever side I ask.
@@ -35,8 +45,10 @@
 - Pinning counts only the accelerator's batches as time. A prefetch doesn't count as a crossing,
   but sending back an evicted page does.
 - A pin that has run out is lifted when the accelerator next touches its block.
-- Addresses are never reused. A freed array stays in the report, and its page table entries, about
-  130 bytes for each block of 64 pages, last as long as the Memory does.
+- A freed array stays in the report.
+- A page's size is any power of two up to 2^56, but addresses and counts panic at 2^63. Each array
+  takes at least 64 pages of addresses, so at the largest size the third array panics, as does an
+  array's 128th transfer in one direction. With 1 GiB pages, that's 2^27 arrays or 2^33 pages sent.
 - Every array has to fit in the real machine's memory. The accelerator's size takes none of it.
 - A large array takes real memory as it's written, on Linux usually 2 MB at a time. So one that's
   written in only a few scattered places takes far more than those bytes.

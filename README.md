@@ -46,6 +46,9 @@ An access that isn't inside one array fails its whole batch with `BadAddress`.
 Use an array or an address only with the Memory that it came from. Every Memory hands out the same
 addresses, so a mix-up can read, write or free the wrong array with no error.
 
+In a loop, keep a scratch array instead of making a new one. Each GiB that's freed leaves half a MiB
+of page table behind, for as long as the Memory lasts.
+
 [demo/main.stet](demo/main.stet) is a program to start from. It looks for drought tolerance markers
 in a matrix four times the size of the accelerator. Prefetching cuts that matrix's faults from
 12,288 to 1,344, and pinning cuts a watched counter's traffic from 50 MB to under 4.
@@ -54,8 +57,8 @@ in a matrix four times the size of the accelerator. Prefetching cuts that matrix
 
 ## How a batch is served
 
-1. **It's sorted and deduplicated,** so a page faults once, and adjacent pages share a transfer. A
-   read leaves a read-only copy on each side, and a write discards the other side's copy.
+1. **It's sorted and deduplicated,** so a page faults once, and a block's adjacent pages share a
+   transfer. A read leaves a read-only copy on each side, and a write discards the other side's.
 2. **Bouncing pages are pinned.** If the accelerator faults on a page that has crossed the link 4
    times, with no gap of over 64 batches, the page stays on the host for 256 batches and is
    accessed remotely. `Pinning` sets those numbers.
@@ -112,7 +115,8 @@ them tiny, which leaves just the bookkeeping.
   are still in place at the end. The host's always fits, and the accelerator's does if there's a
   frame for each of its pages that isn't pinned.
 - **Speculation never evicts a needed page.** A batch that fits evicts no page that it touches, and
-  one that doesn't fit fetches no other page.
+  the accelerator's gives up none in any other way, except to pin it. One that doesn't fit fetches
+  no other page.
 - A batch of the host's takes from the accelerator only the pages that it writes.
 - `resident_pages` is the number of pages that the accelerator holds, and never exceeds its size.
   `placement` agrees with the record of who holds each page.
@@ -120,8 +124,8 @@ them tiny, which leaves just the bookkeeping.
 - A call is accepted exactly when each of its accesses is inside one array that hasn't been freed.
   One that's refused changes nothing, and addresses are never reused.
 - A batch is merged into exactly the pages that it reads and writes, with its blocks in order.
-- Given a block's faults and what's held, a neighborhood is exactly what step 3 describes, and a
-  fetch takes as much of it as the spare frames that it's given allow.
+- Given a block's faults and what's held, a neighborhood is exactly what step 3 describes, and the
+  plan for a fetch has as much of it as the spare frames that it's given allow.
 
 **Where the proofs stop**
 - The bytes are stored once, so they're proved apart from the paging. "Served" is an entry in a log
@@ -142,7 +146,8 @@ which takes about half a minute the first time.
 - A page is in place when it's served. That's also proved, and the check guards unproved builds.
 
 **Only tested**
-- Every traffic count, and the array that it's reported under.
+- Every traffic count, the array that it's reported under, and the report's table.
+- That the neighbors in a plan are really fetched.
 - Which pages are pinned and for how long, which are evicted first, how spare frames are shared
   among blocks, and which neighbors arrive writable.
 
@@ -150,3 +155,5 @@ Those are compared, along with the bytes and every page's placement, with a plai
 copy each page between two memories. Its random workloads have pages of 1 byte to 8 KiB, batches
 large enough for threads, all four calls for one access, and arrays that come and go. Two scripts
 run larger batches through optimized code, one of them 64 times the size of the accelerator.
+
+Another test checks that traffic stops if the sides share no page and the array fits.
