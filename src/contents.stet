@@ -266,7 +266,6 @@ fn exchange_long(
     result.accesses > done.accesses
   }
 
-  proof offsets_ascend(accesses, accesses.size)
   kind = accesses[done.accesses].kind
   var moves = List<Move>(), offset = done.bytes
   for at, access in accesses[done.accesses..] {

@@ -179,7 +179,6 @@ simd fn Pager.use_blocks(edit self, batch: Batch) -> Int {
   claim 0 <= result <= 1 << 40
   claim never panics
 
-  proof idle_blocks_are_done(self, batch)
   var needed_pages = 0
   @unsettled.clear()
   for at, block in batch.blocks() {
@@ -535,10 +534,6 @@ inline fn Pager.evict_unneeded(edit self, batch: Batch, incoming: Int) {
 
   var next = @pages.recency.oldest()
   while @pages.vacant_frames < incoming {
-    invariant every block in 0..@block_count() {
-      @missing_count(batch, block) == (old self).missing_count(batch, block)
-    }
-
     invariant next is none or next is some(block) and @pages.recency.has(block)
     invariant @pages.vacant_frames >= incoming or every other in 0..@block_count() {
       (@pages.resident(other) & ~batch.demands[other].needed) == 0

@@ -37,16 +37,6 @@ spec fn is_stretch(
     }
 }
 
-proof fn offsets_ascend(accesses: [Access], end: Int) {
-  require 0 <= end <= accesses.size
-  decreases end
-  claim every at in 0..end {
-    offset_of(accesses, at) + accesses[at].size <= offset_of(accesses, end)
-  }
-
-  if end > 0 { offsets_ascend(accesses, end - 1) }
-}
-
 proof fn access_continues_stretch(
   accesses: [Access],
   first: Int,
@@ -210,8 +200,6 @@ proof fn moves_make_stretch(
   } by {
     if kind is :write {
       moves_write(moves, moves.size, accesses, first, base, stored, given, at, stored[at])
-    } else {
-      unwritten_byte_stays(accesses, first, end, given, base + at, stored[at])
     }
   }
 

@@ -207,15 +207,6 @@ proof fn pinned_pages_take_no_frames(pager: Pager, batch: Batch) {
   )
 }
 
-proof fn idle_blocks_are_done(pager: Pager, batch: Batch) {
-  require pager.covers(batch), pager.is_fresh()
-  claim every block in 0..pager.block_count() {
-    is_listed(batch.blocks(), 0, block)
-      or (pager.view(block).is_settled(batch.demands[block])
-        and pager.view(block).is_served(:host, batch.demands[block], true))
-  }
-}
-
 proof fn settled_batch_is_served(pager: Pager, batch: Batch) {
   require pager.covers(batch), pager.lists_unsettled(batch), pager.unsettled.is_empty()
   claim pager.has_served(:accelerator, batch)
