@@ -18,8 +18,8 @@
   moves 1,966 MB, against 12 MB with `prefetch: false`. Evicting unused guesses first might cure
   that, but needs a record of which pages were used.
 - How slowly may a page go back and forth, and still be "bouncing"? By default, once in 64 batches.
-  The counter in bench/study.stet crosses once in 80, so it's never pinned, and moves 67 MB. A wider
-  window would catch it, but would also pin more of a matrix that's only being swept.
+  The counter in bench/study.stet crosses once in 80, so it's never pinned, and moves 67 MB. With a
+  window of 128 it's pinned part of the time, and moves 47 MB.
 - May addresses be reused? We take it that they mayn't, so that a stale one is always refused. But
   then a freed array's page table is never released: it's about 130 bytes for each block of 64
   pages, so allocating and freeing 1 GiB 4,000 times leaves 2 GB in use.

@@ -137,7 +137,7 @@ them tiny, which leaves just the bookkeeping.
 - They allow any choice of which pages to pin, and of which unneeded pages to evict.
 
 A program that imports the package proves some of this again in its own `stet prove` or release,
-which takes about half a minute the first time.
+which takes up to a minute the first time.
 
 **Checked at run time,** with a panic
 - `run`'s buffer is exactly as long as its accesses.
