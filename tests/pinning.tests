@@ -78,3 +78,20 @@ test "a pinned page isn't fetched with its neighborhood" {
   touch(edit memory, :accelerator, :read, soil, [1, 2])
   expect layout(memory, soil) == "psss"
 }
+
+test "by default the window is 64 batches, and a pin lasts 256" {
+  (pause, pinned_batches) = each((63, 256), (64, 0))
+  var memory = Memory(16)
+  tally = memory.allocate("tally", 4096)
+  soil = memory.allocate("soil", 4096)
+  for side in [uvm.Side.accelerator, :host, :accelerator, :host] {
+    memory.write_floats(side, tally.address, [1.0])
+  }
+
+  for _ in 0..pause { _ = memory.read_floats(:accelerator, soil.address, 1) }
+  for batch in 0..=256 {
+    memory.write_floats(:accelerator, tally.address, [1.0])
+    expect memory.placement(tally.address)
+      == if batch < pinned_batches { :pinned } else { :accelerator }
+  }
+}
