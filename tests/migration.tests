@@ -1,3 +1,5 @@
+import sim
+import tasks
 import uvm { Access, BadAddress, Memory, Options, Traffic }
 import ./helpers { layout, page_size, touch }
 
@@ -89,4 +91,19 @@ test "a batch with a bad address changes nothing" {
   expect memory.read(:host, 0, 1 << 56) fails BadAddress { .. }
   expect memory.traffic(soil) == Traffic {}
   expect memory.read(:host, soil.address, 10).all(byte => byte == 0)
+}
+
+test "a batch panics unless its buffer is exactly as long as its accesses" {
+  sim.allow_panics(2)
+  expect read_word_with_buffer(8) succeeds
+  expect read_word_with_buffer(7) fails tasks.StopReport { reason: :panic, .. }
+  expect read_word_with_buffer(9) fails tasks.StopReport { reason: :panic, .. }
+}
+
+fn read_word_with_buffer(size: Size) {
+  tasks.isolated(() => {
+    var memory = Memory(16), buffer = List.filled(size, u8(0))
+    soil = memory.allocate("soil", 4096)
+    memory.run(:accelerator, [Access { kind: :read, address: soil.address, size: 8 }], edit buffer)
+  })
 }
