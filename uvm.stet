@@ -122,6 +122,17 @@ pub fn Memory.free(edit self, array: Array) fails NotAllocated {
     }
   }
 
+  // It releases the array's record of crossings and pins, and no other array's.
+  claim if succeeds {
+    every block in 0..@space.block_count() {
+      if @is_block_of(array, block) {
+        @pager.bounces.is_blank(block)
+      } else {
+        @pager.bounces.keeps_record(block, (old self).pager.bounces)
+      }
+    }
+  }
+
   position = @position_of(array)
   (first_block, end_block) = @space.remove(position) else fail NotAllocated { name: array.name }
   @contents.remove(position)

@@ -50,6 +50,20 @@ pub spec fn Bounces.differs_only_at(self, block: Int, before: Bounces) -> Bool {
     and every other in 0..@block_count() { other == block or @pins(other) == before.pins(other) }
 }
 
+// Whether no crossing or pin is on record for the block.
+pub spec fn Bounces.is_blank(self, block: Int) -> Bool {
+  @pins(block) == 0
+    and @histories.get(block) is some(history)
+    and history.streaks.is_empty()
+    and history.suspects == 0
+    and history.pins.is_empty()
+}
+
+pub spec fn Bounces.keeps_record(self, block: Int, before: Bounces) -> Bool {
+  @pins(block) == before.pins(block)
+    and identical(@histories.get(block), before.histories.get(block))
+}
+
 // Allows for this many blocks.
 pub fn Bounces.cover(edit self, block_count: Size) {
   @histories.grow_to(block_count, History {})
