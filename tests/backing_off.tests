@@ -1,0 +1,69 @@
+// Prefetching to an accelerator that has run out of frames.
+
+import uvm { Access, Array, FrameCount, Kind, Memory, Traffic }
+
+const page_size = 4096
+const row_pages = 8
+
+test "arrays that are scanned side by side take seven faults a block" {
+  for traffic in scan_side_by_side(512) {
+    expect traffic.faults <= 224 and traffic.bytes_to_accelerator == 8_388_608
+  }
+}
+
+test "scans keep their guesses even when pages are evicted from the blocks that they're in" {
+  expect scan_side_by_side(128).map(traffic => traffic.faults) == [224, 224, 384]
+}
+
+test "a slow scan keeps its guesses beside a fast one that goes round and round" {
+  var memory = Memory(256)
+  matrix = memory.allocate("matrix", 1024 * page_size)
+  totals = memory.allocate("totals", 64 * page_size)
+  for step in 0..64 * 512 {
+    touch_words(edit memory, :read, matrix, [step % 1024])
+    touch_words(edit memory, :write, totals, [step / 512])
+  }
+
+  expect memory.traffic(totals).faults == 7
+  expect moved(memory, totals) == totals.size
+}
+
+test "prefetching helps again once all of a matrix is used" {
+  var memory = Memory(1024)
+  matrix = memory.allocate("matrix", 600 * row_pages * page_size)
+  for _ in 0..10 { pass_over(edit memory, :read, matrix, [0, 1, 2, 3, 4]) }
+  for scan in 0..3 {
+    before = memory.traffic(matrix).faults
+    for page in 0..4800 { touch_words(edit memory, :read, matrix, [page]) }
+    expect scan == 0 or memory.traffic(matrix).faults - before <= 600
+  }
+}
+
+fn scan_side_by_side(frames: FrameCount) -> List<Traffic> {
+  var memory = Memory(frames)
+  arrays = ["soil", "rain", "roots"].map(name => memory.allocate(name, 2048 * page_size))
+  for page in 0..2048 {
+    for array in arrays { touch_words(edit memory, :read, array, [page]) }
+  }
+
+  arrays.map(array => memory.traffic(array))
+}
+
+// Has the accelerator touch these pages of each row, with a row to a batch.
+fn pass_over(edit memory: Memory, kind: Kind, matrix: Array, columns: [Int], byte: u8 = 0) {
+  for first in 0..matrix.size / page_size by row_pages {
+    touch_words(edit memory, kind, matrix, columns.map(column => first + column), byte)
+  }
+}
+
+// Has the accelerator read the first word of each page, or fill it with `byte`, in one batch.
+fn touch_words(edit memory: Memory, kind: Kind, array: Array, pages: [Int], byte: u8 = 0) {
+  accesses = pages.map(page => Access { kind, address: array.address + page * page_size, size: 8 })
+  var buffer = List.filled(pages.size * 8, byte)
+  memory.run(:accelerator, accesses, edit buffer)
+}
+
+fn moved(memory: Memory, array: Array) -> Int {
+  traffic = memory.traffic(array)
+  traffic.bytes_to_accelerator + traffic.bytes_to_host + traffic.remote_bytes
+}
