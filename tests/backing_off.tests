@@ -1,9 +1,48 @@
 // Prefetching to an accelerator that has run out of frames.
 
-import uvm { Access, Array, FrameCount, Kind, Memory, Traffic }
+import uvm { Access, Array, FrameCount, Kind, Memory, Options, Traffic }
 
 const page_size = 4096
 const row_pages = 8
+
+test "reading columns that fit stops moving pages" {
+  var memory = Memory(4096)
+  matrix = memory.allocate("matrix", 600 * row_pages * page_size)
+  for _ in 0..3 { pass_over(edit memory, :read, matrix, [0, 1, 2, 3, 4]) }
+  settled = moved(memory, matrix)
+  for _ in 3..100 { pass_over(edit memory, :read, matrix, [0, 1, 2, 3, 4]) }
+  expect moved(memory, matrix) <= 49_152_000
+  expect moved(memory, matrix) == settled
+}
+
+test "with prefetching off, those columns are moved once" {
+  var memory = Memory(4096, Options { prefetch: false })
+  matrix = memory.allocate("matrix", 600 * row_pages * page_size)
+  for _ in 0..100 { pass_over(edit memory, :read, matrix, [0, 1, 2, 3, 4]) }
+  expect moved(memory, matrix) == 12_288_000
+}
+
+test "writing columns that fit stops moving pages, and the host reads the last pass" {
+  var memory = Memory(1024)
+  matrix = memory.allocate("matrix", 200 * row_pages * page_size)
+  for pass in 1..=5 {
+    pass_over(edit memory, :write, matrix, [3, 4, 5, 6, 7], u8(pass))
+  }
+
+  settled = moved(memory, matrix)
+  for pass in 6..=100 {
+    pass_over(edit memory, :write, matrix, [3, 4, 5, 6, 7], u8(pass))
+  }
+
+  expect moved(memory, matrix) <= 16_384_000
+  expect moved(memory, matrix) == settled
+
+  for page in 0..200 * row_pages {
+    var expected = List.filled(page_size, u8(0))
+    if page % row_pages >= 3 { expected[..8].fill(100) }
+    expect memory.read(:host, matrix.address + page * page_size, page_size) == expected
+  }
+}
 
 test "arrays that are scanned side by side take seven faults a block" {
   for traffic in scan_side_by_side(512) {
