@@ -2,7 +2,7 @@
 
 import random
 import uvm { Access, Memory, Options, Pinning, Placement, Side, Traffic }
-import ./worlds { World, pages_of, random_batch, random_side, random_world }
+import ./worlds { World, pages_of, random_batch, random_pass, random_side, random_world }
 
 const batch_count = 40
 
@@ -107,6 +107,30 @@ test "if the sides share no page and there's room, traffic stops and nothing is 
     after = memory.traffic(soil)
     expect after.pinned_pages == 0
     expect round < 2 or after.transfers == before.transfers
+  }
+}
+
+test "a repeated calculation stops moving pages if the ones that it uses fit" (seed: u64) {
+  set_time_limit(120s)
+  var rng = random.new(seed)
+  (page_count, batches) = random_pass(edit rng)
+  used = Set.of(batches.flat_map(pages => pages)).size
+  frames = used + (rng.below(used) >> rng.below(8))
+  pinning = Pinning { crossings: rng.between(2, 4), duration: rng.between(1, 8) }
+  options = Options { page_size: 1, pinning: if rng.chance(0.5) { pinning } else { none } }
+  var memory = Memory(frames, options)
+  soil = memory.allocate("soil", page_count)
+  kinds = batches.map(_ => uvm.Kind.all[rng.below(2)])
+  for pass in 0..30 {
+    before = memory.traffic(soil)
+    for at, pages in batches {
+      accesses =
+        pages.map(page => Access { kind: kinds[at], address: soil.address + page, size: 1 })
+      var buffer = List.filled(pages.size, u8(0))
+      memory.run(:accelerator, accesses, edit buffer)
+    }
+
+    expect pass < 20 or memory.traffic(soil) == before
   }
 }
 

@@ -55,6 +55,38 @@ pub fn scattered_batch(edit rng: Rng, world: World, count: Size) -> List<Access>
   })
 }
 
+// Returns a count of pages, and the pages of each batch in one pass over some columns of a matrix.
+// The pass may go round a second, smaller matrix many times as it goes.
+pub fn random_pass(edit rng: Rng) -> (Size, List<List<Int>>) {
+  (large, small) = (640, 128)
+  var batches = List<List<Int>>()
+  inner = if rng.chance(0.5) { over_columns(edit rng, large, small) } else { [] }
+  for at, pages in over_columns(edit rng, 0, large) {
+    batches.push(pages)
+    if not inner.is_empty() { batches.push(inner[at % inner.size]) }
+  }
+
+  (large + small, batches)
+}
+
+// A batch is a row, a column or one page, and the batches go forward, backward or in any order.
+fn over_columns(edit rng: Rng, first_page: Int, page_count: Int) -> List<List<Int>> {
+  width = 2 + skewed_below(edit rng, 100)
+  rows = rng.between(1, page_count / width)
+  columns = rng.between(1, width)
+  start = first_page + rng.between(0, width - columns)
+  by_row = List.filled_by(rows, row => List.filled_by(columns, at => start + row * width + at))
+  var batches: List<List<Int>> = match rng.below(3) {
+    0 => by_row
+    1 => List.filled_by(columns, at => by_row.map(row => row[at]))
+    else => by_row.flat_map(row => row.map(page => [page].list()))
+  }
+
+  if rng.chance(0.5) { batches.reverse() }
+  if rng.chance(0.3) { rng.shuffle(edit batches) }
+  batches
+}
+
 // Lists the pages that an access touches.
 pub fn pages_of(access: Access, page_size: Int) -> List<Int> {
   if access.size == 0 { return [] }
