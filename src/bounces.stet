@@ -30,7 +30,7 @@ type History {
 // With no rule, nothing is ever pinned.
 pub type Bounces {
   rule: Pinning?,
-  now: Size = 0,
+  pub readonly now: Size = 0,
   histories: List<History> = [],
 
   // The pages of each block's pins, which every batch asks for.

@@ -7,6 +7,7 @@ part served, proofs/pager, proofs/block
 import ./address_space { PageShift }
 import ./batch { Access, Batch, Demand, are_inside, bytes_in, each_block, is_ascending }
 import ./bounces { Bounces, Pinning, one_more }
+import ./guesses { Guesses }
 import ./neighborhoods
 import ./page_set { PageSet, every_page, lowest, pages_per_block }
 import ./pages { FrameCount, Log, Pages }
@@ -24,6 +25,7 @@ pub type Pager {
   pub readonly pages: Pages,
   pub readonly bounces: Bounces,
   prefetch: Bool,
+  guesses: Guesses = Guesses.new(),
 
   // These are kept between batches only to save allocating them.
   unsettled: List<u32> = [],
@@ -33,6 +35,7 @@ pub type Pager {
   has_room: ProofOnly<Bool> = proof_only(true),
 }
   claim @bounces.block_count() == @pages.block_count()
+  claim @guesses.block_count() == @pages.block_count()
   // A pinned page's only copy is the host's.
   claim every block in 0..@pages.block_count() {
     (@bounces.pins(block) & @pages.resident(block)) == 0
@@ -54,6 +57,7 @@ pub fn Pager.add(edit self, array_size: Size, block_count: Size) {
 
   @pages.add(array_size, block_count)
   @bounces.cover(block_count)
+  @guesses.add(block_count)
 }
 
 // Forgets a freed array's pages.
@@ -150,6 +154,7 @@ simd fn Pager.serve_accelerator(edit self, batch: Batch, accesses: [Access]) {
   claim @has_served(:accelerator, batch) and @pages.has_layout_of(old @pages)
   claim never panics except [increase, one_more, bytes_in]
 
+  if @prefetch { @record_batch(batch) }
   var frames_needed = @use_blocks(batch)
   if @unsettled.is_empty() {
     proof settled_batch_is_served(self, batch)
@@ -166,6 +171,14 @@ simd fn Pager.serve_accelerator(edit self, batch: Batch, accesses: [Access]) {
   @prepare_fetches(batch, max(@pages.frame_count - frames_needed, 0))
   @fetch_all(batch)
   proof fetched_batch_is_served(self, batch)
+}
+
+inline fn Pager.record_batch(edit self, batch: Batch) {
+  proved require @covers(batch)
+  claim @differs_only_at(no_block, old self)
+  claim never panics
+
+  @guesses.record_batch(batch, @bounces.now)
 }
 
 // Marks the batch's blocks as used, and returns how many pages it needs. Most blocks can be served
@@ -295,6 +308,7 @@ inline fn Pager.prepare_fetches(edit self, batch: Batch, spare: Int) {
 
   incoming = @list_fetches(batch, spare)
   spec listed = self
+  @evict_wrong_guesses(batch, incoming)
   @evict_unneeded(batch, incoming)
   proof room_is_made(listed, self, batch)
   proof pins_decide_frames(old self, listed, batch)
@@ -438,6 +452,7 @@ inline fn Pager.plan(edit self, side: Side, batch: Batch, block: Int, spare: Int
     batch.demands[block],
     view.held(side),
     view.extent & ~view.pinned,
+    if side is :accelerator { (old @guesses).wrong(block) } else { 0 },
     if @prefetch { spare } else { 0 },
   )
   claim never panics except [increase]
@@ -445,10 +460,12 @@ inline fn Pager.plan(edit self, side: Side, batch: Batch, block: Int, spare: Int
   demand = batch.demands[block]
   held = @pages.residency(block).held(side)
   movable = @pages.extent(block) & ~@bounces.pinned(block)
-  fetch = choose_fetch(block, demand, held, movable, if @prefetch { spare } else { 0 })
+  wrong = if side is :accelerator { @guesses.wrong(block) } else { 0 }
+  fetch = choose_fetch(block, demand, held, movable, wrong, if @prefetch { spare } else { 0 })
   neighbors = fetch.pages & ~demand.needed
   if neighbors != 0 {
     increase(edit @pages.traffic(block).prefetched_pages, neighbors.count_ones())
+    if side is :accelerator { @guesses.record_prefetch(block, neighbors, @bounces.now) }
   }
 
   fetch
@@ -460,13 +477,14 @@ inline fn choose_fetch(
   demand: Demand,
   held: PageSet,
   movable: PageSet,
+  wrong: PageSet,
   spare: Int,
 ) -> Fetch {
   proved require spare >= 0
   claim result.block == block and result.is_for(demand, held, movable)
 
-  // It takes as much of the missing pages' neighborhoods as there's room for.
-  spec grown = neighborhoods.grow(demand.needed & movable & ~held, held, movable)
+  // It takes as much of the missing pages' neighborhoods as there's room for, but no wrong guess.
+  spec grown = neighborhoods.grow(demand.needed & movable & ~held, held, movable) & ~wrong
   claim (result.pages & ~demand.needed & ~grown) == 0
   claim (result.pages & ~demand.needed).count_ones() == min(grown.count_ones(), spare)
   claim never panics
@@ -477,7 +495,7 @@ inline fn choose_fetch(
   proof neighbors_are_extra(demand, held, movable, grown, 0, 0, exact)
   if missing == 0 or spare == 0 { return exact }
 
-  neighbors = lowest(neighborhoods.grow(missing, held, movable), spare)
+  neighbors = lowest(neighborhoods.grow(missing, held, movable) & ~wrong, spare)
   if neighbors == 0 { return exact }
 
   around_writes = neighborhoods.grow(written, held | missing, movable)
@@ -514,6 +532,33 @@ fn Pager.serve_in_place(edit self, batch: Batch, block: Int) -> PageSet {
   remote = demand.needed & @bounces.pinned(block)
   if remote != 0 { @serve_pages(:host, batch, block, remote) }
   remote
+}
+
+// Evicts wrong guesses, from the lowest address up, until there's room for `incoming` pages or none
+// is left.
+inline fn Pager.evict_wrong_guesses(edit self, batch: Batch, incoming: Int) {
+  proved require @covers(batch)
+  claim @keeps_pins(old self) and @keeps_waiting(old self, batch, no_block)
+  claim every block in 0..@block_count() {
+    @missing_count(batch, block) == (old self).missing_count(batch, block)
+  }
+
+  claim never panics except [increase, one_more]
+  claim terminates
+
+  while @pages.vacant_frames < incoming {
+    invariant @keeps_pins(old self) and @keeps_waiting(old self, batch, no_block) and @covers(batch)
+    invariant every other in 0..@block_count() {
+      @missing_count(batch, other) == (old self).missing_count(batch, other)
+    }
+
+    decreases @guesses.evictable_count()
+
+    block = @guesses.first_evictable() else return
+    @evict_from(batch, block, @guesses.wrong(block) & ~batch.demands[block].needed, incoming)
+    if @pages.vacant_frames >= incoming { return }
+    @guesses.pop_evictable()
+  }
 }
 
 // Evicts pages that the batch doesn't need, from the least recently used blocks, until there's
@@ -675,7 +720,10 @@ inline fn Pager.evict_served(edit self, batch: Batch, incoming: Int) {
     prove @pages.frames_in_use() > 0
     prove any block in 0..@block_count() { @pages.resident(block) != 0 }
     block = @pages.recency.newest() else panic("a frame that's in use has a block in the queue")
+    spec vacant_before = @pages.vacant_frames
+    prove (@view(block).on_accelerator & every_page) != 0
     @evict_from(batch, block, every_page, incoming)
+    prove @pages.vacant_frames > vacant_before
   }
 }
 
@@ -709,6 +757,7 @@ inline fn Pager.evict_from(
   victims = lowest(residency.held(:accelerator) & candidates, shortfall)
   proof evicting_is_sound(before, batch.demands[block], candidates, victims, @has_room)
   @pages.evict(block, victims)
+  @guesses.record_eviction(block, victims)
   @bounces.record_crossing(block, victims & ~residency.held(:host))
   prove @differs_only_at(block, old self)
   prove @view(block) == before.after_eviction(victims)

@@ -275,6 +275,11 @@ fn are_floats(bytes: [u8]) -> Bool {
   bytes.size % float_size == 0 and bytes.load_le64s(F64.from_bits).all(value => not value.is_nan())
 }
 
+type Guess = open | wrong
+
+// What has happened to a page in its block's current lap.
+type InLap = untouched | touched | touched_and_evicted
+
 data Page {
   array: Int,
   place: Placement = :host,
@@ -282,6 +287,8 @@ data Page {
   // The times of the page's crossings since it was last pinned.
   crossings: List<Int> = [],
   pinned_at: Int = 0,
+  guess: Guess? = none,
+  in_lap: InLap = :untouched,
 
   // A copy goes stale when its side stops holding the page.
   host_copy: List<u8>,
@@ -298,6 +305,10 @@ type Model {
 
   // From the least to the most recently used by the accelerator.
   blocks: List<Int> = [],
+
+  // By block, when its lap began, and when an open guess there was last made or touched.
+  lap_starts: Map<Int, Int> = Map(),
+  advances: Map<Int, Int> = Map(),
 }
 
 fn Model.new(frames: Int, options: Options, arrays: [Array]) -> Model {
@@ -331,7 +342,11 @@ fn Model.run(edit self, side: Side, accesses: [Access], edit buffer: [u8]) {
   writes = accesses.filter(access => access.kind is :write)
   written = Set.of(writes.flat_map(access => pages_of(access, @options.page_size)))
   pieces = cut_into_pages(accesses, @options.page_size).group_by(piece => piece.number)
-  if side is :accelerator { @start_batch(blocks_of(needed)) }
+  if side is :accelerator {
+    @start_batch(blocks_of(needed))
+    @judge_guesses(needed)
+  }
+
   for number in @raise_faults(side, accesses) {
     if side is :accelerator and @is_bouncing(number) {
       @put(number, :pinned)
@@ -348,17 +363,26 @@ fn Model.run(edit self, side: Side, accesses: [Access], edit buffer: [u8]) {
   in_place = needed.filter(number => @page(number).place is :pinned or @holds(side, number))
   @replay(side, in_place, pieces, edit buffer)
   var neighbors = @neighbors(side, missing, missing)
-  if side is :accelerator { neighbors.truncate(max(@frames - unpinned.size, 0)) }
+  if side is :accelerator {
+    neighbors.retain(number => @page(number).guess != :wrong)
+    neighbors.truncate(max(@frames - unpinned.size, 0))
+    for number in neighbors { @open_guess(number) }
+  }
+
   for number in neighbors { @counts(number).prefetched_pages += 1 }
   near_writes = @neighbors(side, missing.filter(number => written.has(number)), missing)
   moved = if side is :host { written } else { written.union(Set.of(near_writes)) }
   incoming = sorted_set(missing + neighbors)
-  if side is :accelerator { @make_room(incoming.size, @blocks, Set.of(needed)) }
+  if side is :accelerator {
+    wrong_blocks = blocks_of(@pages.keys().filter(number => @page(number).guess == :wrong))
+    @make_room(incoming.size, wrong_blocks, (_, page) => page.guess == :wrong)
+    @make_room(incoming.size, @blocks, (number, _) => not pieces.has(number))
+  }
 
   for block, in_block in incoming.group_by(number => number / 64) {
     for round in in_block.chunks(if side is :host { 64 } else { @frames }) {
       if side is :accelerator {
-        @make_room(round.size, @blocks.reversed(), Set())
+        @make_room(round.size, @blocks.reversed(), (_, _) => true)
         @use(block)
       }
 
@@ -419,6 +443,36 @@ fn Model.start_batch(edit self, blocks: [Int]) {
   }
 }
 
+fn Model.judge_guesses(edit self, needed: [Int]) {
+  for number in needed {
+    if @page(number).guess == :open { @advances[number / 64] = @now }
+    if not @lap_starts.has(number / 64) { @lap_starts[number / 64] = @now }
+    @page(number).guess = none
+  }
+
+  ended = blocks_of(needed.filter(number => @page(number).in_lap is :touched_and_evicted))
+  skipped = ended.flat_map(block => @pages_in(block)).filter(number => @page(number).guess == :open)
+  arrays = Set.of(skipped.map(number => @page(number).array))
+  for number, edit page in @pages {
+    if page.guess != :open { continue }
+    is_idle = ended.any(block => @advances[number / 64] <= @lap_starts[block])
+    if is_idle or arrays.has(page.array) { page.guess = :wrong }
+  }
+
+  for block in ended {
+    @lap_starts[block] = @now
+    for number in @pages_in(block) { @page(number).in_lap = :untouched }
+  }
+
+  for number in needed { @page(number).in_lap = :touched }
+}
+
+fn Model.open_guess(edit self, number: Int) {
+  if @page(number).in_lap is not :untouched { return }
+  @page(number).guess = :open
+  @advances[number / 64] = @now
+}
+
 fn Model.raise_faults(edit self, side: Side, accesses: [Access]) -> List<Int> {
   var faults = Set<Int>()
   for access in accesses {
@@ -467,12 +521,12 @@ fn Model.neighbors(self, side: Side, leaves: [Int], missing: [Int]) -> List<Int>
   sorted_set(found)
 }
 
-fn Model.make_room(edit self, incoming: Int, take order: List<Int>, kept: Set<Int>) {
+fn Model.make_room(edit self, incoming: Int, take order: List<Int>, may_go: fn(Int, Page) -> Bool) {
   for block in order {
     excess = @frames_in_use + incoming - @frames
     if excess <= 0 { return }
     var victims = @pages_in(block)
-    victims.retain(number => @holds(:accelerator, number) and not kept.has(number))
+    victims.retain(number => @holds(:accelerator, number) and may_go(number, @page(number)))
     victims.truncate(excess)
     dirty = victims.filter(number => not @holds(:host, number))
     @transfer(:host, dirty)
@@ -480,6 +534,7 @@ fn Model.make_room(edit self, incoming: Int, take order: List<Int>, kept: Set<In
     for number in victims {
       @put(number, :host)
       @counts(number).evicted_pages += 1
+      if @page(number).in_lap is :touched { @page(number).in_lap = :touched_and_evicted }
     }
   }
 }
