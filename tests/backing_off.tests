@@ -1,5 +1,6 @@
 // Prefetching to an accelerator that has run out of frames.
 
+import random
 import uvm { Access, Array, FrameCount, Kind, Memory, Options, Traffic }
 
 const page_size = 4096
@@ -76,6 +77,14 @@ test "prefetching helps again once all of a matrix is used" {
     for page in 0..4800 { touch_words(edit memory, :read, matrix, [page]) }
     expect scan == 0 or memory.traffic(matrix).faults - before <= 600
   }
+}
+
+test "random reads still move more with prefetching, by README.md's figures" {
+  (prefetch, megabytes, faults) = each((true, 331, 50_927), (false, 209, 51_072))
+  var memory = Memory(4096, Options { prefetch }), rng = random.new(1)
+  matrix = memory.allocate("matrix", 8192 * page_size)
+  for _ in 0..100_000 { touch_words(edit memory, :read, matrix, [rng.below(8192)]) }
+  expect moved(memory, matrix) / 1_000_000 == megabytes and memory.traffic(matrix).faults == faults
 }
 
 fn scan_side_by_side(frames: FrameCount) -> List<Traffic> {

@@ -8,7 +8,8 @@ import uvm {
   float_size,
 }
 import ./worlds {
-  World, pages_of, random_batch, random_side, random_world, scattered_batch, world_with_pages,
+  World, pages_of, random_batch, random_pass, random_side, random_world, scattered_batch,
+  world_with_pages,
 }
 
 test "bytes, placement and traffic agree with the plain version" (seed: u64) {
@@ -137,6 +138,37 @@ test "each of the calls that take one access agrees with the plain version" (see
     expect buffer == expected
     expect_same_traffic(world, model)
     expect_same_placement(world, model)
+  }
+}
+
+test "repeated passes over columns agree with the plain version" (seed: u64) {
+  set_time_limit(120s)
+  var rng = random.new(seed)
+  (page_count, batches) = random_pass(edit rng)
+  used = Set.of(batches.flat_map(pages => pages)).size
+  (frames, options) = (1 + used * rng.between(60, 120) / 100, Options { page_size: 1 })
+  var memory = Memory(frames, options)
+  arrays = [memory.allocate("matrix", page_count)].list()
+  var world = World { frames, options, memory, arrays }, model = Model.new(frames, options, arrays)
+  for _ in 0..3 {
+    for pages in batches {
+      kind = Kind.all[rng.below(2)]
+      accesses = pages.map(page => Access { kind, address: arrays[0].address + page, size: 1 })
+      run_both(edit world, edit model, :accelerator, accesses, edit rng)
+    }
+
+    expect_same_placement(world, model)
+  }
+}
+
+test "up to the first eviction, it agrees with a plain version that never backs off" (seed: u64) {
+  var rng = random.new(seed), world = random_world(edit rng)
+  var model = Model { ..Model.new(world.frames, world.options, world.arrays), backs_off: false }
+  for _ in 0..40 {
+    side = random_side(edit rng)
+    run_both(edit world, edit model, side, random_batch(edit rng, world.arrays), edit rng)
+    expect_same_placement(world, model)
+    if model.traffic.any(traffic => traffic.evicted_pages > 0) { return }
   }
 }
 
@@ -300,6 +332,7 @@ type Model {
   options: Options,
   pages: Map<Int, Page>,
   traffic: List<Traffic>,
+  backs_off: Bool = true,
   now: Int = 0,
   frames_in_use: Int = 0,
 
@@ -344,7 +377,7 @@ fn Model.run(edit self, side: Side, accesses: [Access], edit buffer: [u8]) {
   pieces = cut_into_pages(accesses, @options.page_size).group_by(piece => piece.number)
   if side is :accelerator {
     @start_batch(blocks_of(needed))
-    @judge_guesses(needed)
+    if @backs_off { @judge_guesses(needed) }
   }
 
   for number in @raise_faults(side, accesses) {
