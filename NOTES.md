@@ -27,15 +27,16 @@ None.
 - A Memory needn't refuse another's array. One with the same name, address and size as its own
   passes for it, in `free` and `traffic`.
 - Addresses are never reused, so a stale one is always refused. The accepted cost is that a freed
-  array's page table stays: about 130 bytes for each block of 64 pages.
+  array's page table stays: about 195 bytes for each block of 64 pages.
 - The default pinning window is 64 batches, so a page that crosses less often is never pinned.
-- The host's faults are sorted, merged and grown just as the accelerator's are.
+- The host's faults are sorted, merged and grown as the accelerator's are, but it never backs off.
 - Neighbors of the accelerator's write fault are moved and arrive writable. Other neighbors, and all
   of the host's, arrive as read-only copies.
 - Writing a shared page is a fault, but transfers nothing and grows no neighborhood.
 - Pinned pages, and pages past an array's end, aren't counted as part of a neighborhood.
 - If the spare frames can't hold all of a batch's neighbors, those at the lowest addresses come.
-- Within a block, the lowest pages are evicted first.
+- Within a block, the lowest pages are evicted first, once no wrong guess is left. So pages that an
+  earlier calculation used can stay in a busy block, and crowd out those of a later one that fits.
 - Pinning counts only the accelerator's batches as time. A prefetch doesn't count as a crossing,
   but sending back an evicted page does.
 - A pin that has run out is lifted when the accelerator next touches its block.

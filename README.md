@@ -46,7 +46,7 @@ An access that isn't inside one array fails its whole batch with `BadAddress`.
 Use an array or an address only with the Memory that it came from. Every Memory hands out the same
 addresses, so a mix-up can read, write or free the wrong array with no error.
 
-In a loop, keep a scratch array instead of making a new one. Each GiB that's freed leaves half a MiB
+In a loop, keep a scratch array instead of making a new one. Each GiB that's freed leaves 0.75 MiB
 of page table behind, for as long as the Memory lasts.
 
 [demo/main.stet](demo/main.stet) is a program to start from. It looks for drought tolerance markers
@@ -63,19 +63,48 @@ in a matrix four times the size of the accelerator. Prefetching cuts that matrix
    times, with no gap of over 64 batches, the page stays on the host for 256 batches and is
    accessed remotely. `Pinning` sets those numbers.
 3. **Faults grow into neighborhoods.** Each block of 64 pages is a binary tree. If a node has a
-   fault, and more than half of its pages are faults or already there, the rest is fetched too.
-4. **Room is made** by evicting pages that the batch doesn't need, from the least recently used
-   blocks. If the batch itself doesn't fit, nothing is prefetched, and pages that it has finished
-   with give way to the rest.
+   fault, and more than half of its pages are faults or already there, the rest is fetched too,
+   apart from the accelerator's wrong guesses (see below).
+4. **Room is made** by evicting wrong guesses, and then other pages that the batch doesn't need,
+   from the least recently used blocks. If the batch itself doesn't fit, nothing is prefetched, and
+   pages that it has finished with give way to the rest.
 
 The link is simulated by recording where each page is and counting what crosses. A page's copies
 never differ, so its bytes are stored once, and a transfer copies nothing in real memory.
+
+## When prefetching backs off
+
+A guess is wrong once the calculation has come round again without it. Only the accelerator's
+batches count here, and nothing changes until it has evicted a page.
+
+- Each block's use is divided into **laps**, starting when it's first touched. A batch ends the lap,
+  and begins the next, if it touches a page that was touched and then evicted during that lap.
+- A prefetched page is an **open guess**, unless it has already been touched in this lap. Wherever
+  the page goes, it stays a guess, open or wrong, until a batch touches it.
+- When a lap ends, open guesses are **judged wrong** in two places. That's after the batch's touches
+  are noted, and before it fetches anything.
+  1. In the block's whole array, if that block still has an open guess.
+  2. In each block, of any array, where no open guess has been made or touched after the batch that
+     began that lap.
+- **Wrong guesses** are evicted before any other page, lowest address first, and aren't prefetched
+  to the accelerator. They count in a neighborhood like any other page.
+
+So a scan keeps its guesses however slow it is, if it moves on at least once in each lap of the
+other work and the page that it's on isn't evicted. And one pass over all of an array restores its
+prefetching in full.
+
+Prefetching can still cost more than it saves, as the last row shows. These have 4,096 frames.
+
+| The accelerator's reads | With prefetching | Without |
+|-|-:|-:|
+| 5 of each row's 8 pages, for 600 rows and 100 passes | 21 MB, 1,885 faults | 12 MB, 3,000 faults |
+| 100,000 random pages out of 8,192, one to a batch | 331 MB, 50,927 faults | 209 MB, 51,072 faults |
 
 ## Speed
 
 [bench/study.stet](bench/study.stet) is a drought study on a 1 GiB matrix of floats, with a 256 MiB
 accelerator. It takes about 4.3 s on four cores of a 2.1 GHz Xeon, or 4.7 s on one. Its peak of
-1,544 MiB is the matrix, its own 512 MiB of new rows, and 8 MiB for everything else. These times
+1,546 MiB is the matrix, its own 512 MiB of new rows, and 10 MiB for everything else. These times
 include the study's own work, and vary by a fifth between runs.
 
 | Part | Time |
@@ -120,12 +149,14 @@ them tiny, which leaves just the bookkeeping.
 - A batch of the host's takes from the accelerator only the pages that it writes.
 - `resident_pages` is the number of pages that the accelerator holds, and never exceeds its size.
   `placement` agrees with the record of who holds each page.
-- Freeing an array drops its bytes, and gives back all of its frames and no others.
+- Freeing an array drops its bytes, gives back all of its frames and no others, and releases its
+  record of crossings and pins and no other array's.
 - A call is accepted exactly when each of its accesses is inside one array that hasn't been freed.
   One that's refused changes nothing, and addresses are never reused.
 - A batch is merged into exactly the pages that it reads and writes, with its blocks in order.
-- Given a block's faults and what's held, a neighborhood is exactly what step 3 describes, and the
-  plan for a fetch has as much of it as the spare frames that it's given allow.
+- Given a block's faults and what's held, a neighborhood is exactly what step 3 describes. The plan
+  for a fetch to the accelerator leaves out the guesses that are on record as wrong, and a plan has
+  as much of the rest as the spare frames that it's given allow.
 
 **Where the proofs stop**
 - The bytes are stored once, so they're proved apart from the paging. "Served" is an entry in a log
@@ -134,7 +165,8 @@ them tiny, which leaves just the bookkeeping.
 - They're about calls that return. Paging and copying are proved to end and not to panic, unless
   counting traffic, batches or crossings overflows. That's proved of the whole of the four calls for
   one access, and of those two parts of `run`. Running out of real memory isn't covered.
-- They allow any choice of which pages to pin, and of which unneeded pages to evict.
+- They allow any choice of which pages to pin, which guesses to judge wrong, and which unneeded
+  pages to evict. So the rules above hold however prefetching backs off.
 
 A program that imports the package proves some of this again in its own `stet prove` or release,
 which takes up to a minute the first time.
@@ -148,6 +180,7 @@ which takes up to a minute the first time.
 **Only tested**
 - Every traffic count, the array that it's reported under, and the report's table.
 - That the neighbors in a plan are really fetched.
+- Which guesses are judged wrong, and that none is before the first eviction.
 - Which pages are pinned and for how long, which are evicted first, how spare frames are shared
   among blocks, and which neighbors arrive writable.
 
@@ -156,4 +189,5 @@ copy each page between two memories. Its random workloads have pages of 1 byte t
 large enough for threads, all four calls for one access, and arrays that come and go. Two scripts
 run larger batches through optimized code, one of them 64 times the size of the accelerator.
 
-Another test checks that traffic stops if the sides share no page and the array fits.
+Other tests check that traffic stops if the sides share no page and the array fits, or if the
+accelerator repeats a calculation over columns that fit, in any order.
