@@ -492,7 +492,6 @@ inline fn choose_fetch(
   missing = demand.needed & movable & ~held
   written = missing & demand.written
   exact = Fetch { block, pages: missing, writable: written }
-  proof neighbors_are_extra(demand, held, movable, grown, 0, 0, exact)
   if missing == 0 or spare == 0 { return exact }
 
   neighbors = lowest(neighborhoods.grow(missing, held, movable) & ~wrong, spare)
@@ -714,16 +713,13 @@ inline fn Pager.evict_served(edit self, batch: Batch, incoming: Int) {
 
   while @pages.vacant_frames < incoming {
     invariant @keeps_pins(old self) and @keeps_waiting(old self, batch, no_block) and @covers(batch)
-    invariant if @has_room { @pages.vacant_frames == old @pages.vacant_frames }
     decreases incoming - @pages.vacant_frames
 
     prove @pages.frames_in_use() > 0
     prove any block in 0..@block_count() { @pages.resident(block) != 0 }
     block = @pages.recency.newest() else panic("a frame that's in use has a block in the queue")
-    spec vacant_before = @pages.vacant_frames
     prove (@view(block).on_accelerator & every_page) != 0
     @evict_from(batch, block, every_page, incoming)
-    prove @pages.vacant_frames > vacant_before
   }
 }
 

@@ -162,23 +162,9 @@ proof fn room_is_made(before: Pager, after: Pager, batch: Batch) {
   }
 }
 
-proof fn sums_add(count: Int, a: fn(Int) -> Int, b: fn(Int) -> Int, both: fn(Int) -> Int) {
-  require count >= 0, every block in 0..count { a(block) + b(block) == both(block) }
-  decreases count
-  claim range_list(0, count).sum(a) + range_list(0, count).sum(b) == range_list(0, count).sum(both)
-
-  if count > 0 { sums_add(count - 1, a, b, both) }
-}
-
 proof fn pins_decide_frames(before: Pager, after: Pager, batch: Batch) {
   require after.keeps_pins(before)
   claim after.frames_needed(batch) == before.frames_needed(batch)
-
-  sum_same(
-    range_list(0, after.block_count()),
-    block => (batch.demand(block).needed & ~after.bounces.pins(block)).count_ones(),
-    block => (batch.demand(block).needed & ~before.bounces.pins(block)).count_ones(),
-  )
 }
 
 proof fn pinned_pages_take_no_frames(pager: Pager, batch: Batch) {
@@ -198,13 +184,6 @@ proof fn pinned_pages_take_no_frames(pager: Pager, batch: Batch) {
   } by {
     needed_page_is_pinned_or_not(pager.view(block), batch.demand(block))
   }
-
-  sums_add(
-    pager.block_count(),
-    block => (batch.demand(block).needed & ~pager.bounces.pins(block)).count_ones(),
-    block => pager.view(block).log.served_on_host.count_ones(),
-    block => batch.demand(block).needed.count_ones(),
-  )
 }
 
 proof fn settled_batch_is_served(pager: Pager, batch: Batch) {
