@@ -89,9 +89,9 @@ batches count here, and nothing changes until it has evicted a page.
 - **Wrong guesses** are evicted before any other page, lowest address first, and aren't prefetched
   to the accelerator. They count in a neighborhood like any other page.
 
-So a scan keeps its guesses however slow it is, if it moves on at least once in each lap of the
-other work and the page that it's on isn't evicted. And one pass over all of an array restores its
-prefetching in full.
+So a slow scan of a whole array keeps its guesses, if it moves on at least once in each lap of the
+other arrays and the page that it's on isn't evicted. And one pass over all of an array clears its
+wrong guesses, so the next pass is prefetched in full.
 
 Prefetching can still cost more than it saves, as the last row shows. These have 4,096 frames.
 
