@@ -14,6 +14,10 @@ None.
 8. The host takes a page away from the accelerator only by writing it.
 9. Backing off never keeps a page that I ask for from being served, and never changes what I read.
 10. The same calls always give the same counts.
+11. A kept page is never evicted for a guess, nor while a frame holds a page that's neither kept nor
+    needed by my batch.
+12. A remote array never takes a frame.
+13. Whatever advice I give, and whenever, I read what was last written and every access is served.
 
 ## Other rules
 - A page's bytes are stored once. It faults, takes a frame, is evicted and counts as traffic, but
@@ -25,7 +29,7 @@ None.
 - Prefetching to the accelerator backs off when its guesses go unused, but not before the
   accelerator first runs out of frames, and not for good. README.md has the exact rule.
 - A Memory needn't refuse another's array. One with the same name, address and size as its own
-  passes for it, in `free` and `traffic`.
+  passes for it, in `free`, `traffic`, `advise` and `advice`.
 - Addresses are never reused, so a stale one is always refused. The accepted cost is that a freed
   array's page table stays: about 195 bytes for each block of 64 pages.
 - The default pinning window is 64 batches, so a page that crosses less often is never pinned.
@@ -40,6 +44,13 @@ None.
 - Pinning counts only the accelerator's batches as time. A prefetch doesn't count as a crossing,
   but sending back an evicted page does.
 - A pin that has run out is lifted when the accelerator next touches its block.
+- Each array is advised as automatic, keep, stream or remote. README.md has the exact rules.
+- Advice holds whatever the options are, so a remote array is pinned even with pinning off.
+- A change of advice lifts the array's pins and forgets its crossings. Its guesses stay as they are,
+  and so does the record of when its blocks were used.
+- Making an array remote is no sign that frames have run out, so those evictions end no lap.
+- Advice for a freed array is refused, but asking for its advice gives the last that it had.
+- An access of no bytes touches no block, so it doesn't move a stream.
 - A freed array stays in the report, but its record of crossings and pins is released.
 - A page's size is any power of two up to 2^56, but addresses and counts panic at 2^63. Each array
   takes at least 64 pages of addresses, so at the largest size the third array panics, as does an
