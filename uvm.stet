@@ -9,6 +9,7 @@ part src/laws, src/proofs/uvm
 
 import parallel
 import ./src/address_space { AddressSpace }
+import ./src/advice
 import ./src/batch { Batch, bytes_in }
 import ./src/bounces { one_more }
 import ./src/contents { Contents }
@@ -20,6 +21,7 @@ import ./src/residency
 import ./src/traffic { increase }
 
 pub type Access = batch.Access
+pub type Advice = advice.Advice
 pub type Array = address_space.Array
 pub type FrameCount = pages.FrameCount
 pub type Kind = batch.Kind
@@ -61,7 +63,7 @@ BadAddress is Shown {
   }
 }
 
-// The array was freed twice, or this Memory never had one with its name, address and size.
+// The array has been freed, or this Memory never had one with its name, address and size.
 pub data NotAllocated { name: Text }
 
 NotAllocated is Shown {
@@ -137,6 +139,26 @@ pub fn Memory.free(edit self, array: Array) fails NotAllocated {
   (first_block, end_block) = @space.remove(position) else fail NotAllocated { name: array.name }
   @contents.remove(position)
   @pager.remove(first_block, end_block)
+}
+
+// Says how an array is used, which also applies to its pages that are already on the accelerator.
+// A change lifts the array's pins, and a change to remote evicts its pages.
+pub fn Memory.advise(edit self, array: Array, advice: Advice) fails NotAllocated {
+  claim succeeds == (old self).is_live(array)
+  claim if fails { identical(self, old self) }
+  claim identical(@contents, old @contents)
+
+  position = @position_of(array)
+  (first_block, end_block) = @space.live_blocks(position)
+    else fail NotAllocated { name: array.name }
+  @pager.advise(first_block, end_block, advice)
+}
+
+// Returns an array's advice, or the last that it had if it has been freed.
+pub fn Memory.advice(self, array: Array) -> Advice fails NotAllocated {
+  claim succeeds == @space.arrays.has(array)
+
+  @advice_at(@position_of(array))
 }
 
 // Runs accesses as one batch, with the results that they'd have if they ran in order. `buffer` has
@@ -257,7 +279,7 @@ pub fn Memory.placement(self, address: Int) -> Placement fails BadAddress {
   page = address >> @space.page_shift
   holders = @pager.pages.residency(page >> block_shift)
   member = page_set.only(page % pages_per_block)
-  if (@pager.bounces.pinned(page >> block_shift) & member) != 0 { return :pinned }
+  if (@pager.pinned(page >> block_shift) & member) != 0 { return :pinned }
   if (holders.writable(:accelerator) & member) != 0 { return :accelerator }
   if (holders.writable(:host) & member) != 0 { :host } else { :shared }
 }
@@ -276,10 +298,11 @@ pub fn Memory.traffic(self, array: Array) -> Traffic fails NotAllocated {
   @pager.pages.array_traffic(@position_of(array))
 }
 
-// Returns every array's traffic as a table, in the order in which they were allocated.
+// Returns every array's traffic as a table, in the order in which they were allocated. It shows
+// their advice too, unless all are automatic.
 pub fn Memory.report(self) -> Text {
   traffic.format_table(List.filled_by(@space.arrays.size, position => {
-    (@space.arrays[position].name, @pager.pages.array_traffic(position))
+    (@space.arrays[position].name, @pager.pages.array_traffic(position), @advice_at(position))
   }))
 }
 
@@ -320,6 +343,10 @@ spec fn Memory.keeps_bytes(self, before: Memory, start: Int, size: Int) -> Bool 
 
 fn Memory.position_of(self, array: Array) -> Int {
   @space.position_of(array) else fail NotAllocated { name: array.name }
+}
+
+fn Memory.advice_at(self, position: Int) -> Advice {
+  @pager.pages.advice(@space.block_of(@space.arrays[position].address))
 }
 
 fn Memory.locate(self, address: Int, size: Size) -> Int {

@@ -73,11 +73,16 @@ pub fn AddressSpace.remove(edit self, position: Int) -> (Int, Int)? {
   claim @block_count() == (old self).block_count()
   claim if result is none { identical(self, old self) }
 
-  array = @arrays[position]
-  (first, end) = (@block_of(array.address), @block_of(array.address + array.size) + 1)
-  if @owners[first] is none { return none }
+  (first, end) = try @live_blocks(position)
   @owners[first..end].fill(none)
   (first, end)
+}
+
+// Returns the array's first block and the one after its last, or none if it has been removed.
+pub fn AddressSpace.live_blocks(self, position: Int) -> (Int, Int)? {
+  array = @arrays[position]
+  (first, end) = (@block_of(array.address), @block_of(array.address + array.size) + 1)
+  if @owners[first] is none { none } else { (first, end) }
 }
 
 // Finds an array even if it has been removed.
@@ -161,4 +166,4 @@ pub spec fn AddressSpace.owner_of(self, address: Int) -> Int {
   }
 }
 
-fn AddressSpace.block_of(self, address: Int) -> Int { address >> (@page_shift + block_shift) }
+pub fn AddressSpace.block_of(self, address: Int) -> Int { address >> (@page_shift + block_shift) }

@@ -5,6 +5,7 @@
 part served, proofs/pager, proofs/block
 
 import ./address_space { PageShift }
+import ./advice { Advice }
 import ./batch { Access, Batch, Demand, are_inside, bytes_in, each_block, is_ascending }
 import ./bounces { Bounces, Pinning, one_more }
 import ./guesses { Guesses }
@@ -40,6 +41,10 @@ pub type Pager {
   claim every block in 0..@pages.block_count() {
     (@bounces.pins(block) & @pages.resident(block)) == 0
   }
+  // A remote array never takes a frame.
+  claim every block in 0..@pages.block_count() {
+    @pages.advice(block) is not :remote or @pages.resident(block) == 0
+  }
 
 pub fn Pager.new(
   frame_count: FrameCount,
@@ -66,6 +71,20 @@ pub fn Pager.remove(edit self, first_block: Int, end_block: Int) {
 
   @pages.remove(first_block, end_block)
   @bounces.forget(first_block, end_block)
+}
+
+// Gives advice for the array with these blocks. If it's a change, the array's pins are lifted.
+pub fn Pager.advise(edit self, first_block: Int, end_block: Int, advice: Advice) {
+  proved require 0 <= first_block < end_block <= @pages.block_count()
+
+  if @pages.advice(first_block) == advice { return }
+  @pages.advise(first_block, end_block, advice)
+  @bounces.forget(first_block, end_block)
+}
+
+// Returns the pages that the accelerator reaches remotely.
+pub inline fn Pager.pinned(self, block: Int) -> PageSet {
+  if @pages.advice(block) is :remote { every_page } else { @bounces.pinned(block) }
 }
 
 // `batch` has to have been loaded with `accesses`.
@@ -238,7 +257,7 @@ inline fn Pager.use_block(edit self, batch: Batch, block: Int) -> Bool {
 
   demand = batch.demands[block]
   proof block_is_settled(@view(block), demand)
-  is_settled = (@faults(:accelerator, block, demand) | @bounces.pinned(block)) == 0
+  is_settled = (@faults(:accelerator, block, demand) | @pinned(block)) == 0
   if is_settled {
     @serve_pages(:accelerator, batch, block, every_page)
   } else {
@@ -387,7 +406,7 @@ inline fn Pager.faults(self, side: Side, block: Int, demand: Demand) -> PageSet 
 
   residency = @pages.residency(block)
   unusable = (demand.needed & ~residency.held(side)) | (demand.written & ~residency.writable(side))
-  unusable & ~@bounces.pinned(block)
+  unusable & ~@pinned(block)
 }
 
 // Returns the block's faults, and counts them.
@@ -413,7 +432,7 @@ fn Pager.count_remote_bytes(edit self, accesses: [Access]) {
 
   for access in accesses {
     each_block(access, @pages.page_shift, (block, pages) => {
-      remote = pages & @bounces.pinned(block)
+      remote = pages & @pinned(block)
       if remote != 0 {
         bytes = bytes_in(access, @pages.page_shift, block, remote)
         increase(edit @pages.traffic(block).remote_bytes, bytes)
@@ -459,7 +478,7 @@ inline fn Pager.plan(edit self, side: Side, batch: Batch, block: Int, spare: Int
 
   demand = batch.demands[block]
   held = @pages.residency(block).held(side)
-  movable = @pages.extent(block) & ~@bounces.pinned(block)
+  movable = @pages.extent(block) & ~@pinned(block)
   wrong = if side is :accelerator { @guesses.wrong(block) } else { 0 }
   fetch = choose_fetch(block, demand, held, movable, wrong, if @prefetch { spare } else { 0 })
   neighbors = fetch.pages & ~demand.needed
@@ -528,7 +547,7 @@ fn Pager.serve_in_place(edit self, batch: Batch, block: Int) -> PageSet {
     @serve_pages(:accelerator, batch, block, resident)
   }
 
-  remote = demand.needed & @bounces.pinned(block)
+  remote = demand.needed & @pinned(block)
   if remote != 0 { @serve_pages(:host, batch, block, remote) }
   remote
 }

@@ -2,6 +2,7 @@
 // the pager decides which ones to move.
 
 import ./address_space { PageShift }
+import ./advice { Advice }
 import ./batch { Demand }
 import ./page_set { PageSet }
 import ./recency { Recency }
@@ -11,8 +12,16 @@ import ./traffic { Traffic, increase }
 // The accelerator's memory is divided into frames of one page each.
 pub type FrameCount = Int where 1 <= it <= 0xffff_ffff
 
-// `extent` has the pages that the array reaches, which in its last block is only some.
-type Block { array: u32, extent: PageSet, residency: Residency = Residency.new() }
+type Block {
+  array: u32,
+
+  // All of an array's blocks have the same advice.
+  advice: Advice = :automatic,
+
+  // The pages that the array reaches, which in its last block is only some.
+  extent: PageSet,
+  residency: Residency = Residency.new(),
+}
 
 // What has happened to a block's pages in the current batch. Only proofs keep this.
 pub data Log {
@@ -163,10 +172,20 @@ pub fn Pages.residency(self, block: Int) -> Residency { @blocks[block].residency
 
 pub fn Pages.extent(self, block: Int) -> PageSet { @blocks[block].extent }
 
+pub fn Pages.advice(self, block: Int) -> Advice { @blocks[block].advice }
+
 pub fn Pages.array_traffic(self, array: Int) -> Traffic { @traffic_by_array[array] }
 
 // Returns the counts of the array that the block belongs to.
 pub fn Pages.traffic(self, block: Int) -> edit Traffic { @traffic_by_array[@blocks[block].array] }
+
+// Changes the advice for an array's blocks. Only a change to remote moves any page.
+pub fn Pages.advise(edit self, first_block: Int, end_block: Int, advice: Advice) {
+  for block in first_block..end_block {
+    if advice is :remote { @evict(block, @residency(block).held(:accelerator)) }
+    @blocks[block].advice = advice
+  }
+}
 
 // Notes that the accelerator has used the block.
 pub fn Pages.touch(edit self, block: Int) {

@@ -21,7 +21,7 @@ pub spec fn Pager.view(self, block: Int) -> View {
   View {
     on_host: @pages.residency(block).held(:host),
     on_accelerator: @pages.resident(block),
-    pinned: @bounces.pins(block),
+    pinned: @pins(block),
     extent: @pages.extent(block),
     log: @pages.log(block),
   }
@@ -33,6 +33,15 @@ pub spec fn View.is_sound(self) -> Bool {
 
 pub spec fn View.held(self, side: Side) -> PageSet {
   if side is :host { @on_host } else { @on_accelerator }
+}
+
+// Like `pinned`, for any number.
+pub spec fn Pager.pins(self, block: Int) -> PageSet {
+  if 0 <= block < @block_count() and @pages.advice(block) is :remote {
+    every_page
+  } else {
+    @bounces.pins(block)
+  }
 }
 
 pub spec fn Pager.block_count(self) -> Int { @pages.block_count() }
@@ -53,7 +62,7 @@ pub spec fn Pager.fits(self, batch: Batch) -> Bool { @frames_needed(batch) <= @p
 
 pub spec fn Pager.frames_needed(self, batch: Batch) -> Int {
   range_list(0, @block_count())
-    .sum(block => (batch.demand(block).needed & ~@bounces.pins(block)).count_ones())
+    .sum(block => (batch.demand(block).needed & ~@pins(block)).count_ones())
 }
 
 // Whether this is the batch that the pager has just finished.

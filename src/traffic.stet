@@ -1,6 +1,7 @@
 // What has crossed the link for one array, and why.
 
 import unicode { Align }
+import ./advice { Advice }
 
 pub data Traffic {
   // A page counts once in each batch that couldn't use it as it was, on either side.
@@ -34,11 +35,14 @@ const headings: List<Text> = [
 ]
 
 // Lays out a table with a row for each named array. "In" is toward the accelerator.
-pub fn format_table(arrays: [(Text, Traffic)]) -> Text {
+pub fn format_table(arrays: [(Text, Traffic, Advice)]) -> Text {
+  shows_advice = arrays.any(((_, _, advice)) => advice is not :automatic)
   var rows: List<List<Text>> = [headings]
-  for (name, traffic) in arrays {
+  if shows_advice { rows[0].push("advice") }
+  for (name, traffic, advice) in arrays {
     var row: List<Text> = [name]
     for count in traffic.columns() { row.push(count.with_commas()) }
+    if shows_advice { row.push(advice.name) }
     rows.push(row)
   }
 

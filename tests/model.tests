@@ -4,12 +4,12 @@
 
 import random { Rng }
 import uvm {
-  Access, Array, BadAddress, Kind, Memory, NotAllocated, Options, Pinning, Placement, Side, Traffic,
-  float_size,
+  Access, Advice, Array, BadAddress, Kind, Memory, NotAllocated, Options, Pinning, Placement, Side,
+  Traffic, float_size,
 }
 import ./worlds {
-  World, pages_of, random_batch, random_pass, random_side, random_world, scattered_batch,
-  world_with_pages,
+  World, pages_of, random_advice, random_batch, random_pass, random_side, random_world,
+  scattered_batch, world_with_pages,
 }
 
 test "bytes, placement and traffic agree with the plain version" (seed: u64) {
@@ -112,6 +112,26 @@ test "arrays that come and go between batches agree with the plain version" (see
     }
 
     run_both(edit world, edit model, side, accesses, edit rng)
+    expect_same_placement(world, model)
+  }
+
+  expect_same_report(world, model)
+}
+
+test "advice that changes between batches agrees with the plain version" (seed: u64) {
+  set_time_limit(120s)
+  var rng = random.new(seed), world = random_world(edit rng)
+  var model = Model.new(world.frames, world.options, world.arrays)
+  change_chance = rng.float() / 2.0
+  for step in 0..40 {
+    for array in copy world.arrays {
+      if step == 0 or rng.chance(change_chance) {
+        advise_both(edit world, edit model, array, random_advice(edit rng))
+      }
+    }
+
+    side = random_side(edit rng)
+    run_both(edit world, edit model, side, random_batch(edit rng, world.arrays), edit rng)
     expect_same_placement(world, model)
   }
 
@@ -239,6 +259,13 @@ fn run_both(edit world: World, edit model: Model, side: Side, accesses: [Access]
   expect_same_traffic(world, model)
 }
 
+fn advise_both(edit world: World, edit model: Model, array: Array, advice: Advice) {
+  world.memory.advise(array, advice)
+  model.advise(world.arrays.find(array) else panic("it's in the world"), advice)
+  expect world.arrays.map(other => world.memory.advice(other)) == model.advice
+  expect_same_traffic(world, model)
+}
+
 // The last access has to be the only one that's in no array.
 fn expect_refused(edit memory: Memory, side: Side, accesses: [Access], edit rng: Rng) {
   Access { address, size, .. } = accesses[accesses.size - 1]
@@ -276,8 +303,9 @@ fn expect_same_report(world: World, model: Model) {
       traffic.bytes_to_host,
       traffic.remote_bytes,
     ]
-    expect rows[at]
-      == "{world.arrays[at].name} {counts.map(count => count.with_commas()).join(" ")}"
+    var cells = [world.arrays[at].name].list() + counts.map(count => count.with_commas())
+    if model.advice.any(advice => advice is not :automatic) { cells.push(model.advice[at].name) }
+    expect rows[at] == cells.join(" ")
   }
 }
 
@@ -332,6 +360,7 @@ type Model {
   options: Options,
   pages: Map<Int, Page>,
   traffic: List<Traffic>,
+  advice: List<Advice> = [],
   backs_off: Bool = true,
   now: Int = 0,
   frames_in_use: Int = 0,
@@ -357,12 +386,28 @@ fn Model.allocate(edit self, array: Array) {
   }
 
   @traffic.push(Traffic {})
+  @advice.push(:automatic)
 }
 
 fn Model.free(edit self, array: Array) {
   for number in @pages_of_array(array) {
     @put(number, :host)
     _ = @pages.swap_remove(number)
+  }
+}
+
+fn Model.advise(edit self, array: Int, advice: Advice) {
+  if replace(edit @advice[array], advice) == advice { return }
+  numbers = @pages.keys().filter(number => @page(number).array == array).sorted()
+  if advice is :remote {
+    resident = numbers.filter(number => @holds(:accelerator, number))
+    for _, in_block in resident.group_by(number => number / 64) { @evict(in_block) }
+  }
+
+  for number in numbers {
+    if @page(number).place is :pinned { @put(number, :host) }
+    if advice is :remote { @put(number, :pinned) }
+    @page(number).crossings = []
   }
 }
 
@@ -470,6 +515,7 @@ fn Model.start_batch(edit self, blocks: [Int]) {
   for block in blocks { @use(block) }
   rule = @options.pinning else return
   for number in blocks.flat_map(block => @pages_in(block)) {
+    if @advice_for(number) is :remote { continue }
     if @page(number).place is :pinned and @now - @page(number).pinned_at >= rule.duration {
       @put(number, :host)
     }
@@ -561,14 +607,21 @@ fn Model.make_room(edit self, incoming: Int, take order: List<Int>, may_go: fn(I
     var victims = @pages_in(block)
     victims.retain(number => @holds(:accelerator, number) and may_go(number, @page(number)))
     victims.truncate(excess)
-    dirty = victims.filter(number => not @holds(:host, number))
-    @transfer(:host, dirty)
-    for number in dirty { @record_crossing(number) }
+    @evict(victims)
     for number in victims {
-      @put(number, :host)
-      @counts(number).evicted_pages += 1
       if @page(number).in_lap is :touched { @page(number).in_lap = :touched_and_evicted }
     }
+  }
+}
+
+// The victims have to be in one block.
+fn Model.evict(edit self, victims: [Int]) {
+  dirty = victims.filter(number => not @holds(:host, number))
+  @transfer(:host, dirty)
+  for number in dirty { @record_crossing(number) }
+  for number in victims {
+    @put(number, :host)
+    @counts(number).evicted_pages += 1
   }
 }
 
@@ -615,6 +668,8 @@ fn Model.holds(self, side: Side, number: Int) -> Bool {
 fn Model.page(self, number: Int) -> edit Page { @pages.get(number) else panic("it's in an array") }
 
 fn Model.counts(self, number: Int) -> edit Traffic { @traffic[@page(number).array] }
+
+fn Model.advice_for(self, number: Int) -> Advice { @advice[@page(number).array] }
 
 fn alone_on(side: Side) -> Placement {
   if side is :host { :host } else { :accelerator }

@@ -1,7 +1,7 @@
 // Small random workloads, crowded enough that pages are often evicted, prefetched and pinned.
 
 import random { Rng }
-import uvm { Access, Array, Memory, Options, PageSize, Pinning, Side }
+import uvm { Access, Advice, Array, Memory, Options, PageSize, Pinning, Side }
 
 pub data World { frames: Int, options: Options, memory: Memory, arrays: List<Array> }
 
@@ -33,6 +33,8 @@ pub fn world_with_pages(edit rng: Rng, page_size: PageSize) -> World {
 pub fn random_side(edit rng: Rng) -> Side {
   if rng.chance(0.3) { :host } else { :accelerator }
 }
+
+pub fn random_advice(edit rng: Rng) -> Advice { Advice.all[rng.below(Advice.all.size)] }
 
 pub fn random_batch(edit rng: Rng, arrays: [Array]) -> List<Access> {
   List.filled_by(rng.below(7), _ => {

@@ -17,7 +17,7 @@ spec fn Pager.differs_only_at(self, block: Int, before: Pager) -> Bool {
 
 spec fn Pager.keeps_pins(self, before: Pager) -> Bool {
   @pages.has_layout_of(before.pages)
-    and every block in 0..@block_count() { @bounces.pins(block) == before.bounces.pins(block) }
+    and every block in 0..@block_count() { @pins(block) == before.pins(block) }
 }
 
 spec fn is_listed(blocks: [u32], first: Int, block: Int) -> Bool {
@@ -155,7 +155,7 @@ proof fn room_is_made(before: Pager, after: Pager, batch: Batch) {
   } {
     prove every block in 0..after.block_count() {
       after.pages.resident(block).count_ones() + before.missing_count(batch, block)
-        == (batch.demand(block).needed & ~before.bounces.pins(block)).count_ones()
+        == (batch.demand(block).needed & ~before.pins(block)).count_ones()
     } by {
       needed_page_is_held_or_missing(after.view(block), batch.demand(block))
     }
@@ -178,7 +178,7 @@ proof fn pinned_pages_take_no_frames(pager: Pager, batch: Batch) {
   claim pager.frames_needed(batch) >= 0
 
   prove every block in 0..pager.block_count() {
-    (batch.demand(block).needed & ~pager.bounces.pins(block)).count_ones()
+    (batch.demand(block).needed & ~pager.pins(block)).count_ones()
         + pager.view(block).log.served_on_host.count_ones()
       == batch.demand(block).needed.count_ones()
   } by {

@@ -1,0 +1,7 @@
+// How an array is used, as its owner tells it. README.md has the exact rules.
+
+pub type Advice =
+  | automatic
+
+  // It stays on the host, where the accelerator reaches it remotely.
+  | remote
