@@ -3,9 +3,12 @@
 // Neither age nor eviction shows that a guess was wrong, since a slow scan may yet reach it. It's
 // wrong once the calculation has come round again without it. So each block's use is divided into
 // laps, and a lap ends when the accelerator returns to a page that it used and then lost.
+//
+// The verdicts are recorded in Pages, since they decide what a frame is worth.
 
 import ./batch { Batch }
 import ./page_set { PageSet }
+import ./pages { Pages }
 import ./recency { Recency }
 
 // Times are counted in the accelerator's batches. `evicted` has only pages that were touched first.
@@ -17,7 +20,6 @@ type Record {
 
   // The guesses that the accelerator hasn't touched since, wherever those pages are now.
   open: PageSet = 0,
-  wrong: PageSet = 0,
 
   // When an open guess was last made or touched.
   advanced_at: Size = 0,
@@ -54,11 +56,9 @@ pub fn Guesses.add(edit self, block_count: Size) {
   @unjudged.cover(block_count)
 }
 
-pub fn Guesses.wrong(self, block: Int) -> PageSet { @records[block].wrong }
-
 // Notes the pages that one of the accelerator's batches touches, before any of them move.
-pub inline fn Guesses.record_batch(edit self, batch: Batch, now: Size) {
-  proved require batch.demands.size == @block_count()
+pub inline fn Guesses.record_batch(edit self, batch: Batch, now: Size, edit pages: Pages) {
+  proved require batch.demands.size == @block_count() and pages.block_count() == @block_count()
   claim @block_count() == (old self).block_count()
   claim never panics
   claim terminates
@@ -68,7 +68,7 @@ pub inline fn Guesses.record_batch(edit self, batch: Batch, now: Size) {
     needed = batch.demands[block].needed
     if (@records[block].open & needed) != 0 { @advance(block, now) }
     @records[block].open &= ~needed
-    @records[block].wrong &= ~needed
+    if (pages.wrong(block) & needed) != 0 { pages.set_wrong(block, pages.wrong(block) & ~needed) }
 
     var lap = @records[block].lap
     has_ended = (lap.evicted & needed) != 0
@@ -82,8 +82,8 @@ pub inline fn Guesses.record_batch(edit self, batch: Batch, now: Size) {
     @records[block].lap = lap
   }
 
-  for array in partly_used { @judge_array(array) }
-  if latest_start > 0 { @judge_idle_since(latest_start) }
+  for array in partly_used { @judge_array(array, edit pages) }
+  if latest_start > 0 { @judge_idle_since(latest_start, edit pages) }
 }
 
 // A page that has been touched in this lap is no guess, though it may be prefetched again.
@@ -127,15 +127,16 @@ fn Guesses.advance(edit self, block: Int, now: Size) {
 }
 
 // An array's blocks are mostly used alike, so one with wrong guesses speaks for them all.
-fn Guesses.judge_array(edit self, array: u32) {
-  proved require array < @guessed_blocks.size
+fn Guesses.judge_array(edit self, array: u32, edit pages: Pages) {
+  proved require array < @guessed_blocks.size and pages.block_count() == @block_count()
   claim never panics
 
-  for block in replace(edit @guessed_blocks[array], Set()) { @judge(block) }
+  for block in replace(edit @guessed_blocks[array], Set()) { @judge(block, edit pages) }
 }
 
 // A busy block never loses a page, so its own lap never ends. It's judged by the others' laps.
-fn Guesses.judge_idle_since(edit self, time: Size) {
+fn Guesses.judge_idle_since(edit self, time: Size, edit pages: Pages) {
+  proved require pages.block_count() == @block_count()
   claim @block_count() == (old self).block_count()
   claim never panics
   claim terminates
@@ -144,18 +145,18 @@ fn Guesses.judge_idle_since(edit self, time: Size) {
     block = @unjudged.oldest() else return
     if @records[block].advanced_at > time { return }
     @unjudged.remove(block)
-    @judge(block)
+    @judge(block, edit pages)
   }
 }
 
 // Counts the block's open guesses as wrong.
-fn Guesses.judge(edit self, block: Int) {
-  proved require 0 <= block < @block_count()
+fn Guesses.judge(edit self, block: Int, edit pages: Pages) {
+  proved require 0 <= block < @block_count() and pages.block_count() == @block_count()
   claim never panics
 
   edit record = @records[block]
   if record.open == 0 { return }
-  record.wrong |= replace(edit record.open, 0)
+  pages.set_wrong(block, pages.wrong(block) | replace(edit record.open, 0))
   if not replace(edit record.is_evictable, true) { @evictable.push(block, is_lower) }
 }
 

@@ -197,7 +197,7 @@ inline fn Pager.record_batch(edit self, batch: Batch) {
   claim @differs_only_at(no_block, old self)
   claim never panics
 
-  @guesses.record_batch(batch, @bounces.now)
+  @guesses.record_batch(batch, @bounces.now, edit @pages)
 }
 
 // Marks the batch's blocks as used, and returns how many pages it needs. Most blocks can be served
@@ -471,7 +471,7 @@ inline fn Pager.plan(edit self, side: Side, batch: Batch, block: Int, spare: Int
     batch.demands[block],
     view.held(side),
     view.extent & ~view.pinned,
-    if side is :accelerator { (old @guesses).wrong(block) } else { 0 },
+    if side is :accelerator { (old @pages).wrong(block) } else { 0 },
     if @prefetch { spare } else { 0 },
   )
   claim never panics except [increase]
@@ -479,7 +479,7 @@ inline fn Pager.plan(edit self, side: Side, batch: Batch, block: Int, spare: Int
   demand = batch.demands[block]
   held = @pages.residency(block).held(side)
   movable = @pages.extent(block) & ~@pinned(block)
-  wrong = if side is :accelerator { @guesses.wrong(block) } else { 0 }
+  wrong = if side is :accelerator { @pages.wrong(block) } else { 0 }
   fetch = choose_fetch(block, demand, held, movable, wrong, if @prefetch { spare } else { 0 })
   neighbors = fetch.pages & ~demand.needed
   if neighbors != 0 {
@@ -573,7 +573,7 @@ inline fn Pager.evict_wrong_guesses(edit self, batch: Batch, incoming: Int) {
     decreases @guesses.evictable_count()
 
     block = @guesses.first_evictable() else return
-    @evict_from(batch, block, @guesses.wrong(block) & ~batch.demands[block].needed, incoming)
+    @evict_from(batch, block, @pages.wrong(block) & ~batch.demands[block].needed, incoming)
     if @pages.vacant_frames >= incoming { return }
     @guesses.pop_evictable()
   }

@@ -21,6 +21,9 @@ type Block {
   // The pages that the array reaches, which in its last block is only some.
   extent: PageSet,
   residency: Residency = Residency.new(),
+
+  // The guesses that have been judged wrong and not touched since, wherever those pages are now.
+  wrong: PageSet = 0,
 }
 
 // What has happened to a block's pages in the current batch. Only proofs keep this.
@@ -174,6 +177,8 @@ pub fn Pages.extent(self, block: Int) -> PageSet { @blocks[block].extent }
 
 pub fn Pages.advice(self, block: Int) -> Advice { @blocks[block].advice }
 
+pub fn Pages.wrong(self, block: Int) -> PageSet { @blocks[block].wrong }
+
 pub fn Pages.array_traffic(self, array: Int) -> Traffic { @traffic_by_array[array] }
 
 // Returns the counts of the array that the block belongs to.
@@ -185,6 +190,14 @@ pub fn Pages.advise(edit self, first_block: Int, end_block: Int, advice: Advice)
     if advice is :remote { @evict(block, @residency(block).held(:accelerator)) }
     @blocks[block].advice = advice
   }
+}
+
+// Records which of the block's pages are wrong guesses.
+pub fn Pages.set_wrong(edit self, block: Int, wrong: PageSet) {
+  proved require 0 <= block < @block_count()
+  claim never panics
+
+  @blocks[block].wrong = wrong
 }
 
 // Notes that the accelerator has used the block.
