@@ -3,5 +3,8 @@
 pub type Advice =
   | automatic
 
+  // The accelerator reuses it, so its pages are evicted last, and never pinned.
+  | keep
+
   // It stays on the host, where the accelerator reaches it remotely.
   | remote

@@ -11,7 +11,7 @@ import ./bounces { Bounces, Pinning, one_more }
 import ./guesses { Guesses }
 import ./neighborhoods
 import ./page_set { PageSet, every_page, lowest, pages_per_block }
-import ./pages { FrameCount, Log, Pages }
+import ./pages { FrameCount, Log, Pages, Rank }
 import ./recency
 import ./residency { Side }
 import ./traffic { increase }
@@ -185,9 +185,8 @@ simd fn Pager.serve_accelerator(edit self, batch: Batch, accesses: [Access]) {
   if remote_pages > 0 { @count_remote_bytes(accesses) }
   frames_needed -= remote_pages
 
-  // Speculation gets only the frames that are left over when every needed page has one.
   @has_room = proof_only(frames_needed <= @pages.frame_count)
-  @prepare_fetches(batch, max(@pages.frame_count - frames_needed, 0))
+  @prepare_fetches(batch, frames_needed)
   @fetch_all(batch)
   proof fetched_batch_is_served(self, batch)
 }
@@ -273,7 +272,7 @@ inline fn Pager.touch(edit self, block: Int) {
   claim @differs_only_at(no_block, old self)
   claim never panics
 
-  @pages.touch(block)
+  @pages.touch(block, @bounces.now)
 }
 
 // Serves all that needs no fetch in the unsettled blocks, and returns how many of those pages are
@@ -315,23 +314,39 @@ inline fn Pager.settle_blocks(edit self, batch: Batch) -> Int {
   remote_pages
 }
 
-// Lists the accelerator's fetches, with at most `spare` speculative pages in all, and makes as much
-// room for them as it can without evicting a page that the batch needs.
-inline fn Pager.prepare_fetches(edit self, batch: Batch, spare: Int) {
+// Lists the accelerator's fetches, and makes as much room for them as it can without evicting a
+// page that the batch needs, or a kept page if the batch doesn't fit.
+inline fn Pager.prepare_fetches(edit self, batch: Batch, frames_needed: Int) {
   proved require @covers(batch) and @lists_unsettled(batch)
   proved require every block in 0..@block_count() { @view(block).is_prepared(batch.demands[block]) }
-  proved require @has_room == @fits(batch)
-    and spare == max(@pages.frame_count - @frames_needed(batch), 0)
+  proved require @has_room == @fits(batch) and frames_needed == @frames_needed(batch)
   claim @keeps_pins(old self) and @awaits_fetches(batch, 0)
   claim never panics except [increase, one_more]
 
+  // Speculation gets only the frames that are left over when every needed or kept page has one.
+  spare = max(@pages.frame_count - frames_needed - @count_idle_kept(batch), 0)
   incoming = @list_fetches(batch, spare)
   spec listed = self
   @evict_wrong_guesses(batch, incoming)
-  @evict_unneeded(batch, incoming)
+  @evict_unneeded(batch, :unkept, incoming)
+  if frames_needed <= @pages.frame_count { @evict_unneeded(batch, :kept, incoming) }
   proof room_is_made(listed, self, batch)
   proof pins_decide_frames(old self, listed, batch)
   prove every fetch in @fetches { @is_planned(batch, fetch) }
+}
+
+// Counts the kept pages that the batch doesn't need.
+inline fn Pager.count_idle_kept(self, batch: Batch) -> Int {
+  proved require @covers(batch)
+  claim never panics
+
+  if @pages.kept_frames == 0 { return 0 }
+  var needed = 0
+  for block in batch.blocks() {
+    needed += (@pages.ranked(:kept, block) & batch.demands[block].needed).count_ones()
+  }
+
+  @pages.kept_frames - needed
 }
 
 // Plans a fetch for each unsettled block that lacks a page, and returns how many pages they have.
@@ -539,7 +554,7 @@ fn Pager.serve_in_place(edit self, batch: Batch, block: Int) -> PageSet {
   @expire_pins(block)
   proof faults_are_on_host(@view(block), demand)
   faults = @count_faults(:accelerator, batch, block)
-  @pin_bouncing(block, faults)
+  if @pages.advice(block) is not :keep { @pin_bouncing(block, faults) }
   proof block_is_prepared(@view(block), demand)
   resident = demand.needed & @pages.residency(block).held(:accelerator)
   if resident != 0 {
@@ -579,9 +594,9 @@ inline fn Pager.evict_wrong_guesses(edit self, batch: Batch, incoming: Int) {
   }
 }
 
-// Evicts pages that the batch doesn't need, from the least recently used blocks, until there's
-// room for `incoming` pages or no such page is left.
-inline fn Pager.evict_unneeded(edit self, batch: Batch, incoming: Int) {
+// Evicts pages of one rank that the batch doesn't need, from the least recently used blocks, until
+// there's room for `incoming` pages or no such page is left.
+inline fn Pager.evict_unneeded(edit self, batch: Batch, rank: Rank, incoming: Int) {
   proved require @covers(batch)
   claim @keeps_pins(old self) and @keeps_waiting(old self, batch, no_block)
   claim every block in 0..@block_count() {
@@ -589,34 +604,35 @@ inline fn Pager.evict_unneeded(edit self, batch: Batch, incoming: Int) {
   }
 
   claim @pages.vacant_frames >= incoming or every block in 0..@block_count() {
-    (@pages.resident(block) & ~batch.demands[block].needed) == 0
+    (@pages.ranked(rank, block) & ~batch.demands[block].needed) == 0
   }
 
   claim never panics except [increase, one_more]
   claim terminates
 
-  var next = @pages.recency.oldest()
+  var next = @pages.queue(rank).oldest()
   while @pages.vacant_frames < incoming {
-    invariant next is none or next is some(block) and @pages.recency.has(block)
+    invariant next is none or next is some(block) and @pages.queue(rank).has(block)
     invariant @pages.vacant_frames >= incoming or every other in 0..@block_count() {
-      (@pages.resident(other) & ~batch.demands[other].needed) == 0
-        or next is some(block) and @pages.recency.last_use(other) >= @pages.recency.last_use(block)
+      (@pages.ranked(rank, other) & ~batch.demands[other].needed) == 0
+        or next is some(block)
+          and @pages.queue(rank).last_use(other) >= @pages.queue(rank).last_use(block)
     }
 
     decreases if next is some(block) {
-      @pages.recency.latest_use() + 1 - @pages.recency.last_use(block)
+      @pages.queue(rank).latest_use() + 1 - @pages.queue(rank).last_use(block)
     } else {
       0
     }
 
     block = next else return
-    proof recency.uses_differ(@pages.recency, block)
-    next = @pages.recency.after(block)
-    @evict_from(batch, block, ~batch.demands[block].needed, incoming)
+    proof recency.uses_differ(@pages.queue(rank), block)
+    next = @pages.queue(rank).after(block)
+    @evict_from(batch, block, @pages.ranked(rank, block) & ~batch.demands[block].needed, incoming)
   }
 }
 
-// Takes more than one round only if the fetch alone is larger than the accelerator's memory.
+// Takes more than one round only if the fetch alone needs more frames than kept pages leave it.
 inline fn Pager.fetch_and_serve(edit self, batch: Batch, fetch: Fetch) {
   proved require @covers(batch) and @is_planned(batch, fetch)
   proved require not @has_room or fetch.pages.count_ones() <= @pages.vacant_frames
@@ -643,13 +659,16 @@ inline fn Pager.fetch_and_serve(edit self, batch: Batch, fetch: Fetch) {
 
     decreases waiting.count_ones()
 
-    round = lowest(waiting, @pages.frame_count)
+    round = lowest(waiting, @working_frames())
     proof round_is_part(fetch, batch.demands[fetch.block], waiting, round)
     @evict_served(batch, round.count_ones())
     @serve_round(batch, fetch, round, proof_only(waiting))
     waiting &= ~round
   }
 }
+
+// Counts the frames that a batch can work through. If kept pages hold them all, one has to go.
+inline fn Pager.working_frames(self) -> Int { max(@pages.frame_count - @pages.kept_frames, 1) }
 
 // Fetches and serves those of the waiting pages for which there's now room.
 inline fn Pager.serve_round(
@@ -722,7 +741,7 @@ inline fn Pager.serve_pages(edit self, side: Side, batch: Batch, block: Int, pag
 // Makes room in a batch that's larger than the accelerator's memory. The newest pages go first, so
 // that if the batch is run again, as a sweep over a matrix is, the others are still there.
 inline fn Pager.evict_served(edit self, batch: Batch, incoming: Int) {
-  proved require @covers(batch) and incoming <= @pages.frame_count
+  proved require @covers(batch) and incoming <= @working_frames()
   proved require not @has_room or incoming <= @pages.vacant_frames
   claim @keeps_pins(old self) and @keeps_waiting(old self, batch, no_block)
   claim incoming <= @pages.vacant_frames
@@ -736,9 +755,9 @@ inline fn Pager.evict_served(edit self, batch: Batch, incoming: Int) {
 
     prove @pages.frames_in_use() > 0
     prove any block in 0..@block_count() { @pages.resident(block) != 0 }
-    block = @pages.recency.newest() else panic("a frame that's in use has a block in the queue")
-    prove (@view(block).on_accelerator & every_page) != 0
-    @evict_from(batch, block, every_page, incoming)
+    rank: Rank = if @pages.kept_frames == @pages.frame_count { :kept } else { :unkept }
+    block = @pages.queue(rank).newest() else panic("a frame that's in use has a block in a queue")
+    @evict_from(batch, block, @pages.ranked(rank, block), incoming)
   }
 }
 
@@ -756,8 +775,7 @@ inline fn Pager.evict_from(
   proved require not @has_room or (candidates & batch.demands[block].needed) == 0
   spec evictable = (old self).view(block).on_accelerator & candidates
   claim @keeps_pins(old self) and @keeps_waiting(old self, batch, no_block)
-  claim @pages.differs_only_at(block, old @pages)
-    and @pages.recency.latest_use() == (old @pages).recency.latest_use()
+  claim @pages.differs_only_at(block, old @pages) and @pages.has_no_use_since(old @pages)
   claim @pages.vacant_frames >= incoming or (@pages.resident(block) & candidates) == 0
   claim if (candidates & batch.demands[block].needed) == 0 {
     @missing_count(batch, block) == (old self).missing_count(batch, block)

@@ -12,6 +12,16 @@ import ./traffic { Traffic, increase }
 // The accelerator's memory is divided into frames of one page each.
 pub type FrameCount = Int where 1 <= it <= 0xffff_ffff
 
+// A kept page is one on the accelerator whose array is advised so, other than a wrong guess. Every
+// other page on the accelerator is unkept.
+pub type Rank = unkept | kept
+
+// The order in which blocks were last used. A batch uses its blocks in ascending order, and then
+// again as it fetches pages for them.
+pub data Use { batch: Size, has_fetched: Bool, block: u32 }
+
+pub Use is Ordered
+
 type Block {
   array: u32,
 
@@ -24,6 +34,15 @@ type Block {
 
   // The guesses that have been judged wrong and not touched since, wherever those pages are now.
   wrong: PageSet = 0,
+
+  // The latest of the accelerator's batches to touch the block, and whether it fetched a page here.
+  used_at: Size = 0,
+  has_fetched: Bool = false,
+}
+
+inline fn Block.ranked(self, rank: Rank) -> PageSet {
+  keepable: PageSet = if @advice is :keep { ~@wrong } else { 0 }
+  @residency.held(:accelerator) & if rank is :kept { keepable } else { ~keepable }
 }
 
 // What has happened to a block's pages in the current batch. Only proofs keep this.
@@ -42,20 +61,25 @@ pub type Pages {
   pub readonly page_shift: PageShift,
   pub readonly frame_count: FrameCount,
   pub readonly vacant_frames: Size,
+  pub readonly kept_frames: Size = 0,
   traffic_by_array: List<Traffic> = [],
   blocks: List<Block> = [],
 
-  // Has just the blocks with a page on the accelerator.
-  pub readonly recency: Recency = Recency.new(),
+  // Each has just the blocks with a page of its rank, so that an eviction needn't pass over the
+  // others. They're in order of use, except for a kept array's blocks in `unkept_queue`. Those are
+  // there for their wrong guesses, which are evicted without looking at the queue.
+  unkept_queue: Recency = Recency.new(),
+  kept_queue: Recency = Recency.new(),
   logs: ProofOnly<List<Log>> = proof_only([]),
 }
   // The frames in use are just those of the pages that the accelerator holds, and they all exist.
   claim @frame_count - @vacant_frames
     == @blocks.sum(block => block.residency.held(:accelerator).count_ones())
-  claim @recency.block_count() == @blocks.size and @logs.size == @blocks.size
-  claim every at, block in @blocks {
-    @recency.has(at) == (block.residency.held(:accelerator) != 0)
-  }
+  claim @kept_frames == @blocks.sum(block => block.ranked(:kept).count_ones())
+  claim @unkept_queue.block_count() == @blocks.size and @kept_queue.block_count() == @blocks.size
+  claim @logs.size == @blocks.size
+  claim every at, block in @blocks { @unkept_queue.has(at) == (block.ranked(:unkept) != 0) }
+  claim every at, block in @blocks { @kept_queue.has(at) == (block.ranked(:kept) != 0) }
   claim every block in @blocks { block.array < @traffic_by_array.size }
 
 pub fn Pages.new(frame_count: FrameCount, page_shift: PageShift) -> Pages {
@@ -93,7 +117,8 @@ pub fn Pages.add(edit self, array_size: Size, block_count: Size) {
     pages_left -= extent.count_ones()
   }
 
-  @recency.cover(block_count)
+  @unkept_queue.cover(block_count)
+  @kept_queue.cover(block_count)
   @logs = proof_only(empty_logs(block_count))
 }
 
@@ -167,8 +192,15 @@ pub spec fn Pages.differs_only_at(self, block: Int, before: Pages) -> Bool {
     other == block
       or (@log(other) == before.log(other)
         and @blocks[other].residency == before.blocks[other].residency
-        and @recency.last_use(other) == before.recency.last_use(other))
+        and @unkept_queue.last_use(other) == before.unkept_queue.last_use(other)
+        and @kept_queue.last_use(other) == before.kept_queue.last_use(other))
   }
+}
+
+// Whether no block has been moved to the newest end of a queue.
+pub spec fn Pages.has_no_use_since(self, before: Pages) -> Bool {
+  @unkept_queue.latest_use() == before.unkept_queue.latest_use()
+    and @kept_queue.latest_use() == before.kept_queue.latest_use()
 }
 
 pub fn Pages.residency(self, block: Int) -> Residency { @blocks[block].residency }
@@ -179,6 +211,18 @@ pub fn Pages.advice(self, block: Int) -> Advice { @blocks[block].advice }
 
 pub fn Pages.wrong(self, block: Int) -> PageSet { @blocks[block].wrong }
 
+// Returns the block's pages on the accelerator that have this rank.
+pub inline fn Pages.ranked(self, rank: Rank, block: Int) -> PageSet { @blocks[block].ranked(rank) }
+
+// Returns the blocks that have such a page.
+pub inline fn Pages.queue(self, rank: Rank) -> read Recency {
+  if rank is :kept { @kept_queue } else { @unkept_queue }
+}
+
+pub fn Pages.last_use(self, block: Int) -> Use {
+  Use { batch: @blocks[block].used_at, has_fetched: @blocks[block].has_fetched, block: u32(block) }
+}
+
 pub fn Pages.array_traffic(self, array: Int) -> Traffic { @traffic_by_array[array] }
 
 // Returns the counts of the array that the block belongs to.
@@ -186,10 +230,37 @@ pub fn Pages.traffic(self, block: Int) -> edit Traffic { @traffic_by_array[@bloc
 
 // Changes the advice for an array's blocks. Only a change to remote moves any page.
 pub fn Pages.advise(edit self, first_block: Int, end_block: Int, advice: Advice) {
+  var moved = List<Use>()
   for block in first_block..end_block {
     if advice is :remote { @evict(block, @residency(block).held(:accelerator)) }
-    @blocks[block].advice = advice
+    changes_rank = (advice is :keep) != (@advice(block) is :keep)
+    if changes_rank and @residency(block).held(:accelerator) != 0 { moved.push(@last_use(block)) }
+    @rank_again(block, advice, @wrong(block))
   }
+
+  if not moved.is_empty() {
+    @restore_order(if advice is :keep { :kept } else { :unkept }, moved)
+  }
+}
+
+// Puts blocks that have just joined a queue where they belong in it. That moves each block that's
+// been used since the oldest of them.
+fn Pages.restore_order(edit self, rank: Rank, take uses: List<Use>) {
+  oldest = uses.min() else return
+  var next = @queue(rank).newest()
+  while next is some(block) {
+    is_out_of_order = rank is :unkept and @advice(block) is :keep
+    if @last_use(block) >= oldest {
+      uses.push(@last_use(block))
+    } else if not is_out_of_order {
+      break
+    }
+
+    next = @queue(rank).before(block)
+  }
+
+  uses.sort()
+  for use in uses { @requeue(rank, use.block) }
 }
 
 // Records which of the block's pages are wrong guesses.
@@ -197,15 +268,46 @@ pub fn Pages.set_wrong(edit self, block: Int, wrong: PageSet) {
   proved require 0 <= block < @block_count()
   claim never panics
 
-  @blocks[block].wrong = wrong
+  @rank_again(block, @advice(block), wrong)
 }
 
-// Notes that the accelerator has used the block.
-pub fn Pages.touch(edit self, block: Int) {
+// Changes what decides the ranks of a block's pages.
+fn Pages.rank_again(edit self, block: Int, advice: Advice, wrong: PageSet) {
   proved require 0 <= block < @block_count()
   claim never panics
 
-  if @residency(block).held(:accelerator) != 0 { @recency.touch(block) }
+  before = @blocks[block]
+  after = Block { ..before, advice, wrong }
+  @blocks[block] = after
+  @kept_frames += after.ranked(:kept).count_ones() - before.ranked(:kept).count_ones()
+  join_or_leave(edit @unkept_queue, block, before.ranked(:unkept), after.ranked(:unkept))
+  join_or_leave(edit @kept_queue, block, before.ranked(:kept), after.ranked(:kept))
+}
+
+// Has a queue follow a change in the block's pages of its rank.
+inline fn join_or_leave(edit queue: Recency, block: Int, before: PageSet, after: PageSet) {
+  if before == 0 and after != 0 { queue.touch(block) }
+  if before != 0 and after == 0 { queue.remove(block) }
+}
+
+// Notes that the accelerator has used the block in batch `now`.
+pub fn Pages.touch(edit self, block: Int, now: Size) {
+  proved require 0 <= block < @block_count()
+  claim never panics
+
+  @blocks[block].used_at = now
+  @blocks[block].has_fetched = false
+  @requeue(:unkept, block)
+  @requeue(:kept, block)
+}
+
+// Makes the block the newest in a rank's queue, if it belongs there.
+inline fn Pages.requeue(edit self, rank: Rank, block: Int) {
+  proved require 0 <= block < @block_count()
+  claim never panics
+
+  if @ranked(rank, block) == 0 { return }
+  if rank is :kept { @kept_queue.touch(block) } else { @unkept_queue.touch(block) }
 }
 
 // Brings pages to a side that lacks them.
@@ -236,7 +338,7 @@ fn Pages.send(edit self, to: Side, block: Int, pages: PageSet) {
   claim @residency(block).held(to) == ((old self).residency(block).held(to) | pages)
   claim @residency(block).held(to.other()) == (old self).residency(block).held(to.other())
   claim @vacant_frames == old @vacant_frames - if to is :host { 0 } else { pages.count_ones() }
-  claim to is :accelerator or @recency.latest_use() == (old @recency).latest_use()
+  claim to is :accelerator or @has_no_use_since(old self)
   claim never panics except [increase]
 
   proof page_set.count_of_union(@residency(block).held(to), pages)
@@ -245,12 +347,19 @@ fn Pages.send(edit self, to: Side, block: Int, pages: PageSet) {
   if to is :accelerator {
     increase(edit traffic.bytes_to_accelerator, pages.count_ones() << @page_shift)
     @vacant_frames -= pages.count_ones()
-    if pages != 0 { @recency.touch(block) }
   } else {
     increase(edit traffic.bytes_to_host, pages.count_ones() << @page_shift)
   }
 
-  @blocks[block].residency.share(to, pages)
+  edit it = @blocks[block]
+  kept_before = it.ranked(:kept)
+  it.residency.share(to, pages)
+  if to is :accelerator and pages != 0 {
+    it.has_fetched = true
+    @kept_frames += it.ranked(:kept).count_ones() - kept_before.count_ones()
+    if it.ranked(:unkept) != 0 { @unkept_queue.touch(block) }
+    if it.ranked(:kept) != 0 { @kept_queue.touch(block) }
+  }
 }
 
 // Discards the other side's copies of pages that this side holds.
@@ -263,7 +372,7 @@ pub fn Pages.make_writable(edit self, side: Side, block: Int, pages: PageSet) {
   claim @vacant_frames
     == old @vacant_frames
       + if side is :host { (pages & (old self).resident(block)).count_ones() } else { 0 }
-  claim @recency.latest_use() == (old @recency).latest_use()
+  claim @has_no_use_since(old self)
   claim @log(block) == (old self).log(block).with_discarded(side.other(), pages)
   claim never panics
 
@@ -271,7 +380,10 @@ pub fn Pages.make_writable(edit self, side: Side, block: Int, pages: PageSet) {
   if side is :host {
     resident = @residency(block).held(:accelerator)
     @vacant_frames += (pages & resident).count_ones()
-    if (resident & ~pages) == 0 { @recency.remove(block) }
+    (unkept, kept) = (@ranked(:unkept, block), @ranked(:kept, block))
+    @kept_frames -= (pages & kept).count_ones()
+    join_or_leave(edit @unkept_queue, block, unkept, unkept & ~pages)
+    join_or_leave(edit @kept_queue, block, kept, kept & ~pages)
   }
 
   @blocks[block].residency.make_writable(side, pages)
@@ -284,7 +396,7 @@ pub fn Pages.evict(edit self, block: Int, pages: PageSet) {
   claim @resident(block) == ((old self).resident(block) & ~pages)
   claim @residency(block).held(:host) == ((old self).residency(block).held(:host) | pages)
   claim @vacant_frames == old @vacant_frames + pages.count_ones()
-  claim @recency.latest_use() == (old @recency).latest_use()
+  claim @has_no_use_since(old self)
   spec before = (old self).log(block)
   claim @log(block) == Log { ..before, evicted: before.evicted | pages, lost: before.lost | pages }
   claim never panics except [increase]

@@ -93,6 +93,13 @@ pub fn Recency.after(self, block: Int) -> Int? {
   block_of(@nodes[block + 1].newer)
 }
 
+// Returns the next older block than this one, which has to be in the queue.
+pub fn Recency.before(self, block: Int) -> Int? {
+  claim if @has(block) and result is some(older) { @has(older) }
+
+  block_of(@nodes[block + 1].older)
+}
+
 pub proof fn uses_differ(recency: Recency, block: Int) {
   require recency.has(block)
   claim every other in 0..recency.block_count() {

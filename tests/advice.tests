@@ -4,6 +4,94 @@ import uvm { Access, Advice, Array, Kind, Memory, NotAllocated, Options, Pinning
 
 const page_size = 4096
 
+test "a table that's reused beside a matrix is fetched once" {
+  var memory = Memory(1024)
+  table = advised(edit memory, "table", 512 * page_size, :keep)
+  matrix = memory.allocate("matrix", 8192 * page_size)
+  for page in 0..8192 {
+    touch(edit memory, :accelerator, :read, matrix, [page])
+    if page % 1024 == 1023 {
+      touch(edit memory, :accelerator, :read, table, first_pages(512))
+    }
+  }
+
+  expect memory.traffic(table) is Traffic { bytes_to_accelerator: 2_097_152, evicted_pages: 0, .. }
+  expect memory.traffic(matrix).bytes_to_accelerator == 33_554_432
+  expect memory.traffic(matrix).faults <= 896
+}
+
+test "a kept vector is fetched after each update, and never pinned" {
+  var memory = Memory(1024)
+  vector = advised(edit memory, "vector", 16 * page_size, :keep)
+  for round in 0..20 {
+    contents = List.filled(vector.size, u8(round))
+    memory.write(:host, vector.address, contents)
+    expect memory.resident_pages() == 0
+    for _ in 0..50 {
+      expect memory.read(:accelerator, vector.address, vector.size) == contents
+    }
+  }
+
+  expect memory.traffic(vector) is Traffic {
+    bytes_to_accelerator: 1_310_720,
+    bytes_to_host: 0,
+    remote_bytes: 0,
+    pinned_pages: 0,
+    ..,
+  }
+}
+
+test "a batch that doesn't fit spares kept pages, and one that fits takes only what it must" {
+  var memory = Memory(16)
+  kept = advised(edit memory, "K", 12 * page_size, :keep)
+  (large, small) = (memory.allocate("M", 100 * page_size), memory.allocate("N", 16 * page_size))
+  touch(edit memory, :accelerator, :read, kept, first_pages(12))
+  touch(edit memory, :accelerator, :read, large, first_pages(100))
+  expect memory.traffic(large).bytes_to_accelerator == 409_600
+  expect memory.traffic(kept).evicted_pages == 0
+
+  touch(edit memory, :accelerator, :read, small, first_pages(10))
+  expect layout(memory, small) == "sssssssssshhhhhh"
+  expect [kept, large, small].all(array => memory.traffic(array).prefetched_pages == 0)
+  expect memory.traffic(kept).evicted_pages == 6 and layout(memory, kept) == "hhhhhhssssss"
+}
+
+test "if kept pages hold every frame, a batch that doesn't fit works through one" {
+  var memory = Memory(16)
+  kept = advised(edit memory, "K", 16 * page_size, :keep)
+  large = memory.allocate("M", 40 * page_size)
+  contents = List.filled_by(kept.size, at => u8(at % 251))
+  memory.write(:accelerator, kept.address, contents)
+  touch(edit memory, :accelerator, :read, large, first_pages(40))
+  expect memory.traffic(large).bytes_to_accelerator == 163_840
+  expect memory.traffic(kept) is Traffic { evicted_pages: 1, bytes_to_host: 4096, .. }
+  expect memory.read(:host, kept.address, kept.size) == contents
+}
+
+test "keeping more than fits is no error" {
+  var memory = Memory(each(1, 16, 100))
+  kept = advised(edit memory, "K", 150 * page_size, :keep)
+  contents = List.filled_by(kept.size, at => u8(at % 251))
+  memory.write(:accelerator, kept.address, contents)
+  expect memory.traffic(kept).bytes_to_accelerator == kept.size
+  for side in Side.all {
+    expect memory.read(side, kept.address, kept.size) == contents
+  }
+}
+
+test "pages that are already there are kept, and afterward go in their old turn" {
+  var memory = Memory(3)
+  arrays = ["a", "b", "c", "d", "e", "f"].map(name => memory.allocate(name, page_size))
+  for array in arrays[..3] { touch(edit memory, :accelerator, :read, array, [0]) }
+  memory.advise(arrays[0], :keep)
+  touch(edit memory, :accelerator, :read, arrays[3], [0])
+  expect arrays.map(array => layout(memory, array)).join("") == "shsshh"
+
+  memory.advise(arrays[0], :automatic)
+  touch(edit memory, :accelerator, :read, arrays[4], [0])
+  expect arrays.map(array => layout(memory, array)).join("") == "hhsssh"
+}
+
 test "a remote counter moves only the bytes that are written" {
   var memory = Memory(16, each(Options {}, Options { pinning: none }))
   counter = advised(edit memory, "counter", 8, :remote)
@@ -104,6 +192,8 @@ fn advised(edit memory: Memory, name: Str, size: Size, advice: Advice) -> Array 
   memory.advise(array, advice)
   array
 }
+
+fn first_pages(count: Size) -> List<Int> { List.filled_by(count, page => page) }
 
 fn word(kind: Kind, array: Array, page: Int) -> Access {
   Access { kind, address: array.address + page * page_size, size: 8 }

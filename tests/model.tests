@@ -181,6 +181,33 @@ test "repeated passes over columns agree with the plain version" (seed: u64) {
   }
 }
 
+test "advice for arrays that have wrong guesses agrees with the plain version" (seed: u64) {
+  set_time_limit(120s)
+  var rng = random.new(seed)
+  (frames, options) = (rng.between(20, 200), Options { page_size: 1 })
+  var memory = Memory(frames, options)
+  arrays = [128, 128, 64, 64].list().map(size => memory.allocate("matrix", size))
+  var world = World { frames, options, memory, arrays }, model = Model.new(frames, options, arrays)
+  for _ in 0..40 {
+    if rng.chance(0.5) {
+      advise_both(edit world, edit model, arrays[rng.below(4)], random_advice(edit rng))
+    }
+
+    // Three pages of each four bring the fourth, which is seldom used.
+    var accesses = List<Access>()
+    for _ in 0..rng.between(1, 3) {
+      array = arrays[rng.below(4)]
+      (first, kind) = (array.address + rng.below(array.size / 32) * 32, Kind.all[rng.below(2)])
+      for address in first..first + 32 by 4 {
+        accesses.push(Access { kind, address, size: if rng.chance(0.03) { 4 } else { 3 } })
+      }
+    }
+
+    run_both(edit world, edit model, :accelerator, accesses, edit rng)
+    expect_same_placement(world, model)
+  }
+}
+
 test "up to the first eviction, it agrees with a plain version that never backs off" (seed: u64) {
   var rng = random.new(seed), world = random_world(edit rng)
   var model = Model { ..Model.new(world.frames, world.options, world.arrays), backs_off: false }
@@ -443,7 +470,8 @@ fn Model.run(edit self, side: Side, accesses: [Access], edit buffer: [u8]) {
   var neighbors = @neighbors(side, missing, missing)
   if side is :accelerator {
     neighbors.retain(number => @page(number).guess != :wrong)
-    neighbors.truncate(max(@frames - unpinned.size, 0))
+    reserved = Set.of(unpinned + @kept_pages())
+    neighbors.truncate(max(@frames - reserved.size, 0))
     for number in neighbors { @open_guess(number) }
   }
 
@@ -454,16 +482,23 @@ fn Model.run(edit self, side: Side, accesses: [Access], edit buffer: [u8]) {
   if side is :accelerator {
     wrong_blocks = blocks_of(@pages.keys().filter(number => @page(number).guess == :wrong))
     @make_room(incoming.size, wrong_blocks, (_, page) => page.guess == :wrong)
-    @make_room(incoming.size, @blocks, (number, _) => not pieces.has(number))
+    kept = Set.of(@kept_pages())
+    @make_room(
+      incoming.size,
+      @blocks,
+      (number, _) => not pieces.has(number) and not kept.has(number),
+    )
+    if unpinned.size <= @frames {
+      @make_room(incoming.size, @blocks, (number, _) => not pieces.has(number))
+    }
   }
 
   for block, in_block in incoming.group_by(number => number / 64) {
-    for round in in_block.chunks(if side is :host { 64 } else { @frames }) {
-      if side is :accelerator {
-        @make_room(round.size, @blocks.reversed(), (_, _) => true)
-        @use(block)
-      }
-
+    var waiting = copy in_block
+    while not waiting.is_empty() {
+      count = if side is :host { waiting.size } else { @make_room_for_round(block, waiting.size) }
+      round = copy waiting[..count]
+      waiting.remove_range(0, count)
       @transfer(side, round)
       for number in round {
         @put(number, if moved.has(number) { alone_on(side) } else { :shared })
@@ -577,6 +612,7 @@ fn Model.count_remote_bytes(edit self, pieces: Pieces) {
 
 fn Model.is_bouncing(self, number: Int) -> Bool {
   rule = @options.pinning else return false
+  if @advice_for(number) is :keep { return false }
   var times = copy @page(number).crossings.last_items(rule.crossings)
   if times.size < rule.crossings { return false }
   times.push(@now)
@@ -598,6 +634,23 @@ fn Model.neighbors(self, side: Side, leaves: [Int], missing: [Int]) -> List<Int>
   }
 
   sorted_set(found)
+}
+
+// Returns how many of a block's waiting pages can come next.
+fn Model.make_room_for_round(edit self, block: Int, waiting: Int) -> Int {
+  kept = Set.of(@kept_pages())
+  count = min(waiting, max(@frames - kept.size, 1))
+  may_evict_kept = kept.size == @frames
+  @make_room(count, @blocks.reversed(), (number, _) => may_evict_kept or not kept.has(number))
+  @use(block)
+  count
+}
+
+fn Model.kept_pages(self) -> List<Int> {
+  if not @advice.has(:keep) { return [] }
+  @pages.keys().filter(number => {
+    @advice_for(number) is :keep and @holds(:accelerator, number) and @page(number).guess != :wrong
+  })
 }
 
 fn Model.make_room(edit self, incoming: Int, take order: List<Int>, may_go: fn(Int, Page) -> Bool) {

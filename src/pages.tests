@@ -1,0 +1,35 @@
+import random
+
+test "the queues stay in order of use, whatever is advised and judged" (seed: u64) {
+  var rng = random.new(seed), pages = Pages.new(100, 0)
+  for array in 0..4 { pages.add(2 * 64, 2 * array + 2) }
+  for now in 1..60 {
+    block = rng.below(8)
+    first = block - block % 2
+    if rng.chance(0.3) {
+      pages.advise(first, first + 2, if rng.chance(0.5) { :keep } else { :automatic })
+    } else if rng.chance(0.3) {
+      pages.set_wrong(block, pages.wrong(block) | u64(rng.below(4)))
+    } else {
+      pages.start_batch()
+      pages.set_wrong(block, 0)
+      pages.touch(block, now)
+      pages.fetch(:accelerator, block, 0b11 & ~pages.residency(block).held(:accelerator))
+    }
+
+    ordinary = pages.list_queue(:unkept).filter(other => pages.advice(other) is not :keep)
+    for blocks in [ordinary, pages.list_queue(:kept)] {
+      expect blocks.map(other => pages.last_use(other)).is_sorted()
+    }
+  }
+}
+
+fn Pages.list_queue(self, rank: Rank) -> List<Int> {
+  var blocks = List<Int>(), next = @queue(rank).oldest()
+  while next is some(block) {
+    blocks.push(block)
+    next = @queue(rank).after(block)
+  }
+
+  blocks
+}
