@@ -6,5 +6,8 @@ pub type Advice =
   // The accelerator reuses it, so its pages are evicted last, and never pinned.
   | keep
 
+  // It's gone through from end to end, so the blocks that it has left are evicted early.
+  | stream
+
   // It stays on the host, where the accelerator reaches it remotely.
   | remote

@@ -14,6 +14,7 @@ import ./page_set { PageSet, every_page, lowest, pages_per_block }
 import ./pages { FrameCount, Log, Pages, Rank }
 import ./recency
 import ./residency { Side }
+import ./streams { Streams }
 import ./traffic { increase }
 
 // The pages that are to be sent to one side for a block, and those that it's likely to write.
@@ -27,6 +28,7 @@ pub type Pager {
   pub readonly bounces: Bounces,
   prefetch: Bool,
   guesses: Guesses = Guesses.new(),
+  streams: Streams = Streams.new(),
 
   // These are kept between batches only to save allocating them.
   unsettled: List<u32> = [],
@@ -63,13 +65,15 @@ pub fn Pager.add(edit self, array_size: Size, block_count: Size) {
   @pages.add(array_size, block_count)
   @bounces.cover(block_count)
   @guesses.add(block_count)
+  @streams.add()
 }
 
 // Forgets a freed array's pages.
 pub fn Pager.remove(edit self, first_block: Int, end_block: Int) {
-  proved require 0 <= first_block and end_block <= @pages.block_count()
+  proved require 0 <= first_block < end_block <= @pages.block_count()
 
   @pages.remove(first_block, end_block)
+  @streams.forget(@pages.array_of(first_block))
   @bounces.forget(first_block, end_block)
 }
 
@@ -77,7 +81,10 @@ pub fn Pager.remove(edit self, first_block: Int, end_block: Int) {
 pub fn Pager.advise(edit self, first_block: Int, end_block: Int, advice: Advice) {
   proved require 0 <= first_block < end_block <= @pages.block_count()
 
-  if @pages.advice(first_block) == advice { return }
+  earlier = @pages.advice(first_block)
+  if earlier == advice { return }
+  if earlier is :stream { @streams.stop(@pages.array_of(first_block), @pages) }
+  if advice is :stream { @streams.start(first_block, end_block, @pages) }
   @pages.advise(first_block, end_block, advice)
   @bounces.forget(first_block, end_block)
 }
@@ -175,6 +182,7 @@ simd fn Pager.serve_accelerator(edit self, batch: Batch, accesses: [Access]) {
 
   if @prefetch { @record_batch(batch) }
   var frames_needed = @use_blocks(batch)
+  @streams.record_batch(batch, @bounces.now, @pages)
   if @unsettled.is_empty() {
     proof settled_batch_is_served(self, batch)
     return
@@ -328,6 +336,7 @@ inline fn Pager.prepare_fetches(edit self, batch: Batch, frames_needed: Int) {
   incoming = @list_fetches(batch, spare)
   spec listed = self
   @evict_wrong_guesses(batch, incoming)
+  @evict_left_blocks(batch, incoming)
   @evict_unneeded(batch, :unkept, incoming)
   if frames_needed <= @pages.frame_count { @evict_unneeded(batch, :kept, incoming) }
   proof room_is_made(listed, self, batch)
@@ -591,6 +600,36 @@ inline fn Pager.evict_wrong_guesses(edit self, batch: Batch, incoming: Int) {
     @evict_from(batch, block, @pages.wrong(block) & ~batch.demands[block].needed, incoming)
     if @pages.vacant_frames >= incoming { return }
     @guesses.pop_evictable()
+  }
+}
+
+// Evicts from the blocks that streams have left, until there's room for `incoming` pages or none is
+// left. The newest go first, so that a stream's next pass finds its start still there.
+inline fn Pager.evict_left_blocks(edit self, batch: Batch, incoming: Int) {
+  proved require @covers(batch)
+  claim @keeps_pins(old self) and @keeps_waiting(old self, batch, no_block)
+  claim every block in 0..@block_count() {
+    @missing_count(batch, block) == (old self).missing_count(batch, block)
+  }
+
+  claim never panics except [increase, one_more]
+  claim terminates
+
+  while @pages.vacant_frames < incoming {
+    invariant @keeps_pins(old self) and @keeps_waiting(old self, batch, no_block) and @covers(batch)
+    invariant every other in 0..@block_count() {
+      @missing_count(batch, other) == (old self).missing_count(batch, other)
+    }
+
+    decreases @streams.left_count()
+
+    use = @streams.newest_left() else return
+    if streams.is_current(use, @pages) {
+      @evict_from(batch, use.block, ~batch.demands[use.block].needed, incoming)
+    }
+
+    if @pages.vacant_frames >= incoming { return }
+    @streams.pop_left()
   }
 }
 

@@ -207,6 +207,8 @@ pub fn Pages.residency(self, block: Int) -> Residency { @blocks[block].residency
 
 pub fn Pages.extent(self, block: Int) -> PageSet { @blocks[block].extent }
 
+pub fn Pages.array_of(self, block: Int) -> Int { @blocks[block].array }
+
 pub fn Pages.advice(self, block: Int) -> Advice { @blocks[block].advice }
 
 pub fn Pages.wrong(self, block: Int) -> PageSet { @blocks[block].wrong }

@@ -6,8 +6,9 @@ const page_size = 4096
 
 test "a table that's reused beside a matrix is fetched once" {
   var memory = Memory(1024)
-  table = advised(edit memory, "table", 512 * page_size, :keep)
-  matrix = memory.allocate("matrix", 8192 * page_size)
+  (for_table, for_matrix) = each((Advice.keep, Advice.automatic), (:automatic, :stream))
+  table = advised(edit memory, "table", 512 * page_size, for_table)
+  matrix = advised(edit memory, "matrix", 8192 * page_size, for_matrix)
   for page in 0..8192 {
     touch(edit memory, :accelerator, :read, matrix, [page])
     if page % 1024 == 1023 {
@@ -90,6 +91,57 @@ test "pages that are already there are kept, and afterward go in their old turn"
   memory.advise(arrays[0], :automatic)
   touch(edit memory, :accelerator, :read, arrays[4], [0])
   expect arrays.map(array => layout(memory, array)).join("") == "hhsssh"
+}
+
+test "a stream that's a little too large finds most of itself still there" {
+  var memory = Memory(1024)
+  matrix = advised(edit memory, "matrix", 1126 * page_size, :stream)
+  for _ in 0..10 {
+    for page in 0..1126 { touch(edit memory, :accelerator, :read, matrix, [page]) }
+  }
+
+  expect memory.traffic(matrix).bytes_to_accelerator <= 9_000_000
+  expect memory.traffic(matrix).faults <= 300
+}
+
+test "streams side by side keep the blocks that they're at" {
+  var memory = Memory(512)
+  arrays = ["soil", "rain", "roots"].map(name => memory.allocate(name, 2048 * page_size))
+  for array in arrays { memory.advise(array, :stream) }
+  for page in 0..2048 {
+    for array in arrays { touch(edit memory, :accelerator, :read, array, [page]) }
+  }
+
+  for array in arrays {
+    expect memory.traffic(array).bytes_to_accelerator == 8_388_608
+    expect memory.traffic(array).faults <= 224
+  }
+}
+
+test "blocks that streams have left go in order of their use, whenever the advice came" {
+  var memory = Memory(6)
+  (table, rain) = (memory.allocate("table", 8), memory.allocate("rain", 64 * 64 * page_size))
+  (slow, fast) = (memory.allocate("slow", 65 * page_size), memory.allocate("fast", 129 * page_size))
+  is_early = each(true, false)
+  for array in [slow, fast] {
+    if is_early { memory.advise(array, :stream) }
+  }
+
+  // The slow stream's first block is left last, but it was used first.
+  for (array, block) in [(table, 0), (slow, 0), (fast, 0), (fast, 1), (fast, 2), (slow, 1)] {
+    touch(edit memory, :accelerator, :read, array, [block * 64])
+  }
+
+  for array in [slow, fast] { memory.advise(array, :stream) }
+
+  // Neither of these moves a stream.
+  touch(edit memory, :host, :read, fast, [0])
+  _ = memory.read(:accelerator, fast.address, 0)
+  for at, (array, block) in [(fast, 1), (fast, 0), (slow, 0), (table, 0), (fast, 2), (slow, 1)] {
+    expect memory.placement(array.address + block * 64 * page_size) == :shared
+    touch(edit memory, :accelerator, :read, rain, [at * 64])
+    expect memory.placement(array.address + block * 64 * page_size) == :host
+  }
 }
 
 test "a remote counter moves only the bytes that are written" {

@@ -82,6 +82,7 @@ test "long accesses that threads share agree with the plain version" {
 }
 
 test "arrays that come and go between batches agree with the plain version" (seed: u64) {
+  is_advised = each(false, true)
   var rng = random.new(seed), world = random_world(edit rng)
   var model = Model.new(world.frames, world.options, world.arrays)
   var live = copy world.arrays, freed = List<Array>()
@@ -109,6 +110,11 @@ test "arrays that come and go between batches agree with the plain version" (see
       stray = Access { kind: :write, address: array.address, size: rng.between(0, array.size) }
       expect_refused(edit world.memory, side, accesses + [stray], edit rng)
       expect world.memory.free(array) fails NotAllocated { .. }
+      expect world.memory.advise(array, random_advice(edit rng)) fails NotAllocated { .. }
+    }
+
+    if is_advised and rng.chance(0.3) {
+      advise_both(edit world, edit model, live[rng.below(live.size)], random_advice(edit rng))
     }
 
     run_both(edit world, edit model, side, accesses, edit rng)
@@ -395,6 +401,9 @@ type Model {
   // From the least to the most recently used by the accelerator.
   blocks: List<Int> = [],
 
+  // By array, the blocks that were touched by the latest of the accelerator's batches to touch it.
+  positions: Map<Int, List<Int>> = Map(),
+
   // By block, when its lap began, and when an open guess there was last made or touched.
   lap_starts: Map<Int, Int> = Map(),
   advances: Map<Int, Int> = Map(),
@@ -449,6 +458,10 @@ fn Model.run(edit self, side: Side, accesses: [Access], edit buffer: [u8]) {
   pieces = cut_into_pages(accesses, @options.page_size).group_by(piece => piece.number)
   if side is :accelerator {
     @start_batch(blocks_of(needed))
+    for array, numbers in needed.group_by(number => @page(number).array) {
+      @positions[array] = blocks_of(numbers)
+    }
+
     if @backs_off { @judge_guesses(needed) }
   }
 
@@ -482,6 +495,7 @@ fn Model.run(edit self, side: Side, accesses: [Access], edit buffer: [u8]) {
   if side is :accelerator {
     wrong_blocks = blocks_of(@pages.keys().filter(number => @page(number).guess == :wrong))
     @make_room(incoming.size, wrong_blocks, (_, page) => page.guess == :wrong)
+    @make_room(incoming.size, @left_blocks().reversed(), (_, _) => true)
     kept = Set.of(@kept_pages())
     @make_room(
       incoming.size,
@@ -644,6 +658,15 @@ fn Model.make_room_for_round(edit self, block: Int, waiting: Int) -> Int {
   @make_room(count, @blocks.reversed(), (number, _) => may_evict_kept or not kept.has(number))
   @use(block)
   count
+}
+
+// Returns the blocks that streams have left, from the least to the most recently used.
+fn Model.left_blocks(self) -> List<Int> {
+  @blocks.filter(block => {
+    @pages.get(block * 64) is some(page)
+      and @advice[page.array] is :stream
+      and not @positions[page.array].has(block)
+  })
 }
 
 fn Model.kept_pages(self) -> List<Int> {

@@ -1,0 +1,17 @@
+import ./batch { Access }
+
+test "a stream that goes round and round with no eviction leaves few entries" {
+  var pages = Pages.new(100, 0), batch = Batch.new(0), streams = Streams.new()
+  pages.add(10 * 64, 10)
+  batch.cover(10)
+  streams.add()
+  pages.advise(0, 10, :stream)
+  for block in 0..10 { pages.fetch(:accelerator, block, 1) }
+  for now in 1..1000 {
+    batch.load([Access { kind: :read, address: now % 10 * 64, size: 1 }])
+    pages.touch(now % 10, now)
+    streams.record_batch(batch, now, pages)
+    expect streams.left.size < 2 * 10 + least_purge
+    expect streams.left.unordered().count(use => is_current(use, pages)) == min(now - 1, 9)
+  }
+}
