@@ -615,6 +615,7 @@ inline fn Pager.evict_left_blocks(edit self, batch: Batch, incoming: Int) {
   claim never panics except [increase, one_more]
   claim terminates
 
+  if @pages.vacant_frames < incoming { @streams.sort_left() }
   while @pages.vacant_frames < incoming {
     invariant @keeps_pins(old self) and @keeps_waiting(old self, batch, no_block) and @covers(batch)
     invariant every other in 0..@block_count() {

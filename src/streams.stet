@@ -13,10 +13,13 @@ pub type Streams {
   // For each array. It's empty unless the array is a stream.
   positions: List<Position> = [],
 
-  // Has the last use of every block that a stream has left, if the block takes a frame. A slow
-  // stream's block belongs behind those that others have left meanwhile, so a queue wouldn't do.
-  // An entry goes stale when its block is used again, and they're purged as the heap doubles.
+  // These have the last use of every block that a stream has left, if the block takes a frame. A
+  // slow stream's block belongs behind those that others have left meanwhile, so a queue wouldn't
+  // do. Entries stay in `unsorted` until an eviction needs them.
   left: Heap<Use> = Heap(),
+  unsorted: List<Use> = [],
+
+  // An entry goes stale when its block is used again. They're purged whenever the entries double.
   purge_size: Int = least_purge,
 }
 
@@ -48,6 +51,7 @@ pub fn Streams.start(edit self, first_block: Int, end_block: Int, pages: Pages) 
 // Stops following an array, whose pages are then evicted like any others.
 pub fn Streams.stop(edit self, array: Int, pages: Pages) {
   @forget(array)
+  @unsorted.retain(use => pages.array_of(use.block) != array)
   @left.retain(use => pages.array_of(use.block) != array, is_newer)
 }
 
@@ -64,7 +68,13 @@ pub inline fn Streams.record_batch(edit self, batch: Batch, now: Size, pages: Pa
   }
 }
 
-// Returns the most recent use of a block that a stream has left. It may be stale.
+pub fn Streams.sort_left(edit self) {
+  for use in @unsorted { @left.push(use, is_newer) }
+  @unsorted.clear()
+}
+
+// Returns the most recent use of a block that a stream has left, of those that have been sorted. It
+// may be stale.
 pub fn Streams.newest_left(self) -> Use? { @left.peek() }
 
 pub spec fn Streams.left_count(self) -> Int { @left.size }
@@ -89,12 +99,15 @@ fn Streams.move_on(edit self, array: Int, now: Size, pages: Pages) {
 
 fn Streams.leave(edit self, block: Int, pages: Pages) {
   if not takes_a_frame(block, pages) { return }
-  @left.push(pages.last_use(block), is_newer)
-  if @left.size < @purge_size { return }
+  @unsorted.push(pages.last_use(block))
+  if @entry_count() < @purge_size { return }
 
+  @unsorted.retain(use => is_current(use, pages))
   @left.retain(use => is_current(use, pages), is_newer)
-  @purge_size = 2 * @left.size + least_purge
+  @purge_size = 2 * @entry_count() + least_purge
 }
+
+fn Streams.entry_count(self) -> Int { @left.size + @unsorted.size }
 
 inline fn takes_a_frame(block: Int, pages: Pages) -> Bool {
   pages.residency(block).held(:accelerator) != 0

@@ -11,7 +11,9 @@ test "a stream that goes round and round with no eviction leaves few entries" {
     batch.load([Access { kind: :read, address: now % 10 * 64, size: 1 }])
     pages.touch(now % 10, now)
     streams.record_batch(batch, now, pages)
-    expect streams.left.size < 2 * 10 + least_purge
-    expect streams.left.unordered().count(use => is_current(use, pages)) == min(now - 1, 9)
+    if now % 7 == 0 { streams.sort_left() }
+    entries = streams.left.unordered() + streams.unsorted
+    expect entries.size < 2 * 10 + least_purge
+    expect entries.count(use => is_current(use, pages)) == min(now - 1, 9)
   }
 }
