@@ -103,27 +103,38 @@ pub inline fn Bounces.record_crossing(edit self, block: Int, pages: PageSet) {
   // Going backward, a streak that's added or moved by a removal isn't visited again.
   for at in reverse 0..streaks.size {
     streak = streaks[at]
-    crossed = streak.pages & pages
+    crossed = streak.pages & unmatched
     if @now - streak.latest > rule.window {
       streaks.swap_remove(at)
     } else if crossed != 0 {
-      length = one_more(streak.length)
-      streaks[at] = Streak { pages: crossed, length, latest: @now }
-      if crossed != streak.pages {
-        streaks.push(Streak { ..streak, pages: streak.pages & ~pages })
+      longer = Streak { pages: crossed, length: one_more(streak.length), latest: @now }
+      rest = Streak { ..streak, pages: streak.pages & ~crossed }
+      if join_last(edit streaks[..at], longer) {
+        if rest.pages == 0 { streaks.swap_remove(at) } else { streaks[at] = rest }
+      } else {
+        streaks[at] = longer
+        if rest.pages != 0 { streaks.push(rest) }
       }
 
-      if length >= rule.crossings { suspects |= crossed }
+      if longer.length >= rule.crossings { suspects |= crossed }
       unmatched &= ~crossed
       if unmatched == 0 { break }
     }
   }
 
-  if unmatched != 0 {
-    streaks.push(Streak { pages: unmatched, length: 1, latest: @now })
-  }
-
+  started = Streak { pages: unmatched, length: 1, latest: @now }
+  if unmatched != 0 and not join_last(edit streaks, started) { streaks.push(started) }
   history.suspects = (history.suspects & ~pages) | suspects
+}
+
+// Adds a streak's pages to the last one and returns true, if they're alike. A batch that kept pages
+// leave few frames sends a block in many rounds, which would otherwise each leave a streak.
+inline fn join_last(edit streaks: [Streak], streak: Streak) -> Bool {
+  if streaks.is_empty() { return false }
+  edit last = streaks[streaks.size - 1]
+  is_alike = last.latest == streak.latest and last.length == streak.length
+  if is_alike { last.pages |= streak.pages }
+  is_alike
 }
 
 // Pins those of the accelerator's faults that are bouncing, and returns them.

@@ -29,6 +29,21 @@ test "a block never has more streaks than pages" (crossings: List<PageSet>) {
   }
 }
 
+test "pages that cross one by one in a batch share a streak" {
+  crossings_each = each(1, 2)
+  var bounces = Bounces.new(Pinning {})
+  bounces.cover(1)
+  for pass in 1..=3 {
+    bounces.start_batch()
+    for page in 0..page_set.pages_per_block {
+      for _ in 0..crossings_each { bounces.record_crossing(0, page_set.only(page)) }
+    }
+
+    expect bounces.histories[0].streaks
+      == [Streak { pages: page_set.every_page, length: pass * crossings_each, latest: pass }]
+  }
+}
+
 test "forgetting a block leaves the others alone" {
   var bounces = Bounces.new(Pinning { crossings: 1 })
   bounces.cover(3)
