@@ -41,8 +41,12 @@ type Block {
 }
 
 inline fn Block.ranked(self, rank: Rank) -> PageSet {
-  keepable: PageSet = if @advice is :keep { ~@wrong } else { 0 }
-  @residency.held(:accelerator) & if rank is :kept { keepable } else { ~keepable }
+  resident = @residency.held(:accelerator)
+  if @advice is not :keep {
+    return if rank is :kept { 0 } else { resident }
+  }
+
+  resident & if rank is :kept { ~@wrong } else { @wrong }
 }
 
 // What has happened to a block's pages in the current batch. Only proofs keep this.
@@ -293,7 +297,7 @@ inline fn join_or_leave(edit queue: Recency, block: Int, before: PageSet, after:
 }
 
 // Notes that the accelerator has used the block in batch `now`.
-pub fn Pages.touch(edit self, block: Int, now: Size) {
+pub inline fn Pages.touch(edit self, block: Int, now: Size) {
   proved require 0 <= block < @block_count()
   claim never panics
 
@@ -332,7 +336,7 @@ pub inline fn Pages.fetch(edit self, to: Side, block: Int, pages: PageSet) {
   @logs = proof_only(@logs.with_item_at(block, Log { ..log, fetched: log.fetched | pages }))
 }
 
-fn Pages.send(edit self, to: Side, block: Int, pages: PageSet) {
+inline fn Pages.send(edit self, to: Side, block: Int, pages: PageSet) {
   require (pages & @residency(block).held(to)) == 0
   proved require 0 <= block < @block_count()
   proved require to is :host or pages.count_ones() <= @vacant_frames
@@ -358,14 +362,16 @@ fn Pages.send(edit self, to: Side, block: Int, pages: PageSet) {
   it.residency.share(to, pages)
   if to is :accelerator and pages != 0 {
     it.has_fetched = true
-    @kept_frames += it.ranked(:kept).count_ones() - kept_before.count_ones()
     if it.ranked(:unkept) != 0 { @unkept_queue.touch(block) }
-    if it.ranked(:kept) != 0 { @kept_queue.touch(block) }
+    if it.ranked(:kept) != 0 {
+      @kept_frames += it.ranked(:kept).count_ones() - kept_before.count_ones()
+      @kept_queue.touch(block)
+    }
   }
 }
 
 // Discards the other side's copies of pages that this side holds.
-pub fn Pages.make_writable(edit self, side: Side, block: Int, pages: PageSet) {
+pub inline fn Pages.make_writable(edit self, side: Side, block: Int, pages: PageSet) {
   proved require 0 <= block < @block_count() and (pages & ~@residency(block).held(side)) == 0
   claim @differs_only_at(block, old self)
   claim @residency(block).held(side) == (old self).residency(block).held(side)
@@ -383,9 +389,11 @@ pub fn Pages.make_writable(edit self, side: Side, block: Int, pages: PageSet) {
     resident = @residency(block).held(:accelerator)
     @vacant_frames += (pages & resident).count_ones()
     (unkept, kept) = (@ranked(:unkept, block), @ranked(:kept, block))
-    @kept_frames -= (pages & kept).count_ones()
-    join_or_leave(edit @unkept_queue, block, unkept, unkept & ~pages)
-    join_or_leave(edit @kept_queue, block, kept, kept & ~pages)
+    if (unkept & ~pages) == 0 { @unkept_queue.remove(block) }
+    if kept != 0 {
+      @kept_frames -= (pages & kept).count_ones()
+      if (kept & ~pages) == 0 { @kept_queue.remove(block) }
+    }
   }
 
   @blocks[block].residency.make_writable(side, pages)

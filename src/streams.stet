@@ -10,6 +10,9 @@ type Position { blocks: List<u32> = [], since: Size = 0 }
 const least_purge = 64
 
 pub type Streams {
+  // Until there's been a stream, batches needn't be looked at.
+  is_in_use: Bool = false,
+
   // For each array. It's empty unless the array is a stream.
   positions: List<Position> = [],
 
@@ -30,6 +33,7 @@ pub fn Streams.add(edit self) { @positions.push(Position {}) }
 
 // Makes a stream of the array with these blocks, as if it had always been one.
 pub fn Streams.start(edit self, first_block: Int, end_block: Int, pages: Pages) {
+  @is_in_use = true
   var position = Position {}
   for block in first_block..end_block {
     position.since = max(position.since, pages.last_use(block).batch)
@@ -60,6 +64,7 @@ pub fn Streams.forget(edit self, array: Int) { @positions[array] = Position {} }
 
 // Moves each stream that a batch touches. `pages` has to have recorded the batch's uses.
 pub inline fn Streams.record_batch(edit self, batch: Batch, now: Size, pages: Pages) {
+  if not @is_in_use { return }
   for block in batch.blocks() {
     if pages.advice(block) is not :stream { continue }
     array = pages.array_of(block)

@@ -5,6 +5,7 @@ test "a stream that goes round and round with no eviction leaves few entries" {
   pages.add(10 * 64, 10)
   batch.cover(10)
   streams.add()
+  streams.start(0, 10, pages)
   pages.advise(0, 10, :stream)
   for block in 0..10 { pages.fetch(:accelerator, block, 1) }
   for now in 1..1000 {
