@@ -1,7 +1,7 @@
 // Serves single batches of a million scattered accesses, over 64 times the accelerator's memory.
 
 import random
-import uvm { Access, Memory }
+import uvm { Access, Advice, Memory, Side }
 
 const page_size = 4096
 const array_pages = 1 << 16
@@ -11,8 +11,13 @@ const stride = 256
 data Failed { check: Text }
 
 fn main() {
+  for advice in [Advice.automatic, :keep, :stream] { serve_large_batches(advice) }
+}
+
+fn serve_large_batches(advice: Advice) {
   var memory = Memory(accelerator_pages)
   matrix = memory.allocate("matrix", array_pages * page_size)
+  memory.advise(matrix, advice)
   var addresses = List.filled_by(matrix.size / stride, at => matrix.address + at * stride)
   var rng = random.new(1)
   rng.shuffle(edit addresses)
@@ -29,11 +34,19 @@ fn main() {
   check(traffic.bytes_to_accelerator == matrix.size, "each page is fetched once")
 
   reads = writes.map(write => Access { ..write, kind: :read })
-  for side in [uvm.Side.accelerator, :host] {
+  for (side, next_advice) in [
+    (Side.accelerator, advice),
+    (Side.host, advice),
+    (Side.accelerator, Advice.remote),
+  ] {
+    memory.advise(matrix, next_advice)
     var found = List.filled(words.size, u8(0))
     memory.run(side, reads, edit found)
     check(found == words, "the {side} reads what was written")
   }
+
+  check(memory.resident_pages() == 0, "a remote array takes no frame")
+  check(memory.traffic(matrix).remote_bytes == words.size, "only the remote words cross the link")
 }
 
 fn check(holds: Bool, description: Str) {

@@ -1,15 +1,19 @@
 // Checks the rules of NOTES.md from outside, knowing nothing of how pages are chosen.
 
-import random
-import uvm { Access, Memory, Options, Pinning, Placement, Side, Traffic }
-import ./worlds { World, pages_of, random_batch, random_pass, random_side, random_world }
+import random { Rng }
+import uvm { Access, Advice, Memory, Options, Pinning, Placement, Side, Traffic }
+import ./worlds {
+  World, pages_of, random_advice, random_batch, random_pass, random_side, random_world,
+}
 
 const batch_count = 40
 
-test "both sides see one plain array of bytes" (seed: u64) {
+test "both sides see one plain array of bytes, with advice or without" (seed: u64) {
+  is_advised = each(false, true)
   var rng = random.new(seed), world = random_world(edit rng)
   var flat = List.filled(world.arrays[2].address + world.arrays[2].size, u8(0))
   for _ in 0..batch_count {
+    if is_advised { change_advice(edit world, edit rng) }
     accesses = random_batch(edit rng, world.arrays)
     var buffer = rng.bytes(accesses.sum(access => access.size))
     expected = run_in_order(edit flat, accesses, buffer)
@@ -45,9 +49,11 @@ test "words, short ranges and long ones keep their order in a batch" (seed: u64)
 }
 
 test "a batch keeps the pages that it needs, or else doesn't speculate" (seed: u64) {
+  is_advised = each(false, true)
   var rng = random.new(seed), world = random_world(edit rng)
   page_size = world.options.page_size
   for _ in 0..batch_count {
+    if is_advised { change_advice(edit world, edit rng) }
     side = random_side(edit rng)
     accesses = random_batch(edit rng, world.arrays)
     before = resident(world)
@@ -66,6 +72,41 @@ test "a batch keeps the pages that it needs, or else doesn't speculate" (seed: u
     prefetched = total(world, traffic => traffic.prefetched_pages) - prefetched_before
     expect sent == needed.difference(before).size + prefetched
     expect if needed.size <= world.frames { after.has_all(needed) } else { prefetched == 0 }
+  }
+}
+
+test "a kept page goes last and for no guess, and a remote one never takes a frame" (seed: u64) {
+  set_time_limit(120s)
+  var rng = random.new(seed), world = random_world(edit rng)
+  page_size = world.options.page_size
+
+  // Pages that have stayed on the accelerator since it touched them, and so are no guesses.
+  var used = Set<Int>()
+  for _ in 0..batch_count {
+    change_advice(edit world, edit rng)
+    used = used.intersection(resident(world))
+    side = random_side(edit rng)
+    accesses = random_batch(edit rng, world.arrays)
+    prefetched_before = total(world, traffic => traffic.prefetched_pages)
+    var buffer = rng.bytes(accesses.sum(access => access.size))
+    world.memory.run(side, accesses, edit buffer)
+
+    (after, kept) = (resident(world), advised_pages(world, :keep))
+    expect not after.has_any(advised_pages(world, :remote))
+    expect kept.all(page => world.memory.placement(page * page_size) is not :pinned)
+    if side is :host { continue }
+
+    needed = Set.of(accesses.flat_map(access => pages_of(access, page_size)))
+    if not after.has_all(used.intersection(kept)) {
+      expect total(world, traffic => traffic.prefetched_pages) == prefetched_before
+      expect after.size == world.frames and kept.union(needed).has_all(after)
+
+      // A batch that doesn't fit takes just one frame from kept pages.
+      frames_needed = needed.count(page => world.memory.placement(page * page_size) is not :pinned)
+      expect frames_needed <= world.frames or after.difference(kept).size <= 1
+    }
+
+    used.add_all(needed)
   }
 }
 
@@ -145,6 +186,22 @@ fn run_in_order(edit flat: [u8], accesses: [Access], buffer: [u8]) -> List<u8> {
   }
 
   after
+}
+
+fn change_advice(edit world: World, edit rng: Rng) {
+  if rng.chance(0.3) {
+    world.memory.advise(world.arrays[rng.below(world.arrays.size)], random_advice(edit rng))
+  }
+}
+
+fn advised_pages(world: World, advice: Advice) -> Set<Int> {
+  arrays = world.arrays.filter(array => world.memory.advice(array) == advice)
+  Set.of(arrays.flat_map(array => {
+    pages_of(
+      Access { kind: :read, address: array.address, size: array.size },
+      world.options.page_size,
+    )
+  }))
 }
 
 fn resident(world: World) -> Set<Int> {
