@@ -58,9 +58,22 @@ fn fit_plant(edit memory: Memory, study: Study, plant: Int) {
   memory.write_floats(:accelerator, study.progress.address, [F64(plant + 1)])
 }
 
-fn run_study(title: Str, options: Options) {
+fn advise_study(edit memory: Memory, study: Study) {
+  // Each pass goes through the matrix from end to end, and finds some of the last pass still there.
+  memory.advise(study.genotypes, :stream)
+
+  // These are small, and every plant needs them.
+  memory.advise(study.tolerance, :keep)
+  memory.advise(study.effects, :keep)
+
+  // Only 8 bytes of its page change between the host's looks.
+  memory.advise(study.progress, :remote)
+}
+
+fn run_study(title: Str, options: Options, is_advised: Bool = false) {
   var memory = Memory(accelerator_pages, options)
   study = load_study(edit memory)
+  if is_advised { advise_study(edit memory, study) }
   for _ in 0..passes {
     for plant in 0..plant_count {
       fit_plant(edit memory, study, plant)
@@ -81,4 +94,5 @@ fn run_study(title: Str, options: Options) {
 fn main() {
   run_study("Moving only the pages that fault:", Options { prefetch: false, pinning: none })
   run_study("With prefetching and pinning:", Options {})
+  run_study("With advice for each array:", Options {}, is_advised: true)
 }
