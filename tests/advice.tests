@@ -1,8 +1,7 @@
 // What each kind of advice does, and what happens when it changes.
 
-import uvm { Access, Advice, Array, Kind, Memory, NotAllocated, Options, Pinning, Side, Traffic }
-
-const page_size = 4096
+import uvm { Advice, Array, Memory, NotAllocated, Options, Pinning, Side, Traffic }
+import ./words { advised, first_pages, page_size, touch, word }
 
 test "a table that's reused beside a matrix is fetched once" {
   var memory = Memory(1024)
@@ -237,24 +236,6 @@ test "the report shows advice unless all are automatic, and a freed array's last
     "soil           0           0           0        0       0          0         0          0             0  remote",
     "rainfall       0           0           0        0       0          0         0          0             0  automatic",
   ]
-}
-
-fn advised(edit memory: Memory, name: Str, size: Size, advice: Advice) -> Array {
-  array = memory.allocate(name, size)
-  memory.advise(array, advice)
-  array
-}
-
-fn first_pages(count: Size) -> List<Int> { List.filled_by(count, page => page) }
-
-fn word(kind: Kind, array: Array, page: Int) -> Access {
-  Access { kind, address: array.address + page * page_size, size: 8 }
-}
-
-// Reads the first word of each page, or fills it with ones, in one batch.
-fn touch(edit memory: Memory, side: Side, kind: Kind, array: Array, pages: [Int]) {
-  var buffer = List.filled(pages.size * 8, u8(1))
-  memory.run(side, pages.map(page => word(kind, array, page)), edit buffer)
 }
 
 fn bounce(edit memory: Memory, array: Array, pages: [Int], round_trips: Int) {
