@@ -76,7 +76,11 @@ pub unique type Memory { space: AddressSpace, contents: Contents, batch: Batch, 
   claim @pager.block_count() == @space.block_count() and @batch.demands.size == @space.block_count()
   claim @pager.pages.page_shift == @space.page_shift and @batch.page_shift == @space.page_shift
   claim every array in @space.arrays { has_pages_of(@pager.pages, array) }
+  claim every array in @space.arrays { @is_advised_alike(array) }
   claim every pub method { @pager.pages.frame_count == old @pager.pages.frame_count }
+  claim every pub method except [advise] {
+    every array in old @space.arrays { @advice_for(array) == (old self).advice_for(array) }
+  }
   claim every pub method except [allocate, free] { identical(@space, old @space) }
 
 pub fn Memory.new(accelerator_pages: FrameCount, options: Options = Options {}) -> Memory {
@@ -91,7 +95,7 @@ pub fn Memory.new(accelerator_pages: FrameCount, options: Options = Options {}) 
 
 // Makes an array of `size` zero bytes, which starts on the host, at the start of a page.
 pub fn Memory.allocate(edit self, name: Str, size: Size) -> Array {
-  claim result.size == size and @is_live(result)
+  claim result.size == size and @is_live(result) and @advice_for(result) is :automatic
   claim every address in result.address..result.address + size { @byte_at(address) == 0 }
   claim @keeps_bytes(old self, result.address, size)
   claim every array in old @space.arrays {
@@ -147,6 +151,33 @@ pub fn Memory.advise(edit self, array: Array, advice: Advice) fails NotAllocated
   claim succeeds == (old self).is_live(array)
   claim if fails { identical(self, old self) }
   claim identical(@contents, old @contents)
+  claim @pager.bounces.now == old @pager.bounces.now
+
+  // It changes this array's advice and no other's, and a repeat changes nothing at all.
+  claim if succeeds {
+    every other in @space.arrays {
+      @advice_for(other) == if other == array { advice } else { (old self).advice_for(other) }
+    }
+  }
+
+  claim if succeeds and (old self).advice_for(array) == advice { identical(self, old self) }
+
+  // Only a change to remote moves a page, and only one of this array's.
+  claim every block in 0..@space.block_count() {
+    (advice is :remote and @is_block_of(array, block))
+      or @pager.pages.residency(block) == (old self).pager.pages.residency(block)
+  }
+
+  // A change releases the array's record of crossings and pins, and no other array's.
+  claim if succeeds and (old self).advice_for(array) != advice {
+    every block in 0..@space.block_count() {
+      if @is_block_of(array, block) {
+        @pager.bounces.is_blank(block)
+      } else {
+        @pager.bounces.keeps_record(block, (old self).pager.bounces)
+      }
+    }
+  }
 
   position = @position_of(array)
   (first_block, end_block) = @space.live_blocks(position)
@@ -157,6 +188,7 @@ pub fn Memory.advise(edit self, array: Array, advice: Advice) fails NotAllocated
 // Returns an array's advice, or the last that it had if it has been freed.
 pub fn Memory.advice(self, array: Array) -> Advice fails NotAllocated {
   claim succeeds == @space.arrays.has(array)
+  claim if succeeds { result == @advice_for(array) }
 
   @advice_at(@position_of(array))
 }
@@ -315,6 +347,16 @@ spec fn Memory.is_live(self, array: Array) -> Bool {
 spec fn Memory.is_block_of(self, array: Array, block: Int) -> Bool {
   shift = @space.page_shift + block_shift
   array.address >> shift <= block <= (array.address + array.size) >> shift
+}
+
+spec fn Memory.advice_for(self, array: Array) -> Advice {
+  @pager.pages.advice_of(array.address >> (@space.page_shift + block_shift))
+}
+
+spec fn Memory.is_advised_alike(self, array: Array) -> Bool {
+  every block in 0..@space.block_count() {
+    if @is_block_of(array, block) { @pager.pages.advice_of(block) == @advice_for(array) }
+  }
 }
 
 // Whether one live array has all of these bytes.

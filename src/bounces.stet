@@ -85,6 +85,9 @@ pub fn Bounces.warm(self, block: Int) { @histories.prefetch(block) }
 
 // Does the same for the streaks that it leads to.
 pub fn Bounces.warm_streaks(self, block: Int) {
+  proved require 0 <= block < @block_count()
+  claim never panics
+
   streaks = @histories[block].streaks[..]
   for at in 0..4 { streaks.prefetch(at * 2) }
 }

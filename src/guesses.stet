@@ -60,11 +60,14 @@ pub fn Guesses.add(edit self, block_count: Size) {
 pub inline fn Guesses.record_batch(edit self, batch: Batch, now: Size, edit pages: Pages) {
   proved require batch.demands.size == @block_count() and pages.block_count() == @block_count()
   claim @block_count() == (old self).block_count()
+  claim pages.has_layout_of(old pages) and pages.has_places_of(old pages)
   claim never panics
   claim terminates
 
   var latest_start: Size = 0, partly_used = List<u32>()
   for block in batch.blocks() {
+    invariant pages.has_layout_of(old pages) and pages.has_places_of(old pages)
+
     needed = batch.demands[block].needed
     if (@records[block].open & needed) != 0 { @advance(block, now) }
     @records[block].open &= ~needed
@@ -129,6 +132,7 @@ fn Guesses.advance(edit self, block: Int, now: Size) {
 // An array's blocks are mostly used alike, so one with wrong guesses speaks for them all.
 fn Guesses.judge_array(edit self, array: u32, edit pages: Pages) {
   proved require array < @guessed_blocks.size and pages.block_count() == @block_count()
+  claim pages.has_layout_of(old pages) and pages.has_places_of(old pages)
   claim never panics
 
   for block in replace(edit @guessed_blocks[array], Set()) { @judge(block, edit pages) }
@@ -138,10 +142,13 @@ fn Guesses.judge_array(edit self, array: u32, edit pages: Pages) {
 fn Guesses.judge_idle_since(edit self, time: Size, edit pages: Pages) {
   proved require pages.block_count() == @block_count()
   claim @block_count() == (old self).block_count()
+  claim pages.has_layout_of(old pages) and pages.has_places_of(old pages)
   claim never panics
   claim terminates
 
   for _ in 0..@records.size {
+    invariant pages.has_layout_of(old pages) and pages.has_places_of(old pages)
+
     block = @unjudged.oldest() else return
     if @records[block].advanced_at > time { return }
     @unjudged.remove(block)
@@ -152,6 +159,7 @@ fn Guesses.judge_idle_since(edit self, time: Size, edit pages: Pages) {
 // Counts the block's open guesses as wrong.
 fn Guesses.judge(edit self, block: Int, edit pages: Pages) {
   proved require 0 <= block < @block_count() and pages.block_count() == @block_count()
+  claim pages.has_layout_of(old pages) and pages.has_places_of(old pages)
   claim never panics
 
   edit record = @records[block]

@@ -58,6 +58,20 @@ pub proof fn a_written_page_has_one_copy(
   page_is_served(memory, side, accesses, page)
 }
 
+// A remote array never takes a frame, and all of its pages are pinned. This holds at all times.
+pub proof fn a_remote_array_takes_no_frame(memory: Memory, array: Array, page: Int) {
+  require memory.space.arrays.has(array), memory.is_block_of(array, page >> block_shift)
+  require memory.advice_for(array) is :remote
+  claim memory.block_of(page).on_accelerator == 0 and memory.place_of(page) is :pinned
+}
+
+// No page of an array that's to be kept is ever pinned.
+pub proof fn a_kept_array_has_no_pin(memory: Memory, array: Array, page: Int) {
+  require memory.space.arrays.has(array), memory.is_block_of(array, page >> block_shift)
+  require memory.advice_for(array) is :keep
+  claim memory.place_of(page) is not :pinned
+}
+
 // What each of those calls claims when it succeeds.
 spec fn Memory.has_run(self, side: Side, accesses: [Access]) -> Bool {
   @has_served(side, accesses) and every access in accesses { @has(access.address, access.size) }

@@ -53,6 +53,10 @@ pub proof fn count_of_union(a: PageSet, b: PageSet) {
   claim (a | b).count_ones() == a.count_ones() + b.count_ones()
 }
 
+pub proof fn count_of_removal(whole: PageSet, pages: PageSet) {
+  claim (whole & ~pages).count_ones() == whole.count_ones() - (pages & whole).count_ones()
+}
+
 pub proof fn subset_is_disjoint(part: PageSet, whole: PageSet, other: PageSet) {
   require (part & ~whole) == 0, (whole & other) == 0
   claim (part & other) == 0

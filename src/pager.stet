@@ -39,9 +39,14 @@ pub type Pager {
 }
   claim @bounces.block_count() == @pages.block_count()
   claim @guesses.block_count() == @pages.block_count()
+  claim @streams.covers(@pages)
   // A pinned page's only copy is the host's.
   claim every block in 0..@pages.block_count() {
     (@bounces.pins(block) & @pages.resident(block)) == 0
+  }
+  // An array that's to be kept has no pin.
+  claim every block in 0..@pages.block_count() {
+    @pages.advice(block) is not :keep or @bounces.pins(block) == 0
   }
   // A remote array never takes a frame.
   claim every block in 0..@pages.block_count() {
@@ -65,7 +70,7 @@ pub fn Pager.add(edit self, array_size: Size, block_count: Size) {
   @pages.add(array_size, block_count)
   @bounces.cover(block_count)
   @guesses.add(block_count)
-  @streams.add()
+  @streams.add(@pages)
 }
 
 // Forgets a freed array's pages.
@@ -194,8 +199,10 @@ simd fn Pager.serve_accelerator(edit self, batch: Batch, accesses: [Access]) {
   frames_needed -= remote_pages
 
   @has_room = proof_only(frames_needed <= @pages.frame_count)
+  spec prepared = self
   @prepare_fetches(batch, frames_needed)
   @fetch_all(batch)
+  proof pins_decide_frames(prepared, self, batch)
   proof fetched_batch_is_served(self, batch)
 }
 
@@ -335,11 +342,22 @@ inline fn Pager.prepare_fetches(edit self, batch: Batch, frames_needed: Int) {
   spare = max(@pages.frame_count - frames_needed - @count_idle_kept(batch), 0)
   incoming = @list_fetches(batch, spare)
   spec listed = self
+  proof idle_kept_is_same(old self, listed, batch)
   @evict_wrong_guesses(batch, incoming)
   @evict_left_blocks(batch, incoming)
   @evict_unneeded(batch, :unkept, incoming)
+  proof kept_pages_leave_room(listed, self, batch)
   if frames_needed <= @pages.frame_count { @evict_unneeded(batch, :kept, incoming) }
+  prove if @has_room and @pages.vacant_frames < incoming {
+    every block in 0..@block_count() {
+      (@pages.resident(block) & ~batch.demands[block].needed) == 0
+    }
+  } by {
+    no_rank_is_left(self, batch)
+  }
+
   proof room_is_made(listed, self, batch)
+  prove @keeps_pins(old self)
   proof pins_decide_frames(old self, listed, batch)
   prove every fetch in @fetches { @is_planned(batch, fetch) }
 }
@@ -347,11 +365,16 @@ inline fn Pager.prepare_fetches(edit self, batch: Batch, frames_needed: Int) {
 // Counts the kept pages that the batch doesn't need.
 inline fn Pager.count_idle_kept(self, batch: Batch) -> Int {
   proved require @covers(batch)
+  claim result == @idle_kept(batch) and 0 <= result <= @pages.kept_frames
   claim never panics
 
+  proof kept_pages_are_idle_or_needed(self, batch)
   if @pages.kept_frames == 0 { return 0 }
   var needed = 0
-  for block in batch.blocks() {
+  for at, block in batch.blocks() {
+    invariant needed == batch.blocks()[..at].sum(other => @needed_kept(batch, other))
+      and 0 <= needed <= 64 * at
+
     needed += (@pages.ranked(:kept, block) & batch.demands[block].needed).count_ones()
   }
 
@@ -373,6 +396,7 @@ inline fn Pager.list_fetches(edit self, batch: Batch, spare: Int) -> Int {
   }
 
   claim result == @fetches.sum(fetch => fetch.pages.count_ones())
+  claim spare > 0 or @plans_no_guess(batch)
   claim result <= spare + range_list(0, @block_count()).sum(block => @missing_count(batch, block))
   claim never panics except [increase]
 
@@ -381,6 +405,7 @@ inline fn Pager.list_fetches(edit self, batch: Batch, spare: Int) -> Int {
   @fetches.clear()
   for at in 0..@unsettled.size {
     invariant 0 <= speculative <= spare and 0 <= incoming <= 64 * at and speculative <= incoming
+    invariant spare > 0 or @plans_no_guess(batch)
     invariant incoming - speculative
       == @unsettled[..at].sum(block => (old self).missing_count(batch, block))
     invariant every fetch in @fetches {
@@ -468,7 +493,7 @@ fn Pager.count_remote_bytes(edit self, accesses: [Access]) {
 // Leaves the faults that keep bouncing on the host.
 fn Pager.pin_bouncing(edit self, block: Int, faults: PageSet) {
   proved require 0 <= block < @block_count() and (faults & ~@view(block).on_host) == 0
-  proved require @view(block).log == Log {}
+  proved require @view(block).log == Log {} and @pages.advice(block) is not :keep
   claim @differs_only_at(block, old self) and @view(block).has_only_pinned()
   claim never panics except [increase]
 
@@ -581,6 +606,7 @@ fn Pager.serve_in_place(edit self, batch: Batch, block: Int) -> PageSet {
 inline fn Pager.evict_wrong_guesses(edit self, batch: Batch, incoming: Int) {
   proved require @covers(batch)
   claim @keeps_pins(old self) and @keeps_waiting(old self, batch, no_block)
+  claim @pages.keeps_rank(:kept, old @pages)
   claim every block in 0..@block_count() {
     @missing_count(batch, block) == (old self).missing_count(batch, block)
   }
@@ -590,6 +616,7 @@ inline fn Pager.evict_wrong_guesses(edit self, batch: Batch, incoming: Int) {
 
   while @pages.vacant_frames < incoming {
     invariant @keeps_pins(old self) and @keeps_waiting(old self, batch, no_block) and @covers(batch)
+    invariant @pages.keeps_rank(:kept, old @pages)
     invariant every other in 0..@block_count() {
       @missing_count(batch, other) == (old self).missing_count(batch, other)
     }
@@ -597,7 +624,7 @@ inline fn Pager.evict_wrong_guesses(edit self, batch: Batch, incoming: Int) {
     decreases @guesses.evictable_count()
 
     block = @guesses.first_evictable() else return
-    @evict_from(batch, block, @pages.wrong(block) & ~batch.demands[block].needed, incoming)
+    @evict_from(batch, block, :unkept, @pages.wrong(block) & ~batch.demands[block].needed, incoming)
     if @pages.vacant_frames >= incoming { return }
     @guesses.pop_evictable()
   }
@@ -608,6 +635,7 @@ inline fn Pager.evict_wrong_guesses(edit self, batch: Batch, incoming: Int) {
 inline fn Pager.evict_left_blocks(edit self, batch: Batch, incoming: Int) {
   proved require @covers(batch)
   claim @keeps_pins(old self) and @keeps_waiting(old self, batch, no_block)
+  claim @pages.keeps_rank(:kept, old @pages)
   claim every block in 0..@block_count() {
     @missing_count(batch, block) == (old self).missing_count(batch, block)
   }
@@ -618,6 +646,7 @@ inline fn Pager.evict_left_blocks(edit self, batch: Batch, incoming: Int) {
   if @pages.vacant_frames < incoming { @streams.sort_left() }
   while @pages.vacant_frames < incoming {
     invariant @keeps_pins(old self) and @keeps_waiting(old self, batch, no_block) and @covers(batch)
+    invariant @pages.keeps_rank(:kept, old @pages)
     invariant every other in 0..@block_count() {
       @missing_count(batch, other) == (old self).missing_count(batch, other)
     }
@@ -626,7 +655,7 @@ inline fn Pager.evict_left_blocks(edit self, batch: Batch, incoming: Int) {
 
     use = @streams.newest_left() else return
     if streams.is_current(use, @pages) {
-      @evict_from(batch, use.block, ~batch.demands[use.block].needed, incoming)
+      @evict_from(batch, use.block, :unkept, ~batch.demands[use.block].needed, incoming)
     }
 
     if @pages.vacant_frames >= incoming { return }
@@ -638,20 +667,24 @@ inline fn Pager.evict_left_blocks(edit self, batch: Batch, incoming: Int) {
 // there's room for `incoming` pages or no such page is left.
 inline fn Pager.evict_unneeded(edit self, batch: Batch, rank: Rank, incoming: Int) {
   proved require @covers(batch)
+  proved require rank is :unkept
+    or @pages.vacant_frames >= incoming
+    or (@has_room and @may_evict_kept(batch, incoming))
+  claim @pages.keeps_rank(rank.other(), old @pages)
   claim @keeps_pins(old self) and @keeps_waiting(old self, batch, no_block)
   claim every block in 0..@block_count() {
     @missing_count(batch, block) == (old self).missing_count(batch, block)
   }
 
-  claim @pages.vacant_frames >= incoming or every block in 0..@block_count() {
-    (@pages.ranked(rank, block) & ~batch.demands[block].needed) == 0
-  }
-
+  claim @pages.vacant_frames >= incoming or @has_only_needed(rank, batch)
+  claim @pages.vacant_frames >= old @pages.vacant_frames
   claim never panics except [increase, one_more]
   claim terminates
 
   var next = @pages.queue(rank).oldest()
   while @pages.vacant_frames < incoming {
+    invariant @pages.keeps_rank(rank.other(), old @pages)
+      and @pages.vacant_frames >= old @pages.vacant_frames
     invariant next is none or next is some(block) and @pages.queue(rank).has(block)
     invariant @pages.vacant_frames >= incoming or every other in 0..@block_count() {
       (@pages.ranked(rank, other) & ~batch.demands[other].needed) == 0
@@ -668,7 +701,7 @@ inline fn Pager.evict_unneeded(edit self, batch: Batch, rank: Rank, incoming: In
     block = next else return
     proof recency.uses_differ(@pages.queue(rank), block)
     next = @pages.queue(rank).after(block)
-    @evict_from(batch, block, @pages.ranked(rank, block) & ~batch.demands[block].needed, incoming)
+    @evict_from(batch, block, rank, ~batch.demands[block].needed, incoming)
   }
 }
 
@@ -791,21 +824,24 @@ inline fn Pager.evict_served(edit self, batch: Batch, incoming: Int) {
 
   while @pages.vacant_frames < incoming {
     invariant @keeps_pins(old self) and @keeps_waiting(old self, batch, no_block) and @covers(batch)
+    invariant incoming <= @working_frames()
     decreases incoming - @pages.vacant_frames
 
-    prove @pages.frames_in_use() > 0
-    prove any block in 0..@block_count() { @pages.resident(block) != 0 }
+    proof pages.frames_are_ranked(@pages)
     rank: Rank = if @pages.kept_frames == @pages.frame_count { :kept } else { :unkept }
+    prove any other in 0..@block_count() { @pages.queue(rank).has(other) }
     block = @pages.queue(rank).newest() else panic("a frame that's in use has a block in a queue")
-    @evict_from(batch, block, @pages.ranked(rank, block), incoming)
+    prove (@pages.ranked(rank, block) & every_page) != 0
+    @evict_from(batch, block, rank, every_page, incoming)
   }
 }
 
-// Evicts as many of a block's candidates as it takes to make room for `incoming` pages.
+// Evicts as many of a block's candidates of one rank as it takes to make room for `incoming` pages.
 inline fn Pager.evict_from(
   edit self,
   batch: Batch,
   block: Int,
+  rank: Rank,
   candidates: PageSet,
   incoming: Int,
 ) {
@@ -813,10 +849,16 @@ inline fn Pager.evict_from(
 
   // A page that the batch needs is evicted only if the batch doesn't fit.
   proved require not @has_room or (candidates & batch.demands[block].needed) == 0
-  spec evictable = (old self).view(block).on_accelerator & candidates
+
+  // A kept page is evicted only as a last resort, and no page goes unless its frame is wanted.
+  proved require rank is :unkept or @may_evict_kept(batch, incoming)
+  claim @pages.keeps_rank(rank.other(), old @pages)
+  claim old @pages.vacant_frames <= @pages.vacant_frames <= incoming
+
+  spec evictable = (old @pages).ranked(rank, block) & candidates
   claim @keeps_pins(old self) and @keeps_waiting(old self, batch, no_block)
   claim @pages.differs_only_at(block, old @pages) and @pages.has_no_use_since(old @pages)
-  claim @pages.vacant_frames >= incoming or (@pages.resident(block) & candidates) == 0
+  claim @pages.vacant_frames >= incoming or (@pages.ranked(rank, block) & candidates) == 0
   claim if (candidates & batch.demands[block].needed) == 0 {
     @missing_count(batch, block) == (old self).missing_count(batch, block)
   }
@@ -827,7 +869,17 @@ inline fn Pager.evict_from(
   spec before = @view(block)
   residency = @pages.residency(block)
   shortfall = incoming - @pages.vacant_frames
-  victims = lowest(residency.held(:accelerator) & candidates, shortfall)
+  victims = lowest(@pages.ranked(rank, block) & candidates, shortfall)
+  prove evictable == (@pages.ranked(rank, block) & candidates)
+  prove evictable == 0 or evictable.count_ones() > 0
+  proof pages.each_page_has_one_rank(@pages, rank, block)
+  proof victims_have_one_rank(
+    before,
+    @pages.ranked(rank, block),
+    @pages.ranked(rank.other(), block),
+    candidates,
+    victims,
+  )
   proof evicting_is_sound(before, batch.demands[block], candidates, victims, @has_room)
   @pages.evict(block, victims)
   @guesses.record_eviction(block, victims)

@@ -16,6 +16,10 @@ pub type FrameCount = Int where 1 <= it <= 0xffff_ffff
 // other page on the accelerator is unkept.
 pub type Rank = unkept | kept
 
+pub spec fn Rank.other(self) -> Rank {
+  if self is :kept { :unkept } else { :kept }
+}
+
 // The order in which blocks were last used. A batch uses its blocks in ascending order, and then
 // again as it fetches pages for them.
 pub data Use { batch: Size, has_fetched: Bool, block: u32 }
@@ -40,7 +44,28 @@ type Block {
   has_fetched: Bool = false,
 }
 
+spec fn Block.keepable(self) -> PageSet {
+  if @advice is :keep { ~@wrong } else { 0 }
+}
+
+proof fn ranks_shrink(block: Block, pages: PageSet) {
+  spec left = block.residency.held(:accelerator) & ~pages
+  claim (left & block.keepable()) == (block.ranked(:kept) & ~pages)
+  claim (left & ~block.keepable()) == (block.ranked(:unkept) & ~pages)
+  claim block.ranked(:kept).count_ones()
+    == (pages & block.ranked(:kept)).count_ones() + (left & block.keepable()).count_ones()
+}
+
+proof fn ranks_grow(block: Block, pages: PageSet) {
+  spec held = block.residency.held(:accelerator) | pages
+  claim if (held & block.keepable()) == 0 { block.ranked(:kept) == 0 }
+  claim if (held & ~block.keepable()) == 0 { block.ranked(:unkept) == 0 }
+}
+
 inline fn Block.ranked(self, rank: Rank) -> PageSet {
+  claim result
+    == (@residency.held(:accelerator) & if rank is :kept { @keepable() } else { ~@keepable() })
+
   resident = @residency.held(:accelerator)
   if @advice is not :keep {
     return if rank is :kept { 0 } else { resident }
@@ -100,6 +125,11 @@ pub fn Pages.add(edit self, array_size: Size, block_count: Size) {
   claim @block_count() == block_count
   claim @extends(old self, array_size)
   claim every block in 0..block_count { @resident(block) == (old self).resident(block) }
+  claim @array_count() == (old self).array_count() + 1
+  claim every block in 0..block_count {
+    @advice(block)
+      == if block < (old self).block_count() { (old self).advice(block) } else { :automatic }
+  }
 
   array = u32(@traffic_by_array.size)
   @traffic_by_array.push(Traffic {})
@@ -110,6 +140,7 @@ pub fn Pages.add(edit self, array_size: Size, block_count: Size) {
     invariant pages_left == max(page_count - (@blocks.size - first) * 64, 0)
     invariant every block in first..@blocks.size {
       @blocks[block].array == array
+        and @blocks[block].advice is :automatic
         and @blocks[block].residency.held(:accelerator) == 0
         and every member in 0..64 {
           has_bit(@blocks[block].extent, member) == ((block - first) * 64 + member < page_count)
@@ -154,6 +185,8 @@ pub fn Pages.remove(edit self, first_block: Int, end_block: Int) {
 
 pub spec fn Pages.block_count(self) -> Int { @blocks.size }
 
+pub spec fn Pages.array_count(self) -> Int { @traffic_by_array.size }
+
 // Whether these are the pages of `before`, and then those of an array of this size.
 pub spec fn Pages.extends(self, before: Pages, array_size: Int) -> Bool {
   first = before.blocks.size * page_set.pages_per_block
@@ -173,9 +206,18 @@ pub spec fn Pages.has_page(self, page: Int) -> Bool {
     and has_bit(block.extent, page.floor_mod(page_set.pages_per_block))
 }
 
+// Like `advice`, for any number.
+pub spec fn Pages.advice_of(self, block: Int) -> Advice {
+  if 0 <= block < @blocks.size { @blocks[block].advice } else { :automatic }
+}
+
 // The block's pages that take a frame.
 pub spec fn Pages.resident(self, block: Int) -> PageSet {
   if 0 <= block < @blocks.size { @blocks[block].residency.held(:accelerator) } else { 0 }
+}
+
+pub spec fn Pages.kept(self, block: Int) -> PageSet {
+  if 0 <= block < @blocks.size { @blocks[block].ranked(:kept) } else { 0 }
 }
 
 pub spec fn Pages.frames_in_use(self) -> Int {
@@ -185,9 +227,62 @@ pub spec fn Pages.frames_in_use(self) -> Int {
   @blocks.sum(block => block.residency.held(:accelerator).count_ones())
 }
 
-pub spec fn Pages.has_layout_of(self, before: Pages) -> Bool {
+pub proof fn each_page_has_one_rank(pages: Pages, rank: Rank, block: Int) {
+  require 0 <= block < pages.block_count()
+  claim (pages.ranked(rank, block) | pages.ranked(rank.other(), block)) == pages.resident(block)
+  claim (pages.ranked(rank, block) & pages.ranked(rank.other(), block)) == 0
+}
+
+// The frames in use hold just the kept pages and the unkept ones.
+pub proof fn frames_are_ranked(pages: Pages) {
+  claim pages.kept_frames
+    == range_list(0, pages.block_count()).sum(block => pages.kept(block).count_ones())
+  claim pages.kept_frames <= pages.frames_in_use()
+  claim pages.kept_frames == 0
+    or any block in 0..pages.block_count() { pages.ranked(:kept, block) != 0 }
+  claim pages.kept_frames == pages.frames_in_use()
+    or any block in 0..pages.block_count() { pages.ranked(:unkept, block) != 0 }
+
+  sum_le(
+    pages.blocks,
+    block => block.ranked(:kept).count_ones(),
+    block => block.residency.held(:accelerator).count_ones(),
+  )
+  if every block in 0..pages.block_count() { pages.ranked(:unkept, block) == 0 } {
+    sum_same(
+      pages.blocks,
+      block => block.ranked(:kept).count_ones(),
+      block => block.residency.held(:accelerator).count_ones(),
+    )
+  }
+}
+
+pub spec fn Pages.has_extents_of(self, before: Pages) -> Bool {
   @blocks.size == before.blocks.size
+    and @array_count() == before.array_count()
     and every block in 0..@blocks.size { @blocks[block].extent == before.blocks[block].extent }
+}
+
+pub spec fn Pages.has_layout_of(self, before: Pages) -> Bool {
+  @has_extents_of(before)
+    and every block in 0..@blocks.size { @blocks[block].advice == before.blocks[block].advice }
+}
+
+// Whether every page is where it was, and nothing has been logged.
+pub spec fn Pages.has_places_of(self, before: Pages) -> Bool {
+  @blocks.size == before.blocks.size
+    and @vacant_frames == before.vacant_frames
+    and every block in 0..@blocks.size {
+      @blocks[block].residency == before.blocks[block].residency
+        and @log(block) == before.log(block)
+    }
+}
+
+// Whether the same pages have this rank.
+pub spec fn Pages.keeps_rank(self, rank: Rank, before: Pages) -> Bool {
+  @blocks.size == before.blocks.size
+    and (rank is :unkept or @kept_frames == before.kept_frames)
+    and every block in 0..@blocks.size { @ranked(rank, block) == before.ranked(rank, block) }
 }
 
 // Whether no block but this one has changed.
@@ -196,6 +291,7 @@ pub spec fn Pages.differs_only_at(self, block: Int, before: Pages) -> Bool {
     other == block
       or (@log(other) == before.log(other)
         and @blocks[other].residency == before.blocks[other].residency
+        and @blocks[other].wrong == before.blocks[other].wrong
         and @unkept_queue.last_use(other) == before.unkept_queue.last_use(other)
         and @kept_queue.last_use(other) == before.kept_queue.last_use(other))
   }
@@ -236,8 +332,14 @@ pub fn Pages.traffic(self, block: Int) -> edit Traffic { @traffic_by_array[@bloc
 
 // Changes the advice for an array's blocks. Only a change to remote moves any page.
 pub fn Pages.advise(edit self, first_block: Int, end_block: Int, advice: Advice) {
+  proved require 0 <= first_block <= end_block <= @block_count()
+  claim @has_advice(old self, first_block, end_block, advice)
+
   var moved = List<Use>()
   for block in first_block..end_block {
+    invariant @has_advice(old self, first_block, block, advice)
+    invariant every use in moved { use.block < @block_count() }
+
     if advice is :remote { @evict(block, @residency(block).held(:accelerator)) }
     changes_rank = (advice is :keep) != (@advice(block) is :keep)
     if changes_rank and @residency(block).held(:accelerator) != 0 { moved.push(@last_use(block)) }
@@ -249,12 +351,36 @@ pub fn Pages.advise(edit self, first_block: Int, end_block: Int, advice: Advice)
   }
 }
 
+// Whether just these blocks have been given the advice, and lost their frames only if it's remote.
+pub spec fn Pages.has_advice(
+  self,
+  before: Pages,
+  first_block: Int,
+  end_block: Int,
+  advice: Advice,
+) -> Bool {
+  @has_extents_of(before) and every block in 0..@blocks.size {
+    is_advised = first_block <= block < end_block
+    @advice(block) == (if is_advised { advice } else { before.advice(block) })
+      and if is_advised and advice is :remote {
+        @resident(block) == 0
+      } else {
+        @residency(block) == before.residency(block)
+      }
+  }
+}
+
 // Puts blocks that have just joined a queue where they belong in it. That moves each block that's
 // been used since the oldest of them.
 fn Pages.restore_order(edit self, rank: Rank, take uses: List<Use>) {
+  proved require every use in uses { use.block < @block_count() }
+  claim identical(@blocks, old @blocks)
+
   oldest = uses.min() else return
   var next = @queue(rank).newest()
   while next is some(block) {
+    invariant every use in uses { use.block < @block_count() }
+
     is_out_of_order = rank is :unkept and @advice(block) is :keep
     if @last_use(block) >= oldest {
       uses.push(@last_use(block))
@@ -272,6 +398,7 @@ fn Pages.restore_order(edit self, rank: Rank, take uses: List<Use>) {
 // Records which of the block's pages are wrong guesses.
 pub fn Pages.set_wrong(edit self, block: Int, wrong: PageSet) {
   proved require 0 <= block < @block_count()
+  claim @has_layout_of(old self) and @has_places_of(old self)
   claim never panics
 
   @rank_again(block, @advice(block), wrong)
@@ -280,6 +407,8 @@ pub fn Pages.set_wrong(edit self, block: Int, wrong: PageSet) {
 // Changes what decides the ranks of a block's pages.
 fn Pages.rank_again(edit self, block: Int, advice: Advice, wrong: PageSet) {
   proved require 0 <= block < @block_count()
+  claim @blocks
+    == (old @blocks).with_item_at(block, Block { ..(old @blocks)[block], advice, wrong })
   claim never panics
 
   before = @blocks[block]
@@ -299,6 +428,7 @@ inline fn join_or_leave(edit queue: Recency, block: Int, before: PageSet, after:
 // Notes that the accelerator has used the block in batch `now`.
 pub inline fn Pages.touch(edit self, block: Int, now: Size) {
   proved require 0 <= block < @block_count()
+  claim @has_layout_of(old self) and @has_places_of(old self)
   claim never panics
 
   @blocks[block].used_at = now
@@ -344,10 +474,12 @@ inline fn Pages.send(edit self, to: Side, block: Int, pages: PageSet) {
   claim @residency(block).held(to) == ((old self).residency(block).held(to) | pages)
   claim @residency(block).held(to.other()) == (old self).residency(block).held(to.other())
   claim @vacant_frames == old @vacant_frames - if to is :host { 0 } else { pages.count_ones() }
-  claim to is :accelerator or @has_no_use_since(old self)
+  claim to is :accelerator or (@has_no_use_since(old self) and @kept_frames == old @kept_frames)
+  claim @wrong(block) == (old self).wrong(block)
   claim never panics except [increase]
 
   proof page_set.count_of_union(@residency(block).held(to), pages)
+  proof ranks_grow(@blocks[block], pages)
   edit traffic = @traffic(block)
   increase(edit traffic.transfers, page_set.run_count(pages))
   if to is :accelerator {
@@ -380,15 +512,20 @@ pub inline fn Pages.make_writable(edit self, side: Side, block: Int, pages: Page
   claim @vacant_frames
     == old @vacant_frames
       + if side is :host { (pages & (old self).resident(block)).count_ones() } else { 0 }
-  claim @has_no_use_since(old self)
+  claim @kept_frames
+    == old @kept_frames
+      - if side is :host { (pages & (old self).ranked(:kept, block)).count_ones() } else { 0 }
+  claim @has_no_use_since(old self) and @wrong(block) == (old self).wrong(block)
   claim @log(block) == (old self).log(block).with_discarded(side.other(), pages)
   claim never panics
 
   @logs = proof_only(@logs.with_item_at(block, @log(block).with_discarded(side.other(), pages)))
   if side is :host {
     resident = @residency(block).held(:accelerator)
-    @vacant_frames += (pages & resident).count_ones()
     (unkept, kept) = (@ranked(:unkept, block), @ranked(:kept, block))
+    proof page_set.count_of_removal(resident, pages)
+    proof ranks_shrink(@blocks[block], pages)
+    @vacant_frames += (pages & resident).count_ones()
     if (unkept & ~pages) == 0 { @unkept_queue.remove(block) }
     if kept != 0 {
       @kept_frames -= (pages & kept).count_ones()
@@ -397,6 +534,12 @@ pub inline fn Pages.make_writable(edit self, side: Side, block: Int, pages: Page
   }
 
   @blocks[block].residency.make_writable(side, pages)
+  spec lost: PageSet = if side is :host { pages } else { 0 }
+  prove @blocks[block].ranked(:kept) == ((old @blocks)[block].ranked(:kept) & ~lost)
+  prove @blocks[block].ranked(:unkept) == ((old @blocks)[block].ranked(:unkept) & ~lost)
+  prove @blocks[block].ranked(:kept).count_ones()
+    == (old @blocks)[block].ranked(:kept).count_ones() + @kept_frames - old @kept_frames
+  proof sum_with(old @blocks, block, @blocks[block], each => each.ranked(:kept).count_ones())
 }
 
 // Frees the frames of pages that the accelerator holds. Only those that the host lacks are sent.
@@ -407,6 +550,9 @@ pub fn Pages.evict(edit self, block: Int, pages: PageSet) {
   claim @residency(block).held(:host) == ((old self).residency(block).held(:host) | pages)
   claim @vacant_frames == old @vacant_frames + pages.count_ones()
   claim @has_no_use_since(old self)
+  claim @ranked(:unkept, block) == ((old self).ranked(:unkept, block) & ~pages)
+  claim @ranked(:kept, block) == ((old self).ranked(:kept, block) & ~pages)
+  claim @kept_frames == old @kept_frames - (pages & (old self).ranked(:kept, block)).count_ones()
   spec before = (old self).log(block)
   claim @log(block) == Log { ..before, evicted: before.evicted | pages, lost: before.lost | pages }
   claim never panics except [increase]

@@ -88,7 +88,9 @@ pub fn Recency.newest(self) -> Int? {
 
 // Returns the next newer block than this one, which has to be in the queue.
 pub fn Recency.after(self, block: Int) -> Int? {
+  proved require 0 <= block < @block_count()
   claim if @has(block) { @is_next(@last_use(block), result) }
+  claim never panics
 
   block_of(@nodes[block + 1].newer)
 }

@@ -65,6 +65,30 @@ pub spec fn Pager.frames_needed(self, batch: Batch) -> Int {
     .sum(block => (batch.demand(block).needed & ~@pins(block)).count_ones())
 }
 
+// Whether kept pages may be evicted to make room for `incoming` pages. A batch that fits has to be
+// fetching no guess, and have emptied every frame that's neither kept nor needed. One that doesn't
+// fit has to find kept pages in every frame, and then gets just one.
+pub spec fn Pager.may_evict_kept(self, batch: Batch, incoming: Int) -> Bool {
+  if not @has_room {
+    return @pages.kept_frames == @pages.frame_count and incoming <= 1
+  }
+
+  @plans_no_guess(batch)
+    and @has_only_needed(:unkept, batch)
+    and incoming == @fetches.sum(fetch => fetch.pages.count_ones())
+}
+
+pub spec fn Pager.plans_no_guess(self, batch: Batch) -> Bool {
+  every fetch in @fetches { (fetch.pages & ~batch.demand(fetch.block).needed) == 0 }
+}
+
+// Whether the batch needs every page of this rank.
+pub spec fn Pager.has_only_needed(self, rank: Rank, batch: Batch) -> Bool {
+  every block in 0..@block_count() {
+    (@pages.ranked(rank, block) & ~batch.demand(block).needed) == 0
+  }
+}
+
 // Whether this is the batch that the pager has just finished.
 pub spec fn Pager.has_served(self, side: Side, batch: Batch) -> Bool {
   fits = side is :host or @fits(batch)

@@ -24,15 +24,34 @@ pub type Streams {
 
   // An entry goes stale when its block is used again. They're purged whenever the entries double.
   purge_size: Int = least_purge,
+  block_count: ProofOnly<Int> = proof_only(0),
 }
+  claim every position in @positions {
+    every block in position.blocks { block < @block_count }
+  }
+  claim every use in @left.items() { use.block < @block_count }
+  claim every use in @unsorted { use.block < @block_count }
 
 pub fn Streams.new() -> Streams { Streams {} }
 
-// Allows for the next array.
-pub fn Streams.add(edit self) { @positions.push(Position {}) }
+pub spec fn Streams.covers(self, pages: Pages) -> Bool {
+  @block_count == pages.block_count() and @positions.size == pages.array_count()
+}
+
+// Allows for the next array, which `pages` already has.
+pub fn Streams.add(edit self, pages: Pages) {
+  proved require @block_count <= pages.block_count() and @positions.size + 1 == pages.array_count()
+  claim @covers(pages)
+
+  @positions.push(Position {})
+  @block_count = proof_only(pages.block_count())
+}
 
 // Makes a stream of the array with these blocks, as if it had always been one.
 pub fn Streams.start(edit self, first_block: Int, end_block: Int, pages: Pages) {
+  proved require @covers(pages)
+  claim @covers(pages)
+
   @is_in_use = true
   var position = Position {}
   for block in first_block..end_block {
@@ -54,6 +73,9 @@ pub fn Streams.start(edit self, first_block: Int, end_block: Int, pages: Pages) 
 
 // Stops following an array, whose pages are then evicted like any others.
 pub fn Streams.stop(edit self, array: Int, pages: Pages) {
+  proved require @covers(pages)
+  claim @covers(pages)
+
   @forget(array)
   @unsorted.retain(use => pages.array_of(use.block) != array)
   @left.retain(use => pages.array_of(use.block) != array, is_newer)
@@ -64,6 +86,11 @@ pub fn Streams.forget(edit self, array: Int) { @positions[array] = Position {} }
 
 // Moves each stream that a batch touches. `pages` has to have recorded the batch's uses.
 pub inline fn Streams.record_batch(edit self, batch: Batch, now: Size, pages: Pages) {
+  proved require @covers(pages) and batch.demands.size == pages.block_count()
+  claim @covers(pages)
+  claim never panics
+  claim terminates
+
   if not @is_in_use { return }
   for block in batch.blocks() {
     if pages.advice(block) is not :stream { continue }
@@ -74,6 +101,8 @@ pub inline fn Streams.record_batch(edit self, batch: Batch, now: Size, pages: Pa
 }
 
 pub fn Streams.sort_left(edit self) {
+  claim never panics
+
   for use in @unsorted { @left.push(use, is_newer) }
   @unsorted.clear()
 }
@@ -93,6 +122,10 @@ pub inline fn is_current(use: Use, pages: Pages) -> Bool {
 }
 
 fn Streams.move_on(edit self, array: Int, now: Size, pages: Pages) {
+  proved require @covers(pages) and 0 <= array < pages.array_count()
+  claim @covers(pages)
+  claim never panics
+
   for at in 0..@positions[array].blocks.size {
     block = @positions[array].blocks[at]
     if pages.last_use(block).batch != now { @leave(block, pages) }
@@ -103,6 +136,9 @@ fn Streams.move_on(edit self, array: Int, now: Size, pages: Pages) {
 }
 
 fn Streams.leave(edit self, block: Int, pages: Pages) {
+  proved require @covers(pages) and 0 <= block < pages.block_count()
+  claim never panics
+
   if not takes_a_frame(block, pages) { return }
   @unsorted.push(pages.last_use(block))
   if @entry_count() < @purge_size { return }

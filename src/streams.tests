@@ -4,7 +4,7 @@ test "a stream that goes round and round with no eviction leaves few entries" {
   var pages = Pages.new(100, 0), batch = Batch.new(0), streams = Streams.new()
   pages.add(10 * 64, 10)
   batch.cover(10)
-  streams.add()
+  streams.add(pages)
   streams.start(0, 10, pages)
   pages.advise(0, 10, :stream)
   for block in 0..10 { pages.fetch(:accelerator, block, 1) }

@@ -227,3 +227,34 @@ proof fn needed_page_is_pinned_or_not(view: View, demand: Demand) {
 
   count_of_parts(demand.needed, view.pinned)
 }
+
+proof fn victims_have_one_rank(
+  view: View,
+  ranked: PageSet,
+  others: PageSet,
+  candidates: PageSet,
+  victims: PageSet,
+) {
+  require (ranked | others) == view.on_accelerator, (ranked & others) == 0
+  require (victims & ~(ranked & candidates)) == 0
+  claim (victims & ~(view.on_accelerator & candidates)) == 0
+  claim (victims & others) == 0 and (others & ~victims) == others
+  claim if victims == (ranked & candidates) { (ranked & ~victims & candidates) == 0 }
+}
+
+proof fn resident_page_is_needed_or_kept(
+  view: View,
+  demand: Demand,
+  kept: PageSet,
+  unkept: PageSet,
+) {
+  require view.is_sound(), (kept | unkept) == view.on_accelerator, (unkept & ~demand.needed) == 0
+  claim view.on_accelerator.count_ones() + view.missing(demand).count_ones()
+    == (demand.needed & ~view.pinned).count_ones() + (kept & ~demand.needed).count_ones()
+
+  count_of_parts(view.on_accelerator, demand.needed)
+  count_of_parts(demand.needed & ~view.pinned, view.on_accelerator)
+  prove (view.on_accelerator & ~demand.needed) == (kept & ~demand.needed)
+  prove (view.on_accelerator & demand.needed)
+    == (demand.needed & ~view.pinned & view.on_accelerator)
+}

@@ -135,6 +135,26 @@ proof fn sum_of_listed(blocks: [u32], count: Int, amount: fn(Int) -> Int) {
   }
 }
 
+proof fn sums_add(count: Int, first: fn(Int) -> Int, second: fn(Int) -> Int, both: fn(Int) -> Int) {
+  require count >= 0, every block in 0..count { first(block) + second(block) == both(block) }
+  decreases count
+  claim range_list(0, count).sum(first) + range_list(0, count).sum(second)
+    == range_list(0, count).sum(both)
+
+  if count > 0 { sums_add(count - 1, first, second, both) }
+}
+
+proof fn no_rank_is_left(pager: Pager, batch: Batch) {
+  require pager.covers(batch),
+    pager.has_only_needed(:unkept, batch),
+    pager.has_only_needed(:kept, batch)
+  claim every block in 0..pager.block_count() {
+    (pager.pages.resident(block) & ~batch.demands[block].needed) == 0
+  } by {
+    pages.each_page_has_one_rank(pager.pages, :kept, block)
+  }
+}
+
 // Once only needed pages are left, each needed page either has a frame or is missing.
 proof fn room_is_made(before: Pager, after: Pager, batch: Batch) {
   require after.keeps_pins(before), after.covers(batch)
@@ -158,6 +178,91 @@ proof fn room_is_made(before: Pager, after: Pager, batch: Batch) {
         == (batch.demand(block).needed & ~before.pins(block)).count_ones()
     } by {
       needed_page_is_held_or_missing(after.view(block), batch.demand(block))
+    }
+
+    sums_add(
+      after.block_count(),
+      block => after.pages.resident(block).count_ones(),
+      block => before.missing_count(batch, block),
+      block => (batch.demand(block).needed & ~before.pins(block)).count_ones(),
+    )
+  }
+}
+
+spec fn Pager.needed_kept(self, batch: Batch, block: Int) -> Int {
+  (@pages.kept(block) & batch.demand(block).needed).count_ones()
+}
+
+spec fn Pager.idle_kept(self, batch: Batch) -> Int {
+  range_list(0, @block_count())
+    .sum(block => (@pages.kept(block) & ~batch.demand(block).needed).count_ones())
+}
+
+proof fn kept_pages_are_idle_or_needed(pager: Pager, batch: Batch) {
+  require pager.covers(batch)
+
+  spec needed = batch.blocks().sum(block => pager.needed_kept(batch, block))
+  claim pager.pages.kept_frames == pager.idle_kept(batch) + needed
+  claim pager.idle_kept(batch) >= 0 and needed >= 0
+
+  pages.frames_are_ranked(pager.pages)
+  sum_of_listed(batch.blocks(), pager.block_count(), block => pager.needed_kept(batch, block))
+  prove every block in 0..pager.block_count() {
+    pager.pages.kept(block).count_ones()
+      == pager.needed_kept(batch, block)
+        + (pager.pages.kept(block) & ~batch.demand(block).needed).count_ones()
+  } by {
+    count_of_parts(pager.pages.kept(block), batch.demand(block).needed)
+  }
+
+  sums_add(
+    pager.block_count(),
+    block => pager.needed_kept(batch, block),
+    block => (pager.pages.kept(block) & ~batch.demand(block).needed).count_ones(),
+    block => pager.pages.kept(block).count_ones(),
+  )
+}
+
+proof fn idle_kept_is_same(before: Pager, after: Pager, batch: Batch) {
+  require after.pages.keeps_rank(:kept, before.pages)
+  claim after.idle_kept(batch) == before.idle_kept(batch)
+
+  prove every block in 0..after.block_count() {
+    after.pages.kept(block) == before.pages.kept(block)
+  }
+
+  sum_same(
+    range_list(0, after.block_count()),
+    block => (after.pages.kept(block) & ~batch.demand(block).needed).count_ones(),
+    block => (before.pages.kept(block) & ~batch.demand(block).needed).count_ones(),
+  )
+}
+
+// Once only needed and kept pages are left, each of those either has a frame or is missing.
+proof fn kept_pages_leave_room(before: Pager, after: Pager, batch: Batch) {
+  require after.keeps_pins(before), after.covers(batch), after.pages.keeps_rank(:kept, before.pages)
+  require every block in 0..after.block_count() {
+    after.missing_count(batch, block) == before.missing_count(batch, block)
+  }
+
+  spec blocks = range_list(0, after.block_count())
+  claim if after.has_only_needed(:unkept, batch) {
+    after.pages.frames_in_use() + blocks.sum(block => before.missing_count(batch, block))
+      == before.frames_needed(batch) + before.idle_kept(batch)
+  }
+
+  if after.has_only_needed(:unkept, batch) {
+    prove every block in 0..after.block_count() {
+      after.pages.resident(block).count_ones() + before.missing_count(batch, block)
+        == (batch.demand(block).needed & ~before.pins(block)).count_ones()
+          + (before.pages.kept(block) & ~batch.demand(block).needed).count_ones()
+    } by {
+      resident_page_is_needed_or_kept(
+        after.view(block),
+        batch.demand(block),
+        after.pages.kept(block),
+        after.pages.ranked(:unkept, block),
+      )
     }
   }
 }
