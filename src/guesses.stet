@@ -66,8 +66,6 @@ pub inline fn Guesses.record_batch(edit self, batch: Batch, now: Size, edit page
 
   var latest_start: Size = 0, partly_used = List<u32>()
   for block in batch.blocks() {
-    invariant pages.has_layout_of(old pages) and pages.has_places_of(old pages)
-
     needed = batch.demands[block].needed
     if (@records[block].open & needed) != 0 { @advance(block, now) }
     @records[block].open &= ~needed
@@ -147,8 +145,6 @@ fn Guesses.judge_idle_since(edit self, time: Size, edit pages: Pages) {
   claim terminates
 
   for _ in 0..@records.size {
-    invariant pages.has_layout_of(old pages) and pages.has_places_of(old pages)
-
     block = @unjudged.oldest() else return
     if @records[block].advanced_at > time { return }
     @unjudged.remove(block)

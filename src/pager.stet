@@ -357,7 +357,6 @@ inline fn Pager.prepare_fetches(edit self, batch: Batch, frames_needed: Int) {
   }
 
   proof room_is_made(listed, self, batch)
-  prove @keeps_pins(old self)
   proof pins_decide_frames(old self, listed, batch)
   prove every fetch in @fetches { @is_planned(batch, fetch) }
 }

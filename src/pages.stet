@@ -138,14 +138,6 @@ pub fn Pages.add(edit self, array_size: Size, block_count: Size) {
   var pages_left = array_size.ceil_div(1 << @page_shift)
   while @blocks.size < block_count {
     invariant pages_left == max(page_count - (@blocks.size - first) * 64, 0)
-    invariant every block in first..@blocks.size {
-      @blocks[block].array == array
-        and @blocks[block].advice is :automatic
-        and @blocks[block].residency.held(:accelerator) == 0
-        and every member in 0..64 {
-          has_bit(@blocks[block].extent, member) == ((block - first) * 64 + member < page_count)
-        }
-    }
 
     extent = page_set.lowest(page_set.every_page, pages_left)
     @blocks.push(Block { array, extent })
@@ -338,7 +330,6 @@ pub fn Pages.advise(edit self, first_block: Int, end_block: Int, advice: Advice)
   var moved = List<Use>()
   for block in first_block..end_block {
     invariant @has_advice(old self, first_block, block, advice)
-    invariant every use in moved { use.block < @block_count() }
 
     if advice is :remote { @evict(block, @residency(block).held(:accelerator)) }
     changes_rank = (advice is :keep) != (@advice(block) is :keep)

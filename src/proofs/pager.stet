@@ -207,13 +207,6 @@ proof fn kept_pages_are_idle_or_needed(pager: Pager, batch: Batch) {
 
   pages.frames_are_ranked(pager.pages)
   sum_of_listed(batch.blocks(), pager.block_count(), block => pager.needed_kept(batch, block))
-  prove every block in 0..pager.block_count() {
-    pager.pages.kept(block).count_ones()
-      == pager.needed_kept(batch, block)
-        + (pager.pages.kept(block) & ~batch.demand(block).needed).count_ones()
-  } by {
-    count_of_parts(pager.pages.kept(block), batch.demand(block).needed)
-  }
 
   sums_add(
     pager.block_count(),
@@ -230,12 +223,6 @@ proof fn idle_kept_is_same(before: Pager, after: Pager, batch: Batch) {
   prove every block in 0..after.block_count() {
     after.pages.kept(block) == before.pages.kept(block)
   }
-
-  sum_same(
-    range_list(0, after.block_count()),
-    block => (after.pages.kept(block) & ~batch.demand(block).needed).count_ones(),
-    block => (before.pages.kept(block) & ~batch.demand(block).needed).count_ones(),
-  )
 }
 
 // Once only needed and kept pages are left, each of those either has a frame or is missing.
