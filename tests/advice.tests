@@ -143,6 +143,23 @@ test "blocks that streams have left go in order of their use, whenever the advic
   }
 }
 
+test "an array that's no longer a stream goes in its old turn" {
+  var memory = Memory(4)
+  (table, rain) = (memory.allocate("table", 8), memory.allocate("rain", 8))
+  matrix = advised(edit memory, "matrix", 4 * 64 * page_size, :stream)
+  touch(edit memory, :accelerator, :read, table, [0])
+
+  // With a fourth block, the stream has already had to give up a page.
+  for block in 0..each(3, 4) {
+    touch(edit memory, :accelerator, :read, matrix, [block * 64])
+  }
+
+  expect layout(memory, table) == "s"
+  memory.advise(matrix, :automatic)
+  touch(edit memory, :accelerator, :read, rain, [0])
+  expect layout(memory, table) == "h"
+}
+
 test "a remote counter moves only the bytes that are written" {
   var memory = Memory(16, each(Options {}, Options { pinning: none }))
   counter = advised(edit memory, "counter", 8, :remote)
