@@ -214,6 +214,31 @@ test "advice for arrays that have wrong guesses agrees with the plain version" (
   }
 }
 
+test "with a page in each of many blocks, evictions under advice agree with the plain version" (
+  seed: u64,
+) {
+  set_time_limit(120s)
+  var rng = random.new(seed)
+  (frames, options) = (rng.between(2, 11), Options { page_size: 1 })
+  var memory = Memory(frames, options)
+  arrays = List.filled_by(3, _ => memory.allocate("matrix", 3 * 64 + 1))
+  var world = World { frames, options, memory, arrays }, model = Model.new(frames, options, arrays)
+  for _ in 0..60 {
+    if rng.chance(0.4) {
+      advice = if rng.chance(0.5) { Advice.automatic } else { random_advice(edit rng) }
+      advise_both(edit world, edit model, arrays[rng.below(3)], advice)
+    }
+
+    accesses = List.filled_by(rng.between(1, 3), _ => {
+      Access { kind: :read, address: arrays[rng.below(3)].address + rng.below(4) * 64, size: 1 }
+    })
+
+    run_both(edit world, edit model, :accelerator, accesses, edit rng)
+  }
+
+  expect_same_placement(world, model)
+}
+
 test "up to the first eviction, it agrees with a plain version that never backs off" (seed: u64) {
   var rng = random.new(seed), world = random_world(edit rng)
   var model = Model { ..Model.new(world.frames, world.options, world.arrays), backs_off: false }
