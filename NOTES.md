@@ -31,7 +31,7 @@ None.
 - A Memory needn't refuse another's array. One with the same name, address and size as its own
   passes for it, in `free`, `traffic`, `advise` and `advice`.
 - Addresses are never reused, so a stale one is always refused. The accepted cost is that a freed
-  array's page table stays: about 195 bytes for each block of 64 pages.
+  array's page table stays: about 210 bytes for each block of 64 pages.
 - The default pinning window is 64 batches, so a page that crosses less often is never pinned.
 - The host's faults are sorted, merged and grown as the accelerator's are, but it never backs off.
 - Neighbors of the accelerator's write fault are moved and arrive writable. Other neighbors, and all

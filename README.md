@@ -36,9 +36,10 @@ fn main() {
 |-|-|
 | `Memory(accelerator_pages, options)` | Makes the two memories. `Options` has `page_size`, `prefetch` and `pinning`, and can be left out. |
 | `allocate(name, size)`, `free(array)` | Makes an array of zero bytes, or releases one. |
+| `advise(array, advice)`, `advice(array)` | Says how an array is used, or asks what was last said. It's `:automatic`, `:keep`, `:stream` or `:remote`. |
 | `run(side, accesses, edit buffer)` | Runs a batch, with the same results as if it ran in order. The buffer has the accesses' bytes end to end, and must be exactly that long. |
 | `read`, `write`, `read_floats`, `write_floats` | Runs a batch of one access, of any length. |
-| `traffic(array)`, `report()` | Gives one array's counts, or a table of them all. |
+| `traffic(array)`, `report()` | Gives one array's counts, or a table of them all, which shows their advice unless all are automatic. |
 | `placement(address)`, `resident_pages()` | Says where a page is, or how many are on the accelerator. |
 
 An access that isn't inside one array fails its whole batch with `BadAddress`.
@@ -46,16 +47,19 @@ An access that isn't inside one array fails its whole batch with `BadAddress`.
 Use an array or an address only with the Memory that it came from. Every Memory hands out the same
 addresses, so a mix-up can read, write or free the wrong array with no error.
 
-In a loop, keep a scratch array instead of making a new one. Each GiB that's freed leaves 0.75 MiB
+In a loop, keep a scratch array instead of making a new one. Each GiB that's freed leaves 0.82 MiB
 of page table behind, for as long as the Memory lasts.
 
 [demo/main.stet](demo/main.stet) is a program to start from. It looks for drought tolerance markers
 in a matrix four times the size of the accelerator. Prefetching cuts that matrix's faults from
-12,288 to 1,344, and pinning cuts a watched counter's traffic from 50 MB to under 4.
+12,288 to 1,344, and pinning cuts a watched counter's traffic from 50 MB to under 4. Advice
+then cuts the counter's to 0.1 MB, and the matrix's from 50 MB to 42.
 
     stet build demo/main.stet -o tmp/demo && tmp/demo
 
 ## How a batch is served
+
+This is what happens to automatic arrays. [Advice](#advice) changes parts of it.
 
 1. **It's sorted and deduplicated,** so a page faults once, and a block's adjacent pages share a
    transfer. A read leaves a read-only copy on each side, and a write discards the other side's.
@@ -72,10 +76,63 @@ in a matrix four times the size of the accelerator. Prefetching cuts that matrix
 The link is simulated by recording where each page is and counting what crosses. A page's copies
 never differ, so its bytes are stored once, and a transfer copies nothing in real memory.
 
+## Advice
+
+Every array starts as `:automatic`, and you can change that at any time, as in
+`memory.advise(table, :keep)`. These have 1,024 frames, and count all the bytes that cross the link
+for the array.
+
+| Advice | It suits | For example | Automatic | Advised |
+|-|-|-|-:|-:|
+| `:keep` | An array that the accelerator reuses | A 2 MiB table that's read 8 times during a scan of 32 MiB | 16.8 MB | 2.1 MB |
+| | | A 64 KiB vector that's read 50 times after each of 20 updates | 34.2 MB | 1.3 MB |
+| `:stream` | One that's gone through from end to end | 10 passes over a matrix that's 10% too large | 46.1 MB | 8.4 MB |
+| `:remote` | One of which little is used between the host's turns | A counter that's written 100 times before each of the host's 40 looks | 168 KB | 32 KB |
+
+Wrong advice can cost more than good advice saves.
+
+| Advice | It's worse for | For example | Automatic | Advised |
+|-|-|-|-:|-:|
+| `:keep` | A page that bounces, since it's never pinned | The sides write a word in turn, 1,000 times each | 73 KB | 8.2 MB |
+| | Other arrays, once it's no longer used | 10 passes over 2 MiB, beside an idle table of 3 MiB | 2.1 MB | 21 MB |
+| | More than fits, which leaves no frame for a guess | 10 passes over a matrix that's 10% too large | 1,260 faults | 10,348 |
+| | A batch that doesn't fit, if it's left one frame | One batch over 32 MiB | 128 transfers | 7,184 |
+| `:stream` | A scan that looks back | A scan of 32 MiB that also reads 128 pages behind | 33.6 MB | 66.9 MB |
+| `:remote` | An array that's read again and again | 1,000 reads of 64 KiB | 66 KB | 66 MB |
+
+**Keep.** A *kept page* is one of the array's on the accelerator, other than a wrong guess. The
+array's pages are never pinned, and the host still takes one by writing it.
+- Prefetching, for any array, gets only the frames that hold neither a kept page nor a needed one.
+- A batch that fits evicts kept pages last, and only as many as it must.
+- A batch that doesn't fit works through the other frames. If kept pages hold every frame, it evicts
+  one, from the most recently used block, and works through that frame.
+
+**Stream.** A stream is *at* the blocks that were touched by the latest of the accelerator's batches
+to touch the array, even one from before the advice, and has *left* its other blocks. The blocks
+that it's at are treated as automatic, so a pass that's all one batch leaves none to evict early.
+
+**Remote.** The array's pages are evicted at once, and show as pinned for as long as the advice
+lasts. The accelerator's accesses count as remote bytes, and not as faults or pinned pages.
+
+So a batch evicts the pages that it doesn't need in this order, and a block's lowest pages first.
+1. Wrong guesses, lowest address first.
+2. Pages in blocks that any stream has left, most recently used block first.
+3. Other pages that aren't kept, least recently used block first.
+4. Kept pages, least recently used block first, if the batch fits.
+
+A batch uses its blocks in order of address, and then uses those that it fetches pages for again, in
+the same order. That settles every tie.
+
+A change of advice lifts the array's pins and forgets its crossings. It applies to the pages already
+on the accelerator, whose blocks keep their place in the order of use, and only a change to remote
+moves any. Repeating an array's advice changes nothing, and giving advice isn't a batch. Advice for
+an array that's freed or unknown fails with `NotAllocated`.
+
 ## When prefetching backs off
 
 A guess is wrong once the calculation has come round again without it. Only the accelerator's
-batches count here, and nothing changes until it has evicted a page.
+batches count here, and nothing changes until it has evicted a page to make room. Evictions for a
+change to remote don't count.
 
 - Each block's use is divided into **laps**, starting when it's first touched. A batch ends the lap,
   and begins the next, if it touches a page that was touched and then evicted during that lap.
@@ -130,9 +187,25 @@ them tiny, which leaves just the bookkeeping.
 | Random writes, most of which fetch a page and send one back | 120 ns | 110 ns |
 | A million random writes as one batch | 25 ns | 20 ns |
 
+[bench/advice.stet](bench/advice.stet) times that bookkeeping under each kind of advice, with the
+same count of pages in one array or in 4,096. It was run on a busier machine, so compare within a
+row.
+
+| Nanoseconds an access, for 1 and 4,096 arrays | Automatic | Keep | Stream | Remote |
+|-|-:|-:|-:|-:|
+| Random reads of resident pages, in batches of 256 | 31, 99 | 33, 114 | 58, 136 | 47, 108 |
+| Random writes, in batches of 256 | 191, 274 | 194, 221 | 309, 426 | 74, 134 |
+| A sweep, in batches of 256 | 11, 13 | 12, 13 | 12, 13 | 16, 17 |
+| A sweep, with a page to a batch | 66, 79 | 138, 157 | 86, 78 | 76, 82 |
+| A sweep, all in one batch | 13, 15 | 35, 36 | 15, 14 | 20, 19 |
+
+Those kept arrays are four times too large, so in the last two rows each page is a transfer of its
+own. A change of advice goes through the array's blocks, and may go through all the blocks on the
+accelerator. That took 2 to 4 ms for a 16 GiB array, and 0.2 ms for each of 10,000 small ones.
+
 ## What's proved, and what isn't
 
-**Proved,** for every sequence of calls. The claims are in [uvm.stet](uvm.stet), and
+**Proved,** for every sequence of calls, whatever advice is given. The claims are in [uvm.stet](uvm.stet), and
 [src/laws.stet](src/laws.stet) states the brief's rules a page at a time.
 - **You read what was last written,** on either side. A batch leaves memory and its buffer as its
   accesses would one by one, a new array is all zeros, and no call changes any other byte. Floats
@@ -146,6 +219,15 @@ them tiny, which leaves just the bookkeeping.
 - **Speculation never evicts a needed page.** A batch that fits evicts no page that it touches, and
   the accelerator's gives up none in any other way, except to pin it. One that doesn't fit fetches
   no other page.
+- **A kept page is evicted only as a last resort.** A batch that fits evicts one only if it's
+  fetching no guess, every frame holds a kept or a needed page, and its fetches still lack a frame.
+  One that doesn't fit evicts one only if kept pages hold every frame. That's proved of every call
+  to the one function by which a batch evicts.
+- **A remote array never takes a frame,** and all of its pages are pinned. No page of an array
+  that's advised to keep is ever pinned.
+- Advice changes no byte and no other array's advice, and nothing else changes an array's advice.
+  Only a change to remote moves a page. A change releases the array's record of crossings and pins
+  and no other array's, and a repeat or a refusal changes nothing.
 - A batch of the host's takes from the accelerator only the pages that it writes.
 - `resident_pages` is the number of pages that the accelerator holds, and never exceeds its size.
   `placement` agrees with the record of who holds each page.
@@ -166,7 +248,7 @@ them tiny, which leaves just the bookkeeping.
   counting traffic, batches or crossings overflows. That's proved of the whole of the four calls for
   one access, and of those two parts of `run`. Running out of real memory isn't covered.
 - They allow any choice of which pages to pin, which guesses to judge wrong, and which unneeded
-  pages to evict. So the rules above hold however prefetching backs off.
+  pages to evict before the kept ones. So the rules above hold however prefetching backs off.
 
 A program that imports the package proves some of this again in its own `stet prove` or release,
 which takes up to a minute the first time.
@@ -181,13 +263,15 @@ which takes up to a minute the first time.
 - Every traffic count, the array that it's reported under, and the report's table.
 - That the neighbors in a plan are really fetched.
 - Which guesses are judged wrong, and that none is before the first eviction.
+- Which blocks a stream has left, and that guesses get all the frames that kept pages leave.
 - Which pages are pinned and for how long, which are evicted first, how spare frames are shared
   among blocks, and which neighbors arrive writable.
 
 Those are compared, along with the bytes and every page's placement, with a plain version that does
 copy each page between two memories. Its random workloads have pages of 1 byte to 8 KiB, batches
-large enough for threads, all four calls for one access, and arrays that come and go. Two scripts
-run larger batches through optimized code, one of them 64 times the size of the accelerator.
+large enough for threads, all four calls for one access, arrays that come and go, and advice that
+changes. Two scripts run larger batches through optimized code, one of them 64 times the size of the
+accelerator.
 
 Other tests check that traffic stops if the sides share no page and the array fits, or if the
 accelerator repeats a calculation over columns that fit, in any order.
