@@ -205,8 +205,8 @@ accelerator. That took 2 to 4 ms for a 16 GiB array, and 0.2 ms for each of 10,0
 
 ## What's proved, and what isn't
 
-**Proved,** for every sequence of calls, whatever advice is given. The claims are in [uvm.stet](uvm.stet), and
-[src/laws.stet](src/laws.stet) states the brief's rules a page at a time.
+**Proved,** for every sequence of calls, whatever advice is given. The claims are in
+[uvm.stet](uvm.stet), and [src/laws.stet](src/laws.stet) states the brief's rules a page at a time.
 - **You read what was last written,** on either side. A batch leaves memory and its buffer as its
   accesses would one by one, a new array is all zeros, and no call changes any other byte. Floats
   are stored as their bits, with one pattern for every NaN.
