@@ -251,7 +251,7 @@ accelerator. That took 2 to 4 ms for a 16 GiB array, and 0.2 ms for each of 10,0
   pages to evict before the kept ones. So the rules above hold however prefetching backs off.
 
 A program that imports the package proves some of this again in its own `stet prove` or release,
-which takes up to a minute the first time.
+which takes about three minutes on four cores the first time.
 
 **Checked at run time,** with a panic
 - `run`'s buffer is exactly as long as its accesses.
