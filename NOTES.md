@@ -18,6 +18,8 @@ None.
     needed by my batch.
 12. A remote array never takes a frame.
 13. Whatever advice I give, and whenever, I read what was last written and every access is served.
+14. A batch that does nothing but overwrite whole pages fetches nothing.
+15. A batch with no write of a whole page skips no transfer, and is served by the other rules alone.
 
 ## Other rules
 - A page's bytes are stored once. It faults, takes a frame, is evicted and counts as traffic, but
@@ -33,16 +35,22 @@ None.
 - Addresses are never reused, so a stale one is always refused. The accepted cost is that a freed
   array's page table stays: about 210 bytes for each block of 64 pages.
 - The default pinning window is 64 batches, so a page that crosses less often is never pinned.
+- A write overwrites a page if that one write covers all of its bytes. A side that lacks the page
+  then takes it with no transfer. README.md has the exact rule.
+- That's only if the overwrite is the batch's first access to the page. After a read or a smaller
+  write the page is fetched, and what follows an overwrite makes no difference.
 - The host's faults are sorted, merged and grown as the accelerator's are, but it never backs off.
 - Neighbors of the accelerator's write fault are moved and arrive writable. Other neighbors, and all
   of the host's, arrive as read-only copies.
 - Writing a shared page is a fault, but transfers nothing and grows no neighborhood.
+- A page whose transfer is skipped grows no neighborhood, and is already there for other faults'.
+  It takes a frame, and puts its block in the order of use, just as if it had been fetched.
 - Pinned pages, and pages past an array's end, aren't counted as part of a neighborhood.
 - If the spare frames can't hold all of a batch's neighbors, those at the lowest addresses come.
 - Within a block, the lowest pages are evicted first, once no wrong guess is left. So pages that an
   earlier calculation used can stay in a busy block, and crowd out those of a later one that fits.
-- Pinning counts only the accelerator's batches as time. A prefetch doesn't count as a crossing,
-  but sending back an evicted page does.
+- Pinning counts only the accelerator's batches as time. A prefetch or a skipped transfer doesn't
+  count as a crossing, but sending back an evicted page does.
 - A pin that has run out is lifted when the accelerator next touches its block.
 - Each array is advised as automatic, keep, stream or remote. README.md has the exact rules.
 - Advice holds whatever the options are, so a remote array is pinned even with pinning off.
