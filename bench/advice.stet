@@ -3,7 +3,10 @@
 import random
 import uvm { Access, Advice, Kind, Memory, Options }
 
-const page_size = 8
+const word_size = 8
+
+// A write of one word doesn't overwrite a page of two, so its page is still fetched.
+const page_size = 2 * word_size
 const page_count = 1 << 20
 const accelerator_pages = 1 << 18
 
@@ -22,10 +25,10 @@ fn time_batches(workload: Workload, advice: Advice, array_count: Size) -> F64 {
 
   for address in addresses[..accelerator_pages] { _ = memory.read(:accelerator, address, 1) }
   accesses = workload.pages.map(page => {
-    Access { kind: workload.kind, address: addresses[page], size: page_size }
+    Access { kind: workload.kind, address: addresses[page], size: word_size }
   })
 
-  var buffer = List.filled(workload.batch_size * page_size, u8(1))
+  var buffer = List.filled(workload.batch_size * word_size, u8(1))
   start = Clock.monotonic()
 
   // allow(slow-guard): checking the buffer's size is part of what's timed

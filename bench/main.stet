@@ -46,6 +46,7 @@ fn time_workloads(page_size: uvm.PageSize) {
 fn main() {
   time_workloads(4096)
 
-  // With pages of one word the array fits in the processor's cache, which leaves the bookkeeping.
-  time_workloads(word_size)
+  // With tiny pages the array fits in the processor's cache, which leaves the bookkeeping. They
+  // have two words, so that a write of one doesn't overwrite its page.
+  time_workloads(2 * word_size)
 }

@@ -8,7 +8,7 @@ import uvm {
   Traffic, float_size,
 }
 import ./worlds {
-  World, pages_of, random_advice, random_batch, random_pass, random_side, random_world,
+  World, first_bytes, pages_of, random_advice, random_batch, random_pass, random_side, random_world,
   scattered_batch, world_with_pages,
 }
 
@@ -172,14 +172,14 @@ test "repeated passes over columns agree with the plain version" (seed: u64) {
   var rng = random.new(seed)
   (page_count, batches) = random_pass(edit rng)
   used = Set.of(batches.flat_map(pages => pages)).size
-  (frames, options) = (1 + used * rng.between(60, 120) / 100, Options { page_size: 1 })
+  page_size = each(1, 2)
+  (frames, options) = (1 + used * rng.between(60, 120) / 100, Options { page_size })
   var memory = Memory(frames, options)
-  arrays = [memory.allocate("matrix", page_count)].list()
+  arrays = [memory.allocate("matrix", page_count * page_size)].list()
   var world = World { frames, options, memory, arrays }, model = Model.new(frames, options, arrays)
   for _ in 0..3 {
     for pages in batches {
-      kind = Kind.all[rng.below(2)]
-      accesses = pages.map(page => Access { kind, address: arrays[0].address + page, size: 1 })
+      accesses = first_bytes(Kind.all[rng.below(2)], arrays[0], page_size, pages)
       run_both(edit world, edit model, :accelerator, accesses, edit rng)
     }
 
@@ -190,9 +190,10 @@ test "repeated passes over columns agree with the plain version" (seed: u64) {
 test "advice for arrays that have wrong guesses agrees with the plain version" (seed: u64) {
   set_time_limit(120s)
   var rng = random.new(seed)
-  (frames, options) = (rng.between(20, 200), Options { page_size: 1 })
+  page_size = each(1, 2)
+  (frames, options) = (rng.between(20, 200), Options { page_size })
   var memory = Memory(frames, options)
-  arrays = [128, 128, 64, 64].list().map(size => memory.allocate("matrix", size))
+  arrays = [128, 128, 64, 64].list().map(pages => memory.allocate("matrix", pages * page_size))
   var world = World { frames, options, memory, arrays }, model = Model.new(frames, options, arrays)
   for _ in 0..40 {
     if rng.chance(0.5) {
@@ -203,9 +204,10 @@ test "advice for arrays that have wrong guesses agrees with the plain version" (
     var accesses = List<Access>()
     for _ in 0..rng.between(1, 3) {
       array = arrays[rng.below(4)]
-      (first, kind) = (array.address + rng.below(array.size / 32) * 32, Kind.all[rng.below(2)])
-      for address in first..first + 32 by 4 {
-        accesses.push(Access { kind, address, size: if rng.chance(0.03) { 4 } else { 3 } })
+      (first, kind) = (rng.below(array.size / page_size / 32) * 32, Kind.all[rng.below(2)])
+      for start in first..first + 32 by 4 {
+        pages = List.filled_by(if rng.chance(0.03) { 4 } else { 3 }, at => start + at)
+        accesses.extend(first_bytes(kind, array, page_size, pages))
       }
     }
 

@@ -3,7 +3,7 @@
 import random { Rng }
 import uvm { Access, Advice, Memory, Options, Pinning, Placement, Side, Traffic }
 import ./worlds {
-  World, pages_of, random_advice, random_batch, random_pass, random_side, random_world,
+  World, first_bytes, pages_of, random_advice, random_batch, random_pass, random_side, random_world,
 }
 
 const batch_count = 40
@@ -118,21 +118,18 @@ test "if the sides share no page and there's room, traffic stops and nothing is 
 
   // A page has to cross once to be used at all, so at 1 every page would count as bouncing.
   pinning = Pinning { crossings: rng.between(2, 4), duration: rng.between(1, 8) }
-  options = Options { page_size: 1, pinning: if rng.chance(0.7) { pinning } else { none } }
+  page_size = each(1, 2)
+  options = Options { page_size, pinning: if rng.chance(0.7) { pinning } else { none } }
   var memory = Memory(page_count, options)
-  soil = memory.allocate("soil", page_count)
+  soil = memory.allocate("soil", page_count * page_size)
 
   // The array is cut into rows. Most are given to one side, and the rest are left alone.
-  var rows = List<(Side, Access)>(), start = 0
+  var rows = List<(Side, List<Access>)>(), start = 0
   while start < page_count {
     size = min(1 + (rng.below(40) >> rng.below(5)), page_count - start)
-    access = Access {
-      kind: if rng.chance(0.7) { :write } else { :read },
-      address: soil.address + start,
-      size,
-    }
-
-    if rng.chance(0.8) { rows.push((random_side(edit rng), access)) }
+    kind: uvm.Kind = if rng.chance(0.7) { :write } else { :read }
+    accesses = first_bytes(kind, soil, page_size, List.filled_by(size, at => start + at))
+    if rng.chance(0.8) { rows.push((random_side(edit rng), accesses)) }
     start += size
   }
 
@@ -140,9 +137,9 @@ test "if the sides share no page and there's room, traffic stops and nothing is 
   for round in 0..8 {
     before = memory.traffic(soil)
     rng.shuffle(edit rows)
-    for (side, access) in rows {
-      var buffer = rng.bytes(access.size)
-      memory.run(side, [access], edit buffer)
+    for (side, accesses) in rows {
+      var buffer = rng.bytes(accesses.size)
+      memory.run(side, accesses, edit buffer)
     }
 
     after = memory.traffic(soil)
@@ -158,15 +155,15 @@ test "a repeated calculation stops moving pages if the ones that it uses fit" (s
   used = Set.of(batches.flat_map(pages => pages)).size
   frames = used + (rng.below(used) >> rng.below(8))
   pinning = Pinning { crossings: rng.between(2, 4), duration: rng.between(1, 8) }
-  options = Options { page_size: 1, pinning: if rng.chance(0.5) { pinning } else { none } }
+  page_size = each(1, 2)
+  options = Options { page_size, pinning: if rng.chance(0.5) { pinning } else { none } }
   var memory = Memory(frames, options)
-  soil = memory.allocate("soil", page_count)
+  soil = memory.allocate("soil", page_count * page_size)
   kinds = batches.map(_ => uvm.Kind.all[rng.below(2)])
   for pass in 0..30 {
     before = memory.traffic(soil)
     for at, pages in batches {
-      accesses =
-        pages.map(page => Access { kind: kinds[at], address: soil.address + page, size: 1 })
+      accesses = first_bytes(kinds[at], soil, page_size, pages)
       var buffer = List.filled(pages.size, u8(0))
       memory.run(:accelerator, accesses, edit buffer)
     }
