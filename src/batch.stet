@@ -14,8 +14,9 @@ pub type Kind = read | write
 // A read or a write of `size` bytes, which may span any number of one array's pages.
 pub data Access { kind: Kind, address: Int, size: Size }
 
-// What's asked of one block. A page that's written is also needed.
-pub data Demand { needed: PageSet = 0, written: PageSet = 0 }
+// What's asked of one block. A page that's written is also needed. One is `overwritten` if the
+// first access to it writes all of its bytes, so that nothing looks at what it held before.
+pub data Demand { needed: PageSet = 0, written: PageSet = 0, overwritten: PageSet = 0 }
 
 // The part of an access's demand on a block that earlier accesses had already made.
 pub data Repeat { block: Int, demand: Demand }
@@ -37,6 +38,7 @@ pub type Batch {
   claim lists_blocks(@touched[..@block_count], @demands)
   claim is_ascending(@touched[..@block_count])
   claim every demand in @demands { (demand.written & ~demand.needed) == 0 }
+  claim every demand in @demands { (demand.overwritten & ~demand.written) == 0 }
   claim every repeat in @repeats { 0 <= repeat.block < @demands.size }
 
 pub fn Batch.new(page_shift: PageShift) -> Batch { Batch { page_shift } }
@@ -88,14 +90,12 @@ pub spec fn Batch.has_merged(self, accesses: [Access]) -> Bool {
 // What the first `count` accesses ask of a block.
 pub spec fn demand_of(accesses: [Access], count: Int, page_shift: PageShift, block: Int) -> Demand {
   decreases count
-  claim (result.written & ~result.needed) == 0
+  claim (result.written & ~result.needed) == 0 and (result.overwritten & ~result.written) == 0
 
   if not (0 < count <= accesses.size) { return Demand {} }
-  access = accesses[count - 1]
   joined(
     demand_of(accesses, count - 1, page_shift, block),
-    access.kind,
-    pages_in(access, page_shift, block),
+    asked_by(accesses[count - 1], page_shift, block),
   )
 }
 
@@ -123,11 +123,30 @@ pub spec fn touches(access: Access, page_shift: PageShift, page: Int) -> Bool {
     and access.address >> page_shift <= page <= (access.address + access.size - 1) >> page_shift
 }
 
-spec fn joined(demand: Demand, kind: Kind, pages: PageSet) -> Demand {
+spec fn joined(earlier: Demand, later: Demand) -> Demand {
   Demand {
-    needed: demand.needed | pages,
-    written: if kind is :write { demand.written | pages } else { demand.written },
+    needed: earlier.needed | later.needed,
+    written: earlier.written | later.written,
+    overwritten: earlier.overwritten | (later.overwritten & ~earlier.needed),
   }
+}
+
+spec fn asked_by(access: Access, page_shift: PageShift, block: Int) -> Demand {
+  pages = pages_in(access, page_shift, block)
+  if access.kind is :read { return Demand { needed: pages } }
+  Demand {
+    needed: pages,
+    written: pages,
+    overwritten: pages & filled_in(access, page_shift, block),
+  }
+}
+
+// The pages of a block in which the access has every byte.
+spec fn filled_in(access: Access, page_shift: PageShift, block: Int) -> PageSet {
+  first = ((access.address - 1) >> page_shift) + 1 - block * pages_per_block
+  last = ((access.address + access.size) >> page_shift) - 1 - block * pages_per_block
+  if last < 0 or first >= pages_per_block or last < first { return 0 }
+  page_set.span(max(first, 0), min(last, pages_per_block - 1))
 }
 
 // The pages of a block in which the access has a byte.
@@ -205,7 +224,9 @@ simd fn merge(
       invariant every repeat in repeats { 0 <= repeat.block < demands.size }
 
       prove pages == pages_in(access, page_shift, block) and pages != 0
-      asked = Demand { needed: pages, written: pages & writes }
+      written = pages & writes
+      overwritten = written & whole_pages(access, page_shift, block)
+      asked = Demand { needed: pages, written, overwritten }
       count = add_demand(block, asked, edit demands, edit touched, count, edit repeats)
     })
   }
@@ -227,17 +248,18 @@ inline fn add_demand(
   proved require 0 <= count <= demands.size and lists_blocks(touched[..count], demands)
   claim never panics
   claim 0 <= result <= demands.size and lists_blocks(touched[..result], demands)
-  claim demands == (old demands).with_item_at(block, Demand {
-    needed: (old demands)[block].needed | asked.needed,
-    written: (old demands)[block].written | asked.written,
-  })
-
+  claim demands == (old demands).with_item_at(block, joined((old demands)[block], asked))
   claim every at, repeat in repeats {
     repeat.block == block or (at < old repeats.size and repeat == (old repeats)[at])
   }
 
-  Demand { needed, written } = demands[block]
-  demands[block] = Demand { needed: needed | asked.needed, written: written | asked.written }
+  Demand { needed, written, overwritten } = demands[block]
+  demands[block] = Demand {
+    needed: needed | asked.needed,
+    written: written | asked.written,
+    overwritten: overwritten | (asked.overwritten & ~needed),
+  }
+
   touched[count] = u32(block)
   if (needed & asked.needed) != 0 {
     demand = Demand { needed: needed & asked.needed, written: written & asked.written }
@@ -273,6 +295,21 @@ pub inline fn each_block(access: Access, page_shift: PageShift, visit: fn(Int, P
   }
 
   visit(last >> block_shift, pages & page_set.span(0, member_of(last)))
+}
+
+// Returns the pages of a block in which the access has every byte. No access goes past its array's
+// end, so a short last page is never one of them.
+inline fn whole_pages(access: Access, page_shift: PageShift, block: Int) -> PageSet {
+  proved require 0 <= access.address and access.address + access.size <= Int.max_value()
+  proved require 0 <= block < 1 << 32
+  claim result == filled_in(access, page_shift, block)
+  claim never panics
+
+  if access.size < 1 << page_shift { return 0 }
+  start = block * pages_per_block
+  first = max(((access.address - 1) >> page_shift) + 1 - start, 0)
+  end = min(((access.address + access.size) >> page_shift) - start, pages_per_block)
+  if first < end { page_set.span(first, end - 1) } else { 0 }
 }
 
 // Counts the access's bytes that are in some of a block's pages.

@@ -43,3 +43,27 @@ test "a load forgets the last batch, and an empty access needs no page" {
   expect batch.blocks().is_empty() and batch.repeats.is_empty()
   expect batch.demands.all(demand => demand == Demand {})
 }
+
+test "a write overwrites the pages of which it has every byte, in each of its blocks" {
+  (address, size, expected) = each(
+    (8, 8, [0b10, 0]),
+    (8, 7, [0, 0]),
+    (9, 7, [0, 0]),
+    (9, 14, [0, 0]),
+    (4, 24, [0b110, 0]),
+    (503, 18, [1 << 63, 0b1]),
+    (505, 15, [0, 0b1]),
+    (0, 513, [page_set.every_page, 0]),
+  )
+  write = Access { kind: :write, address, size }
+  expect loaded([write], 2).demands.map(demand => demand.overwritten) == expected
+  expect loaded([Access { ..write, kind: :read }], 2).demands.all(demand => demand.overwritten == 0)
+}
+
+test "a page is overwritten only by the first access to it" {
+  whole = Access { kind: :write, address: 0, size: 16 }
+  other = Access { kind: each(Kind.all), address: 8, size: 4 }
+  expect loaded([whole, other], 1).demands[0].overwritten == 0b11
+  expect loaded([other, whole], 1).demands[0].overwritten == 0b01
+  expect loaded([other, Access { ..other, address: 12 }], 1).demands[0].overwritten == 0
+}
