@@ -17,7 +17,8 @@ import ./residency { Side }
 import ./streams { Streams }
 import ./traffic { increase }
 
-// The pages that are to be sent to one side for a block, and those that it's likely to write.
+// The pages that are to come to one side for a block, and those that it's likely to write. A page
+// that the batch overwrites comes like any other, but with no transfer.
 type Fetch { block: Int, pages: PageSet, writable: PageSet }
 
 // How many blocks ahead to start loading a history.
@@ -539,6 +540,7 @@ inline fn Pager.plan(edit self, side: Side, batch: Batch, block: Int, spare: Int
 }
 
 // The neighbors of a write reach the accelerator writable, or each would fault again when written.
+// An overwritten page grows no neighborhood, and is already there for those of other faults.
 inline fn choose_fetch(
   block: Int,
   demand: Demand,
@@ -551,7 +553,8 @@ inline fn choose_fetch(
   claim result.block == block and result.is_for(demand, held, movable)
 
   // It takes as much of the missing pages' neighborhoods as there's room for, but no wrong guess.
-  spec grown = neighborhoods.grow(demand.needed & movable & ~held, held, movable) & ~wrong
+  spec there = held | demand.overwritten
+  spec grown = neighborhoods.grow(demand.needed & movable & ~there, there, movable) & ~wrong
   claim (result.pages & ~demand.needed & ~grown) == 0
   claim (result.pages & ~demand.needed).count_ones() == min(grown.count_ones(), spare)
   claim never panics
@@ -559,12 +562,13 @@ inline fn choose_fetch(
   missing = demand.needed & movable & ~held
   written = missing & demand.written
   exact = Fetch { block, pages: missing, writable: written }
-  if missing == 0 or spare == 0 { return exact }
+  sent = missing & ~demand.overwritten
+  if sent == 0 or spare == 0 { return exact }
 
-  neighbors = lowest(neighborhoods.grow(missing, held, movable) & ~wrong, spare)
+  neighbors = lowest(neighborhoods.grow(sent, held | demand.overwritten, movable) & ~wrong, spare)
   if neighbors == 0 { return exact }
 
-  around_writes = neighborhoods.grow(written, held | missing, movable)
+  around_writes = neighborhoods.grow(written & sent, held | missing, movable)
   fetch = Fetch {
     block,
     pages: missing | neighbors,
@@ -773,20 +777,21 @@ inline fn Pager.serve_round(
 }
 
 // A speculative crossing isn't held against a page, or a wrong guess could pin one that only the
-// accelerator uses.
+// accelerator uses. An overwritten page doesn't cross at all.
 inline fn Pager.send(edit self, to: Side, batch: Batch, block: Int, pages: PageSet) {
   proved require batch.demands.size == @block_count()
     and 0 <= block < @block_count()
     and @view(block).can_fetch(to, pages)
   proved require to is :host or pages.count_ones() <= @pages.vacant_frames
   claim @differs_only_at(block, old self) and @keeps_pins(old self)
-  claim @view(block) == (old self).view(block).after_fetch(to, pages)
+  claim @view(block) == (old self).view(block).after_fetch(to, batch.demands[block], pages)
   claim to is :host or @pages.vacant_frames == old @pages.vacant_frames - pages.count_ones()
   claim never panics except [increase, one_more]
 
-  proof fetching_is_sound(@view(block), to, pages)
-  @pages.fetch(to, block, pages)
-  @bounces.record_crossing(block, pages & batch.demands[block].needed)
+  demand = batch.demands[block]
+  proof fetching_is_sound(@view(block), to, demand, pages)
+  @pages.fetch(to, block, pages, demand.overwritten)
+  @bounces.record_crossing(block, pages & demand.needed & ~demand.overwritten)
 }
 
 inline fn Pager.make_writable(edit self, side: Side, block: Int, pages: PageSet) {

@@ -79,7 +79,10 @@ pub data Log {
   // The pages whose accesses have been served, by the side whose copy they used.
   served_on_host: PageSet = 0,
   served_on_accelerator: PageSet = 0,
+
+  // The pages that have come to a side, with their contents and without.
   fetched: PageSet = 0,
+  skipped: PageSet = 0,
   evicted: PageSet = 0,
 
   // The pages of which the accelerator has had to give up any copy, whether by eviction or not.
@@ -437,27 +440,27 @@ inline fn Pages.requeue(edit self, rank: Rank, block: Int) {
   if rank is :kept { @kept_queue.touch(block) } else { @unkept_queue.touch(block) }
 }
 
-// Brings pages to a side that lacks them.
-pub inline fn Pages.fetch(edit self, to: Side, block: Int, pages: PageSet) {
+// Brings pages to a side that lacks them. Any that are to be `overwritten` need no transfer.
+pub inline fn Pages.fetch(edit self, to: Side, block: Int, pages: PageSet, overwritten: PageSet) {
   proved require 0 <= block < @block_count() and (pages & @residency(block).held(to)) == 0
   proved require to is :host or pages.count_ones() <= @vacant_frames
 
   // No batch fetches a page twice.
-  proved require (pages & @log(block).fetched) == 0
+  proved require (pages & (@log(block).fetched | @log(block).skipped)) == 0
   claim @differs_only_at(block, old self)
   claim @residency(block).held(to) == ((old self).residency(block).held(to) | pages)
   claim @residency(block).held(to.other()) == (old self).residency(block).held(to.other())
   claim @vacant_frames == old @vacant_frames - if to is :host { 0 } else { pages.count_ones() }
-  claim @log(block)
-    == Log { ..(old self).log(block), fetched: (old self).log(block).fetched | pages }
+  claim @log(block) == (old self).log(block).with_arrived(pages & ~overwritten, pages & overwritten)
   claim never panics except [increase]
 
-  @send(to, block, pages)
-  spec log = @log(block)
-  @logs = proof_only(@logs.with_item_at(block, Log { ..log, fetched: log.fetched | pages }))
+  sent = pages & ~overwritten
+  @deliver(to, block, pages, sent)
+  @logs = proof_only(@logs.with_item_at(block, @log(block).with_arrived(sent, pages & overwritten)))
 }
 
-inline fn Pages.send(edit self, to: Side, block: Int, pages: PageSet) {
+// Has a side hold pages that it lacks, of which only those that are `sent` cross the link.
+inline fn Pages.deliver(edit self, to: Side, block: Int, pages: PageSet, sent: PageSet) {
   require (pages & @residency(block).held(to)) == 0
   proved require 0 <= block < @block_count()
   proved require to is :host or pages.count_ones() <= @vacant_frames
@@ -472,12 +475,12 @@ inline fn Pages.send(edit self, to: Side, block: Int, pages: PageSet) {
   proof page_set.count_of_union(@residency(block).held(to), pages)
   proof ranks_grow(@blocks[block], pages)
   edit traffic = @traffic(block)
-  increase(edit traffic.transfers, page_set.run_count(pages))
+  increase(edit traffic.transfers, page_set.run_count(sent))
   if to is :accelerator {
-    increase(edit traffic.bytes_to_accelerator, pages.count_ones() << @page_shift)
+    increase(edit traffic.bytes_to_accelerator, sent.count_ones() << @page_shift)
     @vacant_frames -= pages.count_ones()
   } else {
-    increase(edit traffic.bytes_to_host, pages.count_ones() << @page_shift)
+    increase(edit traffic.bytes_to_host, sent.count_ones() << @page_shift)
   }
 
   edit it = @blocks[block]
@@ -548,7 +551,8 @@ pub fn Pages.evict(edit self, block: Int, pages: PageSet) {
   claim @log(block) == Log { ..before, evicted: before.evicted | pages, lost: before.lost | pages }
   claim never panics except [increase]
 
-  @send(:host, block, pages & ~@residency(block).held(:host))
+  written = pages & ~@residency(block).held(:host)
+  @deliver(:host, block, written, written)
   @make_writable(:host, block, pages)
   increase(edit @traffic(block).evicted_pages, pages.count_ones())
   spec log = @log(block)
@@ -577,6 +581,10 @@ pub spec fn Log.with_served(self, side: Side, pages: PageSet) -> Log {
     :host => Log { ..self, served_on_host: @served_on_host | pages }
     :accelerator => Log { ..self, served_on_accelerator: @served_on_accelerator | pages }
   }
+}
+
+pub spec fn Log.with_arrived(self, fetched: PageSet, skipped: PageSet) -> Log {
+  Log { ..self, fetched: @fetched | fetched, skipped: @skipped | skipped }
 }
 
 pub spec fn Log.with_discarded(self, side: Side, pages: PageSet) -> Log {

@@ -14,7 +14,7 @@ test "the queues stay in order of use, whatever is advised and judged" (seed: u6
       pages.start_batch()
       pages.set_wrong(block, 0)
       pages.touch(block, now)
-      pages.fetch(:accelerator, block, 0b11 & ~pages.residency(block).held(:accelerator))
+      pages.fetch(:accelerator, block, 0b11 & ~pages.residency(block).held(:accelerator), 0)
     }
 
     ordinary = pages.list_queue(:unkept).filter(other => pages.advice(other) is not :keep)

@@ -7,7 +7,7 @@ test "a stream that goes round and round with no eviction leaves few entries" {
   streams.add(pages)
   streams.start(0, 10, pages)
   pages.advise(0, 10, :stream)
-  for block in 0..10 { pages.fetch(:accelerator, block, 1) }
+  for block in 0..10 { pages.fetch(:accelerator, block, 1, 0) }
   for now in 1..1000 {
     batch.load([Access { kind: :read, address: now % 10 * 64, size: 1 }])
     pages.touch(now % 10, now)

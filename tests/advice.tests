@@ -1,7 +1,7 @@
 // What each kind of advice does, and what happens when it changes.
 
 import uvm { Advice, Array, Memory, NotAllocated, Options, Pinning, Side, Traffic }
-import ./words { advised, first_pages, page_size, touch, word }
+import ./words { advised, first_pages, layout, page_size, touch, word }
 
 test "a table that's reused beside a matrix is fetched once" {
   var memory = Memory(1024)
@@ -71,6 +71,9 @@ test "if kept pages hold every frame, a batch that doesn't fit works through one
 test "keeping more than fits is no error" {
   var memory = Memory(each(1, 16, 100))
   kept = advised(edit memory, "K", 150 * page_size, :keep)
+  touch(edit memory, :accelerator, :write, kept, first_pages(150))
+  expect memory.traffic(kept).bytes_to_accelerator == kept.size
+
   contents = List.filled_by(kept.size, at => u8(at % 251))
   memory.write(:accelerator, kept.address, contents)
   expect memory.traffic(kept).bytes_to_accelerator == kept.size
@@ -259,14 +262,4 @@ fn bounce(edit memory: Memory, array: Array, pages: [Int], round_trips: Int) {
   for _ in 0..round_trips {
     for side in [Side.accelerator, :host] { touch(edit memory, side, :write, array, pages) }
   }
-}
-
-// Draws an array with the first letter of each page's placement.
-fn layout(memory: Memory, array: Array) -> Text {
-  var letters = ""
-  for offset in 0..array.size by page_size {
-    letters.add(memory.placement(array.address + offset).name.first_bytes(1))
-  }
-
-  letters
 }

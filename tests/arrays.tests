@@ -36,11 +36,11 @@ test "the report has a row for each array" {
   var memory = Memory(8)
   soil = memory.allocate("soil", 4 * 4096)
   _ = memory.allocate("rainfall", 1)
-  memory.write(:accelerator, soil.address, List.filled(3 * 4096, u8(1)))
+  memory.write(:accelerator, soil.address + 1, List.filled(3 * 4096 - 2, u8(1)))
   _ = memory.read(:host, soil.address, 1)
   expect memory.report().lines() == [
     "array     faults  duplicates  prefetched  evicted  pinned  transfers  bytes in  bytes out  bytes remote",
-    "soil           4           0           1        0       0          2    16,384      4,096             0",
+    "soil           4           0           1        0       0          3    12,288      4,096             0",
     "rainfall       0           0           0        0       0          0         0          0             0",
   ]
 }

@@ -49,6 +49,9 @@ test "a batch larger than the accelerator is served, and fetches no page twice" 
   frames = each(1, 3, 64, 100)
   var memory = Memory(frames, options)
   soil = memory.allocate("soil", 200 * page_size)
+  touch(edit memory, :accelerator, :write, soil, List.filled_by(200, page => page))
+  expect memory.traffic(soil).bytes_to_accelerator == soil.size
+
   contents = List.filled_by(soil.size, at => u8(at % 251))
   memory.write(:accelerator, soil.address, contents)
   expect memory.traffic(soil).bytes_to_accelerator == soil.size

@@ -412,7 +412,7 @@ data Page {
 
   // A copy goes stale when its side stops holding the page.
   host_copy: List<u8>,
-  accelerator_copy: List<u8> = [],
+  accelerator_copy: List<u8>,
 }
 
 type Model {
@@ -444,8 +444,9 @@ fn Model.new(frames: Int, options: Options, arrays: [Array]) -> Model {
 
 fn Model.allocate(edit self, array: Array) {
   zeros = List.filled(@options.page_size, u8(0))
+  junk = List.filled(@options.page_size, u8(0xee))
   for number in @pages_of_array(array) {
-    @pages[number] = Page { array: @traffic.size, host_copy: zeros }
+    @pages[number] = Page { array: @traffic.size, host_copy: zeros, accelerator_copy: junk }
   }
 
   @traffic.push(Traffic {})
@@ -504,10 +505,12 @@ fn Model.run(edit self, side: Side, accesses: [Access], edit buffer: [u8]) {
 
   if side is :accelerator { @count_remote_bytes(pieces) }
   unpinned = needed.filter(number => @page(number).place is not :pinned)
-  missing = unpinned.filter(number => not @holds(side, number))
+  lacked = unpinned.filter(number => not @holds(side, number))
+  skipped = Set.of(lacked.filter(number => @is_overwrite(pieces[number][0])))
+  missing = lacked.filter(number => not skipped.has(number))
   in_place = needed.filter(number => @page(number).place is :pinned or @holds(side, number))
   @replay(side, in_place, pieces, edit buffer)
-  var neighbors = @neighbors(side, missing, missing)
+  var neighbors = @neighbors(side, missing, lacked)
   if side is :accelerator {
     neighbors.retain(number => @page(number).guess != :wrong)
     reserved = Set.of(unpinned + @kept_pages())
@@ -516,9 +519,9 @@ fn Model.run(edit self, side: Side, accesses: [Access], edit buffer: [u8]) {
   }
 
   for number in neighbors { @counts(number).prefetched_pages += 1 }
-  near_writes = @neighbors(side, missing.filter(number => written.has(number)), missing)
+  near_writes = @neighbors(side, missing.filter(number => written.has(number)), lacked)
   moved = if side is :host { written } else { written.union(Set.of(near_writes)) }
-  incoming = sorted_set(missing + neighbors)
+  incoming = sorted_set(lacked + neighbors)
   if side is :accelerator {
     wrong_blocks = blocks_of(@pages.keys().filter(number => @page(number).guess == :wrong))
     @make_room(incoming.size, wrong_blocks, (_, page) => page.guess == :wrong)
@@ -540,15 +543,19 @@ fn Model.run(edit self, side: Side, accesses: [Access], edit buffer: [u8]) {
       count = if side is :host { waiting.size } else { @make_room_for_round(block, waiting.size) }
       round = copy waiting[..count]
       waiting.remove_range(0, count)
-      @transfer(side, round)
+      @transfer(side, round.filter(number => not skipped.has(number)))
       for number in round {
         @put(number, if moved.has(number) { alone_on(side) } else { :shared })
-        if pieces.has(number) { @record_crossing(number) }
+        if pieces.has(number) and not skipped.has(number) { @record_crossing(number) }
       }
 
       @replay(side, round, pieces, edit buffer)
     }
   }
+}
+
+fn Model.is_overwrite(self, piece: Piece) -> Bool {
+  piece.kind is :write and piece.size == @options.page_size
 }
 
 // The part of an access that's in one page. It starts at `start` there, and `at` in the buffer.
@@ -661,9 +668,9 @@ fn Model.is_bouncing(self, number: Int) -> Bool {
 }
 
 // Climbs the tree from each of `leaves`, and collects the rest of each node that's mostly wanted.
-fn Model.neighbors(self, side: Side, leaves: [Int], missing: [Int]) -> List<Int> {
+fn Model.neighbors(self, side: Side, leaves: [Int], lacked: [Int]) -> List<Int> {
   if not @options.prefetch { return [] }
-  faults = Set.of(missing)
+  faults = Set.of(lacked)
   var found = List<Int>()
   for width in [2, 4, 8, 16, 32, 64] {
     for first in sorted_set(leaves.map(leaf => leaf / width * width)) {

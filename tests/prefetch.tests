@@ -20,7 +20,7 @@ test "the host's faults grow in the same way" {
     expect memory.read(:host, soil.address + page * page_size, 1) == [7]
   }
 
-  expect memory.traffic(soil).transfers == 1 + 7
+  expect memory.traffic(soil).transfers == 7
 }
 
 test "the neighbors of a write are moved, and those of a read are shared" {
@@ -40,7 +40,7 @@ test "the neighbors of the host's write are shared, and writing one needs no tra
     if page == 4 { expect layout(memory, soil).starts_with("hhhhhsssa") }
   }
 
-  expect memory.traffic(soil) is Traffic { faults: 128, transfers: 8, bytes_to_host: 512, .. }
+  expect memory.traffic(soil) is Traffic { faults: 128, transfers: 7, bytes_to_host: 512, .. }
 }
 
 test "the host's writes beside the accelerator's pages don't get those pinned" {

@@ -70,7 +70,8 @@ test "a batch keeps the pages that it needs, or else doesn't speculate" (seed: u
     needed.retain(page => world.memory.placement(page * page_size) is not :pinned)
     sent = (total(world, traffic => traffic.bytes_to_accelerator) - sent_before) / page_size
     prefetched = total(world, traffic => traffic.prefetched_pages) - prefetched_before
-    expect sent == needed.difference(before).size + prefetched
+    lacked = needed.difference(before)
+    expect sent == lacked.difference(overwritten_pages(accesses, page_size)).size + prefetched
     expect if needed.size <= world.frames { after.has_all(needed) } else { prefetched == 0 }
   }
 }
@@ -183,6 +184,19 @@ fn run_in_order(edit flat: [u8], accesses: [Access], buffer: [u8]) -> List<u8> {
   }
 
   after
+}
+
+// Returns the pages whose first access in the batch writes every byte of them.
+fn overwritten_pages(accesses: [Access], page_size: Int) -> Set<Int> {
+  var seen = Set<Int>(), overwritten = Set<Int>()
+  for access in accesses {
+    for page in pages_of(access, page_size) {
+      is_whole = access.address <= page * page_size <= access.address + access.size - page_size
+      if seen.add(page) and is_whole and access.kind is :write { overwritten.add(page) }
+    }
+  }
+
+  overwritten
 }
 
 fn change_advice(edit world: World, edit rng: Rng) {

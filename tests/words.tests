@@ -21,3 +21,13 @@ pub fn touch(edit memory: Memory, side: Side, kind: Kind, array: Array, pages: [
   var buffer = List.filled(pages.size * 8, u8(1))
   memory.run(side, pages.map(page => word(kind, array, page)), edit buffer)
 }
+
+// Draws an array with the first letter of each page's placement.
+pub fn layout(memory: Memory, array: Array) -> Text {
+  var letters = ""
+  for offset in 0..array.size by page_size {
+    letters.add(memory.placement(array.address + offset).name.first_bytes(1))
+  }
+
+  letters
+}

@@ -16,7 +16,9 @@ spec fn View.covers(self, demand: Demand) -> Bool {
 }
 
 spec fn View.can_fetch(self, to: Side, pages: PageSet) -> Bool {
-  (pages & @held(to)) == 0 and (pages & @pinned) == 0 and (pages & @log.fetched) == 0
+  (pages & @held(to)) == 0
+    and (pages & @pinned) == 0
+    and (pages & (@log.fetched | @log.skipped)) == 0
 }
 
 spec fn View.can_serve(self, side: Side, demand: Demand, pages: PageSet) -> Bool {
@@ -24,8 +26,8 @@ spec fn View.can_serve(self, side: Side, demand: Demand, pages: PageSet) -> Bool
     and (demand.written & pages & ~(@held(side) & ~@held(side.other()))) == 0
 }
 
-spec fn View.after_fetch(self, to: Side, pages: PageSet) -> View {
-  log = Log { ..@log, fetched: @log.fetched | pages }
+spec fn View.after_fetch(self, to: Side, demand: Demand, pages: PageSet) -> View {
+  log = @log.with_arrived(pages & ~demand.overwritten, pages & demand.overwritten)
   if to is :host {
     View { ..self, on_host: @on_host | pages, log }
   } else {
@@ -82,9 +84,9 @@ proof fn neighbors_are_extra(
   claim fetch.is_for(demand, held, movable) and (fetch.pages & ~demand.needed) == neighbors
 }
 
-proof fn fetching_is_sound(view: View, to: Side, pages: PageSet) {
+proof fn fetching_is_sound(view: View, to: Side, demand: Demand, pages: PageSet) {
   require view.is_sound(), view.can_fetch(to, pages)
-  claim view.after_fetch(to, pages).is_sound()
+  claim view.after_fetch(to, demand, pages).is_sound()
 }
 
 proof fn discarding_is_sound(view: View, pages: PageSet) {
@@ -108,7 +110,7 @@ proof fn host_is_served(view: View, demand: Demand, fetch: Fetch) {
     view.log == Log {},
     fetch.is_for(demand, view.on_host, view.extent & ~view.pinned)
 
-  spec arrived = view.after_fetch(:host, fetch.pages)
+  spec arrived = view.after_fetch(:host, demand, fetch.pages)
   spec ready = arrived.after_discard(:accelerator, demand.written)
   claim view.can_fetch(:host, fetch.pages) and (demand.written & ~arrived.on_host) == 0
   claim ready.can_serve(:host, demand, every_page)
@@ -185,7 +187,7 @@ proof fn round_is_served(
   require view.covers(demand), view.awaits(demand, waiting, has_room)
   require (round & ~waiting) == 0, (round & demand.written & ~writable) == 0
 
-  spec arrived = view.after_fetch(:accelerator, round)
+  spec arrived = view.after_fetch(:accelerator, demand, round)
   spec ready = arrived.after_discard(:host, round & writable)
   claim view.can_fetch(:accelerator, round) and (round & writable & ~arrived.on_accelerator) == 0
   claim ready.can_serve(:accelerator, demand, round)
