@@ -11,7 +11,10 @@ const stride = 256
 data Failed { check: Text }
 
 fn main() {
-  for advice in [Advice.automatic, :keep, :stream] { serve_large_batches(advice) }
+  for advice in [Advice.automatic, :keep, :stream] {
+    serve_large_batches(advice)
+    overwrite_every_page(advice)
+  }
 }
 
 fn serve_large_batches(advice: Advice) {
@@ -47,6 +50,25 @@ fn serve_large_batches(advice: Advice) {
 
   check(memory.resident_pages() == 0, "a remote array takes no frame")
   check(memory.traffic(matrix).remote_bytes == words.size, "only the remote words cross the link")
+}
+
+fn overwrite_every_page(advice: Advice) {
+  var memory = Memory(accelerator_pages)
+  matrix = memory.allocate("matrix", array_pages * page_size)
+  memory.advise(matrix, advice)
+  var writes = List.filled_by(array_pages, page => {
+    Access { kind: :write, address: matrix.address + page * page_size, size: page_size }
+  })
+
+  var rng = random.new(1), rows = List.filled(matrix.size, u8(1))
+  rng.shuffle(edit writes)
+  for side in [Side.accelerator, :host] { memory.run(side, writes, edit rows) }
+
+  traffic = memory.traffic(matrix)
+  evicted = array_pages - accelerator_pages
+  check(traffic.faults == array_pages + accelerator_pages, "each page that a side lacks faults")
+  check(traffic.bytes_to_accelerator == 0, "no overwritten page is fetched")
+  check(traffic.bytes_to_host == evicted * page_size, "only the evicted pages are sent back")
 }
 
 fn check(holds: Bool, description: Str) {

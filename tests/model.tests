@@ -8,8 +8,8 @@ import uvm {
   Traffic, float_size,
 }
 import ./worlds {
-  World, first_bytes, pages_of, random_advice, random_batch, random_pass, random_side, random_world,
-  scattered_batch, world_with_pages,
+  World, first_bytes, pages_of, random_advice, random_batch, random_overwrites, random_pass,
+  random_side, random_world, scattered_batch, world_with_pages,
 }
 
 test "bytes, placement and traffic agree with the plain version" (seed: u64) {
@@ -142,6 +142,26 @@ test "advice that changes between batches agrees with the plain version" (seed: 
   }
 
   expect_same_report(world, model)
+}
+
+test "overwrites among other accesses, in any order, agree with the plain version" (seed: u64) {
+  set_time_limit(120s)
+  var rng = random.new(seed)
+  page_size = 2 << rng.below(4)
+  var world = world_with_pages(edit rng, page_size)
+  var model = Model.new(world.frames, world.options, world.arrays)
+  for _ in 0..30 {
+    if rng.chance(0.2) {
+      array = world.arrays[rng.below(world.arrays.size)]
+      advise_both(edit world, edit model, array, random_advice(edit rng))
+    }
+
+    count = rng.below(20)
+    var accesses = random_overwrites(edit rng, world) + scattered_batch(edit rng, world, count)
+    rng.shuffle(edit accesses)
+    run_both(edit world, edit model, random_side(edit rng), accesses, edit rng)
+    expect_same_placement(world, model)
+  }
 }
 
 test "each of the calls that take one access agrees with the plain version" (seed: u64) {

@@ -3,7 +3,8 @@
 import random { Rng }
 import uvm { Access, Advice, Memory, Options, Pinning, Placement, Side, Traffic }
 import ./worlds {
-  World, first_bytes, pages_of, random_advice, random_batch, random_pass, random_side, random_world,
+  World, first_bytes, pages_of, random_advice, random_batch, random_overwrites, random_pass,
+  random_side, random_world,
 }
 
 const batch_count = 40
@@ -108,6 +109,23 @@ test "a kept page goes last and for no guess, and a remote one never takes a fra
     }
 
     used.add_all(needed)
+  }
+}
+
+test "a batch that only overwrites whole pages fetches nothing, whatever came before" (seed: u64) {
+  var rng = random.new(seed), world = random_world(edit rng)
+  for _ in 0..batch_count {
+    change_advice(edit world, edit rng)
+    earlier = random_batch(edit rng, world.arrays)
+    var buffer = rng.bytes(earlier.sum(access => access.size))
+    world.memory.run(random_side(edit rng), earlier, edit buffer)
+
+    side = random_side(edit rng)
+    overwrites = random_overwrites(edit rng, world)
+    before = (received(world, side), total(world, traffic => traffic.prefetched_pages))
+    buffer = rng.bytes(overwrites.sum(access => access.size))
+    world.memory.run(side, overwrites, edit buffer)
+    expect (received(world, side), total(world, traffic => traffic.prefetched_pages)) == before
   }
 }
 
@@ -225,6 +243,14 @@ fn resident(world: World) -> Set<Int> {
   }
 
   pages
+}
+
+fn received(world: World, side: Side) -> Int {
+  total(world, traffic => if side is :host {
+    traffic.bytes_to_host
+  } else {
+    traffic.bytes_to_accelerator
+  })
 }
 
 fn total(world: World, count: fn(Traffic) -> Int) -> Int {

@@ -45,6 +45,17 @@ pub fn random_batch(edit rng: Rng, arrays: [Array]) -> List<Access> {
   })
 }
 
+// Returns writes that start and end where pages do.
+pub fn random_overwrites(edit rng: Rng, world: World) -> List<Access> {
+  page_size = world.options.page_size
+  List.filled_by(rng.below(4), _ => {
+    array = world.arrays[rng.below(world.arrays.size)]
+    count = skewed_below(edit rng, array.size / page_size + 1)
+    address = array.address + rng.between(0, array.size / page_size - count) * page_size
+    Access { kind: :write, address, size: count * page_size }
+  })
+}
+
 // Returns words and other accesses of up to two pages, anywhere in the arrays.
 pub fn scattered_batch(edit rng: Rng, world: World, count: Size) -> List<Access> {
   write_chance = rng.float()
