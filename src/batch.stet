@@ -253,13 +253,12 @@ inline fn add_demand(
     repeat.block == block or (at < old repeats.size and repeat == (old repeats)[at])
   }
 
-  Demand { needed, written, overwritten } = demands[block]
-  demands[block] = Demand {
-    needed: needed | asked.needed,
-    written: written | asked.written,
-    overwritten: overwritten | (asked.overwritten & ~needed),
-  }
+  Demand { needed, written, .. } = demands[block]
+  demands[block].needed = needed | asked.needed
+  demands[block].written = written | asked.written
 
+  // Accesses that are smaller than a page, as scattered ones are, never take this branch.
+  if asked.overwritten != 0 { demands[block].overwritten |= asked.overwritten & ~needed }
   touched[count] = u32(block)
   if (needed & asked.needed) != 0 {
     demand = Demand { needed: needed & asked.needed, written: written & asked.written }
