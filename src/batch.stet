@@ -113,7 +113,57 @@ pub proof fn demand_is_exact(accesses: [Access], count: Int, page_shift: PageShi
 
   if count > 0 {
     demand_is_exact(accesses, count - 1, page_shift, page)
-    pages_in_is_exact(accesses[count - 1], page_shift, page)
+    asked_by_is_exact(accesses[count - 1], page_shift, page)
+  }
+}
+
+// A page is overwritten just if the first access to it overwrites it.
+pub proof fn overwritten_is_exact(
+  accesses: [Access],
+  count: Int,
+  page_shift: PageShift,
+  page: Int,
+) {
+  require 0 <= count <= accesses.size
+  decreases count
+
+  spec demand = demand_of(accesses, count, page_shift, page >> block_shift)
+  claim has_bit(demand.overwritten, page.floor_mod(pages_per_block))
+    == is_overwritten_first(accesses, count, page_shift, page)
+
+  if count > 0 {
+    overwritten_is_exact(accesses, count - 1, page_shift, page)
+    demand_is_exact(accesses, count - 1, page_shift, page)
+    asked_by_is_exact(accesses[count - 1], page_shift, page)
+  }
+}
+
+// Whether one of the first `count` accesses overwrites the page, and none before it touches it.
+pub spec fn is_overwritten_first(
+  accesses: [Access],
+  count: Int,
+  page_shift: PageShift,
+  page: Int,
+) -> Bool {
+  require count <= accesses.size
+
+  any at in 0..count {
+    overwrites(accesses[at], page_shift, page)
+      and every earlier in 0..at { not touches(accesses[earlier], page_shift, page) }
+  }
+}
+
+// Whether the access is a write that covers every byte of this page.
+pub spec fn overwrites(access: Access, page_shift: PageShift, page: Int) -> Bool {
+  access.kind is :write
+    and access.address <= page << page_shift
+    and (page + 1) << page_shift <= access.address + access.size
+}
+
+// Whether the access overwrites every page that it touches.
+pub spec fn is_only_overwriting(access: Access, page_shift: PageShift) -> Bool {
+  every page: Int {
+    if touches(access, page_shift, page) { overwrites(access, page_shift, page) }
   }
 }
 
@@ -132,6 +182,11 @@ spec fn joined(earlier: Demand, later: Demand) -> Demand {
 }
 
 spec fn asked_by(access: Access, page_shift: PageShift, block: Int) -> Demand {
+  opaque
+
+  claim result.needed == pages_in(access, page_shift, block)
+  claim (result.written & ~result.needed) == 0 and (result.overwritten & ~result.written) == 0
+
   pages = pages_in(access, page_shift, block)
   if access.kind is :read { return Demand { needed: pages } }
   Demand {
@@ -213,8 +268,8 @@ simd fn merge(
 
     invariant every repeat in repeats { 0 <= repeat.block < demands.size }
 
-    writes = page_set.every_page * u64(Int(access.kind is :write))
     proof access_spans_blocks(access, page_shift)
+    proof other_blocks_are_unchanged(accesses, done, page_shift)
     each_block(access, page_shift, (block, pages) => {
       invariant 0 <= count <= demands.size and lists_blocks(touched[..count], demands)
       invariant every other, demand in demands {
@@ -224,14 +279,24 @@ simd fn merge(
       invariant every repeat in repeats { 0 <= repeat.block < demands.size }
 
       prove pages == pages_in(access, page_shift, block) and pages != 0
-      written = pages & writes
-      overwritten = written & whole_pages(access, page_shift, block)
-      asked = Demand { needed: pages, written, overwritten }
+      asked = demand_for(access, page_shift, block, pages)
+      prove joined(demands[block], asked) == demand_of(accesses, done + 1, page_shift, block)
       count = add_demand(block, asked, edit demands, edit touched, count, edit repeats)
     })
   }
 
   count
+}
+
+// Returns what an access asks of a block in which it touches these pages.
+inline fn demand_for(access: Access, page_shift: PageShift, block: Int, pages: PageSet) -> Demand {
+  proved require 0 <= access.address and access.address + access.size <= Int.max_value()
+  proved require 0 <= block < 1 << 32 and pages == pages_in(access, page_shift, block)
+  claim result == asked_by(access, page_shift, block)
+  claim never panics
+
+  written = pages & (page_set.every_page * u64(Int(access.kind is :write)))
+  Demand { needed: pages, written, overwritten: written & whole_pages(access, page_shift, block) }
 }
 
 // Adds to a block's demand, and returns how many blocks are then listed in `touched`.

@@ -58,6 +58,47 @@ pub proof fn a_written_page_has_one_copy(
   page_is_served(memory, side, accesses, page)
 }
 
+// A page comes without its contents only if the first access to it overwrites it, so nothing can
+// read what's missing. A batch with no write of a whole page therefore skips no transfer.
+pub proof fn just_overwrites_skip_a_transfer(
+  memory: Memory,
+  side: Side,
+  accesses: [Access],
+  page: Int,
+) {
+  require memory.has_run(side, accesses)
+
+  spec log = memory.block_of(page).log
+  spec shift = memory.space.page_shift
+  claim if batch.is_overwritten_first(accesses, accesses.size, shift, page) {
+    not is_member(page, log.fetched)
+  } else {
+    not is_member(page, log.skipped)
+  }
+
+  if 0 <= page >> block_shift < memory.pager.block_count() {
+    batch.overwritten_is_exact(accesses, accesses.size, shift, page)
+    block_skips_just_overwrites(memory, side, page >> block_shift)
+  }
+}
+
+// A batch that does nothing but overwrite whole pages fetches nothing, in any block.
+pub proof fn overwriting_fetches_nothing(
+  memory: Memory,
+  side: Side,
+  accesses: [Access],
+  block: Int,
+) {
+  require memory.has_run(side, accesses)
+  require every access in accesses { batch.is_only_overwriting(access, memory.space.page_shift) }
+  claim memory.pager.view(block).log.fetched == 0
+
+  if 0 <= block < memory.pager.block_count() {
+    batch.only_overwrites(accesses, accesses.size, memory.space.page_shift, block)
+    block_skips_just_overwrites(memory, side, block)
+  }
+}
+
 // A remote array never takes a frame, and all of its pages are pinned. This holds at all times.
 pub proof fn a_remote_array_takes_no_frame(memory: Memory, array: Array, page: Int) {
   require memory.space.arrays.has(array), memory.is_block_of(array, page >> block_shift)

@@ -553,8 +553,8 @@ inline fn choose_fetch(
   claim result.block == block and result.is_for(demand, held, movable)
 
   // It takes as much of the missing pages' neighborhoods as there's room for, but no wrong guess.
-  spec there = held | demand.overwritten
-  spec grown = neighborhoods.grow(demand.needed & movable & ~there, there, movable) & ~wrong
+  spec growing = demand.needed & movable & ~held & ~demand.overwritten
+  spec grown = neighborhoods.grow(growing, held | demand.overwritten, movable) & ~wrong
   claim (result.pages & ~demand.needed & ~grown) == 0
   claim (result.pages & ~demand.needed).count_ones() == min(grown.count_ones(), spare)
   claim never panics

@@ -95,6 +95,14 @@ pub spec fn Pager.has_served(self, side: Side, batch: Batch) -> Bool {
   every block in 0..@block_count() { @view(block).is_served(side, batch.demand(block), fits) }
 }
 
+// A page has come without its contents only if it's overwritten, and with them only if it isn't.
+// And if all that's needed is overwritten, no neighbor has been fetched either.
+pub spec fn View.skips_just_overwrites(self, demand: Demand) -> Bool {
+  (@log.skipped & ~demand.overwritten) == 0
+    and (@log.fetched & demand.overwritten) == 0
+    and (demand.needed != demand.overwritten or @log.fetched == 0)
+}
+
 pub spec fn View.is_served(self, side: Side, demand: Demand, fits: Bool) -> Bool {
   opaque
 
@@ -115,6 +123,7 @@ pub spec fn View.is_served(self, side: Side, demand: Demand, fits: Bool) -> Bool
   // A batch that fits gives up nothing that it needs, and one that doesn't fetches nothing else.
   is_complete
     and takes_no_extra
+    and @skips_just_overwrites(demand)
     and if fits {
       is_in_place and (@log.evicted & demand.needed) == 0 and (@log.lost & migrated) == 0
     } else {

@@ -12,7 +12,10 @@ spec fn View.missing(self, demand: Demand) -> PageSet {
 }
 
 spec fn View.covers(self, demand: Demand) -> Bool {
-  @is_sound() and (demand.needed & ~@extent) == 0 and (demand.written & ~demand.needed) == 0
+  @is_sound()
+    and (demand.needed & ~@extent) == 0
+    and (demand.written & ~demand.needed) == 0
+    and (demand.overwritten & ~demand.written) == 0
 }
 
 spec fn View.can_fetch(self, to: Side, pages: PageSet) -> Bool {
@@ -64,6 +67,7 @@ spec fn Fetch.is_for(self, demand: Demand, held: PageSet, movable: PageSet) -> B
     and (@pages & (held | ~movable)) == 0
     and (@writable & ~@pages) == 0
     and (@pages & demand.written & demand.needed & ~@writable) == 0
+    and (demand.needed != demand.overwritten or (@pages & ~demand.needed) == 0)
 }
 
 proof fn neighbors_are_extra(
@@ -78,6 +82,7 @@ proof fn neighbors_are_extra(
   spec missing = demand.needed & movable & ~held
 
   require (grown & (missing | held | ~movable)) == 0, (neighbors & ~grown) == 0
+  require (missing & ~demand.overwritten) != 0
   require fetch.pages == (missing | neighbors),
     fetch.writable == ((missing & demand.written) | (neighbors & around_writes))
 
@@ -213,7 +218,22 @@ proof fn evicting_is_sound(
   claim if (candidates & demand.needed) == 0 { after.missing(demand) == view.missing(demand) }
   claim every waiting: PageSet {
     if view.awaits(demand, waiting, has_room) { after.awaits(demand, waiting, has_room) }
+  } by {
+    evicting_keeps_waiting(view, demand, victims, waiting, has_room)
   }
+}
+
+proof fn evicting_keeps_waiting(
+  view: View,
+  demand: Demand,
+  victims: PageSet,
+  waiting: PageSet,
+  has_room: Bool,
+) {
+  require not has_room or (victims & demand.needed) == 0
+  claim if view.awaits(demand, waiting, has_room) {
+    view.after_eviction(victims).awaits(demand, waiting, has_room)
+  } by bits
 }
 
 proof fn needed_page_is_held_or_missing(view: View, demand: Demand) {

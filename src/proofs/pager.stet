@@ -65,7 +65,9 @@ spec fn View.awaits(self, demand: Demand, waiting: PageSet, has_room: Bool) -> B
   served = @log.served_on_accelerator
   @log.served_on_host == (demand.needed & @pinned)
     and (served | (waiting & demand.needed)) == (demand.needed & ~@pinned)
-    and (waiting & (@on_accelerator | @pinned | @log.fetched)) == 0
+    and (waiting & (@on_accelerator | @pinned | @log.fetched | @log.skipped)) == 0
+    and @skips_just_overwrites(demand)
+    and (demand.needed != demand.overwritten or (waiting & ~demand.needed) == 0)
     and if has_room {
       (@log.evicted & demand.needed) == 0
         and (@log.lost & demand.needed & ~@pinned) == 0

@@ -140,3 +140,8 @@ proof fn member_is_served(view: View, side: Side, demand: batch.Demand, fits: Bo
   require view.is_served(side, demand, fits), 0 <= member < pages_per_block
   claim is_served_at(view, side, demand, fits, member)
 }
+
+proof fn block_skips_just_overwrites(memory: Memory, side: Side, block: Int) {
+  require memory.pager.has_served(side, memory.batch), 0 <= block < memory.pager.block_count()
+  claim memory.pager.view(block).skips_just_overwrites(memory.batch.demand(block))
+}
