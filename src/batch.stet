@@ -266,8 +266,6 @@ simd fn merge(
       demand == demand_of(accesses, done, page_shift, block)
     }
 
-    invariant every repeat in repeats { 0 <= repeat.block < demands.size }
-
     proof access_spans_blocks(access, page_shift)
     proof other_blocks_are_unchanged(accesses, done, page_shift)
     each_block(access, page_shift, (block, pages) => {

@@ -95,7 +95,6 @@ pub proof fn overwriting_fetches_nothing(
 
   if 0 <= block < memory.pager.block_count() {
     batch.only_overwrites(accesses, accesses.size, memory.space.page_shift, block)
-    block_skips_just_overwrites(memory, side, block)
   }
 }
 

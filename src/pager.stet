@@ -649,7 +649,6 @@ inline fn Pager.evict_left_blocks(edit self, batch: Batch, incoming: Int) {
   if @pages.vacant_frames < incoming { @streams.sort_left() }
   while @pages.vacant_frames < incoming {
     invariant @keeps_pins(old self) and @keeps_waiting(old self, batch, no_block) and @covers(batch)
-    invariant @pages.keeps_rank(:kept, old @pages)
     invariant every other in 0..@block_count() {
       @missing_count(batch, other) == (old self).missing_count(batch, other)
     }

@@ -20,11 +20,6 @@ proof fn access_spans_blocks(access: Access, page_shift: PageShift) {
   }
 }
 
-proof fn pages_in_is_exact(access: Access, page_shift: PageShift, page: Int) {
-  claim has_bit(pages_in(access, page_shift, page >> block_shift), page.floor_mod(pages_per_block))
-    == touches(access, page_shift, page)
-}
-
 proof fn filled_in_is_exact(access: Access, page_shift: PageShift, page: Int) {
   spec filled = filled_in(access, page_shift, page >> block_shift)
   claim overwrites(access, page_shift, page)
@@ -68,7 +63,6 @@ proof fn asked_by_is_exact(access: Access, page_shift: PageShift, page: Int) {
     == (access.kind is :write and touches(access, page_shift, page))
   claim has_bit(asked.overwritten, member) == overwrites(access, page_shift, page)
 
-  pages_in_is_exact(access, page_shift, page)
   filled_in_is_exact(access, page_shift, page)
 }
 
