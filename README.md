@@ -47,7 +47,7 @@ An access that isn't inside one array fails its whole batch with `BadAddress`.
 Use an array or an address only with the Memory that it came from. Every Memory hands out the same
 addresses, so a mix-up can read, write or free the wrong array with no error.
 
-In a loop, keep a scratch array instead of making a new one. Each GiB that's freed leaves 0.82 MiB
+In a loop, keep a scratch array instead of making a new one. Each GiB that's freed leaves 0.85 MiB
 of page table behind, for as long as the Memory lasts.
 
 [demo/main.stet](demo/main.stet) is a program to start from. It looks for drought tolerance markers
@@ -59,7 +59,8 @@ then cuts the counter's to 0.1 MB, and the matrix's from 50 MB to 42.
 
 ## How a batch is served
 
-This is what happens to automatic arrays. [Advice](#advice) changes parts of it.
+This is what happens to automatic arrays. [Advice](#advice) changes parts of it, and a page that's
+[overwritten](#overwriting-a-page) needs no transfer.
 
 1. **It's sorted and deduplicated,** so a page faults once, and a block's adjacent pages share a
    transfer. A read leaves a read-only copy on each side, and a write discards the other side's.
@@ -75,6 +76,37 @@ This is what happens to automatic arrays. [Advice](#advice) changes parts of it.
 
 The link is simulated by recording where each page is and counting what crosses. A page's copies
 never differ, so its bytes are stored once, and a transfer copies nothing in real memory.
+
+## Overwriting a page
+
+A write **overwrites** a page if that one write covers every byte of it. Smaller writes don't add up
+to an overwrite, and an array's short last page is never overwritten.
+
+When either side faults on a page that it lacks, just to overwrite it, the transfer is skipped. That
+goes for every call that writes, whatever the options are. The overwrite has to be the batch's first
+access to the page, so a page is still fetched if the batch reads it or writes part of it earlier.
+- It counts as a fault, and repeats count as duplicates.
+- The page becomes that side's alone. On the accelerator it takes a frame, room is made as for any
+  fetch, and it's sent back if it's evicted.
+- It adds no transfer and no bytes, and the pages on either side of it don't share a transfer.
+- It isn't a crossing, so a page that the sides only overwrite in turn isn't pinned. One that's
+  already bouncing is pinned as usual, and writing a pinned page costs remote bytes.
+- It grows no neighborhood. In the neighborhood of another fault, it counts as already there.
+
+These fill a 16.8 MB array with one write to a batch, and have 1,024 frames. The figures in brackets
+are without this rule. The accelerator also sends back 12.6 MB either way, and those transfers are
+counted here.
+
+| Each write | Fetched | Faults | Transfers |
+|-|-:|-:|-:|
+| The accelerator's, of one page | 0 (16.8 MB) | 4,096 (448) | 3,072 (784) |
+| Of 8 pages | 0 (16.8 MB) | 4,096 (2,048) | 384 (448) |
+| Of 32 KiB, starting 8 bytes into a page | 14.9 MB (16.8 MB) | 704 (704) | 448 (447) |
+| Of half a page | 16.8 MB (16.8 MB) | 448 (448) | 784 (784) |
+| The host's, of one page, after the first of those fills | 0 (4.2 MB) | 1,024 (1,024) | 0 (112) |
+
+Overwriting faults on every page, since none is prefetched. Rows should start and end where pages
+do, or the faults at their ends prefetch most of the next rows before those are written.
 
 ## Advice
 
@@ -121,7 +153,7 @@ So a batch evicts the pages that it doesn't need in this order, and a block's lo
 4. Kept pages, least recently used block first, if the batch fits.
 
 A batch uses its blocks in order of address, and then uses those that it fetches pages for again, in
-the same order. That settles every tie.
+the same order, even if their transfers are skipped. That settles every tie.
 
 A change of advice lifts the array's pins and forgets its crossings. It applies to the pages already
 on the accelerator, whose blocks keep their place in the order of use, and only a change to remote
@@ -176,28 +208,28 @@ A batch uses more than one thread if it has 4,096 accesses, or if it reads or wr
 consecutive accesses of at least 2 KiB. That changes no result. `STET_CORES=1` keeps it to one.
 
 [bench/main.stet](bench/main.stet) uses a 4 GiB array and a 1 GiB accelerator, and needs about
-4.3 GB. These are rough times for each 8-byte access. The last column has as many pages but makes
-them tiny, which leaves just the bookkeeping.
+4.3 GB. These are rough times for each 8-byte access, on a busier machine than the study's. The last
+column has as many pages but makes them tiny, which leaves just the bookkeeping.
 
-| Batches of 256 | 4 KiB pages | 8-byte pages |
+| Batches of 256 | 4 KiB pages | 16-byte pages |
 |-|-:|-:|
-| Random reads of a few resident pages | 20 ns | 20 ns |
-| Random reads of all resident pages | 35 ns | 25 ns |
-| A sweep that fetches each page | 25 ns | 12 ns |
-| Random writes, most of which fetch a page and send one back | 120 ns | 110 ns |
-| A million random writes as one batch | 25 ns | 20 ns |
+| Random reads of a few resident pages | 30 ns | 30 ns |
+| Random reads of all resident pages | 80 ns | 65 ns |
+| A sweep that fetches each page | 50 ns | 25 ns |
+| Random writes, most of which fetch a page and send one back | 310 ns | 270 ns |
+| A million random writes as one batch | 50 ns | 55 ns |
 
 [bench/advice.stet](bench/advice.stet) times that bookkeeping under each kind of advice, with the
-same count of pages in one array or in 4,096. It was run on a busier machine, so compare within a
-row.
+same count of pages in one array or in 4,096. It was run on that busier machine, so compare within
+a row.
 
 | Nanoseconds an access, for 1 and 4,096 arrays | Automatic | Keep | Stream | Remote |
 |-|-:|-:|-:|-:|
-| Random reads of resident pages, in batches of 256 | 31, 99 | 33, 114 | 58, 136 | 47, 108 |
-| Random writes, in batches of 256 | 191, 274 | 194, 221 | 309, 426 | 74, 134 |
-| A sweep, in batches of 256 | 11, 13 | 12, 13 | 12, 13 | 16, 17 |
-| A sweep, with a page to a batch | 66, 79 | 138, 157 | 86, 78 | 76, 82 |
-| A sweep, all in one batch | 13, 15 | 35, 36 | 15, 14 | 20, 19 |
+| Random reads of resident pages, in batches of 256 | 55, 141 | 57, 144 | 94, 200 | 88, 169 |
+| Random writes, in batches of 256 | 234, 337 | 190, 288 | 396, 510 | 118, 189 |
+| A sweep, in batches of 256 | 24, 24 | 22, 24 | 23, 26 | 30, 29 |
+| A sweep, with a page to a batch | 99, 105 | 153, 217 | 83, 122 | 138, 136 |
+| A sweep, all in one batch | 20, 22 | 58, 58 | 20, 24 | 29, 28 |
 
 Those kept arrays are four times too large, so in the last two rows each page is a transfer of its
 own. A change of advice goes through the array's blocks, and may go through all the blocks on the
@@ -219,6 +251,9 @@ accelerator. That took 2 to 4 ms for a 16 GiB array, and 0.2 ms for each of 10,0
 - **Speculation never evicts a needed page.** A batch that fits evicts no page that it touches, and
   the accelerator's gives up none in any other way, except to pin it. One that doesn't fit fetches
   no other page.
+- **A batch that only overwrites whole pages fetches nothing.** In any batch, a page whose first
+  access overwrites it isn't fetched, and no other page comes without its contents. So a batch with
+  no write of a whole page skips no transfer.
 - **A kept page is evicted only as a last resort.** A batch that fits evicts one only if it's
   fetching no guess, every frame holds a kept or a needed page, and its fetches still lack a frame.
   One that doesn't fit evicts one only if kept pages hold every frame. That's proved of every call
@@ -235,15 +270,18 @@ accelerator. That took 2 to 4 ms for a 16 GiB array, and 0.2 ms for each of 10,0
   record of crossings and pins and no other array's.
 - A call is accepted exactly when each of its accesses is inside one array that hasn't been freed.
   One that's refused changes nothing, and addresses are never reused.
-- A batch is merged into exactly the pages that it reads and writes, with its blocks in order.
+- A batch is merged into exactly the pages that it reads, writes and overwrites first, with its
+  blocks in order.
 - Given a block's faults and what's held, a neighborhood is exactly what step 3 describes. The plan
-  for a fetch to the accelerator leaves out the guesses that are on record as wrong, and a plan has
-  as much of the rest as the spare frames that it's given allow.
+  for a fetch counts overwritten pages as held, and not as faults. One for the accelerator leaves
+  out the guesses that are on record as wrong, and a plan has as much of the rest as the spare
+  frames that it's given allow.
 
 **Where the proofs stop**
 - The bytes are stored once, so they're proved apart from the paging. "Served" is an entry in a log
-  that only proofs keep, which can't be made unless the record has that page in place. That this
-  paging would carry the right bytes over a real link is only tested, by the plain version below.
+  that only proofs keep, which can't be made unless the record has that page in place. "Fetched" and
+  "without its contents" are entries in the same log. That this paging would carry the right bytes
+  over a real link is only tested, by the plain version below.
 - They're about calls that return. Paging and copying are proved to end and not to panic, unless
   counting traffic, batches or crossings overflows. That's proved of the whole of the four calls for
   one access, and of those two parts of `run`. Running out of real memory isn't covered.
@@ -262,6 +300,8 @@ which takes about three minutes on four cores the first time.
 **Only tested**
 - Every traffic count, the array that it's reported under, and the report's table.
 - That the neighbors in a plan are really fetched.
+- That a skipped transfer adds no bytes and no crossing, and that a batch with no write of a whole
+  page is served just as it would be without that rule.
 - Which guesses are judged wrong, and that none is before the first eviction.
 - Which blocks a stream has left, and that guesses get all the frames that kept pages leave.
 - Which pages are pinned and for how long, which are evicted first, how spare frames are shared
@@ -269,9 +309,9 @@ which takes about three minutes on four cores the first time.
 
 Those are compared, along with the bytes and every page's placement, with a plain version that does
 copy each page between two memories. Its random workloads have pages of 1 byte to 8 KiB, batches
-large enough for threads, all four calls for one access, arrays that come and go, and advice that
-changes. Two scripts run larger batches through optimized code, one of them 64 times the size of the
-accelerator.
+large enough for threads, all four calls for one access, overwrites among other accesses, arrays
+that come and go, and advice that changes. Two scripts run larger batches through optimized code,
+one of them 64 times the size of the accelerator.
 
 Other tests check that traffic stops if the sides share no page and the array fits, or if the
 accelerator repeats a calculation over columns that fit, in any order.

@@ -131,6 +131,39 @@ test "floats overwrite a page too, whatever the options are, unless the array is
     == if advice is :remote { Traffic { remote_bytes: 4096 } } else { Traffic { faults: 1 } }
 }
 
+test "rows save the most if they start and end where pages do, by README.md's figures" {
+  (row_size, offset, bytes, faults, transfers) = each(
+    (page_size, 0, 0, 4096, 3072),
+    (8 * page_size, 0, 0, 4096, 384),
+    (8 * page_size, 8, 14_942_208, 704, 448),
+    (page_size / 2, 0, 16_777_216, 448, 784),
+  )
+  var memory = Memory(1024)
+  matrix = memory.allocate("matrix", 4096 * page_size)
+  write_rows(edit memory, :accelerator, matrix, offset, row_size)
+  traffic = memory.traffic(matrix)
+  expect (traffic.bytes_to_accelerator, traffic.faults, traffic.transfers)
+    == (bytes, faults, transfers)
+  expect traffic.bytes_to_host == 12_582_912
+}
+
+test "the host's reload of a large array costs only faults, by README.md's figures" {
+  var memory = Memory(1024)
+  matrix = memory.allocate("matrix", 4096 * page_size)
+  write_rows(edit memory, :accelerator, matrix, 0, page_size)
+  filled = memory.traffic(matrix)
+  write_rows(edit memory, :host, matrix, 0, page_size)
+  expect memory.traffic(matrix) == Traffic { ..filled, faults: filled.faults + 1024 }
+}
+
+// Writes as many rows as fit after the first `offset` bytes, with a row to a batch.
+fn write_rows(edit memory: Memory, side: Side, array: Array, offset: Int, row_size: Size) {
+  row = List.filled(row_size, u8(1))
+  for at in 0..(array.size - offset) / row_size {
+    memory.write(side, array.address + offset + at * row_size, row)
+  }
+}
+
 fn whole(kind: Kind, array: Array, page: Int) -> Access {
   Access { ..word(kind, array, page), size: page_size }
 }
