@@ -238,55 +238,55 @@ accelerator. That took 2 to 4 ms for a 16 GiB array, and 0.2 ms for each of 10,0
 ## What's proved, and what isn't
 
 **Proved,** for every sequence of calls, whatever advice is given. The claims are in
-[uvm.stet](uvm.stet), and [src/laws.stet](src/laws.stet) states the brief's rules a page at a time.
+[uvm.stet](uvm.stet), and [src/laws.stet](src/laws.stet) states SPEC.md's rules a page at a time.
+A batch *fits* if it's the host's, or if the accelerator is large enough for all of the batch's
+pages that aren't pinned.
 - **You read what was last written,** on either side. A batch leaves memory and its buffer as its
   accesses would one by one, a new array is all zeros, and no call changes any other byte. Floats
   are stored as their bits, with one pattern for every NaN.
-- **Only one writable copy of a page exists,** and every page has a copy somewhere. The pager serves
-  a read only from a copy that's in place, and a write only from the page's one copy.
+- **Only one writable copy of a page exists,** and every page has a copy somewhere. A write always
+  goes to a page's only copy.
 - **Every fault is served,** however large the batch is, with that side's own copy or a pinned one
   on the host. Serving always ends, and fetches no page twice. If the batch fits, all of its pages
-  are still in place at the end. The host's always fits, and the accelerator's does if there's a
-  frame for each of its pages that isn't pinned.
-- **Speculation never evicts a needed page.** A batch that fits evicts no page that it touches, and
-  the accelerator's gives up none in any other way, except to pin it. One that doesn't fit fetches
-  no other page.
-- **A batch that only overwrites whole pages fetches nothing.** In any batch, a page whose first
-  access overwrites it isn't fetched, and no other page comes without its contents. So a batch with
-  no write of a whole page skips no transfer.
-- **A kept page is evicted only as a last resort.** A batch that fits evicts one only if it's
-  fetching no guess, every frame holds a kept or a needed page, and its fetches still lack a frame.
-  One that doesn't fit evicts one only if kept pages hold every frame. That's proved of every call
-  to the one function by which a batch evicts.
+  are still in place at the end.
+- **Speculation never evicts a needed page.** A batch that doesn't fit prefetches nothing. In one
+  that fits, the accelerator loses no page that it touches, unless that page gets pinned.
+- **A batch that only overwrites whole pages fetches nothing.** It can still cause traffic, by
+  evicting written pages or writing pinned ones. In any batch, a fetch is skipped just when the
+  first access to that page overwrites it.
+- **A batch evicts a kept page only as a last resort.** If it fits, that's when it's prefetching
+  nothing, has evicted every other page that it doesn't need, and still lacks a frame. If it doesn't
+  fit, that's when kept pages hold every frame. A page that's marked as a wrong guess isn't kept,
+  and it's only tested that the mark is never on a page that you're using.
 - **A remote array never takes a frame,** and all of its pages are pinned. No page of an array
   that's advised to keep is ever pinned.
-- Advice changes no byte and no other array's advice, and nothing else changes an array's advice.
-  Only a change to remote moves a page. A change releases the array's record of crossings and pins
-  and no other array's, and a repeat or a refusal changes nothing.
+- Only `advise` changes an array's advice, and it changes no byte. A change lifts that array's pins
+  and forgets its crossings, and only a change to remote moves its pages. Other arrays are left
+  alone, and a repeat or a refusal changes nothing.
 - A batch of the host's takes from the accelerator only the pages that it writes.
-- `resident_pages` is the number of pages that the accelerator holds, and never exceeds its size.
-  `placement` agrees with the record of who holds each page.
-- Freeing an array drops its bytes, gives back all of its frames and no others, and releases its
-  record of crossings and pins and no other array's.
-- A call is accepted exactly when each of its accesses is inside one array that hasn't been freed.
-  One that's refused changes nothing, and addresses are never reused.
-- A batch is merged into exactly the pages that it reads, writes and overwrites first, with its
-  blocks in order.
-- Given a block's faults and what's held, a neighborhood is exactly what step 3 describes. The plan
-  for a fetch counts overwritten pages as held, and not as faults. One for the accelerator leaves
-  out the guesses that are on record as wrong, and a plan has as much of the rest as the spare
-  frames that it's given allow.
+- `placement` says where a page is. `resident_pages` is the number of pages that the accelerator
+  holds, and never exceeds its size.
+- Freeing an array releases its bytes, its frames and its record of crossings and pins, and no other
+  array's.
+- A read, a write or a batch is accepted exactly when each access is inside one array that hasn't
+  been freed. One that's refused changes nothing, and addresses are never reused.
+- Sorting and deduplicating a batch loses no page and adds none.
+- The neighbors that are chosen for prefetching are those of step 3, with overwritten pages counted
+  as already there. The accelerator's wrong guesses are left out, and as many of the rest are chosen
+  as the block's share of the spare frames allows.
 
 **Where the proofs stop**
-- The bytes are stored once, so they're proved apart from the paging. "Served" is an entry in a log
-  that only proofs keep, which can't be made unless the record has that page in place. "Fetched" and
-  "without its contents" are entries in the same log. That this paging would carry the right bytes
-  over a real link is only tested, by the plain version below.
-- They're about calls that return. Paging and copying are proved to end and not to panic, unless
-  counting traffic, batches or crossings overflows. That's proved of the whole of the four calls for
-  one access, and of those two parts of `run`. Running out of real memory isn't covered.
-- They allow any choice of which pages to pin, which guesses to judge wrong, and which unneeded
-  pages to evict before the kept ones. So the rules above hold however prefetching backs off.
+- The rules about pages are proved of the package's record of where each page is, and of which
+  pages a batch served, fetched and evicted. They say nothing of the link's traffic. So it's only
+  tested that a fetch is counted, that a skipped one costs no bytes, and that an evicted page that
+  was written is sent back.
+- The bytes are stored once, so they're proved apart from the paging. That this paging would carry
+  the right bytes over a real link is only tested, by the plain version below.
+- The proofs allow any choice of which pages to pin, which to mark as wrong guesses, and which
+  unneeded pages to evict before the kept ones. So they don't say that those choices are good.
+- They're about calls that return. `read`, `write`, `read_floats` and `write_floats` are proved to
+  end and not to panic, unless a count overflows. So are the paging and the copying in `run`.
+  Running out of real memory isn't covered.
 
 A program that imports the package proves some of this again in its own `stet prove` or release,
 which takes about three minutes on four cores the first time.
@@ -299,9 +299,9 @@ which takes about three minutes on four cores the first time.
 
 **Only tested**
 - Every traffic count, the array that it's reported under, and the report's table.
-- That the neighbors in a plan are really fetched.
-- That a skipped transfer adds no bytes and no crossing, and that a batch with no write of a whole
-  page is served just as it would be without that rule.
+- That the neighbors that are chosen are really fetched.
+- That a skipped transfer isn't a crossing, and that the rule of overwriting makes no other
+  difference to a batch with no write of a whole page.
 - Which guesses are judged wrong, and that none is before the first eviction.
 - Which blocks a stream has left, and that guesses get all the frames that kept pages leave.
 - Which pages are pinned and for how long, which are evicted first, how spare frames are shared
@@ -314,4 +314,6 @@ that come and go, and advice that changes. Two scripts run larger batches throug
 one of them 64 times the size of the accelerator.
 
 Other tests check that traffic stops if the sides share no page and the array fits, or if the
-accelerator repeats a calculation over columns that fit, in any order.
+accelerator repeats a calculation over columns that fit, in any order. Those start from a new
+Memory. After a calculation over other columns, the old pages can crowd out the new ones, and
+traffic may never stop. [REVIEWS.md](REVIEWS.md) has an example.
