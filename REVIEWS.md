@@ -46,3 +46,58 @@ These have the default options. To touch a page is to access its first 8 bytes.
 
 I also confirmed that `free` takes another Memory's array for its own if the name, address and
 size match. The owner has already accepted that.
+
+## 2027-01-08, at d7d7ccc
+
+**One minor bug,** in which prefetching doesn't recover when README.md says that it will. I found no
+wrong byte, miscount or panic. Three more gaps are listed for the owner.
+
+The inputs have the default options and automatic arrays. A *pass* is the accelerator's reads of the
+first 8 bytes of pages, in ascending order, with a page to a batch.
+
+### The bug
+**One pass over all of an array doesn't always clear its wrong guesses.**
+- Input: there are 32 frames, and 64 rows of 60 pages. Make 3 passes over pages 1 to 6 of each row,
+  and then 3 over the whole array.
+- Right answer: the second whole pass has 420 faults and fetches 15.7 MB, as every whole pass does
+  in a new Memory. README.md says that "one pass over all of an array clears its wrong guesses, so
+  the next pass is prefetched in full".
+- What it did: the second has 1,564 faults and fetches 64.1 MB. That's worse than the first, which
+  has 944 and 58.5 MB. The third is right, and with 64 frames so is the second.
+
+My model of README.md's exact rules has the same faults, so that sentence also disagrees with the
+rules above it.
+
+### What I tried
+- A model of my own, in Python, that applies README.md's and NOTES.md's rules a page at a time.
+  Over 3,000 workloads and 845,000 batches, with advice, frees, overwrites and pins, every count and
+  placement agreed after every batch.
+- 3,000 changes from columns to whole passes, and about 5,000 sets of forward, backward and
+  side-by-side passes, with prefetching and without.
+- 11 awkward orders of access, under each kind of advice, with from 1 frame to enough for all. At
+  16,384 pages and at 262,144, none took over 330 ns a page.
+- Six tasks that each run batches large enough for threads, in their own Memory. They all gave the
+  same bytes and counts, on four cores and on one.
+- An importer's `stet test`, `stet run` and `stet release`. The release passed in three minutes.
+- The three benchmarks. The study's peak matches README.md, and most times are close or better.
+  The worst in my one run, the study's scattered batches and a kept sweep, took half as long again.
+
+### For the owner to decide
+1. **A pass over some columns can make a later whole pass fetch 8 times the array.** There are 32
+   frames, and 512 rows of 8 pages. After one pass over pages 0 to 4 of each row, a whole pass
+   fetches 137 MB. It's 16.8 MB in a new Memory, or with prefetching off. The same happens with
+   1,024 frames if a kept table holds 992. The next pass is back to normal, but with 32 frames and
+   just 8 rows it keeps recurring: 200 whole passes move 459 MB against a new Memory's 74, and 218
+   MB of that is in the last 100. README.md says that prefetching can cost more than it saves, but
+   its example is under twice as much. Should prefetching back off here too?
+2. **Pinning can multiply the traffic of an array that the host never touches.** There are 1,024
+   frames and an 8 MiB array. The accelerator reads its first half 30 times, with one `read` each,
+   and then its second half 30 times, for 50 rounds. That moves 3,641 MB, of which 3,423 is remote.
+   It's 419 MB with pinning off, or if each half is read 60 times. This follows the rule, since a
+   fetch after an eviction is a crossing, but working tile by tile is usual for a matrix that
+   doesn't fit. Should pages that are reused between evictions be pinned?
+3. **Small scratch arrays leave far more behind than README.md's 0.85 MiB for each GiB freed.** I
+   allocated, wrote and freed one array at a time. With 4 KiB arrays, the process peaks at 119 MiB
+   after 1 GiB, and 475 MiB after 4. With 32 KiB arrays, it's 158 MiB after 10 GiB. That's about 500
+   bytes an array, and the figure is only near the mark for large ones. NOTES.md accepts that page
+   tables and report rows stay. Is this much acceptable?
