@@ -1,7 +1,7 @@
 // The traffic that README.md gives for advice, where it helps and where it makes things worse.
 
 import uvm { Advice, Array, Memory, Side, Traffic }
-import ./words { advised, first_pages, page_size, touch }
+import ./words { advised, first_pages, moved, page_size, touch }
 
 const frames = 1024
 
@@ -108,8 +108,4 @@ fn scan(edit memory: Memory, array: Array, passes: Int) {
   for _ in 0..passes {
     for page in 0..array.size / page_size { touch(edit memory, :accelerator, :read, array, [page]) }
   }
-}
-
-fn moved(traffic: Traffic) -> Int {
-  traffic.bytes_to_accelerator + traffic.bytes_to_host + traffic.remote_bytes
 }

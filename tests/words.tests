@@ -1,6 +1,6 @@
 // Helpers for tests that touch the first word of pages of the default size.
 
-import uvm { Access, Advice, Array, Kind, Memory, Side }
+import uvm { Access, Advice, Array, Kind, Memory, Side, Traffic }
 
 pub const page_size = 4096
 
@@ -30,4 +30,9 @@ pub fn layout(memory: Memory, array: Array) -> Text {
   }
 
   letters
+}
+
+// Counts all the bytes that have crossed the link.
+pub fn moved(traffic: Traffic) -> Int {
+  traffic.bytes_to_accelerator + traffic.bytes_to_host + traffic.remote_bytes
 }

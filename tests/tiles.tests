@@ -1,0 +1,54 @@
+// Pinning in an array that doesn't fit, and that only the accelerator uses.
+
+import uvm { Access, Memory, Options }
+import ./words { moved, page_size }
+
+test "reading a matrix half by half moves little more than fetching each half in its turn" {
+  set_time_limit(120s)
+  expect read_by_halves(Options {}) <= 838_860_800
+}
+
+test "with pinning off, each half is fetched once in its turn" {
+  set_time_limit(120s)
+  expect read_by_halves(Options { pinning: none }) == 419_430_400
+}
+
+test "reads of single columns keep their benefit from pinning" {
+  expect read_columns(Options {}, 8, 64) == 56_785_408
+  expect read_columns(Options { pinning: none }, 8, 64) == 809_500_672
+}
+
+// Returns the bytes that are moved in 50 rounds, which each read one half 30 times and then the
+// other.
+fn read_by_halves(options: Options) -> Int {
+  var memory = Memory(1024, options), buffer = List.filled(1024 * page_size, u8(0))
+  matrix = memory.allocate("matrix", 2 * buffer.size)
+  for turn in 0..2 * 50 {
+    address = matrix.address + turn % 2 * buffer.size
+    for _ in 0..30 {
+      memory.run(:accelerator, [Access { kind: :read, address, size: buffer.size }], edit buffer)
+    }
+  }
+
+  moved(memory.traffic(matrix))
+}
+
+// Returns the bytes that are moved by `count` batches, which each read the next `width` bytes of
+// every page.
+fn read_columns(options: Options, width: Size, count: Int) -> Int {
+  var memory = Memory(1024, options), buffer = List.filled(4096 * width, u8(0))
+  matrix = memory.allocate("matrix", 4096 * page_size)
+  for column in 0..count {
+    accesses = List.filled_by(4096, page => {
+      Access {
+        kind: :read,
+        address: matrix.address + page * page_size + column * width,
+        size: width,
+      }
+    })
+
+    memory.run(:accelerator, accesses, edit buffer)
+  }
+
+  moved(memory.traffic(matrix))
+}
