@@ -1,6 +1,7 @@
 // Pinning in an array that doesn't fit, and that only the accelerator uses.
 
-import uvm { Access, Memory, Options }
+import random
+import uvm { Access, Kind, Memory, Options }
 import ./words { moved, page_size }
 
 test "reading a matrix half by half moves little more than fetching each half in its turn" {
@@ -16,6 +17,45 @@ test "with pinning off, each half is fetched once in its turn" {
 test "reads of single columns keep their benefit from pinning" {
   expect read_columns(Options {}, 8, 64) == 56_785_408
   expect read_columns(Options { pinning: none }, 8, 64) == 809_500_672
+}
+
+test "pinning never doubles the traffic of work that goes tile by tile" (seed: u64) {
+  set_time_limit(120s)
+  var rng = random.new(seed)
+  tiling = Tiling {
+    frames: rng.between(1, 150),
+    tiles: rng.between(2, 4),
+    kinds: List.filled_by(rng.between(1, 30), _ => if rng.chance(0.1) { :write } else { :read }),
+    width: rng.between(1, small_page),
+  }
+
+  options = Options { page_size: small_page, prefetch: rng.chance(0.8) }
+  expect work_on(tiling, options) <= 2 * work_on(tiling, Options { ..options, pinning: none })
+}
+
+const small_page = 32
+
+// Each tile fills the accelerator. In its turn it gets a batch of each of `kinds`, which accesses
+// the first `width` bytes of each of its pages.
+type Tiling { frames: Int, tiles: Int, kinds: List<Kind>, width: Int }
+
+// Returns the bytes that are moved in 12 rounds.
+fn work_on(tiling: Tiling, options: Options) -> Int {
+  Tiling { frames, tiles, kinds, width } = tiling
+  var memory = Memory(frames, options), buffer = List.filled(frames * width, u8(0))
+  matrix = memory.allocate("matrix", tiles * frames * small_page)
+  for turn in 0..12 * tiles {
+    start = matrix.address + turn % tiles * frames * small_page
+    for kind in kinds {
+      accesses = List.filled_by(frames, page => {
+        Access { kind, address: start + page * small_page, size: width }
+      })
+
+      memory.run(:accelerator, accesses, edit buffer)
+    }
+  }
+
+  moved(memory.traffic(matrix))
 }
 
 // Returns the bytes that are moved in 50 rounds, which each read one half 30 times and then the
