@@ -20,6 +20,7 @@ None.
 13. Whatever advice I give, and whenever, I read what was last written and every access is served.
 14. A batch that does nothing but overwrite whole pages fetches nothing.
 15. A batch with no write of a whole page skips no transfer, and is served by the other rules alone.
+16. If my arrays all fit on the accelerator together, the rules for those that don't change nothing.
 
 ## Other rules
 - A page's bytes are stored once. It faults, takes a frame, is evicted and counts as traffic, but
@@ -51,6 +52,8 @@ None.
   earlier calculation used can stay in a busy block, and crowd out those of a later one that fits.
 - Pinning counts only the accelerator's batches as time. A prefetch or a skipped transfer doesn't
   count as a crossing, but sending back an evicted page does.
+- The pin of a page that had been evicted also runs out once it has cost a page's size in remote
+  bytes. README.md has the exact rule.
 - A pin that has run out is lifted when the accelerator next touches its block.
 - Each array is advised as automatic, keep, stream or remote. README.md has the exact rules.
 - Advice holds whatever the options are, so a remote array is pinned even with pinning off.

@@ -66,7 +66,8 @@ This is what happens to automatic arrays. [Advice](#advice) changes parts of it,
    transfer. A read leaves a read-only copy on each side, and a write discards the other side's.
 2. **Bouncing pages are pinned.** If the accelerator faults on a page that has crossed the link 4
    times, with no gap of over 64 batches, the page stays on the host for 256 batches and is
-   accessed remotely. `Pinning` sets those numbers.
+   accessed remotely. `Pinning` sets those numbers. If the page had been evicted, its pin can
+   [run out sooner](#when-a-pin-runs-out-early).
 3. **Faults grow into neighborhoods.** Each block of 64 pages is a binary tree. If a node has a
    fault, and more than half of its pages are faults or already there, the rest is fetched too,
    apart from the accelerator's wrong guesses (see below).
@@ -159,6 +160,26 @@ A change of advice lifts the array's pins and forgets its crossings. It applies 
 on the accelerator, whose blocks keep their place in the order of use, and only a change to remote
 moves any. Repeating an array's advice changes nothing, and giving advice isn't a batch. Advice for
 an array that's freed or unknown fails with `NotAllocated`.
+
+## When an array doesn't fit
+
+These rules make no difference to a program whose arrays all fit on the accelerator together.
+
+### When a pin runs out early
+
+A pin is **metered** if the page was evicted before it, and after the page's previous pin and its
+array's latest change of advice. Such a pin also runs out once the accelerator's accesses to the
+page under it add up to a page's size, which is what a fetch would have cost. It lasts to the end
+of that batch, and the page then has to cross 4 more times to be pinned again.
+
+So a tile that's read again and again soon comes back, but one word in each batch never uses a pin
+up. Wider columns do, and pay for it. These have 1,024 frames, and count all the bytes that cross.
+
+| The accelerator's reads | Moved | Without this rule |
+|-|-:|-:|
+| Each half of 8 MiB 30 times in turn, for 50 rounds, which is 419 MB with pinning off | 520 MB | 3,641 MB |
+| A word of every page of 16 MiB, in each of 64 batches | 57 MB | 57 MB |
+| 512 bytes of every page of 16 MiB, in each of 256 batches | 1,374 MB | 452 MB |
 
 ## When prefetching backs off
 

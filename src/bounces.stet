@@ -2,12 +2,16 @@
 //
 // Time is counted in the accelerator's batches, so that a run repeats exactly.
 
-import ./page_set { PageSet }
+import ./address_space { PageShift }
+import ./batch { Access, bytes_in }
+import ./page_set { PageSet, pages_per_block }
+import ./traffic { increase }
 
 pub type Positive = Int where it >= 1
 
 // A page is bouncing once it has crossed the link `crossings` times, each within `window` batches
 // of the last. If the accelerator faults on it within `window` more, it's pinned for `duration`.
+// If the page had been evicted, its pin also runs out once it has cost as many bytes as a fetch.
 pub data Pinning { crossings: Positive = 4, window: Positive = 64, duration: Positive = 256 }
 
 // Pages that last crossed in batch `latest`, which made `length` crossings in a row. Pages mostly
@@ -25,6 +29,16 @@ type History {
 
   // In order of age.
   pins: List<Pin> = [],
+
+  // The pages that have been evicted since their last pin, if any, was lifted. They may have been
+  // crossing only for want of room, so their pins are metered.
+  metered: PageSet = 0,
+
+  // By page, the remote bytes of its metered pin. It's empty until there have been some.
+  costs: List<Int> = [],
+
+  // The pages whose pins have run out by their cost, and have yet to be lifted.
+  spent: PageSet = 0,
 }
 
 // With no rule, nothing is ever pinned.
@@ -57,6 +71,9 @@ pub spec fn Bounces.is_blank(self, block: Int) -> Bool {
     and history.streaks.is_empty()
     and history.suspects == 0
     and history.pins.is_empty()
+    and history.metered == 0
+    and history.costs.is_empty()
+    and history.spent == 0
 }
 
 pub spec fn Bounces.keeps_record(self, block: Int, before: Bounces) -> Bool {
@@ -130,6 +147,36 @@ pub inline fn Bounces.record_crossing(edit self, block: Int, pages: PageSet) {
   history.suspects = (history.suspects & ~pages) | suspects
 }
 
+// Only pages that were `written` cross the link when they're evicted.
+pub inline fn Bounces.record_eviction(edit self, block: Int, pages: PageSet, written: PageSet) {
+  proved require 0 <= block < @block_count()
+  claim never panics except [one_more]
+
+  @histories[block].metered |= pages
+  @record_crossing(block, written)
+}
+
+// Charges an access to the metered pins among the `pages` that it touches in this block.
+pub inline fn Bounces.charge(
+  edit self,
+  access: Access,
+  page_shift: PageShift,
+  block: Int,
+  pages: PageSet,
+) {
+  proved require 0 <= block < @block_count()
+  claim never panics except [increase, bytes_in]
+
+  // A remote array has no pins here, so its history needn't be loaded.
+  if @pinned_pages[block] == 0 { return }
+  edit history = @histories[block]
+  for page in page_set.members(pages & history.metered) {
+    history.costs.grow_to(pages_per_block, 0)
+    increase(edit history.costs[page], bytes_in(access, page_shift, block, page_set.only(page)))
+    if history.costs[page] >= 1 << page_shift { history.spent |= page_set.only(page) }
+  }
+}
+
 // Adds a streak's pages to the last one and returns true, if they're alike. A batch that kept pages
 // leave few frames sends a block in many rounds, which would otherwise each leave a streak.
 inline fn join_last(edit streaks: [Streak], streak: Streak) -> Bool {
@@ -167,7 +214,7 @@ pub fn Bounces.pin_bouncing(edit self, block: Int, faults: PageSet) -> PageSet {
   bouncing
 }
 
-// Lets the block's pages migrate again if they've been pinned for long enough.
+// Lets the block's pages migrate again if their pins have lasted long enough, or cost enough.
 pub fn Bounces.expire_pins(edit self, block: Int) {
   proved require 0 <= block < @block_count()
   claim @differs_only_at(block, old self) and (@pins(block) & ~(old self).pins(block)) == 0
@@ -177,12 +224,25 @@ pub fn Bounces.expire_pins(edit self, block: Int) {
   rule = @rule else return
   if @pinned_pages[block] == 0 { return }
 
-  edit pins = @histories[block].pins
-  while pins.first() is some(oldest) and @now - oldest.since >= rule.duration {
-    decreases pins.size
+  edit history = @histories[block]
+  var lifted = replace(edit history.spent, 0)
+  if lifted != 0 {
+    for edit pin in history.pins { pin.pages &= ~lifted }
+    history.pins.retain(pin => pin.pages != 0)
+  }
 
-    @pinned_pages[block] &= ~oldest.pages
-    pins.remove(0)
+  while history.pins.first() is some(oldest) and @now - oldest.since >= rule.duration {
+    decreases history.pins.size
+
+    lifted |= oldest.pages
+    history.pins.remove(0)
+  }
+
+  if lifted == 0 { return }
+  @pinned_pages[block] &= ~lifted
+  history.metered &= ~lifted
+  if history.costs.size == pages_per_block {
+    for page in page_set.members(lifted) { history.costs[page] = 0 }
   }
 }
 

@@ -485,6 +485,7 @@ fn Pager.count_remote_bytes(edit self, accesses: [Access]) {
       if remote != 0 {
         bytes = bytes_in(access, @pages.page_shift, block, remote)
         increase(edit @pages.traffic(block).remote_bytes, bytes)
+        @bounces.charge(access, @pages.page_shift, block, remote)
       }
     })
   }
@@ -886,7 +887,7 @@ inline fn Pager.evict_from(
   proof evicting_is_sound(before, batch.demands[block], candidates, victims, @has_room)
   @pages.evict(block, victims)
   @guesses.record_eviction(block, victims)
-  @bounces.record_crossing(block, victims & ~residency.held(:host))
+  @bounces.record_eviction(block, victims, victims & ~residency.held(:host))
   prove @differs_only_at(block, old self)
   prove @view(block) == before.after_eviction(victims)
 }

@@ -427,6 +427,10 @@ data Page {
   // The times of the page's crossings since it was last pinned.
   crossings: List<Int> = [],
   pinned_at: Int = 0,
+
+  // Both are since its last pin was lifted.
+  was_evicted: Bool = false,
+  remote_bytes: Int = 0,
   guess: Guess? = none,
   in_lap: InLap = :untouched,
 
@@ -491,7 +495,7 @@ fn Model.advise(edit self, array: Int, advice: Advice) {
   for number in numbers {
     if @page(number).place is :pinned { @put(number, :host) }
     if advice is :remote { @put(number, :pinned) }
-    @page(number).crossings = []
+    @page(number) = Page { ..@page(number), crossings: [], was_evicted: false, remote_bytes: 0 }
   }
 }
 
@@ -618,9 +622,10 @@ fn Model.start_batch(edit self, blocks: [Int]) {
   for block in blocks { @use(block) }
   rule = @options.pinning else return
   for number in blocks.flat_map(block => @pages_in(block)) {
-    if @advice_for(number) is :remote { continue }
-    if @page(number).place is :pinned and @now - @page(number).pinned_at >= rule.duration {
-      @put(number, :host)
+    if @advice_for(number) is :remote or @page(number).place is not :pinned { continue }
+    is_spent = @page(number).was_evicted and @page(number).remote_bytes >= @options.page_size
+    if is_spent or @now - @page(number).pinned_at >= rule.duration {
+      @page(number) = Page { ..@page(number), place: :host, was_evicted: false, remote_bytes: 0 }
     }
   }
 }
@@ -673,7 +678,9 @@ fn Model.raise_faults(edit self, side: Side, accesses: [Access]) -> List<Int> {
 fn Model.count_remote_bytes(edit self, pieces: Pieces) {
   for number, in_page in pieces {
     if @page(number).place is :pinned {
-      @counts(number).remote_bytes += in_page.sum(piece => piece.size)
+      bytes = in_page.sum(piece => piece.size)
+      @counts(number).remote_bytes += bytes
+      @page(number).remote_bytes += bytes
     }
   }
 }
@@ -751,6 +758,7 @@ fn Model.evict(edit self, victims: [Int]) {
   for number in dirty { @record_crossing(number) }
   for number in victims {
     @put(number, :host)
+    @page(number).was_evicted = true
     @counts(number).evicted_pages += 1
   }
 }

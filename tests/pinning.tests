@@ -1,5 +1,6 @@
 import uvm { Array, Memory, Options, Pinning, Traffic }
 import ./helpers { layout, page_size, touch }
+import ./words
 
 // Has the two sides take turns to write the first page.
 fn bounce(edit memory: Memory, array: Array, round_trips: Int) {
@@ -40,10 +41,42 @@ test "a page that the host keeps reading is pinned, and loses its second copy" {
 }
 
 test "of two pages that keep evicting each other, one is pinned and the other stays" {
+  var memory = Memory(1)
+  soil = memory.allocate("soil", 2 * words.page_size)
+  for step in 0..40 {
+    words.touch(edit memory, :accelerator, :read, soil, [step % 2])
+  }
+
+  expect words.layout(memory, soil) == "ps" and memory.traffic(soil).transfers == 8
+}
+
+test "a pin runs out at a page's worth of bytes, if the page has been evicted since its last" {
   var memory = Memory(1, Options { page_size })
-  soil = memory.allocate("soil", 2 * page_size)
-  for step in 0..40 { touch(edit memory, :accelerator, :read, soil, [step % 2]) }
-  expect layout(memory, soil) == "ps" and memory.traffic(soil).transfers == 8
+  (tally, soil) = (memory.allocate("tally", page_size), memory.allocate("soil", page_size))
+  for array in [tally, soil] { touch(edit memory, :accelerator, :read, array, [0]) }
+  for pinned_batches in [page_size, 256] {
+    // Each of these writes is of one byte, and the third round trip's is the pin's first.
+    touch(edit memory, :host, :write, tally, [0])
+    bounce(edit memory, tally, 3)
+    for _ in 1..pinned_batches { touch(edit memory, :accelerator, :write, tally, [0]) }
+    expect layout(memory, tally) == "p"
+    touch(edit memory, :accelerator, :write, tally, [0])
+    expect layout(memory, tally) == "a"
+
+    // This outlasts the window, so the next streak starts afresh.
+    for _ in 0..65 { touch(edit memory, :accelerator, :write, tally, [0]) }
+  }
+}
+
+test "a word that the sides write in turn stays pinned, even if its page has been evicted" {
+  var memory = Memory(1)
+  (tally, soil) = (memory.allocate("tally", 8), memory.allocate("soil", 8))
+  for array in [tally, soil] { words.touch(edit memory, :accelerator, :read, array, [0]) }
+  for _ in 0..2 + 256 {
+    for side in [uvm.Side.accelerator, :host] { words.touch(edit memory, side, :write, tally, [0]) }
+  }
+
+  expect memory.traffic(tally) is Traffic { pinned_pages: 1, transfers: 5, remote_bytes: 2048, .. }
 }
 
 test "crossings that are far apart aren't bouncing" {

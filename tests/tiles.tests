@@ -6,7 +6,9 @@ import ./words { moved, page_size }
 
 test "reading a matrix half by half moves little more than fetching each half in its turn" {
   set_time_limit(120s)
-  expect read_by_halves(Options {}) <= 838_860_800
+  bytes = read_by_halves(Options {})
+  expect bytes <= 838_860_800
+  expect bytes == 520_093_696  // README.md gives this.
 }
 
 test "with pinning off, each half is fetched once in its turn" {
@@ -17,6 +19,11 @@ test "with pinning off, each half is fetched once in its turn" {
 test "reads of single columns keep their benefit from pinning" {
   expect read_columns(Options {}, 8, 64) == 56_785_408
   expect read_columns(Options { pinning: none }, 8, 64) == 809_500_672
+}
+
+test "wider columns lose some of that benefit, by README.md's figures" {
+  set_time_limit(120s)
+  expect read_columns(Options {}, 512, 256) == 1_373_896_704
 }
 
 test "pinning never doubles the traffic of work that goes tile by tile" (seed: u64) {
@@ -74,7 +81,7 @@ fn read_by_halves(options: Options) -> Int {
 }
 
 // Returns the bytes that are moved by `count` batches, which each read the next `width` bytes of
-// every page.
+// every page, and start again at its end.
 fn read_columns(options: Options, width: Size, count: Int) -> Int {
   var memory = Memory(1024, options), buffer = List.filled(4096 * width, u8(0))
   matrix = memory.allocate("matrix", 4096 * page_size)
@@ -82,7 +89,7 @@ fn read_columns(options: Options, width: Size, count: Int) -> Int {
     accesses = List.filled_by(4096, page => {
       Access {
         kind: :read,
-        address: matrix.address + page * page_size + column * width,
+        address: matrix.address + page * page_size + column * width % page_size,
         size: width,
       }
     })
