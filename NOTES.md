@@ -1,7 +1,9 @@
 # Notes
 
 ## Open questions
-None.
+- Should pages that are no longer used also be evicted ahead of other blocks' pages? Only the order
+  within a block may change so far. So they stay in a block whose turn never comes, and a
+  calculation that fits can still move pages for good. README.md has an example.
 
 ## Rules that always hold
 1. I read what was last written at an address, whichever side wrote it and whichever side I ask.
@@ -48,8 +50,8 @@ None.
   It takes a frame, and puts its block in the order of use, just as if it had been fetched.
 - Pinned pages, and pages past an array's end, aren't counted as part of a neighborhood.
 - If the spare frames can't hold all of a batch's neighbors, those at the lowest addresses come.
-- Within a block, the lowest pages are evicted first, once no wrong guess is left. So pages that an
-  earlier calculation used can stay in a busy block, and crowd out those of a later one that fits.
+- Within a block, the least recently used pages are evicted first, once no wrong guess is left.
+  README.md has the exact rule.
 - Pinning counts only the accelerator's batches as time. A prefetch or a skipped transfer doesn't
   count as a crossing, but sending back an evicted page does.
 - The pin of a page that had been evicted also runs out once it has cost a page's size in remote

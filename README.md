@@ -72,8 +72,9 @@ This is what happens to automatic arrays. [Advice](#advice) changes parts of it,
    fault, and more than half of its pages are faults or already there, the rest is fetched too,
    apart from the accelerator's wrong guesses (see below).
 4. **Room is made** by evicting wrong guesses, and then other pages that the batch doesn't need,
-   from the least recently used blocks. If the batch itself doesn't fit, nothing is prefetched, and
-   pages that it has finished with give way to the rest.
+   from the least recently used blocks, [oldest pages first](#which-of-a-blocks-pages-go-first).
+   If the batch itself doesn't fit, nothing is prefetched, and pages that it has finished with give
+   way to the rest.
 
 The link is simulated by recording where each page is and counting what crosses. A page's copies
 never differ, so its bytes are stored once, and a transfer copies nothing in real memory.
@@ -130,7 +131,7 @@ Wrong advice can cost more than good advice saves.
 | | Other arrays, once it's no longer used | 10 passes over 2 MiB, beside an idle table of 3 MiB | 2.1 MB | 21 MB |
 | | More than fits, which leaves no frame for a guess | 10 passes over a matrix that's 10% too large | 1,260 faults | 10,348 |
 | | A batch that doesn't fit, if it's left one frame | One batch over 32 MiB | 128 transfers | 7,184 |
-| `:stream` | A scan that looks back | A scan of 32 MiB that also reads 128 pages behind | 33.6 MB | 66.9 MB |
+| `:stream` | A scan that looks back | A scan of 32 MiB that also reads 128 pages behind | 33.6 MB | 62.9 MB |
 | `:remote` | An array that's read again and again | 1,000 reads of 64 KiB | 66 KB | 66 MB |
 
 **Keep.** A *kept page* is one of the array's on the accelerator, other than a wrong guess. The
@@ -147,7 +148,8 @@ that it's at are treated as automatic, so a pass that's all one batch leaves non
 **Remote.** The array's pages are evicted at once, and show as pinned for as long as the advice
 lasts. The accelerator's accesses count as remote bytes, and not as faults or pinned pages.
 
-So a batch evicts the pages that it doesn't need in this order, and a block's lowest pages first.
+So a batch evicts the pages that it doesn't need in this order. Apart from wrong guesses, a block's
+least recently used pages go first.
 1. Wrong guesses, lowest address first.
 2. Pages in blocks that any stream has left, most recently used block first.
 3. Other pages that aren't kept, least recently used block first.
@@ -181,6 +183,24 @@ up. Wider columns do, and pay for it. These have 1,024 frames, and count all the
 | A word of every page of 16 MiB, in each of 64 batches | 57 MB | 57 MB |
 | 512 bytes of every page of 16 MiB, in each of 256 batches | 1,374 MB | 452 MB |
 
+### Which of a block's pages go first
+
+A page is **used** by each of the accelerator's batches that touches it or brings it in. When a
+block gives up only some of its pages, the least recently used go first, and the lowest of those
+that were last used by the same batch. Wrong guesses still go before all others, by address.
+
+So the pages of an earlier calculation give way to those of the next, once it's their block's turn.
+The rule doesn't change whose turn it is. Old pages stay in a block that never gets one, and the
+traffic then never stops. That can happen if a batch touches several blocks, or if a stream's old
+pages are in blocks that it no longer uses. And a loop in one block that doesn't quite fit now loses
+each page just before it's wanted.
+
+| The accelerator's reads | Moved | With the lowest first |
+|-|-:|-:|
+| 100 passes over 8 of each row's 64 pages, after 16 others, with 64 rows and 1,024 frames | 2.1 MB | 109 MB |
+| The same with a column to a batch, and not a row | 14.2 MB | 14.6 MB |
+| 100 passes that touch each of 64 pages in two batches, with 60 frames | 26.2 MB | 3.5 MB |
+
 ## When prefetching backs off
 
 A guess is wrong once the calculation has come round again without it. Only the accelerator's
@@ -208,7 +228,7 @@ Prefetching can still cost more than it saves, as the last row shows. These have
 | The accelerator's reads | With prefetching | Without |
 |-|-:|-:|
 | 5 of each row's 8 pages, for 600 rows and 100 passes | 21 MB, 1,885 faults | 12 MB, 3,000 faults |
-| 100,000 random pages out of 8,192, one to a batch | 331 MB, 50,927 faults | 209 MB, 51,072 faults |
+| 100,000 random pages out of 8,192, one to a batch | 331 MB, 50,859 faults | 209 MB, 51,067 faults |
 
 ## Speed
 
@@ -336,5 +356,5 @@ one of them 64 times the size of the accelerator.
 
 Other tests check that traffic stops if the sides share no page and the array fits, or if the
 accelerator repeats a calculation over columns that fit, in any order. Those start from a new
-Memory. After a calculation over other columns, the old pages can crowd out the new ones, and
-traffic may never stop. [REVIEWS.md](REVIEWS.md) has an example.
+Memory. After calculations over other columns, it's tested that no block gives up a page in use
+before its old ones, and that traffic stops if a batch is a row and no row spans two blocks.

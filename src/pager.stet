@@ -21,6 +21,10 @@ import ./traffic { increase }
 // that the batch overwrites comes like any other, but with no transfer.
 type Fetch { block: Int, pages: PageSet, writable: PageSet }
 
+// Which of a block's pages are evicted first: those at the lowest addresses, or the least recently
+// used.
+type Choice = lowest | oldest
+
 // How many blocks ahead to start loading a history.
 const lookahead = 8
 
@@ -279,16 +283,16 @@ inline fn Pager.use_block(edit self, batch: Batch, block: Int) -> Bool {
     @bounces.warm(block)
   }
 
-  @touch(block)
+  @touch(block, demand.needed)
   is_settled
 }
 
-inline fn Pager.touch(edit self, block: Int) {
+inline fn Pager.touch(edit self, block: Int, pages: PageSet) {
   proved require 0 <= block < @block_count()
   claim @differs_only_at(no_block, old self)
   claim never panics
 
-  @pages.touch(block, @bounces.now)
+  @pages.touch(block, pages, @bounces.now)
 }
 
 // Serves all that needs no fetch in the unsettled blocks, and returns how many of those pages are
@@ -628,7 +632,8 @@ inline fn Pager.evict_wrong_guesses(edit self, batch: Batch, incoming: Int) {
     decreases @guesses.evictable_count()
 
     block = @guesses.first_evictable() else return
-    @evict_from(batch, block, :unkept, @pages.wrong(block) & ~batch.demands[block].needed, incoming)
+    candidates = @pages.wrong(block) & ~batch.demands[block].needed
+    @evict_from(batch, block, :unkept, candidates, incoming, :lowest)
     if @pages.vacant_frames >= incoming { return }
     @guesses.pop_evictable()
   }
@@ -815,8 +820,8 @@ inline fn Pager.serve_pages(edit self, side: Side, batch: Batch, block: Int, pag
   @pages.serve(side, block, batch.demands[block], pages)
 }
 
-// Makes room in a batch that's larger than the accelerator's memory. The newest pages go first, so
-// that if the batch is run again, as a sweep over a matrix is, the others are still there.
+// Makes room in a batch that's larger than the accelerator's memory. The newest blocks go first,
+// so that if the batch is run again, as a sweep over a matrix is, the others are still there.
 inline fn Pager.evict_served(edit self, batch: Batch, incoming: Int) {
   proved require @covers(batch) and incoming <= @working_frames()
   proved require not @has_room or incoming <= @pages.vacant_frames
@@ -848,6 +853,7 @@ inline fn Pager.evict_from(
   rank: Rank,
   candidates: PageSet,
   incoming: Int,
+  choice: Choice = :oldest,
 ) {
   proved require @covers(batch) and 0 <= block < @block_count() and @pages.vacant_frames < incoming
 
@@ -873,7 +879,11 @@ inline fn Pager.evict_from(
   spec before = @view(block)
   residency = @pages.residency(block)
   shortfall = incoming - @pages.vacant_frames
-  victims = lowest(@pages.ranked(rank, block) & candidates, shortfall)
+  victims = match choice {
+    :lowest => lowest(@pages.ranked(rank, block) & candidates, shortfall)
+    :oldest => @pages.page_order(block).oldest(@pages.ranked(rank, block) & candidates, shortfall)
+  }
+
   prove evictable == (@pages.ranked(rank, block) & candidates)
   prove evictable == 0 or evictable.count_ones() > 0
   proof pages.each_page_has_one_rank(@pages, rank, block)

@@ -4,6 +4,7 @@
 import ./address_space { PageShift }
 import ./advice { Advice }
 import ./batch { Demand }
+import ./page_order { PageOrder }
 import ./page_set { PageSet }
 import ./recency { Recency }
 import ./residency { Residency, Side }
@@ -97,6 +98,9 @@ pub type Pages {
   traffic_by_array: List<Traffic> = [],
   blocks: List<Block> = [],
 
+  // For each block. A page is used by the accelerator's batches that touch it or bring it in.
+  page_orders: List<PageOrder> = [],
+
   // Each has just the blocks with a page of its rank, so that an eviction needn't pass over the
   // others. They're in order of use, except for a kept array's blocks in `unkept_queue`. Those are
   // there for their wrong guesses, which are evicted without looking at the queue.
@@ -109,7 +113,7 @@ pub type Pages {
     == @blocks.sum(block => block.residency.held(:accelerator).count_ones())
   claim @kept_frames == @blocks.sum(block => block.ranked(:kept).count_ones())
   claim @unkept_queue.block_count() == @blocks.size and @kept_queue.block_count() == @blocks.size
-  claim @logs.size == @blocks.size
+  claim @logs.size == @blocks.size and @page_orders.size == @blocks.size
   claim every at, block in @blocks { @unkept_queue.has(at) == (block.ranked(:unkept) != 0) }
   claim every at, block in @blocks { @kept_queue.has(at) == (block.ranked(:kept) != 0) }
   claim every block in @blocks { block.array < @traffic_by_array.size }
@@ -147,6 +151,7 @@ pub fn Pages.add(edit self, array_size: Size, block_count: Size) {
     pages_left -= extent.count_ones()
   }
 
+  @page_orders.grow_to(block_count, PageOrder.new())
   @unkept_queue.cover(block_count)
   @kept_queue.cover(block_count)
   @logs = proof_only(empty_logs(block_count))
@@ -320,6 +325,8 @@ pub fn Pages.last_use(self, block: Int) -> Use {
   Use { batch: @blocks[block].used_at, has_fetched: @blocks[block].has_fetched, block: u32(block) }
 }
 
+pub inline fn Pages.page_order(self, block: Int) -> read PageOrder { @page_orders[block] }
+
 pub fn Pages.array_traffic(self, array: Int) -> Traffic { @traffic_by_array[array] }
 
 // Returns the counts of the array that the block belongs to.
@@ -419,14 +426,15 @@ inline fn join_or_leave(edit queue: Recency, block: Int, before: PageSet, after:
   if before != 0 and after == 0 { queue.remove(block) }
 }
 
-// Notes that the accelerator has used the block in batch `now`.
-pub inline fn Pages.touch(edit self, block: Int, now: Size) {
+// Notes that the accelerator has touched these pages of the block in batch `now`.
+pub inline fn Pages.touch(edit self, block: Int, pages: PageSet, now: Size) {
   proved require 0 <= block < @block_count()
   claim @has_layout_of(old self) and @has_places_of(old self)
   claim never panics
 
   @blocks[block].used_at = now
   @blocks[block].has_fetched = false
+  @page_orders[block].use(pages)
   @requeue(:unkept, block)
   @requeue(:kept, block)
 }
@@ -488,6 +496,7 @@ inline fn Pages.deliver(edit self, to: Side, block: Int, pages: PageSet, sent: P
   it.residency.share(to, pages)
   if to is :accelerator and pages != 0 {
     it.has_fetched = true
+    @page_orders[block].join_latest(pages)
     if it.ranked(:unkept) != 0 { @unkept_queue.touch(block) }
     if it.ranked(:kept) != 0 {
       @kept_frames += it.ranked(:kept).count_ones() - kept_before.count_ones()

@@ -13,7 +13,7 @@ test "the queues stay in order of use, whatever is advised and judged" (seed: u6
     } else {
       pages.start_batch()
       pages.set_wrong(block, 0)
-      pages.touch(block, now)
+      pages.touch(block, 0b11, now)
       pages.fetch(:accelerator, block, 0b11 & ~pages.residency(block).held(:accelerator), 0)
     }
 

@@ -10,7 +10,7 @@ test "a stream that goes round and round with no eviction leaves few entries" {
   for block in 0..10 { pages.fetch(:accelerator, block, 1, 0) }
   for now in 1..1000 {
     batch.load([Access { kind: :read, address: now % 10 * 64, size: 1 }])
-    pages.touch(now % 10, now)
+    pages.touch(now % 10, 1, now)
     streams.record_batch(batch, now, pages)
     if now % 7 == 0 { streams.sort_left() }
     entries = streams.left.unordered() + streams.unsorted

@@ -78,7 +78,7 @@ test "keep is worse for a batch that doesn't fit" {
 }
 
 test "stream is worse for a scan that looks back" {
-  (advice, bytes) = each((Advice.automatic, 33_554_432), (:stream, 66_854_912))
+  (advice, bytes) = each((Advice.automatic, 33_554_432), (:stream, 62_906_368))
   expect moved(measure(8192, advice, (edit memory, matrix) => {
     for page in 0..8192 {
       touch(edit memory, :accelerator, :read, matrix, [page])

@@ -80,7 +80,7 @@ test "prefetching helps again once all of a matrix is used" {
 }
 
 test "random reads still move more with prefetching, by README.md's figures" {
-  (prefetch, megabytes, faults) = each((true, 331, 50_927), (false, 209, 51_072))
+  (prefetch, megabytes, faults) = each((true, 331, 50_859), (false, 209, 51_067))
   var memory = Memory(4096, Options { prefetch }), rng = random.new(1)
   matrix = memory.allocate("matrix", 8192 * page_size)
   for _ in 0..100_000 { touch_words(edit memory, :read, matrix, [rng.below(8192)]) }

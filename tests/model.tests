@@ -431,6 +431,9 @@ data Page {
   // Both are since its last pin was lifted.
   was_evicted: Bool = false,
   remote_bytes: Int = 0,
+
+  // The latest of the accelerator's batches to touch the page or bring it in.
+  used_at: Int = 0,
   guess: Guess? = none,
   in_lap: InLap = :untouched,
 
@@ -510,6 +513,7 @@ fn Model.run(edit self, side: Side, accesses: [Access], edit buffer: [u8]) {
   pieces = cut_into_pages(accesses, @options.page_size).group_by(piece => piece.number)
   if side is :accelerator {
     @start_batch(blocks_of(needed))
+    for number in needed { @mark_used(number) }
     for array, numbers in needed.group_by(number => @page(number).array) {
       @positions[array] = blocks_of(numbers)
     }
@@ -539,7 +543,10 @@ fn Model.run(edit self, side: Side, accesses: [Access], edit buffer: [u8]) {
     neighbors.retain(number => @page(number).guess != :wrong)
     reserved = Set.of(unpinned + @kept_pages())
     neighbors.truncate(max(@frames - reserved.size, 0))
-    for number in neighbors { @open_guess(number) }
+    for number in neighbors {
+      @open_guess(number)
+      @mark_used(number)
+    }
   }
 
   for number in neighbors { @counts(number).prefetched_pages += 1 }
@@ -743,6 +750,9 @@ fn Model.make_room(edit self, incoming: Int, take order: List<Int>, may_go: fn(I
     if excess <= 0 { return }
     var victims = @pages_in(block)
     victims.retain(number => @holds(:accelerator, number) and may_go(number, @page(number)))
+
+    // Wrong guesses go by address. They're all gone before any other page is a victim.
+    victims.sort_by(number => if @page(number).guess == :wrong { 0 } else { @page(number).used_at })
     victims.truncate(excess)
     @evict(victims)
     for number in victims {
@@ -781,6 +791,11 @@ fn Model.transfer(edit self, to: Side, numbers: [Int]) {
 fn Model.record_crossing(edit self, number: Int) {
   now = @now
   @page(number).crossings.push(now)
+}
+
+fn Model.mark_used(edit self, number: Int) {
+  now = @now
+  @page(number).used_at = now
 }
 
 fn Model.use(edit self, block: Int) {
