@@ -5,7 +5,9 @@
 
 import ./page_set { PageSet, every_page, lowest }
 
-// Bit n of `digits[0]` is the highest binary digit of page n's stamp.
+const digit_values: [u64; 8] = [128, 64, 32, 16, 8, 4, 2, 1]
+
+// Bit n of each word is a binary digit of page n's stamp.
 pub type PageOrder { digits: [PageSet; 8] = [0; 8], latest: u8 = 0 }
 
 pub fn PageOrder.new() -> PageOrder { PageOrder {} }
@@ -23,9 +25,10 @@ pub inline fn PageOrder.use(edit self, pages: PageSet) {
 pub inline fn PageOrder.join_latest(edit self, pages: PageSet) {
   claim never panics
 
-  for at in 0..8 {
-    digit = every_page * u64((@latest >> (7 - at)) & 1)
-    @digits[at] = (@digits[at] & ~pages) | (digit & pages)
+  stamp = u64(@latest)
+  for at, value in digit_values {
+    ones = if (stamp & value) == 0 { 0 } else { pages }
+    @digits[at] = (@digits[at] & ~pages) | ones
   }
 }
 
