@@ -33,6 +33,19 @@ test "on a small array, the waste doesn't keep coming back" {
   expect pass_over(edit memory, matrix, first_pages(64).repeat(200)).bytes <= 104_857_600
 }
 
+test "the second whole pass after some columns costs no more than in a new Memory" {
+  (after_columns, when_new) = (second_pass(columns(64, 60, 1, 7).repeat(3)), second_pass([]))
+  expect after_columns.faults <= when_new.faults and after_columns.bytes <= when_new.bytes
+  expect when_new.faults <= 1000
+}
+
+fn second_pass(earlier: [Int]) -> Cost {
+  var memory = Memory(32)
+  matrix = memory.allocate("matrix", 64 * 60 * page_size)
+  _ = pass_over(edit memory, matrix, earlier + first_pages(64 * 60))
+  pass_over(edit memory, matrix, first_pages(64 * 60))
+}
+
 type Cost { bytes: Int, faults: Int }
 
 // Touches each of these pages in a batch of its own.
