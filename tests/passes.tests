@@ -1,7 +1,9 @@
 // Passes over a whole array that have few frames to work with.
 
-import uvm { Array, Memory }
+import random { Rng }
+import uvm { Advice, Array, Kind, Memory, Options, Traffic }
 import ./words { advised, first_pages, moved, page_size, touch }
+import ./worlds { first_bytes, random_pass }
 
 test "a whole pass after some columns fetches about what the array holds" {
   var memory = Memory(32)
@@ -39,6 +41,58 @@ test "the second whole pass after some columns costs no more than in a new Memor
   expect when_new.faults <= 1000
 }
 
+test "whatever came before, a pass in order fetches no more than the array holds" (seed: u64) {
+  set_time_limit(120s)
+  var rng = random.new(seed)
+  (page_count, earlier) = random_pass(edit rng)
+  (frames, kept) = (1 + (rng.below(200) >> rng.below(3)), rng.below(2) * rng.below(100))
+  var memory = Memory(frames + kept, Options { page_size: 2 })
+  table = advised(edit memory, "table", 2 * kept, :keep)
+  matrix = advised(edit memory, "matrix", 2 * page_count, each(Advice.automatic, :keep, :stream))
+  _ = memory.read(:accelerator, table.address, table.size)
+  run_batches(edit memory, Kind.all[rng.below(2)], matrix, earlier)
+
+  before = memory.traffic(matrix).bytes_to_accelerator
+  run_batches(edit memory, Kind.all[rng.below(2)], matrix, in_order(edit rng, page_count))
+  expect memory.traffic(matrix).bytes_to_accelerator - before <= matrix.size
+}
+
+test "whatever came before, the second pass in order costs what it does in a new Memory" (
+  seed: u64,
+) {
+  set_time_limit(120s)
+  var rng = random.new(seed)
+  (page_count, earlier) = random_pass(edit rng)
+  frames = rng.between(1, if rng.chance(0.8) { 64 } else { 800 })
+  (kind, pass) = (Kind.all[rng.below(2)], in_order(edit rng, page_count))
+  costs = [earlier.repeat(rng.between(1, 3)), []].map(batches => {
+    var memory = Memory(frames, Options { page_size: 2, pinning: none })
+    matrix = memory.allocate("matrix", 2 * page_count)
+    run_batches(edit memory, kind, matrix, batches + pass)
+    before = memory.traffic(matrix)
+    run_batches(edit memory, kind, matrix, pass)
+    cost_between(before, memory.traffic(matrix))
+  })
+
+  expect costs[0] == costs[1]
+}
+
+// Returns the batches of a whole pass, which goes up or down by one or a few pages at a time.
+fn in_order(edit rng: Rng, page_count: Size) -> List<List<Int>> {
+  step = if rng.chance(0.5) { 1 } else { rng.between(2, 20) }
+  var batches = first_pages(page_count).chunks(step).map(pages => copy pages)
+  if rng.chance(0.5) { batches.reverse() }
+  batches
+}
+
+// The array's pages have to be of 2 bytes.
+fn run_batches(edit memory: Memory, kind: Kind, matrix: Array, batches: [List<Int>]) {
+  for pages in batches {
+    var buffer = List.filled(pages.size, u8(0))
+    memory.run(:accelerator, first_bytes(kind, matrix, 2, pages), edit buffer)
+  }
+}
+
 fn second_pass(earlier: [Int]) -> Cost {
   var memory = Memory(32)
   matrix = memory.allocate("matrix", 64 * 60 * page_size)
@@ -52,7 +106,10 @@ type Cost { bytes: Int, faults: Int }
 fn pass_over(edit memory: Memory, matrix: Array, pages: [Int]) -> Cost {
   before = memory.traffic(matrix)
   for page in pages { touch(edit memory, :accelerator, :read, matrix, [page]) }
-  after = memory.traffic(matrix)
+  cost_between(before, memory.traffic(matrix))
+}
+
+fn cost_between(before: Traffic, after: Traffic) -> Cost {
   Cost { bytes: moved(after) - moved(before), faults: after.faults - before.faults }
 }
 
