@@ -49,6 +49,8 @@
 - A page whose transfer is skipped grows no neighborhood, and is already there for other faults'.
   It takes a frame, and puts its block in the order of use, just as if it had been fetched.
 - Pinned pages, and pages past an array's end, aren't counted as part of a neighborhood.
+- A neighborhood isn't prefetched to the accelerator if it's wider than the frames that its block
+  has to work with. README.md has the exact rule.
 - If the spare frames can't hold all of a batch's neighbors, those at the lowest addresses come.
 - Within a block, the least recently used pages are evicted first, once no wrong guess is left.
   README.md has the exact rule.

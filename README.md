@@ -70,7 +70,8 @@ This is what happens to automatic arrays. [Advice](#advice) changes parts of it,
    [run out sooner](#when-a-pin-runs-out-early).
 3. **Faults grow into neighborhoods.** Each block of 64 pages is a binary tree. If a node has a
    fault, and more than half of its pages are faults or already there, the rest is fetched too,
-   apart from the accelerator's wrong guesses (see below).
+   apart from the accelerator's wrong guesses (see below). The accelerator also passes over
+   [nodes that are too wide](#how-wide-a-neighborhood-may-be) for it.
 4. **Room is made** by evicting wrong guesses, and then other pages that the batch doesn't need,
    from the least recently used blocks, [oldest pages first](#which-of-a-blocks-pages-go-first).
    If the batch itself doesn't fit, nothing is prefetched, and pages that it has finished with give
@@ -165,7 +166,8 @@ an array that's freed or unknown fails with `NotAllocated`.
 
 ## When an array doesn't fit
 
-These rules make no difference to a program whose arrays all fit on the accelerator together.
+These three rules make no difference to a program whose arrays all fit on the accelerator together.
+Each table's last column is from before there were any of them.
 
 ### When a pin runs out early
 
@@ -177,7 +179,7 @@ of that batch, and the page then has to cross 4 more times to be pinned again.
 So a tile that's read again and again soon comes back, but one word in each batch never uses a pin
 up. Wider columns do, and pay for it. These have 1,024 frames, and count all the bytes that cross.
 
-| The accelerator's reads | Moved | Without this rule |
+| The accelerator's reads | Moved | Before |
 |-|-:|-:|
 | Each half of 8 MiB 30 times in turn, for 50 rounds, which is 419 MB with pinning off | 520 MB | 3,641 MB |
 | A word of every page of 16 MiB, in each of 64 batches | 57 MB | 57 MB |
@@ -195,11 +197,28 @@ traffic then never stops. That can happen if a batch touches several blocks, or 
 pages are in blocks that it no longer uses. And a loop in one block that doesn't quite fit now loses
 each page just before it's wanted.
 
-| The accelerator's reads | Moved | With the lowest first |
+| The accelerator's reads | Moved | Before |
 |-|-:|-:|
 | 100 passes over 8 of each row's 64 pages, after 16 others, with 64 rows and 1,024 frames | 2.1 MB | 109 MB |
 | The same with a column to a batch, and not a row | 14.2 MB | 14.6 MB |
 | 100 passes that touch each of 64 pages in two batches, with 60 frames | 26.2 MB | 3.5 MB |
+
+### How wide a neighborhood may be
+
+A block's **room** is the accelerator's frames, less one for each page of another block that's kept,
+or that the batch needs and isn't pinned. If the array has more pages in the block than that, a node
+is prefetched to the accelerator only if its width, of 2 to 64 pages, is at most the room.
+
+So a neighborhood doesn't evict its own pages to fetch them back again, and a pass in order fetches
+about what the array holds. With few frames it takes more faults. And the rule doesn't help with a
+guess that's judged wrong just before the pass reaches it, which may be fetched twice. These are for
+one pass over 16.8 MB, with a page to a batch.
+
+| What came before | Frames | Fetched, and faults | Before |
+|-|-:|-:|-:|
+| A pass over pages 0 to 4 of each row of 8 | 32 | 16.8 MB, 2,304 | 137 MB, 2,368 |
+| Nothing | 32 | 16.8 MB, 768 | 16.8 MB, 448 |
+| A pass over pages 36 to 38 of each row of 64 | 64 | 23.0 MB, 2,023 | 23.0 MB, 2,023 |
 
 ## When prefetching backs off
 
@@ -220,8 +239,11 @@ change to remote don't count.
   to the accelerator. They count in a neighborhood like any other page.
 
 So a slow scan of a whole array keeps its guesses, if it moves on at least once in each lap of the
-other arrays and the page that it's on isn't evicted. And one pass over all of an array clears its
-wrong guesses, so the next pass is prefetched in full.
+other arrays and the page that it's on isn't evicted.
+
+One pass over all of an array clears its wrong guesses, so the next pass is prefetched in full, with
+any number of frames. That's if none of its pages is pinned, no other batch comes between theirs,
+and both passes go in ascending order, or both in descending order with a page to a batch.
 
 Prefetching can still cost more than it saves, as the last row shows. These have 4,096 frames.
 

@@ -22,8 +22,9 @@ const whole = Level { width: 64, lowest_bits: 0x0000_0000_0000_0001 }
 const larger_levels = [quads, eights, sixteens, halves, whole]
 
 // Returns the pages to fetch besides the faults: the rest of each neighborhood that has a fault,
-// and more than half of whose pages are faults or already held. Only `movable` pages count.
-pub inline fn grow(faults: PageSet, held: PageSet, movable: PageSet) -> PageSet {
+// and more than half of whose pages are faults or already held. Only `movable` pages count, and
+// only nodes that are at most `widest` pages wide.
+pub inline fn grow(faults: PageSet, held: PageSet, movable: PageSet, widest: Int) -> PageSet {
   claim (result & (faults | held | ~movable)) == 0
   claim if faults == 0 { result == 0 }
 
@@ -31,7 +32,7 @@ pub inline fn grow(faults: PageSet, held: PageSet, movable: PageSet) -> PageSet 
   claim every page in 0..64 {
     has_bit(result, page)
       == (has_bit(movable & ~(faults | held), page)
-        and is_in_a_wanted_node(page, 6, faults, held, movable))
+        and is_in_a_wanted_node(page, 6, faults, held, movable, widest))
   }
 
   candidates = movable & ~(faults | held)
@@ -52,7 +53,7 @@ pub inline fn grow(faults: PageSet, held: PageSet, movable: PageSet) -> PageSet 
     invariant unwanted_counts == counts_at(at + 1, candidates) by { cases at }
     invariant every page in 0..64 {
       if has_bit(candidates, page) {
-        has_bit(chosen, page) == is_in_a_wanted_node(page, at + 1, faults, held, movable)
+        has_bit(chosen, page) == is_in_a_wanted_node(page, at + 1, faults, held, movable, widest)
       }
     }
 
@@ -61,7 +62,7 @@ pub inline fn grow(faults: PageSet, held: PageSet, movable: PageSet) -> PageSet 
     unwanted_counts = level.add_children(unwanted_counts)
     nodes = level.exceeds(wanted_counts, unwanted_counts) & level.nodes_with(faults)
     prove level.pages_of(nodes) == judged(at + 2, faults, held, movable) by { cases at }
-    chosen |= level.pages_of(nodes)
+    if level.width <= widest { chosen |= level.pages_of(nodes) }
   }
 
   chosen & candidates
@@ -74,10 +75,13 @@ spec fn is_in_a_wanted_node(
   faults: PageSet,
   held: PageSet,
   movable: PageSet,
+  widest: Int,
 ) -> Bool {
   require 0 <= page < 64, height <= 6
 
-  any lower in 1..height + 1 { is_wanted(page, lower, faults, held, movable) }
+  any lower in 1..height + 1 {
+    1 << lower <= widest and is_wanted(page, lower, faults, held, movable)
+  }
 }
 
 // Whether the page's node of 2^height pages has a fault, and is more than half faults or held.

@@ -173,7 +173,7 @@ inline fn Pager.serve_host_block(edit self, batch: Batch, block: Int) {
   spec before = @view(block)
   demand = batch.demands[block]
   _ = @count_faults(:host, batch, block)
-  fetch = @plan(:host, batch, block, pages_per_block)
+  fetch = @plan(:host, batch, block, pages_per_block, pages_per_block)
   proof host_is_served(before, demand, fetch)
   @send(:host, batch, block, fetch.pages)
 
@@ -424,7 +424,8 @@ inline fn Pager.list_fetches(edit self, batch: Batch, spare: Int) -> Int {
     }
 
     block = @unsettled[at]
-    fetch = @plan(:accelerator, batch, block, spare - speculative)
+    fetch =
+      @plan(:accelerator, batch, block, spare - speculative, @widest_node(batch, block, spare))
     proof fetch_is_awaited((old self).view(block), batch.demands[block], fetch, @has_room)
     if fetch.pages == 0 { continue }
     @fetches.push(fetch)
@@ -434,6 +435,18 @@ inline fn Pager.list_fetches(edit self, batch: Batch, spare: Int) -> Int {
 
   proof sum_of_listed(@unsettled, @block_count(), block => (old self).missing_count(batch, block))
   incoming
+}
+
+// Returns the width of the block's largest neighborhood that may be prefetched. If all of one can't
+// be there at once, each fault in it would fetch back the pages that the last had evicted.
+inline fn Pager.widest_node(self, batch: Batch, block: Int, spare: Int) -> Int {
+  proved require @covers(batch) and 0 <= block < @block_count() and spare >= 0
+  claim never panics
+
+  if spare >= pages_per_block { return pages_per_block }
+  reserved = (batch.demands[block].needed & ~@pinned(block)) | @pages.ranked(:kept, block)
+  room = spare + reserved.count_ones()
+  if @pages.extent(block).count_ones() <= room { pages_per_block } else { room }
 }
 
 // Carries out the fetches in the order of their blocks.
@@ -512,9 +525,16 @@ fn Pager.pin_bouncing(edit self, block: Int, faults: PageSet) {
   increase(edit @pages.traffic(block).pinned_pages, bouncing.count_ones())
 }
 
-// Chooses the block's missing pages, and at most `spare` of their neighbors, which it counts as
-// prefetched.
-inline fn Pager.plan(edit self, side: Side, batch: Batch, block: Int, spare: Int) -> Fetch {
+// Chooses the block's missing pages, and at most `spare` of their neighbors in nodes that are at
+// most `widest` pages wide, which it counts as prefetched.
+inline fn Pager.plan(
+  edit self,
+  side: Side,
+  batch: Batch,
+  block: Int,
+  spare: Int,
+  widest: Int,
+) -> Fetch {
   proved require @covers(batch) and 0 <= block < @block_count() and spare >= 0
   spec view = (old self).view(block)
   claim @differs_only_at(no_block, old self) and @keeps_pins(old self) and result.block == block
@@ -527,6 +547,7 @@ inline fn Pager.plan(edit self, side: Side, batch: Batch, block: Int, spare: Int
     view.extent & ~view.pinned,
     if side is :accelerator { (old @pages).wrong(block) } else { 0 },
     if @prefetch { spare } else { 0 },
+    widest,
   )
   claim never panics except [increase]
 
@@ -534,7 +555,8 @@ inline fn Pager.plan(edit self, side: Side, batch: Batch, block: Int, spare: Int
   held = @pages.residency(block).held(side)
   movable = @pages.extent(block) & ~@pinned(block)
   wrong = if side is :accelerator { @pages.wrong(block) } else { 0 }
-  fetch = choose_fetch(block, demand, held, movable, wrong, if @prefetch { spare } else { 0 })
+  most = if @prefetch { spare } else { 0 }
+  fetch = choose_fetch(block, demand, held, movable, wrong, most, widest)
   neighbors = fetch.pages & ~demand.needed
   if neighbors != 0 {
     increase(edit @pages.traffic(block).prefetched_pages, neighbors.count_ones())
@@ -553,13 +575,14 @@ inline fn choose_fetch(
   movable: PageSet,
   wrong: PageSet,
   spare: Int,
+  widest: Int,
 ) -> Fetch {
   proved require spare >= 0
   claim result.block == block and result.is_for(demand, held, movable)
 
   // It takes as much of the missing pages' neighborhoods as there's room for, but no wrong guess.
   spec growing = demand.needed & movable & ~held & ~demand.overwritten
-  spec grown = neighborhoods.grow(growing, held | demand.overwritten, movable) & ~wrong
+  spec grown = neighborhoods.grow(growing, held | demand.overwritten, movable, widest) & ~wrong
   claim (result.pages & ~demand.needed & ~grown) == 0
   claim (result.pages & ~demand.needed).count_ones() == min(grown.count_ones(), spare)
   claim never panics
@@ -570,10 +593,11 @@ inline fn choose_fetch(
   sent = missing & ~demand.overwritten
   if sent == 0 or spare == 0 { return exact }
 
-  neighbors = lowest(neighborhoods.grow(sent, held | demand.overwritten, movable) & ~wrong, spare)
+  around_faults = neighborhoods.grow(sent, held | demand.overwritten, movable, widest)
+  neighbors = lowest(around_faults & ~wrong, spare)
   if neighbors == 0 { return exact }
 
-  around_writes = neighborhoods.grow(written & sent, held | missing, movable)
+  around_writes = neighborhoods.grow(written & sent, held | missing, movable, widest)
   fetch = Fetch {
     block,
     pages: missing | neighbors,

@@ -272,6 +272,29 @@ test "up to the first eviction, it agrees with a plain version that never backs 
   }
 }
 
+test "arrays that all fit agree with a plain version that has no rules for those that don't" (
+  seed: u64,
+) {
+  set_time_limit(120s)
+  var rng = random.new(seed)
+  World { options, arrays: sized, .. } = random_world(edit rng)
+  sizes = sized.map(array => array.size >> rng.below(4))
+  frames = max(sizes.sum(size => size.ceil_div(options.page_size)), 1)
+  var memory = Memory(frames, options)
+  arrays = sizes.map(size => memory.allocate("soil", size))
+  var world = World { frames, options, memory, arrays }
+  var model = Model { ..Model.new(frames, options, arrays), minds_crowding: false }
+  for _ in 0..40 {
+    if rng.chance(0.3) {
+      advise_both(edit world, edit model, arrays[rng.below(3)], random_advice(edit rng))
+    }
+
+    side = random_side(edit rng)
+    run_both(edit world, edit model, side, random_batch(edit rng, arrays), edit rng)
+    expect_same_placement(world, model)
+  }
+}
+
 test "a small drought study agrees with the plain version" {
   (plants, row_size, frames) = (64, 128, 128)
   options = Options { page_size: 16 }
@@ -449,6 +472,9 @@ type Model {
   traffic: List<Traffic>,
   advice: List<Advice> = [],
   backs_off: Bool = true,
+
+  // Whether it meters pins, evicts a block's pages by their use, and leaves out wide neighborhoods.
+  minds_crowding: Bool = true,
   now: Int = 0,
   frames_in_use: Int = 0,
 
@@ -538,10 +564,10 @@ fn Model.run(edit self, side: Side, accesses: [Access], edit buffer: [u8]) {
   missing = lacked.filter(number => not skipped.has(number))
   in_place = needed.filter(number => @page(number).place is :pinned or @holds(side, number))
   @replay(side, in_place, pieces, edit buffer)
-  var neighbors = @neighbors(side, missing, lacked)
+  reserved = Set.of(unpinned + @kept_pages())
+  var neighbors = @neighbors(side, missing, lacked, reserved)
   if side is :accelerator {
     neighbors.retain(number => @page(number).guess != :wrong)
-    reserved = Set.of(unpinned + @kept_pages())
     neighbors.truncate(max(@frames - reserved.size, 0))
     for number in neighbors {
       @open_guess(number)
@@ -550,7 +576,7 @@ fn Model.run(edit self, side: Side, accesses: [Access], edit buffer: [u8]) {
   }
 
   for number in neighbors { @counts(number).prefetched_pages += 1 }
-  near_writes = @neighbors(side, missing.filter(number => written.has(number)), lacked)
+  near_writes = @neighbors(side, missing.filter(number => written.has(number)), lacked, reserved)
   moved = if side is :host { written } else { written.union(Set.of(near_writes)) }
   incoming = sorted_set(lacked + neighbors)
   if side is :accelerator {
@@ -702,12 +728,24 @@ fn Model.is_bouncing(self, number: Int) -> Bool {
 }
 
 // Climbs the tree from each of `leaves`, and collects the rest of each node that's mostly wanted.
-fn Model.neighbors(self, side: Side, leaves: [Int], lacked: [Int]) -> List<Int> {
+fn Model.neighbors(
+  self,
+  side: Side,
+  leaves: [Int],
+  lacked: [Int],
+  reserved: Set<Int>,
+) -> List<Int> {
   if not @options.prefetch { return [] }
   faults = Set.of(lacked)
+  rooms = Map.of(blocks_of(leaves), block => {
+    room = @frames - reserved.count(number => number / 64 != block)
+    (block, if side is :host or @pages_in(block).size <= room { 64 } else { room })
+  })
+
   var found = List<Int>()
   for width in [2, 4, 8, 16, 32, 64] {
     for first in sorted_set(leaves.map(leaf => leaf / width * width)) {
+      if @minds_crowding and width > rooms[first / 64] { continue }
       var node = List.filled_by(width, at => first + at)
       node.retain(number => @pages.get(number) is some(page) and page.place is not :pinned)
       rest = node.filter(number => not faults.has(number) and not @holds(side, number))
@@ -768,7 +806,7 @@ fn Model.evict(edit self, victims: [Int]) {
   for number in dirty { @record_crossing(number) }
   for number in victims {
     @put(number, :host)
-    @page(number).was_evicted = true
+    if @minds_crowding { @page(number).was_evicted = true }
     @counts(number).evicted_pages += 1
   }
 }
@@ -795,7 +833,7 @@ fn Model.record_crossing(edit self, number: Int) {
 
 fn Model.mark_used(edit self, number: Int) {
   now = @now
-  @page(number).used_at = now
+  if @minds_crowding { @page(number).used_at = now }
 }
 
 fn Model.use(edit self, block: Int) {

@@ -41,7 +41,19 @@ test "the second whole pass after some columns costs no more than in a new Memor
   expect when_new.faults <= 1000
 }
 
-test "whatever came before, a pass in order fetches no more than the array holds" (seed: u64) {
+test "narrower neighborhoods save bytes and cost faults, by README.md's figures" {
+  (frames, width, first, end, cost) = each(
+    (32, 8, 0, 5, Cost { bytes: 16_777_216, faults: 2304 }),
+    (32, 8, 0, 0, Cost { bytes: 16_777_216, faults: 768 }),
+    (64, 64, 36, 39, Cost { bytes: 22_970_368, faults: 2023 }),
+  )
+  var memory = Memory(frames)
+  matrix = memory.allocate("matrix", 4096 * page_size)
+  _ = pass_over(edit memory, matrix, columns(4096 / width, width, first, end))
+  expect pass_over(edit memory, matrix, first_pages(4096)) == cost
+}
+
+test "whatever came before, a pass in order fetches about what the array holds" (seed: u64) {
   set_time_limit(120s)
   var rng = random.new(seed)
   (page_count, earlier) = random_pass(edit rng)
@@ -52,9 +64,14 @@ test "whatever came before, a pass in order fetches no more than the array holds
   _ = memory.read(:accelerator, table.address, table.size)
   run_batches(edit memory, Kind.all[rng.below(2)], matrix, earlier)
 
-  before = memory.traffic(matrix).bytes_to_accelerator
-  run_batches(edit memory, Kind.all[rng.below(2)], matrix, in_order(edit rng, page_count))
-  expect memory.traffic(matrix).bytes_to_accelerator - before <= matrix.size
+  // The first pass can end a block's lap while up to half of the block is guesses that it hasn't
+  // reached. Those are judged wrong, and may be evicted and come again.
+  (kind, pass) = (Kind.all[rng.below(2)], in_order(edit rng, page_count))
+  for most in [matrix.size * 3 / 2, matrix.size] {
+    before = memory.traffic(matrix).bytes_to_accelerator
+    run_batches(edit memory, kind, matrix, pass)
+    expect memory.traffic(matrix).bytes_to_accelerator - before <= most
+  }
 }
 
 test "whatever came before, the second pass in order costs what it does in a new Memory" (
@@ -64,7 +81,7 @@ test "whatever came before, the second pass in order costs what it does in a new
   var rng = random.new(seed)
   (page_count, earlier) = random_pass(edit rng)
   frames = rng.between(1, if rng.chance(0.8) { 64 } else { 800 })
-  (kind, pass) = (Kind.all[rng.below(2)], in_order(edit rng, page_count))
+  (kind, pass) = (Kind.all[rng.below(2)], in_order(edit rng, page_count, most_down: 1))
   costs = [earlier.repeat(rng.between(1, 3)), []].map(batches => {
     var memory = Memory(frames, Options { page_size: 2, pinning: none })
     matrix = memory.allocate("matrix", 2 * page_count)
@@ -78,10 +95,16 @@ test "whatever came before, the second pass in order costs what it does in a new
 }
 
 // Returns the batches of a whole pass, which goes up or down by one or a few pages at a time.
-fn in_order(edit rng: Rng, page_count: Size) -> List<List<Int>> {
-  step = if rng.chance(0.5) { 1 } else { rng.between(2, 20) }
+fn in_order(edit rng: Rng, page_count: Size, most_down: Int = 20) -> List<List<Int>> {
+  goes_down = rng.chance(0.5)
+  step = if rng.chance(0.5) {
+    1
+  } else {
+    rng.between(1, if goes_down { most_down } else { 20 })
+  }
+
   var batches = first_pages(page_count).chunks(step).map(pages => copy pages)
-  if rng.chance(0.5) { batches.reverse() }
+  if goes_down { batches.reverse() }
   batches
 }
 
@@ -97,7 +120,9 @@ fn second_pass(earlier: [Int]) -> Cost {
   var memory = Memory(32)
   matrix = memory.allocate("matrix", 64 * 60 * page_size)
   _ = pass_over(edit memory, matrix, earlier + first_pages(64 * 60))
-  pass_over(edit memory, matrix, first_pages(64 * 60))
+  cost = pass_over(edit memory, matrix, first_pages(64 * 60))
+  expect memory.traffic(matrix).pinned_pages == 0  // That's a condition of README.md's promise.
+  cost
 }
 
 type Cost { bytes: Int, faults: Int }
