@@ -8,6 +8,11 @@ data Failed { check: Text }
 fn main() {
   for order in [Order.backward, :shuffled] { keep_small_arrays(order) }
   release_kept_arrays()
+  for from in Advice.all {
+    for to in Advice.all {
+      for order in Order.all { change_advice(from, to, order) }
+    }
+  }
 }
 
 // How the order of advice relates to the order of use.
@@ -41,8 +46,28 @@ fn release_kept_arrays() {
   check_next_evicted(edit memory, arrays[0])
 }
 
+// Each array has a page in each of two blocks, so a stream has left one.
+fn change_advice(from: Advice, to: Advice, order: Order) {
+  var memory = Memory(100_000, Options { page_size: 1 })
+  arrays = List.filled_by(50_000, _ => memory.allocate("plant", 65))
+  for array in arrays {
+    memory.advise(array, from)
+    for page in [0, 64] { _ = memory.read(:accelerator, array.address + page, 1) }
+  }
+
+  // A page is fetched after each change, so the work can't just be put off until an eviction.
+  rain = memory.allocate("rain", arrays.size)
+  advise_all(edit memory, arrays, order, to, rain)
+}
+
 // Fails as soon as it has taken a second.
-fn advise_all(edit memory: Memory, take arrays: List<Array>, order: Order, advice: Advice) {
+fn advise_all(
+  edit memory: Memory,
+  take arrays: List<Array>,
+  order: Order,
+  advice: Advice,
+  scanned: Array? = none,
+) {
   var rng = random.new(1)
   match order {
     :forward => {}
@@ -54,6 +79,7 @@ fn advise_all(edit memory: Memory, take arrays: List<Array>, order: Order, advic
   for done, array in arrays {
     earlier = memory.advice(array)
     memory.advise(array, advice)
+    if scanned is some(other) { _ = memory.read(:accelerator, other.address + done, 1) }
     if Clock.monotonic() - start >= 1s {
       fail Failed { check: "{earlier} to {advice}, {order}: {done} of {arrays.size} in a second" }
     }
