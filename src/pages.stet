@@ -6,6 +6,7 @@ import ./advice { Advice }
 import ./batch { Demand }
 import ./page_order { PageOrder }
 import ./page_set { PageSet }
+import ./queue { Queue }
 import ./recency { Recency }
 import ./residency { Residency, Side }
 import ./traffic { Traffic, increase }
@@ -43,6 +44,10 @@ type Block {
   // The latest of the accelerator's batches to touch the block, and whether it fetched a page here.
   used_at: Size = 0,
   has_fetched: Bool = false,
+}
+
+inline fn Block.last_use(self, number: Int) -> Use {
+  Use { batch: @used_at, has_fetched: @has_fetched, block: u32(number) }
 }
 
 spec fn Block.keepable(self) -> PageSet {
@@ -102,20 +107,20 @@ pub type Pages {
   page_orders: List<PageOrder> = [],
 
   // Each has just the blocks with a page of its rank, so that an eviction needn't pass over the
-  // others. They're in order of use, except for a kept array's blocks in `unkept_queue`. Those are
-  // there for their wrong guesses, which are evicted without looking at the queue.
-  unkept_queue: Recency = Recency.new(),
-  kept_queue: Recency = Recency.new(),
+  // others. They're in order of use.
+  unkept_queue: Queue = Queue.new(),
+  kept_queue: Queue = Queue.new(),
   logs: ProofOnly<List<Log>> = proof_only([]),
 }
   // The frames in use are just those of the pages that the accelerator holds, and they all exist.
   claim @frame_count - @vacant_frames
     == @blocks.sum(block => block.residency.held(:accelerator).count_ones())
   claim @kept_frames == @blocks.sum(block => block.ranked(:kept).count_ones())
-  claim @unkept_queue.block_count() == @blocks.size and @kept_queue.block_count() == @blocks.size
+  claim @unkept_queue.blocks.block_count() == @blocks.size
+    and @kept_queue.blocks.block_count() == @blocks.size
   claim @logs.size == @blocks.size and @page_orders.size == @blocks.size
-  claim every at, block in @blocks { @unkept_queue.has(at) == (block.ranked(:unkept) != 0) }
-  claim every at, block in @blocks { @kept_queue.has(at) == (block.ranked(:kept) != 0) }
+  claim every at, block in @blocks { @unkept_queue.blocks.has(at) == (block.ranked(:unkept) != 0) }
+  claim every at, block in @blocks { @kept_queue.blocks.has(at) == (block.ranked(:kept) != 0) }
   claim every block in @blocks { block.array < @traffic_by_array.size }
 
 pub fn Pages.new(frame_count: FrameCount, page_shift: PageShift) -> Pages {
@@ -292,15 +297,15 @@ pub spec fn Pages.differs_only_at(self, block: Int, before: Pages) -> Bool {
       or (@log(other) == before.log(other)
         and @blocks[other].residency == before.blocks[other].residency
         and @blocks[other].wrong == before.blocks[other].wrong
-        and @unkept_queue.last_use(other) == before.unkept_queue.last_use(other)
-        and @kept_queue.last_use(other) == before.kept_queue.last_use(other))
+        and @unkept_queue.blocks.last_use(other) == before.unkept_queue.blocks.last_use(other)
+        and @kept_queue.blocks.last_use(other) == before.kept_queue.blocks.last_use(other))
   }
 }
 
 // Whether no block has been moved to the newest end of a queue.
 pub spec fn Pages.has_no_use_since(self, before: Pages) -> Bool {
-  @unkept_queue.latest_use() == before.unkept_queue.latest_use()
-    and @kept_queue.latest_use() == before.kept_queue.latest_use()
+  @unkept_queue.blocks.latest_use() == before.unkept_queue.blocks.latest_use()
+    and @kept_queue.blocks.latest_use() == before.kept_queue.blocks.latest_use()
 }
 
 pub fn Pages.residency(self, block: Int) -> Residency { @blocks[block].residency }
@@ -318,12 +323,10 @@ pub inline fn Pages.ranked(self, rank: Rank, block: Int) -> PageSet { @blocks[bl
 
 // Returns the blocks that have such a page.
 pub inline fn Pages.queue(self, rank: Rank) -> read Recency {
-  if rank is :kept { @kept_queue } else { @unkept_queue }
+  if rank is :kept { @kept_queue.blocks } else { @unkept_queue.blocks }
 }
 
-pub fn Pages.last_use(self, block: Int) -> Use {
-  Use { batch: @blocks[block].used_at, has_fetched: @blocks[block].has_fetched, block: u32(block) }
-}
+pub fn Pages.last_use(self, block: Int) -> Use { @blocks[block].last_use(block) }
 
 pub inline fn Pages.page_order(self, block: Int) -> read PageOrder { @page_orders[block] }
 
@@ -337,18 +340,11 @@ pub fn Pages.advise(edit self, first_block: Int, end_block: Int, advice: Advice)
   proved require 0 <= first_block <= end_block <= @block_count()
   claim @has_advice(old self, first_block, end_block, advice)
 
-  var moved = List<Use>()
   for block in first_block..end_block {
     invariant @has_advice(old self, first_block, block, advice)
 
     if advice is :remote { @evict(block, @residency(block).held(:accelerator)) }
-    changes_rank = (advice is :keep) != (@advice(block) is :keep)
-    if changes_rank and @residency(block).held(:accelerator) != 0 { moved.push(@last_use(block)) }
     @rank_again(block, advice, @wrong(block))
-  }
-
-  if not moved.is_empty() {
-    @restore_order(if advice is :keep { :kept } else { :unkept }, moved)
   }
 }
 
@@ -371,31 +367,6 @@ pub spec fn Pages.has_advice(
   }
 }
 
-// Puts blocks that have just joined a queue where they belong in it. That moves each block that's
-// been used since the oldest of them.
-fn Pages.restore_order(edit self, rank: Rank, take uses: List<Use>) {
-  proved require every use in uses { use.block < @block_count() }
-  claim identical(@blocks, old @blocks)
-
-  oldest = uses.min() else return
-  var next = @queue(rank).newest()
-  while next is some(block) {
-    invariant every use in uses { use.block < @block_count() }
-
-    is_out_of_order = rank is :unkept and @advice(block) is :keep
-    if @last_use(block) >= oldest {
-      uses.push(@last_use(block))
-    } else if not is_out_of_order {
-      break
-    }
-
-    next = @queue(rank).before(block)
-  }
-
-  uses.sort()
-  for use in uses { @requeue(rank, use.block) }
-}
-
 // Records which of the block's pages are wrong guesses.
 pub fn Pages.set_wrong(edit self, block: Int, wrong: PageSet) {
   proved require 0 <= block < @block_count()
@@ -416,13 +387,24 @@ fn Pages.rank_again(edit self, block: Int, advice: Advice, wrong: PageSet) {
   after = Block { ..before, advice, wrong }
   @blocks[block] = after
   @kept_frames += after.ranked(:kept).count_ones() - before.ranked(:kept).count_ones()
-  join_or_leave(edit @unkept_queue, block, before.ranked(:unkept), after.ranked(:unkept))
-  join_or_leave(edit @kept_queue, block, before.ranked(:kept), after.ranked(:kept))
+  join_or_leave(edit @unkept_queue, @blocks, block, before.ranked(:unkept), after.ranked(:unkept))
+  join_or_leave(edit @kept_queue, @blocks, block, before.ranked(:kept), after.ranked(:kept))
 }
 
-// Has a queue follow a change in the block's pages of its rank.
-inline fn join_or_leave(edit queue: Recency, block: Int, before: PageSet, after: PageSet) {
-  if before == 0 and after != 0 { queue.touch(block) }
+// Has a queue follow a change in the block's pages of its rank. That's no use of the block, so if
+// it joins, it goes where its last use puts it.
+inline fn join_or_leave(
+  edit queue: Queue,
+  blocks: [Block],
+  block: Int,
+  before: PageSet,
+  after: PageSet,
+) {
+  if before == 0 and after != 0 {
+    use = blocks[block].last_use(block)
+    queue.insert(block, other => blocks.get(other) is some(it) and it.last_use(other) > use)
+  }
+
   if before != 0 and after == 0 { queue.remove(block) }
 }
 

@@ -17,9 +17,8 @@ test "the queues stay in order of use, whatever is advised and judged" (seed: u6
       pages.fetch(:accelerator, block, 0b11 & ~pages.residency(block).held(:accelerator), 0)
     }
 
-    ordinary = pages.list_queue(:unkept).filter(other => pages.advice(other) is not :keep)
-    for blocks in [ordinary, pages.list_queue(:kept)] {
-      expect blocks.map(other => pages.last_use(other)).is_sorted()
+    for rank in Rank.all {
+      expect pages.list_queue(rank).map(other => pages.last_use(other)).is_sorted()
     }
   }
 }

@@ -95,11 +95,26 @@ pub fn Recency.after(self, block: Int) -> Int? {
   block_of(@nodes[block + 1].newer)
 }
 
-// Returns the next older block than this one, which has to be in the queue.
-pub fn Recency.before(self, block: Int) -> Int? {
-  claim if @has(block) and result is some(older) { @has(older) }
+// Returns the oldest block that passes a test, if those that do are the newest ones. It searches
+// back from the end, or from a `hint` that passes, if that's in the queue.
+pub fn Recency.first_where(self, passes: pure fn(Int) -> Bool, hint: Int?) -> Int? {
+  claim result is none or result is some(block) and @has(block)
+  claim never panics
+  claim terminates
 
-  block_of(@nodes[block + 1].older)
+  var node = ends
+  if hint is some(block) and 0 <= block < @nodes.size - 1 and @nodes[block + 1].older != block + 1 {
+    node = u32(block + 1)
+  }
+
+  while block_of(@nodes[node].older) is some(older) and passes(older) {
+    invariant node < @nodes.size and (node == ends or @uses.times[node] > 0)
+    decreases if node == ends { @uses.latest + 1 } else { @uses.times[node] }
+
+    node = @nodes[node].older
+  }
+
+  block_of(node)
 }
 
 pub proof fn uses_differ(recency: Recency, block: Int) {
@@ -117,15 +132,30 @@ pub spec fn Recency.is_next(self, time: Int, next: Int?) -> Bool {
     }
 }
 
+pub spec fn Recency.has_touched(self, block: Int, before: Recency) -> Bool {
+  @block_count() == before.block_count() and every other in 0..@block_count() {
+    @last_use(other)
+      == if other == block { before.latest_use() + 1 } else { before.last_use(other) }
+  }
+}
+
+pub spec fn Recency.has_removed(self, block: Int, before: Recency) -> Bool {
+  @block_count() == before.block_count()
+    and @latest_use() == before.latest_use()
+    and every other in 0..@block_count() {
+      @last_use(other) == if other == block { 0 } else { before.last_use(other) }
+    }
+}
+
+pub spec fn Recency.has_added(self, block: Int, before: Recency) -> Bool {
+  @block_count() == before.block_count()
+    and every other in 0..@block_count() { @has(other) == (other == block or before.has(other)) }
+}
+
 // Makes the block the newest, whether or not it was in the queue.
 pub fn Recency.touch(edit self, block: Int) {
   proved require 0 <= block < @block_count()
-  claim @block_count() == (old self).block_count()
-  claim every other in 0..@block_count() {
-    @last_use(other)
-      == if other == block { (old self).latest_use() + 1 } else { (old self).last_use(other) }
-  }
-
+  claim @has_touched(block, old self)
   claim never panics
 
   @remove(block)
@@ -138,14 +168,26 @@ pub fn Recency.touch(edit self, block: Int) {
   )
 }
 
+// Adds a block just before `newer`, or else as the newest.
+pub fn Recency.insert(edit self, block: Int, newer: Int?) {
+  proved require 0 <= block < @block_count() and not @has(block)
+  proved require newer is none or newer is some(other) and @has(other)
+  claim @has_added(block, old self)
+  claim never panics
+
+  (node, next) = (u32(block + 1), if newer is some(other) { u32(other + 1) } else { ends })
+  older = replace(edit @nodes[next].older, node)
+  @nodes[older].newer = node
+  @nodes[node] = Node { older, newer: next }
+  spec time = if next == ends { @uses.latest + 1 } else { @uses.times[next] }
+  spec times = @uses.times.map(other => if other >= time { other + 1 } else { other })
+  @uses = proof_only(Uses { times: times.with_item_at(node, time), latest: @uses.latest + 1 })
+}
+
 // Does nothing if the block isn't in the queue.
 pub fn Recency.remove(edit self, block: Int) {
   proved require 0 <= block < @block_count()
-  claim @block_count() == (old self).block_count() and @latest_use() == (old self).latest_use()
-  claim every other in 0..@block_count() {
-    @last_use(other) == if other == block { 0 } else { (old self).last_use(other) }
-  }
-
+  claim @has_removed(block, old self)
   claim never panics
 
   node = u32(block + 1)

@@ -20,7 +20,9 @@ test "the queue agrees with a plain list" (steps: List<Step>) {
     expect recency.oldest() == model.first() and recency.newest() == model.last()
     for at, block in model {
       expect recency.after(block) == model.get(at + 1)
-        and recency.before(block) == model.get(at - 1)
+      for hint in [none, model.last(), block] {
+        expect recency.first_where(other => model[at..].has(other), hint) == block
+      }
     }
   }
 }
