@@ -83,7 +83,7 @@ pub fn Pager.remove(edit self, first_block: Int, end_block: Int) {
   proved require 0 <= first_block < end_block <= @pages.block_count()
 
   @pages.remove(first_block, end_block)
-  @streams.forget(@pages.array_of(first_block))
+  @streams.stop(@pages.array_of(first_block))
   @bounces.forget(first_block, end_block)
 }
 
@@ -93,7 +93,7 @@ pub fn Pager.advise(edit self, first_block: Int, end_block: Int, advice: Advice)
 
   earlier = @pages.advice(first_block)
   if earlier == advice { return }
-  if earlier is :stream { @streams.stop(@pages.array_of(first_block), @pages) }
+  if earlier is :stream { @streams.stop(@pages.array_of(first_block)) }
   if advice is :stream { @streams.start(first_block, end_block, @pages) }
   @pages.advise(first_block, end_block, advice)
   @bounces.forget(first_block, end_block)
@@ -685,9 +685,10 @@ inline fn Pager.evict_left_blocks(edit self, batch: Batch, incoming: Int) {
 
     decreases @streams.left_count()
 
-    use = @streams.newest_left() else return
-    if streams.is_current(use, @pages) {
-      @evict_from(batch, use.block, :unkept, ~batch.demands[use.block].needed, incoming)
+    entry = @streams.newest_left() else return
+    if @streams.is_current(entry, @pages) {
+      block = entry.use.block
+      @evict_from(batch, block, :unkept, ~batch.demands[block].needed, incoming)
     }
 
     if @pages.vacant_frames >= incoming { return }

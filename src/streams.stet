@@ -3,8 +3,12 @@
 import ./batch { Batch }
 import ./pages { Pages, Use }
 
-// The blocks that a stream is at, and the batch that took it there.
-type Position { blocks: List<u32> = [], since: Size = 0 }
+// The blocks that a stream is at, and the batch that took it there. `stops` counts the times that
+// the array has stopped being a stream.
+type Position { blocks: List<u32> = [], since: Size = 0, stops: Int = 0 }
+
+// The last use of a block that a stream has left, and the stream's `stops` at that time.
+pub data Entry { use: Use, stops: Int }
 
 // Fewer entries than this aren't worth a search for the stale ones.
 const least_purge = 64
@@ -13,24 +17,25 @@ pub type Streams {
   // Until there's been a stream, batches needn't be looked at.
   is_in_use: Bool = false,
 
-  // For each array. It's empty unless the array is a stream.
+  // For each array. It has no blocks unless the array is a stream.
   positions: List<Position> = [],
 
-  // These have the last use of every block that a stream has left, if the block takes a frame. A
+  // These have an entry for every block that a stream has left, if the block takes a frame. A
   // slow stream's block belongs behind those that others have left meanwhile, so a queue wouldn't
   // do. Entries stay in `unsorted` until an eviction needs them.
-  left: Heap<Use> = Heap(),
-  unsorted: List<Use> = [],
+  left: Heap<Entry> = Heap(),
+  unsorted: List<Entry> = [],
 
-  // An entry goes stale when its block is used again. They're purged whenever the entries double.
+  // An entry goes stale when its block is used again or its stream stops. They're purged whenever
+  // the entries double.
   purge_size: Int = least_purge,
   block_count: ProofOnly<Int> = proof_only(0),
 }
   claim every position in @positions {
     every block in position.blocks { block < @block_count }
   }
-  claim every use in @left.items() { use.block < @block_count }
-  claim every use in @unsorted { use.block < @block_count }
+  claim every entry in @left.items() { entry.use.block < @block_count }
+  claim every entry in @unsorted { entry.use.block < @block_count }
 
 pub fn Streams.new() -> Streams { Streams {} }
 
@@ -53,7 +58,8 @@ pub fn Streams.start(edit self, first_block: Int, end_block: Int, pages: Pages) 
   claim @covers(pages)
 
   @is_in_use = true
-  var position = Position {}
+  array = pages.array_of(first_block)
+  var position = Position { stops: @positions[array].stops }
   for block in first_block..end_block {
     position.since = max(position.since, pages.last_use(block).batch)
   }
@@ -68,21 +74,13 @@ pub fn Streams.start(edit self, first_block: Int, end_block: Int, pages: Pages) 
     }
   }
 
-  @positions[pages.array_of(first_block)] = position
+  @positions[array] = position
 }
 
 // Stops following an array, whose pages are then evicted like any others.
-pub fn Streams.stop(edit self, array: Int, pages: Pages) {
-  proved require @covers(pages)
-  claim @covers(pages)
-
-  @forget(array)
-  @unsorted.retain(use => pages.array_of(use.block) != array)
-  @left.retain(use => pages.array_of(use.block) != array, is_newer)
+pub fn Streams.stop(edit self, array: Int) {
+  @positions[array] = Position { stops: @positions[array].stops + 1 }
 }
-
-// That's all that a freed array needs, since it has no pages left to evict.
-pub fn Streams.forget(edit self, array: Int) { @positions[array] = Position {} }
 
 // Moves each stream that a batch touches. `pages` has to have recorded the batch's uses.
 pub inline fn Streams.record_batch(edit self, batch: Batch, now: Size, pages: Pages) {
@@ -103,22 +101,28 @@ pub inline fn Streams.record_batch(edit self, batch: Batch, now: Size, pages: Pa
 pub fn Streams.sort_left(edit self) {
   claim never panics
 
-  for use in @unsorted { @left.push(use, is_newer) }
+  for entry in @unsorted { @left.push(entry, is_newer) }
   @unsorted.clear()
 }
 
-// Returns the most recent use of a block that a stream has left, of those that have been sorted. It
-// may be stale.
-pub fn Streams.newest_left(self) -> Use? { @left.peek() }
+// Returns the entry with the most recent use, of those that have been sorted. It may be stale.
+pub fn Streams.newest_left(self) -> Entry? { @left.peek() }
 
 pub spec fn Streams.left_count(self) -> Int { @left.size }
 
 // Notes that the newest entry has no pages to give.
 pub fn Streams.pop_left(edit self) { _ = @left.pop(is_newer) }
 
-// Whether the block still takes a frame, and hasn't been used since.
-pub inline fn is_current(use: Use, pages: Pages) -> Bool {
-  pages.last_use(use.block) == use and takes_a_frame(use.block, pages)
+pub inline fn Streams.is_current(self, entry: Entry, pages: Pages) -> Bool {
+  entry.is_current(@positions, pages)
+}
+
+// Whether the block still takes a frame, and since then neither has it been used nor has its stream
+// stopped.
+inline fn Entry.is_current(self, positions: [Position], pages: Pages) -> Bool {
+  pages.last_use(@use.block) == @use
+    and takes_a_frame(@use.block, pages)
+    and positions[pages.array_of(@use.block)].stops == @stops
 }
 
 fn Streams.move_on(edit self, array: Int, now: Size, pages: Pages) {
@@ -140,11 +144,12 @@ fn Streams.leave(edit self, block: Int, pages: Pages) {
   claim never panics
 
   if not takes_a_frame(block, pages) { return }
-  @unsorted.push(pages.last_use(block))
+  stops = @positions[pages.array_of(block)].stops
+  @unsorted.push(Entry { use: pages.last_use(block), stops })
   if @entry_count() < @purge_size { return }
 
-  @unsorted.retain(use => is_current(use, pages))
-  @left.retain(use => is_current(use, pages), is_newer)
+  @unsorted.retain(entry => entry.is_current(@positions, pages))
+  @left.retain(entry => entry.is_current(@positions, pages), is_newer)
   @purge_size = 2 * @entry_count() + least_purge
 }
 
@@ -154,4 +159,4 @@ inline fn takes_a_frame(block: Int, pages: Pages) -> Bool {
   pages.residency(block).held(:accelerator) != 0
 }
 
-fn is_newer(use: Use, other: Use) -> Bool { use > other }
+fn is_newer(entry: Entry, other: Entry) -> Bool { entry.use > other.use }
