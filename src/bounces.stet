@@ -20,6 +20,10 @@ type Streak { pages: PageSet, length: Size, latest: Size }
 
 type Pin { pages: PageSet, since: Size }
 
+// The remote bytes of each page's metered pin, and the pages whose pins have run out by that cost
+// and have yet to be lifted.
+type Meter { costs: [Int; pages_per_block] = [0; pages_per_block], spent: PageSet = 0 }
+
 // No page is in two of a block's streaks or in two of its pins, and none of those is empty.
 type History {
   streaks: List<Streak> = [],
@@ -30,15 +34,8 @@ type History {
   // In order of age.
   pins: List<Pin> = [],
 
-  // The pages that have been evicted since their last pin, if any, was lifted. They may have been
-  // crossing only for want of room, so their pins are metered.
-  metered: PageSet = 0,
-
-  // By page, the remote bytes of its metered pin. It's empty until there have been some.
-  costs: List<Int> = [],
-
-  // The pages whose pins have run out by their cost, and have yet to be lifted.
-  spent: PageSet = 0,
+  // Most blocks never have a metered pin.
+  meter: Box<Meter>? = none,
 }
 
 // With no rule, nothing is ever pinned.
@@ -49,8 +46,12 @@ pub type Bounces {
 
   // The pages of each block's pins, which every batch asks for.
   pinned_pages: List<PageSet> = [],
+
+  // Each block's pages that have been evicted since their last pin, if any, was lifted. They may
+  // have been crossing only for want of room, so their pins are metered.
+  metered_pages: List<PageSet> = [],
 }
-  claim @histories.size == @pinned_pages.size
+  claim @histories.size == @pinned_pages.size and @metered_pages.size == @pinned_pages.size
 
 pub fn Bounces.new(rule: Pinning?) -> Bounces { Bounces { rule } }
 
@@ -71,26 +72,28 @@ pub spec fn Bounces.is_blank(self, block: Int) -> Bool {
     and history.streaks.is_empty()
     and history.suspects == 0
     and history.pins.is_empty()
-    and history.metered == 0
-    and history.costs.is_empty()
-    and history.spent == 0
+    and history.meter is none
+    and @metered_pages[block] == 0
 }
 
 pub spec fn Bounces.keeps_record(self, block: Int, before: Bounces) -> Bool {
   @pins(block) == before.pins(block)
     and identical(@histories.get(block), before.histories.get(block))
+    and @metered_pages.get(block) == before.metered_pages.get(block)
 }
 
 // Allows for this many blocks.
 pub fn Bounces.cover(edit self, block_count: Size) {
   @histories.grow_to(block_count, History {})
   @pinned_pages.grow_to(block_count, 0)
+  @metered_pages.grow_to(block_count, 0)
 }
 
 // Releases what's recorded about a freed array's blocks.
 pub fn Bounces.forget(edit self, first_block: Int, end_block: Int) {
   @histories[first_block..end_block].fill(History {})
   @pinned_pages[first_block..end_block].fill(0)
+  @metered_pages[first_block..end_block].fill(0)
 }
 
 pub fn Bounces.start_batch(edit self) { @now = one_more(@now) }
@@ -152,7 +155,7 @@ pub inline fn Bounces.record_eviction(edit self, block: Int, pages: PageSet, wri
   proved require 0 <= block < @block_count()
   claim never panics except [one_more]
 
-  @histories[block].metered |= pages
+  @metered_pages[block] |= pages
   @record_crossing(block, written)
 }
 
@@ -167,13 +170,16 @@ pub inline fn Bounces.charge(
   proved require 0 <= block < @block_count()
   claim never panics except [increase, bytes_in]
 
-  // A remote array has no pins here, so its history needn't be loaded.
-  if @pinned_pages[block] == 0 { return }
+  metered = pages & @metered_pages[block]
+  if metered == 0 { return }
+
   edit history = @histories[block]
-  for page in page_set.members(pages & history.metered) {
-    history.costs.grow_to(pages_per_block, 0)
-    increase(edit history.costs[page], bytes_in(access, page_shift, block, page_set.only(page)))
-    if history.costs[page] >= 1 << page_shift { history.spent |= page_set.only(page) }
+  if history.meter is none { history.meter = Box.of(Meter {}) }
+  if edit history.meter is some(meter) {
+    for page in page_set.members(metered) {
+      increase(edit meter.costs[page], bytes_in(access, page_shift, block, page_set.only(page)))
+      if meter.costs[page] >= 1 << page_shift { meter.spent |= page_set.only(page) }
+    }
   }
 }
 
@@ -225,7 +231,7 @@ pub fn Bounces.expire_pins(edit self, block: Int) {
   if @pinned_pages[block] == 0 { return }
 
   edit history = @histories[block]
-  var lifted = replace(edit history.spent, 0)
+  var lifted: PageSet = history.meter?.spent else 0
   if lifted != 0 {
     for edit pin in history.pins { pin.pages &= ~lifted }
     history.pins.retain(pin => pin.pages != 0)
@@ -240,9 +246,10 @@ pub fn Bounces.expire_pins(edit self, block: Int) {
 
   if lifted == 0 { return }
   @pinned_pages[block] &= ~lifted
-  history.metered &= ~lifted
-  if history.costs.size == pages_per_block {
-    for page in page_set.members(lifted) { history.costs[page] = 0 }
+  @metered_pages[block] &= ~lifted
+  if edit history.meter is some(meter) {
+    meter.spent = 0
+    for page in page_set.members(lifted) { meter.costs[page] = 0 }
   }
 }
 

@@ -25,7 +25,7 @@ type Fetch { block: Int, pages: PageSet, writable: PageSet }
 // used.
 type Choice = lowest | oldest
 
-// How many blocks ahead to start loading a history.
+// How many blocks ahead to start loading a history or an order of pages.
 const lookahead = 8
 
 pub type Pager {
@@ -250,6 +250,7 @@ simd fn Pager.use_blocks(edit self, batch: Batch) -> Int {
         or is_listed(@unsettled, 0, other)
     }
 
+    if batch.blocks().get(at + lookahead) is some(later) { @pages.warm_page_order(later) }
     needed_pages += batch.demands[block].needed.count_ones()
     if not @use_block(batch, block) { @unsettled.push(block) }
   }

@@ -330,6 +330,11 @@ pub fn Pages.last_use(self, block: Int) -> Use { @blocks[block].last_use(block) 
 
 pub inline fn Pages.page_order(self, block: Int) -> read PageOrder { @page_orders[block] }
 
+// Starts loading that into the processor's cache. It runs into the line where the next one starts.
+pub inline fn Pages.warm_page_order(self, block: u32) {
+  for at in 0..2 { @page_orders.prefetch(Int(block) + at) }
+}
+
 pub fn Pages.array_traffic(self, array: Int) -> Traffic { @traffic_by_array[array] }
 
 // Returns the counts of the array that the block belongs to.
