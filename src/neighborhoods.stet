@@ -62,6 +62,7 @@ pub inline fn grow(faults: PageSet, held: PageSet, movable: PageSet, widest: Int
     unwanted_counts = level.add_children(unwanted_counts)
     nodes = level.exceeds(wanted_counts, unwanted_counts) & level.nodes_with(faults)
     prove level.pages_of(nodes) == judged(at + 2, faults, held, movable) by { cases at }
+    prove level.width == 1 << (at + 2) by { cases at }
     if level.width <= widest { chosen |= level.pages_of(nodes) }
   }
 

@@ -45,7 +45,12 @@ pub inline fn PageOrder.oldest(self, pages: PageSet, count: Int) -> PageSet {
   // The `tied` pages agree in the digits so far, and are newer than those that are `chosen`.
   var chosen: PageSet = 0, tied = pages
   for digit in @digits {
+    invariant ((chosen | tied) & ~pages) == 0 and (chosen & tied) == 0
+    invariant chosen.count_ones() <= count < chosen.count_ones() + tied.count_ones()
+
     older = tied & ~digit
+    proof page_set.count_of_union(chosen, older)
+    proof page_set.count_of_removal(tied, digit)
     if (chosen | older).count_ones() <= count {
       chosen |= older
       tied &= digit
@@ -54,7 +59,9 @@ pub inline fn PageOrder.oldest(self, pages: PageSet, count: Int) -> PageSet {
     }
   }
 
-  chosen | lowest(tied, count - chosen.count_ones())
+  rest = lowest(tied, count - chosen.count_ones())
+  proof page_set.count_of_union(chosen, rest)
+  chosen | rest
 }
 
 // Closes the gaps between the stamps, of which there are at most 64.

@@ -46,8 +46,8 @@ type Block {
   has_fetched: Bool = false,
 }
 
-inline fn Block.last_use(self, number: Int) -> Use {
-  Use { batch: @used_at, has_fetched: @has_fetched, block: u32(number) }
+inline fn Block.last_use(self, number: u32) -> Use {
+  Use { batch: @used_at, has_fetched: @has_fetched, block: number }
 }
 
 spec fn Block.keepable(self) -> PageSet {
@@ -326,14 +326,12 @@ pub inline fn Pages.queue(self, rank: Rank) -> read Recency {
   if rank is :kept { @kept_queue.blocks } else { @unkept_queue.blocks }
 }
 
-pub fn Pages.last_use(self, block: Int) -> Use { @blocks[block].last_use(block) }
+pub fn Pages.last_use(self, block: Int) -> Use { @blocks[block].last_use(u32(block)) }
 
 pub inline fn Pages.page_order(self, block: Int) -> read PageOrder { @page_orders[block] }
 
-// Starts loading that into the processor's cache. It runs into the line where the next one starts.
-pub inline fn Pages.warm_page_order(self, block: u32) {
-  for at in 0..2 { @page_orders.prefetch(Int(block) + at) }
-}
+// Starts loading that into the processor's cache.
+pub inline fn Pages.warm_page_order(self, block: Int) { @page_orders.prefetch(block) }
 
 pub fn Pages.array_traffic(self, array: Int) -> Traffic { @traffic_by_array[array] }
 
@@ -405,9 +403,13 @@ inline fn join_or_leave(
   before: PageSet,
   after: PageSet,
 ) {
+  proved require 0 <= block < blocks.size and blocks.size == queue.blocks.block_count()
+
   if before == 0 and after != 0 {
-    use = blocks[block].last_use(block)
-    queue.insert(block, other => blocks.get(other) is some(it) and it.last_use(other) > use)
+    use = blocks[block].last_use(u32(block))
+    queue.insert(block, other => {
+      u32.of(other) is some(number) and blocks.get(other) is some(it) and it.last_use(number) > use
+    })
   }
 
   if before != 0 and after == 0 { queue.remove(block) }
