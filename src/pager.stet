@@ -348,7 +348,6 @@ inline fn Pager.prepare_fetches(edit self, batch: Batch, frames_needed: Int) {
   spare = max(@pages.frame_count - frames_needed - @count_idle_kept(batch), 0)
   incoming = @list_fetches(batch, spare)
   spec listed = self
-  proof idle_kept_is_same(old self, listed, batch)
   @evict_wrong_guesses(batch, incoming)
   @evict_left_blocks(batch, incoming)
   @evict_unneeded(batch, :unkept, incoming)

@@ -218,15 +218,6 @@ proof fn kept_pages_are_idle_or_needed(pager: Pager, batch: Batch) {
   )
 }
 
-proof fn idle_kept_is_same(before: Pager, after: Pager, batch: Batch) {
-  require after.pages.keeps_rank(:kept, before.pages)
-  claim after.idle_kept(batch) == before.idle_kept(batch)
-
-  prove every block in 0..after.block_count() {
-    after.pages.kept(block) == before.pages.kept(block)
-  }
-}
-
 // Once only needed and kept pages are left, each of those either has a frame or is missing.
 proof fn kept_pages_leave_room(before: Pager, after: Pager, batch: Batch) {
   require after.keeps_pins(before), after.covers(batch), after.pages.keeps_rank(:kept, before.pages)
@@ -301,8 +292,6 @@ proof fn settled_blocks_are_prepared(pager: Pager, batch: Batch) {
   claim range_list(0, pager.block_count())
       .sum(block => pager.view(block).log.served_on_host.count_ones())
     == 0
-
-  prove every block in 0..pager.block_count() { pager.view(block).log.served_on_host == 0 }
 
   sum_same(
     range_list(0, pager.block_count()),
