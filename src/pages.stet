@@ -532,6 +532,10 @@ pub inline fn Pages.make_writable(edit self, side: Side, block: Int, pages: Page
   prove @blocks[block].ranked(:kept).count_ones()
     == (old @blocks)[block].ranked(:kept).count_ones() + @kept_frames - old @kept_frames
   proof sum_with(old @blocks, block, @blocks[block], each => each.ranked(:kept).count_ones())
+
+  // An importer proves this again without proofs/found/, and needs these steps to do so.
+  prove @kept_queue.blocks.has(block) == (@blocks[block].ranked(:kept) != 0)
+  prove @unkept_queue.blocks.has(block) == (@blocks[block].ranked(:unkept) != 0)
 }
 
 // Frees the frames of pages that the accelerator holds. Only those that the host lacks are sent.
