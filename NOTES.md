@@ -36,7 +36,7 @@
 - A Memory needn't refuse another's array. One with the same name, address and size as its own
   passes for it, in `free`, `traffic`, `advise` and `advice`.
 - Addresses are never reused, so a stale one is always refused. The accepted cost is that a freed
-  array's page table stays: about 218 bytes for each block of 64 pages.
+  array's page table stays: about 307 bytes for each block of 64 pages.
 - The default pinning window is 64 batches, so a page that crosses less often is never pinned.
 - A write overwrites a page if that one write covers all of its bytes. A side that lacks the page
   then takes it with no transfer. README.md has the exact rule.

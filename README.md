@@ -47,7 +47,7 @@ An access that isn't inside one array fails its whole batch with `BadAddress`.
 Use an array or an address only with the Memory that it came from. Every Memory hands out the same
 addresses, so a mix-up can read, write or free the wrong array with no error.
 
-In a loop, keep a scratch array instead of making a new one. Each GiB that's freed leaves 0.85 MiB
+In a loop, keep a scratch array instead of making a new one. Each GiB that's freed leaves 1.2 MiB
 of page table behind, for as long as the Memory lasts.
 
 [demo/main.stet](demo/main.stet) is a program to start from. It looks for drought tolerance markers
@@ -171,13 +171,15 @@ Each table's last column is from before there were any of them.
 
 ### When a pin runs out early
 
-A pin is **metered** if the page was evicted before it, and after the page's previous pin and its
-array's latest change of advice. Such a pin also runs out once the accelerator's accesses to the
-page under it add up to a page's size, which is what a fetch would have cost. It lasts to the end
-of that batch, and the page then has to cross 4 more times to be pinned again.
+A page's pin is **metered** if the page has been evicted, not counting evictions from before its
+previous pin or up to its array's latest change of advice. Such a pin also runs out once the page's
+remote bytes under it add up to a page's size, which is what a fetch would have cost. It's lifted
+when a later batch of the accelerator's touches its block, and the page then has to cross 4 more
+times to be pinned again.
 
-So a tile that's read again and again soon comes back, but one word in each batch never uses a pin
-up. Wider columns do, and pay for it. These have 1,024 frames, and count all the bytes that cross.
+So a tile that's read again and again soon comes back, but with the default options one word in
+each batch never uses a pin up. Wider columns do, and pay for it. These have 1,024 frames, and count
+all the bytes that cross the link.
 
 | The accelerator's reads | Moved | Before |
 |-|-:|-:|
@@ -194,8 +196,8 @@ that were last used by the same batch. Wrong guesses still go before all others,
 So the pages of an earlier calculation give way to those of the next, once it's their block's turn.
 The rule doesn't change whose turn it is. Old pages stay in a block that never gets one, and the
 traffic then never stops. That can happen if a batch touches several blocks, or if a stream's old
-pages are in blocks that it no longer uses. And a loop in one block that doesn't quite fit now loses
-each page just before it's wanted.
+pages are in blocks that it no longer uses. And a loop in one block that doesn't quite fit loses each
+page just before it's wanted.
 
 | The accelerator's reads | Moved | Before |
 |-|-:|-:|
@@ -214,7 +216,7 @@ about what the array holds. With few frames it takes more faults. And the rule d
 guess that's judged wrong just before the pass reaches it, which may be fetched twice. These are for
 one pass over 16.8 MB, with a page to a batch.
 
-| What came before | Frames | Fetched, and faults | Before |
+| The earlier work | Frames | Fetched, and faults | Before |
 |-|-:|-:|-:|
 | A pass over pages 0 to 4 of each row of 8 | 32 | 16.8 MB, 2,304 | 137 MB, 2,368 |
 | Nothing | 32 | 16.8 MB, 768 | 16.8 MB, 448 |
@@ -255,48 +257,51 @@ Prefetching can still cost more than it saves, as the last row shows. These have
 ## Speed
 
 [bench/study.stet](bench/study.stet) is a drought study on a 1 GiB matrix of floats, with a 256 MiB
-accelerator. It takes about 4.3 s on four cores of a 2.1 GHz Xeon, or 4.7 s on one. Its peak of
-1,546 MiB is the matrix, its own 512 MiB of new rows, and 10 MiB for everything else. These times
+accelerator. It takes about 4.2 s on four cores of a Xeon, or 4.8 s on one. Its peak of
+1,548 MiB is the matrix, its own 512 MiB of new rows, and 12 MiB for everything else. These times
 include the study's own work, and vary by a fifth between runs.
 
 | Part | Time |
 |-|-:|
-| The host fills the matrix, once | 200 ms |
-| In each of 8 rounds, the accelerator reads each row and updates the effects | 250 ms |
-| It runs 4,000 batches of 1,024 scattered accesses | 160 ms |
-| It reads 32 columns | 37 ms |
-| It rewrites 512 MiB in one batch | 33 ms |
+| The host fills the matrix, once | 150 ms |
+| In each of 8 rounds, the accelerator reads each row and updates the effects | 220 ms |
+| It runs 4,000 batches of 1,024 scattered accesses | 170 ms |
+| It reads 32 columns | 33 ms |
+| It rewrites 512 MiB in one batch | 25 ms |
 
 A batch uses more than one thread if it has 4,096 accesses, or if it reads or writes 1 MiB by
 consecutive accesses of at least 2 KiB. That changes no result. `STET_CORES=1` keeps it to one.
 
 [bench/main.stet](bench/main.stet) uses a 4 GiB array and a 1 GiB accelerator, and needs about
-4.3 GB. These are rough times for each 8-byte access, on a busier machine than the study's. The last
-column has as many pages but makes them tiny, which leaves just the bookkeeping.
+4.3 GB. These are rough times for each 8-byte access, the best of five runs on a busy machine. The
+last column has as many pages but makes them tiny, which leaves just the bookkeeping.
 
 | Batches of 256 | 4 KiB pages | 16-byte pages |
 |-|-:|-:|
-| Random reads of a few resident pages | 30 ns | 30 ns |
-| Random reads of all resident pages | 80 ns | 65 ns |
-| A sweep that fetches each page | 50 ns | 25 ns |
-| Random writes, most of which fetch a page and send one back | 310 ns | 270 ns |
-| A million random writes as one batch | 50 ns | 55 ns |
+| Random reads of a few resident pages | 20 ns | 20 ns |
+| Random reads of all resident pages | 50 ns | 40 ns |
+| A sweep that fetches each page | 35 ns | 20 ns |
+| Random writes, most of which fetch a page and send one back | 220 ns | 180 ns |
+| A million random writes as one batch | 30 ns | 30 ns |
 
 [bench/advice.stet](bench/advice.stet) times that bookkeeping under each kind of advice, with the
-same count of pages in one array or in 4,096. It was run on that busier machine, so compare within
-a row.
+same count of pages in one array or in 4,096. It was run in the same way, so compare within a row.
 
 | Nanoseconds an access, for 1 and 4,096 arrays | Automatic | Keep | Stream | Remote |
 |-|-:|-:|-:|-:|
-| Random reads of resident pages, in batches of 256 | 55, 141 | 57, 144 | 94, 200 | 88, 169 |
-| Random writes, in batches of 256 | 234, 337 | 190, 288 | 396, 510 | 118, 189 |
-| A sweep, in batches of 256 | 24, 24 | 22, 24 | 23, 26 | 30, 29 |
-| A sweep, with a page to a batch | 99, 105 | 153, 217 | 83, 122 | 138, 136 |
-| A sweep, all in one batch | 20, 22 | 58, 58 | 20, 24 | 29, 28 |
+| Random reads of resident pages, in batches of 256 | 50, 105 | 39, 79 | 72, 114 | 58, 99 |
+| Random writes, in batches of 256 | 179, 287 | 170, 241 | 341, 383 | 89, 136 |
+| A sweep, in batches of 256 | 12, 13 | 12, 13 | 14, 14 | 18, 18 |
+| A sweep, with a page to a batch | 80, 94 | 208, 206 | 86, 99 | 94, 118 |
+| A sweep, all in one batch | 11, 13 | 42, 43 | 11, 16 | 22, 17 |
 
 Those kept arrays are four times too large, so in the last two rows each page is a transfer of its
-own. A change of advice goes through the array's blocks, and may go through all the blocks on the
-accelerator. That took 2 to 4 ms for a 16 GiB array, and 0.2 ms for each of 10,000 small ones.
+own.
+
+A change of advice goes through the array's blocks. To start or stop keeping one, it also looks up
+each block's place in the order of use, in steps that grow with the logarithm of the blocks on the
+accelerator. A change took 3 to 5 ms for a 16 GiB array, or up to 18 ms if its blocks had been used
+at random, and 0.5 to 2 µs for each of 100,000 small arrays.
 
 ## What's proved, and what isn't
 
@@ -335,8 +340,9 @@ pages that aren't pinned.
   been freed. One that's refused changes nothing, and addresses are never reused.
 - Sorting and deduplicating a batch loses no page and adds none.
 - The neighbors that are chosen for prefetching are those of step 3, with overwritten pages counted
-  as already there. The accelerator's wrong guesses are left out, and as many of the rest are chosen
-  as the block's share of the spare frames allows.
+  as already there. The accelerator's wrong guesses are left out, as are nodes over the block's
+  limit on width, and as many of the rest are chosen as the block's share of the spare frames
+  allows. Working out that limit is only tested.
 
 **Where the proofs stop**
 - The rules about pages are proved of the package's record of where each page is, and of which
@@ -366,6 +372,8 @@ which takes about three minutes on four cores the first time.
 - That a skipped transfer isn't a crossing, and that the rule of overwriting makes no other
   difference to a batch with no write of a whole page.
 - Which guesses are judged wrong, and that none is before the first eviction.
+- The three rules for [an array that doesn't fit](#when-an-array-doesnt-fit), and that they make no
+  difference if all arrays fit.
 - Which blocks a stream has left, and that guesses get all the frames that kept pages leave.
 - Which pages are pinned and for how long, which are evicted first, how spare frames are shared
   among blocks, and which neighbors arrive writable.
@@ -374,9 +382,13 @@ Those are compared, along with the bytes and every page's placement, with a plai
 copy each page between two memories. Its random workloads have pages of 1 byte to 8 KiB, batches
 large enough for threads, all four calls for one access, overwrites among other accesses, arrays
 that come and go, and advice that changes. Two scripts run larger batches through optimized code,
-one of them 64 times the size of the accelerator.
+one of them 64 times the size of the accelerator. A third times every change of advice, for 50,000
+arrays in three orders.
 
 Other tests check that traffic stops if the sides share no page and the array fits, or if the
 accelerator repeats a calculation over columns that fit, in any order. Those start from a new
 Memory. After calculations over other columns, it's tested that no block gives up a page in use
 before its old ones, and that traffic stops if a batch is a row and no row spans two blocks.
+Drawn workloads also test that pinning never doubles the traffic of work that goes tile by tile,
+that a first pass in order fetches at most half as much again as its array holds and a second no
+more than it holds, and that the second is prefetched as it is in a new Memory.
