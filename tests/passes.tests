@@ -2,7 +2,7 @@
 
 import random { Rng }
 import uvm { Advice, Array, Kind, Memory, Options, Traffic }
-import ./words { advised, first_pages, moved, page_size, touch }
+import ./words { advised, first_pages, layout, moved, page_size, touch }
 import ./worlds { first_bytes, random_pass }
 
 test "a whole pass after some columns fetches about what the array holds" {
@@ -51,6 +51,27 @@ test "narrower neighborhoods save bytes and cost faults, by README.md's figures"
   matrix = memory.allocate("matrix", 4096 * page_size)
   _ = pass_over(edit memory, matrix, columns(4096 / width, width, first, end))
   expect pass_over(edit memory, matrix, first_pages(4096)) == cost
+}
+
+test "a neighborhood is prefetched only if it fits, or the array's whole block does" {
+  (frames, page_count, expected) =
+    each((7, 16, "ssssshhhhhhhhhhh"), (8, 16, "sssssssshhhhhhhh"), (7, 7, "sssssss"))
+  var memory = Memory(frames)
+  soil = memory.allocate("soil", page_count * page_size)
+  touch(edit memory, :accelerator, :read, soil, first_pages(5))
+  expect layout(memory, soil) == expected
+  expect memory.traffic(soil) is Traffic { faults: 5, transfers: 1, .. }
+}
+
+test "a kept page's frame doesn't count toward that, but an automatic one's does" {
+  (advice, expected, evicted) =
+    each((Advice.keep, "ssssshhhhhhhhhhh", 0), (:automatic, "sssssssshhhhhhhh", 1))
+  var memory = Memory(8)
+  soil = memory.allocate("soil", 16 * page_size)
+  table = advised(edit memory, "table", page_size, advice)
+  touch(edit memory, :accelerator, :read, table, [0])
+  touch(edit memory, :accelerator, :read, soil, first_pages(5))
+  expect layout(memory, soil) == expected and memory.traffic(table).evicted_pages == evicted
 }
 
 test "whatever came before, a pass in order fetches about what the array holds" (seed: u64) {

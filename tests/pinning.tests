@@ -68,6 +68,34 @@ test "a pin runs out at a page's worth of bytes, if the page has been evicted si
   }
 }
 
+test "a metered pin lasts up to the last byte of a page's worth" {
+  var memory = Memory(1)
+  tally = evicted_then_bouncing(edit memory, [])
+  for (size, expected) in [(4095, "p"), (1, "p"), (1, "s")] {
+    _ = memory.read(:accelerator, tally.address, size)
+    expect words.layout(memory, tally) == expected
+  }
+
+  expect memory.traffic(tally) is Traffic {
+    faults: 7,
+    pinned_pages: 1,
+    bytes_to_accelerator: 16_384,
+    bytes_to_host: 8192,
+    remote_bytes: 4096,
+    ..,
+  }
+}
+
+test "a pin isn't metered for an eviction from before a change of advice" {
+  (changes, expected, remote_bytes) =
+    each(([uvm.Advice.stream, :automatic].list(), "p", 40_960), ([], "s", 4096))
+  var memory = Memory(1)
+  tally = evicted_then_bouncing(edit memory, changes)
+  for _ in 0..10 { _ = memory.read(:accelerator, tally.address, tally.size) }
+  expect words.layout(memory, tally) == expected
+  expect memory.traffic(tally).remote_bytes == remote_bytes
+}
+
 test "a word that the sides write in turn stays pinned, even if its page has been evicted" {
   var memory = Memory(1)
   (tally, soil) = (memory.allocate("tally", 8), memory.allocate("soil", 8))
@@ -127,4 +155,18 @@ test "by default the window is 64 batches, and a pin lasts 256" {
     expect memory.placement(tally.address)
       == if batch < pinned_batches { :pinned } else { :accelerator }
   }
+}
+
+// Returns an array of one page that has been evicted from the only frame, given this advice, and
+// then written twice by each side.
+fn evicted_then_bouncing(edit memory: Memory, changes: [uvm.Advice]) -> Array {
+  tally = memory.allocate("tally", words.page_size)
+  soil = memory.allocate("soil", words.page_size)
+  for array in [tally, soil] { words.touch(edit memory, :accelerator, :read, array, [0]) }
+  for advice in changes { memory.advise(tally, advice) }
+  for side in [uvm.Side.accelerator, :host, :accelerator, :host] {
+    words.touch(edit memory, side, :write, tally, [0])
+  }
+
+  tally
 }
