@@ -9,7 +9,7 @@
 import ./batch { Batch }
 import ./page_set { PageSet }
 import ./pages { Pages }
-import ./recency { Recency }
+import ./linked_list { LinkedList }
 
 // Times are counted in the accelerator's batches. `evicted` has only pages that were touched first.
 type Lap { start: Size = 0, touched: PageSet = 0, evicted: PageSet = 0 }
@@ -33,12 +33,12 @@ pub type Guesses {
   guessed_blocks: List<Set<Int>> = [],
 
   // Has every array's blocks with an open guess, in order of `advanced_at`.
-  unjudged: Recency = Recency.new(),
+  unjudged: LinkedList = LinkedList.new(),
 
   // Has every block whose wrong guesses take a frame. `is_evictable` marks those that it has.
   evictable: Heap<Int> = Heap(),
 }
-  claim @unjudged.block_count() == @records.size
+  claim @unjudged.capacity() == @records.size
   claim every record in @records { record.array < @guessed_blocks.size }
   claim every blocks in @guessed_blocks {
     every block in blocks { 0 <= block < @records.size }
@@ -124,7 +124,7 @@ fn Guesses.advance(edit self, block: Int, now: Size) {
   claim never panics
 
   @records[block].advanced_at = now
-  @unjudged.touch(block)
+  @unjudged.put_last(block)
 }
 
 // An array's blocks are mostly used alike, so one with wrong guesses speaks for them all.
@@ -145,7 +145,7 @@ fn Guesses.judge_idle_since(edit self, time: Size, edit pages: Pages) {
   claim terminates
 
   for _ in 0..@records.size {
-    block = @unjudged.oldest() else return
+    block = @unjudged.first() else return
     if @records[block].advanced_at > time { return }
     @unjudged.remove(block)
     @judge(block, edit pages)

@@ -7,7 +7,7 @@ pub proof fn every_fault_is_served(memory: Memory, side: Side, accesses: [Access
   require memory.has_run(side, accesses)
   require any access in accesses { memory.touches(access, page) }
 
-  spec log = memory.block_of(page).log
+  spec log = memory.view_of(page).log
   spec is_at_host = side is :host or memory.place_of(page) is :pinned
   claim is_member(page, if is_at_host { log.served_on_host } else { log.served_on_accelerator })
 
@@ -23,13 +23,13 @@ pub proof fn speculation_evicts_no_needed_page(
   page: Int,
 ) {
   require memory.has_run(side, accesses)
-  require is_member(guess, memory.block_of(guess).log.fetched)
+  require is_member(guess, memory.view_of(guess).log.fetched)
   require every access in accesses { not memory.touches(access, guess) }
   require any access in accesses { memory.touches(access, page) }
-  claim not is_member(page, memory.block_of(page).log.evicted)
+  claim not is_member(page, memory.view_of(page).log.evicted)
 
   // Nor does the accelerator give up such a page in any other way, unless it's to pin it.
-  claim if side is :accelerator and is_member(page, memory.block_of(page).log.lost) {
+  claim if side is :accelerator and is_member(page, memory.view_of(page).log.lost) {
     memory.place_of(page) is :pinned
   }
 
@@ -68,7 +68,7 @@ pub proof fn just_overwrites_skip_a_transfer(
 ) {
   require memory.has_run(side, accesses)
 
-  spec log = memory.block_of(page).log
+  spec log = memory.view_of(page).log
   spec shift = memory.space.page_shift
   claim if batch.is_overwritten_first(accesses, accesses.size, shift, page) {
     not is_member(page, log.fetched)
@@ -102,7 +102,7 @@ pub proof fn overwriting_fetches_nothing(
 pub proof fn a_remote_array_takes_no_frame(memory: Memory, array: Array, page: Int) {
   require memory.space.arrays.has(array), memory.is_block_of(array, page >> block_shift)
   require memory.advice_for(array) is :remote
-  claim memory.block_of(page).on_accelerator == 0 and memory.place_of(page) is :pinned
+  claim memory.view_of(page).on_accelerator == 0 and memory.place_of(page) is :pinned
 }
 
 // No page of an array that's to be kept is ever pinned.
@@ -123,12 +123,12 @@ spec fn Memory.touches(self, access: Access, page: Int) -> Bool {
 }
 
 spec fn Memory.place_of(self, page: Int) -> Placement {
-  block = @block_of(page)
+  block = @view_of(page)
   if is_member(page, block.pinned) { return :pinned }
   if not is_member(page, block.on_host) { return :accelerator }
   if is_member(page, block.on_accelerator) { :shared } else { :host }
 }
 
-spec fn Memory.block_of(self, page: Int) -> View { @pager.view(page >> block_shift) }
+spec fn Memory.view_of(self, page: Int) -> View { @pager.view(page >> block_shift) }
 
 spec fn is_member(page: Int, pages: u64) -> Bool { has_bit(pages, page.floor_mod(pages_per_block)) }

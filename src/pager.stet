@@ -12,7 +12,7 @@ import ./guesses { Guesses }
 import ./neighborhoods
 import ./page_set { PageSet, every_page, lowest, pages_per_block }
 import ./pages { FrameCount, Log, Pages, Rank }
-import ./recency
+import ./linked_list
 import ./residency { Side }
 import ./streams { Streams }
 import ./traffic { increase }
@@ -714,26 +714,26 @@ inline fn Pager.evict_unneeded(edit self, batch: Batch, rank: Rank, incoming: In
   claim never panics except [increase, one_more]
   claim terminates
 
-  var next = @pages.queue(rank).oldest()
+  var next = @pages.blocks_by_use(rank).first()
   while @pages.vacant_frames < incoming {
     invariant @pages.keeps_rank(rank.other(), old @pages)
       and @pages.vacant_frames >= old @pages.vacant_frames
-    invariant next is none or next is some(block) and @pages.queue(rank).has(block)
+    invariant next is none or next is some(block) and @pages.blocks_by_use(rank).has(block)
     invariant @pages.vacant_frames >= incoming or every other in 0..@block_count() {
       (@pages.ranked(rank, other) & ~batch.demands[other].needed) == 0
         or next is some(block)
-          and @pages.queue(rank).last_use(other) >= @pages.queue(rank).last_use(block)
+          and @pages.blocks_by_use(rank).key(other) >= @pages.blocks_by_use(rank).key(block)
     }
 
     decreases if next is some(block) {
-      @pages.queue(rank).latest_use() + 1 - @pages.queue(rank).last_use(block)
+      @pages.blocks_by_use(rank).highest_key() + 1 - @pages.blocks_by_use(rank).key(block)
     } else {
       0
     }
 
     block = next else return
-    proof recency.uses_differ(@pages.queue(rank), block)
-    next = @pages.queue(rank).after(block)
+    proof linked_list.keys_differ(@pages.blocks_by_use(rank), block)
+    next = @pages.blocks_by_use(rank).after(block)
     @evict_from(batch, block, rank, ~batch.demands[block].needed, incoming)
   }
 }
@@ -863,8 +863,9 @@ inline fn Pager.evict_served(edit self, batch: Batch, incoming: Int) {
 
     proof pages.frames_are_ranked(@pages)
     rank: Rank = if @pages.kept_frames == @pages.frame_count { :kept } else { :unkept }
-    prove any other in 0..@block_count() { @pages.queue(rank).has(other) }
-    block = @pages.queue(rank).newest() else panic("a frame that's in use has a block in a queue")
+    prove any other in 0..@block_count() { @pages.blocks_by_use(rank).has(other) }
+    block =
+      @pages.blocks_by_use(rank).last() else panic("a frame that's in use has a block in a queue")
     prove (@pages.ranked(rank, block) & every_page) != 0
     @evict_from(batch, block, rank, every_page, incoming)
   }

@@ -6,8 +6,8 @@ import ./advice { Advice }
 import ./batch { Demand }
 import ./page_order { PageOrder }
 import ./page_set { PageSet }
-import ./queue { Queue }
-import ./recency { Recency }
+import ./skip_list { SkipList }
+import ./linked_list { LinkedList }
 import ./residency { Residency, Side }
 import ./traffic { Traffic, increase }
 
@@ -108,19 +108,19 @@ pub type Pages {
 
   // Each has just the blocks with a page of its rank, so that an eviction needn't pass over the
   // others. They're in order of use.
-  unkept_queue: Queue = Queue.new(),
-  kept_queue: Queue = Queue.new(),
+  unkept_queue: SkipList = SkipList.new(),
+  kept_queue: SkipList = SkipList.new(),
   logs: ProofOnly<List<Log>> = proof_only([]),
 }
   // The frames in use are just those of the pages that the accelerator holds, and they all exist.
   claim @frame_count - @vacant_frames
     == @blocks.sum(block => block.residency.held(:accelerator).count_ones())
   claim @kept_frames == @blocks.sum(block => block.ranked(:kept).count_ones())
-  claim @unkept_queue.blocks.block_count() == @blocks.size
-    and @kept_queue.blocks.block_count() == @blocks.size
+  claim @unkept_queue.items.capacity() == @blocks.size
+    and @kept_queue.items.capacity() == @blocks.size
   claim @logs.size == @blocks.size and @page_orders.size == @blocks.size
-  claim every at, block in @blocks { @unkept_queue.blocks.has(at) == (block.ranked(:unkept) != 0) }
-  claim every at, block in @blocks { @kept_queue.blocks.has(at) == (block.ranked(:kept) != 0) }
+  claim every at, block in @blocks { @unkept_queue.items.has(at) == (block.ranked(:unkept) != 0) }
+  claim every at, block in @blocks { @kept_queue.items.has(at) == (block.ranked(:kept) != 0) }
   claim every block in @blocks { block.array < @traffic_by_array.size }
 
 pub fn Pages.new(frame_count: FrameCount, page_shift: PageShift) -> Pages {
@@ -297,15 +297,15 @@ pub spec fn Pages.differs_only_at(self, block: Int, before: Pages) -> Bool {
       or (@log(other) == before.log(other)
         and @blocks[other].residency == before.blocks[other].residency
         and @blocks[other].wrong == before.blocks[other].wrong
-        and @unkept_queue.blocks.last_use(other) == before.unkept_queue.blocks.last_use(other)
-        and @kept_queue.blocks.last_use(other) == before.kept_queue.blocks.last_use(other))
+        and @unkept_queue.items.key(other) == before.unkept_queue.items.key(other)
+        and @kept_queue.items.key(other) == before.kept_queue.items.key(other))
   }
 }
 
 // Whether no block has been moved to the newest end of a queue.
 pub spec fn Pages.has_no_use_since(self, before: Pages) -> Bool {
-  @unkept_queue.blocks.latest_use() == before.unkept_queue.blocks.latest_use()
-    and @kept_queue.blocks.latest_use() == before.kept_queue.blocks.latest_use()
+  @unkept_queue.items.highest_key() == before.unkept_queue.items.highest_key()
+    and @kept_queue.items.highest_key() == before.kept_queue.items.highest_key()
 }
 
 pub fn Pages.residency(self, block: Int) -> Residency { @blocks[block].residency }
@@ -321,9 +321,9 @@ pub fn Pages.wrong(self, block: Int) -> PageSet { @blocks[block].wrong }
 // Returns the block's pages on the accelerator that have this rank.
 pub inline fn Pages.ranked(self, rank: Rank, block: Int) -> PageSet { @blocks[block].ranked(rank) }
 
-// Returns the blocks that have such a page.
-pub inline fn Pages.queue(self, rank: Rank) -> read Recency {
-  if rank is :kept { @kept_queue.blocks } else { @unkept_queue.blocks }
+// Returns the blocks that have such a page, from the least to the most recently used.
+pub inline fn Pages.blocks_by_use(self, rank: Rank) -> read LinkedList {
+  if rank is :kept { @kept_queue.items } else { @unkept_queue.items }
 }
 
 pub fn Pages.last_use(self, block: Int) -> Use { @blocks[block].last_use(u32(block)) }
@@ -397,13 +397,13 @@ fn Pages.rank_again(edit self, block: Int, advice: Advice, wrong: PageSet) {
 // Has a queue follow a change in the block's pages of its rank. That's no use of the block, so if
 // it joins, it goes where its last use puts it.
 inline fn join_or_leave(
-  edit queue: Queue,
+  edit queue: SkipList,
   blocks: [Block],
   block: Int,
   before: PageSet,
   after: PageSet,
 ) {
-  proved require 0 <= block < blocks.size and blocks.size == queue.blocks.block_count()
+  proved require 0 <= block < blocks.size and blocks.size == queue.items.capacity()
 
   if before == 0 and after != 0 {
     use = blocks[block].last_use(u32(block))
@@ -434,7 +434,7 @@ inline fn Pages.requeue(edit self, rank: Rank, block: Int) {
   claim never panics
 
   if @ranked(rank, block) == 0 { return }
-  if rank is :kept { @kept_queue.touch(block) } else { @unkept_queue.touch(block) }
+  if rank is :kept { @kept_queue.put_last(block) } else { @unkept_queue.put_last(block) }
 }
 
 // Brings pages to a side that lacks them. Any that are to be `overwritten` need no transfer.
@@ -486,10 +486,10 @@ inline fn Pages.deliver(edit self, to: Side, block: Int, pages: PageSet, sent: P
   if to is :accelerator and pages != 0 {
     it.has_fetched = true
     @page_orders[block].join_latest(pages)
-    if it.ranked(:unkept) != 0 { @unkept_queue.touch(block) }
+    if it.ranked(:unkept) != 0 { @unkept_queue.put_last(block) }
     if it.ranked(:kept) != 0 {
       @kept_frames += it.ranked(:kept).count_ones() - kept_before.count_ones()
-      @kept_queue.touch(block)
+      @kept_queue.put_last(block)
     }
   }
 }
@@ -534,8 +534,8 @@ pub inline fn Pages.make_writable(edit self, side: Side, block: Int, pages: Page
   proof sum_with(old @blocks, block, @blocks[block], each => each.ranked(:kept).count_ones())
 
   // An importer proves this again without proofs/found/, and needs these steps to do so.
-  prove @kept_queue.blocks.has(block) == (@blocks[block].ranked(:kept) != 0)
-  prove @unkept_queue.blocks.has(block) == (@blocks[block].ranked(:unkept) != 0)
+  prove @kept_queue.items.has(block) == (@blocks[block].ranked(:kept) != 0)
+  prove @unkept_queue.items.has(block) == (@blocks[block].ranked(:unkept) != 0)
 }
 
 // Frees the frames of pages that the accelerator holds. Only those that the host lacks are sent.

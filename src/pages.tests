@@ -24,10 +24,10 @@ test "the queues stay in order of use, whatever is advised and judged" (seed: u6
 }
 
 fn Pages.list_queue(self, rank: Rank) -> List<Int> {
-  var blocks = List<Int>(), next = @queue(rank).oldest()
+  var blocks = List<Int>(), next = @blocks_by_use(rank).first()
   while next is some(block) {
     blocks.push(block)
-    next = @queue(rank).after(block)
+    next = @blocks_by_use(rank).after(block)
   }
 
   blocks

@@ -102,12 +102,12 @@ proof fn page_is_served(memory: Memory, side: Side, accesses: [Access], page: In
     if access.kind is :write and memory.touches(access, page) { is_member(page, demand.written) }
   }
 
-  claim is_served_at(memory.block_of(page), side, demand, fits, page.floor_mod(pages_per_block))
+  claim is_served_at(memory.view_of(page), side, demand, fits, page.floor_mod(pages_per_block))
 
   arrays_have_pages(memory, accesses)
   if 0 <= page >> block_shift < memory.pager.block_count() {
     batch.demand_is_exact(accesses, accesses.size, memory.space.page_shift, page)
-    member_is_served(memory.block_of(page), side, demand, fits, page.floor_mod(pages_per_block))
+    member_is_served(memory.view_of(page), side, demand, fits, page.floor_mod(pages_per_block))
   }
 }
 
