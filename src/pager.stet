@@ -7,11 +7,12 @@ part served, proofs/pager, proofs/block
 import ./address_space { PageShift }
 import ./advice { Advice }
 import ./batch { Access, Batch, Demand, are_inside, bytes_in, each_block, is_ascending }
+import ./block_order { Rank }
 import ./bounces { Bounces, Pinning, one_more }
 import ./guesses { Guesses }
 import ./neighborhoods
 import ./page_set { PageSet, every_page, lowest, pages_per_block }
-import ./pages { FrameCount, Log, Pages, Rank }
+import ./pages { FrameCount, Log, Pages }
 import ./linked_list
 import ./residency { Side }
 import ./streams { Streams }
@@ -864,8 +865,8 @@ inline fn Pager.evict_served(edit self, batch: Batch, incoming: Int) {
     proof pages.frames_are_ranked(@pages)
     rank: Rank = if @pages.kept_frames == @pages.frame_count { :kept } else { :unkept }
     prove any other in 0..@block_count() { @pages.blocks_by_use(rank).has(other) }
-    block =
-      @pages.blocks_by_use(rank).last() else panic("a frame that's in use has a block in a queue")
+    block = @pages.blocks_by_use(rank).last()
+      else panic("a frame that's in use has a block in the order of use")
     prove (@pages.ranked(rank, block) & every_page) != 0
     @evict_from(batch, block, rank, every_page, incoming)
   }

@@ -4,29 +4,15 @@
 import ./address_space { PageShift }
 import ./advice { Advice }
 import ./batch { Demand }
+import ./block_order { BlockOrder, Rank, Ranks, Use }
 import ./page_order { PageOrder }
 import ./page_set { PageSet }
-import ./skip_list { SkipList }
 import ./linked_list { LinkedList }
 import ./residency { Residency, Side }
 import ./traffic { Traffic, increase }
 
 // The accelerator's memory is divided into frames of one page each.
 pub type FrameCount = Int where 1 <= it <= 0xffff_ffff
-
-// A kept page is one on the accelerator whose array is advised so, other than a wrong guess. Every
-// other page on the accelerator is unkept.
-pub type Rank = unkept | kept
-
-pub spec fn Rank.other(self) -> Rank {
-  if self is :kept { :unkept } else { :kept }
-}
-
-// The order in which blocks were last used. A batch uses its blocks in ascending order, and then
-// again as it fetches pages for them.
-pub data Use { batch: Size, has_fetched: Bool, block: u32 }
-
-pub Use is Ordered
 
 type Block {
   array: u32,
@@ -68,16 +54,20 @@ proof fn ranks_grow(block: Block, pages: PageSet) {
   claim if (held & ~block.keepable()) == 0 { block.ranked(:unkept) == 0 }
 }
 
+inline fn Block.ranks(self) -> Ranks {
+  claim result.kept == (@residency.held(:accelerator) & @keepable())
+  claim result.unkept == (@residency.held(:accelerator) & ~@keepable())
+
+  resident = @residency.held(:accelerator)
+  if @advice is not :keep { return Ranks { unkept: resident, kept: 0 } }
+  Ranks { unkept: resident & @wrong, kept: resident & ~@wrong }
+}
+
 inline fn Block.ranked(self, rank: Rank) -> PageSet {
   claim result
     == (@residency.held(:accelerator) & if rank is :kept { @keepable() } else { ~@keepable() })
 
-  resident = @residency.held(:accelerator)
-  if @advice is not :keep {
-    return if rank is :kept { 0 } else { resident }
-  }
-
-  resident & if rank is :kept { ~@wrong } else { @wrong }
+  @ranks().pages(rank)
 }
 
 // What has happened to a block's pages in the current batch. Only proofs keep this.
@@ -105,22 +95,16 @@ pub type Pages {
 
   // For each block. A page is used by the accelerator's batches that touch it or bring it in.
   page_orders: List<PageOrder> = [],
-
-  // Each has just the blocks with a page of its rank, so that an eviction needn't pass over the
-  // others. They're in order of use.
-  unkept_queue: SkipList = SkipList.new(),
-  kept_queue: SkipList = SkipList.new(),
+  block_order: BlockOrder = BlockOrder.new(),
   logs: ProofOnly<List<Log>> = proof_only([]),
 }
   // The frames in use are just those of the pages that the accelerator holds, and they all exist.
   claim @frame_count - @vacant_frames
     == @blocks.sum(block => block.residency.held(:accelerator).count_ones())
   claim @kept_frames == @blocks.sum(block => block.ranked(:kept).count_ones())
-  claim @unkept_queue.items.capacity() == @blocks.size
-    and @kept_queue.items.capacity() == @blocks.size
+  claim @block_order.covers(@blocks.size)
   claim @logs.size == @blocks.size and @page_orders.size == @blocks.size
-  claim every at, block in @blocks { @unkept_queue.items.has(at) == (block.ranked(:unkept) != 0) }
-  claim every at, block in @blocks { @kept_queue.items.has(at) == (block.ranked(:kept) != 0) }
+  claim every at, block in @blocks { @block_order.lists_block(at, block.ranks()) }
   claim every block in @blocks { block.array < @traffic_by_array.size }
 
 pub fn Pages.new(frame_count: FrameCount, page_shift: PageShift) -> Pages {
@@ -157,8 +141,7 @@ pub fn Pages.add(edit self, array_size: Size, block_count: Size) {
   }
 
   @page_orders.grow_to(block_count, PageOrder.new())
-  @unkept_queue.cover(block_count)
-  @kept_queue.cover(block_count)
+  @block_order.cover(block_count)
   @logs = proof_only(empty_logs(block_count))
 }
 
@@ -182,6 +165,9 @@ pub fn Pages.remove(edit self, first_block: Int, end_block: Int) {
       == if first_block <= block < end_block { 0 } else { (old self).resident(block) }
   }
 
+  // A page is never left with no copy, so the host is first marked as holding each one. That's not
+  // a fetch, and nothing is sent. The accelerator's copies can then go as they do for a host's
+  // write.
   for block in first_block..end_block {
     @blocks[block].residency.share(:host, page_set.every_page)
     @make_writable(:host, block, page_set.every_page)
@@ -297,15 +283,12 @@ pub spec fn Pages.differs_only_at(self, block: Int, before: Pages) -> Bool {
       or (@log(other) == before.log(other)
         and @blocks[other].residency == before.blocks[other].residency
         and @blocks[other].wrong == before.blocks[other].wrong
-        and @unkept_queue.items.key(other) == before.unkept_queue.items.key(other)
-        and @kept_queue.items.key(other) == before.kept_queue.items.key(other))
+        and @block_order.keeps_turn(other, before.block_order))
   }
 }
 
-// Whether no block has been moved to the newest end of a queue.
 pub spec fn Pages.has_no_use_since(self, before: Pages) -> Bool {
-  @unkept_queue.items.highest_key() == before.unkept_queue.items.highest_key()
-    and @kept_queue.items.highest_key() == before.kept_queue.items.highest_key()
+  @block_order.has_no_use_since(before.block_order)
 }
 
 pub fn Pages.residency(self, block: Int) -> Residency { @blocks[block].residency }
@@ -322,15 +305,13 @@ pub fn Pages.wrong(self, block: Int) -> PageSet { @blocks[block].wrong }
 pub inline fn Pages.ranked(self, rank: Rank, block: Int) -> PageSet { @blocks[block].ranked(rank) }
 
 // Returns the blocks that have such a page, from the least to the most recently used.
-pub inline fn Pages.blocks_by_use(self, rank: Rank) -> read LinkedList {
-  if rank is :kept { @kept_queue.items } else { @unkept_queue.items }
-}
+pub inline fn Pages.blocks_by_use(self, rank: Rank) -> read LinkedList { @block_order.blocks(rank) }
 
 pub fn Pages.last_use(self, block: Int) -> Use { @blocks[block].last_use(u32(block)) }
 
 pub inline fn Pages.page_order(self, block: Int) -> read PageOrder { @page_orders[block] }
 
-// Starts loading that into the processor's cache.
+// Starts loading the block's order of pages into the processor's cache.
 pub inline fn Pages.warm_page_order(self, block: Int) { @page_orders.prefetch(block) }
 
 pub fn Pages.array_traffic(self, array: Int) -> Traffic { @traffic_by_array[array] }
@@ -386,33 +367,18 @@ fn Pages.rank_again(edit self, block: Int, advice: Advice, wrong: PageSet) {
     == (old @blocks).with_item_at(block, Block { ..(old @blocks)[block], advice, wrong })
   claim never panics
 
-  before = @blocks[block]
-  after = Block { ..before, advice, wrong }
-  @blocks[block] = after
-  @kept_frames += after.ranked(:kept).count_ones() - before.ranked(:kept).count_ones()
-  join_or_leave(edit @unkept_queue, @blocks, block, before.ranked(:unkept), after.ranked(:unkept))
-  join_or_leave(edit @kept_queue, @blocks, block, before.ranked(:kept), after.ranked(:kept))
+  before = @blocks[block].ranks()
+  @blocks[block] = Block { ..@blocks[block], advice, wrong }
+  after = @blocks[block].ranks()
+  @kept_frames += after.kept.count_ones() - before.kept.count_ones()
+  @block_order.leave(block, before, after)
+  use = @blocks[block].last_use(u32(block))
+  @block_order.join(block, before, after, other => is_used_after(@blocks, other, use))
 }
 
-// Has a queue follow a change in the block's pages of its rank. That's no use of the block, so if
-// it joins, it goes where its last use puts it.
-inline fn join_or_leave(
-  edit queue: SkipList,
-  blocks: [Block],
-  block: Int,
-  before: PageSet,
-  after: PageSet,
-) {
-  proved require 0 <= block < blocks.size and blocks.size == queue.items.capacity()
-
-  if before == 0 and after != 0 {
-    use = blocks[block].last_use(u32(block))
-    queue.insert(block, other => {
-      u32.of(other) is some(number) and blocks.get(other) is some(it) and it.last_use(number) > use
-    })
-  }
-
-  if before != 0 and after == 0 { queue.remove(block) }
+// It takes any number, since the proofs don't follow what a search of the order asks about.
+inline fn is_used_after(blocks: [Block], block: Int, use: Use) -> Bool {
+  u32.of(block) is some(number) and blocks.get(block) is some(it) and it.last_use(number) > use
 }
 
 // Notes that the accelerator has touched these pages of the block in batch `now`.
@@ -424,17 +390,7 @@ pub inline fn Pages.touch(edit self, block: Int, pages: PageSet, now: Size) {
   @blocks[block].used_at = now
   @blocks[block].has_fetched = false
   @page_orders[block].use(pages)
-  @requeue(:unkept, block)
-  @requeue(:kept, block)
-}
-
-// Makes the block the newest in a rank's queue, if it belongs there.
-inline fn Pages.requeue(edit self, rank: Rank, block: Int) {
-  proved require 0 <= block < @block_count()
-  claim never panics
-
-  if @ranked(rank, block) == 0 { return }
-  if rank is :kept { @kept_queue.put_last(block) } else { @unkept_queue.put_last(block) }
+  @block_order.use(block, @blocks[block].ranks())
 }
 
 // Brings pages to a side that lacks them. Any that are to be `overwritten` need no transfer.
@@ -486,11 +442,12 @@ inline fn Pages.deliver(edit self, to: Side, block: Int, pages: PageSet, sent: P
   if to is :accelerator and pages != 0 {
     it.has_fetched = true
     @page_orders[block].join_latest(pages)
-    if it.ranked(:unkept) != 0 { @unkept_queue.put_last(block) }
-    if it.ranked(:kept) != 0 {
-      @kept_frames += it.ranked(:kept).count_ones() - kept_before.count_ones()
-      @kept_queue.put_last(block)
+    ranks = it.ranks()
+    if ranks.kept != 0 {
+      @kept_frames += ranks.kept.count_ones() - kept_before.count_ones()
     }
+
+    @block_order.use(block, ranks)
   }
 }
 
@@ -514,15 +471,12 @@ pub inline fn Pages.make_writable(edit self, side: Side, block: Int, pages: Page
   @logs = proof_only(@logs.with_item_at(block, @log(block).with_discarded(side.other(), pages)))
   if side is :host {
     resident = @residency(block).held(:accelerator)
-    (unkept, kept) = (@ranked(:unkept, block), @ranked(:kept, block))
+    before = @blocks[block].ranks()
     proof page_set.count_of_removal(resident, pages)
     proof ranks_shrink(@blocks[block], pages)
     @vacant_frames += (pages & resident).count_ones()
-    if (unkept & ~pages) == 0 { @unkept_queue.remove(block) }
-    if kept != 0 {
-      @kept_frames -= (pages & kept).count_ones()
-      if (kept & ~pages) == 0 { @kept_queue.remove(block) }
-    }
+    if before.kept != 0 { @kept_frames -= (pages & before.kept).count_ones() }
+    @block_order.leave(block, before, before.without(pages))
   }
 
   @blocks[block].residency.make_writable(side, pages)
@@ -533,9 +487,8 @@ pub inline fn Pages.make_writable(edit self, side: Side, block: Int, pages: Page
     == (old @blocks)[block].ranked(:kept).count_ones() + @kept_frames - old @kept_frames
   proof sum_with(old @blocks, block, @blocks[block], each => each.ranked(:kept).count_ones())
 
-  // An importer proves this again without proofs/found/, and needs these steps to do so.
-  prove @kept_queue.items.has(block) == (@blocks[block].ranked(:kept) != 0)
-  prove @unkept_queue.items.has(block) == (@blocks[block].ranked(:unkept) != 0)
+  // An importer proves this again without proofs/found/, and needs this step to do so.
+  prove @block_order.lists_block(block, @blocks[block].ranks())
 }
 
 // Frees the frames of pages that the accelerator holds. Only those that the host lacks are sent.

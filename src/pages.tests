@@ -1,6 +1,6 @@
 import random
 
-test "the queues stay in order of use, whatever is advised and judged" (seed: u64) {
+test "the blocks of each rank stay in order of use, whatever is advised and judged" (seed: u64) {
   var rng = random.new(seed), pages = Pages.new(100, 0)
   for array in 0..4 { pages.add(2 * 64, 2 * array + 2) }
   for now in 1..60 {
@@ -18,12 +18,12 @@ test "the queues stay in order of use, whatever is advised and judged" (seed: u6
     }
 
     for rank in Rank.all {
-      expect pages.list_queue(rank).map(other => pages.last_use(other)).is_sorted()
+      expect pages.list_blocks(rank).map(other => pages.last_use(other)).is_sorted()
     }
   }
 }
 
-fn Pages.list_queue(self, rank: Rank) -> List<Int> {
+fn Pages.list_blocks(self, rank: Rank) -> List<Int> {
   var blocks = List<Int>(), next = @blocks_by_use(rank).first()
   while next is some(block) {
     blocks.push(block)

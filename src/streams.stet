@@ -1,7 +1,8 @@
 // Follows each stream, to find the blocks that it has left.
 
 import ./batch { Batch }
-import ./pages { Pages, Use }
+import ./block_order { Use }
+import ./pages { Pages }
 
 // The blocks that a stream is at, and the batch that took it there. `stops` counts the times that
 // the array has stopped being a stream.
