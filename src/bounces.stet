@@ -4,7 +4,8 @@
 
 import ./address_space { PageShift }
 import ./batch { Access, bytes_in }
-import ./page_set { PageSet, pages_per_block }
+import ./page_set { PageSet }
+import ./pins { Pins }
 import ./traffic { increase }
 
 pub type Positive = Int where it >= 1
@@ -18,25 +19,19 @@ pub data Pinning { crossings: Positive = 4, window: Positive = 64, duration: Pos
 // cross together and a streak soon ends, so a block has far fewer of these than it has pages.
 type Streak { pages: PageSet, length: Size, latest: Size }
 
-type Pin { pages: PageSet, since: Size }
-
-// The remote bytes of each page's metered pin, and the pages whose pins have run out by that cost
-// and have yet to be lifted.
-type Meter { costs: [Int; pages_per_block] = [0; pages_per_block], spent: PageSet = 0 }
-
-// No page is in two of a block's streaks or in two of its pins, and none of those is empty.
+// A block's recent crossings.
 type History {
+  // No page is in two of these, and none is empty.
   streaks: List<Streak> = [],
 
   // The pages whose last streak was long enough to pin them, though it may have ended since.
   suspects: PageSet = 0,
-
-  // In order of age.
-  pins: List<Pin> = [],
-
-  // Most blocks never have a metered pin.
-  meter: Box<Meter>? = none,
 }
+
+// A Streak is 24 bytes, so every second one reaches each of the cache's 64-byte lines. Four such
+// loads cover the few streaks that most blocks have, and a fixed count takes no branch.
+const warming_stride = 2
+const warming_loads = 4
 
 // With no rule, nothing is ever pinned.
 pub type Bounces {
@@ -44,74 +39,77 @@ pub type Bounces {
   pub readonly now: Size = 0,
   histories: List<History> = [],
 
-  // The pages of each block's pins, which every batch asks for.
-  pinned_pages: List<PageSet> = [],
-
-  // Each block's pages that have been evicted since their last pin, if any, was lifted. They may
-  // have been crossing only for want of room, so their pins are metered.
-  metered_pages: List<PageSet> = [],
+  // Each block's pages that have been evicted since they were last pinned. They may be crossing
+  // only for want of room, so their next pins are metered. These aren't part of a History, so that
+  // an eviction that sends nothing needn't load one.
+  evicted_pages: List<PageSet> = [],
+  pins: Pins = Pins.new(),
 }
-  claim @histories.size == @pinned_pages.size and @metered_pages.size == @pinned_pages.size
+  claim @histories.size == @pins.block_count() and @evicted_pages.size == @pins.block_count()
 
 pub fn Bounces.new(rule: Pinning?) -> Bounces { Bounces { rule } }
 
-pub spec fn Bounces.block_count(self) -> Int { @pinned_pages.size }
+pub spec fn Bounces.block_count(self) -> Int { @pins.block_count() }
 
 // Like `pinned`, for any number.
-pub spec fn Bounces.pins(self, block: Int) -> PageSet { @pinned_pages.get(block) else 0 }
+pub spec fn Bounces.pinned_in(self, block: Int) -> PageSet { @pins.pinned_in(block) }
 
 pub spec fn Bounces.differs_only_at(self, block: Int, before: Bounces) -> Bool {
-  @block_count() == before.block_count()
-    and every other in 0..@block_count() { other == block or @pins(other) == before.pins(other) }
+  @block_count() == before.block_count() and every other in 0..@block_count() {
+    other == block or @pinned_in(other) == before.pinned_in(other)
+  }
 }
 
-// Whether no crossing or pin is on record for the block.
+// Whether no crossing, eviction or pin is on record for the block.
 pub spec fn Bounces.is_blank(self, block: Int) -> Bool {
-  @pins(block) == 0
+  @pins.is_blank(block)
     and @histories.get(block) is some(history)
     and history.streaks.is_empty()
     and history.suspects == 0
-    and history.pins.is_empty()
-    and history.meter is none
-    and @metered_pages[block] == 0
+    and @evicted_pages[block] == 0
 }
 
 pub spec fn Bounces.keeps_record(self, block: Int, before: Bounces) -> Bool {
-  @pins(block) == before.pins(block)
+  @pins.keeps_record(block, before.pins)
     and identical(@histories.get(block), before.histories.get(block))
-    and @metered_pages.get(block) == before.metered_pages.get(block)
+    and @evicted_pages.get(block) == before.evicted_pages.get(block)
 }
 
 // Allows for this many blocks.
 pub fn Bounces.cover(edit self, block_count: Size) {
   @histories.grow_to(block_count, History {})
-  @pinned_pages.grow_to(block_count, 0)
-  @metered_pages.grow_to(block_count, 0)
+  @evicted_pages.grow_to(block_count, 0)
+  @pins.cover(block_count)
 }
 
-// Releases what's recorded about a freed array's blocks.
+// Lifts the pins of an array's blocks, and forgets their crossings and evictions. That's for when
+// the array is freed, or its advice changes.
 pub fn Bounces.forget(edit self, first_block: Int, end_block: Int) {
   @histories[first_block..end_block].fill(History {})
-  @pinned_pages[first_block..end_block].fill(0)
-  @metered_pages[first_block..end_block].fill(0)
+  @evicted_pages[first_block..end_block].fill(0)
+  @pins.forget(first_block, end_block)
 }
 
 pub fn Bounces.start_batch(edit self) { @now = one_more(@now) }
 
-pub fn Bounces.pinned(self, block: Int) -> PageSet { @pinned_pages[block] }
+pub fn Bounces.pinned(self, block: Int) -> PageSet { @pins.pinned(block) }
 
-// Starts loading the block's history into the processor's cache.
-pub fn Bounces.warm(self, block: Int) { @histories.prefetch(block) }
+// Starts loading the block's history, and the terms of its pins, into the processor's cache.
+pub inline fn Bounces.warm(self, block: Int) {
+  @histories.prefetch(block)
+  @pins.warm(block)
+}
 
-// Does the same for the streaks that it leads to.
+// Does the same for the first streaks that its history leads to. A load past their end is harmless.
 pub fn Bounces.warm_streaks(self, block: Int) {
   proved require 0 <= block < @block_count()
   claim never panics
 
   streaks = @histories[block].streaks[..]
-  for at in 0..4 { streaks.prefetch(at * 2) }
+  for at in 0..warming_loads { streaks.prefetch(at * warming_stride) }
 }
 
+// Lengthens the streaks of pages that have just crossed the link, or starts new ones.
 pub inline fn Bounces.record_crossing(edit self, block: Int, pages: PageSet) {
   proved require 0 <= block < @block_count()
   claim never panics except [one_more]
@@ -150,12 +148,22 @@ pub inline fn Bounces.record_crossing(edit self, block: Int, pages: PageSet) {
   history.suspects = (history.suspects & ~pages) | suspects
 }
 
+// Adds a streak's pages to the last one and returns true, if they're alike. A batch that kept pages
+// leave few frames sends a block in many rounds, which would otherwise each leave a streak.
+inline fn join_last(edit streaks: [Streak], streak: Streak) -> Bool {
+  if streaks.is_empty() { return false }
+  edit last = streaks[streaks.size - 1]
+  is_alike = last.latest == streak.latest and last.length == streak.length
+  if is_alike { last.pages |= streak.pages }
+  is_alike
+}
+
 // Only pages that were `written` cross the link when they're evicted.
 pub inline fn Bounces.record_eviction(edit self, block: Int, pages: PageSet, written: PageSet) {
   proved require 0 <= block < @block_count()
   claim never panics except [one_more]
 
-  @metered_pages[block] |= pages
+  @evicted_pages[block] |= pages
   @record_crossing(block, written)
 }
 
@@ -170,34 +178,15 @@ pub inline fn Bounces.charge(
   proved require 0 <= block < @block_count()
   claim never panics except [increase, bytes_in]
 
-  metered = pages & @metered_pages[block]
-  if metered == 0 { return }
-
-  edit history = @histories[block]
-  if history.meter is none { history.meter = Box.of(Meter {}) }
-  if edit history.meter is some(meter) {
-    for page in page_set.members(metered) {
-      increase(edit meter.costs[page], bytes_in(access, page_shift, block, page_set.only(page)))
-      if meter.costs[page] >= 1 << page_shift { meter.spent |= page_set.only(page) }
-    }
-  }
-}
-
-// Adds a streak's pages to the last one and returns true, if they're alike. A batch that kept pages
-// leave few frames sends a block in many rounds, which would otherwise each leave a streak.
-inline fn join_last(edit streaks: [Streak], streak: Streak) -> Bool {
-  if streaks.is_empty() { return false }
-  edit last = streaks[streaks.size - 1]
-  is_alike = last.latest == streak.latest and last.length == streak.length
-  if is_alike { last.pages |= streak.pages }
-  is_alike
+  @pins.charge(access, page_shift, block, pages)
 }
 
 // Pins those of the accelerator's faults that are bouncing, and returns them.
 pub fn Bounces.pin_bouncing(edit self, block: Int, faults: PageSet) -> PageSet {
   proved require 0 <= block < @block_count()
   claim (result & ~faults) == 0
-  claim @differs_only_at(block, old self) and @pins(block) == ((old self).pins(block) | result)
+  claim @differs_only_at(block, old self)
+    and @pinned_in(block) == ((old self).pinned_in(block) | result)
   claim never panics
 
   rule = @rule else return 0
@@ -215,42 +204,21 @@ pub fn Bounces.pin_bouncing(edit self, block: Int, faults: PageSet) -> PageSet {
   history.streaks.retain(streak => streak.pages != 0)
   if bouncing == 0 { return 0 }
 
-  history.pins.push(Pin { pages: bouncing, since: @now })
-  @pinned_pages[block] |= bouncing
+  @pins.add(block, bouncing, @evicted_pages[block], @now)
+  @evicted_pages[block] &= ~bouncing
   bouncing
 }
 
 // Lets the block's pages migrate again if their pins have lasted long enough, or cost enough.
 pub fn Bounces.expire_pins(edit self, block: Int) {
   proved require 0 <= block < @block_count()
-  claim @differs_only_at(block, old self) and (@pins(block) & ~(old self).pins(block)) == 0
+  claim @differs_only_at(block, old self)
+    and (@pinned_in(block) & ~(old self).pinned_in(block)) == 0
   claim never panics
   claim terminates
 
   rule = @rule else return
-  if @pinned_pages[block] == 0 { return }
-
-  edit history = @histories[block]
-  var lifted: PageSet = history.meter?.spent else 0
-  if lifted != 0 {
-    for edit pin in history.pins { pin.pages &= ~lifted }
-    history.pins.retain(pin => pin.pages != 0)
-  }
-
-  while history.pins.first() is some(oldest) and @now - oldest.since >= rule.duration {
-    decreases history.pins.size
-
-    lifted |= oldest.pages
-    history.pins.remove(0)
-  }
-
-  if lifted == 0 { return }
-  @pinned_pages[block] &= ~lifted
-  @metered_pages[block] &= ~lifted
-  if edit history.meter is some(meter) {
-    meter.spent = 0
-    for page in page_set.members(lifted) { meter.costs[page] = 0 }
-  }
+  @pins.expire(block, @now, rule.duration)
 }
 
 // The pager's proofs allow a panic here, since nothing keeps a count from passing 2^56.

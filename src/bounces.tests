@@ -53,6 +53,6 @@ test "forgetting a block leaves the others alone" {
   }
 
   bounces.forget(1, 2)
-  expect bounces.pinned_pages == [1, 0, 1]
+  expect [0, 1, 2].map(block => bounces.pinned(block)) == [1, 0, 1]
   expect bounces.histories.map(history => history.streaks.size) == [1, 0, 1]
 }

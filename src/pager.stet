@@ -48,11 +48,11 @@ pub type Pager {
   claim @streams.covers(@pages)
   // A pinned page's only copy is the host's.
   claim every block in 0..@pages.block_count() {
-    (@bounces.pins(block) & @pages.resident(block)) == 0
+    (@bounces.pinned_in(block) & @pages.resident(block)) == 0
   }
   // An array that's to be kept has no pin.
   claim every block in 0..@pages.block_count() {
-    @pages.advice(block) is not :keep or @bounces.pins(block) == 0
+    @pages.advice(block) is not :keep or @bounces.pinned_in(block) == 0
   }
   // A remote array never takes a frame.
   claim every block in 0..@pages.block_count() {
@@ -144,7 +144,7 @@ inline fn Pager.expire_pins(edit self, block: Int) {
 
   spec before = @view(block)
   @bounces.expire_pins(block)
-  proof page_set.subset_is_disjoint(@bounces.pins(block), before.pinned, before.on_accelerator)
+  proof page_set.subset_is_disjoint(@bounces.pinned_in(block), before.pinned, before.on_accelerator)
 }
 
 // The host has room for every page, so nothing is evicted.

@@ -21,7 +21,7 @@ pub spec fn Pager.view(self, block: Int) -> View {
   View {
     on_host: @pages.residency(block).held(:host),
     on_accelerator: @pages.resident(block),
-    pinned: @pins(block),
+    pinned: @pinned_in(block),
     extent: @pages.extent(block),
     log: @pages.log(block),
   }
@@ -36,11 +36,11 @@ pub spec fn View.held(self, side: Side) -> PageSet {
 }
 
 // Like `pinned`, for any number.
-pub spec fn Pager.pins(self, block: Int) -> PageSet {
+pub spec fn Pager.pinned_in(self, block: Int) -> PageSet {
   if 0 <= block < @block_count() and @pages.advice(block) is :remote {
     every_page
   } else {
-    @bounces.pins(block)
+    @bounces.pinned_in(block)
   }
 }
 
@@ -62,7 +62,7 @@ pub spec fn Pager.fits(self, batch: Batch) -> Bool { @frames_needed(batch) <= @p
 
 pub spec fn Pager.frames_needed(self, batch: Batch) -> Int {
   range_list(0, @block_count())
-    .sum(block => (batch.demand(block).needed & ~@pins(block)).count_ones())
+    .sum(block => (batch.demand(block).needed & ~@pinned_in(block)).count_ones())
 }
 
 // Whether kept pages may be evicted to make room for `incoming` pages. A batch that fits has to be

@@ -17,7 +17,7 @@ spec fn Pager.differs_only_at(self, block: Int, before: Pager) -> Bool {
 
 spec fn Pager.keeps_pins(self, before: Pager) -> Bool {
   @pages.has_layout_of(before.pages)
-    and every block in 0..@block_count() { @pins(block) == before.pins(block) }
+    and every block in 0..@block_count() { @pinned_in(block) == before.pinned_in(block) }
 }
 
 spec fn is_listed(blocks: [u32], first: Int, block: Int) -> Bool {
@@ -177,7 +177,7 @@ proof fn room_is_made(before: Pager, after: Pager, batch: Batch) {
   } {
     prove every block in 0..after.block_count() {
       after.pages.resident(block).count_ones() + before.missing_count(batch, block)
-        == (batch.demand(block).needed & ~before.pins(block)).count_ones()
+        == (batch.demand(block).needed & ~before.pinned_in(block)).count_ones()
     } by {
       needed_page_is_held_or_missing(after.view(block), batch.demand(block))
     }
@@ -186,7 +186,7 @@ proof fn room_is_made(before: Pager, after: Pager, batch: Batch) {
       after.block_count(),
       block => after.pages.resident(block).count_ones(),
       block => before.missing_count(batch, block),
-      block => (batch.demand(block).needed & ~before.pins(block)).count_ones(),
+      block => (batch.demand(block).needed & ~before.pinned_in(block)).count_ones(),
     )
   }
 }
@@ -234,7 +234,7 @@ proof fn kept_pages_leave_room(before: Pager, after: Pager, batch: Batch) {
   if after.has_only_needed(:unkept, batch) {
     prove every block in 0..after.block_count() {
       after.pages.resident(block).count_ones() + before.missing_count(batch, block)
-        == (batch.demand(block).needed & ~before.pins(block)).count_ones()
+        == (batch.demand(block).needed & ~before.pinned_in(block)).count_ones()
           + (before.pages.kept(block) & ~batch.demand(block).needed).count_ones()
     } by {
       resident_page_is_needed_or_kept(
@@ -263,7 +263,7 @@ proof fn pinned_pages_take_no_frames(pager: Pager, batch: Batch) {
   claim pager.frames_needed(batch) >= 0
 
   prove every block in 0..pager.block_count() {
-    (batch.demand(block).needed & ~pager.pins(block)).count_ones()
+    (batch.demand(block).needed & ~pager.pinned_in(block)).count_ones()
         + pager.view(block).log.served_on_host.count_ones()
       == batch.demand(block).needed.count_ones()
   } by {
