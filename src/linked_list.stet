@@ -61,6 +61,11 @@ pub spec fn LinkedList.highest_key(self) -> Int { @keys.highest }
 
 pub spec fn LinkedList.has(self, item: Int) -> Bool { @key(item) > 0 }
 
+// It falls with each step toward the end of the list, which is none.
+pub spec fn LinkedList.distance_to_end(self, from: Int?) -> Int {
+  if from is some(item) { @highest_key() + 1 - @key(item) } else { 0 }
+}
+
 // Allows for items up to `capacity`.
 pub fn LinkedList.cover(edit self, capacity: Size) {
   claim @capacity() == max(capacity, (old self).capacity())

@@ -33,7 +33,7 @@ pub type Pager {
   fetches: List<Fetch> = [],
 
   // Whether the accelerator has a frame for every page that the current batch needs there.
-  has_room: ProofOnly<Bool> = proof_only(true),
+  batch_fits: ProofOnly<Bool> = proof_only(true),
 }
   claim @bounces.block_count() == @pages.block_count()
   claim @guesses.block_count() == @pages.block_count()

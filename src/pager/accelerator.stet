@@ -25,9 +25,12 @@ simd fn Pager.serve_accelerator(edit self, batch: Batch, accesses: [Access]) {
   if remote_pages > 0 { @count_remote_bytes(accesses) }
   frames_needed -= remote_pages
 
-  @has_room = proof_only(frames_needed <= @pages.frame_count)
+  fits = frames_needed <= @pages.frame_count
+  @batch_fits = proof_only(fits)
   spec prepared = self
-  @prepare_fetches(batch, frames_needed)
+  incoming = @plan_fetches(batch, frames_needed)
+  proof pins_decide_frames(prepared, self, batch)
+  @make_room(batch, incoming, fits)
   @fetch_all(batch)
   proof pins_decide_frames(prepared, self, batch)
   proof fetched_batch_is_served(self, batch)
@@ -215,35 +218,4 @@ fn Pager.count_remote_bytes(edit self, accesses: [Access]) {
       }
     })
   }
-}
-
-// Lists the accelerator's fetches, and makes as much room for them as it can without evicting a
-// page that the batch needs, or a kept page if the batch doesn't fit.
-inline fn Pager.prepare_fetches(edit self, batch: Batch, frames_needed: Int) {
-  proved require @covers(batch) and @lists_unsettled(batch)
-  proved require every block in 0..@block_count() { @view(block).is_prepared(batch.demands[block]) }
-  proved require @has_room == @fits(batch) and frames_needed == @frames_needed(batch)
-  claim @keeps_pins(old self) and @awaits_fetches(batch, 0)
-  claim never panics except [increase, one_more]
-
-  // Speculation gets only the frames that are left over when every needed or kept page has one.
-  spare = max(@pages.frame_count - frames_needed - @count_idle_kept(batch), 0)
-  incoming = @list_fetches(batch, spare)
-  spec listed = self
-  @evict_wrong_guesses(batch, incoming)
-  @evict_left_blocks(batch, incoming)
-  @evict_unneeded(batch, :unkept, incoming)
-  proof kept_pages_leave_room(listed, self, batch)
-  if frames_needed <= @pages.frame_count { @evict_unneeded(batch, :kept, incoming) }
-  prove if @has_room and @pages.vacant_frames < incoming {
-    every block in 0..@block_count() {
-      (@pages.resident(block) & ~batch.demands[block].needed) == 0
-    }
-  } by {
-    no_rank_is_left(self, batch)
-  }
-
-  proof room_is_made(listed, self, batch)
-  proof pins_decide_frames(old self, listed, batch)
-  prove every fetch in @fetches { @is_planned(batch, fetch) }
 }

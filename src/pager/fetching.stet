@@ -6,7 +6,10 @@ part of pager
 inline fn Pager.fetch_all(edit self, batch: Batch) {
   proved require @covers(batch) and @awaits_fetches(batch, 0)
   claim @keeps_pins(old self)
-  claim every block in 0..@block_count() { @view(block).awaits(batch.demands[block], 0, @has_room) }
+  claim every block in 0..@block_count() {
+    @view(block).awaits(batch.demands[block], 0, @batch_fits)
+  }
+
   claim never panics except [increase, one_more]
 
   for at in 0..@fetches.size {
@@ -19,10 +22,10 @@ inline fn Pager.fetch_all(edit self, batch: Batch) {
 // Takes more than one round only if the fetch alone needs more frames than kept pages leave it.
 inline fn Pager.fetch_and_serve(edit self, batch: Batch, fetch: Fetch) {
   proved require @covers(batch) and @is_planned(batch, fetch)
-  proved require not @has_room or fetch.pages.count_ones() <= @pages.vacant_frames
+  proved require not @batch_fits or fetch.pages.count_ones() <= @pages.vacant_frames
   claim @keeps_pins(old self) and @keeps_waiting(old self, batch, fetch.block)
-  claim @view(fetch.block).awaits(batch.demands[fetch.block], 0, @has_room)
-  claim if @has_room {
+  claim @view(fetch.block).awaits(batch.demands[fetch.block], 0, @batch_fits)
+  claim if @batch_fits {
     @pages.vacant_frames == old @pages.vacant_frames - fetch.pages.count_ones()
   }
 
@@ -35,8 +38,8 @@ inline fn Pager.fetch_and_serve(edit self, batch: Batch, fetch: Fetch) {
       and @keeps_waiting(old self, batch, fetch.block)
       and @covers(batch)
     invariant (waiting & ~fetch.pages) == 0
-      and @view(fetch.block).awaits(batch.demands[fetch.block], waiting, @has_room)
-    invariant if @has_room {
+      and @view(fetch.block).awaits(batch.demands[fetch.block], waiting, @batch_fits)
+    invariant if @batch_fits {
       @pages.vacant_frames - waiting.count_ones()
         == old @pages.vacant_frames - fetch.pages.count_ones()
     }
@@ -63,11 +66,11 @@ inline fn Pager.serve_round(
   waiting: ProofOnly<PageSet>,
 ) {
   proved require @covers(batch) and 0 <= fetch.block < @block_count()
-  proved require @view(fetch.block).awaits(batch.demands[fetch.block], waiting, @has_room)
+  proved require @view(fetch.block).awaits(batch.demands[fetch.block], waiting, @batch_fits)
   proved require (round & ~waiting) == 0 and round.count_ones() <= @pages.vacant_frames
   proved require (round & batch.demands[fetch.block].written & ~fetch.writable) == 0
   claim @keeps_pins(old self) and @differs_only_at(fetch.block, old self)
-  claim @view(fetch.block).awaits(batch.demands[fetch.block], waiting & ~round, @has_room)
+  claim @view(fetch.block).awaits(batch.demands[fetch.block], waiting & ~round, @batch_fits)
   claim @pages.vacant_frames == old @pages.vacant_frames - round.count_ones()
   claim never panics except [increase, one_more]
 
@@ -77,7 +80,7 @@ inline fn Pager.serve_round(
     waiting,
     round,
     fetch.writable,
-    @has_room,
+    @batch_fits,
   )
   @send(:accelerator, batch, fetch.block, round)
   @make_writable(:accelerator, fetch.block, round & fetch.writable)

@@ -6,6 +6,21 @@ part of pager
 // that the batch overwrites comes like any other, but with no transfer.
 type Fetch { block: Int, pages: PageSet, writable: PageSet }
 
+// Lists the accelerator's fetches, and returns how many pages they have.
+inline fn Pager.plan_fetches(edit self, batch: Batch, frames_needed: Int) -> Int {
+  proved require @covers(batch) and @lists_unsettled(batch)
+  proved require every block in 0..@block_count() { @view(block).is_prepared(batch.demands[block]) }
+  proved require @batch_fits == @fits(batch) and frames_needed == @frames_needed(batch)
+  claim @keeps_pins(old self) and @has_planned(batch, result)
+  claim never panics except [increase]
+
+  // Speculation gets only the frames that are left over when every needed or kept page has one.
+  spare = max(@pages.frame_count - frames_needed - @count_idle_kept(batch), 0)
+  incoming = @list_fetches(batch, spare)
+  proof pins_decide_frames(old self, self, batch)
+  incoming
+}
+
 // Counts the kept pages that the batch doesn't need.
 inline fn Pager.count_idle_kept(self, batch: Batch) -> Int {
   proved require @covers(batch)
@@ -30,13 +45,13 @@ inline fn Pager.list_fetches(edit self, batch: Batch, spare: Int) -> Int {
   proved require @covers(batch)
     and @lists_unsettled(batch)
     and spare >= 0
-    and (@has_room or spare == 0)
+    and (@batch_fits or spare == 0)
   proved require every block in 0..@block_count() { @view(block).is_prepared(batch.demands[block]) }
   claim @differs_only_at(no_block, old self)
     and @keeps_pins(old self)
     and @are_planned(batch, @fetches)
   claim every block in 0..@block_count() {
-    @view(block).awaits(batch.demands[block], 0, @has_room) or is_fetched(@fetches, 0, block)
+    @view(block).awaits(batch.demands[block], 0, @batch_fits) or is_fetched(@fetches, 0, block)
   }
 
   claim result == @fetches.sum(fetch => fetch.pages.count_ones())
@@ -58,7 +73,7 @@ inline fn Pager.list_fetches(edit self, batch: Batch, spare: Int) -> Int {
     }
 
     invariant every block in 0..@block_count() {
-      (old self).view(block).awaits(batch.demands[block], 0, @has_room)
+      (old self).view(block).awaits(batch.demands[block], 0, @batch_fits)
         or is_listed(@unsettled, at, block)
         or is_fetched(@fetches, 0, block)
     }
@@ -66,7 +81,7 @@ inline fn Pager.list_fetches(edit self, batch: Batch, spare: Int) -> Int {
     block = @unsettled[at]
     fetch =
       @plan(:accelerator, batch, block, spare - speculative, @widest_node(batch, block, spare))
-    proof fetch_is_awaited((old self).view(block), batch.demands[block], fetch, @has_room)
+    proof fetch_is_awaited((old self).view(block), batch.demands[block], fetch, @batch_fits)
     if fetch.pages == 0 { continue }
     @fetches.push(fetch)
     incoming += fetch.pages.count_ones()

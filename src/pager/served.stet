@@ -69,7 +69,7 @@ pub spec fn Pager.frames_needed(self, batch: Batch) -> Int {
 // fetching no guess, and have emptied every frame that's neither kept nor needed. One that doesn't
 // fit has to find kept pages in every frame, and then gets just one.
 pub spec fn Pager.may_evict_kept(self, batch: Batch, incoming: Int) -> Bool {
-  if not @has_room {
+  if not @batch_fits {
     return @pages.kept_frames == @pages.frame_count and incoming <= 1
   }
 

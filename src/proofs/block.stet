@@ -156,12 +156,12 @@ proof fn awaiting_nothing_is_served(view: View, demand: Demand, fits: Bool) {
   claim view.is_served(:accelerator, demand, fits)
 }
 
-proof fn fetch_is_awaited(view: View, demand: Demand, fetch: Fetch, has_room: Bool) {
+proof fn fetch_is_awaited(view: View, demand: Demand, fetch: Fetch, fits: Bool) {
   require view.covers(demand),
     view.is_prepared(demand),
     fetch.is_for(demand, view.on_accelerator, view.extent & ~view.pinned)
-  require has_room or (fetch.pages & ~demand.needed) == 0
-  claim view.awaits(demand, fetch.pages, has_room)
+  require fits or (fetch.pages & ~demand.needed) == 0
+  claim view.awaits(demand, fetch.pages, fits)
     and (fetch.pages & demand.written & ~fetch.writable) == 0
   claim fetch.pages.count_ones()
     == view.missing(demand).count_ones() + (fetch.pages & ~demand.needed).count_ones()
@@ -187,39 +187,29 @@ proof fn round_is_served(
   waiting: PageSet,
   round: PageSet,
   writable: PageSet,
-  has_room: Bool,
+  fits: Bool,
 ) {
-  require view.covers(demand), view.awaits(demand, waiting, has_room)
+  require view.covers(demand), view.awaits(demand, waiting, fits)
   require (round & ~waiting) == 0, (round & demand.written & ~writable) == 0
 
   spec arrived = view.after_fetch(:accelerator, demand, round)
   spec ready = arrived.after_discard(:host, round & writable)
   claim view.can_fetch(:accelerator, round) and (round & writable & ~arrived.on_accelerator) == 0
   claim ready.can_serve(:accelerator, demand, round)
-  claim ready.after_serving(:accelerator, demand, round).awaits(demand, waiting & ~round, has_room)
+  claim ready.after_serving(:accelerator, demand, round).awaits(demand, waiting & ~round, fits)
 }
 
-proof fn evicting_is_sound(
-  view: View,
-  demand: Demand,
-  candidates: PageSet,
-  victims: PageSet,
-  has_room: Bool,
-) {
-  require view.covers(demand), (victims & ~(view.on_accelerator & candidates)) == 0
-  require not has_room or (candidates & demand.needed) == 0
+proof fn evicting_is_sound(view: View, demand: Demand, victims: PageSet, fits: Bool) {
+  require view.covers(demand), (victims & ~view.on_accelerator) == 0
+  require not fits or (victims & demand.needed) == 0
 
   spec after = view.after_eviction(victims)
-  claim after.is_sound() and (victims & ~view.on_accelerator) == 0
-  claim if victims == (view.on_accelerator & candidates) {
-    (after.on_accelerator & candidates) == 0
-  }
-
-  claim if (candidates & demand.needed) == 0 { after.missing(demand) == view.missing(demand) }
+  claim after.is_sound()
+  claim if (victims & demand.needed) == 0 { after.missing(demand) == view.missing(demand) }
   claim every waiting: PageSet {
-    if view.awaits(demand, waiting, has_room) { after.awaits(demand, waiting, has_room) }
+    if view.awaits(demand, waiting, fits) { after.awaits(demand, waiting, fits) }
   } by {
-    evicting_keeps_waiting(view, demand, victims, waiting, has_room)
+    evicting_keeps_waiting(view, demand, victims, waiting, fits)
   }
 }
 
@@ -228,11 +218,11 @@ proof fn evicting_keeps_waiting(
   demand: Demand,
   victims: PageSet,
   waiting: PageSet,
-  has_room: Bool,
+  fits: Bool,
 ) {
-  require not has_room or (victims & demand.needed) == 0
-  claim if view.awaits(demand, waiting, has_room) {
-    view.after_eviction(victims).awaits(demand, waiting, has_room)
+  require not fits or (victims & demand.needed) == 0
+  claim if view.awaits(demand, waiting, fits) {
+    view.after_eviction(victims).awaits(demand, waiting, fits)
   } by bits
 }
 
@@ -250,18 +240,26 @@ proof fn needed_page_is_pinned_or_not(view: View, demand: Demand) {
   count_of_parts(demand.needed, view.pinned)
 }
 
-proof fn victims_have_one_rank(
-  view: View,
+proof fn victims_are_candidates(
   ranked: PageSet,
-  others: PageSet,
   candidates: PageSet,
+  needed: PageSet,
   victims: PageSet,
 ) {
+  spec evictable = ranked & candidates
+
+  require (victims & ~evictable) == 0
+
+  claim (victims & ~ranked) == 0 and (evictable == 0 or evictable.count_ones() > 0)
+  claim if (candidates & needed) == 0 { (victims & needed) == 0 }
+  claim if victims == evictable { (ranked & ~victims & candidates) == 0 }
+}
+
+proof fn victims_have_one_rank(view: View, ranked: PageSet, others: PageSet, victims: PageSet) {
   require (ranked | others) == view.on_accelerator, (ranked & others) == 0
-  require (victims & ~(ranked & candidates)) == 0
-  claim (victims & ~(view.on_accelerator & candidates)) == 0
+  require (victims & ~ranked) == 0
+  claim (victims & ~view.on_accelerator) == 0
   claim (victims & others) == 0 and (others & ~victims) == others
-  claim if victims == (ranked & candidates) { (ranked & ~victims & candidates) == 0 }
 }
 
 proof fn resident_page_is_needed_or_kept(

@@ -59,7 +59,7 @@ spec fn Pager.lists_unsettled(self, batch: Batch) -> Bool {
 }
 
 // The block will have been served once the `waiting` pages have been fetched.
-spec fn View.awaits(self, demand: Demand, waiting: PageSet, has_room: Bool) -> Bool {
+spec fn View.awaits(self, demand: Demand, waiting: PageSet, fits: Bool) -> Bool {
   opaque
 
   served = @log.served_on_accelerator
@@ -68,7 +68,7 @@ spec fn View.awaits(self, demand: Demand, waiting: PageSet, has_room: Bool) -> B
     and (waiting & (@on_accelerator | @pinned | @log.fetched | @log.skipped)) == 0
     and @skips_just_overwrites(demand)
     and (demand.needed != demand.overwritten or (waiting & ~demand.needed) == 0)
-    and if has_room {
+    and if fits {
       (@log.evicted & demand.needed) == 0
         and (@log.lost & demand.needed & ~@pinned) == 0
         and (served & ~@on_accelerator) == 0
@@ -82,8 +82,8 @@ spec fn View.awaits(self, demand: Demand, waiting: PageSet, has_room: Bool) -> B
 spec fn Pager.keeps_waiting(self, before: Pager, batch: Batch, block: Int) -> Bool {
   every other in 0..@block_count() {
     every waiting: PageSet {
-      if other != block and before.view(other).awaits(batch.demand(other), waiting, @has_room) {
-        @view(other).awaits(batch.demand(other), waiting, @has_room)
+      if other != block and before.view(other).awaits(batch.demand(other), waiting, @batch_fits) {
+        @view(other).awaits(batch.demand(other), waiting, @batch_fits)
       }
     }
   }
@@ -92,7 +92,7 @@ spec fn Pager.keeps_waiting(self, before: Pager, batch: Batch, block: Int) -> Bo
 // The fetch is all that its block awaits, and makes the written pages writable.
 spec fn Pager.is_planned(self, batch: Batch, fetch: Fetch) -> Bool {
   0 <= fetch.block < @block_count()
-    and @view(fetch.block).awaits(batch.demand(fetch.block), fetch.pages, @has_room)
+    and @view(fetch.block).awaits(batch.demand(fetch.block), fetch.pages, @batch_fits)
     and (fetch.pages & batch.demand(fetch.block).written & ~fetch.writable) == 0
 }
 
@@ -111,14 +111,55 @@ spec fn Pager.awaits_fetches(self, batch: Batch, first: Int) -> Bool {
   0 <= first <= @fetches.size
     and @are_planned(batch, @fetches[first..])
     and (every block in 0..@block_count() {
-      @view(block).awaits(batch.demand(block), 0, @has_room) or is_fetched(@fetches, first, block)
+      @view(block).awaits(batch.demand(block), 0, @batch_fits) or is_fetched(@fetches, first, block)
     })
-    and (not @has_room
+    and (not @batch_fits
       or @fetches[first..].sum(fetch => fetch.pages.count_ones()) <= @pages.vacant_frames)
 }
 
 spec fn Pager.missing_count(self, batch: Batch, block: Int) -> Int {
   @view(block).missing(batch.demand(block)).count_ones()
+}
+
+// The fetches have `incoming` pages in all, of which no more are guesses than have spare frames.
+spec fn Pager.has_planned(self, batch: Batch, incoming: Int) -> Bool {
+  spare = max(@pages.frame_count - @frames_needed(batch) - @idle_kept(batch), 0)
+  @are_planned(batch, @fetches)
+    and (every block in 0..@block_count() {
+      @view(block).awaits(batch.demands[block], 0, @batch_fits) or is_fetched(@fetches, 0, block)
+    })
+    and incoming == @fetches.sum(fetch => fetch.pages.count_ones())
+    and (spare > 0 or @plans_no_guess(batch))
+    and incoming <= spare + range_list(0, @block_count()).sum(block => @missing_count(batch, block))
+}
+
+// Only pages of this rank may have been evicted, and every block awaits just what it did before.
+spec fn Pager.has_lost_only(self, rank: Rank, before: Pager, batch: Batch) -> Bool {
+  @keeps_pins(before)
+    and @covers(batch)
+    and @keeps_waiting(before, batch, no_block)
+    and @pages.keeps_rank(rank.other(), before.pages)
+    and @pages.vacant_frames >= before.pages.vacant_frames
+}
+
+// The same, and the batch needed none of them.
+spec fn Pager.has_lost_only_unneeded(self, rank: Rank, before: Pager, batch: Batch) -> Bool {
+  @has_lost_only(rank, before, batch) and @misses_the_same(before, batch)
+}
+
+spec fn Pager.misses_the_same(self, before: Pager, batch: Batch) -> Bool {
+  every block in 0..@block_count() {
+    @missing_count(batch, block) == before.missing_count(batch, block)
+  }
+}
+
+// Like `has_only_needed`, for the blocks that were last used before `next`.
+spec fn Pager.has_only_needed_before(self, next: Int?, rank: Rank, batch: Batch) -> Bool {
+  every other in 0..@block_count() {
+    (@pages.ranked(rank, other) & ~batch.demand(other).needed) == 0
+      or next is some(block)
+        and @pages.blocks_by_use(rank).key(other) >= @pages.blocks_by_use(rank).key(block)
+  }
 }
 
 // A sum over some blocks is the sum over them all, if the others add nothing.
@@ -160,9 +201,7 @@ proof fn no_rank_is_left(pager: Pager, batch: Batch) {
 // Once only needed pages are left, each needed page either has a frame or is missing.
 proof fn room_is_made(before: Pager, after: Pager, batch: Batch) {
   require after.keeps_pins(before), after.covers(batch)
-  require every block in 0..after.block_count() {
-    after.missing_count(batch, block) == before.missing_count(batch, block)
-  }
+  require after.misses_the_same(before, batch)
 
   spec blocks = range_list(0, after.block_count())
   claim if every block in 0..after.block_count() {
@@ -221,9 +260,7 @@ proof fn kept_pages_are_idle_or_needed(pager: Pager, batch: Batch) {
 // Once only needed and kept pages are left, each of those either has a frame or is missing.
 proof fn kept_pages_leave_room(before: Pager, after: Pager, batch: Batch) {
   require after.keeps_pins(before), after.covers(batch), after.pages.keeps_rank(:kept, before.pages)
-  require every block in 0..after.block_count() {
-    after.missing_count(batch, block) == before.missing_count(batch, block)
-  }
+  require after.misses_the_same(before, batch)
 
   spec blocks = range_list(0, after.block_count())
   claim if after.has_only_needed(:unkept, batch) {
@@ -304,24 +341,24 @@ proof fn settled_blocks_await_nothing(pager: Pager, batch: Batch) {
   require pager.covers(batch), pager.lists_unsettled(batch)
   claim every block in 0..pager.block_count() {
     is_listed(pager.unsettled, 0, block)
-      or (pager.view(block).awaits(batch.demands[block], 0, pager.has_room)
+      or (pager.view(block).awaits(batch.demands[block], 0, pager.batch_fits)
         and pager.missing_count(batch, block) == 0)
   }
 
   prove every block in 0..pager.block_count() {
     if pager.view(block).is_settled(batch.demand(block)) {
-      pager.view(block).awaits(batch.demands[block], 0, pager.has_room)
+      pager.view(block).awaits(batch.demands[block], 0, pager.batch_fits)
         and pager.missing_count(batch, block) == 0
     }
   } by {
-    settled_block_is_done(pager.view(block), batch.demand(block), pager.has_room)
+    settled_block_is_done(pager.view(block), batch.demand(block), pager.batch_fits)
   }
 }
 
 proof fn fetched_batch_is_served(pager: Pager, batch: Batch) {
-  require pager.covers(batch), pager.has_room == pager.fits(batch)
+  require pager.covers(batch), pager.batch_fits == pager.fits(batch)
   require every block in 0..pager.block_count() {
-    pager.view(block).awaits(batch.demands[block], 0, pager.has_room)
+    pager.view(block).awaits(batch.demands[block], 0, pager.batch_fits)
   }
 
   claim pager.has_served(:accelerator, batch)
@@ -329,6 +366,6 @@ proof fn fetched_batch_is_served(pager: Pager, batch: Batch) {
   prove every block in 0..pager.block_count() {
     pager.view(block).is_served(:accelerator, batch.demand(block), pager.fits(batch))
   } by {
-    awaiting_nothing_is_served(pager.view(block), batch.demand(block), pager.has_room)
+    awaiting_nothing_is_served(pager.view(block), batch.demand(block), pager.batch_fits)
   }
 }
