@@ -28,6 +28,7 @@ pub type Pager {
   guesses: Guesses = Guesses.new(),
   streams: Streams = Streams.new(),
 
+  // The blocks in which the current batch has a fault or a pin, and what it's to fetch for them.
   // These are kept between batches only to save allocating them.
   unsettled: List<u32> = [],
   fetches: List<Fetch> = [],
@@ -114,7 +115,8 @@ pub fn Pager.serve(edit self, side: Side, batch: Batch, accesses: [Access]) {
   }
 }
 
-// This has to come before any page moves.
+// Counts the faults that repeat an earlier one of the batch's. This has to come before any page
+// moves, and after the block's pins have expired, since a pinned page doesn't fault.
 fn Pager.count_duplicates(edit self, side: Side, batch: Batch) {
   proved require @covers(batch) and @is_fresh()
   claim @covers(batch) and @is_fresh() and @pages.has_layout_of(old @pages)
@@ -166,6 +168,8 @@ fn Pager.count_faults(edit self, side: Side, batch: Batch, block: Int) -> PageSe
   faults
 }
 
+// Fetches pages, and records their crossings.
+//
 // A speculative crossing isn't held against a page, or a wrong guess could pin one that only the
 // accelerator uses. An overwritten page doesn't cross at all.
 inline fn Pager.send(edit self, to: Side, batch: Batch, block: Int, pages: PageSet) {

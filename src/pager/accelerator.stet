@@ -2,7 +2,7 @@
 
 part of pager
 
-// How many blocks ahead to start loading a history or an order of pages.
+// How many blocks ahead to start loading a block's streaks or its order of pages.
 const lookahead = 8
 
 // Pages that are already on the accelerator are used first, and each other one as it arrives. So
@@ -36,6 +36,7 @@ simd fn Pager.serve_accelerator(edit self, batch: Batch, accesses: [Access]) {
   proof fetched_batch_is_served(self, batch)
 }
 
+// This and `touch` only wrap a call, to tell the proofs that it moves no page.
 inline fn Pager.record_batch(edit self, batch: Batch) {
   proved require @covers(batch)
   claim @differs_only_at(no_block, old self)

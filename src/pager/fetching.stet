@@ -19,7 +19,8 @@ inline fn Pager.fetch_all(edit self, batch: Batch) {
   }
 }
 
-// Takes more than one round only if the fetch alone needs more frames than kept pages leave it.
+// Brings a block's pages in rounds. It takes more than one only if the fetch alone needs more
+// frames than kept pages leave it.
 inline fn Pager.fetch_and_serve(edit self, batch: Batch, fetch: Fetch) {
   proved require @covers(batch) and @is_planned(batch, fetch)
   proved require not @batch_fits or fetch.pages.count_ones() <= @pages.vacant_frames

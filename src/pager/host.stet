@@ -29,7 +29,7 @@ inline fn Pager.serve_host_block(edit self, batch: Batch, block: Int) {
   spec before = @view(block)
   demand = batch.demands[block]
   _ = @count_faults(:host, batch, block)
-  fetch = @plan(:host, batch, block, pages_per_block, pages_per_block)
+  fetch = @plan(:host, batch, block, no_limit)
   proof host_is_served(before, demand, fetch)
   @send(:host, batch, block, fetch.pages)
 

@@ -6,6 +6,12 @@ part of pager
 // that the batch overwrites comes like any other, but with no transfer.
 type Fetch { block: Int, pages: PageSet, writable: PageSet }
 
+// How many of a block's neighbors may be prefetched, and the widest node that they may come from.
+type PrefetchLimit { count: Int, width: Int }
+
+// No neighborhood is larger than its block.
+const no_limit = PrefetchLimit { count: pages_per_block, width: pages_per_block }
+
 // Lists the accelerator's fetches, and returns how many pages they have.
 inline fn Pager.plan_fetches(edit self, batch: Batch, frames_needed: Int) -> Int {
   proved require @covers(batch) and @lists_unsettled(batch)
@@ -79,8 +85,8 @@ inline fn Pager.list_fetches(edit self, batch: Batch, spare: Int) -> Int {
     }
 
     block = @unsettled[at]
-    fetch =
-      @plan(:accelerator, batch, block, spare - speculative, @widest_node(batch, block, spare))
+    limit = PrefetchLimit { count: spare - speculative, width: @widest_node(batch, block, spare) }
+    fetch = @plan(:accelerator, batch, block, limit)
     proof fetch_is_awaited((old self).view(block), batch.demands[block], fetch, @batch_fits)
     if fetch.pages == 0 { continue }
     @fetches.push(fetch)
@@ -98,35 +104,36 @@ inline fn Pager.widest_node(self, batch: Batch, block: Int, spare: Int) -> Int {
   proved require @covers(batch) and 0 <= block < @block_count() and spare >= 0
   claim never panics
 
-  if spare >= pages_per_block { return pages_per_block }
+  if spare >= pages_per_block { return no_limit.width }
+
+  // A block's allowance is all the frames that other blocks' needed and kept pages don't take.
   reserved = (batch.demands[block].needed & ~@pinned(block)) | @pages.ranked(:kept, block)
-  room = spare + reserved.count_ones()
-  if @pages.extent(block).count_ones() <= room { pages_per_block } else { room }
+  allowance = spare + reserved.count_ones()
+  if @pages.extent(block).count_ones() <= allowance { no_limit.width } else { allowance }
 }
 
-// Chooses the block's missing pages, and at most `spare` of their neighbors in nodes that are at
-// most `widest` pages wide, which it counts as prefetched.
+// Chooses the block's missing pages, and their neighbors up to a limit, which it counts as
+// prefetched.
 inline fn Pager.plan(
   edit self,
   side: Side,
   batch: Batch,
   block: Int,
-  spare: Int,
-  widest: Int,
+  limit: PrefetchLimit,
 ) -> Fetch {
-  proved require @covers(batch) and 0 <= block < @block_count() and spare >= 0
+  proved require @covers(batch) and 0 <= block < @block_count() and limit.count >= 0
   spec view = (old self).view(block)
   claim @differs_only_at(no_block, old self) and @keeps_pins(old self) and result.block == block
   claim result.is_for(batch.demands[block], view.held(side), view.extent & ~view.pinned)
-  claim (result.pages & ~batch.demands[block].needed).count_ones() <= spare
+  claim (result.pages & ~batch.demands[block].needed).count_ones() <= limit.count
   claim result == choose_fetch(
     block,
     batch.demands[block],
     view.held(side),
     view.extent & ~view.pinned,
     if side is :accelerator { (old @pages).wrong(block) } else { 0 },
-    if @prefetch { spare } else { 0 },
-    widest,
+    if @prefetch { limit.count } else { 0 },
+    limit.width,
   )
   claim never panics except [increase]
 
@@ -134,8 +141,8 @@ inline fn Pager.plan(
   held = @pages.residency(block).held(side)
   movable = @pages.extent(block) & ~@pinned(block)
   wrong = if side is :accelerator { @pages.wrong(block) } else { 0 }
-  most = if @prefetch { spare } else { 0 }
-  fetch = choose_fetch(block, demand, held, movable, wrong, most, widest)
+  most = if @prefetch { limit.count } else { 0 }
+  fetch = choose_fetch(block, demand, held, movable, wrong, most, limit.width)
   neighbors = fetch.pages & ~demand.needed
   if neighbors != 0 {
     increase(edit @pages.traffic(block).prefetched_pages, neighbors.count_ones())
@@ -159,7 +166,7 @@ inline fn choose_fetch(
   proved require spare >= 0
   claim result.block == block and result.is_for(demand, held, movable)
 
-  // It takes as much of the missing pages' neighborhoods as there's room for, but no wrong guess.
+  // It takes as much of the missing pages' neighborhoods as `spare` allows, but no wrong guess.
   spec growing = demand.needed & movable & ~held & ~demand.overwritten
   spec grown = neighborhoods.grow(growing, held | demand.overwritten, movable, widest) & ~wrong
   claim (result.pages & ~demand.needed & ~grown) == 0
