@@ -67,7 +67,7 @@ pub spec fn BlockOrder.has_no_use_since(self, before: BlockOrder) -> Bool {
 
 // Allows for this many blocks.
 pub fn BlockOrder.cover(edit self, block_count: Size) {
-  for rank in Rank.all { @lists[Int(rank)].cover(block_count) }
+  each_rank(rank => @lists[Int(rank)].cover(block_count))
 }
 
 // Makes the block the most recently used, in each rank that it has.
@@ -75,9 +75,9 @@ pub inline fn BlockOrder.use(edit self, block: Int, ranks: Ranks) {
   proved require every rank: Rank { 0 <= block < @blocks(rank).capacity() }
   claim never panics
 
-  for rank in Rank.all {
+  each_rank(rank => {
     if ranks.pages(rank) != 0 { @lists[Int(rank)].put_last(block) }
-  }
+  })
 }
 
 // Takes the block out of each rank in which it has lost its last page.
@@ -85,9 +85,9 @@ pub inline fn BlockOrder.leave(edit self, block: Int, before: Ranks, after: Rank
   proved require every rank: Rank { 0 <= block < @blocks(rank).capacity() }
   claim never panics
 
-  for rank in Rank.all {
+  each_rank(rank => {
     if before.pages(rank) != 0 and after.pages(rank) == 0 { @lists[Int(rank)].remove(block) }
-  }
+  })
 }
 
 // Adds the block to each rank in which it has gained its first page. That's no use of the block, so
@@ -102,9 +102,15 @@ pub inline fn BlockOrder.join(
   proved require every rank: Rank { 0 <= block < @blocks(rank).capacity() }
   claim never panics
 
-  for rank in Rank.all {
+  each_rank(rank => {
     if before.pages(rank) == 0 and after.pages(rank) != 0 {
       @lists[Int(rank)].insert(block, is_newer)
     }
-  }
+  })
+}
+
+// A loop over `Rank.all` isn't unrolled, and made batches about a tenth slower.
+inline fn each_rank(visit: fn(Rank)) {
+  visit(:unkept)
+  visit(:kept)
 }

@@ -210,7 +210,7 @@ pub fn Bounces.pin_bouncing(edit self, block: Int, faults: PageSet) -> PageSet {
 }
 
 // Lets the block's pages migrate again if their pins have lasted long enough, or cost enough.
-pub fn Bounces.expire_pins(edit self, block: Int) {
+pub inline fn Bounces.expire_pins(edit self, block: Int) {
   proved require 0 <= block < @block_count()
   claim @differs_only_at(block, old self)
     and (@pinned_in(block) & ~(old self).pinned_in(block)) == 0
@@ -218,7 +218,7 @@ pub fn Bounces.expire_pins(edit self, block: Int) {
   claim terminates
 
   rule = @rule else return
-  @pins.expire(block, @now, rule.duration)
+  if @pinned(block) != 0 { @pins.expire(block, @now, rule.duration) }
 }
 
 // The pager's proofs allow a panic here, since nothing keeps a count from passing 2^56.

@@ -111,12 +111,10 @@ pub inline fn Pins.charge(
 }
 
 // Lifts the block's pins that have cost enough, or have lasted for `duration` batches.
-pub inline fn Pins.expire(edit self, block: Int, now: Size, duration: Int) {
+pub fn Pins.expire(edit self, block: Int, now: Size, duration: Int) {
   proved require 0 <= block < @block_count()
   claim never panics
   claim terminates
-
-  if @pinned_pages[block] == 0 { return }
 
   edit terms = @terms[block]
   var lifted: PageSet = terms.meter?.spent else 0
