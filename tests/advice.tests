@@ -1,7 +1,7 @@
 // What each kind of advice does, and what happens when it changes.
 
-import uvm { Advice, Array, Memory, NotAllocated, Options, Pinning, Side, Traffic }
-import ./words { advised, first_pages, layout, page_size, touch, word }
+import uvm { Advice, Memory, NotAllocated, Options, Pinning, Side, Traffic }
+import ./helpers { advised, bounce, first_pages, layout, page_size, touch, touches }
 
 test "a table that's reused beside a matrix is fetched once" {
   var memory = Memory(1024)
@@ -180,7 +180,7 @@ test "a remote counter moves only the bytes that are written" {
 test "making an array remote evicts its pages at once" {
   var memory = Memory(16), buffer = copy "drought!tolerant????????".bytes
   soil = memory.allocate("soil", 8 * page_size)
-  accesses = [word(:write, soil, 0), word(:write, soil, 1), word(:read, soil, 6)]
+  accesses = touches(:write, soil, [0, 1]) + touches(:read, soil, [6])
   memory.run(:accelerator, accesses, edit buffer)
   memory.advise(soil, :remote)
   expect memory.resident_pages() == 0 and layout(memory, soil) == "pppppppp"
@@ -256,10 +256,4 @@ test "the report shows advice unless all are automatic, and a freed array's last
     "soil           0           0           0        0       0          0         0          0             0  remote",
     "rainfall       0           0           0        0       0          0         0          0             0  automatic",
   ]
-}
-
-fn bounce(edit memory: Memory, array: Array, pages: [Int], round_trips: Int) {
-  for _ in 0..round_trips {
-    for side in [Side.accelerator, :host] { touch(edit memory, side, :write, array, pages) }
-  }
 }

@@ -1,7 +1,7 @@
 // The traffic that README.md gives for advice, where it helps and where it makes things worse.
 
 import uvm { Advice, Array, Memory, Side, Traffic }
-import ./words { advised, first_pages, moved, page_size, touch }
+import ./helpers { advised, first_pages, moved, page_size, touch }
 
 const frames = 1024
 

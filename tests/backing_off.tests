@@ -1,26 +1,26 @@
 // Prefetching to an accelerator that has run out of frames.
 
 import random
-import uvm { Access, Array, FrameCount, Kind, Memory, Options, Traffic }
+import uvm { Array, FrameCount, Kind, Memory, Options, Traffic }
+import ./helpers { moved, page_size, run, touch, touches }
 
-const page_size = 4096
 const row_pages = 8
 
 test "reading columns that fit stops moving pages" {
   var memory = Memory(4096)
   matrix = memory.allocate("matrix", 600 * row_pages * page_size)
   for _ in 0..3 { pass_over(edit memory, :read, matrix, [0, 1, 2, 3, 4]) }
-  settled = moved(memory, matrix)
+  settled = moved(memory.traffic(matrix))
   for _ in 3..100 { pass_over(edit memory, :read, matrix, [0, 1, 2, 3, 4]) }
-  expect moved(memory, matrix) <= 49_152_000
-  expect moved(memory, matrix) == settled
+  expect moved(memory.traffic(matrix)) <= 49_152_000
+  expect moved(memory.traffic(matrix)) == settled
 }
 
 test "with prefetching off, those columns are moved once" {
   var memory = Memory(4096, Options { prefetch: false })
   matrix = memory.allocate("matrix", 600 * row_pages * page_size)
   for _ in 0..100 { pass_over(edit memory, :read, matrix, [0, 1, 2, 3, 4]) }
-  expect moved(memory, matrix) == 12_288_000
+  expect moved(memory.traffic(matrix)) == 12_288_000
 }
 
 test "writing columns that fit stops moving pages, and the host reads the last pass" {
@@ -30,13 +30,13 @@ test "writing columns that fit stops moving pages, and the host reads the last p
     pass_over(edit memory, :write, matrix, [3, 4, 5, 6, 7], u8(pass))
   }
 
-  settled = moved(memory, matrix)
+  settled = moved(memory.traffic(matrix))
   for pass in 6..=100 {
     pass_over(edit memory, :write, matrix, [3, 4, 5, 6, 7], u8(pass))
   }
 
-  expect moved(memory, matrix) <= 16_384_000
-  expect moved(memory, matrix) == settled
+  expect moved(memory.traffic(matrix)) <= 16_384_000
+  expect moved(memory.traffic(matrix)) == settled
 
   for page in 0..200 * row_pages {
     var expected = List.filled(page_size, u8(0))
@@ -60,12 +60,12 @@ test "a slow scan keeps its guesses beside a fast one that goes round and round"
   matrix = memory.allocate("matrix", 1024 * page_size)
   totals = memory.allocate("totals", 64 * page_size)
   for step in 0..64 * 512 {
-    touch_words(edit memory, :read, matrix, [step % 1024])
-    touch_words(edit memory, :write, totals, [step / 512])
+    touch(edit memory, :accelerator, :read, matrix, [step % 1024])
+    touch(edit memory, :accelerator, :write, totals, [step / 512])
   }
 
   expect memory.traffic(totals).faults == 7
-  expect moved(memory, totals) == totals.size
+  expect moved(memory.traffic(totals)) == totals.size
 }
 
 test "prefetching helps again once all of a matrix is used" {
@@ -74,7 +74,7 @@ test "prefetching helps again once all of a matrix is used" {
   for _ in 0..10 { pass_over(edit memory, :read, matrix, [0, 1, 2, 3, 4]) }
   for scan in 0..3 {
     before = memory.traffic(matrix).faults
-    for page in 0..4800 { touch_words(edit memory, :read, matrix, [page]) }
+    for page in 0..4800 { touch(edit memory, :accelerator, :read, matrix, [page]) }
     expect scan == 0 or memory.traffic(matrix).faults - before <= 600
   }
 }
@@ -83,15 +83,19 @@ test "random reads still move more with prefetching, by README.md's figures" {
   (prefetch, megabytes, faults) = each((true, 331, 50_859), (false, 209, 51_067))
   var memory = Memory(4096, Options { prefetch }), rng = random.new(1)
   matrix = memory.allocate("matrix", 8192 * page_size)
-  for _ in 0..100_000 { touch_words(edit memory, :read, matrix, [rng.below(8192)]) }
-  expect moved(memory, matrix) / 1_000_000 == megabytes and memory.traffic(matrix).faults == faults
+  for _ in 0..100_000 {
+    touch(edit memory, :accelerator, :read, matrix, [rng.below(8192)])
+  }
+
+  expect moved(memory.traffic(matrix)) / 1_000_000 == megabytes
+    and memory.traffic(matrix).faults == faults
 }
 
 fn scan_side_by_side(frames: FrameCount) -> List<Traffic> {
   var memory = Memory(frames)
   arrays = ["soil", "rain", "roots"].map(name => memory.allocate(name, 2048 * page_size))
   for page in 0..2048 {
-    for array in arrays { touch_words(edit memory, :read, array, [page]) }
+    for array in arrays { touch(edit memory, :accelerator, :read, array, [page]) }
   }
 
   arrays.map(array => memory.traffic(array))
@@ -100,18 +104,11 @@ fn scan_side_by_side(frames: FrameCount) -> List<Traffic> {
 // Has the accelerator touch these pages of each row, with a row to a batch.
 fn pass_over(edit memory: Memory, kind: Kind, matrix: Array, columns: [Int], byte: u8 = 0) {
   for first in 0..matrix.size / page_size by row_pages {
-    touch_words(edit memory, kind, matrix, columns.map(column => first + column), byte)
+    run(
+      edit memory,
+      :accelerator,
+      touches(kind, matrix, columns.map(column => first + column)),
+      byte,
+    )
   }
-}
-
-// Has the accelerator read the first word of each page, or fill it with `byte`, in one batch.
-fn touch_words(edit memory: Memory, kind: Kind, array: Array, pages: [Int], byte: u8 = 0) {
-  accesses = pages.map(page => Access { kind, address: array.address + page * page_size, size: 8 })
-  var buffer = List.filled(pages.size * 8, byte)
-  memory.run(:accelerator, accesses, edit buffer)
-}
-
-fn moved(memory: Memory, array: Array) -> Int {
-  traffic = memory.traffic(array)
-  traffic.bytes_to_accelerator + traffic.bytes_to_host + traffic.remote_bytes
 }

@@ -2,8 +2,7 @@
 
 import random { Rng }
 import uvm { Advice, Array, Kind, Memory, Options }
-import ./words { advised, first_pages, moved, page_size, touch }
-import ./worlds { first_bytes }
+import ./helpers { advised, first_pages, moved, page_size, touch, touches }
 
 test "after a change to columns that fit, the traffic stops" {
   var memory = Memory(1024)
@@ -97,7 +96,7 @@ fn Study.after_other_columns(edit rng: Rng, width: Int, rows: Int, advice: Advic
 
 fn Study.touch(edit self, pages: [Int]) {
   var buffer = List.filled(pages.size, u8(0))
-  @memory.run(:accelerator, first_bytes(@kind, @matrix, 2, pages), edit buffer)
+  @memory.run(:accelerator, touches(@kind, @matrix, pages, 2), edit buffer)
 }
 
 fn Study.holds(self, page: Int) -> Bool { @memory.placement(@matrix.address + 2 * page) != :host }

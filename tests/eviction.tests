@@ -1,7 +1,7 @@
 // The order in which pages are evicted.
 
 import uvm { Array, Memory, Options }
-import ./words { page_size, touch }
+import ./helpers { page_size, touch }
 
 test "a block's pages go in the order of the accelerator's use, however many batches that took" {
   (batches, host_reads) = each((1, true), (1000, false))

@@ -7,9 +7,10 @@ import uvm {
   Access, Advice, Array, BadAddress, Kind, Memory, NotAllocated, Options, Pinning, Placement, Side,
   Traffic, float_size,
 }
+import ./helpers { touches }
 import ./worlds {
-  World, first_bytes, pages_of, random_advice, random_batch, random_overwrites, random_pass,
-  random_side, random_world, scattered_batch, world_with_pages,
+  World, pages_of, random_advice, random_batch, random_overwrites, random_pass, random_side,
+  random_world, scattered_batch, world_with_pages,
 }
 
 test "bytes, placement and traffic agree with the plain version" (seed: u64) {
@@ -199,7 +200,7 @@ test "repeated passes over columns agree with the plain version" (seed: u64) {
   var world = World { frames, options, memory, arrays }, model = Model.new(frames, options, arrays)
   for _ in 0..3 {
     for pages in batches {
-      accesses = first_bytes(Kind.all[rng.below(2)], arrays[0], page_size, pages)
+      accesses = touches(Kind.all[rng.below(2)], arrays[0], pages, page_size)
       run_both(edit world, edit model, :accelerator, accesses, edit rng)
     }
 
@@ -227,7 +228,7 @@ test "advice for arrays that have wrong guesses agrees with the plain version" (
       (first, kind) = (rng.below(array.size / page_size / 32) * 32, Kind.all[rng.below(2)])
       for start in first..first + 32 by 4 {
         pages = List.filled_by(if rng.chance(0.03) { 4 } else { 3 }, at => start + at)
-        accesses.extend(first_bytes(kind, array, page_size, pages))
+        accesses.extend(touches(kind, array, pages, page_size))
       }
     }
 

@@ -1,7 +1,7 @@
 // A side that faults on a page just to overwrite it takes the page with no transfer.
 
 import uvm { Access, Array, Kind, Memory, Options, Side, Traffic }
-import ./words { advised, first_pages, layout, page_size, touch, word }
+import ./helpers { advised, bounce, first_pages, layout, page_size, run, touch, touches }
 
 test "filling a large array a page at a time faults on each, and brings nothing in" {
   var memory = Memory(1024)
@@ -92,7 +92,7 @@ test "overwritten pages are already there in another fault's neighborhood" {
   var memory = Memory(16)
   soil = memory.allocate("soil", 8 * page_size)
   write = Access { kind: :write, address: soil.address, size: 4 * page_size }
-  run(edit memory, :accelerator, [write, word(:read, soil, 4)])
+  run(edit memory, :accelerator, [write].list() + touches(:read, soil, [4]))
   expect layout(memory, soil) == "aaaassss"
   expect memory.traffic(soil)
     == Traffic { faults: 5, prefetched_pages: 3, transfers: 1, bytes_to_accelerator: 16_384 }
@@ -102,7 +102,7 @@ test "a page is fetched if its batch reads it, or writes part of it, before over
   (is_overwritten_first, transfers) = each((true, 0), (false, 1))
   var memory = Memory(16)
   soil = memory.allocate("soil", page_size)
-  var accesses = [word(each(Kind.all), soil, 0), whole(:write, soil, 0)]
+  var accesses = touches(each(Kind.all), soil, [0]) + [whole(:write, soil, 0)]
   if is_overwritten_first { accesses.reverse() }
   run(edit memory, :accelerator, accesses)
   expect layout(memory, soil) == "a"
@@ -113,10 +113,7 @@ test "a page is fetched if its batch reads it, or writes part of it, before over
 test "a bouncing page is pinned though the fault is to overwrite it, and costs all of its bytes" {
   var memory = Memory(16)
   soil = memory.allocate("soil", page_size)
-  for side in [Side.accelerator, :host, :accelerator, :host] {
-    touch(edit memory, side, :write, soil, [0])
-  }
-
+  bounce(edit memory, soil, [0], 2)
   for _ in 0..2 { run(edit memory, :accelerator, [whole(:write, soil, 0)]) }
   expect layout(memory, soil) == "p"
   expect memory.traffic(soil) is Traffic { faults: 5, pinned_pages: 1, remote_bytes: 8192, .. }
@@ -165,12 +162,7 @@ fn write_rows(edit memory: Memory, side: Side, array: Array, offset: Int, row_si
 }
 
 fn whole(kind: Kind, array: Array, page: Int) -> Access {
-  Access { ..word(kind, array, page), size: page_size }
-}
-
-fn run(edit memory: Memory, side: Side, accesses: [Access]) {
-  var buffer = List.filled(accesses.sum(access => access.size), u8(1))
-  memory.run(side, accesses, edit buffer)
+  Access { kind, address: array.address + page * page_size, size: page_size }
 }
 
 fn pattern(size: Size) -> List<u8> { List.filled_by(size, at => u8(at % 251)) }

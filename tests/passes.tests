@@ -2,8 +2,8 @@
 
 import random { Rng }
 import uvm { Advice, Array, Kind, Memory, Options, Traffic }
-import ./words { advised, first_pages, layout, moved, page_size, touch }
-import ./worlds { first_bytes, random_pass }
+import ./helpers { advised, first_pages, layout, moved, page_size, touch, touches }
+import ./worlds { random_pass }
 
 test "a whole pass after some columns fetches about what the array holds" {
   var memory = Memory(32)
@@ -133,7 +133,7 @@ fn in_order(edit rng: Rng, page_count: Size, most_down: Int = 20) -> List<List<I
 fn run_batches(edit memory: Memory, kind: Kind, matrix: Array, batches: [List<Int>]) {
   for pages in batches {
     var buffer = List.filled(pages.size, u8(0))
-    memory.run(:accelerator, first_bytes(kind, matrix, 2, pages), edit buffer)
+    memory.run(:accelerator, touches(kind, matrix, pages, 2), edit buffer)
   }
 }
 

@@ -1,10 +1,11 @@
 // Checks the rules of NOTES.md from outside, knowing nothing of how pages are chosen.
 
 import random { Rng }
-import uvm { Access, Advice, Memory, Options, Pinning, Placement, Side, Traffic }
+import uvm { Access, Advice, Memory, Options, Pinning, Side, Traffic }
+import ./helpers { touch, touches }
 import ./worlds {
-  World, first_bytes, pages_of, random_advice, random_batch, random_overwrites, random_pass,
-  random_side, random_world,
+  World, pages_of, random_advice, random_batch, random_overwrites, random_pass, random_side,
+  random_world,
 }
 
 const batch_count = 40
@@ -147,7 +148,7 @@ test "if the sides share no page and there's room, traffic stops and nothing is 
   while start < page_count {
     size = min(1 + (rng.below(40) >> rng.below(5)), page_count - start)
     kind: uvm.Kind = if rng.chance(0.7) { :write } else { :read }
-    accesses = first_bytes(kind, soil, page_size, List.filled_by(size, at => start + at))
+    accesses = touches(kind, soil, List.filled_by(size, at => start + at), page_size)
     if rng.chance(0.8) { rows.push((random_side(edit rng), accesses)) }
     start += size
   }
@@ -182,9 +183,7 @@ test "a repeated calculation stops moving pages if the ones that it uses fit" (s
   for pass in 0..30 {
     before = memory.traffic(soil)
     for at, pages in batches {
-      accesses = first_bytes(kinds[at], soil, page_size, pages)
-      var buffer = List.filled(pages.size, u8(0))
-      memory.run(:accelerator, accesses, edit buffer)
+      touch(edit memory, :accelerator, kinds[at], soil, pages, page_size)
     }
 
     expect pass < 20 or memory.traffic(soil) == before

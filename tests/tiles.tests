@@ -2,7 +2,7 @@
 
 import random
 import uvm { Access, Kind, Memory, Options }
-import ./words { moved, page_size }
+import ./helpers { moved, page_size }
 
 test "reading a matrix half by half moves little more than fetching each half in its turn" {
   set_time_limit(120s)
@@ -33,14 +33,14 @@ test "pinning never doubles the traffic of work that goes tile by tile" (seed: u
     frames: rng.between(1, 150),
     tiles: rng.between(2, 4),
     kinds: List.filled_by(rng.between(1, 30), _ => if rng.chance(0.1) { :write } else { :read }),
-    width: rng.between(1, small_page),
+    width: rng.between(1, tile_page),
   }
 
-  options = Options { page_size: small_page, prefetch: rng.chance(0.8) }
+  options = Options { page_size: tile_page, prefetch: rng.chance(0.8) }
   expect work_on(tiling, options) <= 2 * work_on(tiling, Options { ..options, pinning: none })
 }
 
-const small_page = 32
+const tile_page = 32
 
 // Each tile fills the accelerator. In its turn it gets a batch of each of `kinds`, which accesses
 // the first `width` bytes of each of its pages.
@@ -50,12 +50,12 @@ type Tiling { frames: Int, tiles: Int, kinds: List<Kind>, width: Int }
 fn work_on(tiling: Tiling, options: Options) -> Int {
   Tiling { frames, tiles, kinds, width } = tiling
   var memory = Memory(frames, options), buffer = List.filled(frames * width, u8(0))
-  matrix = memory.allocate("matrix", tiles * frames * small_page)
+  matrix = memory.allocate("matrix", tiles * frames * tile_page)
   for turn in 0..12 * tiles {
-    start = matrix.address + turn % tiles * frames * small_page
+    start = matrix.address + turn % tiles * frames * tile_page
     for kind in kinds {
       accesses = List.filled_by(frames, page => {
-        Access { kind, address: start + page * small_page, size: width }
+        Access { kind, address: start + page * tile_page, size: width }
       })
 
       memory.run(:accelerator, accesses, edit buffer)

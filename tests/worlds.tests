@@ -1,7 +1,7 @@
 // Small random workloads, crowded enough that pages are often evicted, prefetched and pinned.
 
 import random { Rng }
-import uvm { Access, Advice, Array, Kind, Memory, Options, PageSize, Pinning, Side }
+import uvm { Access, Advice, Array, Memory, Options, PageSize, Pinning, Side }
 
 pub data World { frames: Int, options: Options, memory: Memory, arrays: List<Array> }
 
@@ -98,12 +98,6 @@ fn over_columns(edit rng: Rng, first_page: Int, page_count: Int) -> List<List<In
   if rng.chance(0.5) { batches.reverse() }
   if rng.chance(0.3) { rng.shuffle(edit batches) }
   batches
-}
-
-// Returns an access to the first byte of each of an array's pages. Only if that's all of a page
-// does a write overwrite it.
-pub fn first_bytes(kind: Kind, array: Array, page_size: Int, pages: [Int]) -> List<Access> {
-  pages.map(page => Access { kind, address: array.address + page * page_size, size: 1 })
 }
 
 // Lists the pages that an access touches.
