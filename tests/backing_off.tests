@@ -1,17 +1,26 @@
 // Prefetching to an accelerator that has run out of frames.
 
 import random
-import uvm { Array, FrameCount, Kind, Memory, Options, Traffic }
-import ./helpers { moved, page_size, run, touch, touches }
+import uvm { Array, FrameCount, Memory, Options, Traffic }
+import ./helpers {
+  Pass, by_page, by_row, cost_of_pass, first_pages, moved, page_size, pass_over, run, touch,
+  touches,
+}
 
 const row_pages = 8
 
 test "reading columns that fit stops moving pages" {
   var memory = Memory(4096)
   matrix = memory.allocate("matrix", 600 * row_pages * page_size)
-  for _ in 0..3 { pass_over(edit memory, :read, matrix, [0, 1, 2, 3, 4]) }
+  for _ in 0..3 {
+    pass_over(edit memory, :read, matrix, five_columns(matrix, 0))
+  }
+
   settled = moved(memory.traffic(matrix))
-  for _ in 3..100 { pass_over(edit memory, :read, matrix, [0, 1, 2, 3, 4]) }
+  for _ in 3..100 {
+    pass_over(edit memory, :read, matrix, five_columns(matrix, 0))
+  }
+
   expect moved(memory.traffic(matrix)) <= 49_152_000
   expect moved(memory.traffic(matrix)) == settled
 }
@@ -19,21 +28,20 @@ test "reading columns that fit stops moving pages" {
 test "with prefetching off, those columns are moved once" {
   var memory = Memory(4096, Options { prefetch: false })
   matrix = memory.allocate("matrix", 600 * row_pages * page_size)
-  for _ in 0..100 { pass_over(edit memory, :read, matrix, [0, 1, 2, 3, 4]) }
+  for _ in 0..100 {
+    pass_over(edit memory, :read, matrix, five_columns(matrix, 0))
+  }
+
   expect moved(memory.traffic(matrix)) == 12_288_000
 }
 
 test "writing columns that fit stops moving pages, and the host reads the last pass" {
   var memory = Memory(1024)
   matrix = memory.allocate("matrix", 200 * row_pages * page_size)
-  for pass in 1..=5 {
-    pass_over(edit memory, :write, matrix, [3, 4, 5, 6, 7], u8(pass))
-  }
+  for pass in 1..=5 { fill_columns(edit memory, matrix, u8(pass)) }
 
   settled = moved(memory.traffic(matrix))
-  for pass in 6..=100 {
-    pass_over(edit memory, :write, matrix, [3, 4, 5, 6, 7], u8(pass))
-  }
+  for pass in 6..=100 { fill_columns(edit memory, matrix, u8(pass)) }
 
   expect moved(memory.traffic(matrix)) <= 16_384_000
   expect moved(memory.traffic(matrix)) == settled
@@ -71,11 +79,13 @@ test "a slow scan keeps its guesses beside a fast one that goes round and round"
 test "prefetching helps again once all of a matrix is used" {
   var memory = Memory(1024)
   matrix = memory.allocate("matrix", 600 * row_pages * page_size)
-  for _ in 0..10 { pass_over(edit memory, :read, matrix, [0, 1, 2, 3, 4]) }
+  for _ in 0..10 {
+    pass_over(edit memory, :read, matrix, five_columns(matrix, 0))
+  }
+
   for scan in 0..3 {
-    before = memory.traffic(matrix).faults
-    for page in 0..4800 { touch(edit memory, :accelerator, :read, matrix, [page]) }
-    expect scan == 0 or memory.traffic(matrix).faults - before <= 600
+    cost = cost_of_pass(edit memory, :read, matrix, by_page(first_pages(4800)))
+    expect scan == 0 or cost.faults <= 600
   }
 }
 
@@ -101,14 +111,14 @@ fn scan_side_by_side(frames: FrameCount) -> List<Traffic> {
   arrays.map(array => memory.traffic(array))
 }
 
-// Has the accelerator touch these pages of each row, with a row to a batch.
-fn pass_over(edit memory: Memory, kind: Kind, matrix: Array, columns: [Int], byte: u8 = 0) {
-  for first in 0..matrix.size / page_size by row_pages {
-    run(
-      edit memory,
-      :accelerator,
-      touches(kind, matrix, columns.map(column => first + column)),
-      byte,
-    )
+// Returns a pass over the five columns from `first` on, with a row to a batch.
+fn five_columns(matrix: Array, first: Int) -> Pass {
+  by_row(matrix.size / page_size / row_pages, row_pages, first, first + 5)
+}
+
+// Fills the first word of each page in the last five columns with this byte.
+fn fill_columns(edit memory: Memory, matrix: Array, byte: u8) {
+  for pages in five_columns(matrix, 3) {
+    run(edit memory, :accelerator, touches(:write, matrix, pages), byte)
   }
 }

@@ -2,17 +2,20 @@
 
 import random { Rng }
 import uvm { Advice, Array, Kind, Memory, Options }
-import ./helpers { advised, first_pages, moved, page_size, touch, touches }
+import ./helpers {
+  Pass, advised, by_page, by_row, cost_of_pass, first_pages, page_size, pass_over, tiny_page, touch,
+}
 
 test "after a change to columns that fit, the traffic stops" {
   var memory = Memory(1024)
   advice = each(Advice.automatic, :keep, :stream)
   matrix = advised(edit memory, "matrix", 64 * 64 * page_size, advice)
-  _ = pass_over(edit memory, matrix, 48, 64, 5)
-  bytes = pass_over(edit memory, matrix, 0, 8, 50)
+  pass_over(edit memory, :read, matrix, by_row(64, 64, 48, 64).repeat(5))
+  passes = by_row(64, 64, 0, 8).repeat(50)
+  bytes = cost_of_pass(edit memory, :read, matrix, passes).bytes
   expect bytes <= 10_485_760
   expect bytes == 2_097_152  // README.md gives this.
-  expect pass_over(edit memory, matrix, 0, 8, 50) == 0
+  expect cost_of_pass(edit memory, :read, matrix, passes).bytes == 0
 }
 
 test "whatever columns came before, those that fit soon stop moving if no row spans blocks" (
@@ -28,7 +31,7 @@ test "whatever columns came before, those that fit soon stop moving if no row sp
   var study = Study.after_other_columns(edit rng, width, rows, advice)
   for pass in 0..passes + 4 {
     before = study.memory.traffic(study.matrix)
-    for pages in copy study.batches { study.touch(pages) }
+    pass_over(edit study.memory, study.kind, study.matrix, study.pass, tiny_page)
     expect pass < passes or study.memory.traffic(study.matrix) == before
   }
 }
@@ -44,8 +47,8 @@ test "no block gives up a page that's in use while it has one from earlier colum
   var earlier = Set.of(first_pages(width * rows).filter(page => study.holds(page)))
   var in_use = Set<Int>()
   for _ in 0..3 {
-    for pages in copy study.batches {
-      study.touch(pages)
+    for pages in study.pass {
+      touch(edit study.memory, :accelerator, study.kind, study.matrix, pages, tiny_page)
       in_use.extend(pages)
       earlier.retain(page => study.holds(page) and not in_use.has(page))
       losers = Set.of(in_use.keys().filter(page => not study.holds(page)).map(page => page / 64))
@@ -58,67 +61,46 @@ test "no block gives up a page that's in use while it has one from earlier colum
 test "a block that's never the least recently used keeps its old pages, by README.md's figures" {
   var memory = Memory(1024)
   matrix = memory.allocate("matrix", 64 * 64 * page_size)
-  _ = pass_over(edit memory, matrix, 48, 64, 5)
-  before = moved(memory.traffic(matrix))
-  for step in 0..100 * 8 {
-    touch(edit memory, :accelerator, :read, matrix, List.filled_by(64, row => row * 64 + step % 8))
-  }
-
-  expect moved(memory.traffic(matrix)) - before == 14_161_192
+  pass_over(edit memory, :read, matrix, by_row(64, 64, 48, 64).repeat(5))
+  by_column = List.filled_by(8, column => List.filled_by(64, row => row * 64 + column))
+  expect cost_of_pass(edit memory, :read, matrix, by_column.repeat(100)).bytes == 14_161_192
 }
 
 test "a loop in one block that doesn't quite fit loses each page, by README.md's figures" {
   var memory = Memory(60)
   matrix = memory.allocate("matrix", 64 * page_size)
-  for step in 0..100 * 128 {
-    touch(edit memory, :accelerator, :read, matrix, [step / 2 % 64])
-  }
-
-  expect moved(memory.traffic(matrix)) == 26_214_400
+  each_twice = by_page(List.filled_by(128, step => step / 2))
+  expect cost_of_pass(edit memory, :read, matrix, each_twice.repeat(100)).bytes == 26_214_400
 }
 
-// A matrix with pages of 2 bytes, and the batches of one pass over some of its columns, which fit.
-type Study { memory: Memory, matrix: Array, kind: Kind, batches: List<List<Int>> }
+// A matrix with tiny pages, and one pass over some of its columns, which fit.
+type Study { memory: Memory, matrix: Array, kind: Kind, pass: Pass }
 
 // Makes a study whose matrix has been through one or two other calculations.
 fn Study.after_other_columns(edit rng: Rng, width: Int, rows: Int, advice: Advice) -> Study {
-  batches = random_rows(edit rng, width, rows)
-  frames = batches.sum(pages => pages.size) + (rng.below(width * rows) >> rng.below(8))
-  var memory = Memory(frames, Options { page_size: 2, prefetch: rng.chance(0.7), pinning: none })
-  matrix = advised(edit memory, "matrix", rows * width * 2, advice)
-  var study = Study { memory, matrix, kind: Kind.all[rng.below(2)], batches }
+  pass = random_rows(edit rng, width, rows)
+  frames = pass.sum(pages => pages.size) + (rng.below(width * rows) >> rng.below(8))
+  var memory =
+    Memory(frames, Options { page_size: tiny_page, prefetch: rng.chance(0.7), pinning: none })
+  matrix = advised(edit memory, "matrix", rows * width * tiny_page, advice)
+  var study = Study { memory, matrix, kind: Kind.all[rng.below(2)], pass }
   for _ in 0..rng.between(1, 2) {
-    for pages in random_rows(edit rng, width, rows).repeat(3) { study.touch(pages) }
+    earlier = random_rows(edit rng, width, rows).repeat(3)
+    pass_over(edit study.memory, study.kind, study.matrix, earlier, tiny_page)
   }
 
   study
 }
 
-fn Study.touch(edit self, pages: [Int]) {
-  var buffer = List.filled(pages.size, u8(0))
-  @memory.run(:accelerator, touches(@kind, @matrix, pages, 2), edit buffer)
+fn Study.holds(self, page: Int) -> Bool {
+  @memory.placement(@matrix.address + page * tiny_page) != :host
 }
 
-fn Study.holds(self, page: Int) -> Bool { @memory.placement(@matrix.address + 2 * page) != :host }
-
-// Returns the pages that some columns have in each row, going forward or backward.
-fn random_rows(edit rng: Rng, width: Int, rows: Int) -> List<List<Int>> {
+// Returns a pass over some columns, with a row to a batch, going forward or backward.
+fn random_rows(edit rng: Rng, width: Int, rows: Int) -> Pass {
   columns = rng.between(1, width)
   first = rng.between(0, width - columns)
-  var batches = List.filled_by(rows, row => List.filled_by(columns, at => row * width + first + at))
-  if rng.chance(0.3) { batches.reverse() }
-  batches
-}
-
-// Touches some pages of each row of 64, with a row to a batch, and returns the bytes that it moves.
-fn pass_over(edit memory: Memory, matrix: Array, first: Int, end: Int, passes: Int) -> Int {
-  before = moved(memory.traffic(matrix))
-  for _ in 0..passes {
-    for start in 0..matrix.size / page_size by 64 {
-      pages = List.filled_by(end - first, at => start + first + at)
-      touch(edit memory, :accelerator, :read, matrix, pages)
-    }
-  }
-
-  moved(memory.traffic(matrix)) - before
+  var pass = by_row(rows, width, first, first + columns)
+  if rng.chance(0.3) { pass.reverse() }
+  pass
 }

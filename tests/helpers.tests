@@ -7,8 +7,11 @@ import uvm { Access, Advice, Array, Kind, Memory, Side, Traffic }
 // The default.
 pub const page_size = 4096
 
-// For tests that spell out each byte, or have many pages.
+// For tests that spell out each byte.
 pub const small_page = 8
+
+// For drawn tests with many pages. It's the least at which a write needn't be an overwrite.
+pub const tiny_page = 2
 
 const word_size = 8
 
@@ -78,4 +81,44 @@ pub fn layout(memory: Memory, array: Array, page_bytes: Size = page_size) -> Tex
 // Counts all the bytes that have crossed the link.
 pub fn moved(traffic: Traffic) -> Int {
   traffic.bytes_to_accelerator + traffic.bytes_to_host + traffic.remote_bytes
+}
+
+// A pass is a list of batches, each of which is the pages that the accelerator touches in it.
+pub type Pass = List<List<Int>>
+
+// Returns a pass over these pages, with one to a batch.
+pub fn by_page(pages: [Int]) -> Pass { pages.map(page => [page].list()) }
+
+// Returns a pass over the columns from `first` up to `end`, with a row of `width` pages to a batch.
+pub fn by_row(rows: Size, width: Int, first: Int, end: Int) -> Pass {
+  List.filled_by(rows, row => List.filled_by(end - first, at => row * width + first + at))
+}
+
+// Has the accelerator make a pass.
+pub fn pass_over(
+  edit memory: Memory,
+  kind: Kind,
+  array: Array,
+  pass: Pass,
+  page_bytes: Size = page_size,
+) {
+  for pages in pass {
+    touch(edit memory, :accelerator, kind, array, pages, page_bytes)
+  }
+}
+
+pub data Cost { bytes: Int, faults: Int }
+
+// Does the same, and returns what it added to the array's traffic.
+pub fn cost_of_pass(
+  edit memory: Memory,
+  kind: Kind,
+  array: Array,
+  pass: Pass,
+  page_bytes: Size = page_size,
+) -> Cost {
+  before = memory.traffic(array)
+  pass_over(edit memory, kind, array, pass, page_bytes)
+  after = memory.traffic(array)
+  Cost { bytes: moved(after) - moved(before), faults: after.faults - before.faults }
 }

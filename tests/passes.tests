@@ -1,15 +1,18 @@
 // Passes over a whole array that have few frames to work with.
 
 import random { Rng }
-import uvm { Advice, Array, Kind, Memory, Options, Traffic }
-import ./helpers { advised, first_pages, layout, moved, page_size, touch, touches }
+import uvm { Advice, Kind, Memory, Options, Traffic }
+import ./helpers {
+  Cost, Pass, advised, by_page, cost_of_pass, first_pages, layout, page_size, pass_over, tiny_page,
+  touch,
+}
 import ./worlds { random_pass }
 
 test "a whole pass after some columns fetches about what the array holds" {
   var memory = Memory(32)
   matrix = memory.allocate("matrix", 512 * 8 * page_size)
-  _ = pass_over(edit memory, matrix, columns(512, 8, 0, 5))
-  expect pass_over(edit memory, matrix, first_pages(4096)).bytes <= 20_971_520
+  pass_over(edit memory, :read, matrix, columns(512, 8, 0, 5))
+  expect cost_of_pass(edit memory, :read, matrix, whole(4096)).bytes <= 20_971_520
 }
 
 test "so does one beside a kept table that fills most frames, and the table loses no page" {
@@ -17,22 +20,22 @@ test "so does one beside a kept table that fills most frames, and the table lose
   table = advised(edit memory, "table", 992 * page_size, :keep)
   matrix = memory.allocate("matrix", 512 * 8 * page_size)
   _ = memory.read(:accelerator, table.address, table.size)
-  _ = pass_over(edit memory, matrix, columns(512, 8, 0, 5))
-  expect pass_over(edit memory, matrix, first_pages(4096)).bytes <= 20_971_520
+  pass_over(edit memory, :read, matrix, columns(512, 8, 0, 5))
+  expect cost_of_pass(edit memory, :read, matrix, whole(4096)).bytes <= 20_971_520
   expect memory.traffic(table).evicted_pages == 0
 }
 
 test "so does one in descending order" {
   var memory = Memory(32)
   matrix = memory.allocate("matrix", 512 * 8 * page_size)
-  expect pass_over(edit memory, matrix, first_pages(4096).reversed()).bytes <= 20_971_520
+  expect cost_of_pass(edit memory, :read, matrix, whole(4096).reversed()).bytes <= 20_971_520
 }
 
 test "on a small array, the waste doesn't keep coming back" {
   var memory = Memory(32)
   matrix = memory.allocate("matrix", 8 * 8 * page_size)
-  _ = pass_over(edit memory, matrix, columns(8, 8, 0, 5))
-  expect pass_over(edit memory, matrix, first_pages(64).repeat(200)).bytes <= 104_857_600
+  pass_over(edit memory, :read, matrix, columns(8, 8, 0, 5))
+  expect cost_of_pass(edit memory, :read, matrix, whole(64).repeat(200)).bytes <= 104_857_600
 }
 
 test "the second whole pass after some columns costs no more than in a new Memory" {
@@ -49,8 +52,8 @@ test "narrower neighborhoods save bytes and cost faults, by README.md's figures"
   )
   var memory = Memory(frames)
   matrix = memory.allocate("matrix", 4096 * page_size)
-  _ = pass_over(edit memory, matrix, columns(4096 / width, width, first, end))
-  expect pass_over(edit memory, matrix, first_pages(4096)) == cost
+  pass_over(edit memory, :read, matrix, columns(4096 / width, width, first, end))
+  expect cost_of_pass(edit memory, :read, matrix, whole(4096)) == cost
 }
 
 test "a neighborhood is prefetched only if it fits, or the array's whole block does" {
@@ -79,18 +82,19 @@ test "whatever came before, a pass in order fetches about what the array holds" 
   var rng = random.new(seed)
   (page_count, earlier) = random_pass(edit rng)
   (frames, kept) = (1 + (rng.below(200) >> rng.below(3)), rng.below(2) * rng.below(100))
-  var memory = Memory(frames + kept, Options { page_size: 2 })
-  table = advised(edit memory, "table", 2 * kept, :keep)
-  matrix = advised(edit memory, "matrix", 2 * page_count, each(Advice.automatic, :keep, :stream))
+  var memory = Memory(frames + kept, Options { page_size: tiny_page })
+  table = advised(edit memory, "table", kept * tiny_page, :keep)
+  matrix =
+    advised(edit memory, "matrix", page_count * tiny_page, each(Advice.automatic, :keep, :stream))
   _ = memory.read(:accelerator, table.address, table.size)
-  run_batches(edit memory, Kind.all[rng.below(2)], matrix, earlier)
+  pass_over(edit memory, Kind.all[rng.below(2)], matrix, earlier, tiny_page)
 
   // The first pass can end a block's lap while up to half of the block is guesses that it hasn't
   // reached. Those are judged wrong, and may be evicted and come again.
   (kind, pass) = (Kind.all[rng.below(2)], in_order(edit rng, page_count))
   for most in [matrix.size * 3 / 2, matrix.size] {
     before = memory.traffic(matrix).bytes_to_accelerator
-    run_batches(edit memory, kind, matrix, pass)
+    pass_over(edit memory, kind, matrix, pass, tiny_page)
     expect memory.traffic(matrix).bytes_to_accelerator - before <= most
   }
 }
@@ -104,19 +108,17 @@ test "whatever came before, the second pass in order costs what it does in a new
   frames = rng.between(1, if rng.chance(0.8) { 64 } else { 800 })
   (kind, pass) = (Kind.all[rng.below(2)], in_order(edit rng, page_count, most_down: 1))
   costs = [earlier.repeat(rng.between(1, 3)), []].map(batches => {
-    var memory = Memory(frames, Options { page_size: 2, pinning: none })
-    matrix = memory.allocate("matrix", 2 * page_count)
-    run_batches(edit memory, kind, matrix, batches + pass)
-    before = memory.traffic(matrix)
-    run_batches(edit memory, kind, matrix, pass)
-    cost_between(before, memory.traffic(matrix))
+    var memory = Memory(frames, Options { page_size: tiny_page, pinning: none })
+    matrix = memory.allocate("matrix", page_count * tiny_page)
+    pass_over(edit memory, kind, matrix, batches + pass, tiny_page)
+    cost_of_pass(edit memory, kind, matrix, pass, tiny_page)
   })
 
   expect costs[0] == costs[1]
 }
 
 // Returns the batches of a whole pass, which goes up or down by one or a few pages at a time.
-fn in_order(edit rng: Rng, page_count: Size, most_down: Int = 20) -> List<List<Int>> {
+fn in_order(edit rng: Rng, page_count: Size, most_down: Int = 20) -> Pass {
   goes_down = rng.chance(0.5)
   step = if rng.chance(0.5) {
     1
@@ -129,37 +131,18 @@ fn in_order(edit rng: Rng, page_count: Size, most_down: Int = 20) -> List<List<I
   batches
 }
 
-// The array's pages have to be of 2 bytes.
-fn run_batches(edit memory: Memory, kind: Kind, matrix: Array, batches: [List<Int>]) {
-  for pages in batches {
-    var buffer = List.filled(pages.size, u8(0))
-    memory.run(:accelerator, touches(kind, matrix, pages, 2), edit buffer)
-  }
-}
-
-fn second_pass(earlier: [Int]) -> Cost {
+fn second_pass(earlier: Pass) -> Cost {
   var memory = Memory(32)
   matrix = memory.allocate("matrix", 64 * 60 * page_size)
-  _ = pass_over(edit memory, matrix, earlier + first_pages(64 * 60))
-  cost = pass_over(edit memory, matrix, first_pages(64 * 60))
+  pass_over(edit memory, :read, matrix, earlier + whole(64 * 60))
+  cost = cost_of_pass(edit memory, :read, matrix, whole(64 * 60))
   expect memory.traffic(matrix).pinned_pages == 0  // That's a condition of README.md's promise.
   cost
 }
 
-type Cost { bytes: Int, faults: Int }
-
-// Touches each of these pages in a batch of its own.
-fn pass_over(edit memory: Memory, matrix: Array, pages: [Int]) -> Cost {
-  before = memory.traffic(matrix)
-  for page in pages { touch(edit memory, :accelerator, :read, matrix, [page]) }
-  cost_between(before, memory.traffic(matrix))
+// Returns a pass over the pages from `first` up to `end` in each row, with a page to a batch.
+fn columns(rows: Int, width: Int, first: Int, end: Int) -> Pass {
+  by_page(first_pages(rows * width).filter(page => first <= page % width < end))
 }
 
-fn cost_between(before: Traffic, after: Traffic) -> Cost {
-  Cost { bytes: moved(after) - moved(before), faults: after.faults - before.faults }
-}
-
-// Lists the pages from `first` up to `end` in each row.
-fn columns(rows: Int, width: Int, first: Int, end: Int) -> List<Int> {
-  first_pages(rows * width).filter(page => first <= page % width < end)
-}
+fn whole(page_count: Size) -> Pass { by_page(first_pages(page_count)) }

@@ -2,6 +2,7 @@
 
 import random { Rng }
 import uvm { Access, Advice, Array, Memory, Options, PageSize, Pinning, Side }
+import ./helpers { Pass, by_page, by_row }
 
 pub data World { frames: Int, options: Options, memory: Memory, arrays: List<Array> }
 
@@ -68,11 +69,11 @@ pub fn scattered_batch(edit rng: Rng, world: World, count: Size) -> List<Access>
   })
 }
 
-// Returns a count of pages, and the pages of each batch in one pass over some columns of a matrix.
+// Returns a count of pages, and one pass over some columns of a matrix.
 // The pass may go round a second, smaller matrix many times as it goes.
-pub fn random_pass(edit rng: Rng) -> (Size, List<List<Int>>) {
+pub fn random_pass(edit rng: Rng) -> (Size, Pass) {
   (large, small) = (640, 128)
-  var batches = List<List<Int>>()
+  var batches: Pass = []
   inner = if rng.chance(0.5) { over_columns(edit rng, large, small) } else { [] }
   for at, pages in over_columns(edit rng, 0, large) {
     batches.push(pages)
@@ -83,16 +84,16 @@ pub fn random_pass(edit rng: Rng) -> (Size, List<List<Int>>) {
 }
 
 // A batch is a row, a column or one page, and the batches go forward, backward or in any order.
-fn over_columns(edit rng: Rng, first_page: Int, page_count: Int) -> List<List<Int>> {
+fn over_columns(edit rng: Rng, first_page: Int, page_count: Int) -> Pass {
   width = 2 + skewed_below(edit rng, 100)
   rows = rng.between(1, page_count / width)
   columns = rng.between(1, width)
   start = first_page + rng.between(0, width - columns)
-  by_row = List.filled_by(rows, row => List.filled_by(columns, at => start + row * width + at))
-  var batches: List<List<Int>> = match rng.below(3) {
-    0 => by_row
-    1 => List.filled_by(columns, at => by_row.map(row => row[at]))
-    else => by_row.flat_map(row => row.map(page => [page].list()))
+  row_by_row = by_row(rows, width, start, start + columns)
+  var batches: Pass = match rng.below(3) {
+    0 => row_by_row
+    1 => List.filled_by(columns, at => row_by_row.map(row => row[at]))
+    else => row_by_row.flat_map(by_page)
   }
 
   if rng.chance(0.5) { batches.reverse() }
