@@ -1,45 +1,8 @@
-// What each kind of advice does, and what happens when it changes.
+// What each kind of advice does, and what happens when it changes. The workloads that each kind
+// suits are in advice_figures.tests.
 
 import uvm { Advice, Memory, NotAllocated, Options, Pinning, Side, Traffic }
 import ./helpers { advised, bounce, first_pages, layout, page_size, touch, touches }
-
-test "a table that's reused beside a matrix is fetched once" {
-  var memory = Memory(1024)
-  (for_table, for_matrix) = each((Advice.keep, Advice.automatic), (:automatic, :stream))
-  table = advised(edit memory, "table", 512 * page_size, for_table)
-  matrix = advised(edit memory, "matrix", 8192 * page_size, for_matrix)
-  for page in 0..8192 {
-    touch(edit memory, :accelerator, :read, matrix, [page])
-    if page % 1024 == 1023 {
-      touch(edit memory, :accelerator, :read, table, first_pages(512))
-    }
-  }
-
-  expect memory.traffic(table) is Traffic { bytes_to_accelerator: 2_097_152, evicted_pages: 0, .. }
-  expect memory.traffic(matrix).bytes_to_accelerator == 33_554_432
-  expect memory.traffic(matrix).faults <= 896
-}
-
-test "a kept vector is fetched after each update, and never pinned" {
-  var memory = Memory(1024)
-  vector = advised(edit memory, "vector", 16 * page_size, :keep)
-  for round in 0..20 {
-    contents = List.filled(vector.size, u8(round))
-    memory.write(:host, vector.address, contents)
-    expect memory.resident_pages() == 0
-    for _ in 0..50 {
-      expect memory.read(:accelerator, vector.address, vector.size) == contents
-    }
-  }
-
-  expect memory.traffic(vector) is Traffic {
-    bytes_to_accelerator: 1_310_720,
-    bytes_to_host: 0,
-    remote_bytes: 0,
-    pinned_pages: 0,
-    ..,
-  }
-}
 
 test "a batch that doesn't fit spares kept pages, and one that fits takes only what it must" {
   var memory = Memory(16)
@@ -93,17 +56,6 @@ test "pages that are already there are kept, and afterward go in their old turn"
   memory.advise(arrays[0], :automatic)
   touch(edit memory, :accelerator, :read, arrays[4], [0])
   expect arrays.map(array => layout(memory, array)).join("") == "hhsssh"
-}
-
-test "a stream that's a little too large finds most of itself still there" {
-  var memory = Memory(1024)
-  matrix = advised(edit memory, "matrix", 1126 * page_size, :stream)
-  for _ in 0..10 {
-    for page in 0..1126 { touch(edit memory, :accelerator, :read, matrix, [page]) }
-  }
-
-  expect memory.traffic(matrix).bytes_to_accelerator <= 9_000_000
-  expect memory.traffic(matrix).faults <= 300
 }
 
 test "streams side by side keep the blocks that they're at" {
@@ -161,20 +113,6 @@ test "an array that's no longer a stream goes in its old turn" {
   memory.advise(matrix, :automatic)
   touch(edit memory, :accelerator, :read, rain, [0])
   expect layout(memory, table) == "h"
-}
-
-test "a remote counter moves only the bytes that are written" {
-  var memory = Memory(16, each(Options {}, Options { pinning: none }))
-  counter = advised(edit memory, "counter", 8, :remote)
-  for round in 0..40 {
-    for batch in 1..=100 {
-      memory.write_floats(:accelerator, counter.address, [F64(round * 100 + batch)])
-    }
-
-    expect memory.read_floats(:host, counter.address, 1) == [F64(round * 100 + 100)]
-  }
-
-  expect memory.traffic(counter) == Traffic { remote_bytes: 32_000 }
 }
 
 test "making an array remote evicts its pages at once" {
