@@ -1,26 +1,21 @@
 // Compares the package with its plain version, on workloads that are mostly drawn.
 
 import random
-import uvm { Access, Advice, Array, Kind, Memory, NotAllocated, Options, Pinning, Side, float_size }
-import ./comparison {
-  advise_both, expect_refused, expect_same_placement, expect_same_report, expect_same_traffic,
-  run_alone, run_both,
-}
+import uvm { Access, Advice, Array, Kind, NotAllocated, Options, Pinning, Side, float_size }
+import ./comparison { Twins, expect_refused }
 import ./helpers { touches }
-import ./plain_version { Model }
 import ./worlds {
   World, random_advice, random_batch, random_overwrites, random_pass, random_side, random_world,
   scattered_batch, world_with_pages,
 }
 
 test "bytes, placement and traffic agree with the plain version" (seed: u64) {
-  var rng = random.new(seed), world = random_world(edit rng)
-  var model = Model.new(world.frames, world.options, world.arrays)
+  var rng = random.new(seed), twins = Twins(random_world(edit rng))
   for _ in 0..40 {
     side = random_side(edit rng)
-    accesses = random_batch(edit rng, world.arrays)
-    run_both(edit world, edit model, side, accesses, edit rng)
-    expect_same_placement(world, model)
+    accesses = random_batch(edit rng, twins.world.arrays)
+    twins.run(side, accesses, edit rng)
+    twins.expect_same_placement()
   }
 }
 
@@ -28,19 +23,18 @@ test "pages of any size, and batches of many accesses, agree with the plain vers
   set_time_limit(120s)
   var rng = random.new(seed)
   page_size = 1 << rng.below(14)
-  var world = world_with_pages(edit rng, page_size)
-  var model = Model.new(world.frames, world.options, world.arrays)
+  var twins = Twins(world_with_pages(edit rng, page_size))
   for _ in 0..12 {
     side = random_side(edit rng)
     count = rng.below(100)
     accesses = if count < 25 {
-      random_batch(edit rng, world.arrays)
+      random_batch(edit rng, twins.world.arrays)
     } else {
-      scattered_batch(edit rng, world, count - 20)
+      scattered_batch(edit rng, twins.world, count - 20)
     }
 
-    run_both(edit world, edit model, side, accesses, edit rng)
-    expect_same_placement(world, model)
+    twins.run(side, accesses, edit rng)
+    twins.expect_same_placement()
   }
 }
 
@@ -49,23 +43,19 @@ test "batches that are large enough for threads agree with the plain version" (s
   var rng = random.new(seed)
   frames = 1 + (rng.below(12_000) >> rng.below(6))
   options = Options { page_size: 8, pinning: Pinning { crossings: rng.between(1, 3), duration: 2 } }
-  var memory = Memory(frames, options)
 
   // One array has hundreds of blocks, and the other's few pages are named again and again.
-  arrays = [memory.allocate("matrix", 260 * 64 * 8 + 3), memory.allocate("effects", 100 * 8)]
-  var world = World { frames, options, memory, arrays }, model = Model.new(frames, options, arrays)
+  var twins = Twins(World(frames, options, [260 * 64 * 8 + 3, 100 * 8]))
   for side in [Side.accelerator, random_side(edit rng), :accelerator] {
     count = [4095, 4096, 5000][rng.below(3)]
-    run_both(edit world, edit model, side, scattered_batch(edit rng, world, count), edit rng)
-    expect_same_placement(world, model)
+    twins.run(side, scattered_batch(edit rng, twins.world, count), edit rng)
+    twins.expect_same_placement()
   }
 }
 
 test "long accesses that threads share agree with the plain version" {
-  (frames, options) = (each(100, 1000), Options {})
-  var memory = Memory(frames, options), rng = random.new(1)
-  arrays = [memory.allocate("matrix", 2 << 20)].list()
-  var world = World { frames, options, memory, arrays }, model = Model.new(frames, options, arrays)
+  var rng = random.new(1), twins = Twins(World(each(100, 1000), Options {}, [2 << 20]))
+  matrix = twins.world.arrays[0]
   for (side, kind) in [
     (Side.accelerator, Kind.write),
     (:host, :read),
@@ -74,33 +64,27 @@ test "long accesses that threads share agree with the plain version" {
   ] {
     // They overlap, and come to more than 1 MiB.
     accesses = List.filled_by(30, _ => {
-      Access { kind, address: arrays[0].address + rng.below(arrays[0].size - 50_000), size: 50_000 }
+      Access { kind, address: matrix.address + rng.below(matrix.size - 50_000), size: 50_000 }
     })
 
-    run_both(edit world, edit model, side, accesses, edit rng)
-    expect_same_placement(world, model)
+    twins.run(side, accesses, edit rng)
+    twins.expect_same_placement()
   }
 }
 
 test "arrays that come and go between batches agree with the plain version" (seed: u64) {
   is_advised = each(false, true)
-  var rng = random.new(seed), world = random_world(edit rng)
-  var model = Model.new(world.frames, world.options, world.arrays)
-  var live = copy world.arrays, freed = List<Array>()
+  var rng = random.new(seed), twins = Twins(random_world(edit rng))
+  var live = copy twins.world.arrays, freed = List<Array>()
   for _ in 0..40 {
     if live.size > 1 and rng.chance(0.15) {
       array = live.remove(rng.below(live.size))
-      world.memory.free(array)
-      model.free(array)
+      twins.free(array)
       freed.push(array)
     }
 
     if rng.chance(0.15) {
-      array = world.memory.allocate("rain", rng.below(130 * world.options.page_size))
-      expect world.arrays.all(older => older.address + older.size < array.address)
-      model.allocate(array)
-      world.arrays.push(array)
-      live.push(array)
+      live.push(twins.allocate(rng.below(130 * twins.world.options.page_size)))
     }
 
     side = random_side(edit rng)
@@ -109,59 +93,56 @@ test "arrays that come and go between batches agree with the plain version" (see
     // The plain version isn't told of a refused batch, so it would differ if that changed anything.
     if rng.choice(freed) is some(array) {
       stray = Access { kind: :write, address: array.address, size: rng.between(0, array.size) }
-      expect_refused(edit world.memory, side, accesses + [stray], edit rng)
-      expect world.memory.free(array) fails NotAllocated { .. }
-      expect world.memory.advise(array, random_advice(edit rng)) fails NotAllocated { .. }
+      expect_refused(edit twins.world.memory, side, accesses + [stray], edit rng)
+      expect twins.world.memory.free(array) fails NotAllocated { .. }
+      expect twins.world.memory.advise(array, random_advice(edit rng)) fails NotAllocated { .. }
     }
 
     if is_advised and rng.chance(0.3) {
-      advise_both(edit world, edit model, live[rng.below(live.size)], random_advice(edit rng))
+      twins.advise(live[rng.below(live.size)], random_advice(edit rng))
     }
 
-    run_both(edit world, edit model, side, accesses, edit rng)
-    expect_same_placement(world, model)
+    twins.run(side, accesses, edit rng)
+    twins.expect_same_placement()
   }
 
-  expect_same_report(world, model)
+  twins.expect_same_report()
 }
 
 test "advice that changes between batches agrees with the plain version" (seed: u64) {
   set_time_limit(120s)
-  var rng = random.new(seed), world = random_world(edit rng)
-  var model = Model.new(world.frames, world.options, world.arrays)
+  var rng = random.new(seed), twins = Twins(random_world(edit rng))
   change_chance = rng.float() / 2.0
   for step in 0..40 {
-    for array in copy world.arrays {
-      if step == 0 or rng.chance(change_chance) {
-        advise_both(edit world, edit model, array, random_advice(edit rng))
-      }
+    for array in copy twins.world.arrays {
+      if step == 0 or rng.chance(change_chance) { twins.advise(array, random_advice(edit rng)) }
     }
 
     side = random_side(edit rng)
-    run_both(edit world, edit model, side, random_batch(edit rng, world.arrays), edit rng)
-    expect_same_placement(world, model)
+    twins.run(side, random_batch(edit rng, twins.world.arrays), edit rng)
+    twins.expect_same_placement()
   }
 
-  expect_same_report(world, model)
+  twins.expect_same_report()
 }
 
 test "overwrites among other accesses, in any order, agree with the plain version" (seed: u64) {
   set_time_limit(120s)
   var rng = random.new(seed)
   page_size = 2 << rng.below(4)
-  var world = world_with_pages(edit rng, page_size)
-  var model = Model.new(world.frames, world.options, world.arrays)
+  var twins = Twins(world_with_pages(edit rng, page_size))
   for _ in 0..30 {
     if rng.chance(0.2) {
-      array = world.arrays[rng.below(world.arrays.size)]
-      advise_both(edit world, edit model, array, random_advice(edit rng))
+      array = twins.world.arrays[rng.below(twins.world.arrays.size)]
+      twins.advise(array, random_advice(edit rng))
     }
 
     count = rng.below(20)
-    var accesses = random_overwrites(edit rng, world) + scattered_batch(edit rng, world, count)
+    var accesses =
+      random_overwrites(edit rng, twins.world) + scattered_batch(edit rng, twins.world, count)
     rng.shuffle(edit accesses)
-    run_both(edit world, edit model, random_side(edit rng), accesses, edit rng)
-    expect_same_placement(world, model)
+    twins.run(random_side(edit rng), accesses, edit rng)
+    twins.expect_same_placement()
   }
 }
 
@@ -169,22 +150,17 @@ test "each of the calls that take one access agrees with the plain version" (see
   set_time_limit(120s)
   var rng = random.new(seed)
   page_size = 4 << rng.below(6)
-  var world = world_with_pages(edit rng, page_size)
-  var model = Model.new(world.frames, world.options, world.arrays)
+  var twins = Twins(world_with_pages(edit rng, page_size))
   for step in 0..24 {
-    (side, array) = (random_side(edit rng), world.arrays[rng.between(1, 2)])
+    (side, array) = (random_side(edit rng), twins.world.arrays[rng.between(1, 2)])
     count = rng.between(0, array.size / float_size) >> rng.below(6)
     address = array.address + rng.between(0, array.size - count * float_size)
     access = Access { kind: Kind.all[rng.below(2)], address, size: count * float_size }
 
     // No byte has its top bits set, so none of these is a NaN even when it's read out of step.
-    var buffer = rng.bytes(access.size).map(byte => byte & 0x3f)
-    var expected = copy buffer
-    model.run(side, [access], edit expected)
-    run_alone(edit world.memory, side, access, step % 2 == 0, edit buffer)
-    expect buffer == expected
-    expect_same_traffic(world, model)
-    expect_same_placement(world, model)
+    bytes = rng.bytes(access.size).map(byte => byte & 0x3f)
+    twins.run_alone(side, access, step % 2 == 0, bytes)
+    twins.expect_same_placement()
   }
 }
 
@@ -194,17 +170,16 @@ test "repeated passes over columns agree with the plain version" (seed: u64) {
   (page_count, batches) = random_pass(edit rng)
   used = Set.of(batches.flat_map(pages => pages)).size
   page_size = each(1, 2)
-  (frames, options) = (1 + used * rng.between(60, 120) / 100, Options { page_size })
-  var memory = Memory(frames, options)
-  arrays = [memory.allocate("matrix", page_count * page_size)].list()
-  var world = World { frames, options, memory, arrays }, model = Model.new(frames, options, arrays)
+  frames = 1 + used * rng.between(60, 120) / 100
+  var twins = Twins(World(frames, Options { page_size }, [page_count * page_size]))
+  matrix = twins.world.arrays[0]
   for _ in 0..3 {
     for pages in batches {
-      accesses = touches(Kind.all[rng.below(2)], arrays[0], pages, page_size)
-      run_both(edit world, edit model, :accelerator, accesses, edit rng)
+      accesses = touches(Kind.all[rng.below(2)], matrix, pages, page_size)
+      twins.run(:accelerator, accesses, edit rng)
     }
 
-    expect_same_placement(world, model)
+    twins.expect_same_placement()
   }
 }
 
@@ -212,14 +187,11 @@ test "advice for arrays that have wrong guesses agrees with the plain version" (
   set_time_limit(120s)
   var rng = random.new(seed)
   page_size = each(1, 2)
-  (frames, options) = (rng.between(20, 200), Options { page_size })
-  var memory = Memory(frames, options)
-  arrays = [128, 128, 64, 64].list().map(pages => memory.allocate("matrix", pages * page_size))
-  var world = World { frames, options, memory, arrays }, model = Model.new(frames, options, arrays)
+  sizes = [128, 128, 64, 64].map(pages => pages * page_size)
+  var twins = Twins(World(rng.between(20, 200), Options { page_size }, sizes))
+  arrays = copy twins.world.arrays
   for _ in 0..40 {
-    if rng.chance(0.5) {
-      advise_both(edit world, edit model, arrays[rng.below(4)], random_advice(edit rng))
-    }
+    if rng.chance(0.5) { twins.advise(arrays[rng.below(4)], random_advice(edit rng)) }
 
     // Three pages of each four bring the fourth, which is seldom used.
     var accesses = List<Access>()
@@ -232,8 +204,8 @@ test "advice for arrays that have wrong guesses agrees with the plain version" (
       }
     }
 
-    run_both(edit world, edit model, :accelerator, accesses, edit rng)
-    expect_same_placement(world, model)
+    twins.run(:accelerator, accesses, edit rng)
+    twins.expect_same_placement()
   }
 }
 
@@ -242,34 +214,33 @@ test "with a page in each of many blocks, evictions under advice agree with the 
 ) {
   set_time_limit(120s)
   var rng = random.new(seed)
-  (frames, options) = (rng.between(2, 11), Options { page_size: 1 })
-  var memory = Memory(frames, options)
-  arrays = List.filled_by(3, _ => memory.allocate("matrix", 3 * 64 + 1))
-  var world = World { frames, options, memory, arrays }, model = Model.new(frames, options, arrays)
+  sizes = List.filled(3, 3 * 64 + 1)
+  var twins = Twins(World(rng.between(2, 11), Options { page_size: 1 }, sizes))
+  arrays = copy twins.world.arrays
   for _ in 0..60 {
     if rng.chance(0.4) {
       advice = if rng.chance(0.5) { Advice.automatic } else { random_advice(edit rng) }
-      advise_both(edit world, edit model, arrays[rng.below(3)], advice)
+      twins.advise(arrays[rng.below(3)], advice)
     }
 
     accesses = List.filled_by(rng.between(1, 3), _ => {
       Access { kind: :read, address: arrays[rng.below(3)].address + rng.below(4) * 64, size: 1 }
     })
 
-    run_both(edit world, edit model, :accelerator, accesses, edit rng)
+    twins.run(:accelerator, accesses, edit rng)
   }
 
-  expect_same_placement(world, model)
+  twins.expect_same_placement()
 }
 
 test "up to the first eviction, it agrees with a plain version that never backs off" (seed: u64) {
-  var rng = random.new(seed), world = random_world(edit rng)
-  var model = Model { ..Model.new(world.frames, world.options, world.arrays), backs_off: false }
+  var rng = random.new(seed), twins = Twins(random_world(edit rng))
+  twins.model.backs_off = false
   for _ in 0..40 {
     side = random_side(edit rng)
-    run_both(edit world, edit model, side, random_batch(edit rng, world.arrays), edit rng)
-    expect_same_placement(world, model)
-    if model.traffic.any(traffic => traffic.evicted_pages > 0) { return }
+    twins.run(side, random_batch(edit rng, twins.world.arrays), edit rng)
+    twins.expect_same_placement()
+    if twins.model.traffic.any(traffic => traffic.evicted_pages > 0) { return }
   }
 }
 
@@ -281,27 +252,23 @@ test "arrays that all fit agree with a plain version that has no rules for those
   World { options, arrays: sized, .. } = random_world(edit rng)
   sizes = sized.map(array => array.size >> rng.below(4))
   frames = max(sizes.sum(size => size.ceil_div(options.page_size)), 1)
-  var memory = Memory(frames, options)
-  arrays = sizes.map(size => memory.allocate("soil", size))
-  var world = World { frames, options, memory, arrays }
-  var model = Model { ..Model.new(frames, options, arrays), minds_crowding: false }
+  var twins = Twins(World(frames, options, sizes))
+  twins.model.minds_crowding = false
+  arrays = copy twins.world.arrays
   for _ in 0..40 {
-    if rng.chance(0.3) {
-      advise_both(edit world, edit model, arrays[rng.below(3)], random_advice(edit rng))
-    }
+    if rng.chance(0.3) { twins.advise(arrays[rng.below(3)], random_advice(edit rng)) }
 
     side = random_side(edit rng)
-    run_both(edit world, edit model, side, random_batch(edit rng, arrays), edit rng)
-    expect_same_placement(world, model)
+    twins.run(side, random_batch(edit rng, arrays), edit rng)
+    twins.expect_same_placement()
   }
 }
 
 test "a small drought study agrees with the plain version" {
   (plants, row_size, frames) = (64, 128, 128)
-  options = Options { page_size: 16 }
-  var memory = Memory(frames, options), rng = random.new(1)
-  arrays = [plants * row_size, row_size, float_size].map(size => memory.allocate("study", size))
-  var world = World { frames, options, memory, arrays }, model = Model.new(frames, options, arrays)
+  sizes = [plants * row_size, row_size, float_size]
+  var rng = random.new(1), twins = Twins(World(frames, Options { page_size: 16 }, sizes))
+  arrays = copy twins.world.arrays
   rows = List.filled_by(plants, plant => {
     Access { kind: :read, address: arrays[0].address + plant * row_size, size: row_size }
   })
@@ -337,9 +304,9 @@ test "a small drought study agrees with the plain version" {
     for access in [effects, rows[0], rows[30]] { batches.push((:host, [access])) }
   }
 
-  for (side, accesses) in batches { run_both(edit world, edit model, side, accesses, edit rng) }
-  expect_same_placement(world, model)
-  expect model.traffic[0].pinned_pages > 0 and model.traffic[2].pinned_pages > 0
+  for (side, accesses) in batches { twins.run(side, accesses, edit rng) }
+  twins.expect_same_placement()
+  expect twins.model.traffic[0].pinned_pages > 0 and twins.model.traffic[2].pinned_pages > 0
 }
 
 fn as_write(access: Access) -> Access { Access { ..access, kind: :write } }

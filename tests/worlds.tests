@@ -6,6 +6,13 @@ import ./helpers { Pass, by_page, by_row }
 
 pub data World { frames: Int, options: Options, memory: Memory, arrays: List<Array> }
 
+// Makes a Memory that has arrays of these sizes.
+pub fn World.new(frames: Int, options: Options, sizes: [Int]) -> World {
+  var memory = Memory(frames, options)
+  arrays = sizes.map(size => memory.allocate("soil", size))
+  World { frames, options, memory, arrays }
+}
+
 pub fn random_world(edit rng: Rng) -> World {
   page_size = 1 << rng.below(3)
   world_with_pages(edit rng, page_size)
@@ -25,10 +32,8 @@ pub fn world_with_pages(edit rng: Rng, page_size: PageSize) -> World {
     pinning: if rng.chance(0.8) { pinning } else { none },
   }
 
-  var memory = Memory(frames, options)
   sizes = [skewed_below(edit rng, 20), 64 * options.page_size, rng.below(150 * options.page_size)]
-  arrays = sizes.map(size => memory.allocate("soil", size))
-  World { frames, options, memory, arrays }
+  World(frames, options, sizes)
 }
 
 pub fn random_side(edit rng: Rng) -> Side {
