@@ -195,6 +195,7 @@ pub fn Memory.advice(self, array: Array) -> Advice fails NotAllocated {
 
 // Runs accesses as one batch, with the results that they'd have if they ran in order. `buffer` has
 // their bytes end to end: a write takes its part of the buffer, and a read fills its part.
+// allow(slow-guard): it goes through the accesses anyway, and adding up their sizes costs far less
 pub fn Memory.run(edit self, side: Side, accesses: [Access], edit buffer: [u8]) fails BadAddress {
   require buffer.size == accesses.sum(access => Int(access.size))
   claim succeeds == every access in accesses { (old self).has(access.address, access.size) }

@@ -30,8 +30,6 @@ fn time_batches(workload: Workload, advice: Advice, array_count: Size) -> F64 {
 
   var buffer = List.filled(workload.batch_size * word_size, u8(1))
   start = Clock.monotonic()
-
-  // allow(slow-guard): checking the buffer's size is part of what's timed
   for batch in accesses.chunks(workload.batch_size) { memory.run(:accelerator, batch, edit buffer) }
   (Clock.monotonic() - start).float_seconds() * 1e9 / F64(accesses.size)
 }

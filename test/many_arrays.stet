@@ -40,7 +40,6 @@ fn release_kept_arrays() {
     Access { kind: :read, address: matrix.address + 16 * page, size: 8 }
   })
 
-  // allow(slow-guard): it runs once, and isn't timed
   memory.run(:accelerator, words, edit buffer)
   advise_all(edit memory, arrays, :forward, :automatic)
   check_next_evicted(edit memory, arrays[0])
