@@ -1,6 +1,8 @@
 // A plain version of the package, which handles one page at a time, searches for everything, and
 // copies each page that it sends between two separate memories. The package has to return the same
 // bytes, place every page as it does, and report the same traffic.
+//
+// It's written from README.md, RULES.md and NOTES.md, and has to share no code with the package.
 
 import uvm { Access, Advice, Array, Kind, Options, Placement, Side, Traffic }
 import ./worlds { pages_of }
@@ -99,83 +101,149 @@ fn Model.pages_of_array(self, array: Array) -> List<Int> {
   pages_of(Access { kind: :read, address: array.address, size: array.size }, @options.page_size)
 }
 
+// The steps are numbered as in README.md.
 pub fn Model.run(edit self, side: Side, accesses: [Access], edit buffer: [u8]) {
-  needed = sorted_set(accesses.flat_map(access => pages_of(access, @options.page_size)))
+  // 1. The batch is sorted and deduplicated.
+  batch = Batch.sorted(side, accesses, @options.page_size)
+  if side is :accelerator { @record_use(batch) }
+  faults = @raise_faults(side, accesses)
+
+  // 2. Bouncing pages are pinned.
+  if side is :accelerator { @pin_bouncing(faults) }
+
+  // 3. Pages that needn't move are served.
+  @serve_in_place(batch, faults, edit buffer)
+
+  // 4. Faults grow into neighborhoods.
+  plan = @grow_neighborhoods(batch)
+
+  // 5. Room is made.
+  if side is :accelerator { @make_room(batch, plan.incoming.size) }
+
+  // 6. The pages are fetched, and served as they arrive.
+  @fetch_and_serve(batch, plan, edit buffer)
+}
+
+// `needed` has the pages that it touches, in ascending order.
+data Batch { side: Side, needed: List<Int>, written: Set<Int>, pieces: Pieces }
+
+fn Batch.sorted(side: Side, accesses: [Access], page_size: Int) -> Batch {
   writes = accesses.filter(access => access.kind is :write)
-  written = Set.of(writes.flat_map(access => pages_of(access, @options.page_size)))
-  pieces = cut_into_pages(accesses, @options.page_size).group_by(piece => piece.number)
-  if side is :accelerator {
-    @start_batch(blocks_of(needed))
-    for number in needed { @mark_used(number) }
-    for array, numbers in needed.group_by(number => @page(number).array) {
-      @positions[array] = blocks_of(numbers)
-    }
+  Batch {
+    side,
+    needed: sorted_set(accesses.flat_map(access => pages_of(access, page_size))),
+    written: Set.of(writes.flat_map(access => pages_of(access, page_size))),
+    pieces: cut_into_pages(accesses, page_size).group_by(piece => piece.number),
+  }
+}
 
-    if @backs_off { @judge_guesses(needed) }
+fn Batch.needs(self, number: Int) -> Bool { @pieces.has(number) }
+
+// Notes all that follows from the accelerator's touching these pages, before any of them move.
+fn Model.record_use(edit self, batch: Batch) {
+  @now += 1
+  blocks = blocks_of(batch.needed)
+  for block in blocks { @use(block) }
+  for number in batch.needed { @mark_used(number) }
+  for array, numbers in batch.needed.group_by(number => @page(number).array) {
+    @positions[array] = blocks_of(numbers)
   }
 
-  for number in @raise_faults(side, accesses) {
-    if side is :accelerator and @is_bouncing(number) {
-      @put(number, :pinned)
-      @page(number) = Page { ..@page(number), crossings: [], pinned_at: @now }
-      @counts(number).pinned_pages += 1
-    } else if @holds(side, number) {
-      @put(number, alone_on(side))
-    }
+  @lift_pins(blocks)
+  if @backs_off { @judge_guesses(batch.needed) }
+}
+
+fn Model.pin_bouncing(edit self, faults: [Int]) {
+  for number in faults {
+    if not @is_bouncing(number) { continue }
+    @put(number, :pinned)
+    @page(number) = Page { ..@page(number), crossings: [], pinned_at: @now }
+    @counts(number).pinned_pages += 1
+  }
+}
+
+fn Model.serve_in_place(edit self, batch: Batch, faults: [Int], edit buffer: [u8]) {
+  side = batch.side
+
+  // A fault on a page that the side holds is a write to a shared one.
+  for number in faults {
+    if @holds(side, number) { @put(number, alone_on(side)) }
   }
 
-  if side is :accelerator { @count_remote_bytes(pieces) }
-  unpinned = needed.filter(number => @page(number).place is not :pinned)
+  if side is :accelerator { @count_remote_bytes(batch.pieces) }
+  in_place = batch.needed.filter(number => @page(number).place is :pinned or @holds(side, number))
+  @replay(side, in_place, batch.pieces, edit buffer)
+}
+
+// The pages that are to come, in ascending order. Those that are `skipped` need no transfer, and
+// those that are `writable` leave no copy behind.
+data Plan { incoming: List<Int>, skipped: Set<Int>, writable: Set<Int> }
+
+fn Model.grow_neighborhoods(edit self, batch: Batch) -> Plan {
+  side = batch.side
+  unpinned = @unpinned(batch)
   lacked = unpinned.filter(number => not @holds(side, number))
-  skipped = Set.of(lacked.filter(number => @is_overwrite(pieces[number][0])))
+  skipped = Set.of(lacked.filter(number => @is_overwrite(batch.pieces[number][0])))
   missing = lacked.filter(number => not skipped.has(number))
-  in_place = needed.filter(number => @page(number).place is :pinned or @holds(side, number))
-  @replay(side, in_place, pieces, edit buffer)
   reserved = Set.of(unpinned + @kept_pages())
   var neighbors = @neighbors(side, missing, lacked, reserved)
+  var writable = copy batch.written
   if side is :accelerator {
-    neighbors.retain(number => @page(number).guess != :wrong)
-    neighbors.truncate(max(@frames - reserved.size, 0))
-    for number in neighbors {
-      @open_guess(number)
-      @mark_used(number)
-    }
+    neighbors = @make_guesses(neighbors, max(@frames - reserved.size, 0))
+    missing_writes = missing.filter(number => batch.written.has(number))
+    writable.extend(@neighbors(side, missing_writes, lacked, reserved))
   }
 
   for number in neighbors { @counts(number).prefetched_pages += 1 }
-  near_writes = @neighbors(side, missing.filter(number => written.has(number)), lacked, reserved)
-  moved = if side is :host { written } else { written.union(Set.of(near_writes)) }
-  incoming = sorted_set(lacked + neighbors)
-  if side is :accelerator {
-    wrong_blocks = blocks_of(@pages.keys().filter(number => @page(number).guess == :wrong))
-    @make_room(incoming.size, wrong_blocks, (_, page) => page.guess == :wrong)
-    @make_room(incoming.size, @left_blocks().reversed(), (_, _) => true)
-    kept = Set.of(@kept_pages())
-    @make_room(
-      incoming.size,
-      @blocks,
-      (number, _) => not pieces.has(number) and not kept.has(number),
-    )
-    if unpinned.size <= @frames {
-      @make_room(incoming.size, @blocks, (number, _) => not pieces.has(number))
-    }
+  Plan { incoming: sorted_set(lacked + neighbors), skipped, writable }
+}
+
+// Returns as many neighbors as there are spare frames for, leaving out the wrong guesses.
+fn Model.make_guesses(edit self, neighbors: [Int], spare: Int) -> List<Int> {
+  var guesses = neighbors.filter(number => @page(number).guess != :wrong)
+  guesses.truncate(spare)
+  for number in guesses {
+    @open_guess(number)
+    @mark_used(number)
   }
 
-  for block, in_block in incoming.group_by(number => number / 64) {
+  guesses
+}
+
+// Evicts wrong guesses, then the blocks that streams have left, then other pages that aren't kept,
+// and then, if the batch fits, kept ones.
+fn Model.make_room(edit self, batch: Batch, incoming: Int) {
+  wrong_blocks = blocks_of(@pages.keys().filter(number => @page(number).guess == :wrong))
+  @evict_for(incoming, wrong_blocks, (_, page) => page.guess == :wrong)
+  @evict_for(incoming, @left_blocks().reversed(), (_, _) => true)
+  kept = Set.of(@kept_pages())
+  @evict_for(incoming, @blocks, (number, _) => not batch.needs(number) and not kept.has(number))
+  if @unpinned(batch).size <= @frames {
+    @evict_for(incoming, @blocks, (number, _) => not batch.needs(number))
+  }
+}
+
+fn Model.fetch_and_serve(edit self, batch: Batch, plan: Plan, edit buffer: [u8]) {
+  side = batch.side
+  for block, in_block in plan.incoming.group_by(number => number / 64) {
     var waiting = copy in_block
     while not waiting.is_empty() {
       count = if side is :host { waiting.size } else { @make_room_for_round(block, waiting.size) }
       round = copy waiting[..count]
       waiting.remove_range(0, count)
-      @transfer(side, round.filter(number => not skipped.has(number)))
+      @transfer(side, round.filter(number => not plan.skipped.has(number)))
       for number in round {
-        @put(number, if moved.has(number) { alone_on(side) } else { :shared })
-        if pieces.has(number) and not skipped.has(number) { @record_crossing(number) }
+        @put(number, if plan.writable.has(number) { alone_on(side) } else { :shared })
+        if batch.needs(number) and not plan.skipped.has(number) { @record_crossing(number) }
       }
 
-      @replay(side, round, pieces, edit buffer)
+      @replay(side, round, batch.pieces, edit buffer)
     }
   }
+}
+
+fn Model.unpinned(self, batch: Batch) -> List<Int> {
+  batch.needed.filter(number => @page(number).place is not :pinned)
 }
 
 fn Model.is_overwrite(self, piece: Piece) -> Bool {
@@ -217,9 +285,8 @@ fn Model.replay(edit self, side: Side, numbers: [Int], pieces: Pieces, edit buff
   }
 }
 
-fn Model.start_batch(edit self, blocks: [Int]) {
-  @now += 1
-  for block in blocks { @use(block) }
+// Lifts the pins in these blocks that have run out.
+fn Model.lift_pins(edit self, blocks: [Int]) {
   rule = @options.pinning else return
   for number in blocks.flat_map(block => @pages_in(block)) {
     if @advice_for(number) is :remote or @page(number).place is not :pinned { continue }
@@ -304,15 +371,15 @@ fn Model.neighbors(
 ) -> List<Int> {
   if not @options.prefetch { return [] }
   faults = Set.of(lacked)
-  rooms = Map.of(blocks_of(leaves), block => {
-    room = @frames - reserved.count(number => number / 64 != block)
-    (block, if side is :host or @pages_in(block).size <= room { 64 } else { room })
+  allowances = Map.of(blocks_of(leaves), block => {
+    allowance = @frames - reserved.count(number => number / 64 != block)
+    (block, if side is :host or @pages_in(block).size <= allowance { 64 } else { allowance })
   })
 
   var found = List<Int>()
   for width in [2, 4, 8, 16, 32, 64] {
     for first in sorted_set(leaves.map(leaf => leaf / width * width)) {
-      if @minds_crowding and width > rooms[first / 64] { continue }
+      if @minds_crowding and width > allowances[first / 64] { continue }
       var node = List.filled_by(width, at => first + at)
       node.retain(number => @pages.get(number) is some(page) and page.place is not :pinned)
       rest = node.filter(number => not faults.has(number) and not @holds(side, number))
@@ -328,7 +395,7 @@ fn Model.make_room_for_round(edit self, block: Int, waiting: Int) -> Int {
   kept = Set.of(@kept_pages())
   count = min(waiting, max(@frames - kept.size, 1))
   may_evict_kept = kept.size == @frames
-  @make_room(count, @blocks.reversed(), (number, _) => may_evict_kept or not kept.has(number))
+  @evict_for(count, @blocks.reversed(), (number, _) => may_evict_kept or not kept.has(number))
   @use(block)
   count
 }
@@ -349,7 +416,8 @@ fn Model.kept_pages(self) -> List<Int> {
   })
 }
 
-fn Model.make_room(edit self, incoming: Int, take order: List<Int>, may_go: fn(Int, Page) -> Bool) {
+// Goes through blocks in this order, and evicts the pages that may go until `incoming` more fit.
+fn Model.evict_for(edit self, incoming: Int, take order: List<Int>, may_go: fn(Int, Page) -> Bool) {
   for block in order {
     excess = @frames_in_use + incoming - @frames
     if excess <= 0 { return }
