@@ -75,6 +75,13 @@ pub spec fn Bounces.keeps_record(self, block: Int, before: Bounces) -> Bool {
     and @evicted_pages.get(block) == before.evicted_pages.get(block)
 }
 
+// Whether these blocks' records are now blank, and all the others are as they were.
+pub spec fn Bounces.has_forgotten(self, first_block: Int, end_block: Int, before: Bounces) -> Bool {
+  @block_count() == before.block_count() and every block in 0..@block_count() {
+    if first_block <= block < end_block { @is_blank(block) } else { @keeps_record(block, before) }
+  }
+}
+
 // Allows for this many blocks.
 pub fn Bounces.cover(edit self, block_count: Size) {
   @histories.grow_to(block_count, History {})
@@ -85,6 +92,8 @@ pub fn Bounces.cover(edit self, block_count: Size) {
 // Lifts the pins of an array's blocks, and forgets their crossings and evictions. That's for when
 // the array is freed, or its advice changes.
 pub fn Bounces.forget(edit self, first_block: Int, end_block: Int) {
+  claim @has_forgotten(first_block, end_block, old self)
+
   @histories[first_block..end_block].fill(History {})
   @evicted_pages[first_block..end_block].fill(0)
   @pins.forget(first_block, end_block)

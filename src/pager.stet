@@ -84,6 +84,8 @@ pub fn Pager.remove(edit self, first_block: Int, end_block: Int) {
 // Gives advice for the array with these blocks. If it's a change, the array's pins are lifted.
 pub fn Pager.advise(edit self, first_block: Int, end_block: Int, advice: Advice) {
   proved require 0 <= first_block < end_block <= @pages.block_count()
+  claim (old @pages).advice(first_block) == advice
+    or @bounces.has_forgotten(first_block, end_block, old @bounces)
 
   earlier = @pages.advice(first_block)
   if earlier == advice { return }

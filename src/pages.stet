@@ -477,6 +477,7 @@ pub inline fn Pages.make_writable(edit self, side: Side, block: Int, pages: Page
     @vacant_frames += (pages & resident).count_ones()
     if before.kept != 0 { @kept_frames -= (pages & before.kept).count_ones() }
     @block_order.leave(block, before, before.without(pages))
+    prove @block_order.lists_block(block, before.without(pages))
   }
 
   @blocks[block].residency.make_writable(side, pages)
@@ -488,6 +489,7 @@ pub inline fn Pages.make_writable(edit self, side: Side, block: Int, pages: Page
   proof sum_with(old @blocks, block, @blocks[block], each => each.ranked(:kept).count_ones())
 
   // An importer proves this again without proofs/found/, and needs this step to do so.
+  prove @blocks[block].ranks() == (old @blocks)[block].ranks().without(lost)
   prove @block_order.lists_block(block, @blocks[block].ranks())
 }
 

@@ -177,6 +177,7 @@ inline fn Pager.evict(
   claim if (victims & batch.demands[block].needed) == 0 { @misses_the_same(old self, batch) }
   claim @pages.ranked(rank, block) == ((old @pages).ranked(rank, block) & ~victims)
   claim @pages.vacant_frames == old @pages.vacant_frames + victims.count_ones()
+  claim @guesses.evictable_count() == old @guesses.evictable_count()
   claim never panics except [increase, one_more]
 
   spec before = @view(block)
