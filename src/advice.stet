@@ -1,4 +1,4 @@
-// How an array is used, as its owner tells it. README.md has the exact rules.
+// How an array is used, as its owner tells it. RULES.md has the exact rules.
 
 pub type Advice =
   | automatic

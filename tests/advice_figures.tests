@@ -1,4 +1,4 @@
-// The traffic that README.md gives for advice, where it helps and where it makes things worse.
+// The traffic that RULES.md gives for advice, where it helps and where it makes things worse.
 
 import uvm { Advice, Array, Memory, Options, Side, Traffic }
 import ./helpers { advised, by_page, first_pages, moved, page_size, pass_over, touch }

@@ -89,7 +89,7 @@ test "prefetching helps again once all of a matrix is used" {
   }
 }
 
-test "random reads still move more with prefetching, by README.md's figures" {
+test "random reads still move more with prefetching, by RULES.md's figures" {
   (prefetch, megabytes, faults) = each((true, 331, 50_859), (false, 209, 51_067))
   var memory = Memory(4096, Options { prefetch }), rng = random.new(1)
   matrix = memory.allocate("matrix", 8192 * page_size)

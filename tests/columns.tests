@@ -14,7 +14,7 @@ test "after a change to columns that fit, the traffic stops" {
   passes = by_row(64, 64, 0, 8).repeat(50)
   bytes = cost_of_pass(edit memory, :read, matrix, passes).bytes
   expect bytes <= 10_485_760
-  expect bytes == 2_097_152  // README.md gives this.
+  expect bytes == 2_097_152  // RULES.md gives this.
   expect cost_of_pass(edit memory, :read, matrix, passes).bytes == 0
 }
 
@@ -58,7 +58,7 @@ test "no block gives up a page that's in use while it has one from earlier colum
   }
 }
 
-test "a block that's never the least recently used keeps its old pages, by README.md's figures" {
+test "a block that's never the least recently used keeps its old pages, by RULES.md's figures" {
   var memory = Memory(1024)
   matrix = memory.allocate("matrix", 64 * 64 * page_size)
   pass_over(edit memory, :read, matrix, by_row(64, 64, 48, 64).repeat(5))
@@ -66,7 +66,7 @@ test "a block that's never the least recently used keeps its old pages, by READM
   expect cost_of_pass(edit memory, :read, matrix, by_column.repeat(100)).bytes == 14_161_192
 }
 
-test "a loop in one block that doesn't quite fit loses each page, by README.md's figures" {
+test "a loop in one block that doesn't quite fit loses each page, by RULES.md's figures" {
   var memory = Memory(60)
   matrix = memory.allocate("matrix", 64 * page_size)
   each_twice = by_page(List.filled_by(128, step => step / 2))

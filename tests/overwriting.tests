@@ -128,7 +128,7 @@ test "floats overwrite a page too, whatever the options are, unless the array is
     == if advice is :remote { Traffic { remote_bytes: 4096 } } else { Traffic { faults: 1 } }
 }
 
-test "rows save the most if they start and end where pages do, by README.md's figures" {
+test "rows save the most if they start and end where pages do, by RULES.md's figures" {
   (row_size, offset, bytes, faults, transfers) = each(
     (page_size, 0, 0, 4096, 3072),
     (8 * page_size, 0, 0, 4096, 384),
@@ -144,7 +144,7 @@ test "rows save the most if they start and end where pages do, by README.md's fi
   expect traffic.bytes_to_host == 12_582_912
 }
 
-test "the host's reload of a large array costs only faults, by README.md's figures" {
+test "the host's reload of a large array costs only faults, by RULES.md's figures" {
   var memory = Memory(1024)
   matrix = memory.allocate("matrix", 4096 * page_size)
   write_rows(edit memory, :accelerator, matrix, 0, page_size)

@@ -44,10 +44,11 @@ test "the second whole pass after some columns costs no more than in a new Memor
   expect when_new.faults <= 1000
 }
 
-test "narrower neighborhoods save bytes and cost faults, by README.md's figures" {
+test "narrower neighborhoods save bytes and cost faults, by RULES.md's figures" {
   (frames, width, first, end, cost) = each(
     (32, 8, 0, 5, Cost { bytes: 16_777_216, faults: 2304 }),
     (32, 8, 0, 0, Cost { bytes: 16_777_216, faults: 768 }),
+    (64, 8, 0, 0, Cost { bytes: 16_777_216, faults: 448 }),
     (64, 64, 36, 39, Cost { bytes: 22_970_368, faults: 2023 }),
   )
   var memory = Memory(frames)
@@ -136,7 +137,7 @@ fn second_pass(earlier: Pass) -> Cost {
   matrix = memory.allocate("matrix", 64 * 60 * page_size)
   pass_over(edit memory, :read, matrix, earlier + whole(64 * 60))
   cost = cost_of_pass(edit memory, :read, matrix, whole(64 * 60))
-  expect memory.traffic(matrix).pinned_pages == 0  // That's a condition of README.md's promise.
+  expect memory.traffic(matrix).pinned_pages == 0  // That's a condition of RULES.md's promise.
   cost
 }
 

@@ -8,7 +8,7 @@ test "reading a matrix half by half moves little more than fetching each half in
   set_time_limit(120s)
   bytes = read_by_halves(Options {})
   expect bytes <= 838_860_800
-  expect bytes == 520_093_696  // README.md gives this.
+  expect bytes == 520_093_696  // RULES.md gives this.
 }
 
 test "with pinning off, each half is fetched once in its turn" {
@@ -21,7 +21,7 @@ test "reads of single columns keep their benefit from pinning" {
   expect read_columns(Options { pinning: none }, 8, 64) == 809_500_672
 }
 
-test "wider columns lose some of that benefit, by README.md's figures" {
+test "wider columns lose some of that benefit, by RULES.md's figures" {
   set_time_limit(120s)
   expect read_columns(Options {}, 512, 256) == 1_373_896_704
 }
