@@ -325,6 +325,7 @@ pub fn Pages.advise(edit self, first_block: Int, end_block: Int, advice: Advice)
   claim @has_advice(old self, first_block, end_block, advice)
 
   for block in first_block..end_block {
+    // The blocks so far have the advice, and all the others are as they were.
     invariant @has_advice(old self, first_block, block, advice)
 
     if advice is :remote { @evict(block, @residency(block).held(:accelerator)) }
@@ -488,7 +489,7 @@ pub inline fn Pages.make_writable(edit self, side: Side, block: Int, pages: Page
     == (old @blocks)[block].ranked(:kept).count_ones() + @kept_frames - old @kept_frames
   proof sum_with(old @blocks, block, @blocks[block], each => each.ranked(:kept).count_ones())
 
-  // An importer proves this again without proofs/found/, and needs this step to do so.
+  // An importer proves this again without proofs/found/, and needs these steps to do so.
   prove @blocks[block].ranks() == (old @blocks)[block].ranks().without(lost)
   prove @block_order.lists_block(block, @blocks[block].ranks())
 }

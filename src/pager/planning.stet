@@ -22,9 +22,7 @@ inline fn Pager.plan_fetches(edit self, batch: Batch, frames_needed: Int) -> Int
 
   // Speculation gets only the frames that are left over when every needed or kept page has one.
   spare = max(@pages.frame_count - frames_needed - @count_idle_kept(batch), 0)
-  incoming = @list_fetches(batch, spare)
-  proof pins_decide_frames(old self, self, batch)
-  incoming
+  @list_fetches(batch, spare)
 }
 
 // Counts the kept pages that the batch doesn't need.
