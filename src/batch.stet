@@ -25,8 +25,8 @@ pub data Repeat { block: Int, demand: Demand }
 pub type Batch {
   pub readonly page_shift: PageShift,
 
-  // The first `block_count` are the blocks that the batch touches. There's always room for one
-  // more.
+  // The first `block_count` are the blocks that the batch touches. There's always a place for one
+  // more, so that `add_demand` can write a block there before it knows whether that block is new.
   touched: List<u32> = [0],
   block_count: Size = 0,
 

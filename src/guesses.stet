@@ -144,6 +144,7 @@ fn Guesses.judge_idle_since(edit self, time: Size, edit pages: Pages) {
   claim never panics
   claim terminates
 
+  // Each turn removes a block, so this count never cuts it short. It only shows that the loop ends.
   for _ in 0..@records.size {
     block = @unjudged.first() else return
     if @records[block].advanced_at > time { return }

@@ -361,7 +361,8 @@ pub fn Pages.set_wrong(edit self, block: Int, wrong: PageSet) {
   @rank_again(block, @advice(block), wrong)
 }
 
-// Changes what decides the ranks of a block's pages.
+// Changes what decides the ranks of a block's pages. That's no use of the block, so if it gains a
+// rank, it goes where its last use puts it.
 fn Pages.rank_again(edit self, block: Int, advice: Advice, wrong: PageSet) {
   proved require 0 <= block < @block_count()
   claim @blocks
@@ -382,7 +383,8 @@ inline fn is_used_after(blocks: [Block], block: Int, use: Use) -> Bool {
   u32.of(block) is some(number) and blocks.get(block) is some(it) and it.last_use(number) > use
 }
 
-// Notes that the accelerator has touched these pages of the block in batch `now`.
+// Notes that the accelerator has touched these pages of the block in batch `now`, which makes them
+// and the block the most recently used.
 pub inline fn Pages.touch(edit self, block: Int, pages: PageSet, now: Size) {
   proved require 0 <= block < @block_count()
   claim @has_layout_of(old self) and @has_places_of(old self)
@@ -413,7 +415,8 @@ pub inline fn Pages.fetch(edit self, to: Side, block: Int, pages: PageSet, overw
   @logs = proof_only(@logs.with_item_at(block, @log(block).with_arrived(sent, pages & overwritten)))
 }
 
-// Has a side hold pages that it lacks, of which only those that are `sent` cross the link.
+// Has a side hold pages that it lacks, of which only those that are `sent` cross the link. Bringing
+// a page to the accelerator is a use of it, and of its block.
 inline fn Pages.deliver(edit self, to: Side, block: Int, pages: PageSet, sent: PageSet) {
   require (pages & @residency(block).held(to)) == 0
   proved require 0 <= block < @block_count()

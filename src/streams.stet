@@ -22,8 +22,8 @@ pub type Streams {
   positions: List<Position> = [],
 
   // These have an entry for every block that a stream has left, if the block takes a frame. A
-  // slow stream's block belongs behind those that others have left meanwhile, so a queue wouldn't
-  // do. Entries stay in `unsorted` until an eviction needs them.
+  // slow stream's block belongs behind those that others have left meanwhile, so `left` has to be
+  // a heap. Entries stay in `unsorted` until an eviction needs them.
   left: Heap<Entry> = Heap(),
   unsorted: List<Entry> = [],
 
