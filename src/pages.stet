@@ -40,6 +40,18 @@ spec fn Block.keepable(self) -> PageSet {
   if @advice is :keep { ~@wrong } else { 0 }
 }
 
+// Whether its extent is its first `count` pages.
+spec fn Block.reaches_first(self, count: Int) -> Bool {
+  opaque
+
+  every member in 0..64 { has_bit(@extent, member) == (member < count) }
+}
+
+proof fn page_is_reached(block: Block, page: Int, first_block: Int, page_count: Int) {
+  require block.reaches_first(page_count - ((page >> page_set.block_shift) - first_block) * 64)
+  claim has_bit(block.extent, page.floor_mod(64)) == (page - first_block * 64 < page_count)
+}
+
 proof fn ranks_shrink(block: Block, pages: PageSet) {
   spec left = block.residency.held(:accelerator) & ~pages
   claim (left & block.keepable()) == (block.ranked(:kept) & ~pages)
@@ -135,6 +147,11 @@ pub fn Pages.add(edit self, array_size: Size, block_count: Size) {
   while @blocks.size < block_count {
     invariant pages_left == max(page_count - (@blocks.size - first) * 64, 0)
 
+    // The new blocks reach just the array's pages. An importer's proof needs this.
+    invariant every at in first..@blocks.size {
+      @blocks[at].reaches_first(page_count - (at - first) * 64)
+    }
+
     extent = page_set.lowest(page_set.every_page, pages_left)
     @blocks.push(Block { array, extent })
     pages_left -= extent.count_ones()
@@ -143,6 +160,13 @@ pub fn Pages.add(edit self, array_size: Size, block_count: Size) {
   @page_orders.grow_to(block_count, PageOrder.new())
   @block_order.cover(block_count)
   @logs = proof_only(empty_logs(block_count))
+
+  // An importer's proof needs this too.
+  prove every page in first * 64..block_count * 64 {
+    @has_page(page) == (page - first * 64 < page_count)
+  } by {
+    page_is_reached(@blocks[page >> page_set.block_shift], page, first, page_count)
+  }
 }
 
 // Empties the log, which costs nothing at run time.
